@@ -1,0 +1,17 @@
+// The people who can sign in.
+import json { Json }
+import sql { Row }
+import server/db
+import server/http { SignedIn }
+import server/row
+import server/row_ids { Id }
+import server/verbs { Verbs }
+import ./access { Accounts, Role }
+
+pub fn add_routes(edit router: http.Router<Text>) { router.read("GET /me", show_own_account) }
+
+data Account is Json, Row { id: Id<Accounts>, name: Text, role: Role }
+
+fn show_own_account(caller: SignedIn<Text>) -> Account {
+  row.required(db.one<Account>("select * from {access.own_account(caller)}"))
+}
