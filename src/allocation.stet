@@ -1,0 +1,216 @@
+// Decides who gets which packs in one month.
+//
+// There are three rounds. Each size goes first to those who asked for it. What's left is offered to
+// those who will take it as a size up, and then as a size down, since a loose diaper is more use
+// than a tight one.
+import json { Json }
+import sql { Row }
+import ./sharing { Claimant, Packs }
+import ./sizes { DiaperSize, Tally }
+
+// The neighboring sizes that an agency will take if its own runs out.
+pub type Substitute = neither | larger | smaller | either
+pub Substitute is Json
+pub Substitute is Row
+
+// What one agency asks for in one size.
+pub data Request {
+  agency_id: Int,
+  size: DiaperSize,
+  packs: Packs,
+  substitute: Substitute = :neither,
+  past_shortfall: Size = 0,
+}
+
+// What a request gets in its own size, and in the sizes on either side.
+pub data Award { request: Request, exact: Packs = 0, larger: Packs = 0, smaller: Packs = 0 }
+
+table Round | steps_up: Int {
+  exact     | 0
+  larger    | 1
+  smaller   | -1
+}
+
+table allows(substitute: Substitute, round: Round) -> Bool {
+  _                   | :exact   => true
+  :larger or :either  | :larger  => true
+  :smaller or :either | :smaller => true
+  _                   | _        => false
+}
+
+fn Request.takes(self, size: DiaperSize, round: Round) -> Bool {
+  allows(@substitute, round) and size.steps_above(@size) == round.steps_up
+}
+
+pub fn Award.total(self) -> Size { @exact + @larger + @smaller }
+
+pub fn Award.packs_of(self, size: DiaperSize) -> Packs {
+  match size.steps_above(@request.size) {
+    0 => @exact
+    1 => @larger
+    -1 => @smaller
+    else => 0
+  }
+}
+
+// Returns an award for each request. A tie goes to the agency that was shorted more, and then to
+// the earlier request.
+pub fn allocate(requests: [Request], pool: Tally) -> List<Award> {
+  claim is_permutation(result.map(award => award.request), requests)
+
+  // No agency gets more than it asked for, or a size that it didn't allow.
+  claim every award in result { is_as_requested(award) }
+
+  // Allocations never exceed the packs on hand.
+  claim every size: DiaperSize { handed_out(result, size) <= pool.packs_of(size) }
+
+  // Between otherwise equal requests, the agency that was shorted more never gets less.
+  claim every a in result {
+    every b in result {
+      if are_alike(a.request, b.request) and a.request.past_shortfall > b.request.past_shortfall {
+        a.total() >= b.total()
+      }
+    }
+  }
+
+  // A request only goes short if every size that it would take has run out.
+  claim every award in result {
+    every size: DiaperSize {
+      if award.total() < award.request.packs and would_take(award.request, size) {
+        handed_out(result, size) == pool.packs_of(size)
+      }
+    }
+  }
+
+  var ranked = copy requests
+  ranked.sort_by_int(request => -request.past_shortfall)
+
+  var awards = ranked.map(request => Award { request })
+  awards = run_round(awards, pool, :exact)
+  awards = run_round(awards, pool, :larger)
+  run_round(awards, pool, :smaller)
+}
+
+fn run_round(earlier: [Award], pool: Tally, round: Round) -> List<Award> {
+  proved require is_sound(earlier, pool)
+  claim is_sound(result, pool) and builds_on(result, earlier)
+  claim every size: DiaperSize { was_offered(result, pool, size, round) }
+
+  var awards = copy earlier
+  for at, size in DiaperSize.all {
+    invariant is_sound(awards, pool) and builds_on(awards, earlier)
+    invariant every done: DiaperSize {
+      if Int(done) < at { was_offered(awards, pool, done, round) }
+    }
+
+    awards = offer(awards, pool, size, round)
+  }
+
+  awards
+}
+
+// Divides what's left of one size among the requests that take it in this round.
+fn offer(awards: [Award], pool: Tally, size: DiaperSize, round: Round) -> List<Award> {
+  proved require is_sound(awards, pool)
+  claim is_sound(result, pool) and builds_on(result, awards)
+  claim was_offered(result, pool, size, round)
+
+  left = pool.packs_of(size) - awards.sum(award => award.packs_of(size))
+  claimants = awards.map(award => award.claimant(size, round))
+  shares = sharing.divide(left, claimants)
+  prove every at, award in awards { award.request.takes(size, round) or shares[at] == 0 }
+  add_shares(awards, shares, size, round)
+}
+
+fn Award.claimant(self, size: DiaperSize, round: Round) -> Claimant {
+  if not @request.takes(size, round) { return Claimant { wanted: 0 } }
+  Claimant { wanted: @request.packs, held: @total(), past_shortfall: @request.past_shortfall }
+}
+
+fn add_shares(awards: [Award], shares: [Packs], size: DiaperSize, round: Round) -> List<Award> {
+  proved require shares.size == awards.size
+  proved require every at, award in awards { award.total() + shares[at] <= award.request.packs }
+  proved require every at, award in awards { award.request.takes(size, round) or shares[at] == 0 }
+  claim result.size == awards.size
+  claim every at, award in awards { result[at] == award.plus(shares[at], round) }
+  claim every each: DiaperSize {
+    handed_out(result, each)
+      == handed_out(awards, each) + if each == size { shares.sum() } else { 0 }
+  }
+
+  var raised = List<Award>()
+  for at, award in awards {
+    invariant raised.size == at
+    invariant every i in 0..at { raised[i] == awards[i].plus(shares[i], round) }
+    invariant every each: DiaperSize {
+      handed_out(raised, each)
+        == handed_out(awards[..at], each) + if each == size { shares[..at].sum() } else { 0 }
+    }
+
+    raised.push(award.plus(shares[at], round))
+  }
+
+  raised
+}
+
+fn Award.plus(self, packs: Packs, round: Round) -> Award {
+  match round {
+    :exact => Award { ..self, exact: @exact + packs }
+    :larger => Award { ..self, larger: @larger + packs }
+    :smaller => Award { ..self, smaller: @smaller + packs }
+  }
+}
+
+// ## The terms that `allocate`'s claims use
+
+pub spec fn would_take(request: Request, size: DiaperSize) -> Bool {
+  size == request.size
+    or (Int(size) == Int(request.size) + 1 and request.substitute is :larger | :either)
+    or (Int(size) == Int(request.size) - 1 and request.substitute is :smaller | :either)
+}
+
+pub spec fn is_as_requested(award: Award) -> Bool {
+  request = award.request
+  award.exact + award.larger + award.smaller <= request.packs
+    and (award.larger == 0 or (request.size != :size_7 and request.substitute is :larger | :either))
+    and (award.smaller == 0
+      or (request.size != :newborn and request.substitute is :smaller | :either))
+}
+
+pub spec fn handed_out(awards: [Award], size: DiaperSize) -> Int {
+  awards.sum(award => award.packs_of(size))
+}
+
+pub spec fn are_alike(a: Request, b: Request) -> Bool {
+  a.size == b.size and a.packs == b.packs and a.substitute == b.substitute
+}
+
+// ## What holds from one offer to the next
+
+spec fn is_sound(awards: [Award], pool: Tally) -> Bool {
+  (every award in awards { is_as_requested(award) })
+    and (every size: DiaperSize { handed_out(awards, size) <= pool.packs_of(size) })
+    and every j in 0..awards.size {
+      every i in 0..j {
+        if are_alike(awards[i].request, awards[j].request)
+            and awards[i].request.past_shortfall >= awards[j].request.past_shortfall {
+          awards[i].total() >= awards[j].total()
+        }
+      }
+    }
+}
+
+// Nothing that was awarded is taken back.
+spec fn builds_on(later: [Award], earlier: [Award]) -> Bool {
+  later.size == earlier.size
+    and (every at in 0..later.size {
+      later[at].request == earlier[at].request and later[at].total() >= earlier[at].total()
+    })
+    and every size: DiaperSize { handed_out(later, size) >= handed_out(earlier, size) }
+}
+
+spec fn was_offered(awards: [Award], pool: Tally, size: DiaperSize, round: Round) -> Bool {
+  handed_out(awards, size) == pool.packs_of(size) or every award in awards {
+    if award.request.takes(size, round) { award.total() == award.request.packs }
+  }
+}

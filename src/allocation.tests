@@ -1,0 +1,63 @@
+fn pool_of(piles: [(DiaperSize, Size)]) -> Tally {
+  var pool = Tally()
+  for (size, packs) in piles { pool.add(size, packs) }
+  pool
+}
+
+fn asks(
+  agency_id: Int,
+  size: DiaperSize,
+  packs: Packs,
+  substitute: Substitute = :neither,
+  past_shortfall: Size = 0,
+) -> Request {
+  Request { agency_id, size, packs, substitute, past_shortfall }
+}
+
+// Each agency's (exact, larger, smaller) packs, in order of id.
+fn outcome(requests: [Request], piles: [(DiaperSize, Size)]) -> List<(Packs, Packs, Packs)> {
+  allocate(requests, pool_of(piles))
+    .sorted_by(award => award.request.agency_id)
+    .map(award => (award.exact, award.larger, award.smaller))
+}
+
+test "each size is shared among those who asked for it" {
+  requests = [asks(1, :size_5, 20), asks(2, :size_5, 10), asks(3, :size_2, 4)]
+  expect outcome(requests, [(:size_5, 15), (:size_2, 50)]) == [(10, 0, 0), (5, 0, 0), (4, 0, 0)]
+  expect outcome(requests, []) == [(0, 0, 0), (0, 0, 0), (0, 0, 0)]
+  expect outcome([], [(:size_5, 15)]).is_empty()
+}
+
+test "the last pack goes to the agency that was shorted more, and then to the earlier request" {
+  requests = [asks(1, :size_6, 1), asks(2, :size_6, 1), asks(3, :size_6, 1, past_shortfall: 1)]
+  expect outcome(requests, [(:size_6, 1)]) == [(0, 0, 0), (0, 0, 0), (1, 0, 0)]
+  expect outcome(requests, [(:size_6, 2)]) == [(1, 0, 0), (0, 0, 0), (1, 0, 0)]
+}
+
+test "only the neighbors that an agency allows fill its gap" {
+  piles: List<(DiaperSize, Size)> = [
+    (:size_2, 9),
+    (:size_3, 3),
+    (:size_4, 1),
+    (:size_5, 2),
+    (:size_6, 9),
+  ]
+  expect outcome([asks(1, :size_4, 10, :neither)], piles) == [(1, 0, 0)]
+  expect outcome([asks(1, :size_4, 10, :larger)], piles) == [(1, 2, 0)]
+  expect outcome([asks(1, :size_4, 10, :smaller)], piles) == [(1, 0, 3)]
+  expect outcome([asks(1, :size_4, 10, :either)], piles) == [(1, 2, 3)]
+}
+
+test "a size up is offered before a size down" {
+  expect outcome([asks(1, :size_4, 5, :either)], [(:size_3, 9), (:size_5, 9)]) == [(0, 5, 0)]
+}
+
+test "nobody loses their own size to a substitute" {
+  requests = [asks(1, :size_4, 10, :larger, past_shortfall: 500), asks(2, :size_5, 8)]
+  expect outcome(requests, [(:size_5, 9)]) == [(0, 1, 0), (8, 0, 0)]
+}
+
+test "the smallest and the largest size aren't neighbors" {
+  expect outcome([asks(1, :size_7, 5, :either)], [(:newborn, 9)]) == [(0, 0, 0)]
+  expect outcome([asks(1, :newborn, 5, :either)], [(:size_7, 9)]) == [(0, 0, 0)]
+}
