@@ -7,6 +7,7 @@ import server/auth
 import server/http { SignedIn }
 import server/row_ids
 import server/tables
+import server/verbs
 
 // ## Callers
 
@@ -14,6 +15,20 @@ import server/tables
 pub type Role = agency | volunteer | director
 pub Role is Json
 pub Role is Row
+
+pub type Director = http.Staff<Text>
+
+// A volunteer or a director.
+pub check Warehouse { pub account_id: Int }
+
+pub Warehouse is verbs.Caller<Text> {
+  checks = ["warehouse"]
+  role = Int(Role.volunteer)
+
+  fn admit(take by: SignedIn<Text>, _given: (), edit _tx: verbs.NoDatabase) -> Warehouse {
+    Warehouse { account_id: by.id.to_int() else panic("sign_in gives an account's id") }
+  }
+}
 
 // The first migration adds this account, which is a director's.
 const admin_id: Str = "1"
@@ -38,6 +53,8 @@ pub fn sign_in(request: http.SignInRequest, admin_token: keys.Key) -> auth.SignI
 
 // ## Tables
 
+pub type Writable<T> = sql.Writable<T, sql.Everyone>
+
 pub type Accounts {}
 
 Accounts is tables.OfMember {
@@ -53,3 +70,15 @@ pub Accounts is row_ids.Table {
 pub fn own_account(caller: SignedIn<Text>) -> sql.Rows<Accounts> {
   Accounts.readable(caller.owner())
 }
+
+pub type Agencies {}
+Agencies is tables.Shared { name = "agency" }
+
+pub Agencies is row_ids.Table {
+  Key = Int
+  fn column() -> row_ids.Column { Agencies.whole().ids_in("id") }
+}
+
+pub fn all_agencies(_: Director) -> Writable<Agencies> { Agencies.rows() }
+
+pub fn agencies_for_warehouse(_: Warehouse) -> sql.Rows<Agencies> { Agencies.rows().read_only() }

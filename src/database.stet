@@ -21,5 +21,15 @@ pub Migrations is db.Schema {
         insert into account (name, role) values ('admin', 'director')
         """,
     ),
+    db.step(
+      "create_agency",
+      """
+        create table agency (
+          id bigserial primary key,
+          name text not null,
+          name_key text not null unique,
+          neighborhood text not null)
+        """,
+    ),
   ]
 }

@@ -9,10 +9,12 @@ import server/db { Db }
 import server/http
 import ./access { Role }
 import ./accounts
+import ./agencies
 import ./database
 
 fn add_routes(edit router: http.Router<Text>) {
   accounts.add_routes(edit router)
+  agencies.add_routes(edit router)
   router.health("/healthz", () => true)
 }
 
