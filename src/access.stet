@@ -71,6 +71,10 @@ pub fn own_account(caller: SignedIn<Text>) -> sql.Rows<Accounts> {
   Accounts.readable(caller.owner())
 }
 
+pub fn all_accounts(director: Director) -> Writable<Accounts> {
+  Accounts.whole().for_staff(director)
+}
+
 pub type Agencies {}
 Agencies is tables.Shared { name = "agency" }
 

@@ -1,17 +1,61 @@
-// The people who can sign in.
+// The people who can sign in. A director adds them, and hands out their tokens.
+import error
 import json { Json }
 import sql { Row }
-import server/db
-import server/http { SignedIn }
+import server/auth
+import server/db { Page, Tx }
+import server/http { Created, SignedIn }
 import server/row
 import server/row_ids { Id }
 import server/verbs { Verbs }
-import ./access { Accounts, Role }
+import ./access { Accounts, Director, Role }
+import ./inputs { Name, Paging }
 
-pub fn add_routes(edit router: http.Router<Text>) { router.read("GET /me", show_own_account) }
+pub fn add_routes(edit router: http.Router<Text>) {
+  router.read("GET /me", show_own_account)
+  router.read("GET /accounts", list_accounts)
+  router.change("POST /accounts", add_account)
+  router.change("DELETE /accounts/:id/token", revoke_token)
 
-data Account is Json, Row { id: Id<Accounts>, name: Text, role: Role }
+  // A token is never stored, so a retry can't be sent the same one. It gets a new one.
+  router.change("POST /accounts/:id/token", replace_token, key: :ignored)
+}
+
+data NewAccount is Json { name: Name, role: Role, agency_id: Int? = none }
+data Account is Json, Row { id: Id<Accounts>, name: Text, role: Role, agency_id: Int? }
 
 fn show_own_account(caller: SignedIn<Text>) -> Account {
   row.required(db.one<Account>("select * from {access.own_account(caller)}"))
+}
+
+fn list_accounts(director: Director, paging: Paging) -> Page<Account> {
+  db.page<Account>(access.all_accounts(director), "id", paging.page())
+}
+
+fn add_account(director: Director, edit tx: Tx, new: NewAccount) -> Created<Account> {
+  if (new.role is :agency) != (new.agency_id is not none) {
+    fail error.bad_request("Give an agency_id for the role agency, and for no other.")
+  }
+
+  if new.agency_id is some(id) {
+    _ = error.found(tx.one<Int>("select id from {access.all_agencies(director)} where id = {id}"))
+  }
+
+  Created(row.required(tx.execute_one<Account>("""
+    insert into {access.all_accounts(director)} (name, role, agency_id)
+    values ({new.name}, {new.role}, {new.agency_id}) returning *
+    """)))
+}
+
+// The account's last token stops working.
+fn replace_token(director: Director, edit tx: Tx, id: Int) -> http.Response {
+  token = auth.new_token()
+  tx.must_change(
+    "update {access.all_accounts(director)} set token_hash = {token.hash} where id = {id}"
+  )
+  http.json_with_token(201, "token", token)
+}
+
+fn revoke_token(director: Director, edit tx: Tx, id: Int) {
+  tx.must_change("update {access.all_accounts(director)} set token_hash = null where id = {id}")
 }

@@ -31,5 +31,13 @@ pub Migrations is db.Schema {
           neighborhood text not null)
         """,
     ),
+    db.step(
+      "add_account_agency",
+      """
+        alter table account
+          add agency_id bigint references agency,
+          add constraint agency_fits_role check ((role = 'agency') = (agency_id is not null))
+        """,
+    ),
   ]
 }

@@ -24,6 +24,12 @@ fn with_token(name: Str, token: Str) -> TestClient {
 
 fn director() -> TestClient { with_token("director", admin_token) }
 
+fn add_account(name: Str, role: Role, agency_id: Int? = none) -> TestClient {
+  body = json.object().put("name", name).put("role", role).put("agency_id", agency_id).finish()
+  id = director().post("/accounts", body).int_at("id")
+  with_token(name, director().post("/accounts/{id}/token", "").text_at("token"))
+}
+
 test "the admin's token signs in a director, and no other token does" {
   with_server(() => {
     expect director().get("/me").text_at("role") == "director"
@@ -32,10 +38,31 @@ test "the admin's token signs in a director, and no other token does" {
   })
 }
 
+test "only a director hands out tokens, and one that's replaced or revoked stops working" {
+  with_server(() => {
+    (vi, wes) = (add_account("vi", :volunteer), add_account("wes", :volunteer))
+    expect director().get("/accounts").int_at("items.size") == 3
+    expect vi.get("/agencies").status() == 200
+    expect vi.post("/accounts/2/token", "").status() == 403
+
+    expect director().post("/accounts/2/token", "").status() == 201
+    expect director().delete("/accounts/3/token").status() == 204
+    expect vi.get("/me").status() == 401 and wes.get("/me").status() == 401
+  })
+}
+
 // ## Agencies
 
 fn agency_json(name: Str, neighborhood: Str) -> Text {
   json.object().put("name", name).put("neighborhood", neighborhood).finish()
+}
+
+// An agency, and someone who is signed in for it.
+data Partner { id: Int, client: TestClient }
+
+fn add_partner(name: Str, neighborhood: Str = "Corktown") -> Partner {
+  id = director().post("/agencies", agency_json(name, neighborhood)).int_at("id")
+  Partner { id, client: add_account(name, :agency, id) }
 }
 
 test "an agency can be added once, however its name is typed, and then changed" {
@@ -53,5 +80,21 @@ test "an agency can be added once, however its name is typed, and then changed" 
 
     listed = director().get("/agencies")
     expect listed.int_at("items.size") == 2 and listed.text_at("items.0.neighborhood") == "Osborn"
+  })
+}
+
+test "an agency's account belongs to a real agency, and no other account does" {
+  with_server(() => {
+    haven = add_partner("Haven")
+    expect haven.client.get("/me").int_at("agency_id") == haven.id
+    expect haven.client.get("/agencies").status() == 403
+
+    for (body, status) in [
+      (`{"name":"al","role":"agency"}`, 400),
+      (`{"name":"al","role":"volunteer","agency_id":1}`, 400),
+      (`{"name":"al","role":"agency","agency_id":99}`, 404),
+    ] {
+      expect director().post("/accounts", body).status() == status
+    }
   })
 }
