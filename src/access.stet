@@ -86,3 +86,18 @@ pub Agencies is row_ids.Table {
 pub fn all_agencies(_: Director) -> Writable<Agencies> { Agencies.rows() }
 
 pub fn agencies_for_warehouse(_: Warehouse) -> sql.Rows<Agencies> { Agencies.rows().read_only() }
+
+pub type Stock {}
+Stock is tables.Shared { name = "stock" }
+
+pub fn stock(_: Warehouse) -> Writable<Stock> { Stock.rows() }
+
+pub type StockEntries {}
+StockEntries is tables.Shared { name = "stock_entry" }
+
+pub StockEntries is row_ids.Table {
+  Key = Int
+  fn column() -> row_ids.Column { StockEntries.whole().ids_in("id") }
+}
+
+pub fn stock_entries(_: Warehouse) -> Writable<StockEntries> { StockEntries.rows() }

@@ -39,5 +39,23 @@ pub Migrations is db.Schema {
           add constraint agency_fits_role check ((role = 'agency') = (agency_id is not null))
         """,
     ),
+    db.step(
+      "create_stock",
+      """
+        create table stock (
+          size text primary key,
+          on_hand bigint not null default 0 check (on_hand >= 0));
+        insert into stock (size) values
+          ('newborn'), ('size_1'), ('size_2'), ('size_3'),
+          ('size_4'), ('size_5'), ('size_6'), ('size_7');
+        create table stock_entry (
+          id bigserial primary key,
+          size text not null references stock,
+          packs bigint not null,
+          note text not null,
+          recorded_by bigint not null references account,
+          recorded_at timestamptz not null default now())
+        """,
+    ),
   ]
 }

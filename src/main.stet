@@ -11,10 +11,12 @@ import ./access { Role }
 import ./accounts
 import ./agencies
 import ./database
+import ./stock
 
 fn add_routes(edit router: http.Router<Text>) {
   accounts.add_routes(edit router)
   agencies.add_routes(edit router)
+  stock.add_routes(edit router)
   router.health("/healthz", () => true)
 }
 

@@ -3,7 +3,7 @@
 import json
 import keys { FakeKeys }
 import server/db { Schema }
-import server/scenarios { TestClient, anonymous, as_user }
+import server/scenarios { Reply, TestClient, anonymous, as_user }
 import server/test_db
 
 with scenarios
@@ -96,5 +96,48 @@ test "an agency's account belongs to a real agency, and no other account does" {
     ] {
       expect director().post("/accounts", body).status() == status
     }
+  })
+}
+
+// ## Stock
+
+fn packs_json(size: Str, packs: Int) -> Text {
+  json.object().put("size", size).put("packs", packs).finish()
+}
+
+fn enter_stock(size: Str, packs: Int) -> Reply {
+  director().post("/stock/entries", packs_json(size, packs))
+}
+
+fn donate(size: Str, packs: Int) { expect enter_stock(size, packs).status() == 201 }
+
+// Newborn comes first, so every other size's position is its number.
+fn in_stock(size: Str, field: Str) -> Int {
+  director().get("/stock").int_at("sizes.{size}.{field}")
+}
+
+test "donations add to the stock, and write-offs can't take it below zero" {
+  with_server(() => {
+    donate("5", 10)
+    donate("5", 4)
+    expect enter_stock("5", -15).text_at("code") == "not_available"
+    expect enter_stock("5", -3).status() == 201
+    expect in_stock("5", "on_hand") == 11 and in_stock("4", "on_hand") == 0
+
+    entries = director().get("/stock/entries")
+    expect entries.int_at("items.size") == 3 and entries.int_at("items.0.packs") == -3
+  })
+}
+
+test "only the warehouse enters stock, in whole packs of a real size" {
+  with_server(() => {
+    expect add_account("vi", :volunteer).post("/stock/entries", packs_json("newborn", 1)).status()
+      == 201
+    expect add_partner("Haven").client.post("/stock/entries", packs_json("5", 1)).status() == 403
+    for body in [packs_json("8", 1), packs_json("5", 0), packs_json("5", 1_000_001)] {
+      expect director().post("/stock/entries", body).status() == 400
+    }
+
+    expect director().post("/stock/entries", `{"size":"5","packs":1.5}`).status() == 400
   })
 }

@@ -1,0 +1,61 @@
+// The packs in the warehouse, and the donations and write-offs that explain them.
+import error
+import json { Json }
+import sql { Row }
+import server/db { Page, Tx }
+import server/http { Created }
+import server/row
+import server/row_ids { Id }
+import server/verbs { Verbs }
+import ./access { StockEntries, Warehouse }
+import ./inputs { Paging }
+import ./sizes { DiaperSize }
+
+pub fn add_routes(edit router: http.Router<Text>) {
+  router.query("GET /stock", show_stock)
+  router.read("GET /stock/entries", list_entries)
+  router.change("POST /stock/entries", add_entry)
+}
+
+data Shelf is Json, Row { size: DiaperSize, on_hand: Size }
+data Shelves is Json { sizes: List<Shelf> }
+
+fn show_stock(caller: Warehouse, edit tx: Tx) -> Shelves {
+  Shelves { sizes: tx.all<Shelf>("select * from {access.stock(caller)} order by size") }
+}
+
+type PackChange = Int
+  where -1_000_000 <= it <= 1_000_000 and it != 0, "must be 1 to 1000000, or the negative of that"
+
+type Note = Text where it.char_count() <= 500
+
+// `packs` is positive for a donation, and negative for a write-off.
+data NewEntry is Json { size: DiaperSize, packs: PackChange, note: Note = "" }
+
+data Entry is Json, Row {
+  id: Id<StockEntries>,
+  size: DiaperSize,
+  packs: Int,
+  note: Text,
+  recorded_by: Int,
+  recorded_at: Moment,
+}
+
+fn list_entries(caller: Warehouse, paging: Paging) -> Page<Entry> {
+  db.page<Entry>(access.stock_entries(caller), "id desc", paging.page())
+}
+
+fn add_entry(caller: Warehouse, edit tx: Tx, new: NewEntry) -> Created<Entry> {
+  changed = tx.execute_and_count("""
+    update {access.stock(caller)} set on_hand = on_hand + {new.packs}
+    where size = {new.size} and on_hand >= {-new.packs}
+    """)
+  if changed == 0 {
+    fail error.conflict("There aren't that many packs on hand.", code: "not_available")
+  }
+
+  Created(row.required(tx.execute_one<Entry>("""
+    insert into {access.stock_entries(caller)} (size, packs, note, recorded_by)
+    values ({new.size}, {new.packs}, {new.note}, {caller.account_id}) returning *
+    """)))
+}
