@@ -101,3 +101,10 @@ pub StockEntries is row_ids.Table {
 }
 
 pub fn stock_entries(_: Warehouse) -> Writable<StockEntries> { StockEntries.rows() }
+
+pub type Months {}
+Months is tables.Shared { name = "cycle" }
+
+pub fn months() -> sql.Rows<Months> { Months.rows().read_only() }
+
+pub fn months_to_change(_: Director) -> Writable<Months> { Months.rows() }

@@ -57,5 +57,15 @@ pub Migrations is db.Schema {
           recorded_at timestamptz not null default now())
         """,
     ),
+    // A month is written as 2027-03, so months sort by date.
+    db.step(
+      "create_cycle",
+      """
+        create table cycle (
+          month text primary key,
+          status text not null check (status in ('open', 'allocated', 'closed')));
+        create unique index one_month_allocated on cycle (status) where status = 'allocated'
+        """,
+    ),
   ]
 }

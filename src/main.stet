@@ -11,12 +11,14 @@ import ./access { Role }
 import ./accounts
 import ./agencies
 import ./database
+import ./months
 import ./stock
 
 fn add_routes(edit router: http.Router<Text>) {
   accounts.add_routes(edit router)
   agencies.add_routes(edit router)
   stock.add_routes(edit router)
+  months.add_routes(edit router)
   router.health("/healthz", () => true)
 }
 

@@ -141,3 +141,29 @@ test "only the warehouse enters stock, in whole packs of a real size" {
     expect director().post("/stock/entries", `{"size":"5","packs":1.5}`).status() == 400
   })
 }
+
+// ## Months
+
+const march: Str = "2027-03"
+const april: Str = "2027-04"
+
+fn month_json(month: Str) -> Text { json.object().put("month", month).finish() }
+
+fn open_month(month: Str) {
+  expect director().post("/months", month_json(month)).status() == 201
+}
+
+test "a director opens each month once, up to a year ahead" {
+  with_server(() => {
+    open_month(march)
+    open_month("2028-03")
+    expect director().post("/months", month_json(march)).text_at("code") == "month_exists"
+    expect director().post("/months", month_json("2028-04")).text_at("code") == "too_far_ahead"
+    expect director().post("/months", month_json("2027-13")).status() == 400
+    expect add_account("vi", :volunteer).post("/months", month_json(april)).status() == 403
+
+    listed = add_partner("Haven").client.get("/months")
+    expect listed.int_at("items.size") == 2
+    expect listed.json_at("items.1") == `{"month":"2027-03","status":"open"}`
+  })
+}

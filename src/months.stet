@@ -1,0 +1,61 @@
+// The monthly cycle. A month is open for requests, then allocated while agencies collect, and then
+// closed.
+import error
+import json { Json }
+import sql { Row }
+import time { YearMonth }
+import server/db { Page, Tx }
+import server/http { Created, SignedIn }
+import server/verbs { Verbs }
+import ./access { Director }
+import ./inputs { Paging }
+
+pub fn add_routes(edit router: http.Router<Text>) {
+  router.read("GET /months", list_months)
+  router.change("POST /months", open_month)
+}
+
+pub type Status = open | allocated | closed
+pub Status is Json
+pub Status is Row
+
+pub data Month { month: YearMonth, status: Status }
+pub Month is Json
+pub Month is Row
+
+// Allocating a mistyped year would lock out every month before it.
+const max_months_ahead = 12
+
+fn list_months(_: SignedIn<Text>, paging: Paging) -> Page<Month> {
+  db.page<Month>(access.months(), "month desc", paging.page())
+}
+
+data NewMonth is Json { month: YearMonth }
+
+fn open_month(director: Director, edit tx: Tx, new: NewMonth) -> Created<Month> {
+  if time.date(Clock.now()).year_month().months_until(new.month) > max_months_ahead {
+    fail error.bad_request(
+      "That's more than {max_months_ahead} months away.",
+      code: "too_far_ahead",
+    )
+  }
+
+  if last_allocated(edit tx) is some(last) and last.months_until(new.month) < 0 {
+    fail error.conflict("A later month has already been allocated.", code: "out_of_order")
+  }
+
+  Created(
+    tx.execute_one<Month>("""
+      insert into {access.months_to_change(director)} (month, status) values ({new.month}, 'open')
+      on conflict (month) do nothing returning *
+      """)
+      else fail error.conflict("That month already exists.", code: "month_exists")
+  )
+}
+
+// The latest month that has been allocated, even if it has since closed.
+pub fn last_allocated(edit tx: Tx) -> YearMonth? {
+  tx.one<YearMonth>(
+    "select month from {access.months()} where status <> 'open' order by month desc limit 1"
+  )
+}
