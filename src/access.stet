@@ -1,10 +1,13 @@
 // Who is calling, and which rows they may reach. A statement takes each table from one of these
 // functions, so a handler can't forget whose rows they are.
+import error
 import json { Json }
 import keys
 import sql { Row }
 import server/auth
+import server/db { Tx }
 import server/http { SignedIn }
+import server/row
 import server/row_ids
 import server/tables
 import server/verbs
@@ -27,6 +30,26 @@ pub Warehouse is verbs.Caller<Text> {
 
   fn admit(take by: SignedIn<Text>, _given: (), edit _tx: verbs.NoDatabase) -> Warehouse {
     Warehouse { account_id: by.id.to_int() else panic("sign_in gives an account's id") }
+  }
+}
+
+// Someone who may see the agency in the path: one of its own people, a volunteer or a director.
+// Anyone else gets 404, as if it didn't exist.
+pub check AtAgency { pub agency_id: Int, account_id: Int, role: Role }
+
+data AgencyPath { agency_id: Int }
+data Affiliation is Row { id: Int, role: Role, agency_id: Int? }
+
+pub AtAgency is verbs.Caller<Text> {
+  checks = ["own agency or warehouse"]
+
+  fn admit(take by: SignedIn<Text>, given: AgencyPath, edit tx: Tx) -> AtAgency {
+    account = row.required(tx.one<Affiliation>("select * from {own_account(by)}"))
+    if account.role is :agency and account.agency_id != given.agency_id { fail error.not_found() }
+
+    agency_id =
+      error.found(tx.one<Int>("select id from {Agencies.rows()} where id = {given.agency_id}"))
+    AtAgency { agency_id, account_id: account.id, role: account.role }
   }
 }
 
@@ -108,3 +131,18 @@ Months is tables.Shared { name = "cycle" }
 pub fn months() -> sql.Rows<Months> { Months.rows().read_only() }
 
 pub fn months_to_change(_: Director) -> Writable<Months> { Months.rows() }
+
+pub type RequestLines {}
+RequestLines is tables.Shared { name = "request_line" }
+
+pub fn all_request_lines(_: Warehouse) -> sql.Rows<RequestLines> { RequestLines.rows().read_only() }
+
+pub fn request_lines(caller: AtAgency) -> sql.Rows<RequestLines> {
+  RequestLines.rows().where("agency_id = {caller.agency_id}").read_only()
+}
+
+// A director may enter a request for an agency that phones it in.
+pub fn request_lines_to_change(caller: AtAgency) -> Writable<RequestLines> {
+  if caller.role is not :agency | :director { fail error.forbidden() }
+  RequestLines.rows().restrict_to("agency_id = {caller.agency_id}")
+}

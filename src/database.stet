@@ -67,5 +67,17 @@ pub Migrations is db.Schema {
         create unique index one_month_allocated on cycle (status) where status = 'allocated'
         """,
     ),
+    db.step(
+      "create_request_line",
+      """
+        create table request_line (
+          month text not null references cycle,
+          agency_id bigint not null references agency,
+          size text not null references stock,
+          packs bigint not null check (packs >= 0),
+          substitute text not null,
+          primary key (month, agency_id, size))
+        """,
+    ),
   ]
 }

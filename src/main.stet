@@ -12,6 +12,7 @@ import ./accounts
 import ./agencies
 import ./database
 import ./months
+import ./requests
 import ./stock
 
 fn add_routes(edit router: http.Router<Text>) {
@@ -19,6 +20,7 @@ fn add_routes(edit router: http.Router<Text>) {
   agencies.add_routes(edit router)
   stock.add_routes(edit router)
   months.add_routes(edit router)
+  requests.add_routes(edit router)
   router.health("/healthz", () => true)
 }
 

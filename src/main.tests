@@ -167,3 +167,65 @@ test "a director opens each month once, up to a year ahead" {
     expect listed.json_at("items.1") == `{"month":"2027-03","status":"open"}`
   })
 }
+
+// ## Requests
+
+fn Partner.path(self, month: Str, leaf: Str) -> Text { "/months/{month}/agencies/{@id}/{leaf}" }
+
+fn lines_json(lines: [(Str, Int)]) -> Text {
+  `{"lines":[` + lines.map(((size, packs)) => packs_json(size, packs)).join(",") + "]}"
+}
+
+fn Partner.send_request(self, month: Str, body: Str) -> Reply {
+  @client.put(@path(month, "request"), body)
+}
+
+fn Partner.ask(self, month: Str, lines: [(Str, Int)]) {
+  expect @send_request(month, lines_json(lines)).status() == 200
+}
+
+test "a new request replaces the month's last one" {
+  with_server(() => {
+    haven = add_partner("Haven")
+    open_month(march)
+    open_month(april)
+    haven.ask(april, [("1", 7)])
+    haven.ask(march, [("5", 10), ("4", 3)])
+
+    revised = `{"lines":[{"size":"5","packs":12,"substitute":"larger"}]}`
+    expect haven.send_request(march, revised).body == revised
+    expect haven.client.get(haven.path(march, "request")).body == revised
+    expect director().get("/months/{march}/requests").int_at("items.0.packs") == 12
+
+    haven.ask(march, [])
+    expect director().get("/months/{march}/requests").int_at("items.size") == 0
+    expect director().get("/months/{april}/requests").int_at("items.size") == 1
+  })
+}
+
+test "a request needs a known month, and a sensible line for each size" {
+  with_server(() => {
+    haven = add_partner("Haven")
+    open_month(march)
+    expect haven.send_request(april, lines_json([("5", 1)])).status() == 404
+    expect haven.send_request(march, lines_json([("5", -1)])).status() == 400
+    expect haven.send_request(march, lines_json([("5", 100_001)])).status() == 400
+    expect haven.send_request(march, lines_json([("5", 1), ("5", 2)])).text_at("code")
+      == "repeated_size"
+  })
+}
+
+test "an agency's request is changed by itself or a director, and hidden from other agencies" {
+  with_server(() => {
+    (haven, manna, vi) = (add_partner("Haven"), add_partner("Manna"), add_account("vi", :volunteer))
+    open_month(march)
+    (path, body) = (haven.path(march, "request"), lines_json([("5", 1)]))
+    expect director().put(path, body).status() == 200
+    expect vi.get(path).status() == 200 and vi.put(path, body).status() == 403
+    expect manna.client.get(path).status() == 404 and manna.client.put(path, body).status() == 404
+    expect manna.client.get("/months/{march}/requests").status() == 403
+
+    manna.ask(march, [])
+    expect haven.client.get(path).int_at("lines.size") == 1
+  })
+}

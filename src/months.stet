@@ -59,3 +59,17 @@ pub fn last_allocated(edit tx: Tx) -> YearMonth? {
     "select month from {access.months()} where status <> 'open' order by month desc limit 1"
   )
 }
+
+fn status_of(edit tx: Tx, month: YearMonth) -> Status {
+  error.found(tx.one<Status>("select status from {access.months()} where month = {month}"))
+}
+
+// Fails with 404 if the month was never opened.
+pub fn require_known(edit tx: Tx, month: YearMonth) { _ = status_of(edit tx, month) }
+
+pub fn require_status(edit tx: Tx, month: YearMonth, wanted: Status) {
+  status = status_of(edit tx, month)
+  if status != wanted {
+    fail error.conflict("That month is {status}, and has to be {wanted}.", code: "wrong_status")
+  }
+}

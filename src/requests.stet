@@ -1,0 +1,69 @@
+// What each agency asks for in a month: at most one line for each size.
+import json { Json }
+import sql { Row }
+import time { YearMonth }
+import server/db { Page, Tx }
+import server/http
+import server/verbs { Verbs }
+import ./access { AtAgency, Warehouse }
+import ./allocation { Substitute }
+import ./inputs { Paging }
+import ./months
+import ./sharing { Packs }
+import ./sizes { DiaperSize }
+
+pub fn add_routes(edit router: http.Router<Text>) {
+  router.query("GET /months/:month/requests", list_requests)
+  router.query("GET /months/:month/agencies/:agency_id/request", show_request)
+  router.change("PUT /months/:month/agencies/:agency_id/request", replace_request)
+}
+
+data Line is Json, Row { size: DiaperSize, packs: Packs, substitute: Substitute = :neither }
+data MonthlyRequest is Json { lines: List<Line> }
+
+data AgencyLine is Json, Row {
+  agency_id: Int,
+  size: DiaperSize,
+  packs: Packs,
+  substitute: Substitute,
+}
+
+fn list_requests(
+  caller: Warehouse,
+  edit tx: Tx,
+  month: YearMonth,
+  paging: Paging,
+) -> Page<AgencyLine> {
+  months.require_known(edit tx, month)
+  lines = access.all_request_lines(caller).where("month = {month}")
+  tx.page<AgencyLine>(lines, "agency_id, size", paging.page())
+}
+
+fn show_request(caller: AtAgency, edit tx: Tx, month: YearMonth) -> MonthlyRequest {
+  months.require_known(edit tx, month)
+  lines = access.request_lines(caller)
+  MonthlyRequest {
+    lines: tx.all<Line>("select * from {lines} where month = {month} order by size"),
+  }
+}
+
+fn replace_request(
+  caller: AtAgency,
+  edit tx: Tx,
+  month: YearMonth,
+  request: MonthlyRequest,
+) -> MonthlyRequest {
+  lines = access.request_lines_to_change(caller)
+  inputs.require_distinct(request.lines.map(line => line.size))
+  months.require_status(edit tx, month, :open)
+
+  tx.execute("delete from {lines} where month = {month}")
+  for line in request.lines {
+    tx.execute("""
+      insert into {lines} (month, agency_id, size, packs, substitute)
+      values ({month}, {caller.agency_id}, {line.size}, {line.packs}, {line.substitute})
+      """)
+  }
+
+  show_request(caller, edit tx, month)
+}
