@@ -29,9 +29,15 @@ pub Warehouse is verbs.Caller<Text> {
   role = Int(Role.volunteer)
 
   fn admit(take by: SignedIn<Text>, _given: (), edit _tx: verbs.NoDatabase) -> Warehouse {
-    Warehouse { account_id: by.id.to_int() else panic("sign_in gives an account's id") }
+    Warehouse { account_id: account_number(by.id) }
   }
 }
+
+pub fn Warehouse.of_director(director: Director) -> Warehouse {
+  Warehouse { account_id: account_number(director.id) }
+}
+
+fn account_number(id: Str) -> Int { id.to_int() else panic("sign_in gives an account's id") }
 
 // Someone who may see the agency in the path: one of its own people, a volunteer or a director.
 // Anyone else gets 404, as if it didn't exist.
@@ -145,4 +151,24 @@ pub fn request_lines(caller: AtAgency) -> sql.Rows<RequestLines> {
 pub fn request_lines_to_change(caller: AtAgency) -> Writable<RequestLines> {
   if caller.role is not :agency | :director { fail error.forbidden() }
   RequestLines.rows().restrict_to("agency_id = {caller.agency_id}")
+}
+
+pub type Awards {}
+Awards is tables.Shared { name = "award" }
+
+pub fn all_awards(_: Warehouse) -> sql.Rows<Awards> { Awards.rows().read_only() }
+
+pub fn awards(caller: AtAgency) -> sql.Rows<Awards> {
+  Awards.rows().where("agency_id = {caller.agency_id}").read_only()
+}
+
+pub fn awards_to_change(_: Director) -> Writable<Awards> { Awards.rows() }
+
+pub type Reservations {}
+Reservations is tables.Shared { name = "reservation" }
+
+pub fn all_reservations(_: Warehouse) -> Writable<Reservations> { Reservations.rows() }
+
+pub fn reservations(caller: AtAgency) -> sql.Rows<Reservations> {
+  Reservations.rows().where("agency_id = {caller.agency_id}").read_only()
 }

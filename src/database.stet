@@ -1,5 +1,6 @@
 // The tables, and the rules that the database keeps for them.
 import server/db
+import server/db_rules
 import server/idempotency_sql
 
 pub type Migrations {}
@@ -77,6 +78,49 @@ pub Migrations is db.Schema {
           packs bigint not null check (packs >= 0),
           substitute text not null,
           primary key (month, agency_id, size))
+        """,
+    ),
+    // The foreign key ties `requested` to the request, which then can't shrink below its award.
+    db.step(
+      "create_award",
+      """
+        alter table request_line add unique (month, agency_id, size, packs);
+        create table award (
+          month text not null,
+          agency_id bigint not null,
+          size text not null,
+          requested bigint not null,
+          exact bigint not null check (exact >= 0),
+          larger bigint not null check (larger >= 0),
+          smaller bigint not null check (smaller >= 0),
+          primary key (month, agency_id, size),
+          constraint award_has_request foreign key (month, agency_id, size, requested)
+            references request_line (month, agency_id, size, packs),
+          constraint award_within_request check (exact + larger + smaller <= requested))
+        """,
+    ),
+    db.step(
+      "create_reservation",
+      """
+        create table reservation (
+          month text not null references cycle,
+          agency_id bigint not null references agency,
+          size text not null references stock,
+          allocated bigint not null check (allocated > 0),
+          collected bigint not null default 0 check (collected >= 0),
+          returned bigint not null default 0 check (returned >= 0),
+          waiting bigint not null generated always as (allocated - collected - returned) stored,
+          primary key (month, agency_id, size),
+          constraint packs_leave_once check (collected + returned <= allocated));
+        create index reservation_waiting on reservation (size) where waiting > 0
+        """,
+    ),
+    db_rules.always(
+      "reserved_packs_are_on_hand",
+      "stock",
+      """
+        on_hand >= (
+          select coalesce(sum(waiting), 0) from reservation where size = stock.size and waiting > 0)
         """,
     ),
   ]

@@ -10,9 +10,11 @@ import server/http
 import ./access { Role }
 import ./accounts
 import ./agencies
+import ./awards
 import ./database
 import ./months
 import ./requests
+import ./reservations
 import ./stock
 
 fn add_routes(edit router: http.Router<Text>) {
@@ -21,6 +23,8 @@ fn add_routes(edit router: http.Router<Text>) {
   stock.add_routes(edit router)
   months.add_routes(edit router)
   requests.add_routes(edit router)
+  awards.add_routes(edit router)
+  reservations.add_routes(edit router)
   router.health("/healthz", () => true)
 }
 

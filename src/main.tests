@@ -2,6 +2,7 @@
 // clock starts on 2027-03-01.
 import json
 import keys { FakeKeys }
+import tasks
 import server/db { Schema }
 import server/scenarios { Reply, TestClient, anonymous, as_user }
 import server/test_db
@@ -227,5 +228,75 @@ test "an agency's request is changed by itself or a director, and hidden from ot
 
     manna.ask(march, [])
     expect haven.client.get(path).int_at("lines.size") == 1
+  })
+}
+
+// ## Allocating
+
+fn act_on(month: Str, action: Str) -> Reply { director().post("/months/{month}/{action}", "") }
+
+fn allocate(month: Str) {
+  expect act_on(month, "allocate").text_at("status") == "allocated"
+}
+
+fn Partner.allocation(self, month: Str) -> Reply { @client.get(@path(month, "allocation")) }
+
+test "a scarce size is shared, a neighbor fills a gap, and the packs are reserved" {
+  with_server(() => {
+    (haven, manna) = (add_partner("Haven"), add_partner("Manna"))
+    donate("5", 15)
+    donate("6", 20)
+    open_month(march)
+    manna.ask(march, [("5", 10)])
+    flexible = `{"lines":[{"size":"5","packs":20,"substitute":"larger"},{"size":"6","packs":3}]}`
+    expect haven.send_request(march, flexible).status() == 200
+    allocate(march)
+
+    got = haven.allocation(march)
+    expect got.int_at("awards.0.exact") == 10 and got.int_at("awards.0.larger") == 10
+    expect got.int_at("reservations.size") == 2 and got.int_at("reservations.1.waiting") == 13
+    expect manna.allocation(march).json_at("reservations")
+      == `[{"agency_id":2,"size":"5","allocated":5,"collected":0,"returned":0,"waiting":5}]`
+
+    expect director().get("/months/{march}/awards").int_at("items.size") == 3
+    expect director().get("/months/{march}/reservations").int_at("items.size") == 3
+    expect in_stock("6", "reserved") == 13 and in_stock("6", "available") == 7
+    expect enter_stock("6", -8).text_at("code") == "not_available"
+    expect enter_stock("6", -7).status() == 201
+  })
+}
+
+test "months are allocated once and in order, which fixes their requests" {
+  with_server(() => {
+    haven = add_partner("Haven")
+    open_month(march)
+    open_month(april)
+    expect act_on(april, "allocate").text_at("code") == "out_of_order"
+    allocate(march)
+    expect act_on(march, "allocate").text_at("error")
+      == "That month is allocated, and has to be open."
+    expect act_on(april, "allocate").text_at("code") == "out_of_order"
+    expect director().post("/months", month_json("2027-02")).text_at("code") == "out_of_order"
+    expect haven.send_request(march, lines_json([("5", 1)])).text_at("code") == "wrong_status"
+  })
+}
+
+test "two allocations, a write-off and a smaller request at once promise nothing extra" {
+  with_server(() => {
+    haven = add_partner("Haven")
+    donate("5", 10)
+    open_month(march)
+    haven.ask(march, [("5", 10)])
+    statuses = tasks.map_index(4, i => match i {
+      0 => enter_stock("5", -4).status()
+      1 => haven.send_request(march, lines_json([("5", 8)])).status()
+      else => act_on(march, "allocate").status()
+    })
+
+    expect statuses[0] is 201 | 409 and statuses[1] is 200 | 409
+    expect statuses[2..].sorted() == [200, 409]
+    on_hand = if statuses[0] == 201 { 6 } else { 10 }
+    asked = if statuses[1] == 200 { 8 } else { 10 }
+    expect in_stock("5", "on_hand") == on_hand and in_stock("5", "reserved") == min(on_hand, asked)
   })
 }

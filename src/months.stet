@@ -73,3 +73,20 @@ pub fn require_status(edit tx: Tx, month: YearMonth, wanted: Status) {
     fail error.conflict("That month is {status}, and has to be {wanted}.", code: "wrong_status")
   }
 }
+
+// Months are allocated in order, since each starts from what the one before it left.
+pub fn require_earlier_closed(edit tx: Tx, month: YearMonth) {
+  unfinished = tx.one<YearMonth>(
+    "select month from {access.months()} where month < {month} and status <> 'closed' limit 1"
+  )
+  if unfinished is not none {
+    fail error.conflict("An earlier month hasn't been closed.", code: "out_of_order")
+  }
+}
+
+pub fn set_status(edit tx: Tx, director: Director, month: YearMonth, status: Status) -> Month {
+  tx.must_change(
+    "update {access.months_to_change(director)} set status = {status} where month = {month}"
+  )
+  Month { month, status }
+}

@@ -9,7 +9,7 @@ import server/row_ids { Id }
 import server/verbs { Verbs }
 import ./access { StockEntries, Warehouse }
 import ./inputs { Paging }
-import ./sizes { DiaperSize }
+import ./sizes { DiaperSize, Tally }
 
 pub fn add_routes(edit router: http.Router<Text>) {
   router.query("GET /stock", show_stock)
@@ -17,11 +17,29 @@ pub fn add_routes(edit router: http.Router<Text>) {
   router.change("POST /stock/entries", add_entry)
 }
 
-data Shelf is Json, Row { size: DiaperSize, on_hand: Size }
+// `reserved` packs are waiting for an agency to collect them, and the rest are `available`.
+data Shelf is Json, Row { size: DiaperSize, on_hand: Size, reserved: Size, available: Size }
 data Shelves is Json { sizes: List<Shelf> }
 
+fn shelves(edit tx: Tx, caller: Warehouse) -> List<Shelf> {
+  tx.all<Shelf>("""
+    select size, on_hand, reserved, on_hand - reserved as available
+    from {access.stock(caller)}, lateral (
+      select coalesce(sum(waiting), 0)::bigint as reserved from {access.all_reservations(caller)}
+      where reservation.size = stock.size and waiting > 0) total
+    order by size
+    """)
+}
+
+// The packs that are free to allocate.
+pub fn pool(edit tx: Tx, caller: Warehouse) -> Tally {
+  var available = Tally()
+  for shelf in shelves(edit tx, caller) { available.add(shelf.size, shelf.available) }
+  available
+}
+
 fn show_stock(caller: Warehouse, edit tx: Tx) -> Shelves {
-  Shelves { sizes: tx.all<Shelf>("select * from {access.stock(caller)} order by size") }
+  Shelves { sizes: shelves(edit tx, caller) }
 }
 
 type PackChange = Int
@@ -46,13 +64,13 @@ fn list_entries(caller: Warehouse, paging: Paging) -> Page<Entry> {
 }
 
 fn add_entry(caller: Warehouse, edit tx: Tx, new: NewEntry) -> Created<Entry> {
-  changed = tx.execute_and_count("""
-    update {access.stock(caller)} set on_hand = on_hand + {new.packs}
-    where size = {new.size} and on_hand >= {-new.packs}
-    """)
-  if changed == 0 {
-    fail error.conflict("There aren't that many packs on hand.", code: "not_available")
+  if new.packs < 0 and pool(edit tx, caller).packs_of(new.size) < -new.packs {
+    fail error.conflict("There aren't that many unreserved packs.", code: "not_available")
   }
+
+  tx.must_change(
+    "update {access.stock(caller)} set on_hand = on_hand + {new.packs} where size = {new.size}"
+  )
 
   Created(row.required(tx.execute_one<Entry>("""
     insert into {access.stock_entries(caller)} (size, packs, note, recorded_by)

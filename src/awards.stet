@@ -1,0 +1,94 @@
+// Allocates a month, saves who gets what, and shows it.
+import json { Json }
+import sql { Row }
+import time { YearMonth }
+import server/db { Page, Tx }
+import server/http
+import server/verbs { Verbs }
+import ./access { AtAgency, Director, Warehouse }
+import ./allocation { Award, Request, Substitute }
+import ./inputs { Paging }
+import ./months { Month }
+import ./reservations { Reservation }
+import ./sharing { Packs }
+import ./sizes { DiaperSize }
+import ./stock
+
+pub fn add_routes(edit router: http.Router<Text>) {
+  router.change("POST /months/:month/allocate", allocate_month)
+  router.query("GET /months/:month/awards", list_awards)
+  router.query("GET /months/:month/agencies/:agency_id/allocation", show_allocation)
+}
+
+data Line is Row { agency_id: Int, size: DiaperSize, packs: Packs, substitute: Substitute }
+
+data SavedAward is Json, Row {
+  month: YearMonth,
+  agency_id: Int,
+  size: DiaperSize,
+  requested: Packs,
+  exact: Packs,
+  larger: Packs,
+  smaller: Packs,
+}
+
+fn SavedAward.new(month: YearMonth, award: Award) -> SavedAward {
+  Award { request, exact, larger, smaller } = award
+  SavedAward {
+    month,
+    agency_id: request.agency_id,
+    size: request.size,
+    requested: request.packs,
+    exact,
+    larger,
+    smaller,
+  }
+}
+
+fn allocate_month(director: Director, edit tx: Tx, month: YearMonth) -> Month {
+  months.require_status(edit tx, month, :open)
+  months.require_earlier_closed(edit tx, month)
+
+  warehouse = Warehouse.of_director(director)
+  lines = tx.all<Line>(
+    "select * from {access.all_request_lines(warehouse)} where month = {month} order by agency_id, size"
+  )
+  requests = lines.map(line => Request {
+    agency_id: line.agency_id,
+    size: line.size,
+    packs: line.packs,
+    substitute: line.substitute,
+  })
+
+  awards = allocation.allocate(requests, stock.pool(edit tx, warehouse))
+  _ = tx.insert_all(
+    access.awards_to_change(director),
+    awards.map(award => SavedAward(month, award)),
+  )
+  reservations.reserve(edit tx, warehouse, month, awards)
+  months.set_status(edit tx, director, month, :allocated)
+}
+
+fn list_awards(
+  caller: Warehouse,
+  edit tx: Tx,
+  month: YearMonth,
+  paging: Paging,
+) -> Page<SavedAward> {
+  months.require_known(edit tx, month)
+  awards = access.all_awards(caller).where("month = {month}")
+  tx.page<SavedAward>(awards, "agency_id, size", paging.page())
+}
+
+// `awards` go by the size that was asked for, and `reservations` by the size that's handed over.
+data Allocation is Json { awards: List<SavedAward>, reservations: List<Reservation> }
+
+fn show_allocation(caller: AtAgency, edit tx: Tx, month: YearMonth) -> Allocation {
+  months.require_known(edit tx, month)
+  Allocation {
+    awards: tx.all<SavedAward>(
+      "select * from {access.awards(caller)} where month = {month} order by size"
+    ),
+    reservations: reservations.of_agency(edit tx, caller, month),
+  }
+}

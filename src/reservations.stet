@@ -1,0 +1,69 @@
+// The packs that are set aside for each agency, until it collects them or the month closes.
+import json { Json }
+import sql { Row }
+import time { YearMonth }
+import server/db { Page, Tx }
+import server/http
+import server/verbs { Verbs }
+import ./access { AtAgency, Warehouse }
+import ./allocation { Award }
+import ./inputs { Paging }
+import ./months
+import ./sizes { DiaperSize }
+
+pub fn add_routes(edit router: http.Router<Text>) {
+  router.query("GET /months/:month/reservations", list_reservations)
+}
+
+pub data Reservation {
+  agency_id: Int,
+  size: DiaperSize,
+  allocated: Size,
+  collected: Size,
+  returned: Size,
+  waiting: Size,
+}
+
+pub Reservation is Json
+pub Reservation is Row
+
+fn list_reservations(
+  caller: Warehouse,
+  edit tx: Tx,
+  month: YearMonth,
+  paging: Paging,
+) -> Page<Reservation> {
+  months.require_known(edit tx, month)
+  rows = access.all_reservations(caller).where("month = {month}")
+  tx.page<Reservation>(rows, "agency_id, size", paging.page())
+}
+
+pub fn of_agency(edit tx: Tx, caller: AtAgency, month: YearMonth) -> List<Reservation> {
+  tx.all<Reservation>(
+    "select * from {access.reservations(caller)} where month = {month} order by size"
+  )
+}
+
+data NewReservation is Row { month: YearMonth, agency_id: Int, size: DiaperSize, allocated: Int }
+
+pub fn reserve(edit tx: Tx, caller: Warehouse, month: YearMonth, awards: [Award]) {
+  // With substitutes, up to three of an agency's awards can draw on the same size.
+  var totals = Map<(Int, DiaperSize), Int>()
+  for award in awards {
+    for size in DiaperSize.all {
+      packs = award.packs_of(size)
+      if packs > 0 {
+        totals.get_or_insert((award.request.agency_id, size), 0) += packs
+      }
+    }
+  }
+
+  rows = totals.map(((agency_id, size), allocated) => NewReservation {
+    month,
+    agency_id,
+    size,
+    allocated,
+  })
+
+  _ = tx.insert_all(access.all_reservations(caller), rows)
+}
