@@ -59,6 +59,11 @@ pub AtAgency is verbs.Caller<Text> {
   }
 }
 
+pub fn AtAgency.as_warehouse(self) -> Warehouse {
+  if @role is not :volunteer | :director { fail error.forbidden() }
+  Warehouse { account_id: @account_id }
+}
+
 // The first migration adds this account, which is a director's.
 const admin_id: Str = "1"
 
@@ -171,4 +176,13 @@ pub fn all_reservations(_: Warehouse) -> Writable<Reservations> { Reservations.r
 
 pub fn reservations(caller: AtAgency) -> sql.Rows<Reservations> {
   Reservations.rows().where("agency_id = {caller.agency_id}").read_only()
+}
+
+pub type Pickups {}
+Pickups is tables.Shared { name = "pickup" }
+
+pub fn all_pickups(_: Warehouse) -> Writable<Pickups> { Pickups.rows() }
+
+pub fn pickups(caller: AtAgency) -> sql.Rows<Pickups> {
+  Pickups.rows().where("agency_id = {caller.agency_id}").read_only()
 }

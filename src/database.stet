@@ -123,5 +123,20 @@ pub Migrations is db.Schema {
           select coalesce(sum(waiting), 0) from reservation where size = stock.size and waiting > 0)
         """,
     ),
+    db.step(
+      "create_pickup",
+      """
+        create table pickup (
+          id bigserial primary key,
+          month text not null,
+          agency_id bigint not null,
+          size text not null,
+          packs bigint not null check (packs > 0),
+          recorded_by bigint not null references account,
+          recorded_at timestamptz not null default now(),
+          foreign key (month, agency_id, size) references reservation);
+        create index pickup_by_agency on pickup (month, agency_id, id)
+        """,
+    ),
   ]
 }

@@ -13,6 +13,7 @@ import ./agencies
 import ./awards
 import ./database
 import ./months
+import ./pickups
 import ./requests
 import ./reservations
 import ./stock
@@ -25,6 +26,7 @@ fn add_routes(edit router: http.Router<Text>) {
   requests.add_routes(edit router)
   awards.add_routes(edit router)
   reservations.add_routes(edit router)
+  pickups.add_routes(edit router)
   router.health("/healthz", () => true)
 }
 

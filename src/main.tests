@@ -300,3 +300,64 @@ test "two allocations, a write-off and a smaller request at once promise nothing
     expect in_stock("5", "on_hand") == on_hand and in_stock("5", "reserved") == min(on_hand, asked)
   })
 }
+
+// ## Pickups
+
+fn pick_up(volunteer: TestClient, partner: Partner, month: Str, lines: [(Str, Int)]) -> Reply {
+  volunteer.post(partner.path(month, "pickups"), lines_json(lines))
+}
+
+// Allocates March, with 4 packs of size 4 and 10 of size 5 reserved for one agency. That's all of
+// size 5, and leaves 16 of size 4.
+fn partner_with_packs_waiting() -> Partner {
+  haven = add_partner("Haven")
+  donate("4", 20)
+  donate("5", 10)
+  open_month(march)
+  haven.ask(march, [("4", 4), ("5", 10)])
+  allocate(march)
+  haven
+}
+
+test "an agency collects its packs over several visits, and no more than those" {
+  with_server(() => {
+    (haven, vi) = (partner_with_packs_waiting(), add_account("vi", :volunteer))
+    expect pick_up(vi, haven, march, [("5", 6)]).int_at("reservations.1.waiting") == 4
+    expect in_stock("5", "on_hand") == 4 and in_stock("5", "reserved") == 4
+
+    expect pick_up(vi, haven, march, [("5", 1), ("4", 5)]).text_at("code") == "not_reserved"
+    expect pick_up(vi, haven, march, [("3", 1)]).text_at("code") == "not_reserved"
+    expect pick_up(vi, haven, march, [("5", Int.max_value())]).text_at("code") == "not_reserved"
+    expect pick_up(vi, haven, march, [("5", 0)]).status() == 400
+    expect pick_up(vi, haven, march, []).status() == 400
+    expect pick_up(haven.client, haven, march, [("5", 1)]).status() == 403
+
+    expect pick_up(vi, haven, march, [("5", 4), ("4", 4)]).status() == 201
+    expect in_stock("5", "on_hand") == 0 and in_stock("4", "on_hand") == 16
+
+    history = haven.client.get(haven.path(march, "pickups"))
+    expect history.int_at("items.size") == 3
+    expect history.int_at("items.0.recorded_by") == vi.get("/me").int_at("id")
+  })
+}
+
+test "volunteers who record pickups at once can't hand over the same packs" {
+  with_server(() => {
+    haven = partner_with_packs_waiting()
+    volunteers = ["vi", "wes", "xia"].map(name => add_account(name, :volunteer))
+    statuses = tasks.map_index(3, i => pick_up(volunteers[i], haven, march, [("5", 4)]).status())
+    expect statuses.sorted() == [201, 201, 409]
+    expect in_stock("5", "on_hand") == 2 and in_stock("5", "reserved") == 2
+  })
+}
+
+test "a pickup that's retried under its key counts once, whatever failed the first time" {
+  set_time_limit(5m)
+  with_server(() => {
+    haven = partner_with_packs_waiting()
+    vi = add_account("vi", :volunteer).with_header("idempotency-key", "first visit")
+    _ = simulate(() => pick_up(vi, haven, march, [("5", 3)]))
+    expect pick_up(vi, haven, march, [("5", 3)]).int_at("reservations.1.collected") == 3
+    expect in_stock("5", "on_hand") == 7 and in_stock("5", "reserved") == 7
+  })
+}

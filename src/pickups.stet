@@ -1,0 +1,70 @@
+// Volunteers record what an agency takes away on each visit.
+import error
+import json { Json }
+import sql { Row }
+import time { YearMonth }
+import server/db { Page, Tx }
+import server/http { Created }
+import server/verbs { Verbs }
+import ./access { AtAgency }
+import ./inputs { Paging }
+import ./months
+import ./reservations { Reservation }
+import ./sizes { DiaperSize }
+
+pub fn add_routes(edit router: http.Router<Text>) {
+  router.query("GET /months/:month/agencies/:agency_id/pickups", list_pickups)
+  router.change("POST /months/:month/agencies/:agency_id/pickups", record_pickup)
+}
+
+data Pickup is Json, Row {
+  id: Int,
+  size: DiaperSize,
+  packs: Size,
+  recorded_by: Int,
+  recorded_at: Moment,
+}
+
+fn list_pickups(caller: AtAgency, edit tx: Tx, month: YearMonth, paging: Paging) -> Page<Pickup> {
+  months.require_known(edit tx, month)
+  tx.page<Pickup>(access.pickups(caller).where("month = {month}"), "id", paging.page())
+}
+
+type SomePacks = Int where it >= 1
+data Line is Json { size: DiaperSize, packs: SomePacks }
+data Visit is Json { lines: List<Line> }
+data Receipt is Json { reservations: List<Reservation> }
+
+// If any line is refused, none is saved.
+fn record_pickup(
+  caller: AtAgency,
+  edit tx: Tx,
+  month: YearMonth,
+  visit: Visit,
+) -> Created<Receipt> {
+  (warehouse, agency_id) = (caller.as_warehouse(), caller.agency_id)
+  if visit.lines.is_empty() { fail error.bad_request("List at least one size.") }
+  inputs.require_distinct(visit.lines.map(line => line.size))
+  months.require_status(edit tx, month, :allocated)
+
+  for line in visit.lines {
+    Line { size, packs } = line
+    changed = tx.execute_and_count("""
+      update {access.all_reservations(warehouse)} set collected = collected + {packs}
+      where month = {month} and agency_id = {agency_id} and size = {size} and waiting >= {packs}
+      """)
+    if changed == 0 {
+      fail error.conflict("That's more of {size} than is waiting for them.", code: "not_reserved")
+    }
+
+    tx.must_change(
+      "update {access.stock(warehouse)} set on_hand = on_hand - {packs} where size = {size}"
+    )
+    tx.execute("""
+      insert into {access.all_pickups(warehouse)} (month, agency_id, size, packs, recorded_by)
+      values ({month}, {agency_id}, {size}, {packs}, {warehouse.account_id})
+      """)
+  }
+
+  Created(Receipt { reservations: reservations.of_agency(edit tx, caller, month) })
+}
