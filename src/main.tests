@@ -361,3 +361,40 @@ test "a pickup that's retried under its key counts once, whatever failed the fir
     expect in_stock("5", "on_hand") == 7 and in_stock("5", "reserved") == 7
   })
 }
+
+// ## Closing and reopening
+
+fn close(month: Str) { expect act_on(month, "close").text_at("status") == "closed" }
+
+test "uncollected packs return to the pool, and go out again next month" {
+  with_server(() => {
+    (haven, manna) = (partner_with_packs_waiting(), add_partner("Manna"))
+    expect pick_up(director(), haven, march, [("5", 3)]).status() == 201
+    close(march)
+    expect haven.allocation(march).int_at("reservations.1.returned") == 7
+    expect in_stock("5", "available") == 7 and in_stock("4", "available") == 20
+    expect pick_up(director(), haven, march, [("5", 1)]).text_at("code") == "wrong_status"
+    expect act_on(march, "close").text_at("code") == "wrong_status"
+
+    open_month(april)
+    expect act_on(april, "close").text_at("code") == "wrong_status"
+    manna.ask(april, [("5", 9)])
+    allocate(april)
+    expect manna.allocation(april).int_at("awards.0.exact") == 7
+  })
+}
+
+test "a pickup at the moment of closing is either collected or returned" {
+  with_server(() => {
+    haven = partner_with_packs_waiting()
+    statuses = tasks.map_index(2, i => match i {
+      0 => act_on(march, "close").status()
+      else => pick_up(director(), haven, march, [("5", 3)]).status()
+    })
+
+    expect statuses[0] == 200 and statuses[1] is 201 | 409
+    left = if statuses[1] == 201 { 7 } else { 10 }
+    expect haven.allocation(march).int_at("reservations.1.returned") == left
+    expect in_stock("5", "on_hand") == left and in_stock("5", "available") == left
+  })
+}

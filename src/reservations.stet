@@ -5,14 +5,15 @@ import time { YearMonth }
 import server/db { Page, Tx }
 import server/http
 import server/verbs { Verbs }
-import ./access { AtAgency, Warehouse }
+import ./access { AtAgency, Director, Warehouse }
 import ./allocation { Award }
 import ./inputs { Paging }
-import ./months
+import ./months { Month }
 import ./sizes { DiaperSize }
 
 pub fn add_routes(edit router: http.Router<Text>) {
   router.query("GET /months/:month/reservations", list_reservations)
+  router.change("POST /months/:month/close", close_month)
 }
 
 pub data Reservation {
@@ -66,4 +67,14 @@ pub fn reserve(edit tx: Tx, caller: Warehouse, month: YearMonth, awards: [Award]
   })
 
   _ = tx.insert_all(access.all_reservations(caller), rows)
+}
+
+// Uncollected packs never left the warehouse, so ending their reservation returns them to the pool.
+fn close_month(director: Director, edit tx: Tx, month: YearMonth) -> Month {
+  months.require_status(edit tx, month, :allocated)
+  rows = access.all_reservations(Warehouse.of_director(director))
+  tx.execute(
+    "update {rows} set returned = allocated - collected where month = {month} and waiting > 0"
+  )
+  months.set_status(edit tx, director, month, :closed)
 }
