@@ -1,4 +1,5 @@
 // Allocates a month, saves who gets what, and shows it.
+import error
 import json { Json }
 import sql { Row }
 import time { YearMonth }
@@ -16,6 +17,7 @@ import ./stock
 
 pub fn add_routes(edit router: http.Router<Text>) {
   router.change("POST /months/:month/allocate", allocate_month)
+  router.change("POST /months/:month/reopen", reopen_month)
   router.query("GET /months/:month/awards", list_awards)
   router.query("GET /months/:month/agencies/:agency_id/allocation", show_allocation)
 }
@@ -67,6 +69,20 @@ fn allocate_month(director: Director, edit tx: Tx, month: YearMonth) -> Month {
   )
   reservations.reserve(edit tx, warehouse, month, awards)
   months.set_status(edit tx, director, month, :allocated)
+}
+
+// Undoes an allocation that was made too soon, as before a donation was entered.
+fn reopen_month(director: Director, edit tx: Tx, month: YearMonth) -> Month {
+  months.require_status(edit tx, month, :allocated)
+  warehouse = Warehouse.of_director(director)
+  pickups = access.all_pickups(warehouse)
+  if tx.one<Int>("select id from {pickups} where month = {month} limit 1") is not none {
+    fail error.conflict("Agencies have already begun to collect.", code: "has_pickups")
+  }
+
+  tx.execute("delete from {access.all_reservations(warehouse)} where month = {month}")
+  tx.execute("delete from {access.awards_to_change(director)} where month = {month}")
+  months.set_status(edit tx, director, month, :open)
 }
 
 fn list_awards(

@@ -398,3 +398,20 @@ test "a pickup at the moment of closing is either collected or returned" {
     expect in_stock("5", "on_hand") == left and in_stock("5", "available") == left
   })
 }
+
+test "a month can be reopened and allocated again, until its first pickup" {
+  with_server(() => {
+    (haven, manna) = (partner_with_packs_waiting(), add_partner("Manna"))
+    expect act_on(march, "reopen").text_at("status") == "open"
+    expect haven.allocation(march).int_at("awards.size") == 0 and in_stock("5", "available") == 10
+
+    manna.ask(march, [("5", 10)])
+    allocate(march)
+    expect haven.allocation(march).int_at("reservations.1.waiting") == 5
+
+    expect pick_up(director(), manna, march, [("5", 1)]).status() == 201
+    expect act_on(march, "reopen").text_at("code") == "has_pickups"
+    close(march)
+    expect act_on(march, "reopen").text_at("code") == "wrong_status"
+  })
+}
