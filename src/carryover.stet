@@ -1,0 +1,80 @@
+// Works out the unmet need that one month passes to the next.
+import ./allocation { Award }
+import ./sharing { Packs }
+import ./sizes { DiaperSize }
+
+pub data NeedKey { agency_id: Int, size: DiaperSize }
+
+// The packs that each agency still lacks, in each size. A need that's met has no entry.
+pub type Needs = Map<NeedKey, Packs>
+
+fn key_of(award: Award) -> NeedKey {
+  NeedKey { agency_id: award.request.agency_id, size: award.request.size }
+}
+
+// A request is taken to include the need that was carried over, so the two aren't added.
+fn left_unmet(carried: Packs, award: Award) -> Packs {
+  require award.total() <= award.request.packs
+
+  max(carried, award.request.packs) - award.total()
+}
+
+pub fn unmet_after(carried: Needs, awards: [Award]) -> Needs {
+  // What was given and what's still unmet cover both the old need and the request, and add up to
+  // just one of them.
+  claim if has_one_award_per_key(awards) {
+    every award in awards {
+      counts_once(
+        award.total() + (result.get(key_of(award)) else 0),
+        carried.get(key_of(award)) else 0,
+        award.request.packs,
+      )
+    }
+  }
+
+  // A need that isn't requested again neither grows nor is forgotten.
+  claim every key: NeedKey {
+    if not awards.any(award => key_of(award) == key) { result.get(key) == carried.get(key) }
+  }
+
+  var unmet = copy carried
+  for at, award in awards {
+    invariant if has_one_award_per_key(awards) {
+      every done in awards[..at] {
+        counts_once(
+          done.total() + (unmet.get(key_of(done)) else 0),
+          carried.get(key_of(done)) else 0,
+          done.request.packs,
+        )
+      }
+    }
+
+    invariant every key: NeedKey {
+      if not awards.any(each => key_of(each) == key) { unmet.get(key) == carried.get(key) }
+    }
+
+    key = key_of(award)
+    packs = left_unmet(carried.get(key) else 0, award)
+    if packs == 0 { _ = unmet.swap_remove(key) } else { unmet[key] = packs }
+  }
+
+  unmet
+}
+
+// Each agency's unmet packs, over all sizes.
+pub fn shortfall_by_agency(needs: Needs) -> Map<Int, Size> {
+  var totals = Map<Int, Size>()
+  for key, packs in needs { totals.get_or_insert(key.agency_id, 0) += packs }
+  totals
+}
+
+pub spec fn counts_once(counted: Int, carried: Int, requested: Int) -> Bool {
+  counted >= carried and counted >= requested and (counted == carried or counted == requested)
+}
+
+// The primary key of the requests' table sees to this.
+pub spec fn has_one_award_per_key(awards: [Award]) -> Bool {
+  every j in 0..awards.size {
+    every i in 0..j { key_of(awards[i]) != key_of(awards[j]) }
+  }
+}
