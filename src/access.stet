@@ -186,3 +186,12 @@ pub fn all_pickups(_: Warehouse) -> Writable<Pickups> { Pickups.rows() }
 pub fn pickups(caller: AtAgency) -> sql.Rows<Pickups> {
   Pickups.rows().where("agency_id = {caller.agency_id}").read_only()
 }
+
+pub type UnmetNeeds {}
+UnmetNeeds is tables.Shared { name = "unmet_need" }
+
+pub fn all_unmet_needs(_: Director) -> Writable<UnmetNeeds> { UnmetNeeds.rows() }
+
+pub fn unmet_needs(caller: AtAgency) -> sql.Rows<UnmetNeeds> {
+  UnmetNeeds.rows().where("agency_id = {caller.agency_id}").read_only()
+}

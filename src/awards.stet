@@ -8,8 +8,10 @@ import server/http
 import server/verbs { Verbs }
 import ./access { AtAgency, Director, Warehouse }
 import ./allocation { Award, Request, Substitute }
+import ./carryover
 import ./inputs { Paging }
 import ./months { Month }
+import ./needs { SizeNeed }
 import ./reservations { Reservation }
 import ./sharing { Packs }
 import ./sizes { DiaperSize }
@@ -29,6 +31,7 @@ data SavedAward is Json, Row {
   agency_id: Int,
   size: DiaperSize,
   requested: Packs,
+  past_shortfall: Size,
   exact: Packs,
   larger: Packs,
   smaller: Packs,
@@ -41,6 +44,7 @@ fn SavedAward.new(month: YearMonth, award: Award) -> SavedAward {
     agency_id: request.agency_id,
     size: request.size,
     requested: request.packs,
+    past_shortfall: request.past_shortfall,
     exact,
     larger,
     smaller,
@@ -55,11 +59,15 @@ fn allocate_month(director: Director, edit tx: Tx, month: YearMonth) -> Month {
   lines = tx.all<Line>(
     "select * from {access.all_request_lines(warehouse)} where month = {month} order by agency_id, size"
   )
+
+  carried = needs.outstanding(edit tx, director)
+  shortfalls = carryover.shortfall_by_agency(carried)
   requests = lines.map(line => Request {
     agency_id: line.agency_id,
     size: line.size,
     packs: line.packs,
     substitute: line.substitute,
+    past_shortfall: shortfalls.get(line.agency_id) else 0,
   })
 
   awards = allocation.allocate(requests, stock.pool(edit tx, warehouse))
@@ -68,6 +76,7 @@ fn allocate_month(director: Director, edit tx: Tx, month: YearMonth) -> Month {
     awards.map(award => SavedAward(month, award)),
   )
   reservations.reserve(edit tx, warehouse, month, awards)
+  needs.save(edit tx, director, month, carryover.unmet_after(carried, awards))
   months.set_status(edit tx, director, month, :allocated)
 }
 
@@ -82,6 +91,7 @@ fn reopen_month(director: Director, edit tx: Tx, month: YearMonth) -> Month {
 
   tx.execute("delete from {access.all_reservations(warehouse)} where month = {month}")
   tx.execute("delete from {access.awards_to_change(director)} where month = {month}")
+  tx.execute("delete from {access.all_unmet_needs(director)} where month = {month}")
   months.set_status(edit tx, director, month, :open)
 }
 
@@ -96,8 +106,13 @@ fn list_awards(
   tx.page<SavedAward>(awards, "agency_id, size", paging.page())
 }
 
-// `awards` go by the size that was asked for, and `reservations` by the size that's handed over.
-data Allocation is Json { awards: List<SavedAward>, reservations: List<Reservation> }
+// `awards` and `unmet` go by the size that was asked for, and `reservations` by the size that's
+// handed over.
+data Allocation is Json {
+  awards: List<SavedAward>,
+  reservations: List<Reservation>,
+  unmet: List<SizeNeed>,
+}
 
 fn show_allocation(caller: AtAgency, edit tx: Tx, month: YearMonth) -> Allocation {
   months.require_known(edit tx, month)
@@ -106,5 +121,6 @@ fn show_allocation(caller: AtAgency, edit tx: Tx, month: YearMonth) -> Allocatio
       "select * from {access.awards(caller)} where month = {month} order by size"
     ),
     reservations: reservations.of_agency(edit tx, caller, month),
+    unmet: needs.of_agency(edit tx, caller, month),
   }
 }

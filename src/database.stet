@@ -138,5 +138,17 @@ pub Migrations is db.Schema {
         create index pickup_by_agency on pickup (month, agency_id, id)
         """,
     ),
+    db.step(
+      "create_unmet_need",
+      """
+        alter table award add past_shortfall bigint not null default 0;
+        create table unmet_need (
+          month text not null references cycle,
+          agency_id bigint not null references agency,
+          size text not null references stock,
+          packs bigint not null check (packs > 0),
+          primary key (month, agency_id, size))
+        """,
+    ),
   ]
 }

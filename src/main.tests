@@ -409,9 +409,70 @@ test "a month can be reopened and allocated again, until its first pickup" {
     allocate(march)
     expect haven.allocation(march).int_at("reservations.1.waiting") == 5
 
+    // The shortfall of an allocation that was undone isn't remembered.
+    expect act_on(march, "reopen").status() == 200
+    donate("5", 10)
+    allocate(march)
+    expect manna.allocation(march).int_at("awards.0.past_shortfall") == 0
+    expect manna.allocation(march).int_at("unmet.size") == 0
+
     expect pick_up(director(), manna, march, [("5", 1)]).status() == 201
     expect act_on(march, "reopen").text_at("code") == "has_pickups"
     close(march)
     expect act_on(march, "reopen").text_at("code") == "wrong_status"
+  })
+}
+
+// ## Shortfalls
+
+// Opens a month, takes one request for each (partner, size, packs), and allocates it.
+fn run_month(month: Str, asked: [(Partner, Str, Int)]) {
+  open_month(month)
+  for (partner, size, packs) in asked { partner.ask(month, [(size, packs)]) }
+  allocate(month)
+}
+
+test "an agency that went short in one size gets extra weight in the next" {
+  with_server(() => {
+    (haven, manna) = (add_partner("Haven"), add_partner("Manna"))
+    run_month(march, [(manna, "4", 10)])
+    close(march)
+
+    donate("5", 25)
+    run_month(april, [(haven, "5", 20), (manna, "5", 20)])
+    expect haven.allocation(april).int_at("awards.0.exact") == 10
+    expect manna.allocation(april).int_at("awards.0.exact") == 15
+    expect manna.allocation(april).int_at("awards.0.past_shortfall") == 10
+  })
+}
+
+test "a need counts once however often it's requested, and gets no packs unless it is" {
+  with_server(() => {
+    haven = add_partner("Haven")
+    for month in [march, april, "2027-05"] {
+      run_month(month, [(haven, "6", 10)])
+      expect haven.allocation(month).json_at("unmet") == `[{"size":"6","packs":10}]`
+      close(month)
+    }
+
+    donate("6", 50)
+    run_month("2027-12", [])
+    expect haven.allocation("2027-12").body
+      == `{"awards":[],"reservations":[],"unmet":[{"size":"6","packs":10}]}`
+    close("2027-12")
+
+    run_month("2028-01", [(haven, "6", 10)])
+    filled = haven.allocation("2028-01")
+    expect filled.int_at("awards.0.past_shortfall") == 10 and filled.int_at("awards.0.exact") == 10
+    expect filled.int_at("unmet.size") == 0
+  })
+}
+
+test "packs that weren't collected aren't a shortfall" {
+  with_server(() => {
+    haven = partner_with_packs_waiting()
+    close(march)
+    run_month(april, [(haven, "5", 1)])
+    expect haven.allocation(april).int_at("awards.0.past_shortfall") == 0
   })
 }
