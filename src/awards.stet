@@ -8,7 +8,7 @@ import server/http
 import server/verbs { Verbs }
 import ./access { AtAgency, Director, Warehouse }
 import ./allocation { Award, Request, Substitute }
-import ./carryover
+import ./carryover { NeedKey }
 import ./inputs { Paging }
 import ./months { Month }
 import ./needs { SizeNeed }
@@ -24,7 +24,13 @@ pub fn add_routes(edit router: http.Router<Text>) {
   router.query("GET /months/:month/agencies/:agency_id/allocation", show_allocation)
 }
 
-data Line is Row { agency_id: Int, size: DiaperSize, packs: Packs, substitute: Substitute }
+data Line is Row {
+  agency_id: Int,
+  size: DiaperSize,
+  packs: Packs,
+  substitute: Substitute,
+  withdraws_carried: Bool,
+}
 
 data SavedAward is Json, Row {
   month: YearMonth,
@@ -60,8 +66,15 @@ fn allocate_month(director: Director, edit tx: Tx, month: YearMonth) -> Month {
     "select * from {access.all_request_lines(warehouse)} where month = {month} order by agency_id, size"
   )
 
-  carried = needs.outstanding(edit tx, director)
+  // A withdrawn need still adds weight this once, since the agency did go short.
+  var carried = needs.outstanding(edit tx, director)
   shortfalls = carryover.shortfall_by_agency(carried)
+  for line in lines {
+    if line.withdraws_carried {
+      _ = carried.swap_remove(NeedKey { agency_id: line.agency_id, size: line.size })
+    }
+  }
+
   requests = lines.map(line => Request {
     agency_id: line.agency_id,
     size: line.size,

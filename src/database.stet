@@ -150,5 +150,9 @@ pub Migrations is db.Schema {
           primary key (month, agency_id, size))
         """,
     ),
+    db.step(
+      "add_withdraws_carried",
+      "alter table request_line add withdraws_carried boolean not null default false",
+    ),
   ]
 }

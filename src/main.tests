@@ -193,7 +193,7 @@ test "a new request replaces the month's last one" {
     haven.ask(april, [("1", 7)])
     haven.ask(march, [("5", 10), ("4", 3)])
 
-    revised = `{"lines":[{"size":"5","packs":12,"substitute":"larger"}]}`
+    revised = `{"lines":[{"size":"5","packs":12,"substitute":"larger","withdraws_carried":true}]}`
     expect haven.send_request(march, revised).body == revised
     expect haven.client.get(haven.path(march, "request")).body == revised
     expect director().get("/months/{march}/requests").int_at("items.0.packs") == 12
@@ -474,5 +474,22 @@ test "packs that weren't collected aren't a shortfall" {
     close(march)
     run_month(april, [(haven, "5", 1)])
     expect haven.allocation(april).int_at("awards.0.past_shortfall") == 0
+  })
+}
+
+test "a need is dropped when the agency withdraws it, and not just by asking for none" {
+  with_server(() => {
+    haven = add_partner("Haven")
+    open_month(march)
+    haven.ask(march, [("3", 2), ("4", 10)])
+    allocate(march)
+    close(march)
+
+    open_month(april)
+    body = `{"lines":[{"size":"3","packs":0},{"size":"4","packs":0,"withdraws_carried":true}]}`
+    expect haven.send_request(april, body).status() == 200
+    allocate(april)
+    expect haven.allocation(april).json_at("unmet") == `[{"size":"3","packs":2}]`
+    expect haven.allocation(april).int_at("awards.0.past_shortfall") == 12
   })
 }

@@ -18,7 +18,14 @@ pub fn add_routes(edit router: http.Router<Text>) {
   router.change("PUT /months/:month/agencies/:agency_id/request", replace_request)
 }
 
-data Line is Json, Row { size: DiaperSize, packs: Packs, substitute: Substitute = :neither }
+data Line is Json, Row {
+  size: DiaperSize,
+  packs: Packs,
+  substitute: Substitute = :neither,
+  // The need that was carried over in this size has gone, so `packs` is all that's needed now.
+  withdraws_carried: Bool = false,
+}
+
 data MonthlyRequest is Json { lines: List<Line> }
 
 data AgencyLine is Json, Row {
@@ -26,6 +33,7 @@ data AgencyLine is Json, Row {
   size: DiaperSize,
   packs: Packs,
   substitute: Substitute,
+  withdraws_carried: Bool,
 }
 
 fn list_requests(
@@ -60,8 +68,10 @@ fn replace_request(
   tx.execute("delete from {lines} where month = {month}")
   for line in request.lines {
     tx.execute("""
-      insert into {lines} (month, agency_id, size, packs, substitute)
-      values ({month}, {caller.agency_id}, {line.size}, {line.packs}, {line.substitute})
+      insert into {lines} (month, agency_id, size, packs, substitute, withdraws_carried)
+      values (
+        {month}, {caller.agency_id}, {line.size}, {line.packs}, {line.substitute},
+        {line.withdraws_carried})
       """)
   }
 
