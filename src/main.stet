@@ -14,6 +14,7 @@ import ./awards
 import ./database
 import ./months
 import ./pickups
+import ./reports
 import ./requests
 import ./reservations
 import ./stock
@@ -27,6 +28,7 @@ fn add_routes(edit router: http.Router<Text>) {
   awards.add_routes(edit router)
   reservations.add_routes(edit router)
   pickups.add_routes(edit router)
+  reports.add_routes(edit router)
   router.health("/healthz", () => true)
 }
 

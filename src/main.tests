@@ -493,3 +493,43 @@ test "a need is dropped when the agency withdraws it, and not just by asking for
     expect haven.allocation(april).int_at("awards.0.past_shortfall") == 12
   })
 }
+
+// ## Reports
+
+test "the director sees unmet need by size and by neighborhood, however that's typed" {
+  with_server(() => {
+    (haven, manna) = (add_partner("Haven", "Delray"), add_partner("Manna", "Corktown"))
+    oasis = add_partner("Oasis", "corktown ")
+    donate("5", 10)
+    run_month(march, [(haven, "5", 10), (manna, "5", 10), (oasis, "6", 3)])
+
+    report = director().get("/months/{march}/unmet-need")
+    expect report.int_at("packs") == 13 and report.int_at("neighborhoods.size") == 2
+    expect report.json_at("sizes") == `[{"size":"5","packs":10},{"size":"6","packs":3}]`
+    expect report.json_at("neighborhoods.0")
+      == `{"name":"Corktown","packs":8,"sizes":[{"size":"5","packs":5},{"size":"6","packs":3}]}`
+    expect report.json_at("neighborhoods.1")
+      == `{"name":"Delray","packs":5,"sizes":[{"size":"5","packs":5}]}`
+
+    expect add_account("vi", :volunteer).get("/months/{march}/unmet-need").status() == 403
+    open_month(april)
+    expect director().get("/months/{april}/unmet-need").text_at("code") == "wrong_status"
+  })
+}
+
+test "the shopping list is the latest unmet need, less what's on the shelf" {
+  with_server(() => {
+    haven = add_partner("Haven")
+    expect director().get("/shopping-list").body == `{"items":[]}`
+    run_month(march, [(haven, "6", 10)])
+    close(march)
+    run_month(april, [(haven, "6", 12)])
+
+    donate("6", 5)
+    expect director().get("/shopping-list").body
+      == `{"month":"2027-04","items":[{"size":"6","unmet":12,"available":5,"to_buy":7}]}`
+    donate("6", 7)
+    expect director().get("/shopping-list").int_at("items.size") == 0
+    expect director().get("/months/{march}/unmet-need").int_at("packs") == 10
+  })
+}

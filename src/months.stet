@@ -60,7 +60,7 @@ pub fn last_allocated(edit tx: Tx) -> YearMonth? {
   )
 }
 
-fn status_of(edit tx: Tx, month: YearMonth) -> Status {
+pub fn status_of(edit tx: Tx, month: YearMonth) -> Status {
   error.found(tx.one<Status>("select status from {access.months()} where month = {month}"))
 }
 
