@@ -35,8 +35,10 @@ fn add_agency(director: Director, edit tx: Tx, details: Details) -> Created<Agen
 
   Created(
     tx.execute_one<Agency>("""
-      insert into {agencies} (name, name_key, neighborhood)
-      values ({details.name}, {unicode.name_key(details.name)}, {details.neighborhood})
+      insert into {agencies} (name, name_key, neighborhood, neighborhood_key)
+      values (
+        {details.name}, {unicode.name_key(details.name)},
+        {details.neighborhood}, {unicode.name_key(details.neighborhood)})
       on conflict (name_key) do nothing returning *
       """)
       else fail name_taken()
@@ -50,7 +52,8 @@ fn change_agency(director: Director, edit tx: Tx, id: Int, details: Details) -> 
 
   error.found(tx.execute_one<Agency>("""
     update {agencies}
-    set name = {details.name}, name_key = {name_key}, neighborhood = {details.neighborhood}
+    set name = {details.name}, name_key = {name_key}, neighborhood = {details.neighborhood},
+      neighborhood_key = {unicode.name_key(details.neighborhood)}
     where id = {id} returning *
     """))
 }

@@ -29,7 +29,8 @@ pub Migrations is db.Schema {
           id bigserial primary key,
           name text not null,
           name_key text not null unique,
-          neighborhood text not null)
+          neighborhood text not null,
+          neighborhood_key text not null)
         """,
     ),
     db.step(

@@ -20,11 +20,11 @@ pub fn add_routes(edit router: http.Router<Text>) {
 }
 
 // One agency's unmet need in one size.
-data LocalNeed is Row { neighborhood: Text, size: DiaperSize, packs: Packs }
+data LocalNeed is Row { neighborhood: Text, neighborhood_key: Text, size: DiaperSize, packs: Packs }
 
 fn local_needs(edit tx: Tx, director: Director, month: YearMonth) -> List<LocalNeed> {
   tx.all<LocalNeed>("""
-    select neighborhood, size, packs
+    select neighborhood, neighborhood_key, size, packs
     from {access.all_unmet_needs(director)}
     join {access.all_agencies(director)} on agency.id = agency_id
     where month = {month} order by agency_id
@@ -48,8 +48,8 @@ fn by_size(unmet: [LocalNeed]) -> List<SizeNeed> {
 
 // The neediest comes first. Each is spelled as its earliest agency spells it.
 fn by_neighborhood(unmet: [LocalNeed]) -> List<Neighborhood> {
-  groups = unmet.group_by(need => unicode.name_key(need.neighborhood))
-  groups
+  unmet
+    .group_by(need => copy need.neighborhood_key)
     .map((_, group) => Neighborhood {
       name: unicode.trim(group[0].neighborhood),
       packs: group.sum(need => need.packs),
