@@ -1,0 +1,162 @@
+#!/usr/bin/env python3
+"""Runs two months through the built server, with as many agencies as it allows, each asking for
+nearly as much as it may of every size. The rules are checked against what the API replies."""
+import http.client
+import json
+import os
+import subprocess
+import time
+from collections import Counter, defaultdict
+from concurrent.futures import ThreadPoolExecutor
+
+AGENCIES = 2_000
+MAX_PACKS = 100_000
+MAX_ENTRY = 1_000_000
+SIZES = ["newborn", "1", "2", "3", "4", "5", "6", "7"]
+SUBSTITUTES = ["neither", "larger", "smaller", "either"]
+TOKEN = "a long token for this script"
+slowest = defaultdict(float)
+
+
+def call(method, path, body=None):
+    started = time.monotonic()
+    connection = http.client.HTTPConnection("127.0.0.1", int(os.environ["PORT"]), timeout=60)
+    headers = {"Authorization": f"Bearer {TOKEN}", "Content-Type": "application/json"}
+    connection.request(method, path, body and json.dumps(body), headers)
+    reply = connection.getresponse()
+    text = reply.read()
+    connection.close()
+    assert reply.status in (200, 201), (method, path, reply.status, text)
+    route = f"{method} {path.split('?')[0].split('/')[-1]}"
+    slowest[route] = max(slowest[route], time.monotonic() - started)
+    return json.loads(text)
+
+
+def all_pages(path):
+    page = call("GET", path)
+    yield from page["items"]
+    while page.get("next"):
+        page = call("GET", f"{path}?after={page['next']}")
+        yield from page["items"]
+
+
+def at_once(action, items):
+    with ThreadPoolExecutor(8) as pool:
+        list(pool.map(action, items))
+
+
+def wait_until_up(server):
+    for _ in range(600):
+        assert server.poll() is None, "the server stopped"
+        try:
+            return call("GET", "/me")
+        except ConnectionError:
+            time.sleep(0.1)
+    raise TimeoutError("the server didn't start")
+
+
+def packs_asked(agency):
+    return MAX_PACKS - agency % 3
+
+
+def substitute(agency):
+    return SUBSTITUTES[agency % 4]
+
+
+def check_awards(awards, stock, carried):
+    """Returns the packs of each size that they hand out."""
+    handed_out, alike = Counter(), defaultdict(list)
+    for award in awards:
+        agency, at = award["agency_id"], SIZES.index(award["size"])
+        assert total(award) <= award["requested"] == packs_asked(agency)
+        assert award["past_shortfall"] == sum(carried[agency, size] for size in SIZES)
+        for fit, step in [("exact", 0), ("larger", 1), ("smaller", -1)]:
+            if award[fit]:
+                assert fit == "exact" or substitute(agency) in (fit, "either")
+                handed_out[SIZES[at + step]] += award[fit]
+        kind = (award["size"], award["requested"], substitute(agency))
+        alike[kind].append((award["past_shortfall"], total(award)))
+
+    for group in alike.values():
+        totals = [packs for _, packs in sorted(group)]
+        assert totals == sorted(totals), "an agency that was shorted more got less"
+
+    # Every size is scarce once substitutes are counted, so all of it goes.
+    assert handed_out == Counter({shelf["size"]: shelf["on_hand"] for shelf in stock})
+    return handed_out
+
+
+def total(award):
+    return award["exact"] + award["larger"] + award["smaller"]
+
+
+def run_month(month, agencies, carried):
+    """Returns the need that's left, by agency and size."""
+    base = f"/months/{month}"
+
+    def ask(agency):
+        line = {"packs": packs_asked(agency), "substitute": substitute(agency)}
+        lines = [{"size": size, **line} for size in SIZES]
+        call("PUT", f"{base}/agencies/{agency}/request", {"lines": lines})
+
+    def collect(agency):
+        lines = [{"size": size, "packs": 1} for size in SIZES]
+        if agency % 2:
+            lines.reverse()
+        call("POST", f"{base}/agencies/{agency}/pickups", {"lines": lines})
+
+    call("POST", "/months", {"month": month})
+    at_once(ask, agencies)
+    stock = call("GET", "/stock")["sizes"]
+    call("POST", f"{base}/allocate")
+    call("POST", f"{base}/reopen")
+    call("POST", f"{base}/allocate")
+
+    awards = list(all_pages(f"{base}/awards"))
+    assert len(awards) == len(list(all_pages(f"{base}/requests"))) == len(agencies) * len(SIZES)
+    reserved = Counter()
+    for reservation in all_pages(f"{base}/reservations"):
+        reserved[reservation["size"]] += reservation["waiting"]
+    assert reserved == check_awards(awards, stock, carried)
+
+    unmet = Counter(carried)
+    for award in awards:
+        key = (award["agency_id"], award["size"])
+        unmet[key] = max(carried[key], award["requested"]) - total(award)
+    report = call("GET", f"{base}/unmet-need")
+    assert sum(each["packs"] for each in report["neighborhoods"]) == sum(unmet.values())
+    items = call("GET", "/shopping-list")["items"]
+    assert sum(item["to_buy"] for item in items) == sum(unmet.values())
+
+    visitors = agencies[:40]
+    at_once(collect, visitors)
+    call("POST", f"{base}/close")
+    for before, after in zip(stock, call("GET", "/stock")["sizes"]):
+        assert after["available"] == after["on_hand"] == before["on_hand"] - len(visitors)
+    return unmet
+
+
+def main():
+    server = subprocess.Popen([os.environ["PROGRAM"]], env={**os.environ, "ADMIN_TOKEN": TOKEN})
+    try:
+        wait_until_up(server)
+        agencies = [
+            call("POST", "/agencies", {"name": f"{n:200}", "neighborhood": f"{n:é>200}"})["id"]
+            for n in range(AGENCIES)
+        ]
+
+        # Size 3 has more than is asked for, so that its neighbors get the rest.
+        for size in SIZES + ["3"] * 210:
+            call("POST", "/stock/entries", {"size": size, "packs": MAX_ENTRY})
+
+        # One agency in five sits out the first month, so that equal requests differ in shortfall.
+        unmet = run_month("2025-01", [agency for agency in agencies if agency % 5], Counter())
+        run_month("2025-02", agencies, unmet)
+    finally:
+        server.terminate()
+        server.wait()
+        for route, seconds in slowest.items():
+            print(f"{seconds:6.2f} s  {route}")
+
+
+main()
