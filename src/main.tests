@@ -2,7 +2,9 @@
 // clock starts on 2027-03-01.
 import json
 import keys { FakeKeys }
+import sql
 import tasks
+import server/access_test { Customer }
 import server/db { Schema }
 import server/scenarios { Reply, TestClient, anonymous, as_user }
 import server/test_db
@@ -97,6 +99,18 @@ test "an agency's account belongs to a real agency, and no other account does" {
     ] {
       expect director().post("/accounts", body).status() == status
     }
+  })
+}
+
+test "there's a limit on agencies" {
+  all_but_one: Sql = """
+    insert into agency (name, name_key, neighborhood, neighborhood_key)
+    select n, n, n, n from generate_series(1, 1999) n
+    """
+  test_db.run(main, database.Migrations.steps, inserts: [all_but_one], () => {
+    expect director().post("/agencies", agency_json("Haven", "Delray")).status() == 201
+    expect director().post("/agencies", agency_json("Manna", "Delray")).text_at("code")
+      == "too_many_agencies"
   })
 }
 
@@ -272,6 +286,7 @@ test "months are allocated once and in order, which fixes their requests" {
     open_month(march)
     open_month(april)
     expect act_on(april, "allocate").text_at("code") == "out_of_order"
+    expect add_account("vi", :volunteer).post("/months/{march}/allocate", "").status() == 403
     allocate(march)
     expect act_on(march, "allocate").text_at("error")
       == "That month is allocated, and has to be open."
@@ -532,4 +547,108 @@ test "the shopping list is the latest unmet need, less what's on the shelf" {
     expect director().get("/shopping-list").int_at("items.size") == 0
     expect director().get("/months/{march}/unmet-need").int_at("packs") == 10
   })
+}
+
+// ## Rules that cover every route
+
+test "an agency sees none of another's allocation or pickups" {
+  with_server(() => {
+    (haven, manna) = (add_partner("Haven"), add_partner("Manna"))
+    donate("5", 5)
+    run_month(march, [(haven, "5", 10)])
+    expect pick_up(director(), haven, march, [("5", 1)]).status() == 201
+    expect pick_up(director(), manna, march, [("5", 1)]).text_at("code") == "not_reserved"
+
+    expect manna.allocation(march).body == `{"awards":[],"reservations":[],"unmet":[]}`
+    expect manna.client.get(manna.path(march, "pickups")).int_at("items.size") == 0
+    expect manna.client.get(manna.path(march, "request")).int_at("lines.size") == 0
+    for leaf in ["allocation", "pickups"] {
+      expect manna.client.get(haven.path(march, leaf)).status() == 404
+    }
+  })
+}
+
+fn is_refused(statement: sql.Statement, rule: Str) -> Bool {
+  with db.Pool = db.new_pool(), db.Db = test_db.of_scene() {
+    _ = db.execute(statement) catch e {
+      if e.cause is :constraint(name) | :foreign_key(name) { return name == rule }
+      return "{e}" == "it broke the rule {rule}"
+    }
+  }
+
+  false
+}
+
+test "the database itself refuses to promise or hand over too much" {
+  with_server(() => {
+    _ = partner_with_packs_waiting()
+    expect is_refused("update award set larger = 1", "award_within_request")
+    expect is_refused("update request_line set packs = 1", "award_has_request")
+    expect is_refused("update reservation set allocated = 11", "reserved_packs_are_on_hand")
+    expect is_refused("update stock set on_hand = 9", "reserved_packs_are_on_hand")
+    expect is_refused(
+      "update reservation set collected = allocated, returned = 1",
+      "packs_leave_once",
+    )
+  })
+}
+
+fn with_december_open(scene: fn()) {
+  with_server(() => {
+    open_month("2027-12")
+    scene()
+  })
+}
+
+// Leaves an agency with an award, a pickup and an unmet need in a month of its own, and a request
+// in an open month.
+fn set_up_agency(name: Str) -> Customer {
+  (partner, volunteer) = (add_partner(name, "near {name}"), add_account("volunteer", :volunteer))
+  own_month = "2027-0{partner.id}"
+  donate("5", 5)
+  run_month(own_month, [(partner, "5", 20)])
+  expect pick_up(volunteer, partner, own_month, [("5", 1)]).status() == 201
+  close(own_month)
+  partner.ask("2027-12", [("6", 3)])
+  for leaf in ["request", "allocation", "pickups"] {
+    expect partner.client.get(partner.path(own_month, leaf)).status() == 200
+  }
+
+  Customer {
+    people: [partner.client],
+    staff: [director(), add_account("deputy", :director), volunteer],
+    staff_only: [
+      "/accounts/*",
+      "/agencies/*",
+      "/stock/*",
+      "/shopping-list",
+      "POST /months",
+      "/months/:month/allocate",
+      "/months/:month/reopen",
+      "/months/:month/close",
+      "/months/:month/requests",
+      "/months/:month/awards",
+      "/months/:month/reservations",
+      "/months/:month/unmet-need",
+      "POST /months/:month/agencies/:agency_id/pickups",
+    ],
+    refused: [
+      (
+        volunteer,
+        "POST PUT DELETE /* except /stock/entries /months/:month/agencies/:agency_id/pickups",
+      ),
+      (volunteer, "GET /accounts"),
+      (volunteer, "GET /shopping-list"),
+    ],
+  }
+}
+
+// This finds each route by itself, including any that's added later.
+test "each route keeps agencies apart, and each role to its own work" {
+  set_time_limit(5m)
+  access_test.run(with_december_open, set_up_agency, [
+    // Every agency has the same months.
+    :shared_reply("GET /months"),
+    :shared_input("/months/*", "month"),
+  ])
 }
