@@ -18,7 +18,11 @@ import ./sizes { DiaperSize }
 import ./stock
 
 pub fn add_routes(edit router: http.Router<Text>) {
-  router.change("POST /months/:month/allocate", allocate_month)
+  // With the most agencies, this can pass the usual CPU limit on a slow machine.
+  router.with(http.Options { cpu: 2s }, group => {
+    group.change("POST /months/:month/allocate", allocate_month)
+  })
+
   router.change("POST /months/:month/reopen", reopen_month)
   router.query("GET /months/:month/awards", list_awards)
   router.query("GET /months/:month/agencies/:agency_id/allocation", show_allocation)

@@ -15,8 +15,11 @@ import ./sizes { DiaperSize, Tally }
 import ./stock
 
 pub fn add_routes(edit router: http.Router<Text>) {
-  router.query("GET /months/:month/unmet-need", show_unmet_need)
-  router.query("GET /shopping-list", show_shopping_list)
+  // With the most agencies, these can pass the usual CPU limit on a slow machine.
+  router.with(http.Options { cpu: 2s }, group => {
+    group.query("GET /months/:month/unmet-need", show_unmet_need)
+    group.query("GET /shopping-list", show_shopping_list)
+  })
 }
 
 // One agency's unmet need in one size.
