@@ -42,9 +42,20 @@ fn Request.takes(self, size: DiaperSize, round: Round) -> Bool {
   allows(@substitute, round) and size.steps_above(@size) == round.steps_up
 }
 
-pub fn Award.total(self) -> Size { @exact + @larger + @smaller }
+pub fn Award.total(self) -> Size {
+  // Every pack that's counted for the agency is counted against the stock.
+  claim if is_as_requested(self) { result == DiaperSize.all.sum(size => @packs_of(size)) }
+
+  @exact + @larger + @smaller
+}
 
 pub fn Award.packs_of(self, size: DiaperSize) -> Packs {
+  // The claims about stock count packs with this, so it has claims of its own.
+  claim if size == @request.size { result == @exact }
+  claim if Int(size) == Int(@request.size) + 1 { result == @larger }
+  claim if Int(size) == Int(@request.size) - 1 { result == @smaller }
+  claim if (Int(size) - Int(@request.size)).abs() > 1 { result == 0 }
+
   match size.steps_above(@request.size) {
     0 => @exact
     1 => @larger
