@@ -12,6 +12,8 @@ SPEC.md leaves these open. Each has the answer that the program gives today.
   crowding out a new agency.
 - **What if a carried-over need isn't requested again?** It gets no packs, since nobody asked. It
   stays in the unmet need until it's filled or the agency withdraws it.
+- **What stops an agency from asking for more than it needs?** Only the director, who can read and
+  replace any request before allocating. A larger request gets a larger share, and a larger shortfall.
 - **Is an agency that doesn't collect its packs "shorted"?** No. The bank had the packs, so they earn
   no extra weight and don't go on the shopping list. That holds for a neighboring size too.
 - **What if packs are lost after they've been allocated?** They can't be written off while they're
@@ -26,3 +28,18 @@ SPEC.md leaves these open. Each has the answer that the program gives today.
 5. An allocation leaves no pack on the shelf that an agency which went short would have taken.
 6. Each allocated pack is handed over once, or goes back to the pool.
 7. An agency never sees or changes another agency's requests.
+
+## Other rules
+- A month moves on when the director says so, and never by the calendar.
+- A month can be opened up to 12 months ahead, but not behind one that has been allocated. Months may
+  be skipped. One can't be allocated until every earlier one has closed, and closing is final.
+- A request can only be changed while its month is open.
+- Packs that are donated or returned after an allocation wait for the next one.
+- A neighboring size that's awarded meets the need of the size that was asked for.
+- Asking for no packs doesn't withdraw a need. One that's withdrawn still adds weight in that month.
+- A pickup is saved whole or not at all, and can't be undone.
+- Agency names are unique, and neighborhoods are grouped, without regard to case or outer spaces.
+- Reports use each agency's neighborhood as it is now, even for a past month.
+- The shopping list only sets a size's own available packs against its need.
+- There can be 2,000 agencies. A request's line can have 100,000 packs, and a stock entry 1,000,000.
+- ADMIN_TOKEN can't be revoked through the API. Change the setting instead.
