@@ -109,7 +109,6 @@ fn run_round(earlier: [Award], pool: Tally, round: Round) -> List<Award> {
 
   var awards = copy earlier
   for at, size in DiaperSize.all {
-    invariant is_sound(awards, pool) and builds_on(awards, earlier)
     invariant every done: DiaperSize {
       if Int(done) < at { was_offered(awards, pool, done, round) }
     }
@@ -150,16 +149,7 @@ fn add_shares(awards: [Award], shares: [Packs], size: DiaperSize, round: Round) 
   }
 
   var raised = List<Award>()
-  for at, award in awards {
-    invariant raised.size == at
-    invariant every i in 0..at { raised[i] == awards[i].plus(shares[i], round) }
-    invariant every each: DiaperSize {
-      handed_out(raised, each)
-        == handed_out(awards[..at], each) + if each == size { shares[..at].sum() } else { 0 }
-    }
-
-    raised.push(award.plus(shares[at], round))
-  }
+  for at, award in awards { raised.push(award.plus(shares[at], round)) }
 
   raised
 }

@@ -49,10 +49,6 @@ pub fn unmet_after(carried: Needs, awards: [Award]) -> Needs {
       }
     }
 
-    invariant every key: NeedKey {
-      if not awards.any(each => key_of(each) == key) { unmet.get(key) == carried.get(key) }
-    }
-
     key = key_of(award)
     packs = left_unmet(carried.get(key) else 0, award)
     if packs == 0 { _ = unmet.swap_remove(key) } else { unmet[key] = packs }

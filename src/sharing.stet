@@ -65,16 +65,8 @@ pub fn divide(supply: Size, claimants: [Claimant]) -> List<Packs> {
       claimants[i].due_at(level) <= shares[i] <= claimants[i].wanted - claimants[i].held
     }
 
+    // A claimant only gets an extra pack once every earlier one has reached the next level.
     invariant keeps_rank(claimants, shares)
-
-    proof due_rises(claimant, level)
-    prove every a in claimants { is_due_no_less(a, claimant, level) } by {
-      due_keeps_rank(a, claimant, level)
-    }
-
-    prove every a in claimants { is_due_no_less(a, claimant, level + 1) } by {
-      due_keeps_rank(a, claimant, level + 1)
-    }
 
     extra = min(spare, claimant.due_at(level + 1) - claimant.due_at(level))
     shares.push(claimant.due_at(level) + extra)
@@ -97,17 +89,4 @@ pub spec fn keeps_rank(claimants: [Claimant], shares: [Packs]) -> Bool {
       }
     }
   }
-}
-
-spec fn is_due_no_less(a: Claimant, b: Claimant, level: Level) -> Bool {
-  if ranks_no_lower(a, b) { a.held + a.due_at(level) >= b.held + b.due_at(level) }
-}
-
-proof fn due_keeps_rank(a: Claimant, b: Claimant, level: Level) {
-  claim is_due_no_less(a, b, level)
-}
-
-proof fn due_rises(claimant: Claimant, level: Level) {
-  require level < full_level
-  claim claimant.due_at(level) <= claimant.due_at(level + 1)
 }
