@@ -75,11 +75,12 @@ pub fn allocate(requests: [Request], pool: Tally) -> List<Award> {
   // Allocations never exceed the packs on hand.
   claim every size: DiaperSize { handed_out(result, size) <= pool.packs_of(size) }
 
-  // Between otherwise equal requests, the agency that was shorted more never gets less.
+  // Between otherwise equal requests, the agency that was shorted more never gets less, either in
+  // all or of the size that they asked for.
   claim every a in result {
     every b in result {
       if are_alike(a.request, b.request) and a.request.past_shortfall > b.request.past_shortfall {
-        a.total() >= b.total()
+        a.total() >= b.total() and a.exact >= b.exact
       }
     }
   }
@@ -93,18 +94,44 @@ pub fn allocate(requests: [Request], pool: Tally) -> List<Award> {
     }
   }
 
+  // While a request lacks any of its own size, all of that size goes to those who asked for it.
+  claim every short in result {
+    if short.exact < short.request.packs {
+      handed_out(result, short.request.size) == pool.packs_of(short.request.size)
+        and every other in result {
+          other.request.size == short.request.size or other.packs_of(short.request.size) == 0
+        }
+    }
+  }
+
+  // Nobody gets a size down while a size up that they would take is left.
+  claim every award in result {
+    every size: DiaperSize {
+      if award.smaller > 0
+          and Int(size) > Int(award.request.size)
+          and would_take(award.request, size) {
+        handed_out(result, size) == pool.packs_of(size)
+      }
+    }
+  }
+
   var ranked = copy requests
   ranked.sort_by_int(request => -request.past_shortfall)
 
   var awards = ranked.map(request => Award { request })
   awards = run_round(awards, pool, :exact)
   awards = run_round(awards, pool, :larger)
-  run_round(awards, pool, :smaller)
+  awards = run_round(awards, pool, :smaller)
+
+  // Without this step, the first claim takes a long search.
+  prove awards.map(award => award.request) == ranked
+  awards
 }
 
 fn run_round(earlier: [Award], pool: Tally, round: Round) -> List<Award> {
   proved require is_sound(earlier, pool)
   claim is_sound(result, pool) and builds_on(result, earlier)
+  claim keeps_other_rounds(result, earlier, round) and keeps_spent_sizes(result, earlier, pool)
   claim every size: DiaperSize { was_offered(result, pool, size, round) }
 
   var awards = copy earlier
@@ -123,6 +150,7 @@ fn run_round(earlier: [Award], pool: Tally, round: Round) -> List<Award> {
 fn offer(awards: [Award], pool: Tally, size: DiaperSize, round: Round) -> List<Award> {
   proved require is_sound(awards, pool)
   claim is_sound(result, pool) and builds_on(result, awards)
+  claim keeps_other_rounds(result, awards, round) and keeps_spent_sizes(result, awards, pool)
   claim was_offered(result, pool, size, round)
 
   left = pool.packs_of(size) - awards.sum(award => award.packs_of(size))
@@ -208,6 +236,24 @@ spec fn builds_on(later: [Award], earlier: [Award]) -> Bool {
       later[at].request == earlier[at].request and later[at].total() >= earlier[at].total()
     })
     and every size: DiaperSize { handed_out(later, size) >= handed_out(earlier, size) }
+}
+
+// A round only adds to its own part of each award.
+spec fn keeps_other_rounds(later: [Award], earlier: [Award], round: Round) -> Bool {
+  later.size == earlier.size and every at in 0..later.size {
+    (round is :exact or later[at].exact == earlier[at].exact)
+      and (round is :larger or later[at].larger == earlier[at].larger)
+      and (round is :smaller or later[at].smaller == earlier[at].smaller)
+  }
+}
+
+// Once a size has run out, everyone's share of it is settled.
+spec fn keeps_spent_sizes(later: [Award], earlier: [Award], pool: Tally) -> Bool {
+  later.size == earlier.size and every size: DiaperSize {
+    if handed_out(earlier, size) == pool.packs_of(size) {
+      every at in 0..later.size { later[at].packs_of(size) == earlier[at].packs_of(size) }
+    }
+  }
 }
 
 spec fn was_offered(awards: [Award], pool: Tally, size: DiaperSize, round: Round) -> Bool {

@@ -61,3 +61,8 @@ test "the smallest and the largest size aren't neighbors" {
   expect outcome([asks(1, :size_7, 5, :either)], [(:newborn, 9)]) == [(0, 0, 0)]
   expect outcome([asks(1, :newborn, 5, :either)], [(:size_7, 9)]) == [(0, 0, 0)]
 }
+
+test "a spare size goes to those who take it as a size up, before those who take it as a size down" {
+  requests = [asks(1, :size_6, 5, :smaller, past_shortfall: 500), asks(2, :size_4, 5, :larger)]
+  expect outcome(requests, [(:size_5, 7)]) == [(0, 0, 2), (0, 5, 0)]
+}

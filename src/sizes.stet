@@ -22,8 +22,19 @@ pub fn DiaperSize.steps_above(self, other: DiaperSize) -> Int { Int(self) - Int(
 // A number of packs of each size.
 pub type Tally { packs: [Size; 8] }
 
-pub fn Tally.new() -> Tally { Tally { packs: [0; 8] } }
+pub fn Tally.new() -> Tally {
+  claim every size: DiaperSize { result.packs_of(size) == 0 }
+
+  Tally { packs: [0; 8] }
+}
 
 pub fn Tally.packs_of(self, size: DiaperSize) -> Size { @packs[Int(size)] }
 
-pub fn Tally.add(edit self, size: DiaperSize, packs: Size) { @packs[Int(size)] += packs }
+pub fn Tally.add(edit self, size: DiaperSize, packs: Size) {
+  // The claims about stock read the pool with `packs_of`, so this also says what that returns.
+  claim every each: DiaperSize {
+    @packs_of(each) == (old self).packs_of(each) + if each == size { packs } else { 0 }
+  }
+
+  @packs[Int(size)] += packs
+}
