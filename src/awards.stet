@@ -7,11 +7,11 @@ import server/db { Page, Tx }
 import server/http
 import server/verbs { Verbs }
 import ./access { AtAgency, Director, Warehouse }
-import ./allocation { Award, Request, Substitute }
-import ./carryover { NeedKey }
+import ./allocation { Award }
 import ./inputs { Paging }
 import ./months { Month }
 import ./needs { SizeNeed }
+import ./planning { Line }
 import ./reservations { Reservation }
 import ./sharing { Packs }
 import ./sizes { DiaperSize }
@@ -26,14 +26,6 @@ pub fn add_routes(edit router: http.Router<Text>) {
   router.change("POST /months/:month/reopen", reopen_month)
   router.query("GET /months/:month/awards", list_awards)
   router.query("GET /months/:month/agencies/:agency_id/allocation", show_allocation)
-}
-
-data Line is Row {
-  agency_id: Int,
-  size: DiaperSize,
-  packs: Packs,
-  substitute: Substitute,
-  withdraws_carried: Bool,
 }
 
 data SavedAward is Json, Row {
@@ -70,30 +62,14 @@ fn allocate_month(director: Director, edit tx: Tx, month: YearMonth) -> Month {
     "select * from {access.all_request_lines(warehouse)} where month = {month} order by agency_id, size"
   )
 
-  // A withdrawn need still adds weight this once, since the agency did go short.
-  var carried = needs.outstanding(edit tx, director)
-  shortfalls = carryover.shortfall_by_agency(carried)
-  for line in lines {
-    if line.withdraws_carried {
-      _ = carried.swap_remove(NeedKey { agency_id: line.agency_id, size: line.size })
-    }
-  }
-
-  requests = lines.map(line => Request {
-    agency_id: line.agency_id,
-    size: line.size,
-    packs: line.packs,
-    substitute: line.substitute,
-    past_shortfall: shortfalls.get(line.agency_id) else 0,
-  })
-
-  awards = allocation.allocate(requests, stock.pool(edit tx, warehouse))
+  carried = needs.outstanding(edit tx, director)
+  plan = planning.plan_month(lines, carried, stock.pool(edit tx, warehouse))
   _ = tx.insert_all(
     access.awards_to_change(director),
-    awards.map(award => SavedAward(month, award)),
+    plan.awards.map(award => SavedAward(month, award)),
   )
-  reservations.reserve(edit tx, warehouse, month, awards)
-  needs.save(edit tx, director, month, carryover.unmet_after(carried, awards))
+  reservations.reserve(edit tx, warehouse, month, plan.awards)
+  needs.save(edit tx, director, month, plan.unmet)
   months.set_status(edit tx, director, month, :allocated)
 }
 

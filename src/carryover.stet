@@ -59,16 +59,23 @@ pub fn unmet_after(carried: Needs, awards: [Award]) -> Needs {
 
 // Each agency's unmet packs, over all sizes.
 pub fn shortfall_by_agency(needs: Needs) -> Map<Int, Size> {
+  claim every agency_id: Int {
+    (result.get(agency_id) else 0) == shortfall_of(needs, agency_id)
+  }
+
   var totals = Map<Int, Size>()
   for key, packs in needs { totals.get_or_insert(key.agency_id, 0) += packs }
   totals
+}
+
+pub spec fn shortfall_of(needs: Needs, agency_id: Int) -> Int {
+  needs.entry_list().sum(need => if need.key.agency_id == agency_id { need.value } else { 0 })
 }
 
 pub spec fn counts_once(counted: Int, carried: Int, requested: Int) -> Bool {
   counted >= carried and counted >= requested and (counted == carried or counted == requested)
 }
 
-// The primary key of the requests' table sees to this.
 pub spec fn has_one_award_per_key(awards: [Award]) -> Bool {
   every j in 0..awards.size {
     every i in 0..j { key_of(awards[i]) != key_of(awards[j]) }

@@ -1,0 +1,144 @@
+// Works out all that a month's allocation saves, from the rows that it loads. So these claims state
+// the rules of what's stored: the request lines, the need that was carried over, and the stock.
+import sql { Row }
+import ./allocation { Award, Request, Substitute, are_alike, handed_out, is_as_requested }
+import ./carryover { NeedKey, Needs, counts_once, shortfall_of }
+import ./sharing { Packs }
+import ./sizes { DiaperSize, Tally }
+
+pub data Line {
+  agency_id: Int,
+  size: DiaperSize,
+  packs: Packs,
+  substitute: Substitute,
+  withdraws_carried: Bool,
+}
+
+pub Line is Row
+
+fn Line.key(self) -> NeedKey {
+  claim result.agency_id == @agency_id and result.size == @size
+
+  NeedKey { agency_id: @agency_id, size: @size }
+}
+
+// Only `plan_month` can make one, and nothing can change it on its way to the database.
+pub type Plan { pub readonly awards: List<Award>, pub readonly unmet: Needs }
+
+pub fn plan_month(lines: [Line], carried: Needs, pool: Tally) -> Plan {
+  // Every line gets an award, and nothing else does.
+  claim result.awards.size == lines.size
+  claim every line in lines {
+    any award in result.awards { is_for(award.request, line) }
+  }
+
+  claim every award in result.awards {
+    any line in lines { is_for(award.request, line) }
+  }
+
+  // No agency gets more than it asked for, and no size goes beyond the stock.
+  claim every award in result.awards { is_as_requested(award) }
+  claim every size: DiaperSize { handed_out(result.awards, size) <= pool.packs_of(size) }
+
+  // A request is weighed by all that its agency went without, even a need that it now withdraws.
+  claim every award in result.awards {
+    award.request.past_shortfall == shortfall_of(carried, award.request.agency_id)
+  }
+
+  // Between otherwise equal requests, the agency that went without more never gets less.
+  claim every a in result.awards {
+    every b in result.awards {
+      if are_alike(a.request, b.request)
+          and shortfall_of(carried, a.request.agency_id)
+            > shortfall_of(carried, b.request.agency_id) {
+        a.total() >= b.total()
+      }
+    }
+  }
+
+  // A need that's requested again counts once, and one that's withdrawn doesn't count.
+  claim if has_one_line_per_key(lines) {
+    every line in lines {
+      every award in result.awards {
+        if is_for(award.request, line) {
+          counts_once(
+            award.total() + (result.unmet.get(line.key()) else 0),
+            if line.withdraws_carried { 0 } else { carried.get(line.key()) else 0 },
+            line.packs,
+          )
+        }
+      }
+    }
+  }
+
+  // A need only changes by its own agency's line for its own size.
+  claim every key: NeedKey {
+    if not lines.any(line => line.key() == key) { result.unmet.get(key) == carried.get(key) }
+  }
+
+  requests = weighed_requests(lines, carried)
+  awards = allocation.allocate(requests, pool)
+  proof keys_stay_distinct(lines, requests, awards)
+  unmet = carryover.unmet_after(without_withdrawn(carried, lines), awards)
+  Plan { awards, unmet }
+}
+
+fn weighed_requests(lines: [Line], carried: Needs) -> List<Request> {
+  claim result.size == lines.size and every at, line in lines { is_for(result[at], line) }
+  claim every request in result {
+    request.past_shortfall == shortfall_of(carried, request.agency_id)
+  }
+
+  shortfalls = carryover.shortfall_by_agency(carried)
+  lines.map(line => Request {
+    agency_id: line.agency_id,
+    size: line.size,
+    packs: line.packs,
+    substitute: line.substitute,
+    past_shortfall: shortfalls.get(line.agency_id) else 0,
+  })
+}
+
+fn without_withdrawn(carried: Needs, lines: [Line]) -> Needs {
+  claim every key: NeedKey {
+    result.get(key) == if is_withdrawn(key, lines) { none } else { carried.get(key) }
+  }
+
+  var kept = copy carried
+  for line in lines {
+    if line.withdraws_carried { _ = kept.swap_remove(line.key()) }
+  }
+
+  kept
+}
+
+spec fn is_withdrawn(key: NeedKey, lines: [Line]) -> Bool {
+  any line in lines { line.withdraws_carried and line.key() == key }
+}
+
+pub spec fn is_for(request: Request, line: Line) -> Bool {
+  Request { agency_id, size, packs, substitute, .. } = request
+  agency_id == line.agency_id
+    and size == line.size
+    and packs == line.packs
+    and substitute == line.substitute
+}
+
+// The primary key of the requests' table sees to this.
+pub spec fn has_one_line_per_key(lines: [Line]) -> Bool {
+  every j in 0..lines.size {
+    every i in 0..j { lines[i].key() != lines[j].key() }
+  }
+}
+
+proof fn keys_stay_distinct(lines: [Line], requests: [Request], awards: [Award]) {
+  require requests.size == lines.size and every at, line in lines { is_for(requests[at], line) }
+  require is_permutation(awards.map(award => award.request), requests)
+  claim if has_one_line_per_key(lines) { carryover.has_one_award_per_key(awards) }
+
+  permutation_distinct(
+    awards.map(award => award.request),
+    requests,
+    request => (request.agency_id, request.size),
+  )
+}
