@@ -68,7 +68,7 @@ fn allocate_month(director: Director, edit tx: Tx, month: YearMonth) -> Month {
     access.awards_to_change(director),
     plan.awards.map(award => SavedAward(month, award)),
   )
-  reservations.reserve(edit tx, warehouse, month, plan.awards)
+  reservations.reserve(edit tx, warehouse, month, plan)
   needs.save(edit tx, director, month, plan.unmet)
   months.set_status(edit tx, director, month, :allocated)
 }

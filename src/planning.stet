@@ -22,8 +22,15 @@ fn Line.key(self) -> NeedKey {
   NeedKey { agency_id: @agency_id, size: @size }
 }
 
+// The packs that each agency may collect, by its id and the size that's handed over.
+pub type Reserved = Map<(Int, DiaperSize), Size>
+
 // Only `plan_month` can make one, and nothing can change it on its way to the database.
-pub type Plan { pub readonly awards: List<Award>, pub readonly unmet: Needs }
+pub type Plan {
+  pub readonly awards: List<Award>,
+  pub readonly reserved: Reserved,
+  pub readonly unmet: Needs,
+}
 
 pub fn plan_month(lines: [Line], carried: Needs, pool: Tally) -> Plan {
   // Every line gets an award, and nothing else does.
@@ -39,6 +46,17 @@ pub fn plan_month(lines: [Line], carried: Needs, pool: Tally) -> Plan {
   // No agency gets more than it asked for, and no size goes beyond the stock.
   claim every award in result.awards { is_as_requested(award) }
   claim every size: DiaperSize { handed_out(result.awards, size) <= pool.packs_of(size) }
+
+  // An agency may collect just what it was awarded, which in all is no more than it asked for.
+  claim every agency_id: Int {
+    every size: DiaperSize {
+      (result.reserved.get((agency_id, size)) else 0) == awarded_to(result.awards, agency_id, size)
+    }
+  }
+
+  claim every agency_id: Int {
+    reserved_for(result.reserved, agency_id) <= asked_by(lines, agency_id)
+  }
 
   // A request is weighed by all that its agency went without, even a need that it now withdraws.
   claim every award in result.awards {
@@ -79,8 +97,14 @@ pub fn plan_month(lines: [Line], carried: Needs, pool: Tally) -> Plan {
   requests = weighed_requests(lines, carried)
   awards = allocation.allocate(requests, pool)
   proof keys_stay_distinct(lines, requests, awards)
+  prove every agency_id: Int {
+    total_awarded_to(awards, agency_id) <= asked_by(lines, agency_id)
+  } by {
+    total_is_within_request(lines, requests, awards, agency_id)
+  }
+
   unmet = carryover.unmet_after(without_withdrawn(carried, lines), awards)
-  Plan { awards, unmet }
+  Plan { awards, reserved: reserve(awards), unmet }
 }
 
 fn weighed_requests(lines: [Line], carried: Needs) -> List<Request> {
@@ -112,6 +136,59 @@ fn without_withdrawn(carried: Needs, lines: [Line]) -> Needs {
   kept
 }
 
+// With substitutes, up to three of an agency's awards can draw on the same size.
+fn reserve(awards: [Award]) -> Reserved {
+  claim every agency_id: Int {
+    every size: DiaperSize {
+      (result.get((agency_id, size)) else 0) == awarded_to(awards, agency_id, size)
+    }
+  }
+
+  // The table has no row for no packs.
+  claim every _, packs in result { packs > 0 }
+
+  var reserved = Reserved()
+  for at, award in awards {
+    invariant every agency_id: Int {
+      every size: DiaperSize {
+        (reserved.get((agency_id, size)) else 0) == awarded_to(awards[..at], agency_id, size)
+      }
+    }
+
+    for done, size in DiaperSize.all {
+      invariant every agency_id: Int {
+        every each: DiaperSize {
+          is_added = agency_id == award.request.agency_id and Int(each) < done
+          (reserved.get((agency_id, each)) else 0)
+            == awarded_to(awards[..at], agency_id, each)
+              + if is_added { award.packs_of(each) } else { 0 }
+        }
+      }
+
+      packs = award.packs_of(size)
+      if packs > 0 {
+        reserved.get_or_insert((award.request.agency_id, size), 0) += packs
+      }
+    }
+  }
+
+  reserved
+}
+
+// ## The terms that the claims use
+
+pub spec fn awarded_to(awards: [Award], agency_id: Int, size: DiaperSize) -> Int {
+  awards.sum(award => if award.request.agency_id == agency_id { award.packs_of(size) } else { 0 })
+}
+
+pub spec fn reserved_for(reserved: Reserved, agency_id: Int) -> Int {
+  DiaperSize.all.sum(size => reserved.get((agency_id, size)) else 0)
+}
+
+pub spec fn asked_by(lines: [Line], agency_id: Int) -> Int {
+  lines.sum(line => if line.agency_id == agency_id { line.packs } else { 0 })
+}
+
 spec fn is_withdrawn(key: NeedKey, lines: [Line]) -> Bool {
   any line in lines { line.withdraws_carried and line.key() == key }
 }
@@ -131,6 +208,8 @@ pub spec fn has_one_line_per_key(lines: [Line]) -> Bool {
   }
 }
 
+// ## Lemmas
+
 proof fn keys_stay_distinct(lines: [Line], requests: [Request], awards: [Award]) {
   require requests.size == lines.size and every at, line in lines { is_for(requests[at], line) }
   require is_permutation(awards.map(award => award.request), requests)
@@ -140,5 +219,38 @@ proof fn keys_stay_distinct(lines: [Line], requests: [Request], awards: [Award])
     awards.map(award => award.request),
     requests,
     request => (request.agency_id, request.size),
+  )
+}
+
+spec fn total_awarded_to(awards: [Award], agency_id: Int) -> Int {
+  DiaperSize.all.sum(size => awarded_to(awards, agency_id, size))
+}
+
+proof fn sizes_add_up(awards: [Award], agency_id: Int) {
+  require every award in awards { is_as_requested(award) }
+  claim total_awarded_to(awards, agency_id)
+    <= awards.sum(award => if award.request.agency_id == agency_id {
+      award.request.packs
+    } else {
+      0
+    })
+}
+
+proof fn total_is_within_request(
+  lines: [Line],
+  requests: [Request],
+  awards: [Award],
+  agency_id: Int,
+) {
+  require requests.size == lines.size and every at, line in lines { is_for(requests[at], line) }
+  require is_permutation(awards.map(award => award.request), requests)
+  require every award in awards { is_as_requested(award) }
+  claim total_awarded_to(awards, agency_id) <= asked_by(lines, agency_id)
+
+  sizes_add_up(awards, agency_id)
+  permutation_sum(
+    awards.map(award => award.request),
+    requests,
+    request => if request.agency_id == agency_id { request.packs } else { 0 },
   )
 }

@@ -24,3 +24,9 @@ test "a month with no requests passes every need on" {
   plan = plan_month([], carried, only_size_5(20))
   expect plan.awards.is_empty() and plan.unmet == carried
 }
+
+test "three awards that draw on one size make one reservation" {
+  lines = [line(1, :size_4, 1), line(1, :size_5, 2), line(1, :size_6, 4), line(2, :size_1, 8)]
+  expect plan_month(lines, Needs(), only_size_5(20)).reserved.map((key, packs) => (key, packs))
+    == [((1, :size_5), 7)]
+}

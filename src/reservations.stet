@@ -6,9 +6,9 @@ import server/db { Page, Tx }
 import server/http
 import server/verbs { Verbs }
 import ./access { AtAgency, Director, Warehouse }
-import ./allocation { Award }
 import ./inputs { Paging }
 import ./months { Month }
+import ./planning { Plan }
 import ./sizes { DiaperSize }
 
 pub fn add_routes(edit router: http.Router<Text>) {
@@ -47,19 +47,8 @@ pub fn of_agency(edit tx: Tx, caller: AtAgency, month: YearMonth) -> List<Reserv
 
 data NewReservation is Row { month: YearMonth, agency_id: Int, size: DiaperSize, allocated: Int }
 
-pub fn reserve(edit tx: Tx, caller: Warehouse, month: YearMonth, awards: [Award]) {
-  // With substitutes, up to three of an agency's awards can draw on the same size.
-  var totals = Map<(Int, DiaperSize), Int>()
-  for award in awards {
-    for size in DiaperSize.all {
-      packs = award.packs_of(size)
-      if packs > 0 {
-        totals.get_or_insert((award.request.agency_id, size), 0) += packs
-      }
-    }
-  }
-
-  rows = totals.map(((agency_id, size), allocated) => NewReservation {
+pub fn reserve(edit tx: Tx, caller: Warehouse, month: YearMonth, plan: Plan) {
+  rows = plan.reserved.map(((agency_id, size), allocated) => NewReservation {
     month,
     agency_id,
     size,
