@@ -155,5 +155,24 @@ pub Migrations is db.Schema {
       "add_withdraws_carried",
       "alter table request_line add withdraws_carried boolean not null default false",
     ),
+    // An agency collects against its reservations, so in each size they have to be what it was
+    // awarded. Sizes are numbered here from 0 for newborn. This is a rule about the month, since
+    // one about each row would double the time that the largest allocation takes.
+    db_rules.always(
+      "reservations_match_awards",
+      "cycle",
+      """
+        not exists (
+          select 1 from (
+            select agency_id, size, 0 as steps_up, -allocated as packs
+            from reservation where month = cycle.month
+            union all
+            select agency_id, size, unnest(array[0, 1, -1]), unnest(array[exact, larger, smaller])
+            from award where month = cycle.month) part
+          where part.packs <> 0
+          group by part.agency_id, right(replace(part.size, 'newborn', '0'), 1)::int + part.steps_up
+          having sum(part.packs) <> 0)
+        """,
+    ),
   ]
 }

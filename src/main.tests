@@ -593,6 +593,20 @@ test "the database itself refuses to promise or hand over too much" {
   })
 }
 
+test "the database refuses a reservation that isn't what the agency was awarded" {
+  with_server(() => {
+    (_, _) = (partner_with_packs_waiting(), add_partner("Manna"))
+    rule = "reservations_match_awards"
+    expect is_refused("update reservation set allocated = 5 where size = 'size_4'", rule)
+    expect is_refused("update reservation set allocated = 3 where size = 'size_4'", rule)
+    expect is_refused("update reservation set agency_id = 2", rule)
+    expect is_refused("insert into reservation values ('2027-03', 2, 'size_4', 1)", rule)
+    expect is_refused("update award set exact = 0, larger = exact where size = 'size_4'", rule)
+    expect is_refused("delete from reservation", rule)
+    expect is_refused("delete from award", rule)
+  })
+}
+
 fn with_december_open(scene: fn()) {
   with_server(() => {
     open_month("2027-12")
