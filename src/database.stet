@@ -174,5 +174,41 @@ pub Migrations is db.Schema {
           having sum(part.packs) <> 0)
         """,
     ),
+    // These account for every pack that has come in. The indexes are for the sums in the first
+    // rule.
+    db.step(
+      "index_stock_entry_by_size",
+      "create index concurrently if not exists stock_entry_by_size on stock_entry (size, packs)",
+    ),
+    db.step(
+      "index_pickup_by_size",
+      "create index concurrently if not exists pickup_by_size on pickup (size, packs)",
+    ),
+    db_rules.always(
+      "stock_adds_up",
+      "stock",
+      """
+        on_hand = (select coalesce(sum(packs), 0) from stock_entry where size = stock.size)
+          - (select coalesce(sum(packs), 0) from pickup where size = stock.size)
+        """,
+    ),
+    db_rules.always(
+      "collected_matches_pickups",
+      "reservation",
+      """
+        collected = (
+          select coalesce(sum(packs), 0) from pickup
+          where month = reservation.month and agency_id = reservation.agency_id
+            and size = reservation.size)
+        """,
+    ),
+    db_rules.always(
+      "packs_only_wait_while_allocated",
+      "cycle",
+      """
+        status = 'allocated'
+          or not exists (select 1 from reservation where month = cycle.month and waiting > 0)
+        """,
+    ),
   ]
 }

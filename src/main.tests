@@ -607,6 +607,41 @@ test "the database refuses a reservation that isn't what the agency was awarded"
   })
 }
 
+test "the database refuses totals that differ from the stock entries and the pickups" {
+  with_server(() => {
+    expect pick_up(director(), partner_with_packs_waiting(), march, [("4", 3)]).status() == 201
+    expect is_refused("update stock set on_hand = on_hand + 1", "stock_adds_up")
+    expect is_refused("update stock set on_hand = 16 where size = 'size_4'", "stock_adds_up")
+    expect is_refused(
+      "insert into stock_entry (size, packs, note, recorded_by) values ('size_1', 1, '', 1)",
+      "stock_adds_up",
+    )
+
+    rule = "collected_matches_pickups"
+    expect is_refused("update reservation set collected = 0", rule)
+    expect is_refused("update reservation set collected = 4", rule)
+    expect is_refused(
+      """
+        with taken as (update stock set on_hand = on_hand - 1 where size = 'size_4')
+        insert into pickup (month, agency_id, size, packs, recorded_by)
+        values ('2027-03', 1, 'size_4', 1, 1)
+        """,
+      rule,
+    )
+  })
+}
+
+test "the database refuses to leave packs waiting in a month that's closed or reopened" {
+  with_server(() => {
+    _ = partner_with_packs_waiting()
+    rule = "packs_only_wait_while_allocated"
+    expect is_refused("update cycle set status = 'closed'", rule)
+    expect is_refused("update cycle set status = 'open'", rule)
+    close(march)
+    expect is_refused("update reservation set returned = returned - 1", rule)
+  })
+}
+
 fn with_december_open(scene: fn()) {
   with_server(() => {
     open_month("2027-12")
