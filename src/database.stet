@@ -210,5 +210,43 @@ pub Migrations is db.Schema {
           or not exists (select 1 from reservation where month = cycle.month and waiting > 0)
         """,
     ),
+    // The proofs start from the needs that `plan_month` is given, and end with those it returns. As
+    // a month is allocated, these two check that the right ones were loaded and saved.
+    db_rules.on_update(
+      "shortfall_is_unmet_need",
+      "cycle",
+      """
+        new.status <> 'allocated' or not exists (
+          select 1 from (
+            select agency_id, past_shortfall, 0 as carried from award where month = new.month
+            union all
+            select agency_id, null, packs from unmet_need
+            where month = (select max(month) from cycle where month < new.month)) part
+          group by part.agency_id
+          having sum(part.carried) <> any(array_agg(part.past_shortfall)))
+        """,
+    ),
+    db_rules.on_update(
+      "need_counts_once",
+      "cycle",
+      """
+        new.status <> 'allocated' or not exists (
+          select 1 from (
+            select agency_id, size, withdraws_carried, packs as asked, 0 as carried, 0 as counted
+            from request_line where month = new.month
+            union all
+            select agency_id, size, false, 0, packs, 0 from unmet_need
+            where month = (select max(month) from cycle where month < new.month)
+            union all
+            select agency_id, size, false, 0, 0, exact + larger + smaller from award
+            where month = new.month
+            union all
+            select agency_id, size, false, 0, 0, packs from unmet_need where month = new.month) part
+          group by part.agency_id, part.size
+          having sum(part.counted) <> greatest(
+            sum(part.asked),
+            case when bool_or(part.withdraws_carried) then 0 else sum(part.carried) end))
+        """,
+    ),
   ]
 }

@@ -642,6 +642,43 @@ test "the database refuses to leave packs waiting in a month that's closed or re
   })
 }
 
+const mark_april_allocated: Sql = "update cycle set status = 'allocated' where month = '2027-04'"
+
+test "the database refuses an allocation that gets last month's need wrong" {
+  with_server(() => {
+    (haven, manna) = (add_partner("Haven"), add_partner("Manna"))
+    run_month(march, [(haven, "5", 10), (manna, "6", 3)])
+    close(march)
+    run_month(april, [(haven, "5", 4)])
+
+    for wrong in [0, 11] {
+      expect is_refused(
+        "with slip as (update award set past_shortfall = {wrong}) {mark_april_allocated}",
+        "shortfall_is_unmet_need",
+      )
+    }
+
+    for wrong in [4, 14] {
+      expect is_refused(
+        """
+          with slip as (
+            update unmet_need set packs = {wrong} where month = '2027-04' and size = 'size_5')
+          {mark_april_allocated}
+          """,
+        "need_counts_once",
+      )
+    }
+
+    expect is_refused(
+      """
+        with slip as (delete from unmet_need where month = '2027-04' and size = 'size_6')
+        {mark_april_allocated}
+        """,
+      "need_counts_once",
+    )
+  })
+}
+
 fn with_december_open(scene: fn()) {
   with_server(() => {
     open_month("2027-12")
