@@ -1,13 +1,15 @@
 // These tests run the real server beside an empty database, on a simulated network and clock. The
 // clock starts on 2027-03-01.
-import json
+import json { Json }
 import keys { FakeKeys }
+import random { Rng }
 import sql
 import tasks
 import server/access_test { Customer }
 import server/db { Schema }
 import server/scenarios { Reply, TestClient, anonymous, as_user }
 import server/test_db
+import ./ledger { Ledger }
 
 with scenarios
 
@@ -546,6 +548,116 @@ test "the shopping list is the latest unmet need, less what's on the shelf" {
     donate("6", 7)
     expect director().get("/shopping-list").int_at("items.size") == 0
     expect director().get("/months/{march}/unmet-need").int_at("packs") == 10
+  })
+}
+
+// ## The server against a plain ledger
+
+// Neighbors, so that substitutes compete for them.
+const drawn_sizes = [5, 6, 7]
+
+data SentLine is Json { size: Text, packs: Int, substitute: Text, withdraws_carried: Bool }
+
+fn enter_drawn_stock(edit model: Ledger, edit rng: Rng) {
+  for size in drawn_sizes {
+    packs = if rng.below(3) == 0 { -1 - rng.below(3) } else { 1 + rng.below(14) }
+    is_saved = model.enter_stock(size, packs)
+    expect enter_stock("{size}", packs).status() == if is_saved { 201 } else { 409 }
+  }
+}
+
+fn Partner.send_drawn_request(self, month: Str, edit rng: Rng) -> List<ledger.Line> {
+  var lines = List<ledger.Line>()
+  for size in drawn_sizes {
+    if rng.below(4) == 0 { continue }
+    lines.push(ledger.Line {
+      agency: @id,
+      size,
+      packs: rng.below(9),
+      substitute: ["neither", "larger", "smaller", "either"][rng.below(4)],
+      withdraws: rng.below(4) == 0,
+    })
+  }
+
+  sent = lines.map(line => SentLine {
+    size: "{line.size}",
+    packs: line.packs,
+    substitute: line.substitute,
+    withdraws_carried: line.withdraws,
+  })
+
+  expect @send_request(month, json.object().put("lines", sent).finish()).status() == 200
+  lines
+}
+
+// A field of the list's item for this size, or 0 if it has none.
+fn for_size(reply: Reply, list: Str, size: Int, field: Str) -> Int {
+  for at in 0..reply.int_at("{list}.size") {
+    if reply.text_at("{list}.{at}.size") == "{size}" { return reply.int_at("{list}.{at}.{field}") }
+  }
+
+  0
+}
+
+fn expect_same_as(model: Ledger, month: Str, partners: [Partner]) {
+  allocations = partners.map(partner => partner.allocation(month))
+  report = director().get("/months/{month}/unmet-need")
+  (shelves, shopping) = (director().get("/stock"), director().get("/shopping-list"))
+  for size in drawn_sizes {
+    for at, partner in partners {
+      expect for_size(allocations[at], "reservations", size, "waiting")
+        == model.waiting(partner.id, size)
+      expect for_size(allocations[at], "unmet", size, "packs") == model.lacks(partner.id, size)
+    }
+
+    waiting = partners.sum(partner => model.waiting(partner.id, size))
+    expect for_size(shelves, "sizes", size, "available") == model.available(size)
+    expect for_size(shelves, "sizes", size, "on_hand") == model.available(size) + waiting
+
+    unmet = partners.sum(partner => model.lacks(partner.id, size))
+    expect for_size(report, "sizes", size, "packs") == unmet
+    expect for_size(shopping, "items", size, "to_buy") == max(unmet - model.available(size), 0)
+  }
+}
+
+test "over several months, the server agrees with a plain ledger" (seed: u64) {
+  set_time_limit(5m)
+  with_server(() => {
+    var rng = random.new(seed), model = Ledger()
+    partners = ["Haven", "Manna", "Oasis"].map(name => add_partner(name))
+    schedule = [march, april, "2027-12", "2028-01"]
+
+    // Every month's requests are in first, so that an allocation has others to confuse its own
+    // with.
+    var asked = List<List<ledger.Line>>()
+    for month in schedule {
+      open_month(month)
+      asked.push(partners.flat_map(partner => partner.send_drawn_request(month, edit rng)))
+    }
+
+    for at, month in schedule {
+      if rng.below(3) == 0 {
+        allocate(month)
+        expect act_on(month, "reopen").status() == 200
+      }
+
+      enter_drawn_stock(edit model, edit rng)
+      allocate(month)
+      model.allocate(asked[at])
+      if rng.below(3) == 0 { enter_drawn_stock(edit model, edit rng) }
+      for _ in 0..10 {
+        (partner, size, packs) =
+          (partners[rng.below(3)], drawn_sizes[rng.below(3)], 1 + rng.below(4))
+        is_saved = model.pick_up(partner.id, size, packs)
+        expect pick_up(director(), partner, month, [("{size}", packs)]).status()
+          == if is_saved { 201 } else { 409 }
+      }
+
+      expect_same_as(model, month, partners)
+      close(month)
+      model.close()
+      expect_same_as(model, month, partners)
+    }
   })
 }
 

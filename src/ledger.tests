@@ -1,0 +1,96 @@
+// A slow, plain diaper bank for main.tests to compare the server with. It's written from README.md,
+// and mustn't import any of the server's code. Agencies and sizes are numbers.
+
+pub data Line { agency: Int, size: Int, packs: Int, substitute: Text, withdraws: Bool }
+
+// One pack that was awarded to the line at this position.
+data Pack { line: Int, size: Int, is_collected: Bool = false }
+
+pub type Ledger {
+  shelves: Map<Int, Int> = Map(),
+  unmet: Map<(Int, Int), Int> = Map(),
+  lines: List<Line> = [],
+  awarded: List<Pack> = [],
+}
+
+pub fn Ledger.new() -> Ledger { Ledger {} }
+
+pub fn Ledger.available(self, size: Int) -> Int { @shelves.get(size) else 0 }
+
+pub fn Ledger.lacks(self, agency: Int, size: Int) -> Int { @unmet.get((agency, size)) else 0 }
+
+pub fn Ledger.waiting(self, agency: Int, size: Int) -> Int {
+  @awarded.count(pack => @is_waiting(pack, agency, size))
+}
+
+fn Ledger.is_waiting(self, pack: Pack, agency: Int, size: Int) -> Bool {
+  @lines[pack.line].agency == agency and pack.size == size and not pack.is_collected
+}
+
+pub fn Ledger.shortfall(self, agency: Int) -> Int {
+  @unmet.map(((whose, _), packs) => if whose == agency { packs } else { 0 }).sum()
+}
+
+fn Ledger.packs_for(self, line: Int) -> Int { @awarded.count(pack => pack.line == line) }
+
+// Returns false if it's refused, as `pick_up` does.
+pub fn Ledger.enter_stock(edit self, size: Int, packs: Int) -> Bool {
+  if @available(size) + packs < 0 { return false }
+  @shelves[size] = @available(size) + packs
+  true
+}
+
+pub fn Ledger.pick_up(edit self, agency: Int, size: Int, packs: Int) -> Bool {
+  if packs > @waiting(agency, size) { return false }
+  for _ in 0..packs {
+    at = @awarded.find_where(pack => @is_waiting(pack, agency, size)) else panic("one is waiting")
+    @awarded[at].is_collected = true
+  }
+
+  true
+}
+
+pub fn Ledger.allocate(edit self, take lines: List<Line>) {
+  @lines = lines
+  for steps_up in [0, 1, -1] {
+    for size in @shelves.keys() {
+      while @available(size) > 0 {
+        line = @next_in_turn(size, steps_up) else break
+        @awarded.push(Pack { line, size })
+        @shelves[size] -= 1
+      }
+    }
+  }
+
+  for at, line in copy @lines {
+    carried = if line.withdraws { 0 } else { @lacks(line.agency, line.size) }
+    @unmet[(line.agency, line.size)] = max(carried, line.packs) - @packs_for(at)
+  }
+}
+
+// The next pack goes to whoever has the fewest for their weight.
+fn Ledger.next_in_turn(self, size: Int, steps_up: Int) -> Int? {
+  var takers = List<Int>()
+  for at, line in @lines {
+    is_allowed = steps_up == 0
+      or line.substitute == "either"
+      or line.substitute == if steps_up == 1 { "larger" } else { "smaller" }
+    if is_allowed and line.size + steps_up == size and @packs_for(at) < line.packs {
+      takers.push(at)
+    }
+  }
+
+  takers.min_by(at => {
+    Line { agency, packs, .. } = @lines[at]
+    weight = min(packs + @shortfall(agency), 2 * packs)
+    (F64(@packs_for(at)) / F64(weight), -@shortfall(agency), agency)
+  })
+}
+
+pub fn Ledger.close(edit self) {
+  for pack in @awarded {
+    if not pack.is_collected { @shelves[pack.size] += 1 }
+  }
+
+  @awarded.clear()
+}
