@@ -9,6 +9,7 @@ import server/access_test { Customer }
 import server/db { Schema }
 import server/scenarios { Reply, TestClient, anonymous, as_user }
 import server/test_db
+import server/two_worlds
 import ./ledger { Ledger }
 
 with scenarios
@@ -677,6 +678,25 @@ test "an agency sees none of another's allocation or pickups" {
     for leaf in ["allocation", "pickups"] {
       expect manna.client.get(haven.path(march, leaf)).status() == 404
     }
+  })
+}
+
+// Once a month is allocated, each share depends on what the others asked for.
+test "while a month is open, no reply to an agency depends on another's request" {
+  set_time_limit(5m)
+  two_worlds.run(with_server, worlds => {
+    (haven, manna) = (add_partner("Haven"), add_partner("Manna"))
+    donate("5", 10)
+    open_month(march)
+    manna.ask(march, [("5", 4)])
+    _ = worlds.secretly(
+      owner: haven.client,
+      outsiders: [manna.client, anonymous()],
+      () => haven.send_request(march, lines_json([("5", 37), ("6", 2)])),
+    )
+    expect manna.client.get(haven.path(march, "request")).status() == 404
+    expect manna.client.put(haven.path(march, "request"), lines_json([])).status() == 404
+    manna.ask(march, [("5", 6)])
   })
 }
 
