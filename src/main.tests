@@ -7,6 +7,7 @@ import sql
 import tasks
 import server/access_test { Customer }
 import server/db { Schema }
+import server/request_search
 import server/scenarios { Reply, TestClient, anonymous, as_user }
 import server/test_db
 import server/two_worlds
@@ -441,6 +442,21 @@ test "a month can be reopened and allocated again, until its first pickup" {
   })
 }
 
+test "of a pickup and a reopening at once, exactly one is saved" {
+  set_time_limit(5m)
+  with_server(() => {
+    haven = partner_with_packs_waiting()
+    statuses = simulate(only: [], () => tasks.map_index(2, i => match i {
+      0 => act_on(march, "reopen").status()
+      else => pick_up(director(), haven, march, [("5", 3)]).status()
+    }))
+
+    expect statuses == [200, 409] or statuses == [409, 201]
+    shelf = (in_stock("5", "on_hand"), in_stock("5", "reserved"))
+    expect shelf == if statuses[0] == 200 { (10, 0) } else { (7, 7) }
+  })
+}
+
 // ## Shortfalls
 
 // Opens a month, takes one request for each (partner, size, packs), and allocates it.
@@ -825,7 +841,9 @@ fn set_up_agency(name: Str) -> Customer {
   own_month = "2027-0{partner.id}"
   donate("5", 5)
   run_month(own_month, [(partner, "5", 20)])
-  expect pick_up(volunteer, partner, own_month, [("5", 1)]).status() == 201
+  expect act_on(own_month, "reopen").status() == 200
+  allocate(own_month)
+  expect pick_up(director(), partner, own_month, [("5", 1)]).status() == 201
   close(own_month)
   partner.ask("2027-12", [("6", 3)])
   for leaf in ["request", "allocation", "pickups"] {
@@ -857,6 +875,7 @@ fn set_up_agency(name: Str) -> Customer {
       ),
       (volunteer, "GET /accounts"),
       (volunteer, "GET /shopping-list"),
+      (volunteer, "GET /months/:month/unmet-need"),
     ],
   }
 }
@@ -869,4 +888,10 @@ test "each route keeps agencies apart, and each role to its own work" {
     :shared_reply("GET /months"),
     :shared_input("/months/*", "month"),
   ])
+}
+
+// A request that the database's rules have to stop gets 500, so its route is missing a refusal.
+test "no generated request breaks a rule or gets 500" (seed: request_search.Seed) {
+  set_time_limit(5m)
+  request_search.run(with_december_open, seed, set_up_agency, requests: 200)
 }
