@@ -47,6 +47,9 @@ pub fn plan_month(lines: [Line], carried: Needs, pool: Tally) -> Plan {
   claim every award in result.awards { is_as_requested(award) }
   claim every size: DiaperSize { handed_out(result.awards, size) <= pool.packs_of(size) }
 
+  // The rest of `allocate`'s claims hold too, so a plan can't keep the rules by giving nothing.
+  claim result.awards == allocation.allocate(weighed_requests(lines, carried), pool)
+
   // An agency may collect just what it was awarded, which in all is no more than it asked for.
   claim every agency_id: Int {
     every size: DiaperSize {
