@@ -217,12 +217,6 @@ proof fn keys_stay_distinct(lines: [Line], requests: [Request], awards: [Award])
   require requests.size == lines.size and every at, line in lines { is_for(requests[at], line) }
   require is_permutation(awards.map(award => award.request), requests)
   claim if has_one_line_per_key(lines) { carryover.has_one_award_per_key(awards) }
-
-  permutation_distinct(
-    awards.map(award => award.request),
-    requests,
-    request => (request.agency_id, request.size),
-  )
 }
 
 spec fn total_awarded_to(awards: [Award], agency_id: Int) -> Int {
