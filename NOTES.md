@@ -19,6 +19,8 @@ SPEC.md leaves these open. Each has the answer that the program gives today.
 - **What if packs are lost after they've been allocated?** They can't be written off while they're
   reserved. Before any pickup, the director can reopen the month and allocate it again. After one,
   the write-off waits for the month's close, and the lost packs count as uncollected.
+- **May an agency infer anything about the others?** A little. Its share of a scarce size hints at
+  what the rest asked for, and the gaps in its pickups' ids hint at how often they collect.
 
 ## What must always hold
 1. No agency gets more than it asked for, or a size that it didn't allow.
@@ -28,6 +30,9 @@ SPEC.md leaves these open. Each has the answer that the program gives today.
 5. An allocation leaves no pack on the shelf that an agency which went short would have taken.
 6. Each allocated pack is handed over once, or goes back to the pool.
 7. An agency never sees or changes another agency's requests.
+8. No substitute takes a size while an agency that asked for that size goes short of it.
+9. The packs on hand are the stock entries less the pickups.
+10. The unmet-need report and the shopping list count each need once.
 
 ## Other rules
 - A month moves on when the director says so, and never by the calendar.

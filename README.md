@@ -65,19 +65,45 @@ A request's line has `size` and `packs`. It may have a `substitute` of `larger`,
 or `neither` (the default). `"withdraws_carried": true` drops the need carried over in that size.
 
 ## What's proved, and what's tested
-**Proved,** of the functions that work out an allocation, for any requests and stock:
+**Proved** of `plan_month`, which works out a month from any requests, carried-over needs and stock:
 - No request gets more than it asked for, or a size that it didn't allow.
+- An agency's reservations are just what it was awarded, and in all no more than it asked for.
 - No size is allocated beyond the packs that are available.
-- Of two requests for the same size, packs and substitutes, the one whose agency was shorted more
-  never gets fewer packs in all.
+- Of two requests for the same size, packs and substitutes, the one whose agency carried over more
+  unmet need never gets fewer packs, either in all or of that size.
 - Every request is considered, and one goes short only if each size that it would take has run out.
-- A carried-over need that's requested again counts once, and one that isn't stays as it was. This
-  takes one request for each agency and size, which the table's key ensures.
+- Nobody gets a size as a substitute while an agency that asked for that size lacks any of it.
+- Nobody gets a size down while a size up that they would take is left.
+- A carried-over need that's requested again counts once, one that's withdrawn is dropped, and any
+  other stays as it was. This takes one request for each agency and size, which the table's key ensures.
 
-**Checked by Postgres on every write:** an award is within its request, reserved packs are on hand,
-and no more packs are collected and returned than were reserved.
+**Proved** of the reports, for any unmet needs and stock:
+- The total, the sizes and the neighborhoods each count every need once, with the others of its own
+  size and neighborhood. A neighborhood's name, and the order of the lists, are only tested.
+- The shopping list has each size that's short once, with just the packs that would meet its need.
 
-**Only tested:** loading those functions' inputs and saving their results, adding up an agency's
-shortfall, the proportions and the order of substitutes, withdrawing a need, pickups, closing and
-reopening, the reports, and who may do what. The tests include simultaneous callers, a crash during
-a pickup, and two months of the largest size through the built server.
+The proofs stop at the database. They don't cover loading those functions' inputs, or saving and
+sending their results, and they say nothing of a call that panics.
+
+**Checked by Postgres at every commit,** whichever route or program wrote:
+- An award is within its request, and in each size an agency's reservation equals its awards.
+- Reserved packs are on hand, and the packs on hand equal the stock entries less the pickups.
+- A reservation's collected packs equal its pickups, and no more are collected and returned than
+  were reserved.
+- Nothing is waiting in a month that's open or closed.
+
+**Checked by Postgres as a month is allocated,** against the needs that the month before it saved:
+each award is weighed by its agency's unmet need, and each need is carried over once.
+
+The migrations that add the rules for every commit check the stored rows too. So if a total was
+edited by hand, repair it before upgrading.
+
+**Only tested:** the rest of loading and saving, the proportions and ties, which of two substitutes
+gets a spare size, that a valid pickup is accepted, when a month may move on or be reopened, and who
+may see or do what. The tests include:
+- several months of drawn requests and pickups, compared with a plain ledger (src/ledger.tests)
+- simultaneous callers, a crash during a pickup, and a search for a request that gets 500
+- every route in every role, and a check that while a month is open, no reply to an agency depends
+  on another's request
+- a bad write for each of Postgres's rules above
+- two months of the largest size, through the built server

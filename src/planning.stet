@@ -25,7 +25,7 @@ fn Line.key(self) -> NeedKey {
 // The packs that each agency may collect, by its id and the size that's handed over.
 pub type Reserved = Map<(Int, DiaperSize), Size>
 
-// Only `plan_month` can make one, and nothing can change it on its way to the database.
+// Other modules can only get one from `plan_month`, and can't change it.
 pub type Plan {
   pub readonly awards: List<Award>,
   pub readonly reserved: Reserved,
