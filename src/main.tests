@@ -58,6 +58,15 @@ test "only a director hands out tokens, and one that's replaced or revoked stops
   })
 }
 
+test "the admin's token can't be issued or revoked, since it's a setting" {
+  with_server(() => {
+    for caller in [director(), add_account("deputy", :director)] {
+      expect caller.post("/accounts/1/token", "").status() == 409
+      expect caller.delete("/accounts/1/token").text_at("code") == "admin_token"
+    }
+  })
+}
+
 // ## Agencies
 
 fn agency_json(name: Str, neighborhood: Str) -> Text {
