@@ -248,5 +248,14 @@ pub Migrations is db.Schema {
             case when bool_or(part.withdraws_carried) then 0 else sum(part.carried) end))
         """,
     ),
+    // A stored token would outlast a change of ADMIN_TOKEN.
+    db.step(
+      "forbid_stored_admin_token",
+      """
+        update account set token_hash = null where id = 1;
+        alter table account
+          add constraint admin_has_no_stored_token check (id <> 1 or token_hash is null)
+        """,
+    ),
   ]
 }

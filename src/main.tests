@@ -67,6 +67,23 @@ test "the admin's token can't be issued or revoked, since it's a setting" {
   })
 }
 
+test "an upgrade ends a token that was stored for the admin, and no other" {
+  earlier_steps = database.Migrations.steps[..22]
+  tokens: Sql = """
+    update account set token_hash = sha256('spare');
+    insert into account (name, role, token_hash) values ('deputy', 'director', sha256('own'))
+    """
+  test_db.run(main, earlier_steps, inserts: [tokens], () => {
+    expect with_token("deputy", "spare").get("/me").status() == 401
+    expect with_token("deputy", "own").get("/me").text_at("name") == "deputy"
+    expect director().get("/me").text_at("name") == "admin"
+    expect is_refused(
+      "update account set token_hash = sha256('spare') where id = 1",
+      "admin_has_no_stored_token",
+    )
+  })
+}
+
 // ## Agencies
 
 fn agency_json(name: Str, neighborhood: Str) -> Text {
