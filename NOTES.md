@@ -47,4 +47,4 @@ SPEC.md leaves these open. Each has the answer that the program gives today.
 - Reports use each agency's neighborhood as it is now, even for a past month.
 - The shopping list only sets a size's own available packs against its need.
 - There can be 2,000 agencies. A request's line can have 100,000 packs, and a stock entry 1,000,000.
-- ADMIN_TOKEN can't be revoked through the API. Change the setting instead.
+- ADMIN_TOKEN is the first account's only token. The API refuses to issue or revoke one for it.

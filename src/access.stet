@@ -65,7 +65,7 @@ pub fn AtAgency.as_warehouse(self) -> Warehouse {
 }
 
 // The first migration adds this account, which is a director's.
-const admin_id: Str = "1"
+pub const admin_id = 1
 
 data TokenOwner is Row { id: Int, role: Role }
 
@@ -76,7 +76,7 @@ pub fn sign_in(request: http.SignInRequest, admin_token: keys.Key) -> auth.SignI
   }
 
   if proof is not none {
-    return auth.by_proof_lookup(proof, _ => :found(copy admin_id, Int(Role.director)))
+    return auth.by_proof_lookup(proof, _ => :found("{admin_id}", Int(Role.director)))
   }
 
   auth.by_hash(request.bearer(), hash => {

@@ -49,6 +49,7 @@ fn add_account(director: Director, edit tx: Tx, new: NewAccount) -> Created<Acco
 
 // The account's last token stops working.
 fn replace_token(director: Director, edit tx: Tx, id: Int) -> http.Response {
+  require_not_admin(id)
   token = auth.new_token()
   tx.must_change(
     "update {access.all_accounts(director)} set token_hash = {token.hash} where id = {id}"
@@ -57,5 +58,12 @@ fn replace_token(director: Director, edit tx: Tx, id: Int) -> http.Response {
 }
 
 fn revoke_token(director: Director, edit tx: Tx, id: Int) {
+  require_not_admin(id)
   tx.must_change("update {access.all_accounts(director)} set token_hash = null where id = {id}")
+}
+
+fn require_not_admin(id: Int) {
+  if id == access.admin_id {
+    fail error.conflict("To change the admin's token, change ADMIN_TOKEN.", code: "admin_token")
+  }
 }
