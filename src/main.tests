@@ -58,6 +58,40 @@ test "only a director hands out tokens, and one that's replaced or revoked stops
   })
 }
 
+// Has `meanwhile` happen once the call has been signed in, and before all of its body has arrived.
+fn call_slowly(
+  client: TestClient,
+  method: Str,
+  path: Str,
+  body: Str,
+  meanwhile: concurrent fn(),
+) -> Reply {
+  (reply, _) = tasks.all(
+    () => client.with_slow_body(500ms).call(method, path, body),
+    () => {
+      scenarios.wait(100ms)
+      meanwhile()
+    },
+  )
+  reply
+}
+
+test "a director can't undo their dismissal with a request that they had already begun" {
+  with_server(() => {
+    reply = call_slowly(
+      add_account("deputy", :director),
+      "POST",
+      "/accounts/2/token",
+      "\{}",
+      () => {
+        expect director().delete("/accounts/2/token").status() == 204
+      },
+    )
+
+    expect reply.status() == 401
+  })
+}
+
 test "the admin's token can't be issued or revoked, since it's a setting" {
   with_server(() => {
     for caller in [director(), add_account("deputy", :director)] {
