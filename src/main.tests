@@ -78,15 +78,9 @@ fn call_slowly(
 
 test "a director can't undo their dismissal with a request that they had already begun" {
   with_server(() => {
-    reply = call_slowly(
-      add_account("deputy", :director),
-      "POST",
-      "/accounts/2/token",
-      "\{}",
-      () => {
-        expect director().delete("/accounts/2/token").status() == 204
-      },
-    )
+    reply = call_slowly(add_account("deputy", :director), "POST", "/accounts/2/token", `{}`, () => {
+      expect director().delete("/accounts/2/token").status() == 204
+    })
 
     expect reply.status() == 401
   })
@@ -773,6 +767,27 @@ test "while a month is open, no reply to an agency depends on another's request"
     expect manna.client.get(haven.path(march, "request")).status() == 404
     expect manna.client.put(haven.path(march, "request"), lines_json([])).status() == 404
     manna.ask(march, [("5", 6)])
+  })
+}
+
+// There's a route here for each kind of caller in access.stet.
+test "a request is refused if its token ends before it runs, and otherwise isn't" {
+  (role, method, path, body) = each(
+    (Role.agency, "GET", "/me", `{}`),
+    (Role.agency, "PUT", "/months/2027-12/agencies/1/request", `{"lines":[]}`),
+    (Role.volunteer, "POST", "/stock/entries", `{"size":"5","packs":1}`),
+    (Role.director, "POST", "/accounts", `{"name":"al","role":"director"}`),
+  )
+  (ending, is_own_token) = (each("DELETE", "POST"), each(true, false))
+  with_december_open(() => {
+    haven = add_partner("Haven")
+    caller = add_account("caller", role, if role is :agency { haven.id } else { none })
+    ended = (if is_own_token { caller } else { haven.client }).get("/me").int_at("id")
+    reply = call_slowly(caller, method, path, body, () => {
+      _ = director().call(ending, "/accounts/{ended}/token", "")
+    })
+
+    expect reply.status() == if is_own_token { 401 } else if method == "POST" { 201 } else { 200 }
   })
 }
 
