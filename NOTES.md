@@ -33,6 +33,7 @@ SPEC.md leaves these open. Each has the answer that the program gives today.
 8. No substitute takes a size while an agency that asked for that size goes short of it.
 9. The packs on hand are the stock entries less the pickups.
 10. The unmet-need report and the shopping list count each need once.
+11. A token that has been revoked or replaced changes nothing more, even by a request that had begun.
 
 ## Other rules
 - A month moves on when the director says so, and never by the calendar.

@@ -6,8 +6,7 @@ import keys
 import sql { Row }
 import server/auth
 import server/db { Tx }
-import server/http { SignedIn }
-import server/row
+import server/http { SignedIn, Staff }
 import server/row_ids
 import server/tables
 import server/verbs
@@ -19,38 +18,70 @@ pub type Role = agency | volunteer | director
 pub Role is Json
 pub Role is Row
 
-pub type Director = http.Staff<Text>
+// What a request signed in with. The admin's token isn't stored, so it has no hash.
+pub type Credential { account_id: Int, token_hash: List<u8>? }
+
+data Affiliation is Row { id: Int, role: Role, agency_id: Int? }
+
+// Every caller's `admit` begins with this, since a token may have ended after `sign_in` saw it.
+fn let_in(edit tx: Tx, by: SignedIn<Credential>) -> Affiliation {
+  tx.one<Affiliation>("""
+    select * from {Accounts.readable(by.owner())}
+    where token_hash is not distinct from {by.id.token_hash}
+    """)
+    else fail error.new(401, code: "token_ended")
+}
+
+// Anyone who has an account.
+pub check Member { by: SignedIn<Credential> }
+
+pub Member is verbs.Caller<Credential> {
+  checks = ["member"]
+
+  fn admit(take by: SignedIn<Credential>, _given: (), edit tx: Tx) -> Member {
+    _ = let_in(edit tx, by)
+    Member { by }
+  }
+}
+
+pub check Director { by: Staff<Credential> }
+
+pub Director is verbs.Caller<Credential> {
+  checks = ["director"]
+
+  fn admit(take by: Staff<Credential>, _given: (), edit tx: Tx) -> Director {
+    _ = let_in(edit tx, http.caller_of_staff(by))
+    Director { by }
+  }
+}
 
 // A volunteer or a director.
 pub check Warehouse { pub account_id: Int }
 
-pub Warehouse is verbs.Caller<Text> {
+pub Warehouse is verbs.Caller<Credential> {
   checks = ["warehouse"]
   role = Int(Role.volunteer)
 
-  fn admit(take by: SignedIn<Text>, _given: (), edit _tx: verbs.NoDatabase) -> Warehouse {
-    Warehouse { account_id: account_number(by.id) }
+  fn admit(take by: SignedIn<Credential>, _given: (), edit tx: Tx) -> Warehouse {
+    Warehouse { account_id: let_in(edit tx, by).id }
   }
 }
 
 pub fn Warehouse.of_director(director: Director) -> Warehouse {
-  Warehouse { account_id: account_number(director.id) }
+  Warehouse { account_id: director.by.id.account_id }
 }
-
-fn account_number(id: Str) -> Int { id.to_int() else panic("sign_in gives an account's id") }
 
 // Someone who may see the agency in the path: one of its own people, a volunteer or a director.
 // Anyone else gets 404, as if it didn't exist.
 pub check AtAgency { pub agency_id: Int, account_id: Int, role: Role }
 
 data AgencyPath { agency_id: Int }
-data Affiliation is Row { id: Int, role: Role, agency_id: Int? }
 
-pub AtAgency is verbs.Caller<Text> {
+pub AtAgency is verbs.Caller<Credential> {
   checks = ["own agency or warehouse"]
 
-  fn admit(take by: SignedIn<Text>, given: AgencyPath, edit tx: Tx) -> AtAgency {
-    account = row.required(tx.one<Affiliation>("select * from {own_account(by)}"))
+  fn admit(take by: SignedIn<Credential>, given: AgencyPath, edit tx: Tx) -> AtAgency {
+    account = let_in(edit tx, by)
     if account.role is :agency and account.agency_id != given.agency_id { fail error.not_found() }
 
     agency_id =
@@ -70,20 +101,23 @@ pub const admin_id = 1
 data TokenOwner is Row { id: Int, role: Role }
 
 // The admin's token is a setting. Every other is stored, as its hash.
-pub fn sign_in(request: http.SignInRequest, admin_token: keys.Key) -> auth.SignIn<Text> {
+pub fn sign_in(request: http.SignInRequest, admin_token: keys.Key) -> auth.SignIn<Credential> {
   proof = auth.verify_key("ADMIN_TOKEN", request.bearer(), admin_token) catch e {
     return auth.key_unavailable(e)
   }
 
   if proof is not none {
-    return auth.by_proof_lookup(proof, _ => :found("{admin_id}", Int(Role.director)))
+    admin = Credential { account_id: admin_id, token_hash: none }
+    return auth.by_proof_lookup_with_id(proof, _ => :found(admin, Int(Role.director)), id_text)
   }
 
-  auth.by_hash(request.bearer(), hash => {
+  auth.by_hash_with_id(request.bearer(), hash => {
     owner = Accounts.whole().find_by_token<TokenOwner>("token_hash", hash) else return :unknown
-    :found("{owner.id}", Int(owner.role))
-  })
+    :found(Credential { account_id: owner.id, token_hash: copy hash[..] }, Int(owner.role))
+  }, id_text)
 }
+
+fn id_text(credential: Credential) -> Text { "{credential.account_id}" }
 
 // ## Tables
 
@@ -101,12 +135,10 @@ pub Accounts is row_ids.Table {
   fn column() -> row_ids.Column { Accounts.whole().ids_in("id") }
 }
 
-pub fn own_account(caller: SignedIn<Text>) -> sql.Rows<Accounts> {
-  Accounts.readable(caller.owner())
-}
+pub fn own_account(caller: Member) -> sql.Rows<Accounts> { Accounts.readable(caller.by.owner()) }
 
 pub fn all_accounts(director: Director) -> Writable<Accounts> {
-  Accounts.whole().for_staff(director)
+  Accounts.whole().for_staff(director.by)
 }
 
 pub type Agencies {}

@@ -8,10 +8,10 @@ import server/http { Created, SignedIn }
 import server/row
 import server/row_ids { Id }
 import server/verbs { Verbs }
-import ./access { Accounts, Director, Role }
+import ./access { Accounts, Director, Member, Role }
 import ./inputs { Name, Paging }
 
-pub fn add_routes(edit router: http.Router<Text>) {
+pub fn add_routes(edit router: http.Router<access.Credential>) {
   router.read("GET /me", show_own_account)
   router.read("GET /accounts", list_accounts)
   router.change("POST /accounts", add_account)
@@ -24,7 +24,7 @@ pub fn add_routes(edit router: http.Router<Text>) {
 data NewAccount is Json { name: Name, role: Role, agency_id: Int? = none }
 data Account is Json, Row { id: Id<Accounts>, name: Text, role: Role, agency_id: Int? }
 
-fn show_own_account(caller: SignedIn<Text>) -> Account {
+fn show_own_account(caller: Member) -> Account {
   row.required(db.one<Account>("select * from {access.own_account(caller)}"))
 }
 

@@ -11,7 +11,7 @@ import server/verbs { Verbs }
 import ./access { Agencies, Director, Warehouse }
 import ./inputs { Name, Paging }
 
-pub fn add_routes(edit router: http.Router<Text>) {
+pub fn add_routes(edit router: http.Router<access.Credential>) {
   router.read("GET /agencies", list_agencies)
   router.change("POST /agencies", add_agency)
   router.change("PUT /agencies/:id", change_agency)

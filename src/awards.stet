@@ -17,7 +17,7 @@ import ./sharing { Packs }
 import ./sizes { DiaperSize }
 import ./stock
 
-pub fn add_routes(edit router: http.Router<Text>) {
+pub fn add_routes(edit router: http.Router<access.Credential>) {
   // With the most agencies, this can pass the usual CPU limit on a slow machine.
   router.with(http.Options { cpu: 2s }, group => {
     group.change("POST /months/:month/allocate", allocate_month)

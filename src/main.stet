@@ -19,7 +19,7 @@ import ./requests
 import ./reservations
 import ./stock
 
-fn add_routes(edit router: http.Router<Text>) {
+fn add_routes(edit router: http.Router<access.Credential>) {
   accounts.add_routes(edit router)
   agencies.add_routes(edit router)
   stock.add_routes(edit router)

@@ -7,10 +7,10 @@ import time { YearMonth }
 import server/db { Page, Tx }
 import server/http { Created, SignedIn }
 import server/verbs { Verbs }
-import ./access { Director }
+import ./access { Director, Member }
 import ./inputs { Paging }
 
-pub fn add_routes(edit router: http.Router<Text>) {
+pub fn add_routes(edit router: http.Router<access.Credential>) {
   router.read("GET /months", list_months)
   router.change("POST /months", open_month)
 }
@@ -26,7 +26,7 @@ pub Month is Row
 // Allocating a mistyped year would lock out every month before it.
 const max_months_ahead = 12
 
-fn list_months(_: SignedIn<Text>, paging: Paging) -> Page<Month> {
+fn list_months(_: Member, paging: Paging) -> Page<Month> {
   db.page<Month>(access.months(), "month desc", paging.page())
 }
 

@@ -12,7 +12,7 @@ import ./months
 import ./reservations { Reservation }
 import ./sizes { DiaperSize }
 
-pub fn add_routes(edit router: http.Router<Text>) {
+pub fn add_routes(edit router: http.Router<access.Credential>) {
   router.query("GET /months/:month/agencies/:agency_id/pickups", list_pickups)
   router.change("POST /months/:month/agencies/:agency_id/pickups", record_pickup)
 }

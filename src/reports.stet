@@ -14,7 +14,7 @@ import ./sharing { Packs }
 import ./sizes { DiaperSize, Tally }
 import ./stock
 
-pub fn add_routes(edit router: http.Router<Text>) {
+pub fn add_routes(edit router: http.Router<access.Credential>) {
   // With the most agencies, these can pass the usual CPU limit on a slow machine.
   router.with(http.Options { cpu: 2s }, group => {
     group.query("GET /months/:month/unmet-need", show_unmet_need)

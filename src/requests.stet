@@ -12,7 +12,7 @@ import ./months
 import ./sharing { Packs }
 import ./sizes { DiaperSize }
 
-pub fn add_routes(edit router: http.Router<Text>) {
+pub fn add_routes(edit router: http.Router<access.Credential>) {
   router.query("GET /months/:month/requests", list_requests)
   router.query("GET /months/:month/agencies/:agency_id/request", show_request)
   router.change("PUT /months/:month/agencies/:agency_id/request", replace_request)

@@ -11,7 +11,7 @@ import ./months { Month }
 import ./planning { Plan }
 import ./sizes { DiaperSize }
 
-pub fn add_routes(edit router: http.Router<Text>) {
+pub fn add_routes(edit router: http.Router<access.Credential>) {
   router.query("GET /months/:month/reservations", list_reservations)
   router.change("POST /months/:month/close", close_month)
 }

@@ -11,7 +11,7 @@ import ./access { StockEntries, Warehouse }
 import ./inputs { Paging }
 import ./sizes { DiaperSize, Tally }
 
-pub fn add_routes(edit router: http.Router<Text>) {
+pub fn add_routes(edit router: http.Router<access.Credential>) {
   router.query("GET /stock", show_stock)
   router.read("GET /stock/entries", list_entries)
   router.change("POST /stock/entries", add_entry)
