@@ -62,3 +62,8 @@ test "matches handing out one pack at a time" (supply: u8, drawn: List<(Few, Few
   claimants = drawn.map(((missing, held, shortfall)) => wants(missing + held, shortfall, held))
   expect divide(supply, claimants).map(packs => Int(packs)) == divide_slowly(supply, claimants)
 }
+
+test "a slightly larger request doesn't get fewer packs, however large they both are" {
+  expect divide(3, [wants(2_001), wants(2_002)]) == [1, 2]
+  expect divide(3, [wants(max_packs, max_packs - 1), wants(max_packs, max_packs)]) == [1, 2]
+}
