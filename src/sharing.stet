@@ -19,7 +19,15 @@ const full_level = 10 * max_packs
 type Level = Int where 0 <= it <= full_level
 
 // Each pack that an agency went without adds to its weight, up to double.
-fn Claimant.weight(self) -> Int { @wanted + min(@past_shortfall, @wanted) }
+fn Claimant.weight(self) -> Int {
+  claim if @past_shortfall > 0 and @wanted > 0 {
+    @wanted < result <= 2 * @wanted
+  } else {
+    result == @wanted
+  }
+
+  @wanted + min(@past_shortfall, @wanted)
+}
 
 // The packs that it's due from this pile.
 fn Claimant.due_at(self, level: Level) -> Packs {
@@ -52,6 +60,15 @@ pub fn divide(supply: Size, claimants: [Claimant]) -> List<Packs> {
     or every at, claimant in claimants { claimant.held + result[at] == claimant.wanted }
 
   claim keeps_rank(claimants, result)
+
+  // No pack goes to one claimant while another, who wants more, has fewer for its weight.
+  claim every j, winner in claimants {
+    every i, other in claimants {
+      if result[j] > 0 and other.held + result[i] < other.wanted {
+        (winner.held + result[j] - 1) * other.weight() <= (other.held + result[i]) * winner.weight()
+      }
+    }
+  }
 
   level = covered_level(supply, claimants)
   var spare = supply - claimants.sum(each => each.due_at(level))

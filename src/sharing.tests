@@ -67,3 +67,12 @@ test "a slightly larger request doesn't get fewer packs, however large they both
   expect divide(3, [wants(2_001), wants(2_002)]) == [1, 2]
   expect divide(3, [wants(max_packs, max_packs - 1), wants(max_packs, max_packs)]) == [1, 2]
 }
+
+test "matches it for large requests that nearly tie" (
+  supply: u8,
+  most: Packs,
+  drawn: List<(Few, Few)>,
+) {
+  claimants = drawn.map(((fewer, shortfall)) => wants(max(most - fewer, 0), shortfall))
+  expect divide(supply, claimants).map(packs => Int(packs)) == divide_slowly(supply, claimants)
+}
