@@ -12,9 +12,11 @@ pub type Packs = Int where 0 <= it <= max_packs
 // `held` is what it has already been given from other piles, which counts toward its share.
 pub data Claimant { wanted: Packs, held: Packs = 0, past_shortfall: Size = 0 } where held <= wanted
 
-// At this level everyone is due all that they want. It's above every weight, so that one step up
-// adds at most one pack to a share.
-const full_level = 10 * max_packs
+const max_weight = 2 * max_packs
+
+// At this level everyone is due all that they want. It's so high that two packs only fall due in
+// the same step if they tie exactly.
+const full_level = max_weight * max_weight
 
 type Level = Int where 0 <= it <= full_level
 
@@ -63,11 +65,7 @@ pub fn divide(supply: Size, claimants: [Claimant]) -> List<Packs> {
 
   // No pack goes to one claimant while another, who wants more, has fewer for its weight.
   claim every j, winner in claimants {
-    every i, other in claimants {
-      if result[j] > 0 and other.held + result[i] < other.wanted {
-        (winner.held + result[j] - 1) * other.weight() <= (other.held + result[i]) * winner.weight()
-      }
-    }
+    every i, other in claimants { is_in_turn(winner, result[j], other, result[i]) }
   }
 
   level = covered_level(supply, claimants)
@@ -79,7 +77,7 @@ pub fn divide(supply: Size, claimants: [Claimant]) -> List<Packs> {
     invariant spare == 0 or shares.sum() == claimants[..at].sum(each => each.due_at(level + 1))
     invariant spare == 0 or every i in 0..at { shares[i] == claimants[i].due_at(level + 1) }
     invariant every i in 0..at {
-      claimants[i].due_at(level) <= shares[i] <= claimants[i].wanted - claimants[i].held
+      claimants[i].due_at(level) <= shares[i] <= claimants[i].due_at(level + 1)
     }
 
     // A claimant only gets an extra pack once every earlier one has reached the next level.
@@ -90,7 +88,19 @@ pub fn divide(supply: Size, claimants: [Claimant]) -> List<Packs> {
     spare -= extra
   }
 
+  prove every j, winner in claimants {
+    every i, other in claimants { is_in_turn(winner, shares[j], other, shares[i]) }
+  } by {
+    one_step_keeps_turns(winner, shares[j], other, shares[i], level)
+  }
+
   shares
+}
+
+pub spec fn is_in_turn(winner: Claimant, won: Packs, other: Claimant, got: Packs) -> Bool {
+  won == 0
+    or other.held + got == other.wanted
+    or (winner.held + won - 1) * other.weight() <= (other.held + got) * winner.weight()
 }
 
 pub spec fn ranks_no_lower(a: Claimant, b: Claimant) -> Bool {
@@ -106,4 +116,30 @@ pub spec fn keeps_rank(claimants: [Claimant], shares: [Packs]) -> Bool {
       }
     }
   }
+}
+
+proof fn one_step_keeps_turns(
+  winner: Claimant,
+  won: Packs,
+  other: Claimant,
+  got: Packs,
+  level: Level,
+) {
+  require level < full_level and won <= winner.due_at(level + 1)
+  require other.due_at(level) <= got <= other.wanted - other.held
+  claim is_in_turn(winner, won, other, got)
+
+  if won > 0 and other.held + got < other.wanted {
+    cross_multiply(winner.held + won - 1, winner.weight(), other.held + got, other.weight(), level)
+  }
+}
+
+proof fn cross_multiply(a: Int, a_weight: Int, b: Int, b_weight: Int, level: Level) {
+  require 0 <= a_weight <= max_weight and 0 < b_weight <= max_weight
+  require a * full_level < a_weight * (level + 1) and b_weight * level <= b * full_level
+  claim a * b_weight <= b * a_weight
+
+  prove a * full_level * b_weight < a_weight * (level + 1) * b_weight
+  prove b_weight * level * a_weight <= b * full_level * a_weight
+  prove a_weight * b_weight <= full_level
 }
