@@ -1,58 +1,13 @@
 #!/usr/bin/env python3
 """Runs two months through the built server, with as many agencies as it allows, each asking for
 nearly as much as it may of every size. The rules are checked against what the API replies."""
-import http.client
-import json
-import os
-import subprocess
-import time
 from collections import Counter, defaultdict
-from concurrent.futures import ThreadPoolExecutor
 
-AGENCIES = 2_000
+from service import AGENCIES, SIZES, all_pages, at_once, call, running
+
 MAX_PACKS = 100_000
 MAX_ENTRY = 1_000_000
-SIZES = ["newborn", "1", "2", "3", "4", "5", "6", "7"]
 SUBSTITUTES = ["neither", "larger", "smaller", "either"]
-TOKEN = "a long token for this script"
-slowest = defaultdict(float)
-
-
-def call(method, path, body=None):
-    started = time.monotonic()
-    connection = http.client.HTTPConnection("127.0.0.1", int(os.environ["PORT"]), timeout=60)
-    headers = {"Authorization": f"Bearer {TOKEN}", "Content-Type": "application/json"}
-    connection.request(method, path, body and json.dumps(body), headers)
-    reply = connection.getresponse()
-    text = reply.read()
-    connection.close()
-    assert reply.status in (200, 201), (method, path, reply.status, text)
-    route = f"{method} {path.split('?')[0].split('/')[-1]}"
-    slowest[route] = max(slowest[route], time.monotonic() - started)
-    return json.loads(text)
-
-
-def all_pages(path):
-    page = call("GET", path)
-    yield from page["items"]
-    while page.get("next"):
-        page = call("GET", f"{path}?after={page['next']}")
-        yield from page["items"]
-
-
-def at_once(action, items):
-    with ThreadPoolExecutor(8) as pool:
-        list(pool.map(action, items))
-
-
-def wait_until_up(server):
-    for _ in range(600):
-        assert server.poll() is None, "the server stopped"
-        try:
-            return call("GET", "/me")
-        except ConnectionError:
-            time.sleep(0.1)
-    raise TimeoutError("the server didn't start")
 
 
 def packs_asked(agency):
@@ -137,9 +92,7 @@ def run_month(month, agencies, carried):
 
 
 def main():
-    server = subprocess.Popen([os.environ["PROGRAM"]], env={**os.environ, "ADMIN_TOKEN": TOKEN})
-    try:
-        wait_until_up(server)
+    with running():
         agencies = [
             call("POST", "/agencies", {"name": f"{n:200}", "neighborhood": f"{n:é>200}"})["id"]
             for n in range(AGENCIES)
@@ -152,11 +105,6 @@ def main():
         # One agency in five sits out the first month, so that equal requests differ in shortfall.
         unmet = run_month("2025-01", [agency for agency in agencies if agency % 5], Counter())
         run_month("2025-02", agencies, unmet)
-    finally:
-        server.terminate()
-        server.wait()
-        for route, seconds in slowest.items():
-            print(f"{seconds:6.2f} s  {route}")
 
 
 main()
