@@ -1,0 +1,52 @@
+#!/usr/bin/env python3
+"""Allocates a month of the largest size in the built server, while other people go on working."""
+import threading
+from concurrent.futures import ThreadPoolExecutor
+
+from service import AGENCIES, SIZES, at_once, call, running
+
+MONTH = "2025-01"
+
+
+def ask(month, agency):
+    lines = [{"size": size, "packs": 100, "substitute": "either"} for size in SIZES]
+    call("PUT", f"/months/{month}/agencies/{agency}/request", {"lines": lines})
+
+
+def enter_stock(size, packs):
+    call("POST", "/stock/entries", {"size": size, "packs": packs})
+
+
+def act_during(action, chores):
+    """Each chore is repeated until the director's action is done. Every call has to succeed."""
+    is_done = threading.Event()
+
+    def repeat(chore):
+        while not is_done.wait(0.5):
+            chore()
+
+    with ThreadPoolExecutor(len(chores)) as pool:
+        workers = [pool.submit(repeat, chore) for chore in chores]
+        try:
+            call("POST", f"/months/{MONTH}/{action}")
+        finally:
+            is_done.set()
+        for worker in workers:
+            worker.result()
+
+
+def main():
+    with running():
+        agencies = [
+            call("POST", "/agencies", {"name": f"{n}", "neighborhood": "Delray"})["id"]
+            for n in range(AGENCIES)
+        ]
+        for size in SIZES:
+            enter_stock(size, 1_000_000)
+        call("POST", "/months", {"month": MONTH})
+        at_once(lambda agency: ask(MONTH, agency), agencies)
+
+        act_during("allocate", [lambda: enter_stock("5", 1)])
+
+
+main()
