@@ -1,11 +1,11 @@
 #!/usr/bin/env python3
-"""Allocates a month of the largest size in the built server, while other people go on working."""
+"""Allocates, reopens and closes a month of the largest size, while other people go on working."""
 import threading
 from concurrent.futures import ThreadPoolExecutor
 
 from service import AGENCIES, SIZES, at_once, call, running
 
-MONTH = "2025-01"
+MONTH, NEXT_MONTH = "2025-01", "2025-02"
 
 
 def ask(month, agency):
@@ -22,7 +22,7 @@ def act_during(action, chores):
     is_done = threading.Event()
 
     def repeat(chore):
-        while not is_done.wait(0.5):
+        while not is_done.wait(0.05):
             chore()
 
     with ThreadPoolExecutor(len(chores)) as pool:
@@ -43,10 +43,20 @@ def main():
         ]
         for size in SIZES:
             enter_stock(size, 1_000_000)
-        call("POST", "/months", {"month": MONTH})
+        for month in MONTH, NEXT_MONTH:
+            call("POST", "/months", {"month": month})
         at_once(lambda agency: ask(MONTH, agency), agencies)
 
-        act_during("allocate", [lambda: enter_stock("5", 1)])
+        chores = [
+            lambda: enter_stock("5", 1),
+            lambda: enter_stock("6", -1),
+            lambda: ask(NEXT_MONTH, agencies[0]),
+            lambda: call("PUT", f"/agencies/{agencies[0]}", {"name": "0", "neighborhood": "Osborn"}),
+            lambda: call("POST", "/accounts", {"name": "vi", "role": "volunteer"}),
+            lambda: call("GET", "/stock"),
+        ]
+        for action in "allocate", "reopen", "allocate", "close":
+            act_during(action, chores)
 
 
 main()
