@@ -25,11 +25,22 @@ data Affiliation is Row { id: Int, role: Role, agency_id: Int? }
 
 // Every caller's `admit` begins with this, since a token may have ended after `sign_in` saw it.
 fn let_in(edit tx: Tx, by: SignedIn<Credential>) -> Affiliation {
+  wait_for_turn(edit tx)
   tx.one<Affiliation>("""
     select * from {Accounts.readable(by.owner())}
     where token_hash is not distinct from {by.id.token_hash}
     """)
     else fail error.new(401, code: "token_ended")
+}
+
+// Changes run one at a time, across all copies of the server. So what a handler has checked is
+// still true when it commits, and no stream of small changes can keep an allocation from finishing.
+// A route that only reads has a snapshot, and doesn't wait.
+fn wait_for_turn(edit tx: Tx) {
+  _ = tx.one<Text>("""
+    select pg_advisory_xact_lock(hashtext(current_schema() || ' changes'))::text
+    where current_setting('transaction_read_only') = 'off'
+    """)
 }
 
 // Anyone who has an account.

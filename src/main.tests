@@ -435,6 +435,15 @@ test "a pickup that's retried under its key counts once, whatever failed the fir
   })
 }
 
+test "a pickup that's sent twice at once under its key counts once" {
+  with_server(() => {
+    haven = partner_with_packs_waiting()
+    vi = add_account("vi", :volunteer).with_header("idempotency-key", "first visit")
+    expect tasks.map_index(2, _ => pick_up(vi, haven, march, [("5", 3)]).status()) == [201, 201]
+    expect in_stock("5", "on_hand") == 7
+  })
+}
+
 // ## Closing and reopening
 
 fn close(month: Str) { expect act_on(month, "close").text_at("status") == "closed" }
@@ -788,6 +797,28 @@ test "a request is refused if its token ends before it runs, and otherwise isn't
     })
 
     expect reply.status() == if is_own_token { 401 } else if method == "POST" { 201 } else { 200 }
+  })
+}
+
+// No constraint keeps this rule, so it shows that changes take turns.
+test "of two directors who dismiss each other at once, exactly one succeeds" {
+  with_server(() => {
+    deputies = ["di", "ed"].map(name => add_account(name, :director))
+
+    // Their transactions only overlap if each finds a connection open.
+    scenarios.set_peer("sql", :slow(20ms))
+    _ = tasks.map_index(8, _ => enter_stock("5", 1))
+    statuses = tasks.map_index(2, i => deputies[i].delete("/accounts/{3 - i}/token").status())
+    expect statuses.sorted() == [204, 401]
+  })
+}
+
+test "a caller who sends slowly doesn't hold up another's change" {
+  with_december_open(() => {
+    haven = add_partner("Haven")
+    (path, body) = (haven.path("2027-12", "request"), lines_json([("5", 1)]))
+    reply = call_slowly(haven.client, "PUT", path, body, () => allocate("2027-12"))
+    expect reply.text_at("code") == "wrong_status"
   })
 }
 

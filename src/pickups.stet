@@ -47,8 +47,7 @@ fn record_pickup(
   inputs.require_distinct(visit.lines.map(line => line.size))
   months.require_status(edit tx, month, :allocated)
 
-  // Every visit locks the stock's rows in the same order, or two at once could deadlock.
-  for line in visit.lines.sorted_by(each => Int(each.size)) {
+  for line in visit.lines {
     Line { size, packs } = line
     changed = tx.execute_and_count("""
       update {access.all_reservations(warehouse)} set collected = collected + {packs}
