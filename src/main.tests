@@ -303,6 +303,19 @@ test "an agency's request is changed by itself or a director, and hidden from ot
   })
 }
 
+test "a request keeps no idempotency key, so an agency can't fill the database with them" {
+  with_server(() => {
+    haven = add_partner("Haven")
+    open_month(march)
+    for key in 0..3 {
+      keyed = haven.client.with_header("idempotency-key", "try {key}")
+      expect keyed.put(haven.path(march, "request"), lines_json([("5", 1)])).status() == 200
+    }
+
+    expect test_db.rows("select 1 from acted_once").size == 0
+  })
+}
+
 // ## Allocating
 
 fn act_on(month: Str, action: Str) -> Reply { director().post("/months/{month}/{action}", "") }
