@@ -39,7 +39,7 @@ SPEC.md leaves these open. Each has the answer that the program gives today.
 - A month moves on when the director says so, and never by the calendar.
 - A month can be opened up to 12 months ahead, but not behind one that has been allocated. Months may
   be skipped. One can't be allocated until every earlier one has closed, and closing is final.
-- A request can only be changed while its month is open.
+- A request can only be changed while its month is open. An `Idempotency-Key` on it is ignored.
 - Packs that are donated or returned after an allocation wait for the next one.
 - A neighboring size that's awarded meets the need of the size that was asked for.
 - Asking for no packs doesn't withdraw a need. One that's withdrawn still adds weight in that month.

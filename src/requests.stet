@@ -15,7 +15,9 @@ import ./sizes { DiaperSize }
 pub fn add_routes(edit router: http.Router<access.Credential>) {
   router.query("GET /months/:month/requests", list_requests)
   router.query("GET /months/:month/agencies/:agency_id/request", show_request)
-  router.change("PUT /months/:month/agencies/:agency_id/request", replace_request)
+
+  // It's safe to repeat, and nothing would limit how many keys an agency stored.
+  router.change("PUT /months/:month/agencies/:agency_id/request", replace_request, key: :ignored)
 }
 
 data Line is Json, Row {
