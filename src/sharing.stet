@@ -134,12 +134,11 @@ proof fn one_step_keeps_turns(
   }
 }
 
+// Two fractions that differ are at least one step of the level apart.
 proof fn cross_multiply(a: Int, a_weight: Int, b: Int, b_weight: Int, level: Level) {
   require 0 <= a_weight <= max_weight and 0 < b_weight <= max_weight
   require a * full_level < a_weight * (level + 1) and b_weight * level <= b * full_level
   claim a * b_weight <= b * a_weight
 
   prove a * full_level * b_weight < a_weight * (level + 1) * b_weight
-  prove b_weight * level * a_weight <= b * full_level * a_weight
-  prove a_weight * b_weight <= full_level
 }
