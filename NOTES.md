@@ -11,14 +11,31 @@ SPEC.md leaves these open. Each has the answer that the program gives today.
   one for each pack of the agency's shortfall, up to double. The ceiling keeps a long history from
   crowding out a new agency.
 - **What if a carried-over need isn't requested again?** It gets no packs, since nobody asked. It
-  stays in the unmet need until it's filled or the agency withdraws it.
+  stays in the unmet need until it's filled or the agency withdraws it. Until then it adds weight every
+  month, and is on the shopping list. So if a child outgrows size 4 and the agency asks for size 5
+  instead, both count. A need could lapse when it isn't requested again.
 - **What stops an agency from asking for more than it needs?** Only the director, who can read and
   replace any request before allocating. A larger request gets a larger share, and a larger shortfall.
+  One request for 100,000 packs of a size that's out doubles the agency's weight for good.
 - **Is an agency that doesn't collect its packs "shorted"?** No. The bank had the packs, so they earn
   no extra weight and don't go on the shopping list. That holds for a neighboring size too.
 - **What if packs are lost after they've been allocated?** They can't be written off while they're
   reserved. Before any pickup, the director can reopen the month and allocate it again. After one,
-  the write-off waits for the month's close, and the lost packs count as uncollected.
+  the write-off waits for the month's close, and the lost packs count as uncollected. So the agency
+  isn't remembered as short, and they aren't on the shopping list. The director could instead be
+  allowed to turn a reservation back into unmet need.
+- **Should substitutes be arranged to fill the most requests?** They aren't: a size up always comes
+  first. With only sizes 3 and 5 in stock, an agency that asks for 4 and takes `either` gets the 5s.
+  One that asks for 6 and takes `smaller` may then get nothing, while the 3s stay on the shelf.
+- **Can a mistake be taken back?** A mistyped pickup can't. Nor can a month be removed. An early one,
+  such as 2026-01 for 2027-01, holds up the rest until it's allocated and closed. A late one that's
+  allocated and closed locks out every month before it. The director could be allowed to undo these.
+- **When are two names the same?** When they differ only in case or outer spaces. A doubled space, a
+  curly apostrophe or an invisible character makes another agency or neighborhood, until the
+  director corrects it. Neighborhoods could come from a fixed list.
+- **May one director sign in as another?** Yes, by issuing a token for their account, and it outlasts
+  the issuer's own. So after dismissing a director, check the accounts and replace their tokens. Only
+  the admin could be allowed to issue a director's.
 - **May an agency infer anything about the others?** A little. Its share of a scarce size hints at
   what the rest asked for, and the gaps in its pickups' ids hint at how often they collect.
 
@@ -44,7 +61,8 @@ SPEC.md leaves these open. Each has the answer that the program gives today.
 - A neighboring size that's awarded meets the need of the size that was asked for.
 - Asking for no packs doesn't withdraw a need. One that's withdrawn still adds weight in that month.
 - A pickup is saved whole or not at all, and can't be undone.
-- Agency names are unique, and neighborhoods are grouped, without regard to case or outer spaces.
+- Agency names are unique.
+- Changes are saved one at a time, so they wait while a month is being allocated.
 - Reports use each agency's neighborhood as it is now, even for a past month.
 - The shopping list only sets a size's own available packs against its need.
 - There can be 2,000 agencies. A request's line can have 100,000 packs, and a stock entry 1,000,000.

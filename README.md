@@ -39,7 +39,8 @@ less what it was awarded.
 ## The API
 Send JSON, with a bearer token. Sizes are `"newborn"` and `"1"` to `"7"`. A paged list has `items`,
 and a `next` to pass as `?after=`. Send an `Idempotency-Key` header with a pickup or a stock entry,
-so that a retry can't count twice. A director may use every route, and anyone may `GET /healthz`.
+so that a retry by the same account within a day can't count twice. A director may use every route,
+and anyone may `GET /healthz`, which doesn't check the database.
 
 | Route | Who else | What it does |
 |-|-|-|
@@ -77,6 +78,10 @@ or `neither` (the default). `"withdraws_carried": true` drops the need carried o
 - A carried-over need that's requested again counts once, one that's withdrawn is dropped, and any
   other stays as it was. This takes one request for each agency and size, which the table's key ensures.
 
+**Proved** of `divide`, which shares out one size: no pack goes to one request while another that wants
+more has fewer for its weight, and a shortfall adds weight, up to double. That `divide` is given each
+agency's shortfall, and just how much weight that adds, are only tested.
+
 **Proved** of the reports, for any unmet needs and stock:
 - The total, the sizes and the neighborhoods each count every need once, with the others of its own
   size and neighborhood. A neighborhood's name, and the order of the lists, are only tested.
@@ -98,12 +103,13 @@ each award is weighed by its agency's unmet need, and each need is carried over 
 The migrations that add the rules for every commit check the stored rows too. So if a total was
 edited by hand, repair it before upgrading.
 
-**Only tested:** the rest of loading and saving, the proportions and ties, which of two substitutes
-gets a spare size, that a valid pickup is accepted, when a month may move on or be reopened, and who
-may see or do what. The tests include:
+**Only tested:** the rest of loading and saving, ties, which of two substitutes gets a spare size,
+that a valid pickup is accepted, when a month may move on or be reopened, that changes take turns,
+and who may see or do what. The tests include:
 - several months of drawn requests and pickups, compared with a plain ledger (src/ledger.tests)
 - simultaneous callers, a crash during a pickup, and a search for a request that gets 500
 - every route in every role, and a check that while a month is open, no reply to an agency depends
   on another's request
+- a token that ends during a request, for each kind of caller
 - a bad write for each of Postgres's rules above
-- two months of the largest size, through the built server
+- two months of the largest size, through the built server, and one while others go on working

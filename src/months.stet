@@ -23,7 +23,7 @@ pub data Month { month: YearMonth, status: Status }
 pub Month is Json
 pub Month is Row
 
-// Allocating a mistyped year would lock out every month before it.
+// Allocating a month locks out every month before it, so this limits what a mistyped year can cost.
 const max_months_ahead = 12
 
 fn list_months(_: Member, paging: Paging) -> Page<Month> {
