@@ -427,6 +427,13 @@ test "an agency collects its packs over several visits, and no more than those" 
   })
 }
 
+test "a refused pickup names its size as people do" {
+  with_server(() => {
+    expect pick_up(director(), partner_with_packs_waiting(), march, [("7", 1)]).text_at("error")
+      == "That's more of size 7 than is waiting for them."
+  })
+}
+
 test "volunteers who record pickups at once can't hand over the same packs" {
   with_server(() => {
     haven = partner_with_packs_waiting()
