@@ -16,6 +16,12 @@ pub DiaperSize is Json {
   size_7 as "7"
 }
 
+pub DiaperSize is Shown {
+  fn text(self) -> LogLine {
+    if self is :newborn { "newborn" } else { "size {Int(self)}" }
+  }
+}
+
 // 1 if this is the next size up from `other`, and -1 if it's the next size down.
 pub fn DiaperSize.steps_above(self, other: DiaperSize) -> Int { Int(self) - Int(other) }
 
