@@ -52,6 +52,7 @@ and anyone may `GET /healthz`, which doesn't check the database.
 | `GET /stock` | volunteers | Shows the packs on hand, reserved and available |
 | `POST`, `GET /stock/entries` | volunteers | Takes `size`, `packs` (negative for a write-off) and an optional `note` |
 | `POST /months` | | Opens `month` for requests |
+| `DELETE /months/:month` | | Removes an open month that has no request lines |
 | `PUT /months/:month/agencies/:id/request` | that agency | Replaces its `lines` (below) |
 | `POST /months/:month/allocate` | | Divides the stock, and reserves it |
 | `POST /months/:month/reopen` | | Undoes that, until the first pickup |

@@ -217,6 +217,7 @@ test "only the warehouse enters stock, in whole packs of a real size" {
 
 // ## Months
 
+const january: Str = "2027-01"
 const march: Str = "2027-03"
 const april: Str = "2027-04"
 
@@ -537,6 +538,59 @@ test "of a pickup and a reopening at once, exactly one is saved" {
     expect statuses == [200, 409] or statuses == [409, 201]
     shelf = (in_stock("5", "on_hand"), in_stock("5", "reserved"))
     expect shelf == if statuses[0] == 200 { (10, 0) } else { (7, 7) }
+  })
+}
+
+// ## Deleting a month
+
+fn delete_month(month: Str) -> Reply { director().delete("/months/{month}") }
+
+test "a mistyped month is deleted once it has no request lines, and no longer holds up the rest" {
+  with_server(() => {
+    (haven, vi) = (add_partner("Haven"), add_account("vi", :volunteer))
+    open_month("2026-01")
+    open_month(january)
+    for packs in [3, 0] {
+      haven.ask("2026-01", [("5", packs)])
+      expect delete_month("2026-01").status() == 409
+    }
+
+    haven.ask("2026-01", [])
+    expect vi.delete("/months/2026-01").status() == 403
+    expect delete_month("2026-01").status() == 204
+    expect delete_month("2026-01").status() == 404
+    expect director().get("/months").json_at("items") == `[{"month":"2027-01","status":"open"}]`
+
+    allocate(january)
+    expect delete_month(january).status() == 409
+    close(january)
+    expect delete_month(january).status() == 409
+  })
+}
+
+test "a deleted month can be opened again, and other months keep their requests" {
+  with_server(() => {
+    haven = add_partner("Haven")
+    open_month(march)
+    open_month(april)
+    haven.ask(april, [("5", 1)])
+    expect delete_month(march).status() == 204
+    open_month(march)
+    expect director().get("/months/{april}/requests").int_at("items.size") == 1
+  })
+}
+
+test "of a request and its month's deletion at once, exactly one is saved" {
+  set_time_limit(5m)
+  with_server(() => {
+    haven = add_partner("Haven")
+    open_month(march)
+    statuses = simulate(only: [], () => tasks.map_index(2, i => match i {
+      0 => delete_month(march).status()
+      else => haven.send_request(march, lines_json([("5", 1)])).status()
+    }))
+
+    expect statuses == [204, 404] or statuses == [409, 200]
   })
 }
 
@@ -965,6 +1019,8 @@ fn with_december_open(scene: fn()) {
 fn set_up_agency(name: Str) -> Customer {
   (partner, volunteer) = (add_partner(name, "near {name}"), add_account("volunteer", :volunteer))
   own_month = "2027-0{partner.id}"
+  open_month(own_month)
+  expect delete_month(own_month).status() == 204
   donate("5", 5)
   run_month(own_month, [(partner, "5", 20)])
   expect act_on(own_month, "reopen").status() == 200
@@ -985,6 +1041,7 @@ fn set_up_agency(name: Str) -> Customer {
       "/stock/*",
       "/shopping-list",
       "POST /months",
+      "DELETE /months/:month",
       "/months/:month/allocate",
       "/months/:month/reopen",
       "/months/:month/close",

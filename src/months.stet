@@ -7,12 +7,13 @@ import time { YearMonth }
 import server/db { Page, Tx }
 import server/http { Created, SignedIn }
 import server/verbs { Verbs }
-import ./access { Director, Member }
+import ./access { Director, Member, Warehouse }
 import ./inputs { Paging }
 
 pub fn add_routes(edit router: http.Router<access.Credential>) {
   router.read("GET /months", list_months)
   router.change("POST /months", open_month)
+  router.change("DELETE /months/:month", delete_month)
 }
 
 pub type Status = open | allocated | closed
@@ -51,6 +52,16 @@ fn open_month(director: Director, edit tx: Tx, new: NewMonth) -> Created<Month> 
       """)
       else fail error.conflict("That month already exists.", code: "month_exists")
   )
+}
+
+fn delete_month(director: Director, edit tx: Tx, month: YearMonth) {
+  require_status(edit tx, month, :open)
+  lines = access.all_request_lines(Warehouse.of_director(director))
+  if tx.one<Int>("select agency_id from {lines} where month = {month} limit 1") is not none {
+    fail error.conflict("That month has requests.", code: "has_requests")
+  }
+
+  tx.must_change("delete from {access.months_to_change(director)} where month = {month}")
 }
 
 // The latest month that has been allocated, even if it has since closed.
