@@ -257,5 +257,36 @@ pub Migrations is db.Schema {
           add constraint admin_has_no_stored_token check (id <> 1 or token_hash is null)
         """,
     ),
+    // An older build would list a void pickup as if it counted.
+    db.step("add_voided_by", "alter table pickup add voided_by bigint references account")
+      .block_rollback(),
+    db.step(
+      "index_counted_pickup_by_size",
+      """
+        create index concurrently if not exists counted_pickup_by_size on pickup (size, packs)
+        where voided_by is null
+        """,
+    ),
+    db_rules.always(
+      "on_hand_adds_up",
+      "stock",
+      """
+        on_hand = (select coalesce(sum(packs), 0) from stock_entry where size = stock.size)
+          - (select coalesce(sum(packs), 0) from pickup where size = stock.size and voided_by is null)
+        """,
+    ),
+    db_rules.always(
+      "collected_adds_up",
+      "reservation",
+      """
+        collected = (
+          select coalesce(sum(packs), 0) from pickup
+          where month = reservation.month and agency_id = reservation.agency_id
+            and size = reservation.size and voided_by is null)
+        """,
+    ),
+    db_rules.drop("stock_adds_up"),
+    db_rules.drop("collected_matches_pickups"),
+    db.step("drop_pickup_by_size", "drop index concurrently if exists pickup_by_size"),
   ]
 }

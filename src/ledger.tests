@@ -4,13 +4,15 @@
 pub data Line { agency: Int, size: Int, packs: Int, substitute: Text, withdraws: Bool }
 
 // One pack that was awarded to the line at this position.
-data Pack { line: Int, size: Int, is_collected: Bool = false }
+data Pack { line: Int, size: Int }
+data Pickup { agency: Int, size: Int, packs: Int, is_void: Bool = false }
 
 pub type Ledger {
   shelves: Map<Int, Int> = Map(),
   unmet: Map<(Int, Int), Int> = Map(),
   lines: List<Line> = [],
   awarded: List<Pack> = [],
+  pickups: List<Pickup> = [],
 }
 
 pub fn Ledger.new() -> Ledger { Ledger {} }
@@ -20,11 +22,12 @@ pub fn Ledger.available(self, size: Int) -> Int { @shelves.get(size) else 0 }
 pub fn Ledger.lacks(self, agency: Int, size: Int) -> Int { @unmet.get((agency, size)) else 0 }
 
 pub fn Ledger.waiting(self, agency: Int, size: Int) -> Int {
-  @awarded.count(pack => @is_waiting(pack, agency, size))
+  taken = @pickups.filter(each => each.agency == agency and each.size == size and not each.is_void)
+  @awarded.count(pack => @is_theirs(pack, agency, size)) - taken.sum(pickup => pickup.packs)
 }
 
-fn Ledger.is_waiting(self, pack: Pack, agency: Int, size: Int) -> Bool {
-  @lines[pack.line].agency == agency and pack.size == size and not pack.is_collected
+fn Ledger.is_theirs(self, pack: Pack, agency: Int, size: Int) -> Bool {
+  @lines[pack.line].agency == agency and pack.size == size
 }
 
 pub fn Ledger.shortfall(self, agency: Int) -> Int {
@@ -42,12 +45,20 @@ pub fn Ledger.enter_stock(edit self, size: Int, packs: Int) -> Bool {
 
 pub fn Ledger.pick_up(edit self, agency: Int, size: Int, packs: Int) -> Bool {
   if packs > @waiting(agency, size) { return false }
-  for _ in 0..packs {
-    at = @awarded.find_where(pack => @is_waiting(pack, agency, size)) else panic("one is waiting")
-    @awarded[at].is_collected = true
+  @pickups.push(Pickup { agency, size, packs })
+  true
+}
+
+// Voids the agency's pickup at this position in its own list.
+pub fn Ledger.void(edit self, agency: Int, position: Int) -> Bool {
+  var seen = 0
+  for edit pickup in @pickups {
+    if pickup.agency != agency { continue }
+    if seen == position { return not replace(edit pickup.is_void, true) }
+    seen += 1
   }
 
-  true
+  panic("it has no such pickup")
 }
 
 pub fn Ledger.allocate(edit self, take lines: List<Line>) {
@@ -88,9 +99,11 @@ fn Ledger.next_in_turn(self, size: Int, steps_up: Int) -> Int? {
 }
 
 pub fn Ledger.close(edit self) {
-  for pack in @awarded {
-    if not pack.is_collected { @shelves[pack.size] += 1 }
+  for pack in @awarded { @shelves[pack.size] += 1 }
+  for pickup in @pickups {
+    if not pickup.is_void { @shelves[pickup.size] -= pickup.packs }
   }
 
   @awarded.clear()
+  @pickups.clear()
 }

@@ -705,6 +705,105 @@ test "the shopping list is the latest unmet need, less what's on the shelf" {
   })
 }
 
+// ## Voiding a pickup
+
+// Allocates January, with all 20 packs of size 5 split between two agencies that asked for 10 each.
+fn usual_month() -> (Partner, Partner) {
+  (haven, manna) = (add_partner("Haven"), add_partner("Manna"))
+  donate("5", 20)
+  run_month(january, [(haven, "5", 10), (manna, "5", 10)])
+  (haven, manna)
+}
+
+fn Partner.pickups(self, month: Str) -> Reply { @client.get(@path(month, "pickups")) }
+
+fn Partner.last_pickup(self, month: Str) -> Int {
+  listed = @pickups(month)
+  listed.int_at("items.{listed.int_at("items.size") - 1}.id")
+}
+
+fn void(volunteer: TestClient, partner: Partner, month: Str, pickup_id: Int) -> Reply {
+  volunteer.post(partner.path(month, "pickups/{pickup_id}/void"), "")
+}
+
+test "a void pickup stays listed, and its packs are waiting again" {
+  with_server(() => {
+    ((haven, manna), vi) = (usual_month(), add_account("vi", :volunteer))
+    expect pick_up(vi, haven, january, [("5", 10)]).status() == 201
+    mistyped = haven.last_pickup(january)
+    expect void(vi, manna, january, mistyped).status() == 404
+    expect void(haven.client, haven, january, mistyped).status() == 403
+
+    reply = void(vi, haven, january, mistyped)
+    expect reply.status() == 200 and reply.int_at("reservations.0.collected") == 0
+    expect reply.int_at("reservations.0.waiting") == 10 and in_stock("5", "on_hand") == 20
+    expect void(vi, haven, january, mistyped).status() == 409
+    expect act_on(january, "reopen").status() == 409
+
+    expect pick_up(vi, haven, january, [("5", 1)]).status() == 201
+    expect in_stock("5", "on_hand") == 19
+    listed = haven.pickups(january)
+    expect listed.int_at("items.size") == 2 and listed.int_at("items.0.packs") == 10
+    expect listed.json_at("items.0.voided") == "true"
+      and listed.json_at("items.1.voided") == "false"
+    expect not listed.json_at("items.1").contains("voided_by")
+
+    close(january)
+    expect void(vi, haven, january, haven.last_pickup(january)).status() == 409
+  })
+}
+
+test "one line of a visit is voided by itself, and shows who voided it" {
+  with_server(() => {
+    (haven, vi) = (partner_with_packs_waiting(), add_account("vi", :volunteer))
+    expect pick_up(director(), haven, march, [("4", 3), ("5", 6)]).status() == 201
+    reply = void(vi, haven, march, haven.last_pickup(march))
+    expect reply.int_at("reservations.0.collected") == 3 and in_stock("4", "on_hand") == 17
+    expect reply.int_at("reservations.1.collected") == 0 and in_stock("5", "on_hand") == 10
+    expect haven.pickups(march).int_at("items.1.voided_by") == vi.get("/me").int_at("id")
+  })
+}
+
+test "a pickup isn't found under another month, whatever that month's status" {
+  with_server(() => {
+    (haven, _) = usual_month()
+    close(january)
+    run_month(march, [(haven, "5", 10)])
+    open_month(april)
+    expect pick_up(director(), haven, march, [("5", 1)]).status() == 201
+    id = haven.last_pickup(march)
+    for month in [january, "2027-02", april] {
+      expect void(director(), haven, month, id).status() == 404
+    }
+
+    close(march)
+    haven.ask(april, [("5", 10)])
+    allocate(april)
+    expect void(director(), haven, april, id).status() == 404
+  })
+}
+
+test "a pickup that's voided twice as its month closes gives its packs back at most once" {
+  set_time_limit(5m)
+  with_server(() => {
+    haven = partner_with_packs_waiting()
+    for _ in 0..2 {
+      expect pick_up(director(), haven, march, [("5", 3)]).status() == 201
+    }
+
+    id = haven.last_pickup(march)
+    statuses = simulate(only: [], () => tasks.map_index(3, i => match i {
+      2 => act_on(march, "close").status()
+      else => void(director(), haven, march, id).status()
+    }))
+
+    expect statuses is [200, 409, 200] | [409, 200, 200] | [409, 409, 200]
+    left = if statuses[..2].has(200) { 7 } else { 4 }
+    expect haven.allocation(march).int_at("reservations.1.returned") == left
+    expect in_stock("5", "on_hand") == left and in_stock("5", "available") == left
+  })
+}
+
 // ## The server against a plain ledger
 
 // Neighbors, so that substitutes compete for them.
@@ -742,6 +841,16 @@ fn Partner.send_drawn_request(self, month: Str, edit rng: Rng) -> List<ledger.Li
 
   expect @send_request(month, json.object().put("lines", sent).finish()).status() == 200
   lines
+}
+
+fn Partner.void_drawn_pickup(self, month: Str, edit model: Ledger, edit rng: Rng) {
+  listed = @pickups(month)
+  count = listed.int_at("items.size")
+  if count == 0 { return }
+  at = rng.below(count)
+  is_saved = model.void(@id, at)
+  expect void(director(), self, month, listed.int_at("items.{at}.id")).status()
+    == if is_saved { 200 } else { 409 }
 }
 
 // A field of the list's item for this size, or 0 if it has none.
@@ -805,6 +914,7 @@ test "over several months, the server agrees with a plain ledger" (seed: u64) {
         is_saved = model.pick_up(partner.id, size, packs)
         expect pick_up(director(), partner, month, [("{size}", packs)]).status()
           == if is_saved { 201 } else { 409 }
+        if rng.below(3) == 0 { partner.void_drawn_pickup(month, edit model, edit rng) }
       }
 
       expect_same_as(model, month, partners)
@@ -938,14 +1048,14 @@ test "the database refuses a reservation that isn't what the agency was awarded"
 test "the database refuses totals that differ from the stock entries and the pickups" {
   with_server(() => {
     expect pick_up(director(), partner_with_packs_waiting(), march, [("4", 3)]).status() == 201
-    expect is_refused("update stock set on_hand = on_hand + 1", "stock_adds_up")
-    expect is_refused("update stock set on_hand = 16 where size = 'size_4'", "stock_adds_up")
+    expect is_refused("update stock set on_hand = on_hand + 1", "on_hand_adds_up")
+    expect is_refused("update stock set on_hand = 16 where size = 'size_4'", "on_hand_adds_up")
     expect is_refused(
       "insert into stock_entry (size, packs, note, recorded_by) values ('size_1', 1, '', 1)",
-      "stock_adds_up",
+      "on_hand_adds_up",
     )
 
-    rule = "collected_matches_pickups"
+    rule = "collected_adds_up"
     expect is_refused("update reservation set collected = 0", rule)
     expect is_refused("update reservation set collected = 4", rule)
     expect is_refused(
@@ -955,6 +1065,23 @@ test "the database refuses totals that differ from the stock entries and the pic
         values ('2027-03', 1, 'size_4', 1, 1)
         """,
       rule,
+    )
+  })
+}
+
+test "the database refuses a void pickup whose packs aren't both on hand and waiting" {
+  with_server(() => {
+    expect pick_up(director(), partner_with_packs_waiting(), march, [("4", 3)]).status() == 201
+    expect is_refused(
+      "with undone as (update reservation set collected = 0) update pickup set voided_by = 1",
+      "on_hand_adds_up",
+    )
+    expect is_refused(
+      """
+        with undone as (update stock set on_hand = 20 where size = 'size_4')
+        update pickup set voided_by = 1
+        """,
+      "collected_adds_up",
     )
   })
 }
@@ -1026,6 +1153,8 @@ fn set_up_agency(name: Str) -> Customer {
   expect act_on(own_month, "reopen").status() == 200
   allocate(own_month)
   expect pick_up(director(), partner, own_month, [("5", 1)]).status() == 201
+  expect void(director(), partner, own_month, partner.last_pickup(own_month)).status() == 200
+  expect pick_up(director(), partner, own_month, [("5", 2)]).status() == 201
   close(own_month)
   partner.ask("2027-12", [("6", 3)])
   for leaf in ["request", "allocation", "pickups"] {
@@ -1050,11 +1179,13 @@ fn set_up_agency(name: Str) -> Customer {
       "/months/:month/reservations",
       "/months/:month/unmet-need",
       "POST /months/:month/agencies/:agency_id/pickups",
+      "/months/:month/agencies/:agency_id/pickups/:pickup_id/void",
     ],
     refused: [
       (
         volunteer,
-        "POST PUT DELETE /* except /stock/entries /months/:month/agencies/:agency_id/pickups",
+        "POST PUT DELETE /* except /stock/entries /months/:month/agencies/:agency_id/pickups"
+          + " /months/:month/agencies/:agency_id/pickups/:pickup_id/void",
       ),
       (volunteer, "GET /accounts"),
       (volunteer, "GET /shopping-list"),

@@ -15,6 +15,7 @@ import ./sizes { DiaperSize }
 pub fn add_routes(edit router: http.Router<access.Credential>) {
   router.query("GET /months/:month/agencies/:agency_id/pickups", list_pickups)
   router.change("POST /months/:month/agencies/:agency_id/pickups", record_pickup)
+  router.change("POST /months/:month/agencies/:agency_id/pickups/:pickup_id/void", void_pickup)
 }
 
 data Pickup is Json, Row {
@@ -23,11 +24,17 @@ data Pickup is Json, Row {
   packs: Size,
   recorded_by: Int,
   recorded_at: Moment,
+  voided: Bool,
+  voided_by: Int?,
+}
+
+fn of_agency(caller: AtAgency, month: YearMonth) -> sql.Rows<Pickup> {
+  "select *, voided_by is not null as voided from {access.pickups(caller)} where month = {month}"
 }
 
 fn list_pickups(caller: AtAgency, edit tx: Tx, month: YearMonth, paging: Paging) -> Page<Pickup> {
   months.require_known(edit tx, month)
-  tx.page<Pickup>(access.pickups(caller).where("month = {month}"), "id", paging.page())
+  tx.page<Pickup>(of_agency(caller, month), "id", paging.page())
 }
 
 type SomePacks = Int where it >= 1
@@ -67,4 +74,27 @@ fn record_pickup(
   }
 
   Created(Receipt { reservations: reservations.of_agency(edit tx, caller, month) })
+}
+
+fn void_pickup(caller: AtAgency, edit tx: Tx, month: YearMonth, pickup_id: Int) -> Receipt {
+  warehouse = caller.as_warehouse()
+  Pickup { size, packs, voided, .. } =
+    error.found(tx.find<Pickup>(of_agency(caller, month), pickup_id))
+  months.require_status(edit tx, month, :allocated)
+  if voided {
+    fail error.conflict("That pickup is already void.", code: "already_void")
+  }
+
+  tx.must_change("""
+    update {access.all_pickups(warehouse)} set voided_by = {warehouse.account_id}
+    where id = {pickup_id}
+    """)
+  tx.must_change("""
+    update {access.all_reservations(warehouse)} set collected = collected - {packs}
+    where month = {month} and agency_id = {caller.agency_id} and size = {size}
+    """)
+  tx.must_change(
+    "update {access.stock(warehouse)} set on_hand = on_hand + {packs} where size = {size}"
+  )
+  Receipt { reservations: reservations.of_agency(edit tx, caller, month) }
 }
