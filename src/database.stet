@@ -288,5 +288,38 @@ pub Migrations is db.Schema {
     db_rules.drop("stock_adds_up"),
     db_rules.drop("collected_matches_pickups"),
     db.step("drop_pickup_by_size", "drop index concurrently if exists pickup_by_size"),
+    // A generated column can only be changed by replacing it, along with the rules that read it.
+    db_rules.drop("reserved_packs_are_on_hand"),
+    db_rules.drop("packs_only_wait_while_allocated"),
+    db.step(
+      "add_lost",
+      """
+        alter table reservation
+          drop waiting,
+          drop constraint packs_leave_once,
+          add lost bigint not null default 0 check (lost >= 0);
+        alter table reservation
+          add waiting bigint not null
+            generated always as (allocated - collected - returned - lost) stored,
+          add constraint packs_leave_once check (collected + returned + lost <= allocated);
+        create index reservation_waiting on reservation (size) where waiting > 0
+        """,
+    ),
+    db_rules.always(
+      "waiting_packs_are_on_hand",
+      "stock",
+      """
+        on_hand >= (
+          select coalesce(sum(waiting), 0) from reservation where size = stock.size and waiting > 0)
+        """,
+    ),
+    db_rules.always(
+      "packs_wait_only_in_allocated_month",
+      "cycle",
+      """
+        status = 'allocated'
+          or not exists (select 1 from reservation where month = cycle.month and waiting > 0)
+        """,
+    ),
   ]
 }

@@ -342,7 +342,7 @@ test "a scarce size is shared, a neighbor fills a gap, and the packs are reserve
     expect got.int_at("awards.0.exact") == 10 and got.int_at("awards.0.larger") == 10
     expect got.int_at("reservations.size") == 2 and got.int_at("reservations.1.waiting") == 13
     expect manna.allocation(march).json_at("reservations")
-      == `[{"agency_id":2,"size":"5","allocated":5,"collected":0,"returned":0,"waiting":5}]`
+      == `[{"agency_id":2,"size":"5","allocated":5,"collected":0,"returned":0,"lost":0,"waiting":5}]`
 
     expect director().get("/months/{march}/awards").int_at("items.size") == 3
     expect director().get("/months/{march}/reservations").int_at("items.size") == 3
@@ -804,6 +804,33 @@ test "a pickup that's voided twice as its month closes gives its packs back at m
   })
 }
 
+// ## Losses
+
+// It's one block, since the rules only hold once all of it is in.
+const month_from_before_losses: Sql = """
+  do $$ begin
+  insert into agency (name, name_key, neighborhood, neighborhood_key) values ('a', 'a', 'b', 'b');
+  insert into stock_entry (size, packs, note, recorded_by) values ('size_5', 10, '', 1);
+  update stock set on_hand = 7 where size = 'size_5';
+  insert into cycle values ('2027-01', 'allocated');
+  insert into request_line values ('2027-01', 1, 'size_5', 12, 'neither');
+  insert into award values ('2027-01', 1, 'size_5', 12, 10, 0, 0);
+  insert into unmet_need values ('2027-01', 1, 'size_5', 2);
+  insert into reservation values ('2027-01', 1, 'size_5', 10, 3);
+  insert into pickup (month, agency_id, size, packs, recorded_by)
+  values ('2027-01', 1, 'size_5', 3, 1);
+  end $$
+  """
+
+test "a month that's under way at the upgrade can be put right" {
+  test_db.run(main, database.Migrations.steps[..23], inserts: [month_from_before_losses], () => {
+    haven = Partner { id: 1, client: director() }
+    expect haven.allocation(january).json_at("reservations.0")
+      == `{"agency_id":1,"size":"5","allocated":10,"collected":3,"returned":0,"lost":0,"waiting":7}`
+    expect void(director(), haven, january, 1).int_at("reservations.0.waiting") == 10
+  })
+}
+
 // ## The server against a plain ledger
 
 // Neighbors, so that substitutes compete for them.
@@ -1022,12 +1049,27 @@ test "the database itself refuses to promise or hand over too much" {
     _ = partner_with_packs_waiting()
     expect is_refused("update award set larger = 1", "award_within_request")
     expect is_refused("update request_line set packs = 1", "award_has_request")
-    expect is_refused("update reservation set allocated = 11", "reserved_packs_are_on_hand")
-    expect is_refused("update stock set on_hand = 9", "reserved_packs_are_on_hand")
+    expect is_refused("update reservation set allocated = 11", "reservations_match_awards")
+    expect is_refused(
+      """
+        with moved as (update award set exact = 3, larger = 1 where size = 'size_4')
+        update reservation set allocated = case size when 'size_5' then 11 else 3 end
+        """,
+      "waiting_packs_are_on_hand",
+    )
+    expect is_refused("update stock set on_hand = 9", "on_hand_adds_up")
+    expect is_refused(
+      """
+        with taken as (update stock set on_hand = 9 where size = 'size_5')
+        insert into stock_entry (size, packs, note, recorded_by) values ('size_5', -1, '', 1)
+        """,
+      "waiting_packs_are_on_hand",
+    )
     expect is_refused(
       "update reservation set collected = allocated, returned = 1",
       "packs_leave_once",
     )
+    expect is_refused("update reservation set returned = allocated, lost = 1", "packs_leave_once")
   })
 }
 
@@ -1089,7 +1131,7 @@ test "the database refuses a void pickup whose packs aren't both on hand and wai
 test "the database refuses to leave packs waiting in a month that's closed or reopened" {
   with_server(() => {
     _ = partner_with_packs_waiting()
-    rule = "packs_only_wait_while_allocated"
+    rule = "packs_wait_only_in_allocated_month"
     expect is_refused("update cycle set status = 'closed'", rule)
     expect is_refused("update cycle set status = 'open'", rule)
     close(march)

@@ -22,6 +22,7 @@ pub data Reservation {
   allocated: Size,
   collected: Size,
   returned: Size,
+  lost: Size,
   waiting: Size,
 }
 
@@ -63,7 +64,7 @@ fn close_month(director: Director, edit tx: Tx, month: YearMonth) -> Month {
   months.require_status(edit tx, month, :allocated)
   rows = access.all_reservations(Warehouse.of_director(director))
   tx.execute(
-    "update {rows} set returned = allocated - collected where month = {month} and waiting > 0"
+    "update {rows} set returned = returned + waiting where month = {month} and waiting > 0"
   )
   months.set_status(edit tx, director, month, :closed)
 }
