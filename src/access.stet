@@ -238,3 +238,8 @@ pub fn all_unmet_needs(_: Director) -> Writable<UnmetNeeds> { UnmetNeeds.rows() 
 pub fn unmet_needs(caller: AtAgency) -> sql.Rows<UnmetNeeds> {
   UnmetNeeds.rows().where("agency_id = {caller.agency_id}").read_only()
 }
+
+pub fn unmet_needs_to_change(caller: AtAgency) -> Writable<UnmetNeeds> {
+  if caller.role is not :director { fail error.forbidden() }
+  UnmetNeeds.rows().restrict_to("agency_id = {caller.agency_id}")
+}

@@ -24,6 +24,7 @@ pub data Request {
 
 // What a request gets in its own size, and in the sizes on either side.
 pub data Award { request: Request, exact: Packs = 0, larger: Packs = 0, smaller: Packs = 0 }
+pub Award is Row
 
 table Round | steps_up: Int {
   exact     | 0

@@ -12,6 +12,7 @@ import ./accounts
 import ./agencies
 import ./awards
 import ./database
+import ./losses
 import ./months
 import ./pickups
 import ./reports
@@ -28,6 +29,7 @@ fn add_routes(edit router: http.Router<access.Credential>) {
   awards.add_routes(edit router)
   reservations.add_routes(edit router)
   pickups.add_routes(edit router)
+  losses.add_routes(edit router)
   reports.add_routes(edit router)
   router.health("/healthz", () => true)
 }

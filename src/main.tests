@@ -806,6 +806,141 @@ test "a pickup that's voided twice as its month closes gives its packs back at m
 
 // ## Losses
 
+fn Partner.lose(self, month: Str, lines: [(Str, Int)]) -> Reply {
+  director().post(@path(month, "losses"), lines_json(lines))
+}
+
+fn Partner.unmet(self, month: Str) -> Text { @allocation(month).json_at("unmet") }
+
+test "lost packs are written off, bought again and remembered once" {
+  with_server(() => {
+    (haven, manna) = usual_month()
+    expect pick_up(director(), haven, january, [("5", 10)]).status() == 201
+    reply = manna.lose(january, [("5", 4)])
+    expect reply.status() == 201
+    expect reply.json_at("reservations.0")
+      == `{"agency_id":2,"size":"5","allocated":10,"collected":0,"returned":0,"lost":4,"waiting":6}`
+    expect director().get("/stock").json_at("sizes.5")
+      == `{"size":"5","on_hand":6,"reserved":6,"available":0}`
+    expect director().get("/stock/entries").int_at("items.0.packs") == -4
+
+    expect pick_up(director(), manna, january, [("5", 6)]).status() == 201
+    close(january)
+    got = manna.allocation(january)
+    expect got.int_at("reservations.0.returned") == 0 and got.int_at("awards.0.exact") == 10
+    expect manna.unmet(january) == `[{"size":"5","packs":4}]` and haven.unmet(january) == "[]"
+    expect director().get("/shopping-list").int_at("items.0.to_buy") == 4
+
+    february = "2027-02"
+    donate("5", 12)
+    run_month(february, [(haven, "5", 10), (manna, "5", 10)])
+    awards = director().get("/months/{february}/awards")
+    expect awards.int_at("items.1.past_shortfall") == 4
+    expect awards.int_at("items.0.exact") == 5 and awards.int_at("items.1.exact") == 7
+    expect haven.unmet(february) == `[{"size":"5","packs":5}]`
+    expect manna.unmet(february) == `[{"size":"5","packs":3}]`
+  })
+}
+
+test "losses fall on a size down, then a size up, and last on the size itself" {
+  collected = each(0, 4)
+  with_server(() => {
+    haven = add_partner("Haven")
+    donate("5", 12)
+    open_month(january)
+    body = `{"lines":[{"size":"4","packs":4,"substitute":"larger"},{"size":"5","packs":5},`
+      + `{"size":"6","packs":3,"substitute":"smaller"}]}`
+    expect haven.send_request(january, body).status() == 200
+    allocate(january)
+    if collected > 0 {
+      expect pick_up(director(), haven, january, [("5", collected)]).status() == 201
+    }
+
+    expect haven.lose(january, [("5", 2)]).status() == 201
+    expect haven.unmet(january) == `[{"size":"6","packs":2}]`
+    expect haven.lose(january, [("5", 6)]).int_at("reservations.0.waiting") == 4 - collected
+    expect haven.unmet(january)
+      == `[{"size":"4","packs":4},{"size":"5","packs":1},{"size":"6","packs":3}]`
+  })
+}
+
+test "only a director records a loss, of packs that are waiting, and a refusal changes nothing" {
+  with_server(() => {
+    ((haven, manna), vi) = (usual_month(), add_account("vi", :volunteer))
+    open_month(march)
+    views: List<Text> = ["/stock", "/stock/entries", manna.path(january, "allocation")]
+    before = views.map(path => director().get(path).body)
+
+    for packs in [11, Int.max_value()] {
+      expect manna.lose(january, [("5", packs)]).status() == 409
+    }
+
+    partly_waiting = manna.lose(january, [("5", 1), ("7", 1)])
+    expect partly_waiting.status() == 409 and partly_waiting.text_at("error").contains("size 7")
+    expect manna.lose(january, [("5", 0)]).status() == 400
+    expect manna.lose(january, []).status() == 400
+    expect manna.lose(january, [("5", 1), ("5", 1)]).text_at("code") == "repeated_size"
+    expect manna.lose(march, [("5", 1)]).text_at("code") == "wrong_status"
+    expect manna.lose(april, [("5", 1)]).status() == 404
+    for (caller, status) in [(vi, 403), (manna.client, 403), (haven.client, 404)] {
+      expect caller.post(manna.path(january, "losses"), lines_json([("5", 1)])).status() == status
+    }
+
+    expect views.map(path => director().get(path).body) == before
+    close(january)
+    expect manna.lose(january, [("5", 1)]).text_at("code") == "wrong_status"
+  })
+}
+
+test "a loss that's sent twice at once under its key makes one stock entry for each line" {
+  with_server(() => {
+    haven = partner_with_packs_waiting()
+    keyed = director().with_header("idempotency-key", "the leak")
+    body = `{"lines":[{"size":"4","packs":1},{"size":"5","packs":3}],"note":"Roof leak"}`
+    expect tasks.map_index(2, _ => keyed.post(haven.path(march, "losses"), body).status())
+      == [201, 201]
+
+    entries = director().get("/stock/entries")
+    expect entries.int_at("items.size") == 4
+    expect entries.int_at("items.0.packs") == -3 and entries.text_at("items.0.note") == "Roof leak"
+    expect entries.int_at("items.1.packs") == -1 and entries.text_at("items.1.note") == "Roof leak"
+    expect haven.unmet(march) == `[{"size":"4","packs":1},{"size":"5","packs":3}]`
+  })
+}
+
+test "reopening a month leaves its lost packs written off, and works out its needs afresh" {
+  with_server(() => {
+    (haven, manna) = usual_month()
+    expect manna.lose(january, [("5", 4)]).status() == 201
+    expect act_on(january, "reopen").status() == 200
+    expect in_stock("5", "on_hand") == 16 and in_stock("5", "available") == 16
+
+    allocate(january)
+    for partner in [haven, manna] {
+      got = partner.allocation(january)
+      expect got.int_at("reservations.0.waiting") == 8 and got.int_at("reservations.0.lost") == 0
+      expect got.json_at("unmet") == `[{"size":"5","packs":2}]`
+    }
+  })
+}
+
+test "of a pickup and a loss of the same packs at once, exactly one is saved" {
+  set_time_limit(5m)
+  with_server(() => {
+    haven = partner_with_packs_waiting()
+    statuses = simulate(only: [], () => tasks.map_index(2, i => match i {
+      0 => haven.lose(march, [("5", 6)]).status()
+      else => pick_up(director(), haven, march, [("5", 6)]).status()
+    }))
+
+    expect statuses.sorted() == [201, 409]
+    expect haven.unmet(march) == if statuses[0] == 201 { `[{"size":"5","packs":6}]` } else { "[]" }
+    close(march)
+    expect haven.allocation(march).int_at("reservations.1.returned") == 4
+    expect in_stock("5", "on_hand") == 4
+  })
+}
+
 // It's one block, since the rules only hold once all of it is in.
 const month_from_before_losses: Sql = """
   do $$ begin
@@ -828,6 +963,8 @@ test "a month that's under way at the upgrade can be put right" {
     expect haven.allocation(january).json_at("reservations.0")
       == `{"agency_id":1,"size":"5","allocated":10,"collected":3,"returned":0,"lost":0,"waiting":7}`
     expect void(director(), haven, january, 1).int_at("reservations.0.waiting") == 10
+    expect haven.lose(january, [("5", 10)]).int_at("reservations.0.waiting") == 0
+    expect haven.unmet(january) == `[{"size":"5","packs":12}]`
   })
 }
 
@@ -1183,8 +1320,8 @@ fn with_december_open(scene: fn()) {
   })
 }
 
-// Leaves an agency with an award, a pickup and an unmet need in a month of its own, and a request
-// in an open month.
+// Leaves an agency with an award, pickups, a loss and an unmet need in a month of its own, and a
+// request in an open month.
 fn set_up_agency(name: Str) -> Customer {
   (partner, volunteer) = (add_partner(name, "near {name}"), add_account("volunteer", :volunteer))
   own_month = "2027-0{partner.id}"
@@ -1197,6 +1334,7 @@ fn set_up_agency(name: Str) -> Customer {
   expect pick_up(director(), partner, own_month, [("5", 1)]).status() == 201
   expect void(director(), partner, own_month, partner.last_pickup(own_month)).status() == 200
   expect pick_up(director(), partner, own_month, [("5", 2)]).status() == 201
+  expect partner.lose(own_month, [("5", 1)]).status() == 201
   close(own_month)
   partner.ask("2027-12", [("6", 3)])
   for leaf in ["request", "allocation", "pickups"] {
@@ -1222,6 +1360,7 @@ fn set_up_agency(name: Str) -> Customer {
       "/months/:month/unmet-need",
       "POST /months/:month/agencies/:agency_id/pickups",
       "/months/:month/agencies/:agency_id/pickups/:pickup_id/void",
+      "/months/:month/agencies/:agency_id/losses",
     ],
     refused: [
       (

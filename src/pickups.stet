@@ -9,7 +9,7 @@ import server/verbs { Verbs }
 import ./access { AtAgency }
 import ./inputs { Paging }
 import ./months
-import ./reservations { Reservation }
+import ./reservations { Line, Receipt }
 import ./sizes { DiaperSize }
 
 pub fn add_routes(edit router: http.Router<access.Credential>) {
@@ -37,10 +37,7 @@ fn list_pickups(caller: AtAgency, edit tx: Tx, month: YearMonth, paging: Paging)
   tx.page<Pickup>(of_agency(caller, month), "id", paging.page())
 }
 
-type SomePacks = Int where it >= 1
-data Line is Json { size: DiaperSize, packs: SomePacks }
 data Visit is Json { lines: List<Line> }
-data Receipt is Json { reservations: List<Reservation> }
 
 // If any line is refused, none is saved.
 fn record_pickup(
@@ -50,8 +47,7 @@ fn record_pickup(
   visit: Visit,
 ) -> Created<Receipt> {
   (warehouse, agency_id) = (caller.as_warehouse(), caller.agency_id)
-  if visit.lines.is_empty() { fail error.bad_request("List at least one size.") }
-  inputs.require_distinct(visit.lines.map(line => line.size))
+  reservations.require_valid(visit.lines)
   months.require_status(edit tx, month, :allocated)
 
   for line in visit.lines {
@@ -60,9 +56,7 @@ fn record_pickup(
       update {access.all_reservations(warehouse)} set collected = collected + {packs}
       where month = {month} and agency_id = {agency_id} and size = {size} and waiting >= {packs}
       """)
-    if changed == 0 {
-      fail error.conflict("That's more of {size} than is waiting for them.", code: "not_reserved")
-    }
+    if changed == 0 { fail reservations.not_waiting(size) }
 
     tx.must_change(
       "update {access.stock(warehouse)} set on_hand = on_hand - {packs} where size = {size}"
@@ -73,7 +67,7 @@ fn record_pickup(
       """)
   }
 
-  Created(Receipt { reservations: reservations.of_agency(edit tx, caller, month) })
+  Created(reservations.receipt(edit tx, caller, month))
 }
 
 fn void_pickup(caller: AtAgency, edit tx: Tx, month: YearMonth, pickup_id: Int) -> Receipt {
@@ -96,5 +90,5 @@ fn void_pickup(caller: AtAgency, edit tx: Tx, month: YearMonth, pickup_id: Int) 
   tx.must_change(
     "update {access.stock(warehouse)} set on_hand = on_hand + {packs} where size = {size}"
   )
-  Receipt { reservations: reservations.of_agency(edit tx, caller, month) }
+  reservations.receipt(edit tx, caller, month)
 }

@@ -1,4 +1,6 @@
-// The packs that are set aside for each agency, until it collects them or the month closes.
+// The packs that are set aside for each agency, until they're collected or lost, or the month
+// closes.
+import error
 import json { Json }
 import sql { Row }
 import time { YearMonth }
@@ -67,4 +69,26 @@ fn close_month(director: Director, edit tx: Tx, month: YearMonth) -> Month {
     "update {rows} set returned = returned + waiting where month = {month} and waiting > 0"
   )
   months.set_status(edit tx, director, month, :closed)
+}
+
+// ## What pickups and losses share
+
+pub type SomePacks = Int where it >= 1
+pub data Line { size: DiaperSize, packs: SomePacks }
+pub Line is Json
+
+pub fn require_valid(lines: [Line]) {
+  if lines.is_empty() { fail error.bad_request("List at least one size.") }
+  inputs.require_distinct(lines.map(line => line.size))
+}
+
+pub fn not_waiting(size: DiaperSize) -> error.Error {
+  error.conflict("That's more of {size} than is waiting for them.", code: "not_reserved")
+}
+
+pub data Receipt { reservations: List<Reservation> }
+pub Receipt is Json
+
+pub fn receipt(edit tx: Tx, caller: AtAgency, month: YearMonth) -> Receipt {
+  Receipt { reservations: of_agency(edit tx, caller, month) }
 }

@@ -42,13 +42,13 @@ fn show_stock(caller: Warehouse, edit tx: Tx) -> Shelves {
   Shelves { sizes: shelves(edit tx, caller) }
 }
 
-type PackChange = Int
+pub type PackChange = Int
   where -1_000_000 <= it <= 1_000_000 and it != 0, "must be 1 to 1000000, or the negative of that"
 
-type Note = Text where it.char_count() <= 500
+pub type Note = Text where it.char_count() <= 500
 
 // `packs` is positive for a donation, and negative for a write-off.
-data NewEntry is Json { size: DiaperSize, packs: PackChange, note: Note = "" }
+pub data NewEntry is Json { size: DiaperSize, packs: PackChange, note: Note = "" }
 
 data Entry is Json, Row {
   id: Id<StockEntries>,
@@ -63,7 +63,7 @@ fn list_entries(caller: Warehouse, paging: Paging) -> Page<Entry> {
   db.page<Entry>(access.stock_entries(caller), "id desc", paging.page())
 }
 
-fn add_entry(caller: Warehouse, edit tx: Tx, new: NewEntry) -> Created<Entry> {
+pub fn add_entry(caller: Warehouse, edit tx: Tx, new: NewEntry) -> Created<Entry> {
   if new.packs < 0 and pool(edit tx, caller).packs_of(new.size) < -new.packs {
     fail error.conflict("There aren't that many unreserved packs.", code: "not_available")
   }

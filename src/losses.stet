@@ -1,0 +1,84 @@
+// A director writes off packs that were lost while they waited for an agency, which then lacks
+// them.
+import json { Json }
+import time { YearMonth }
+import server/db { Tx }
+import server/http { Created }
+import server/verbs { Verbs }
+import ./access { AtAgency }
+import ./allocation { Award }
+import ./months
+import ./needs { SizeNeed }
+import ./reservations { Line, Receipt }
+import ./sizes { DiaperSize }
+import ./stock { NewEntry, Note }
+
+pub fn add_routes(edit router: http.Router<access.Credential>) {
+  router.change("POST /months/:month/agencies/:agency_id/losses", record_loss)
+}
+
+data Loss is Json { lines: List<Line>, note: Note = "" }
+
+// If any line is refused, none is saved.
+fn record_loss(caller: AtAgency, edit tx: Tx, month: YearMonth, loss: Loss) -> Created<Receipt> {
+  unmet = access.unmet_needs_to_change(caller)
+  (warehouse, agency_id) = (caller.as_warehouse(), caller.agency_id)
+  reservations.require_valid(loss.lines)
+  months.require_status(edit tx, month, :allocated)
+
+  awards = tx.all<Award>("""
+    select * from {access.awards(caller)}
+    join {access.request_lines(caller)} using (month, agency_id, size) where month = {month}
+    """)
+  for line in loss.lines {
+    Line { size, packs } = line
+    lost = tx.execute_one<Size>("""
+      update {access.all_reservations(warehouse)} set lost = lost + {packs}
+      where month = {month} and agency_id = {agency_id} and size = {size} and waiting >= {packs}
+      returning lost
+      """)
+      else fail reservations.not_waiting(size)
+
+    _ = stock.add_entry(warehouse, edit tx, NewEntry { size, packs: -packs, note: loss.note })
+    for need in added_needs(awards, size, lost - packs, lost) {
+      tx.execute("""
+        insert into {unmet} (month, agency_id, size, packs)
+        values ({month}, {agency_id}, {need.size}, {need.packs})
+        on conflict (month, agency_id, size) do update set packs = unmet_need.packs + excluded.packs
+        """)
+    }
+  }
+
+  Created(reservations.receipt(edit tx, caller, month))
+}
+
+// What an agency with these awards newly lacks, by the size that it asked for, when its lost packs
+// of `size` rise from `earlier` to `now`.
+fn added_needs(awards: [Award], size: DiaperSize, earlier: Size, now: Size) -> List<SizeNeed> {
+  require earlier <= now
+
+  DiaperSize.all
+    .map(asked => SizeNeed {
+      size: asked,
+      packs: lost_by(asked, awards, size, now) - lost_by(asked, awards, size, earlier),
+    })
+    .filter(need => need.packs > 0)
+}
+
+// How many of an agency's `lost` packs of `size` fall on its line for the size `asked`.
+fn lost_by(asked: DiaperSize, awards: [Award], size: DiaperSize, lost: Size) -> Size {
+  smaller = min(lost, awarded(awards, size, steps_up: -1))
+  larger = min(lost - smaller, awarded(awards, size, steps_up: 1))
+  match size.steps_above(asked) {
+    -1 => smaller
+    1 => larger
+    0 => lost - smaller - larger
+    else => 0
+  }
+}
+
+fn awarded(awards: [Award], size: DiaperSize, steps_up: Int) -> Size {
+  awards.sum(award => {
+    if size.steps_above(award.request.size) == steps_up { award.packs_of(size) } else { 0 }
+  })
+}
