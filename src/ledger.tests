@@ -4,12 +4,13 @@
 pub data Line { agency: Int, size: Int, packs: Int, substitute: Text, withdraws: Bool }
 
 // One pack that was awarded to the line at this position.
-data Pack { line: Int, size: Int }
+data Pack { line: Int, size: Int, is_lost: Bool = false }
 data Pickup { agency: Int, size: Int, packs: Int, is_void: Bool = false }
 
 pub type Ledger {
   shelves: Map<Int, Int> = Map(),
   unmet: Map<(Int, Int), Int> = Map(),
+  unmet_last_month: Map<(Int, Int), Int> = Map(),
   lines: List<Line> = [],
   awarded: List<Pack> = [],
   pickups: List<Pickup> = [],
@@ -27,7 +28,7 @@ pub fn Ledger.waiting(self, agency: Int, size: Int) -> Int {
 }
 
 fn Ledger.is_theirs(self, pack: Pack, agency: Int, size: Int) -> Bool {
-  @lines[pack.line].agency == agency and pack.size == size
+  @lines[pack.line].agency == agency and pack.size == size and not pack.is_lost
 }
 
 pub fn Ledger.shortfall(self, agency: Int) -> Int {
@@ -61,8 +62,26 @@ pub fn Ledger.void(edit self, agency: Int, position: Int) -> Bool {
   panic("it has no such pickup")
 }
 
+pub fn Ledger.lose(edit self, agency: Int, size: Int, packs: Int) -> Bool {
+  if packs > @waiting(agency, size) { return false }
+  for _ in 0..packs {
+    candidates = [size + 1, size - 1, size].filter_map(asked => {
+      @awarded.find_where(
+        pack => @is_theirs(pack, agency, size) and @lines[pack.line].size == asked
+      )
+    })
+
+    at = candidates[0]
+    @awarded[at].is_lost = true
+    @unmet[(agency, @lines[@awarded[at].line].size)] += 1
+  }
+
+  true
+}
+
 pub fn Ledger.allocate(edit self, take lines: List<Line>) {
   @lines = lines
+  @unmet_last_month = @unmet
   for steps_up in [0, 1, -1] {
     for size in @shelves.keys() {
       while @available(size) > 0 {
@@ -99,11 +118,19 @@ fn Ledger.next_in_turn(self, size: Int, steps_up: Int) -> Int? {
 }
 
 pub fn Ledger.close(edit self) {
-  for pack in @awarded { @shelves[pack.size] += 1 }
+  for pack in @awarded {
+    if not pack.is_lost { @shelves[pack.size] += 1 }
+  }
+
   for pickup in @pickups {
     if not pickup.is_void { @shelves[pickup.size] -= pickup.packs }
   }
 
   @awarded.clear()
   @pickups.clear()
+}
+
+pub fn Ledger.reopen(edit self) {
+  @close()
+  @unmet = @unmet_last_month
 }

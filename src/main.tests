@@ -1017,6 +1017,12 @@ fn Partner.void_drawn_pickup(self, month: Str, edit model: Ledger, edit rng: Rng
     == if is_saved { 200 } else { 409 }
 }
 
+fn Partner.lose_drawn_packs(self, month: Str, edit model: Ledger, edit rng: Rng) {
+  (size, packs) = (drawn_sizes[rng.below(3)], 1 + rng.below(4))
+  is_saved = model.lose(@id, size, packs)
+  expect @lose(month, [("{size}", packs)]).status() == if is_saved { 201 } else { 409 }
+}
+
 // A field of the list's item for this size, or 0 if it has none.
 fn for_size(reply: Reply, list: Str, size: Int, field: Str) -> Int {
   for at in 0..reply.int_at("{list}.size") {
@@ -1065,7 +1071,10 @@ test "over several months, the server agrees with a plain ledger" (seed: u64) {
     for at, month in schedule {
       if rng.below(3) == 0 {
         allocate(month)
+        model.allocate(asked[at])
+        for partner in partners { partner.lose_drawn_packs(month, edit model, edit rng) }
         expect act_on(month, "reopen").status() == 200
+        model.reopen()
       }
 
       enter_drawn_stock(edit model, edit rng)
@@ -1079,6 +1088,7 @@ test "over several months, the server agrees with a plain ledger" (seed: u64) {
         expect pick_up(director(), partner, month, [("{size}", packs)]).status()
           == if is_saved { 201 } else { 409 }
         if rng.below(3) == 0 { partner.void_drawn_pickup(month, edit model, edit rng) }
+        if rng.below(2) == 0 { partner.lose_drawn_packs(month, edit model, edit rng) }
       }
 
       expect_same_as(model, month, partners)
