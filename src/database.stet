@@ -321,5 +321,33 @@ pub Migrations is db.Schema {
           or not exists (select 1 from reservation where month = cycle.month and waiting > 0)
         """,
     ),
+    // `need_counts_once` has an agency's awards and unmet need add up to just what it needed. After
+    // a loss, they have to be over that by just its lost packs.
+    db_rules.on_update(
+      "lost_pack_counts_once",
+      "reservation",
+      """
+        new.lost = old.lost
+          or (select sum(lost) from reservation where month = new.month and agency_id = new.agency_id)
+          = (select sum(per_size.extra) from (
+            select sum(part.counted) - greatest(
+              sum(part.asked),
+              case when bool_or(part.withdraws_carried) then 0 else sum(part.carried) end) as extra
+            from (
+              select size, withdraws_carried, packs as asked, 0 as carried, 0 as counted
+              from request_line where month = new.month and agency_id = new.agency_id
+              union all
+              select size, false, 0, packs, 0 from unmet_need
+              where month = (select max(month) from cycle where month < new.month)
+                and agency_id = new.agency_id
+              union all
+              select size, false, 0, 0, exact + larger + smaller from award
+              where month = new.month and agency_id = new.agency_id
+              union all
+              select size, false, 0, 0, packs from unmet_need
+              where month = new.month and agency_id = new.agency_id) part
+            group by part.size) per_size)
+        """,
+    ),
   ]
 }

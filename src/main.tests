@@ -842,6 +842,22 @@ test "lost packs are written off, bought again and remembered once" {
   })
 }
 
+test "packs that are lost again after being requested again still count once" {
+  (withdraws, left) = each((false, 7), (true, 4))
+  with_server(() => {
+    (haven, _) = usual_month()
+    expect haven.lose(january, [("5", 7)]).status() == 201
+    close(january)
+
+    open_month(march)
+    line = SentLine { size: "5", packs: 4, substitute: "neither", withdraws_carried: withdraws }
+    expect haven.send_request(march, json.object().put("lines", [line]).finish()).status() == 200
+    allocate(march)
+    expect haven.lose(march, [("5", 4)]).status() == 201
+    expect haven.allocation(march).int_at("unmet.0.packs") == left
+  })
+}
+
 test "losses fall on a size down, then a size up, and last on the size itself" {
   collected = each(0, 4)
   with_server(() => {
@@ -1320,6 +1336,23 @@ test "the database refuses an allocation that gets last month's need wrong" {
         """,
       "need_counts_once",
     )
+  })
+}
+
+test "the database refuses a loss that doesn't add just its packs to the agency's need" {
+  with_server(() => {
+    haven = add_partner("Haven")
+    donate("5", 10)
+    run_month(march, [(haven, "5", 12)])
+    for wrong in [0, 6] {
+      expect is_refused(
+        """
+          with slip as (update unmet_need set packs = packs + {wrong})
+          update reservation set lost = 3
+          """,
+        "lost_pack_counts_once",
+      )
+    }
   })
 }
 
