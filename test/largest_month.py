@@ -45,6 +45,16 @@ def total(award):
     return award["exact"] + award["larger"] + award["smaller"]
 
 
+def lose_everything(base):
+    """Voids an agency's pickups, and then loses all of its packs. Returns those, by size."""
+    pickups = list(all_pages(f"{base}/pickups"))
+    at_once(lambda pickup: call("POST", f"{base}/pickups/{pickup['id']}/void"), pickups)
+    reservations = call("GET", f"{base}/allocation")["reservations"]
+    lines = [{"size": each["size"], "packs": each["allocated"]} for each in reservations]
+    reply = call("POST", f"{base}/losses", {"lines": lines, "note": "é" * 500})
+    return Counter({each["size"]: each["lost"] for each in reply["reservations"]})
+
+
 def run_month(month, agencies, carried):
     """Returns the need that's left, by agency and size."""
     base = f"/months/{month}"
@@ -85,9 +95,18 @@ def run_month(month, agencies, carried):
 
     visitors = agencies[:40]
     at_once(collect, visitors)
+    lost = Counter()
+    for agency in visitors[:4]:
+        lost += lose_everything(f"{base}/agencies/{agency}")
+        for size in SIZES:
+            unmet[agency, size] = packs_asked(agency)
+
     call("POST", f"{base}/close")
     for before, after in zip(stock, call("GET", "/stock")["sizes"]):
-        assert after["available"] == after["on_hand"] == before["on_hand"] - len(visitors)
+        gone = len(visitors[4:]) + lost[before["size"]]
+        assert after["available"] == after["on_hand"] == before["on_hand"] - gone
+    for need in call("GET", f"{base}/unmet-need")["sizes"]:
+        assert need["packs"] == sum(unmet[agency, need["size"]] for agency in agencies)
     return unmet
 
 
