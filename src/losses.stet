@@ -6,7 +6,7 @@ import server/db { Tx }
 import server/http { Created }
 import server/verbs { Verbs }
 import ./access { AtAgency }
-import ./allocation { Award }
+import ./allocation { Award, handed_out }
 import ./months
 import ./needs { SizeNeed }
 import ./reservations { Line, Receipt }
@@ -55,18 +55,48 @@ fn record_loss(caller: AtAgency, edit tx: Tx, month: YearMonth, loss: Loss) -> C
 // What an agency with these awards newly lacks, by the size that it asked for, when its lost packs
 // of `size` rise from `earlier` to `now`.
 fn added_needs(awards: [Award], size: DiaperSize, earlier: Size, now: Size) -> List<SizeNeed> {
-  require earlier <= now
+  require earlier <= now <= awards.sum(award => award.packs_of(size))
 
-  DiaperSize.all
-    .map(asked => SizeNeed {
-      size: asked,
-      packs: lost_by(asked, awards, size, now) - lost_by(asked, awards, size, earlier),
-    })
-    .filter(need => need.packs > 0)
+  // Each lost pack counts once.
+  claim result.sum(need => need.packs) == now - earlier
+
+  // However the losses are split up, each line ends with its part of their total.
+  claim every asked: DiaperSize {
+    lost_by(asked, awards, size, earlier)
+        + result.sum(need => if need.size == asked { need.packs } else { 0 })
+      == lost_by(asked, awards, size, now)
+  }
+
+  added = DiaperSize.all.map(asked => SizeNeed {
+    size: asked,
+    packs: lost_by(asked, awards, size, now) - lost_by(asked, awards, size, earlier),
+  })
+
+  prove every asked: DiaperSize {
+    added[Int(asked)].size == asked
+      and added[Int(asked)].packs
+        == lost_by(asked, awards, size, now) - lost_by(asked, awards, size, earlier)
+  }
+
+  prove awarded_for(awards, -1, size) == 0 and awarded_for(awards, 8, size) == 0
+  prove added.sum(need => need.packs) == now - earlier by { cases size }
+  added.filter(need => need.packs > 0)
 }
 
 // How many of an agency's `lost` packs of `size` fall on its line for the size `asked`.
 fn lost_by(asked: DiaperSize, awards: [Award], size: DiaperSize, lost: Size) -> Size {
+  proved require lost <= handed_out(awards, size)
+
+  // No line loses more than it was awarded of that size.
+  claim result <= awarded_for(awards, Int(asked), size)
+
+  // They fall first on the line that got a size down, then a size up, and last on its own size.
+  spec as_size_down = awarded_for(awards, Int(size) + 1, size)
+  spec as_size_up = awarded_for(awards, Int(size) - 1, size)
+  claim if Int(asked) == Int(size) + 1 { result == min(lost, as_size_down) }
+  claim if Int(asked) == Int(size) - 1 { result == min(max(lost - as_size_down, 0), as_size_up) }
+  claim if asked == size { result == max(lost - as_size_down - as_size_up, 0) }
+
   smaller = min(lost, awarded(awards, size, steps_up: -1))
   larger = min(lost - smaller, awarded(awards, size, steps_up: 1))
   match size.steps_above(asked) {
@@ -81,4 +111,9 @@ fn awarded(awards: [Award], size: DiaperSize, steps_up: Int) -> Size {
   awards.sum(award => {
     if size.steps_above(award.request.size) == steps_up { award.packs_of(size) } else { 0 }
   })
+}
+
+// The packs of `size` that went to lines for the size numbered `asked`, counting from newborn.
+spec fn awarded_for(awards: [Award], asked: Int, size: DiaperSize) -> Int {
+  awards.sum(award => if Int(award.request.size) == asked { award.packs_of(size) } else { 0 })
 }
