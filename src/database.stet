@@ -260,6 +260,9 @@ pub Migrations is db.Schema {
     // An older build would list a void pickup as if it counted.
     db.step("add_voided_by", "alter table pickup add voided_by bigint references account")
       .block_rollback(),
+    // Until this, Postgres guesses that nearly every pickup is void, and sums them by the wrong
+    // index.
+    db.step("analyze_voided_by", "analyze pickup"),
     db.step(
       "index_counted_pickup_by_size",
       """
