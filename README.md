@@ -25,6 +25,8 @@ It listens on 127.0.0.1:8080, unless you set HOST and PORT. Here's one month:
     api POST /months/2027-01/close
     api GET /shopping-list                           # 5 unmet, 2 back on the shelf, so buy 3
 
+To upgrade, stop every older copy first. A build from before pickups could be voided won't start again.
+
 ## How packs are divided
 Each size goes first to the agencies that asked for it. What's left is offered as a size up, and then
 as a size down, to those that allow it and are still short.
@@ -34,13 +36,14 @@ for, plus the agency's unmet packs from before, up to double. Everyone gets a fi
 anyone gets a second. A tie goes to the agency that was shorted more, and then to the older partner.
 
 An agency's unmet need in a size is then the larger of what it carried over and what it asked for,
-less what it was awarded.
+less what it was awarded, plus any of that award that's lost. If one reservation serves several lines,
+losses fall first on the line that got it as a size down, then as a size up, and last on its own size.
 
 ## The API
 Send JSON, with a bearer token. Sizes are `"newborn"` and `"1"` to `"7"`. A paged list has `items`,
-and a `next` to pass as `?after=`. Send an `Idempotency-Key` header with a pickup or a stock entry,
-so that a retry by the same account within a day can't count twice. A director may use every route,
-and anyone may `GET /healthz`, which doesn't check the database.
+and a `next` to pass as `?after=`. Send an `Idempotency-Key` header with a pickup, a loss or a stock
+entry, so that a retry by the same account within a day can't count twice. A director may use every
+route, and anyone may `GET /healthz`, which doesn't check the database.
 
 | Route | Who else | What it does |
 |-|-|-|
@@ -85,6 +88,11 @@ or `neither` (the default). `"withdraws_carried": true` drops the need carried o
 more has fewer for its weight, and a shortfall adds weight, up to double. That `divide` is given each
 agency's shortfall, and just how much weight that adds, are only tested.
 
+**Proved** of `added_needs`, which turns a loss into unmet need, for any awards and any loss within them:
+- The needs that it adds come to just the packs that were lost.
+- Losses fall on a size down, then a size up, and then the size itself, however they're split up.
+- In all, no line loses more than it was awarded of that size.
+
 **Proved** of the reports, for any unmet needs and stock:
 - The total, the sizes and the neighborhoods each count every need once, with the others of its own
   size and neighborhood. A neighborhood's name, and the order of the lists, are only tested.
@@ -95,21 +103,26 @@ sending their results, and they say nothing of a call that panics.
 
 **Checked by Postgres at every commit,** whichever route or program wrote:
 - An award is within its request, and in each size an agency's reservation equals its awards.
-- Reserved packs are on hand, and the packs on hand equal the stock entries less the pickups.
-- A reservation's collected packs equal its pickups, and no more are collected and returned than
-  were reserved.
+- Reserved packs are on hand, and the packs on hand equal the stock entries less the pickups that
+  aren't void.
+- A reservation's collected packs equal its pickups that aren't void, and each of its packs is exactly
+  one of waiting, collected, returned or lost.
 - Nothing is waiting in a month that's open or closed.
 
 **Checked by Postgres as a month is allocated,** against the needs that the month before it saved:
 each award is weighed by its agency's unmet need, and each need is carried over once.
 
+**Checked by Postgres as a loss is saved:** the agency's unmet need, over all sizes, has grown by just
+the packs that it has lost that month.
+
 The migrations that add the rules for every commit check the stored rows too. So if a total was
 edited by hand, repair it before upgrading.
 
 **Only tested:** the rest of loading and saving, ties, which of two substitutes gets a spare size,
-that a valid pickup is accepted, when a month may move on or be reopened, that changes take turns,
-and who may see or do what. The tests include:
-- several months of drawn requests and pickups, compared with a plain ledger (src/ledger.tests)
+that a valid pickup, void or loss is accepted, that a loss makes its stock entries, when a month may
+move on or be reopened or deleted, that changes take turns, and who may see or do what. The tests include:
+- several months of drawn requests, pickups, voids and losses, compared with a plain ledger
+  (src/ledger.tests)
 - simultaneous callers, a crash during a pickup, and a search for a request that gets 500
 - every route in every role, and a check that while a month is open, no reply to an agency depends
   on another's request
