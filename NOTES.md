@@ -3,24 +3,32 @@
 ## Open questions
 Each has the answer that the program gives today.
 
-- **Can a mistyped loss be taken back?** No. A stock entry puts its packs back in the pool, and before
-  any pickup the director can reopen the month and allocate it again. After one, the agency can't
-  collect them that month, and its need stays until it's filled or withdrawn. A loss could be voided,
-  as a pickup can.
+- **Does rule 8 protect an agency that's released?** No. A top-up passes it over, so a size that it
+  lacks can go to another agency as a substitute, and doesn't stay on the shelf.
+- **Can a mistaken release be taken back?** Only by reopening the month, before any pickup. After one,
+  the agency gets no more that month, and its returned packs don't count as unmet need.
 
 ## What must always hold
-1. No agency gets more than it asked for, or a size that it didn't allow.
+1. No request line holds more than it asked for, or a size that it didn't allow. It holds all that it
+   has been awarded, in any size, less what it has lost, and it's short if that's less than it asked for.
 2. We never promise more packs than we have on hand.
-3. Between otherwise equal requests, the agency that was shorted more before never gets less.
+3. Between otherwise equal requests, the agency that was shorted more before never gets less. From a
+   top-up on, that compares the packs held in all, between agencies with no loss or release that month.
 4. A carried-over need that's requested again counts only once.
-5. An allocation leaves no pack on the shelf that an agency which went short would have taken.
+5. An allocation or a top-up leaves no pack available that a short line would take, unless its agency
+   is released.
 6. Each allocated pack is exactly one of waiting, collected, returned or lost.
 7. An agency never sees or changes another agency's requests.
-8. No substitute takes a size while an agency that asked for that size goes short of it.
+8. No size is handed out as a substitute while a line that asked for that size is left short, unless
+   its agency is released.
 9. The packs on hand are the stock entries less the pickups that aren't void.
 10. The unmet-need report and the shopping list count each need once.
 11. A token that has been revoked or replaced changes nothing more, even by a request that had begun.
-12. A lost pack counts once as its agency's unmet need, even when it's requested again.
+12. A lost pack counts once as its agency's unmet need, even when it's requested again. It stays on the
+    line where it fell.
+13. A top-up takes nothing from anyone, and each pack that it adds lowers its line's unmet need by one.
+14. Without substitutes, losses, write-offs or releases, an allocation and its top-ups award just what
+    one allocation of all those packs would have.
 
 ## Other rules
 ### The owner's decisions
@@ -37,6 +45,10 @@ Each has the answer that the program gives today.
 - Two names are the same only if they differ just in case or outer spaces.
 - A director may issue another director's token, and it outlasts the issuer's own. So after dismissing
   a director, check the accounts and replace their tokens.
+- A loss can't be voided. A mistyped one is corrected by a stock entry and a top-up.
+- A top-up swaps nothing for a better size, and gives nothing for need carried over beyond the request.
+- A release changes no award or unmet need, and lasts for that month only. Voiding a released agency's
+  pickup still makes those packs wait, and releasing it again returns them.
 - An agency may infer a little about the others, from its share and the gaps in its pickups' ids.
 
 ### The rest
@@ -45,18 +57,21 @@ Each has the answer that the program gives today.
   be skipped. One can't be allocated until every earlier one has closed.
 - Any request line keeps a month from being deleted, even one for no packs.
 - A request can only be changed while its month is open. An `Idempotency-Key` on it is ignored.
-- Packs that are donated or returned after an allocation wait for the next one.
+- Packs that are donated or returned after an allocation wait for a top-up or the next allocation.
 - A neighboring size that's awarded meets the need of the size that was asked for.
 - Asking for no packs doesn't withdraw a need. One that's withdrawn still adds weight in that month.
-- A pickup or a loss is saved whole or not at all.
+- A pickup, a loss, a top-up or a release is saved whole or not at all.
 - Each line of a visit is listed as its own pickup, and is voided by itself, until the month closes.
   One that isn't that agency's in that month gets 404, whatever the month's status.
 - A pickup that's retried under its `Idempotency-Key` stays void, so send the correction under a new key.
 - A month that has had a pickup, even a void one, can't be reopened.
 - Reserved packs can only be written off as an agency's loss, while they're waiting for it.
-- A loss changes no award and moves no other packs, so it isn't made up from those that are available.
-- A loss doesn't stop a month from being reopened. Its packs stay written off, and needs are worked
-  out afresh.
+- A loss moves no other packs. Only a top-up makes it up, in its turn, so the packs that are entered to
+  correct a mistyped one may go to another agency.
+- A loss, a top-up or a release doesn't stop a month from being reopened. Lost packs stay written off,
+  top-ups and releases are undone, and needs are worked out afresh.
+- Any agency can be released, even one that asked for nothing. It may still collect, or lose, packs
+  that a void has made wait.
 - Agency names are unique.
 - Changes are saved one at a time, so they wait while a month is being allocated.
 - Reports use each agency's neighborhood as it is now, even for a past month.
