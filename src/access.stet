@@ -106,6 +106,10 @@ pub fn AtAgency.as_warehouse(self) -> Warehouse {
   Warehouse { account_id: @account_id }
 }
 
+fn AtAgency.require_director(self) {
+  if @role is not :director { fail error.forbidden() }
+}
+
 // The first migration adds this account, which is a director's.
 pub const admin_id = 1
 
@@ -212,6 +216,11 @@ pub fn awards(caller: AtAgency) -> sql.Rows<Awards> {
 
 pub fn awards_to_change(_: Director) -> Writable<Awards> { Awards.rows() }
 
+pub fn agency_awards_to_change(caller: AtAgency) -> Writable<Awards> {
+  caller.require_director()
+  Awards.rows().restrict_to("agency_id = {caller.agency_id}")
+}
+
 pub type Reservations {}
 Reservations is tables.Shared { name = "reservation" }
 
@@ -240,6 +249,6 @@ pub fn unmet_needs(caller: AtAgency) -> sql.Rows<UnmetNeeds> {
 }
 
 pub fn unmet_needs_to_change(caller: AtAgency) -> Writable<UnmetNeeds> {
-  if caller.role is not :director { fail error.forbidden() }
+  caller.require_director()
   UnmetNeeds.rows().restrict_to("agency_id = {caller.agency_id}")
 }

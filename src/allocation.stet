@@ -22,7 +22,7 @@ pub data Request {
   past_shortfall: Size = 0,
 }
 
-// What a request gets in its own size, and in the sizes on either side.
+// What a request holds in its own size, and in the sizes on either side. Lost packs aren't counted.
 pub data Award { request: Request, exact: Packs = 0, larger: Packs = 0, smaller: Packs = 0 }
 pub Award is Row
 

@@ -6,7 +6,7 @@ import time { YearMonth }
 import server/db { Page, Tx }
 import server/http
 import server/verbs { Verbs }
-import ./access { AtAgency, Director, Warehouse }
+import ./access { AtAgency, Awards, Director, RequestLines, Warehouse }
 import ./allocation { Award }
 import ./inputs { Paging }
 import ./months { Month }
@@ -28,7 +28,37 @@ pub fn add_routes(edit router: http.Router<access.Credential>) {
   router.query("GET /months/:month/agencies/:agency_id/allocation", show_allocation)
 }
 
+// These count every pack that was ever awarded, so together they may pass the request by `lost`.
 data SavedAward is Json, Row {
+  month: YearMonth,
+  agency_id: Int,
+  size: DiaperSize,
+  requested: Packs,
+  past_shortfall: Size,
+  exact: Size,
+  larger: Size,
+  smaller: Size,
+  lost: Size,
+}
+
+fn as_shown(awards: sql.Rows<Awards>, month: YearMonth) -> sql.Rows<SavedAward> {
+  "select *, lost_exact + lost_larger + lost_smaller as lost from {awards} where month = {month}"
+}
+
+// What each line holds: all that it has been awarded, less what it has lost.
+pub fn as_held(
+  awards: sql.Rows<Awards>,
+  lines: sql.Rows<RequestLines>,
+  month: YearMonth,
+) -> sql.Rows<Award> {
+  """
+    select agency_id, size, packs, substitute, past_shortfall,
+      exact - lost_exact as exact, larger - lost_larger as larger, smaller - lost_smaller as smaller
+    from {awards} join {lines} using (month, agency_id, size) where month = {month}
+    """
+}
+
+data NewAward is Row {
   month: YearMonth,
   agency_id: Int,
   size: DiaperSize,
@@ -39,9 +69,9 @@ data SavedAward is Json, Row {
   smaller: Packs,
 }
 
-fn SavedAward.new(month: YearMonth, award: Award) -> SavedAward {
+fn NewAward.new(month: YearMonth, award: Award) -> NewAward {
   Award { request, exact, larger, smaller } = award
-  SavedAward {
+  NewAward {
     month,
     agency_id: request.agency_id,
     size: request.size,
@@ -66,7 +96,7 @@ fn allocate_month(director: Director, edit tx: Tx, month: YearMonth) -> Month {
   plan = planning.plan_month(lines, carried, stock.pool(edit tx, warehouse))
   _ = tx.insert_all(
     access.awards_to_change(director),
-    plan.awards.map(award => SavedAward(month, award)),
+    plan.awards.map(award => NewAward(month, award)),
   )
   reservations.reserve(edit tx, warehouse, month, plan)
   needs.save(edit tx, director, month, plan.unmet)
@@ -95,8 +125,7 @@ fn list_awards(
   paging: Paging,
 ) -> Page<SavedAward> {
   months.require_known(edit tx, month)
-  awards = access.all_awards(caller).where("month = {month}")
-  tx.page<SavedAward>(awards, "agency_id, size", paging.page())
+  tx.page<SavedAward>(as_shown(access.all_awards(caller), month), "agency_id, size", paging.page())
 }
 
 // `awards` and `unmet` go by the size that was asked for, and `reservations` by the size that's
@@ -111,7 +140,7 @@ fn show_allocation(caller: AtAgency, edit tx: Tx, month: YearMonth) -> Allocatio
   months.require_known(edit tx, month)
   Allocation {
     awards: tx.all<SavedAward>(
-      "select * from {access.awards(caller)} where month = {month} order by size"
+      "select * from {as_shown(access.awards(caller), month)} order by size"
     ),
     reservations: reservations.of_agency(edit tx, caller, month),
     unmet: needs.of_agency(edit tx, caller, month),

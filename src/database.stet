@@ -352,5 +352,53 @@ pub Migrations is db.Schema {
             group by part.size) per_size)
         """,
     ),
+    // An award counts the lost packs of each of its three sizes, which can then be made up. An
+    // older build would record a loss without them.
+    db.step(
+      "add_lost_to_award",
+      """
+        alter table award
+          add lost_exact bigint not null default 0,
+          add lost_larger bigint not null default 0,
+          add lost_smaller bigint not null default 0,
+          add constraint lost_within_award check (
+            lost_exact between 0 and exact and lost_larger between 0 and larger
+              and lost_smaller between 0 and smaller),
+          drop constraint award_within_request,
+          add constraint award_within_request check (
+            exact + larger + smaller - lost_exact - lost_larger - lost_smaller <= requested)
+        """,
+    ).block_rollback(),
+    // Until now no award has changed, so a reservation's losses fell as one loss of them all would.
+    db.step(
+      "place_recorded_losses",
+      """
+        with numbered as (
+          select *, right(replace(size, 'newborn', '0'), 1)::int as number from award
+          where (month, agency_id) in (select month, agency_id from reservation where lost > 0)),
+        part as (
+          select month, agency_id, size, steps_up, turn, packs, number + steps_up as handed_over
+          from numbered, lateral (values (-1, 1, smaller), (1, 2, larger), (0, 3, exact))
+            fit (steps_up, turn, packs)),
+        fallen as (
+          select month, agency_id, size, steps_up, least(packs, greatest(0,
+            coalesce((
+              select lost from reservation
+              where month = part.month and agency_id = part.agency_id
+                and right(replace(size, 'newborn', '0'), 1)::int = part.handed_over), 0)
+              - (sum(packs) over (partition by month, agency_id, handed_over order by turn) - packs)
+          )) as lost
+          from part)
+        update award
+        set lost_exact = line.exact, lost_larger = line.larger, lost_smaller = line.smaller
+        from (
+          select month, agency_id, size,
+            sum(lost) filter (where steps_up = 0) as exact,
+            sum(lost) filter (where steps_up = 1) as larger,
+            sum(lost) filter (where steps_up = -1) as smaller
+          from fallen group by month, agency_id, size) line
+        where (award.month, award.agency_id, award.size) = (line.month, line.agency_id, line.size)
+        """,
+    ),
   ]
 }

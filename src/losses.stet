@@ -1,12 +1,14 @@
 // A director writes off packs that were lost while they waited for an agency, which then lacks
 // them.
 import json { Json }
+import sql
 import time { YearMonth }
 import server/db { Tx }
 import server/http { Created }
 import server/verbs { Verbs }
-import ./access { AtAgency }
+import ./access { AtAgency, Awards }
 import ./allocation { Award, handed_out }
+import ./awards { as_held }
 import ./months
 import ./needs { SizeNeed }
 import ./reservations { Line, Receipt }
@@ -26,21 +28,24 @@ fn record_loss(caller: AtAgency, edit tx: Tx, month: YearMonth, loss: Loss) -> C
   reservations.require_valid(loss.lines)
   months.require_status(edit tx, month, :allocated)
 
-  awards = tx.all<Award>("""
-    select * from {access.awards(caller)}
-    join {access.request_lines(caller)} using (month, agency_id, size) where month = {month}
-    """)
+  // Each line of the loss is of another size, so none changes what the next one falls on.
+  held = tx.all<Award>(
+    "select * from {as_held(access.awards(caller), access.request_lines(caller), month)}"
+  )
   for line in loss.lines {
     Line { size, packs } = line
-    lost = tx.execute_one<Size>("""
+    changed = tx.execute_and_count("""
       update {access.all_reservations(warehouse)} set lost = lost + {packs}
       where month = {month} and agency_id = {agency_id} and size = {size} and waiting >= {packs}
-      returning lost
       """)
-      else fail reservations.not_waiting(size)
+    if changed == 0 { fail reservations.not_waiting(size) }
 
     _ = stock.add_entry(warehouse, edit tx, NewEntry { size, packs: -packs, note: loss.note })
-    for need in added_needs(awards, size, lost - packs, lost) {
+    for need in added_needs(held, size, packs) {
+      tx.must_change("""
+        update {access.agency_awards_to_change(caller)} set {mark_lost(size, need)}
+        where month = {month} and size = {need.size}
+        """)
       tx.execute("""
         insert into {unmet} (month, agency_id, size, packs)
         values ({month}, {agency_id}, {need.size}, {need.packs})
@@ -52,34 +57,39 @@ fn record_loss(caller: AtAgency, edit tx: Tx, month: YearMonth, loss: Loss) -> C
   Created(reservations.receipt(edit tx, caller, month))
 }
 
-// What an agency with these awards newly lacks, by the size that it asked for, when its lost packs
-// of `size` rise from `earlier` to `now`.
-fn added_needs(awards: [Award], size: DiaperSize, earlier: Size, now: Size) -> List<SizeNeed> {
-  require earlier <= now <= awards.sum(award => award.packs_of(size))
+fn mark_lost(size: DiaperSize, need: SizeNeed) -> sql.Assign<Awards, sql.Everyone> {
+  match size.steps_above(need.size) {
+    0 => "lost_exact = lost_exact + {need.packs}"
+    1 => "lost_larger = lost_larger + {need.packs}"
+    -1 => "lost_smaller = lost_smaller + {need.packs}"
+    else => panic("a line only holds its own size and the two beside it")
+  }
+}
+
+// What an agency newly lacks, by the size that it asked for, when it loses packs of `size`.
+// `awards` is what its lines held until then, so an earlier loss stays where it fell.
+fn added_needs(awards: [Award], size: DiaperSize, lost: Size) -> List<SizeNeed> {
+  require lost <= awards.sum(award => award.packs_of(size))
 
   // Each lost pack counts once.
-  claim result.sum(need => need.packs) == now - earlier
+  claim result.sum(need => need.packs) == lost
 
-  // However the losses are split up, each line ends with its part of their total.
+  // Each line gets its part of the loss.
   claim every asked: DiaperSize {
-    lost_by(asked, awards, size, earlier)
-        + result.sum(need => if need.size == asked { need.packs } else { 0 })
-      == lost_by(asked, awards, size, now)
+    result.sum(need => if need.size == asked { need.packs } else { 0 })
+      == lost_by(asked, awards, size, lost)
   }
 
-  added = DiaperSize.all.map(asked => SizeNeed {
-    size: asked,
-    packs: lost_by(asked, awards, size, now) - lost_by(asked, awards, size, earlier),
-  })
+  added =
+    DiaperSize.all.map(asked => SizeNeed { size: asked, packs: lost_by(asked, awards, size, lost) })
 
   prove every asked: DiaperSize {
     added[Int(asked)].size == asked
-      and added[Int(asked)].packs
-        == lost_by(asked, awards, size, now) - lost_by(asked, awards, size, earlier)
+      and added[Int(asked)].packs == lost_by(asked, awards, size, lost)
   }
 
   prove awarded_for(awards, -1, size) == 0 and awarded_for(awards, 8, size) == 0
-  prove added.sum(need => need.packs) == now - earlier by { cases size }
+  prove added.sum(need => need.packs) == lost by { cases size }
   added.filter(need => need.packs > 0)
 }
 
@@ -87,7 +97,7 @@ fn added_needs(awards: [Award], size: DiaperSize, earlier: Size, now: Size) -> L
 fn lost_by(asked: DiaperSize, awards: [Award], size: DiaperSize, lost: Size) -> Size {
   proved require lost <= handed_out(awards, size)
 
-  // No line loses more than it was awarded of that size.
+  // No line loses more than it holds of that size.
   claim result <= awarded_for(awards, Int(asked), size)
 
   // They fall first on the line that got a size down, then a size up, and last on its own size.

@@ -858,6 +858,12 @@ test "packs that are lost again after being requested again still count once" {
   })
 }
 
+// A field of each of the agency's awards, from the smallest size that it asked for.
+fn Partner.awards(self, month: Str, field: Str) -> List<Int> {
+  got = @allocation(month)
+  List.filled_by(got.int_at("awards.size"), at => got.int_at("awards.{at}.{field}"))
+}
+
 test "losses fall on a size down, then a size up, and last on the size itself" {
   collected = each(0, 4)
   with_server(() => {
@@ -874,9 +880,12 @@ test "losses fall on a size down, then a size up, and last on the size itself" {
 
     expect haven.lose(january, [("5", 2)]).status() == 201
     expect haven.unmet(january) == `[{"size":"6","packs":2}]`
+    expect haven.awards(january, "lost") == [0, 0, 2]
     expect haven.lose(january, [("5", 6)]).int_at("reservations.0.waiting") == 4 - collected
     expect haven.unmet(january)
       == `[{"size":"4","packs":4},{"size":"5","packs":1},{"size":"6","packs":3}]`
+    expect haven.awards(january, "lost") == [4, 1, 3]
+    expect director().get("/months/{january}/awards").int_at("items.0.lost") == 4
   })
 }
 
@@ -981,6 +990,49 @@ test "a month that's under way at the upgrade can be put right" {
     expect void(director(), haven, january, 1).int_at("reservations.0.waiting") == 10
     expect haven.lose(january, [("5", 10)]).int_at("reservations.0.waiting") == 0
     expect haven.unmet(january) == `[{"size":"5","packs":12}]`
+  })
+}
+
+// In a closed month and in one that's under way, two agencies hold the same awards, which draw on
+// the three smallest sizes. The first has lost some of each.
+const months_from_before_top_ups: Sql = """
+  do $$ declare m text; begin
+  insert into agency (name, name_key, neighborhood, neighborhood_key)
+  values ('a', 'a', 'c', 'c'), ('b', 'b', 'c', 'c');
+  insert into cycle values ('2026-12', 'closed'), ('2027-01', 'allocated');
+  foreach m in array array['2026-12', '2027-01'] loop
+    for id in 1..2 loop
+      insert into request_line values
+        (m, id, 'newborn', 6, 'larger'), (m, id, 'size_1', 8, 'either'), (m, id, 'size_2', 4, 'smaller');
+      insert into award values
+        (m, id, 'newborn', 6, 2, 4, 0), (m, id, 'size_1', 8, 5, 2, 1), (m, id, 'size_2', 4, 1, 0, 3);
+    end loop;
+  end loop;
+  insert into reservation (month, agency_id, size, allocated, returned, lost) values
+    ('2026-12', 1, 'newborn', 3, 3, 0), ('2026-12', 1, 'size_1', 12, 4, 8), ('2026-12', 1, 'size_2', 3, 3, 0),
+    ('2026-12', 2, 'newborn', 3, 3, 0), ('2026-12', 2, 'size_1', 12, 12, 0), ('2026-12', 2, 'size_2', 3, 3, 0),
+    ('2027-01', 1, 'newborn', 3, 0, 2), ('2027-01', 1, 'size_1', 12, 0, 5), ('2027-01', 1, 'size_2', 3, 0, 1),
+    ('2027-01', 2, 'newborn', 3, 0, 0), ('2027-01', 2, 'size_1', 12, 0, 0), ('2027-01', 2, 'size_2', 3, 0, 0);
+  insert into unmet_need values
+    ('2026-12', 1, 'newborn', 4), ('2026-12', 1, 'size_1', 1), ('2026-12', 1, 'size_2', 3),
+    ('2027-01', 1, 'newborn', 3), ('2027-01', 1, 'size_1', 2), ('2027-01', 1, 'size_2', 3);
+  update award set past_shortfall = 8 where month = '2027-01' and agency_id = 1;
+  insert into stock_entry (size, packs, note, recorded_by)
+  select size, sum(waiting), '', 1 from reservation group by size;
+  update stock set on_hand = (select coalesce(sum(packs), 0) from stock_entry where size = stock.size);
+  end $$
+  """
+
+test "an upgrade leaves each recorded loss on the line where it fell" {
+  test_db.run(main, database.Migrations.steps[..37], inserts: [months_from_before_top_ups], () => {
+    (haven, manna) = (Partner { id: 1, client: director() }, Partner { id: 2, client: director() })
+    expect haven.awards("2026-12", "lost") == [4, 1, 3]
+    expect haven.awards(january, "lost") == [3, 2, 3] and manna.awards(january, "lost") == [0, 0, 0]
+
+    expect haven.lose(january, [("newborn", 1), ("1", 3), ("2", 2)]).status() == 201
+    expect haven.awards(january, "lost") == [6, 4, 4]
+    expect haven.unmet(january)
+      == `[{"size":"newborn","packs":6},{"size":"1","packs":4},{"size":"2","packs":4}]`
   })
 }
 
@@ -1211,6 +1263,8 @@ test "the database itself refuses to promise or hand over too much" {
   with_server(() => {
     _ = partner_with_packs_waiting()
     expect is_refused("update award set larger = 1", "award_within_request")
+    expect is_refused("update award set larger = 2, lost_exact = 1", "award_within_request")
+    expect is_refused("update award set lost_larger = 1", "lost_within_award")
     expect is_refused("update request_line set packs = 1", "award_has_request")
     expect is_refused("update reservation set allocated = 11", "reservations_match_awards")
     expect is_refused(
