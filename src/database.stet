@@ -400,5 +400,23 @@ pub Migrations is db.Schema {
         where (award.month, award.agency_id, award.size) = (line.month, line.agency_id, line.size)
         """,
     ),
+    // As `reservations_match_awards` does for the packs that were awarded.
+    db_rules.always(
+      "lost_packs_match_awards",
+      "cycle",
+      """
+        not exists (
+          select 1 from (
+            select agency_id, size, 0 as steps_up, -lost as packs
+            from reservation where month = cycle.month and lost > 0
+            union all
+            select agency_id, size, unnest(array[0, 1, -1]),
+              unnest(array[lost_exact, lost_larger, lost_smaller])
+            from award where month = cycle.month and lost_exact + lost_larger + lost_smaller > 0) part
+          where part.packs <> 0
+          group by part.agency_id, right(replace(part.size, 'newborn', '0'), 1)::int + part.steps_up
+          having sum(part.packs) <> 0)
+        """,
+    ),
   ]
 }

@@ -1410,6 +1410,16 @@ test "the database refuses a loss that doesn't add just its packs to the agency'
   })
 }
 
+test "the database refuses lost packs that aren't on an award of that size" {
+  with_server(() => {
+    expect partner_with_packs_waiting().lose(march, [("5", 3)]).status() == 201
+    rule = "lost_packs_match_awards"
+    expect is_refused("update award set lost_exact = 4 where size = 'size_5'", rule)
+    expect is_refused("update award set lost_exact = 2 where size = 'size_5'", rule)
+    expect is_refused("update award set lost_exact = 3 - lost_exact", rule)
+  })
+}
+
 fn with_december_open(scene: fn()) {
   with_server(() => {
     open_month("2027-12")
