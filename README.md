@@ -62,6 +62,7 @@ route, and anyone may `GET /healthz`, which doesn't check the database.
 | `POST /months/:month/agencies/:id/pickups` | volunteers | Takes `lines`, each with `size` and `packs` |
 | `POST /months/:month/agencies/:id/pickups/:pickup/void` | volunteers | Puts its packs back on hand and waiting. It stays listed, with `voided` and `voided_by` |
 | `POST /months/:month/agencies/:id/losses` | | Writes off waiting packs, which become unmet need. Takes `lines` as a pickup does, and an optional `note` |
+| `POST /months/:month/agencies/:id/release` | | Returns its waiting packs to the pool, and has top-ups pass it over. Its allocation shows `released` |
 | `POST /months/:month/close` | | Returns uncollected packs to the pool |
 | `GET /months/:month/agencies/:id/request`, `/allocation`, `/pickups` | that agency, volunteers | Shows one agency's month |
 | `GET /months/:month/requests`, `/awards`, `/reservations` | volunteers | Lists every agency's. The last is the pick list |

@@ -252,3 +252,17 @@ pub fn unmet_needs_to_change(caller: AtAgency) -> Writable<UnmetNeeds> {
   caller.require_director()
   UnmetNeeds.rows().restrict_to("agency_id = {caller.agency_id}")
 }
+
+pub type Releases {}
+Releases is tables.Shared { name = "released_agency" }
+
+pub fn all_releases(_: Director) -> Writable<Releases> { Releases.rows() }
+
+pub fn releases(caller: AtAgency) -> sql.Rows<Releases> {
+  Releases.rows().where("agency_id = {caller.agency_id}").read_only()
+}
+
+pub fn releases_to_change(caller: AtAgency) -> Writable<Releases> {
+  caller.require_director()
+  Releases.rows().restrict_to("agency_id = {caller.agency_id}")
+}

@@ -12,6 +12,7 @@ import ./inputs { Paging }
 import ./months { Month }
 import ./needs { SizeNeed }
 import ./planning { Line }
+import ./releases
 import ./reservations { Reservation }
 import ./sharing { Packs }
 import ./sizes { DiaperSize }
@@ -115,6 +116,7 @@ fn reopen_month(director: Director, edit tx: Tx, month: YearMonth) -> Month {
   tx.execute("delete from {access.all_reservations(warehouse)} where month = {month}")
   tx.execute("delete from {access.awards_to_change(director)} where month = {month}")
   tx.execute("delete from {access.all_unmet_needs(director)} where month = {month}")
+  tx.execute("delete from {access.all_releases(director)} where month = {month}")
   months.set_status(edit tx, director, month, :open)
 }
 
@@ -134,6 +136,7 @@ data Allocation is Json {
   awards: List<SavedAward>,
   reservations: List<Reservation>,
   unmet: List<SizeNeed>,
+  released: Bool,
 }
 
 fn show_allocation(caller: AtAgency, edit tx: Tx, month: YearMonth) -> Allocation {
@@ -144,5 +147,6 @@ fn show_allocation(caller: AtAgency, edit tx: Tx, month: YearMonth) -> Allocatio
     ),
     reservations: reservations.of_agency(edit tx, caller, month),
     unmet: needs.of_agency(edit tx, caller, month),
+    released: releases.is_released(edit tx, caller, month),
   }
 }

@@ -418,5 +418,14 @@ pub Migrations is db.Schema {
           having sum(part.packs) <> 0)
         """,
     ),
+    db.step(
+      "create_released_agency",
+      """
+        create table released_agency (
+          month text not null references cycle,
+          agency_id bigint not null references agency,
+          primary key (month, agency_id))
+        """,
+    ),
   ]
 }

@@ -15,6 +15,7 @@ import ./database
 import ./losses
 import ./months
 import ./pickups
+import ./releases
 import ./reports
 import ./requests
 import ./reservations
@@ -30,6 +31,7 @@ fn add_routes(edit router: http.Router<access.Credential>) {
   reservations.add_routes(edit router)
   pickups.add_routes(edit router)
   losses.add_routes(edit router)
+  releases.add_routes(edit router)
   reports.add_routes(edit router)
   router.health("/healthz", () => true)
 }

@@ -629,7 +629,7 @@ test "a need counts once however often it's requested, and gets no packs unless 
     donate("6", 50)
     run_month("2027-12", [])
     expect haven.allocation("2027-12").body
-      == `{"awards":[],"reservations":[],"unmet":[{"size":"6","packs":10}]}`
+      == `{"awards":[],"reservations":[],"unmet":[{"size":"6","packs":10}],"released":false}`
     close("2027-12")
 
     run_month("2028-01", [(haven, "6", 10)])
@@ -831,7 +831,6 @@ test "lost packs are written off, bought again and remembered once" {
     expect manna.unmet(january) == `[{"size":"5","packs":4}]` and haven.unmet(january) == "[]"
     expect director().get("/shopping-list").int_at("items.0.to_buy") == 4
 
-    february = "2027-02"
     donate("5", 12)
     run_month(february, [(haven, "5", 10), (manna, "5", 10)])
     awards = director().get("/months/{february}/awards")
@@ -1036,6 +1035,70 @@ test "an upgrade leaves each recorded loss on the line where it fell" {
   })
 }
 
+// ## Releases
+
+const february: Str = "2027-02"
+
+// Allocates January, with 12 packs of size 5 split among three agencies that asked for 10 each.
+fn short_month() -> (Partner, Partner, Partner) {
+  (haven, manna, oasis) = (add_partner("Haven"), add_partner("Manna"), add_partner("Oasis"))
+  donate("5", 12)
+  run_month(january, [(haven, "5", 10), (manna, "5", 10), (oasis, "5", 10)])
+  (haven, manna, oasis)
+}
+
+fn Partner.release(self, month: Str) -> Reply { director().post(@path(month, "release"), "") }
+
+fn Partner.is_released(self, month: Str) -> Bool {
+  @allocation(month).json_at("released") == "true"
+}
+
+test "a released agency's waiting packs are available at once, and nothing else changes" {
+  with_server(() => {
+    (haven, manna, _) = short_month()
+    expect pick_up(director(), haven, january, [("5", 1)]).status() == 201
+    (others, awards) = (manna.allocation(january).body, haven.allocation(january).json_at("awards"))
+
+    reply = haven.release(january)
+    expect reply.status() == 200
+    expect reply.json_at("reservations")
+      == `[{"agency_id":1,"size":"5","allocated":4,"collected":1,"returned":3,"lost":0,"waiting":0}]`
+    expect haven.is_released(january) and in_stock("5", "available") == 3
+    expect haven.allocation(january).json_at("awards") == awards
+    expect haven.unmet(january) == `[{"size":"5","packs":6}]`
+    expect manna.allocation(january).body == others
+
+    close(january)
+    expect haven.is_released(january)
+  })
+}
+
+test "an agency that asked for nothing can be released, until its month is reopened and deleted" {
+  with_server(() => {
+    haven = add_partner("Haven")
+    run_month(january, [])
+    expect haven.release(january).body == `{"reservations":[]}` and haven.is_released(january)
+    expect act_on(january, "reopen").status() == 200 and not haven.is_released(january)
+    expect delete_month(january).status() == 204
+  })
+}
+
+test "a pickup at the moment of a release is either collected or returned" {
+  set_time_limit(5m)
+  with_server(() => {
+    haven = partner_with_packs_waiting()
+    statuses = simulate(only: [], () => tasks.map_index(2, i => match i {
+      0 => haven.release(march).status()
+      else => pick_up(director(), haven, march, [("5", 3)]).status()
+    }))
+
+    expect statuses is [200, 201] | [200, 409]
+    left = if statuses[1] == 201 { 7 } else { 10 }
+    expect haven.allocation(march).int_at("reservations.1.returned") == left
+    expect in_stock("5", "available") == left and in_stock("4", "available") == 20
+  })
+}
+
 // ## The server against a plain ledger
 
 // Neighbors, so that substitutes compete for them.
@@ -1177,7 +1240,8 @@ test "an agency sees none of another's allocation or pickups" {
     expect pick_up(director(), haven, march, [("5", 1)]).status() == 201
     expect pick_up(director(), manna, march, [("5", 1)]).text_at("code") == "not_reserved"
 
-    expect manna.allocation(march).body == `{"awards":[],"reservations":[],"unmet":[]}`
+    expect manna.allocation(march).body
+      == `{"awards":[],"reservations":[],"unmet":[],"released":false}`
     expect manna.client.get(manna.path(march, "pickups")).int_at("items.size") == 0
     expect manna.client.get(manna.path(march, "request")).int_at("lines.size") == 0
     for leaf in ["allocation", "pickups"] {
@@ -1442,6 +1506,7 @@ fn set_up_agency(name: Str) -> Customer {
   expect void(director(), partner, own_month, partner.last_pickup(own_month)).status() == 200
   expect pick_up(director(), partner, own_month, [("5", 2)]).status() == 201
   expect partner.lose(own_month, [("5", 1)]).status() == 201
+  expect partner.release(own_month).status() == 200
   close(own_month)
   partner.ask("2027-12", [("6", 3)])
   for leaf in ["request", "allocation", "pickups"] {
@@ -1468,6 +1533,7 @@ fn set_up_agency(name: Str) -> Customer {
       "POST /months/:month/agencies/:agency_id/pickups",
       "/months/:month/agencies/:agency_id/pickups/:pickup_id/void",
       "/months/:month/agencies/:agency_id/losses",
+      "/months/:month/agencies/:agency_id/release",
     ],
     refused: [
       (

@@ -1,5 +1,5 @@
-// The packs that are set aside for each agency, until they're collected or lost, or the month
-// closes.
+// The packs that are set aside for each agency, until they're collected or lost, the agency is
+// released or the month closes.
 import error
 import json { Json }
 import sql { Row }
