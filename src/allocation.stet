@@ -119,14 +119,35 @@ pub fn allocate(requests: [Request], pool: Tally) -> List<Award> {
   var ranked = copy requests
   ranked.sort_by_int(request => -request.past_shortfall)
 
-  var awards = ranked.map(request => Award { request })
-  awards = run_round(awards, pool, :exact)
-  awards = run_round(awards, pool, :larger)
-  awards = run_round(awards, pool, :smaller)
+  awards = run_rounds(ranked.map(request => Award { request }), pool)
 
   // Without this step, the first claim takes a long search.
   prove awards.map(award => award.request) == ranked
   awards
+}
+
+// What a request held before a top-up, and what that adds.
+pub data Gain { held: Award, added: Award }
+
+// Goes on with an allocation, from what each request holds. Ties go as they do in `allocate`.
+pub fn top_up(held: [Award], available: Tally) -> List<Gain> {
+  require held.all(award => is_as_requested(award))
+
+  var ranked = copy held
+  ranked.sort_by_int(award => -award.request.past_shortfall)
+
+  // The rounds count what's already held against their pool.
+  var pool = available
+  for size in DiaperSize.all { pool.add(size, ranked.sum(award => award.packs_of(size))) }
+
+  raised = run_rounds(ranked, pool)
+  List.filled_by(ranked.size, at => Gain { held: ranked[at], added: raised[at].minus(ranked[at]) })
+}
+
+fn run_rounds(earlier: [Award], pool: Tally) -> List<Award> {
+  var awards = run_round(earlier, pool, :exact)
+  awards = run_round(awards, pool, :larger)
+  run_round(awards, pool, :smaller)
 }
 
 fn run_round(earlier: [Award], pool: Tally, round: Round) -> List<Award> {
@@ -191,7 +212,16 @@ fn Award.plus(self, packs: Packs, round: Round) -> Award {
   }
 }
 
-// ## The terms that `allocate`'s claims use
+fn Award.minus(self, earlier: Award) -> Award {
+  Award {
+    request: @request,
+    exact: @exact - earlier.exact,
+    larger: @larger - earlier.larger,
+    smaller: @smaller - earlier.smaller,
+  }
+}
+
+// ## The terms that the claims use
 
 pub spec fn would_take(request: Request, size: DiaperSize) -> Bool {
   size == request.size
@@ -199,7 +229,7 @@ pub spec fn would_take(request: Request, size: DiaperSize) -> Bool {
     or (Int(size) == Int(request.size) - 1 and request.substitute is :smaller | :either)
 }
 
-pub spec fn is_as_requested(award: Award) -> Bool {
+pub fn is_as_requested(award: Award) -> Bool {
   request = award.request
   award.exact + award.larger + award.smaller <= request.packs
     and (award.larger == 0 or (request.size != :size_7 and request.substitute is :larger | :either))

@@ -66,3 +66,61 @@ test "a spare size goes to those who take it as a size up, before those who take
   requests = [asks(1, :size_6, 5, :smaller, past_shortfall: 500), asks(2, :size_4, 5, :larger)]
   expect outcome(requests, [(:size_5, 7)]) == [(0, 0, 2), (0, 5, 0)]
 }
+
+// ## Top-ups
+
+// The (exact, larger, smaller) packs that each agency gains, in order of id.
+fn gained(held: [Award], piles: [(DiaperSize, Size)]) -> List<(Packs, Packs, Packs)> {
+  top_up(held, pool_of(piles))
+    .sorted_by(gain => gain.held.request.agency_id)
+    .map(gain => (gain.added.exact, gain.added.larger, gain.added.smaller))
+}
+
+test "what a request holds in any size counts toward its share of a top-up" {
+  held = [
+    Award { request: asks(1, :size_5, 10, :either), larger: 3, smaller: 1 },
+    Award { request: asks(2, :size_5, 10) },
+  ]
+  expect gained(held, [(:size_5, 6)]) == [(1, 0, 0), (5, 0, 0)]
+  expect gained(held, [(:size_5, 99)]) == [(6, 0, 0), (10, 0, 0)]
+  expect gained(held, []) == [(0, 0, 0), (0, 0, 0)]
+  expect gained([], [(:size_5, 6)]).is_empty()
+}
+
+test "a request that's filled by substitutes leaves its own size to others" {
+  held = [
+    Award { request: asks(1, :size_5, 4, :larger), larger: 4 },
+    Award { request: asks(2, :size_6, 9, :smaller), exact: 1 },
+    Award { request: asks(3, :size_4, 3, :larger), exact: 1 },
+  ]
+  expect gained(held, [(:size_5, 5)]) == [(0, 0, 0), (0, 0, 3), (0, 2, 0)]
+}
+
+type Few = Int where 0 <= it <= 12
+
+fn expect_same_in_parts(requests: [Request], first: Size, later: [Size]) {
+  var awards = allocate(requests, pool_of([(:size_5, first)]))
+  for packs in later {
+    awards = top_up(awards.sorted_by(award => award.request.agency_id), pool_of([(:size_5, packs)]))
+      .map(gain => gain.held.plus(gain.added.exact, :exact))
+  }
+
+  expect awards == allocate(requests, pool_of([(:size_5, first + later.sum())]))
+}
+
+test "it doesn't matter when a donation comes" (drawn: List<(Few, Few)>, piles: [Few; 4]) {
+  requests = List.filled_by(drawn.size, at => asks(at, :size_5, drawn[at].0, :neither, drawn[at].1))
+  expect_same_in_parts(requests, piles[0], [piles[1], piles[2], piles[3]])
+}
+
+test "nor does it for large requests that nearly tie" (
+  most: Packs,
+  drawn: List<(Few, Packs)>,
+  piles: [Packs; 3],
+) {
+  requests = List.filled_by(drawn.size, at => {
+    asks(at, :size_5, max(most - drawn[at].0, 0), past_shortfall: drawn[at].1)
+  })
+
+  expect_same_in_parts(requests, piles[0], [piles[1], piles[2]])
+}
