@@ -58,7 +58,8 @@ route, and anyone may `GET /healthz`, which doesn't check the database.
 | `DELETE /months/:month` | | Removes an open month that has no request lines |
 | `PUT /months/:month/agencies/:id/request` | that agency | Replaces its `lines` (below) |
 | `POST /months/:month/allocate` | | Divides the stock, and reserves it |
-| `POST /months/:month/reopen` | | Undoes that, until the first pickup |
+| `POST /months/:month/top-up` | | Shares what's available among the lines that are short. `added` lists each `agency_id`, `size` and `packs` |
+| `POST /months/:month/reopen` | | Undoes the allocation, its top-ups and its releases, until the first pickup |
 | `POST /months/:month/agencies/:id/pickups` | volunteers | Takes `lines`, each with `size` and `packs` |
 | `POST /months/:month/agencies/:id/pickups/:pickup/void` | volunteers | Puts its packs back on hand and waiting. It stays listed, with `voided` and `voided_by` |
 | `POST /months/:month/agencies/:id/losses` | | Writes off waiting packs, which become unmet need. Takes `lines` as a pickup does, and an optional `note` |

@@ -1,4 +1,4 @@
-// Allocates a month, saves who gets what, and shows it.
+// Allocates a month or tops it up, saves who gets what, and shows it.
 import error
 import json { Json }
 import sql { Row }
@@ -11,7 +11,7 @@ import ./allocation { Award }
 import ./inputs { Paging }
 import ./months { Month }
 import ./needs { SizeNeed }
-import ./planning { Line }
+import ./planning { Line, Plan }
 import ./releases
 import ./reservations { Reservation }
 import ./sharing { Packs }
@@ -19,9 +19,10 @@ import ./sizes { DiaperSize }
 import ./stock
 
 pub fn add_routes(edit router: http.Router<access.Credential>) {
-  // With the most agencies, this can pass the usual CPU limit on a slow machine.
+  // With the most agencies, these can pass the usual CPU limit on a slow machine.
   router.with(http.Options { cpu: 2s }, group => {
     group.change("POST /months/:month/allocate", allocate_month)
+    group.change("POST /months/:month/top-up", top_up_month)
   })
 
   router.change("POST /months/:month/reopen", reopen_month)
@@ -95,16 +96,47 @@ fn allocate_month(director: Director, edit tx: Tx, month: YearMonth) -> Month {
 
   carried = needs.outstanding(edit tx, director)
   plan = planning.plan_month(lines, carried, stock.pool(edit tx, warehouse))
-  _ = tx.insert_all(
-    access.awards_to_change(director),
-    plan.awards.map(award => NewAward(month, award)),
-  )
-  reservations.reserve(edit tx, warehouse, month, plan)
-  needs.save(edit tx, director, month, plan.unmet)
+  save(edit tx, director, month, plan)
   months.set_status(edit tx, director, month, :allocated)
 }
 
-// Undoes an allocation that was made too soon, as before a donation was entered.
+data Added is Json { agency_id: Int, size: DiaperSize, packs: Size }
+data TopUp is Json { added: List<Added> }
+
+fn top_up_month(director: Director, edit tx: Tx, month: YearMonth) -> TopUp {
+  months.require_status(edit tx, month, :allocated)
+
+  warehouse = Warehouse.of_director(director)
+  held = tx.all<Award>("""
+    select * from {as_held(access.all_awards(warehouse), access.all_request_lines(warehouse), month)}
+    where agency_id not in (
+      select released_agency.agency_id from {access.all_releases(director)}
+      where released_agency.month = {month})
+    order by agency_id, size
+    """)
+
+  unmet = needs.outstanding(edit tx, director)
+  plan = planning.plan_top_up(held, unmet, stock.pool(edit tx, warehouse))
+  save(edit tx, director, month, plan)
+
+  added = plan.reserved.map(((agency_id, size), packs) => Added { agency_id, size, packs })
+  TopUp { added: added.sorted_by(each => (each.agency_id, Int(each.size))) }
+}
+
+fn save(edit tx: Tx, director: Director, month: YearMonth, plan: Plan) {
+  _ = tx.insert_all(
+    access.awards_to_change(director),
+    plan.awards.map(award => NewAward(month, award)),
+    """
+      (month, agency_id, size) do update set exact = award.exact + excluded.exact,
+        larger = award.larger + excluded.larger, smaller = award.smaller + excluded.smaller
+      """,
+  )
+  reservations.reserve(edit tx, Warehouse.of_director(director), month, plan)
+  needs.save(edit tx, director, month, plan.unmet)
+}
+
+// Undoes an allocation that was made too soon, along with its top-ups and releases.
 fn reopen_month(director: Director, edit tx: Tx, month: YearMonth) -> Month {
   months.require_status(edit tx, month, :allocated)
   warehouse = Warehouse.of_director(director)

@@ -57,6 +57,19 @@ pub fn unmet_after(carried: Needs, awards: [Award]) -> Needs {
   unmet
 }
 
+// The needs that are left once a top-up has added these packs.
+pub fn unmet_after_top_up(before: Needs, added: [Award]) -> Needs {
+  var unmet = copy before
+  for award in added {
+    key = key_of(award)
+    packs = Packs.of((unmet.get(key) else 0) - award.total())
+      else panic("a line's unmet need is at least what it's short")
+    if packs == 0 { _ = unmet.swap_remove(key) } else { unmet[key] = packs }
+  }
+
+  unmet
+}
+
 // Each agency's unmet packs, over all sizes.
 pub fn shortfall_by_agency(needs: Needs) -> Map<Int, Size> {
   claim every agency_id: Int {

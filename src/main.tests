@@ -1099,6 +1099,219 @@ test "a pickup at the moment of a release is either collected or returned" {
   })
 }
 
+// ## Top-ups
+
+// Returns each (agency's id, size, packs) that was added.
+fn top_up(month: Str) -> List<(Int, Text, Int)> {
+  reply = act_on(month, "top-up")
+  expect reply.status() == 200
+  List.filled_by(
+    reply.int_at("added.size"),
+    at => (
+      reply.int_at("added.{at}.agency_id"),
+      reply.text_at("added.{at}.size"),
+      reply.int_at("added.{at}.packs"),
+    ),
+  )
+}
+
+fn Partner.lacks(self, month: Str, size: Int) -> Int {
+  for_size(@allocation(month), "unmet", size, "packs")
+}
+
+test "late donations are shared out as they come, even after a pickup" {
+  with_server(() => {
+    (haven, manna) = (add_partner("Haven"), add_partner("Manna"))
+    donate("5", 12)
+    run_month(january, [(haven, "5", 10), (manna, "5", 20)])
+    expect haven.awards(january, "exact") == [4] and manna.awards(january, "exact") == [8]
+    expect pick_up(director(), haven, january, [("5", 4)]).status() == 201
+
+    donate("5", 9)
+    expect act_on(january, "top-up").body
+      == `{"added":[{"agency_id":1,"size":"5","packs":3},{"agency_id":2,"size":"5","packs":6}]}`
+    expect haven.allocation(january).json_at("reservations")
+      == `[{"agency_id":1,"size":"5","allocated":7,"collected":4,"returned":0,"lost":0,"waiting":3}]`
+    expect haven.lacks(january, 5) == 3 and manna.lacks(january, 5) == 6
+    expect director().get("/shopping-list").int_at("items.0.to_buy") == 9
+    expect act_on(january, "top-up").body == `{"added":[]}`
+
+    donate("5", 20)
+    expect top_up(january) == [(1, "5", 3), (2, "5", 6)] and in_stock("5", "available") == 11
+    expect director().get("/shopping-list").int_at("items.size") == 0
+  })
+}
+
+test "a top-up keeps the allocation's weights, and gives nothing beyond a request" {
+  with_server(() => {
+    (haven, manna) = (add_partner("Haven"), add_partner("Manna"))
+    run_month(january, [(manna, "5", 14)])
+    close(january)
+    donate("5", 6)
+    run_month(february, [(haven, "5", 10), (manna, "5", 10)])
+    expect haven.awards(february, "exact") == [2] and manna.awards(february, "exact") == [4]
+
+    donate("5", 7)
+    expect top_up(february) == [(1, "5", 2), (2, "5", 5)]
+    expect manna.awards(february, "past_shortfall") == [14]
+    donate("5", 20)
+    expect top_up(february) == [(1, "5", 6), (2, "5", 1)]
+    expect manna.lacks(february, 5) == 4 and in_stock("5", "available") == 13
+    expect manna.lacks(january, 5) == 14
+  })
+}
+
+test "top-ups pass over a released agency, for that month only" {
+  with_server(() => {
+    (haven, _, _) = short_month()
+    expect pick_up(director(), haven, january, [("5", 1)]).status() == 201
+    expect haven.release(january).int_at("reservations.0.returned") == 3
+    expect top_up(january) == [(2, "5", 2), (3, "5", 1)]
+    expect pick_up(director(), haven, january, [("5", 1)]).status() == 409
+
+    voided = void(director(), haven, january, haven.last_pickup(january))
+    expect voided.int_at("reservations.0.waiting") == 1 and haven.is_released(january)
+    donate("5", 20)
+    expect top_up(january) == [(2, "5", 4), (3, "5", 5)]
+    expect haven.release(january).int_at("reservations.0.returned") == 4
+    expect in_stock("5", "available") == 12
+
+    close(january)
+    run_month(february, [(haven, "5", 10)])
+    expect haven.awards(february, "past_shortfall") == [6]
+      and haven.awards(february, "exact") == [10]
+    expect haven.allocation(february).json_at("released") == "false"
+    expect haven.lose(february, [("5", 1)]).status() == 201
+    expect top_up(february) == [(1, "5", 1)]
+  })
+}
+
+test "a top-up offers substitutes, and never swaps them for a better size" {
+  with_server(() => {
+    (haven, manna) = (add_partner("Haven"), add_partner("Manna"))
+    donate("5", 2)
+    open_month(january)
+    flexible = `{"lines":[{"size":"4","packs":6,"substitute":"larger"}]}`
+    expect haven.send_request(january, flexible).status() == 200
+    manna.ask(january, [("5", 4)])
+    allocate(january)
+    expect manna.awards(january, "exact") == [2]
+
+    donate("5", 5)
+    expect top_up(january) == [(1, "5", 3), (2, "5", 2)]
+    expect haven.unmet(january) == `[{"size":"4","packs":3}]`
+    donate("4", 10)
+    expect top_up(january) == [(1, "4", 3)] and in_stock("4", "available") == 7
+    expect haven.awards(january, "exact") == [3] and haven.awards(january, "larger") == [3]
+  })
+}
+
+test "a top-up makes up lost packs in their turn" {
+  with_server(() => {
+    (haven, manna, oasis) = short_month()
+    expect manna.lose(january, [("5", 3)]).status() == 201
+    donate("5", 4)
+    expect top_up(january) == [(1, "5", 1), (2, "5", 3)]
+    expect [haven, manna, oasis].map(partner => partner.lacks(january, 5)) == [5, 6, 6]
+
+    donate("5", 20)
+    expect top_up(january) == [(1, "5", 5), (2, "5", 6), (3, "5", 6)]
+    expect ["requested", "exact", "lost"].flat_map(field => manna.awards(january, field))
+      == [10, 13, 3]
+    expect manna.allocation(january).json_at("reservations")
+      == `[{"agency_id":2,"size":"5","allocated":13,"collected":0,"returned":0,"lost":3,"waiting":10}]`
+    expect director().get("/months/{january}/unmet-need").int_at("packs") == 0
+    expect in_stock("5", "available") == 3
+  })
+}
+
+test "a loss stays where it fell, and a later one falls on the packs that aren't yet lost" {
+  with_server(() => {
+    haven = add_partner("Haven")
+    donate("5", 5)
+    open_month(january)
+    body = `{"lines":[{"size":"5","packs":5},{"size":"6","packs":3,"substitute":"smaller"}]}`
+    expect haven.send_request(january, body).status() == 200
+    allocate(january)
+    expect haven.lose(january, [("5", 2)]).int_at("reservations.0.allocated") == 5
+
+    donate("5", 4)
+    expect top_up(january) == [(1, "5", 4)]
+    expect haven.awards(january, "exact") == [7, 0] and haven.awards(january, "smaller") == [0, 2]
+    expect haven.awards(january, "lost") == [2, 0]
+    expect haven.unmet(january) == `[{"size":"6","packs":1}]`
+
+    expect haven.lose(january, [("5", 3)]).int_at("reservations.0.waiting") == 4
+    expect haven.awards(january, "lost") == [3, 2]
+    expect haven.unmet(january) == `[{"size":"5","packs":1},{"size":"6","packs":3}]`
+  })
+}
+
+test "the largest request can be lost and made up again and again" {
+  with_server(() => {
+    haven = add_partner("Haven")
+    donate("5", 400_000)
+    run_month(january, [(haven, "5", 100_000)])
+    for _ in 0..2 {
+      expect haven.lose(january, [("5", 100_000)]).status() == 201
+      expect top_up(january) == [(1, "5", 100_000)]
+    }
+
+    expect haven.awards(january, "exact") == [300_000]
+      and haven.awards(january, "lost") == [200_000]
+    expect director().get("/months/{january}/awards").int_at("items.0.exact") == 300_000
+    expect top_up(january).is_empty()
+  })
+}
+
+test "reopening undoes top-ups and releases" {
+  with_server(() => {
+    (haven, manna, oasis) = short_month()
+    expect haven.release(january).status() == 200
+    donate("5", 3)
+    expect top_up(january) == [(2, "5", 4), (3, "5", 3)]
+    expect act_on(january, "reopen").status() == 200 and in_stock("5", "available") == 15
+
+    allocate(january)
+    for partner in [haven, manna, oasis] {
+      got = partner.allocation(january)
+      expect got.int_at("reservations.0.waiting") == 5
+        and got.int_at("reservations.0.returned") == 0
+      expect got.json_at("released") == "false"
+    }
+  })
+}
+
+test "only a director tops up or releases, in an allocated month, and a refusal changes nothing" {
+  with_server(() => {
+    ((haven, manna, _), vi) = (short_month(), add_account("vi", :volunteer))
+    open_month(february)
+    donate("5", 3)
+    views: List<Text> = [
+      "/stock",
+      haven.path(january, "allocation"),
+      haven.path(february, "allocation"),
+    ]
+    before = views.map(path => director().get(path).body)
+
+    actions = ["top-up", "agencies/1/release"]
+    for action in actions {
+      for caller in [vi, haven.client] {
+        expect caller.post("/months/{january}/{action}", "").status() == 403
+      }
+
+      expect act_on(march, action).status() == 404 and act_on(february, action).status() == 409
+    }
+
+    expect act_on(january, "agencies/99/release").status() == 404
+    expect manna.client.post(haven.path(january, "release"), "").status() == 404
+    expect views.map(path => director().get(path).body) == before
+
+    close(january)
+    for action in actions { expect act_on(january, action).status() == 409 }
+  })
+}
+
 // ## The server against a plain ledger
 
 // Neighbors, so that substitutes compete for them.
@@ -1506,6 +1719,8 @@ fn set_up_agency(name: Str) -> Customer {
   expect void(director(), partner, own_month, partner.last_pickup(own_month)).status() == 200
   expect pick_up(director(), partner, own_month, [("5", 2)]).status() == 201
   expect partner.lose(own_month, [("5", 1)]).status() == 201
+  donate("5", 2)
+  expect top_up(own_month) == [(partner.id, "5", 2)]
   expect partner.release(own_month).status() == 200
   close(own_month)
   partner.ask("2027-12", [("6", 3)])
@@ -1524,6 +1739,7 @@ fn set_up_agency(name: Str) -> Customer {
       "POST /months",
       "DELETE /months/:month",
       "/months/:month/allocate",
+      "/months/:month/top-up",
       "/months/:month/reopen",
       "/months/:month/close",
       "/months/:month/requests",

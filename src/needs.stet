@@ -12,14 +12,16 @@ import ./sizes { DiaperSize }
 
 data SavedNeed is Row { month: YearMonth, agency_id: Int, size: DiaperSize, packs: Packs }
 
-// What the last allocation left unmet.
+// What's unmet in the last month that was allocated.
 pub fn outstanding(edit tx: Tx, director: Director) -> Needs {
   month = months.last_allocated(edit tx) else return Needs()
   rows = tx.all<SavedNeed>("select * from {access.all_unmet_needs(director)} where month = {month}")
   Map.of(rows, need => (NeedKey { agency_id: need.agency_id, size: need.size }, need.packs))
 }
 
+// Replaces any that the month already has.
 pub fn save(edit tx: Tx, director: Director, month: YearMonth, unmet: Needs) {
+  tx.execute("delete from {access.all_unmet_needs(director)} where month = {month}")
   rows =
     unmet.map((key, packs) => SavedNeed { month, agency_id: key.agency_id, size: key.size, packs })
   _ = tx.insert_all(access.all_unmet_needs(director), rows)

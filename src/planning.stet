@@ -1,5 +1,6 @@
-// Works out all that a month's allocation saves, from the rows that it loads. So these claims state
-// the rules of what's stored: the request lines, the need that was carried over, and the stock.
+// Works out all that an allocation or a top-up saves, from the rows that it loads. So these claims
+// state the rules of what's stored: the request lines, the need that was carried over, and the
+// stock.
 import sql { Row }
 import ./allocation { Award, Request, Substitute, are_alike, handed_out, is_as_requested }
 import ./carryover { NeedKey, Needs, counts_once, shortfall_of }
@@ -25,7 +26,8 @@ fn Line.key(self) -> NeedKey {
 // The packs that each agency may collect, by its id and the size that's handed over.
 pub type Reserved = Map<(Int, DiaperSize), Size>
 
-// Other modules can only get one from `plan_month`, and can't change it.
+// The awards and reservations to add to a month, and all the need that's then unmet. Other modules
+// can only get one from `plan_month` or `plan_top_up`, and can't change it.
 pub type Plan {
   pub readonly awards: List<Award>,
   pub readonly reserved: Reserved,
@@ -108,6 +110,12 @@ pub fn plan_month(lines: [Line], carried: Needs, pool: Tally) -> Plan {
 
   unmet = carryover.unmet_after(without_withdrawn(carried, lines), awards)
   Plan { awards, reserved: reserve(awards), unmet }
+}
+
+// `held` is what each line holds, for the agencies that take part, and `unmet` is everyone's need.
+pub fn plan_top_up(held: [Award], unmet: Needs, pool: Tally) -> Plan {
+  awards = allocation.top_up(held, pool).map(gain => gain.added).filter(award => award.total() > 0)
+  Plan { awards, reserved: reserve(awards), unmet: carryover.unmet_after_top_up(unmet, awards) }
 }
 
 fn weighed_requests(lines: [Line], carried: Needs) -> List<Request> {

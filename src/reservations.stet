@@ -58,7 +58,11 @@ pub fn reserve(edit tx: Tx, caller: Warehouse, month: YearMonth, plan: Plan) {
     allocated,
   })
 
-  _ = tx.insert_all(access.all_reservations(caller), rows)
+  _ = tx.insert_all(
+    access.all_reservations(caller),
+    rows,
+    "(month, agency_id, size) do update set allocated = reservation.allocated + excluded.allocated",
+  )
 }
 
 // Uncollected packs never left the warehouse, so ending their reservation returns them to the pool.
