@@ -14,6 +14,9 @@ pub type Ledger {
   lines: List<Line> = [],
   awarded: List<Pack> = [],
   pickups: List<Pickup> = [],
+  released: Set<Int> = Set(),
+  // By agency and size.
+  returned: Map<(Int, Int), Int> = Map(),
 }
 
 pub fn Ledger.new() -> Ledger { Ledger {} }
@@ -24,18 +27,35 @@ pub fn Ledger.lacks(self, agency: Int, size: Int) -> Int { @unmet.get((agency, s
 
 pub fn Ledger.waiting(self, agency: Int, size: Int) -> Int {
   taken = @pickups.filter(each => each.agency == agency and each.size == size and not each.is_void)
-  @awarded.count(pack => @is_theirs(pack, agency, size)) - taken.sum(pickup => pickup.packs)
+  @awarded.count(pack => @is_theirs(pack, agency, size))
+    - taken.sum(pickup => pickup.packs)
+    - (@returned.get((agency, size)) else 0)
+}
+
+// The packs of `size` that the agency's line for the size `asked` has been awarded, lost or not.
+pub fn Ledger.awarded_for(self, agency: Int, asked: Int, size: Int) -> Int {
+  @awarded.count(pack => @is_for(pack, agency, asked) and pack.size == size)
+}
+
+pub fn Ledger.lost_by(self, agency: Int, asked: Int) -> Int {
+  @awarded.count(pack => @is_for(pack, agency, asked) and pack.is_lost)
+}
+
+fn Ledger.is_for(self, pack: Pack, agency: Int, asked: Int) -> Bool {
+  @lines[pack.line].agency == agency and @lines[pack.line].size == asked
 }
 
 fn Ledger.is_theirs(self, pack: Pack, agency: Int, size: Int) -> Bool {
   @lines[pack.line].agency == agency and pack.size == size and not pack.is_lost
 }
 
-pub fn Ledger.shortfall(self, agency: Int) -> Int {
-  @unmet.map(((whose, _), packs) => if whose == agency { packs } else { 0 }).sum()
+fn Ledger.shortfall(self, agency: Int) -> Int {
+  @unmet_last_month.map(((whose, _), packs) => if whose == agency { packs } else { 0 }).sum()
 }
 
-fn Ledger.packs_for(self, line: Int) -> Int { @awarded.count(pack => pack.line == line) }
+fn Ledger.packs_for(self, line: Int) -> Int {
+  @awarded.count(pack => pack.line == line and not pack.is_lost)
+}
 
 // Returns false if it's refused, as `pick_up` does.
 pub fn Ledger.enter_stock(edit self, size: Int, packs: Int) -> Bool {
@@ -79,23 +99,46 @@ pub fn Ledger.lose(edit self, agency: Int, size: Int, packs: Int) -> Bool {
   true
 }
 
+pub fn Ledger.release(edit self, agency: Int) {
+  @released.add(agency)
+  for size in @shelves.keys() {
+    packs = @waiting(agency, size)
+    @returned.get_or_insert((agency, size), 0) += packs
+    @shelves[size] += packs
+  }
+}
+
 pub fn Ledger.allocate(edit self, take lines: List<Line>) {
   @lines = lines
   @unmet_last_month = @unmet
+  @awarded.clear()
+  @pickups.clear()
+  @released.clear()
+  @returned.clear()
+  for line in copy @lines {
+    carried = if line.withdraws { 0 } else { @lacks(line.agency, line.size) }
+    @unmet[(line.agency, line.size)] = max(carried, line.packs)
+  }
+
+  _ = @top_up()
+}
+
+// Returns the packs that were added, by agency and size.
+pub fn Ledger.top_up(edit self) -> Map<(Int, Int), Int> {
+  var added = Map<(Int, Int), Int>()
   for steps_up in [0, 1, -1] {
     for size in @shelves.keys() {
       while @available(size) > 0 {
         line = @next_in_turn(size, steps_up) else break
         @awarded.push(Pack { line, size })
         @shelves[size] -= 1
+        @unmet[(@lines[line].agency, @lines[line].size)] -= 1
+        added.increment((@lines[line].agency, size))
       }
     }
   }
 
-  for at, line in copy @lines {
-    carried = if line.withdraws { 0 } else { @lacks(line.agency, line.size) }
-    @unmet[(line.agency, line.size)] = max(carried, line.packs) - @packs_for(at)
-  }
+  added
 }
 
 // The next pack goes to whoever has the fewest for their weight.
@@ -105,6 +148,7 @@ fn Ledger.next_in_turn(self, size: Int, steps_up: Int) -> Int? {
     is_allowed = steps_up == 0
       or line.substitute == "either"
       or line.substitute == if steps_up == 1 { "larger" } else { "smaller" }
+    if @released.has(line.agency) { continue }
     if is_allowed and line.size + steps_up == size and @packs_for(at) < line.packs {
       takers.push(at)
     }
@@ -118,16 +162,7 @@ fn Ledger.next_in_turn(self, size: Int, steps_up: Int) -> Int? {
 }
 
 pub fn Ledger.close(edit self) {
-  for pack in @awarded {
-    if not pack.is_lost { @shelves[pack.size] += 1 }
-  }
-
-  for pickup in @pickups {
-    if not pickup.is_void { @shelves[pickup.size] -= pickup.packs }
-  }
-
-  @awarded.clear()
-  @pickups.clear()
+  for line in copy @lines { @release(line.agency) }
 }
 
 pub fn Ledger.reopen(edit self) {

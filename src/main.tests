@@ -1312,6 +1312,60 @@ test "only a director tops up or releases, in an allocated month, and a refusal 
   })
 }
 
+test "two top-ups and a write-off at once promise each pack once" {
+  set_time_limit(5m)
+  with_server(() => {
+    _ = short_month()
+    donate("5", 6)
+    replies = simulate(only: [], () => tasks.map_index(3, i => match i {
+      0 => enter_stock("5", -3)
+      else => act_on(january, "top-up")
+    }))
+
+    expect replies[0].status() is 201 | 409
+    expect replies[1..].map(reply => reply.int_at("added.size")).sorted() == [0, 3]
+    on_hand = if replies[0].status() == 201 { 15 } else { 18 }
+    expect in_stock("5", "on_hand") == on_hand and in_stock("5", "reserved") == on_hand
+    expect director().get("/months/{january}/unmet-need").int_at("packs") == 30 - on_hand
+  })
+}
+
+test "a top-up at the moment of a release leaves nothing waiting for that agency" {
+  set_time_limit(5m)
+  with_server(() => {
+    (haven, manna, _) = short_month()
+    donate("5", 6)
+    statuses = simulate(only: [], () => tasks.map_index(2, i => match i {
+      0 => haven.release(january).status()
+      else => act_on(january, "top-up").status()
+    }))
+
+    expect statuses == [200, 200]
+      and haven.allocation(january).int_at("reservations.0.waiting") == 0
+    got = (haven.awards(january, "exact")[0], manna.awards(january, "exact")[0])
+    expect (got, in_stock("5", "available")) is ((4, 9), 0) | ((6, 6), 6)
+  })
+}
+
+test "a release and a top-up are each saved whole or not at all, whatever fails" {
+  set_time_limit(5m)
+  is_release = each(true, false)
+  with_server(() => {
+    (haven, _, _) = short_month()
+    donate("5", 6)
+    _ = simulate(() => if is_release { haven.release(january) } else { act_on(january, "top-up") })
+
+    state = (
+      haven.is_released(january),
+      haven.awards(january, "exact")[0],
+      haven.lacks(january, 5),
+      in_stock("5", "available"),
+    )
+    expect state == (false, 4, 6, 6)
+      or state == if is_release { (true, 4, 6, 10) } else { (false, 6, 4, 0) }
+  })
+}
+
 // ## The server against a plain ledger
 
 // Neighbors, so that substitutes compete for them.
@@ -1319,9 +1373,9 @@ const drawn_sizes = [5, 6, 7]
 
 data SentLine is Json { size: Text, packs: Int, substitute: Text, withdraws_carried: Bool }
 
-fn enter_drawn_stock(edit model: Ledger, edit rng: Rng) {
+fn enter_drawn_stock(edit model: Ledger, edit rng: Rng, most: Int = 14) {
   for size in drawn_sizes {
-    packs = if rng.below(3) == 0 { -1 - rng.below(3) } else { 1 + rng.below(14) }
+    packs = if rng.below(3) == 0 { -1 - rng.below(3) } else { 1 + rng.below(most) }
     is_saved = model.enter_stock(size, packs)
     expect enter_stock("{size}", packs).status() == if is_saved { 201 } else { 409 }
   }
@@ -1367,6 +1421,17 @@ fn Partner.lose_drawn_packs(self, month: Str, edit model: Ledger, edit rng: Rng)
   expect @lose(month, [("{size}", packs)]).status() == if is_saved { 201 } else { 409 }
 }
 
+fn Partner.release_too(self, month: Str, edit model: Ledger) {
+  model.release(@id)
+  expect @release(month).status() == 200
+}
+
+fn top_up_drawn_stock(month: Str, edit model: Ledger, edit rng: Rng) {
+  enter_drawn_stock(edit model, edit rng, most: 4)
+  added = model.top_up().map(((agency, size), packs) => (agency, "{size}", packs))
+  expect top_up(month) == added.sorted()
+}
+
 // A field of the list's item for this size, or 0 if it has none.
 fn for_size(reply: Reply, list: Str, size: Int, field: Str) -> Int {
   for at in 0..reply.int_at("{list}.size") {
@@ -1385,6 +1450,11 @@ fn expect_same_as(model: Ledger, month: Str, partners: [Partner]) {
       expect for_size(allocations[at], "reservations", size, "waiting")
         == model.waiting(partner.id, size)
       expect for_size(allocations[at], "unmet", size, "packs") == model.lacks(partner.id, size)
+      expect for_size(allocations[at], "awards", size, "lost") == model.lost_by(partner.id, size)
+      for (field, steps_up) in [("exact", 0), ("larger", 1), ("smaller", -1)] {
+        expect for_size(allocations[at], "awards", size, field)
+          == model.awarded_for(partner.id, size, size + steps_up)
+      }
     }
 
     waiting = partners.sum(partner => model.waiting(partner.id, size))
@@ -1417,6 +1487,8 @@ test "over several months, the server agrees with a plain ledger" (seed: u64) {
         allocate(month)
         model.allocate(asked[at])
         for partner in partners { partner.lose_drawn_packs(month, edit model, edit rng) }
+        partners[rng.below(3)].release_too(month, edit model)
+        top_up_drawn_stock(month, edit model, edit rng)
         expect act_on(month, "reopen").status() == 200
         model.reopen()
       }
@@ -1433,6 +1505,8 @@ test "over several months, the server agrees with a plain ledger" (seed: u64) {
           == if is_saved { 201 } else { 409 }
         if rng.below(3) == 0 { partner.void_drawn_pickup(month, edit model, edit rng) }
         if rng.below(2) == 0 { partner.lose_drawn_packs(month, edit model, edit rng) }
+        if rng.below(10) == 0 { partner.release_too(month, edit model) }
+        if rng.below(5) == 0 { top_up_drawn_stock(month, edit model, edit rng) }
       }
 
       expect_same_as(model, month, partners)
