@@ -119,6 +119,9 @@ fn top_up_month(director: Director, edit tx: Tx, month: YearMonth) -> TopUp {
   plan = planning.plan_top_up(held, unmet, stock.pool(edit tx, warehouse))
   save(edit tx, director, month, plan)
 
+  // The status doesn't change, but setting it has the database check the month's weights and needs.
+  _ = months.set_status(edit tx, director, month, :allocated)
+
   added = plan.reserved.map(((agency_id, size), packs) => Added { agency_id, size, packs })
   TopUp { added: added.sorted_by(each => (each.agency_id, Int(each.size))) }
 }

@@ -427,5 +427,30 @@ pub Migrations is db.Schema {
           primary key (month, agency_id))
         """,
     ),
+    // `need_counts_once`, leaving out lost packs, so that it can check a top-up too.
+    db_rules.on_update(
+      "held_and_unmet_add_up",
+      "cycle",
+      """
+        new.status <> 'allocated' or not exists (
+          select 1 from (
+            select agency_id, size, withdraws_carried, packs as asked, 0 as carried, 0 as counted
+            from request_line where month = new.month
+            union all
+            select agency_id, size, false, 0, packs, 0 from unmet_need
+            where month = (select max(month) from cycle where month < new.month)
+            union all
+            select agency_id, size, false, 0, 0,
+              exact + larger + smaller - lost_exact - lost_larger - lost_smaller
+            from award where month = new.month
+            union all
+            select agency_id, size, false, 0, 0, packs from unmet_need where month = new.month) part
+          group by part.agency_id, part.size
+          having sum(part.counted) <> greatest(
+            sum(part.asked),
+            case when bool_or(part.withdraws_carried) then 0 else sum(part.carried) end))
+        """,
+    ),
+    db_rules.drop("need_counts_once"),
   ]
 }

@@ -1730,7 +1730,7 @@ test "the database refuses an allocation that gets last month's need wrong" {
             update unmet_need set packs = {wrong} where month = '2027-04' and size = 'size_5')
           {mark_april_allocated}
           """,
-        "need_counts_once",
+        "held_and_unmet_add_up",
       )
     }
 
@@ -1739,7 +1739,7 @@ test "the database refuses an allocation that gets last month's need wrong" {
         with slip as (delete from unmet_need where month = '2027-04' and size = 'size_6')
         {mark_april_allocated}
         """,
-      "need_counts_once",
+      "held_and_unmet_add_up",
     )
   })
 }
@@ -1768,6 +1768,16 @@ test "the database refuses lost packs that aren't on an award of that size" {
     expect is_refused("update award set lost_exact = 4 where size = 'size_5'", rule)
     expect is_refused("update award set lost_exact = 2 where size = 'size_5'", rule)
     expect is_refused("update award set lost_exact = 3 - lost_exact", rule)
+  })
+}
+
+test "a top-up isn't saved if it would leave a need miscounted" {
+  with_server(() => {
+    (haven, _, _) = short_month()
+    expect not is_refused("update unmet_need set packs = 7 where agency_id = 1", "any rule")
+    donate("5", 3)
+    expect act_on(january, "top-up").status() == 500
+    expect haven.awards(january, "exact") == [4] and in_stock("5", "available") == 3
   })
 }
 

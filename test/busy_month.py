@@ -1,5 +1,5 @@
 #!/usr/bin/env python3
-"""Allocates, reopens and closes a month of the largest size, while other people go on working."""
+"""Allocates, reopens, tops up and closes a month of the largest size, while others go on working."""
 import threading
 from concurrent.futures import ThreadPoolExecutor
 
@@ -55,7 +55,7 @@ def main():
             lambda: call("POST", "/accounts", {"name": "vi", "role": "volunteer"}),
             lambda: call("GET", "/stock"),
         ]
-        for action in "allocate", "reopen", "allocate", "close":
+        for action in "allocate", "reopen", "allocate", "top-up", "close":
             act_during(action, chores)
 
 

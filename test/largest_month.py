@@ -8,6 +8,7 @@ from service import AGENCIES, SIZES, all_pages, at_once, call, running
 MAX_PACKS = 100_000
 MAX_ENTRY = 1_000_000
 SUBSTITUTES = ["neither", "larger", "smaller", "either"]
+FITS = [("exact", 0), ("larger", 1), ("smaller", -1)]
 
 
 def packs_asked(agency):
@@ -25,7 +26,7 @@ def check_awards(awards, stock, carried):
         agency, at = award["agency_id"], SIZES.index(award["size"])
         assert total(award) <= award["requested"] == packs_asked(agency)
         assert award["past_shortfall"] == sum(carried[agency, size] for size in SIZES)
-        for fit, step in [("exact", 0), ("larger", 1), ("smaller", -1)]:
+        for fit, step in FITS:
             if award[fit]:
                 assert fit == "exact" or substitute(agency) in (fit, "either")
                 handed_out[SIZES[at + step]] += award[fit]
@@ -53,6 +54,37 @@ def lose_everything(base):
     lines = [{"size": each["size"], "packs": each["allocated"]} for each in reservations]
     reply = call("POST", f"{base}/losses", {"lines": lines, "note": "é" * 500})
     return Counter({each["size"]: each["lost"] for each in reply["reservations"]})
+
+
+def top_up(base, released, unmet):
+    """Donates a large entry of each size, shares it out, and takes what was added off `unmet`."""
+    at_once(lambda agency: call("POST", f"{base}/agencies/{agency}/release"), released)
+    for size in SIZES:
+        call("POST", "/stock/entries", {"size": size, "packs": MAX_ENTRY})
+    available = {shelf["size"]: shelf["available"] for shelf in call("GET", "/stock")["sizes"]}
+    earlier = list(all_pages(f"{base}/awards"))
+
+    added = call("POST", f"{base}/top-up", key=base)["added"]
+    assert call("POST", f"{base}/top-up", key=base)["added"] == added
+    assert call("POST", f"{base}/top-up")["added"] == []
+
+    gained = Counter()
+    for before, after in zip(earlier, all_pages(f"{base}/awards")):
+        agency, at = after["agency_id"], SIZES.index(after["size"])
+        assert total(after) - after["lost"] <= packs_asked(agency)
+        unmet[agency, after["size"]] -= total(after) - total(before)
+        for fit, step in FITS:
+            if after[fit] != before[fit]:
+                assert after[fit] > before[fit] and agency not in released
+                assert fit == "exact" or substitute(agency) in (fit, "either")
+                gained[agency, at + step] += after[fit] - before[fit]
+
+    assert added == [
+        {"agency_id": agency, "size": SIZES[at], "packs": packs}
+        for (agency, at), packs in sorted(gained.items())
+    ]
+    for size in SIZES:
+        assert sum(each["packs"] for each in added if each["size"] == size) == available[size]
 
 
 def run_month(month, agencies, carried):
@@ -101,10 +133,12 @@ def run_month(month, agencies, carried):
         for size in SIZES:
             unmet[agency, size] = packs_asked(agency)
 
+    top_up(base, visitors[3:8], unmet)
+
     call("POST", f"{base}/close")
     for before, after in zip(stock, call("GET", "/stock")["sizes"]):
         gone = len(visitors[4:]) + lost[before["size"]]
-        assert after["available"] == after["on_hand"] == before["on_hand"] - gone
+        assert after["available"] == after["on_hand"] == before["on_hand"] + MAX_ENTRY - gone
     for need in call("GET", f"{base}/unmet-need")["sizes"]:
         assert need["packs"] == sum(unmet[agency, need["size"]] for agency in agencies)
     return unmet

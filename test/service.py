@@ -14,10 +14,12 @@ TOKEN = "a long token for this script"
 slowest = defaultdict(float)
 
 
-def call(method, path, body=None):
+def call(method, path, body=None, key=None):
     started = time.monotonic()
     connection = http.client.HTTPConnection("127.0.0.1", int(os.environ["PORT"]), timeout=60)
     headers = {"Authorization": f"Bearer {TOKEN}", "Content-Type": "application/json"}
+    if key:
+        headers["Idempotency-Key"] = key
     connection.request(method, path, body and json.dumps(body), headers)
     reply = connection.getresponse()
     text = reply.read()
