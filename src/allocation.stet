@@ -133,6 +133,59 @@ pub data Gain { held: Award, added: Award }
 pub fn top_up(held: [Award], available: Tally) -> List<Gain> {
   require held.all(award => is_as_requested(award))
 
+  // Every request is considered, and keeps what it held.
+  claim is_permutation(result.map(gain => gain.held), held)
+  claim every gain in result { gain.added.request == gain.held.request }
+
+  // None ends up with more than it asked for, or a size that it didn't allow.
+  claim every gain in result {
+    is_as_requested(gain.added) and now_held(gain) <= gain.held.request.packs
+  }
+
+  // No more is added than is available.
+  claim every size: DiaperSize { added_in(result, size) <= available.packs_of(size) }
+
+  // Between otherwise equal requests, the agency that was shorted more doesn't fall behind.
+  claim every a in result {
+    every b in result {
+      if are_alike(a.held.request, b.held.request)
+          and a.held.request.past_shortfall > b.held.request.past_shortfall
+          and a.held.total() >= b.held.total() {
+        now_held(a) >= now_held(b)
+      }
+    }
+  }
+
+  // A request only stays short if every size that it would take has run out.
+  claim every gain in result {
+    every size: DiaperSize {
+      if now_held(gain) < gain.held.request.packs and would_take(gain.held.request, size) {
+        added_in(result, size) == available.packs_of(size)
+      }
+    }
+  }
+
+  // While a request stays short, nobody gains its size as a substitute.
+  claim every short in result {
+    if now_held(short) < short.held.request.packs {
+      every other in result {
+        other.held.request.size == short.held.request.size
+          or other.added.packs_of(short.held.request.size) == 0
+      }
+    }
+  }
+
+  // Nobody gains a size down while a size up that they would take is left.
+  claim every gain in result {
+    every size: DiaperSize {
+      if gain.added.smaller > 0
+          and Int(size) > Int(gain.held.request.size)
+          and would_take(gain.held.request, size) {
+        added_in(result, size) == available.packs_of(size)
+      }
+    }
+  }
+
   var ranked = copy held
   ranked.sort_by_int(award => -award.request.past_shortfall)
 
@@ -140,11 +193,72 @@ pub fn top_up(held: [Award], available: Tally) -> List<Gain> {
   var pool = available
   for size in DiaperSize.all { pool.add(size, ranked.sum(award => award.packs_of(size))) }
 
-  raised = run_rounds(ranked, pool)
-  List.filled_by(ranked.size, at => Gain { held: ranked[at], added: raised[at].minus(ranked[at]) })
+  prove every size: DiaperSize {
+    pool.packs_of(size) == available.packs_of(size) + handed_out(ranked, size)
+  }
+
+  gains = gains_between(ranked, run_rounds(ranked, pool))
+  prove gains.map(gain => gain.held) == ranked
+  gains
+}
+
+fn gains_between(earlier: [Award], later: [Award]) -> List<Gain> {
+  proved require later.size == earlier.size
+  proved require every at in 0..later.size { includes(later[at], earlier[at]) }
+  claim result.size == earlier.size
+  claim every at, gain in result {
+    gain.held == earlier[at] and gain.added == later[at].minus(earlier[at])
+  }
+
+  claim every size: DiaperSize {
+    added_in(result, size) == handed_out(later, size) - handed_out(earlier, size)
+  }
+
+  var gains = List<Gain>()
+  for at, held in earlier {
+    invariant every size: DiaperSize {
+      added_in(gains, size) == handed_out(later[..at], size) - handed_out(earlier[..at], size)
+    }
+
+    gains.push(Gain { held, added: later[at].minus(held) })
+  }
+
+  gains
 }
 
 fn run_rounds(earlier: [Award], pool: Tally) -> List<Award> {
+  proved require is_sound(earlier, pool)
+  claim is_sound(result, pool) and builds_on(result, earlier)
+  claim every at in 0..result.size { includes(result[at], earlier[at]) }
+  claim every award in result {
+    every size: DiaperSize {
+      if award.total() < award.request.packs and would_take(award.request, size) {
+        handed_out(result, size) == pool.packs_of(size)
+      }
+    }
+  }
+
+  // A request that isn't filled from its own size leaves none of that size for substitutes.
+  claim every i, short in result {
+    if short.exact + earlier[i].larger + earlier[i].smaller < short.request.packs {
+      handed_out(result, short.request.size) == pool.packs_of(short.request.size)
+        and every j, other in result {
+          other.request.size == short.request.size
+            or other.packs_of(short.request.size) == earlier[j].packs_of(short.request.size)
+        }
+    }
+  }
+
+  claim every at, award in result {
+    every size: DiaperSize {
+      if award.smaller > earlier[at].smaller
+          and Int(size) > Int(award.request.size)
+          and would_take(award.request, size) {
+        handed_out(result, size) == pool.packs_of(size)
+      }
+    }
+  }
+
   var awards = run_round(earlier, pool, :exact)
   awards = run_round(awards, pool, :larger)
   run_round(awards, pool, :smaller)
@@ -245,28 +359,42 @@ pub spec fn are_alike(a: Request, b: Request) -> Bool {
   a.size == b.size and a.packs == b.packs and a.substitute == b.substitute
 }
 
+pub spec fn now_held(gain: Gain) -> Int { gain.held.total() + gain.added.total() }
+
+pub spec fn added_in(gains: [Gain], size: DiaperSize) -> Int {
+  gains.sum(gain => gain.added.packs_of(size))
+}
+
 // ## What holds from one offer to the next
 
 spec fn is_sound(awards: [Award], pool: Tally) -> Bool {
   (every award in awards { is_as_requested(award) })
-    and (every size: DiaperSize { handed_out(awards, size) <= pool.packs_of(size) })
-    and every j in 0..awards.size {
-      every i in 0..j {
-        if are_alike(awards[i].request, awards[j].request)
-            and awards[i].request.past_shortfall >= awards[j].request.past_shortfall {
-          awards[i].total() >= awards[j].total()
-        }
-      }
-    }
+    and every size: DiaperSize { handed_out(awards, size) <= pool.packs_of(size) }
 }
 
-// Nothing that was awarded is taken back.
+// Nothing that was awarded is taken back, and no request is overtaken by a like one of lower rank.
 spec fn builds_on(later: [Award], earlier: [Award]) -> Bool {
   later.size == earlier.size
     and (every at in 0..later.size {
       later[at].request == earlier[at].request and later[at].total() >= earlier[at].total()
     })
-    and every size: DiaperSize { handed_out(later, size) >= handed_out(earlier, size) }
+    and (every size: DiaperSize { handed_out(later, size) >= handed_out(earlier, size) })
+    and every j in 0..later.size {
+      every i in 0..j {
+        if are_alike(earlier[i].request, earlier[j].request)
+            and earlier[i].request.past_shortfall >= earlier[j].request.past_shortfall
+            and earlier[i].total() >= earlier[j].total() {
+          later[i].total() >= later[j].total()
+        }
+      }
+    }
+}
+
+spec fn includes(later: Award, earlier: Award) -> Bool {
+  later.request == earlier.request
+    and later.exact >= earlier.exact
+    and later.larger >= earlier.larger
+    and later.smaller >= earlier.smaller
 }
 
 // A round only adds to its own part of each award.

@@ -59,6 +59,11 @@ pub fn unmet_after(carried: Needs, awards: [Award]) -> Needs {
 
 // The needs that are left once a top-up has added these packs.
 pub fn unmet_after_top_up(before: Needs, added: [Award]) -> Needs {
+  // Each pack lowers its agency's need by one, in the size that was asked for.
+  claim every key: NeedKey {
+    (result.get(key) else 0) == (before.get(key) else 0) - added_for(added, key)
+  }
+
   var unmet = copy before
   for award in added {
     key = key_of(award)
@@ -83,6 +88,13 @@ pub fn shortfall_by_agency(needs: Needs) -> Map<Int, Size> {
 
 pub spec fn shortfall_of(needs: Needs, agency_id: Int) -> Int {
   needs.entry_list().sum(need => if need.key.agency_id == agency_id { need.value } else { 0 })
+}
+
+pub spec fn added_for(added: [Award], key: NeedKey) -> Int {
+  added.sum(award => {
+    is_theirs = award.request.agency_id == key.agency_id and award.request.size == key.size
+    if is_theirs { award.total() } else { 0 }
+  })
 }
 
 pub spec fn counts_once(counted: Int, carried: Int, requested: Int) -> Bool {

@@ -3,7 +3,7 @@
 // stock.
 import sql { Row }
 import ./allocation { Award, Request, Substitute, are_alike, handed_out, is_as_requested }
-import ./carryover { NeedKey, Needs, counts_once, shortfall_of }
+import ./carryover { NeedKey, Needs, added_for, counts_once, shortfall_of }
 import ./sharing { Packs }
 import ./sizes { DiaperSize, Tally }
 
@@ -114,6 +114,21 @@ pub fn plan_month(lines: [Line], carried: Needs, pool: Tally) -> Plan {
 
 // `held` is what each line holds, for the agencies that take part, and `unmet` is everyone's need.
 pub fn plan_top_up(held: [Award], unmet: Needs, pool: Tally) -> Plan {
+  // It adds all that `top_up` gives and nothing else, so that function's claims hold of it.
+  claim result.awards
+    == allocation.top_up(held, pool).map(gain => gain.added).filter(award => award.total() > 0)
+
+  // The packs that it reserves are just those, and so is the fall in each need.
+  claim every agency_id: Int {
+    every size: DiaperSize {
+      (result.reserved.get((agency_id, size)) else 0) == awarded_to(result.awards, agency_id, size)
+    }
+  }
+
+  claim every key: NeedKey {
+    (result.unmet.get(key) else 0) == (unmet.get(key) else 0) - added_for(result.awards, key)
+  }
+
   awards = allocation.top_up(held, pool).map(gain => gain.added).filter(award => award.total() > 0)
   Plan { awards, reserved: reserve(awards), unmet: carryover.unmet_after_top_up(unmet, awards) }
 }
