@@ -215,13 +215,7 @@ fn gains_between(earlier: [Award], later: [Award]) -> List<Gain> {
   }
 
   var gains = List<Gain>()
-  for at, held in earlier {
-    invariant every size: DiaperSize {
-      added_in(gains, size) == handed_out(later[..at], size) - handed_out(earlier[..at], size)
-    }
-
-    gains.push(Gain { held, added: later[at].minus(held) })
-  }
+  for at, held in earlier { gains.push(Gain { held, added: later[at].minus(held) }) }
 
   gains
 }

@@ -89,7 +89,7 @@ fn added_needs(awards: [Award], size: DiaperSize, lost: Size) -> List<SizeNeed> 
   }
 
   prove awarded_for(awards, -1, size) == 0 and awarded_for(awards, 8, size) == 0
-  prove added.sum(need => need.packs) == lost by { cases size }
+  prove added.sum(need => need.packs) == lost
   added.filter(need => need.packs > 0)
 }
 
