@@ -232,6 +232,18 @@ fn run_rounds(earlier: [Award], pool: Tally) -> List<Award> {
     }
   }
 
+  // The first round keeps like requests in order by itself.
+  claim every j in 0..result.size {
+    every i in 0..j {
+      if are_alike(earlier[i].request, earlier[j].request)
+          and earlier[i].request.past_shortfall >= earlier[j].request.past_shortfall
+          and earlier[i].total() == 0
+          and earlier[j].total() == 0 {
+        result[i].exact >= result[j].exact
+      }
+    }
+  }
+
   // A request that isn't filled from its own size leaves none of that size for substitutes.
   claim every i, short in result {
     if short.exact + earlier[i].larger + earlier[i].smaller < short.request.packs {
