@@ -53,10 +53,15 @@ pub fn as_held(
   lines: sql.Rows<RequestLines>,
   month: YearMonth,
 ) -> sql.Rows<Award> {
+  // This isn't a join, since until Postgres has analyzed a new month it expects a single row, and
+  // would compare every award with every line.
   """
-    select agency_id, size, packs, substitute, past_shortfall,
-      exact - lost_exact as exact, larger - lost_larger as larger, smaller - lost_smaller as smaller
-    from {awards} join {lines} using (month, agency_id, size) where month = {month}
+    select agency_id, size, requested as packs, past_shortfall,
+      exact - lost_exact as exact, larger - lost_larger as larger, smaller - lost_smaller as smaller,
+      (select request_line.substitute from {lines}
+        where request_line.month = award.month and request_line.agency_id = award.agency_id
+          and request_line.size = award.size) as substitute
+    from {awards} where month = {month}
     """
 }
 
