@@ -22,10 +22,12 @@ It listens on 127.0.0.1:8080, unless you set HOST and PORT. Here's one month:
     api POST /months/2027-01/allocate
     api GET /months/2027-01/agencies/1/allocation    # 12 exact, 3 larger, and 5 unmet
     api POST /months/2027-01/agencies/1/pickups --json '{"lines": [{"size": "5", "packs": 10}]}'
+    api POST /stock/entries --json '{"size": "5", "packs": 1}'
+    api POST /months/2027-01/top-up                  # adds that pack
     api POST /months/2027-01/close
-    api GET /shopping-list                           # 5 unmet, 2 back on the shelf, so buy 3
+    api GET /shopping-list                           # 4 unmet, 3 back on the shelf, so buy 1
 
-To upgrade, stop every older copy first. A build from before pickups could be voided won't start again.
+To upgrade, stop every older copy first. A build from before top-ups won't start again.
 
 ## How packs are divided
 Each size goes first to the agencies that asked for it. What's left is offered as a size up, and then
@@ -35,15 +37,20 @@ A size that runs short is shared in proportion to weight. A request weighs the p
 for, plus the agency's unmet packs from before, up to double. Everyone gets a first pack before
 anyone gets a second. A tie goes to the agency that was shorted more, and then to the older partner.
 
-An agency's unmet need in a size is then the larger of what it carried over and what it asked for,
-less what it was awarded, plus any of that award that's lost. If one reservation serves several lines,
-losses fall first on the line that got it as a size down, then as a size up, and last on its own size.
+A line holds all that it has been awarded, in any size, less what it has lost. So an award's `exact`,
+`larger` and `smaller` may together pass its request, by at most its `lost`. A top-up goes on with the
+same rules and weights from what each line holds, and passes over agencies that have been released.
+
+An agency's unmet need in a size is the larger of what it carried over and what it asked for, less what
+that line holds. If one reservation serves several lines, a loss falls first on packs that are held as a
+size down, then as a size up, and last as their own size. It then stays where it fell.
 
 ## The API
 Send JSON, with a bearer token. Sizes are `"newborn"` and `"1"` to `"7"`. A paged list has `items`,
 and a `next` to pass as `?after=`. Send an `Idempotency-Key` header with a pickup, a loss or a stock
-entry, so that a retry by the same account within a day can't count twice. A director may use every
-route, and anyone may `GET /healthz`, which doesn't check the database.
+entry, so that a retry by the same account within a day can't count twice, and with a top-up, so that
+a retry still says whom to call. A director may use every route, and
+anyone may `GET /healthz`, which doesn't check the database.
 
 | Route | Who else | What it does |
 |-|-|-|
@@ -86,14 +93,28 @@ or `neither` (the default). `"withdraws_carried": true` drops the need carried o
 - A carried-over need that's requested again counts once, one that's withdrawn is dropped, and any
   other stays as it was. This takes one request for each agency and size, which the table's key ensures.
 
-**Proved** of `divide`, which shares out one size: no pack goes to one request while another that wants
-more has fewer for its weight, and a shortfall adds weight, up to double. That `divide` is given each
-agency's shortfall, and just how much weight that adds, are only tested.
+**Proved** of `plan_top_up`, which works out a top-up from what any lines hold, the needs and the stock:
+- It only adds. No line ends up with more than it asked for, or gains a size that it didn't allow.
+- It adds no more of a size than is available, and reserves for each agency just what it adds.
+- Every line that it's given is considered, and stays short only if each size that it would take has
+  run out.
+- Nobody gains a size as a substitute while a line that asked for that size stays short.
+- Nobody gains a size down while a size up that they would take is left.
+- Of two lines for the same size, packs and substitutes, the one whose agency was shorted more ends up
+  with no fewer packs in all, if it held no fewer before.
+- Each pack lowers its agency's need by one, in the size that was asked for, and no other need changes.
 
-**Proved** of `added_needs`, which turns a loss into unmet need, for any awards and any loss within them:
+Working out what a line holds, and leaving out released agencies, are only tested. So is the rule that
+it doesn't matter when a donation comes.
+
+**Proved** of `divide`, which shares out one size: no pack goes to one request while another that
+wants more has fewer for its weight, and a shortfall adds weight, up to double. That `divide` is given
+each agency's shortfall and what each line holds, and just how much weight that adds, are only tested.
+
+**Proved** of `added_needs`, which turns a loss into unmet need, for any packs held and any loss within them:
 - The needs that it adds come to just the packs that were lost.
-- Losses fall on a size down, then a size up, and then the size itself, however they're split up.
-- In all, no line loses more than it was awarded of that size.
+- It falls on a size down, then a size up, and then the size itself.
+- No line loses more than it holds of that size.
 
 **Proved** of the reports, for any unmet needs and stock:
 - The total, the sizes and the neighborhoods each count every need once, with the others of its own
@@ -104,15 +125,17 @@ The proofs stop at the database. They don't cover loading those functions' input
 sending their results, and they say nothing of a call that panics.
 
 **Checked by Postgres at every commit,** whichever route or program wrote:
-- An award is within its request, and in each size an agency's reservation equals its awards.
+- An award, less its lost packs, is within its request. In each size an agency's reservation equals
+  its awards, and so do its lost packs.
 - Reserved packs are on hand, and the packs on hand equal the stock entries less the pickups that
   aren't void.
 - A reservation's collected packs equal its pickups that aren't void, and each of its packs is exactly
   one of waiting, collected, returned or lost.
 - Nothing is waiting in a month that's open or closed.
 
-**Checked by Postgres as a month is allocated,** against the needs that the month before it saved:
-each award is weighed by its agency's unmet need, and each need is carried over once.
+**Checked by Postgres as a month is allocated or topped up,** against the needs that the month before
+it saved: each award is weighed by its agency's unmet need, and each need is carried over once, less
+what its line holds.
 
 **Checked by Postgres as a loss is saved:** the agency's unmet need, over all sizes, has grown by just
 the packs that it has lost that month.
@@ -121,13 +144,16 @@ The migrations that add the rules for every commit check the stored rows too. So
 edited by hand, repair it before upgrading.
 
 **Only tested:** the rest of loading and saving, ties, which of two substitutes gets a spare size,
-that a valid pickup, void or loss is accepted, that a loss makes its stock entries, when a month may
-move on or be reopened or deleted, that changes take turns, and who may see or do what. The tests include:
-- several months of drawn requests, pickups, voids and losses, compared with a plain ledger
-  (src/ledger.tests)
-- simultaneous callers, a crash during a pickup, and a search for a request that gets 500
+that a valid pickup, void or loss is accepted, that a loss makes its stock entries, all that a release
+does, where an upgrade puts the losses that were already recorded, when a month may move on or be
+reopened or deleted, that changes take turns, and who may see or do what. The tests include:
+- several months of drawn requests, pickups, voids, losses, releases and top-ups, compared with a
+  plain ledger (src/ledger.tests)
+- drawn donations given in parts, compared with one allocation of them all
+- simultaneous callers, a crash during a pickup, a release or a top-up, and a search for a request that gets 500
 - every route in every role, and a check that while a month is open, no reply to an agency depends
   on another's request
 - a token that ends during a request, for each kind of caller
 - a bad write for each of Postgres's rules above
-- two months of the largest size, through the built server, and one while others go on working
+- two months of the largest size, through the built server, one while others go on working, and a
+  top-up of one that Postgres hasn't analyzed yet
