@@ -49,8 +49,8 @@ size down, then as a size up, and last as their own size. It then stays where it
 Send JSON, with a bearer token. Sizes are `"newborn"` and `"1"` to `"7"`. A paged list has `items`,
 and a `next` to pass as `?after=`. Send an `Idempotency-Key` header with a pickup, a loss or a stock
 entry, so that a retry by the same account within a day can't count twice, and with a top-up, so that
-a retry still says whom to call. A director may use every route, and
-anyone may `GET /healthz`, which doesn't check the database.
+a retry still says whom to call. A director may use every route, and anyone may `GET /healthz`,
+which doesn't check the database.
 
 | Route | Who else | What it does |
 |-|-|-|
@@ -111,7 +111,8 @@ it doesn't matter when a donation comes.
 wants more has fewer for its weight, and a shortfall adds weight, up to double. That `divide` is given
 each agency's shortfall and what each line holds, and just how much weight that adds, are only tested.
 
-**Proved** of `added_needs`, which turns a loss into unmet need, for any packs held and any loss within them:
+**Proved** of `added_needs`, which turns a loss into unmet need, for any packs held and any loss
+within them:
 - The needs that it adds come to just the packs that were lost.
 - It falls on a size down, then a size up, and then the size itself.
 - No line loses more than it holds of that size.
@@ -150,7 +151,8 @@ reopened or deleted, that changes take turns, and who may see or do what. The te
 - several months of drawn requests, pickups, voids, losses, releases and top-ups, compared with a
   plain ledger (src/ledger.tests)
 - drawn donations given in parts, compared with one allocation of them all
-- simultaneous callers, a crash during a pickup, a release or a top-up, and a search for a request that gets 500
+- simultaneous callers, a crash during a pickup, a release or a top-up, and a search for a request
+  that gets 500
 - every route in every role, and a check that while a month is open, no reply to an agency depends
   on another's request
 - a token that ends during a request, for each kind of caller
