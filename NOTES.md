@@ -3,17 +3,21 @@
 ## Open questions
 Each has the answer that the program gives today.
 
-- **Does rule 8 protect an agency that's released?** No. A top-up passes it over, so a size that it
-  lacks can go to another agency as a substitute, and doesn't stay on the shelf.
-- **Can a mistaken release be taken back?** Only by reopening the month, before any pickup. After one,
-  the agency gets no more that month, and its returned packs don't count as unmet need.
+- **Can a request be changed to less than it already holds?** No. The ticket lets a director replace
+  the lines and moves no packs, which here would break rule 1. So a change gets 409 if it lowers a line
+  below what it holds, leaves out a line that holds packs, or stops allowing a size that a line holds.
+  Collected and returned packs count as held. Before any pickup, reopening the month gets around it.
+- **Can a change drop a line that has lost packs?** It can lower it to what it still holds, even to 0,
+  and the unmet need falls with the request. But leaving the line out gets 409, since by rule 12 the
+  loss stays on it.
 
 ## What must always hold
 1. No request line holds more than it asked for, or a size that it didn't allow. It holds all that it
    has been awarded, in any size, less what it has lost, and it's short if that's less than it asked for.
 2. We never promise more packs than we have on hand.
 3. Between otherwise equal requests, the agency that was shorted more before never gets less. From a
-   top-up on, that compares the packs held in all, between agencies with no loss or release that month.
+   top-up on, that compares the packs held in all, between agencies with no loss or release that month,
+   and no change of request since the allocation.
 4. A carried-over need that's requested again counts only once.
 5. An allocation or a top-up leaves no pack available that a short line would take, unless its agency
    is released.
@@ -27,8 +31,11 @@ Each has the answer that the program gives today.
 12. A lost pack counts once as its agency's unmet need, even when it's requested again. It stays on the
     line where it fell.
 13. A top-up takes nothing from anyone, and each pack that it adds lowers its line's unmet need by one.
-14. Without substitutes, losses, write-offs or releases, an allocation and its top-ups award just what
-    one allocation of all those packs would have.
+14. Without substitutes, losses, write-offs, releases or changed requests, an allocation and its top-ups
+    award just what one allocation of all those packs would have.
+15. Changing a request moves no packs, and leaves every other agency's request, awards and unmet need
+    as they were.
+16. After the allocation only a director can change a request, and after closing nobody can.
 
 ## Other rules
 ### The owner's decisions
@@ -49,6 +56,10 @@ Each has the answer that the program gives today.
 - A top-up swaps nothing for a better size, and gives nothing for need carried over beyond the request.
 - A release changes no award or unmet need, and lasts for that month only. Voiding a released agency's
   pickup still makes those packs wait, and releasing it again returns them.
+- A size that a released agency lacks can go to another agency as a substitute.
+- A mistaken release can only be taken back by reopening the month, before any pickup.
+- A request that's changed after the allocation waits for a top-up, where it's weighed by the shortfall
+  that its agency brought into the month. A released agency stays released, and reopening keeps the change.
 - An agency may infer a little about the others, from its share and the gaps in its pickups' ids.
 
 ### The rest
@@ -56,11 +67,12 @@ Each has the answer that the program gives today.
 - A month can be opened up to 12 months ahead, but not behind one that has been allocated. Months may
   be skipped. One can't be allocated until every earlier one has closed.
 - Any request line keeps a month from being deleted, even one for no packs.
-- A request can only be changed while its month is open. An `Idempotency-Key` on it is ignored.
+- An `Idempotency-Key` on a request is ignored.
+- A withdrawn need comes back if a change leaves out the line or the flag that withdrew it.
 - Packs that are donated or returned after an allocation wait for a top-up or the next allocation.
 - A neighboring size that's awarded meets the need of the size that was asked for.
 - Asking for no packs doesn't withdraw a need. One that's withdrawn still adds weight in that month.
-- A pickup, a loss, a top-up or a release is saved whole or not at all.
+- A request, a pickup, a loss, a top-up or a release is saved whole or not at all.
 - Each line of a visit is listed as its own pickup, and is voided by itself, until the month closes.
   One that isn't that agency's in that month gets 404, whatever the month's status.
 - A pickup that's retried under its `Idempotency-Key` stays void, so send the correction under a new key.
