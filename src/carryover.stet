@@ -8,7 +8,7 @@ pub data NeedKey { agency_id: Int, size: DiaperSize }
 // The packs that each agency still lacks, in each size. A need that's met has no entry.
 pub type Needs = Map<NeedKey, Packs>
 
-fn key_of(award: Award) -> NeedKey {
+pub fn key_of(award: Award) -> NeedKey {
   NeedKey { agency_id: award.request.agency_id, size: award.request.size }
 }
 

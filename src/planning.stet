@@ -1,9 +1,9 @@
-// Works out all that an allocation or a top-up saves, from the rows that it loads. So these claims
-// state the rules of what's stored: the request lines, the need that was carried over, and the
-// stock.
+// Works out all that an allocation, a top-up or a changed request saves, from the rows that it
+// loads. So these claims state the rules of what's stored: the request lines, the need that was
+// carried over, and the stock.
 import sql { Row }
 import ./allocation { Award, Request, Substitute, are_alike, handed_out, is_as_requested }
-import ./carryover { NeedKey, Needs, added_for, counts_once, shortfall_of }
+import ./carryover { NeedKey, Needs, added_for, counts_once, key_of, shortfall_of }
 import ./sharing { Packs }
 import ./sizes { DiaperSize, Tally }
 
@@ -131,6 +131,35 @@ pub fn plan_top_up(held: [Award], unmet: Needs, pool: Tally) -> Plan {
 
   awards = allocation.top_up(held, pool).map(gain => gain.added).filter(award => award.total() > 0)
   Plan { awards, reserved: reserve(awards), unmet: carryover.unmet_after_top_up(unmet, awards) }
+}
+
+// What an agency's new lines hold, and all the need that it then has unmet.
+pub type Revision { pub readonly awards: List<Award>, pub readonly unmet: Needs }
+
+// The line for this size holds packs that the new lines don't ask for.
+pub data AlreadyHeld { size: DiaperSize }
+
+// Replaces an agency's lines after the allocation. `held` is what its old lines hold, and `carried`
+// is the need that it brought into the month.
+pub fn plan_revision(lines: [Line], held: [Award], carried: Needs) -> Revision {
+  for award in held {
+    if award.total() > 0 and not lines.any(line => line.key() == key_of(award)) {
+      fail AlreadyHeld { size: award.request.size }
+    }
+  }
+
+  awards = weighed_requests(lines, carried).map(request => with_held_packs(request, held))
+  for award in awards {
+    if not is_as_requested(award) { fail AlreadyHeld { size: award.request.size } }
+  }
+
+  Revision { awards, unmet: carryover.unmet_after(without_withdrawn(carried, lines), awards) }
+}
+
+fn with_held_packs(request: Request, held: [Award]) -> Award {
+  empty = Award { request }
+  earlier = held.first_where(award => key_of(award) == key_of(empty)) else return empty
+  Award { ..earlier, request }
 }
 
 fn weighed_requests(lines: [Line], carried: Needs) -> List<Request> {

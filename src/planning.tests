@@ -30,3 +30,34 @@ test "three awards that draw on one size make one reservation" {
   expect plan_month(lines, Needs(), only_size_5(20)).reserved.map((key, packs) => (key, packs))
     == [((1, :size_5), 7)]
 }
+
+// It holds 4 packs of size 5 and 2 of size 6.
+const six_held = Award {
+  request: Request { agency_id: 1, size: :size_5, packs: 10, substitute: :larger },
+  exact: 4,
+  larger: 2,
+}
+
+test "a revised line keeps its packs, and a new one starts with none" {
+  carried = Map.of_pairs([need(1, :size_5, 8), need(1, :size_7, 1)])
+  revision = plan_revision([line(1, :size_4, 3), line(1, :size_5, 6)], [six_held], carried)
+  expect revision.awards.map(award => (award.request.packs, award.exact, award.larger))
+    == [(3, 0, 0), (6, 4, 2)]
+  expect revision.awards.all(award => award.request.past_shortfall == 9)
+  expect revision.unmet
+    == Map.of_pairs([need(1, :size_4, 3), need(1, :size_5, 2), need(1, :size_7, 1)])
+}
+
+test "a revision has to ask for every pack that's held, on the line that holds it" {
+  revised = each(
+    line(1, :size_5, 5),
+    Line { ..line(1, :size_5, 10), substitute: :smaller },
+    line(1, :size_6, 10),
+  )
+  expect plan_revision([revised], [six_held], Needs()) fails AlreadyHeld { size: :size_5 }
+}
+
+test "a line that holds nothing can be left out" {
+  revision = plan_revision([], [Award { request: six_held.request }], Needs())
+  expect revision.awards.is_empty() and revision.unmet.is_empty()
+}
