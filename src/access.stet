@@ -106,8 +106,10 @@ pub fn AtAgency.as_warehouse(self) -> Warehouse {
   Warehouse { account_id: @account_id }
 }
 
+pub fn AtAgency.is_director(self) -> Bool { @role is :director }
+
 fn AtAgency.require_director(self) {
-  if @role is not :director { fail error.forbidden() }
+  if not @is_director() { fail error.forbidden() }
 }
 
 // The first migration adds this account, which is a director's.

@@ -1,4 +1,4 @@
-// Allocates a month or tops it up, saves who gets what, and shows it.
+// Allocates a month, tops it up or follows a changed request, saves who gets what, and shows it.
 import error
 import json { Json }
 import sql { Row }
@@ -47,8 +47,12 @@ fn as_shown(awards: sql.Rows<Awards>, month: YearMonth) -> sql.Rows<SavedAward> 
   "select *, lost_exact + lost_larger + lost_smaller as lost from {awards} where month = {month}"
 }
 
+fn of_agency(edit tx: Tx, caller: AtAgency, month: YearMonth) -> List<SavedAward> {
+  tx.all<SavedAward>("select * from {as_shown(access.awards(caller), month)} order by size")
+}
+
 // What each line holds: all that it has been awarded, less what it has lost.
-pub fn as_held(
+fn as_held(
   awards: sql.Rows<Awards>,
   lines: sql.Rows<RequestLines>,
   month: YearMonth,
@@ -63,6 +67,11 @@ pub fn as_held(
           and request_line.size = award.size) as substitute
     from {awards} where month = {month}
     """
+}
+
+pub fn held_by(edit tx: Tx, caller: AtAgency, month: YearMonth) -> List<Award> {
+  held = as_held(access.awards(caller), access.request_lines(caller), month)
+  tx.all<Award>("select * from {held} order by size")
 }
 
 data NewAward is Row {
@@ -144,6 +153,40 @@ fn save(edit tx: Tx, director: Director, month: YearMonth, plan: Plan) {
   needs.save(edit tx, director, month, plan.unmet)
 }
 
+// Fits an agency's awards and unmet need to `lines`. Call it just before they replace its request.
+pub fn revise(edit tx: Tx, caller: AtAgency, month: YearMonth, lines: [Line]) {
+  awards = access.agency_awards_to_change(caller)
+  carried = needs.carried_into(edit tx, caller, month)
+  held = held_by(edit tx, caller, month)
+  revision = planning.plan_revision(lines, held, carried) catch e {
+    fail error.conflict(
+      "Their line for {e.size} already holds packs that this doesn't ask for.",
+      code: "already_held",
+    )
+  }
+
+  kept = lines.map(line => line.size)
+  for award in of_agency(edit tx, caller, month) {
+    if kept.has(award.size) { continue }
+    if award.lost > 0 {
+      fail error.conflict(
+        "Their line for {award.size} has lost packs, so list it, even for 0 packs.",
+        code: "has_losses",
+      )
+    }
+
+    tx.must_change("delete from {awards} where month = {month} and size = {award.size}")
+  }
+
+  // This writes no packs, so an award keeps those that it has, and a new one has none.
+  _ = tx.insert_all(
+    awards,
+    revision.awards.map(award => NewAward(month, Award { request: award.request })),
+    "(month, agency_id, size) do update set requested = excluded.requested",
+  )
+  needs.save_for_agency(edit tx, caller, month, revision.unmet)
+}
+
 // Undoes an allocation that was made too soon, along with its top-ups and releases.
 fn reopen_month(director: Director, edit tx: Tx, month: YearMonth) -> Month {
   months.require_status(edit tx, month, :allocated)
@@ -182,9 +225,7 @@ data Allocation is Json {
 fn show_allocation(caller: AtAgency, edit tx: Tx, month: YearMonth) -> Allocation {
   months.require_known(edit tx, month)
   Allocation {
-    awards: tx.all<SavedAward>(
-      "select * from {as_shown(access.awards(caller), month)} order by size"
-    ),
+    awards: of_agency(edit tx, caller, month),
     reservations: reservations.of_agency(edit tx, caller, month),
     unmet: needs.of_agency(edit tx, caller, month),
     released: releases.is_released(edit tx, caller, month),

@@ -452,5 +452,10 @@ pub Migrations is db.Schema {
         """,
     ),
     db_rules.drop("need_counts_once"),
+    // So that one transaction can change a request and its awards.
+    db.step(
+      "defer_award_has_request",
+      "alter table award alter constraint award_has_request deferrable initially deferred",
+    ),
   ]
 }

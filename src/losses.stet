@@ -8,7 +8,7 @@ import server/http { Created }
 import server/verbs { Verbs }
 import ./access { AtAgency, Awards }
 import ./allocation { Award, handed_out }
-import ./awards { as_held }
+import ./awards { held_by }
 import ./months
 import ./needs { SizeNeed }
 import ./reservations { Line, Receipt }
@@ -29,9 +29,7 @@ fn record_loss(caller: AtAgency, edit tx: Tx, month: YearMonth, loss: Loss) -> C
   months.require_status(edit tx, month, :allocated)
 
   // Each line of the loss is of another size, so none changes what the next one falls on.
-  held = tx.all<Award>(
-    "select * from {as_held(access.awards(caller), access.request_lines(caller), month)}"
-  )
+  held = held_by(edit tx, caller, month)
   for line in loss.lines {
     Line { size, packs } = line
     changed = tx.execute_and_count("""

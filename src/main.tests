@@ -1366,6 +1366,243 @@ test "a release and a top-up are each saved whole or not at all, whatever fails"
   })
 }
 
+// ## Changing a request after the allocation
+
+// Allocates January, with 12 packs of size 5 split between two agencies that asked for 10 each. The
+// third asked for nothing.
+fn month_with_latecomer() -> (Partner, Partner, Partner) {
+  (haven, manna, oasis) = (add_partner("Haven"), add_partner("Manna"), add_partner("Oasis"))
+  donate("5", 12)
+  run_month(january, [(haven, "5", 10), (manna, "5", 10)])
+  (haven, manna, oasis)
+}
+
+fn Partner.send_change(self, month: Str, body: Str) -> Reply {
+  director().put(@path(month, "request"), body)
+}
+
+fn Partner.change(self, month: Str, lines: [(Str, Int)]) {
+  expect @send_change(month, lines_json(lines)).status() == 200
+}
+
+fn size_5_json(packs: Int, substitute: Str = "neither", withdraws_carried: Bool = false) -> Text {
+  json.object()
+    .put("lines", [SentLine { size: "5", packs, substitute, withdraws_carried }])
+    .finish()
+}
+
+test "a latecomer's need counts at once, and the next top-up serves it in its turn" {
+  with_server(() => {
+    (haven, manna, oasis) = month_with_latecomer()
+    expect pick_up(director(), haven, january, [("5", 2)]).status() == 201
+    reply = oasis.send_change(january, lines_json([("5", 10)]))
+    expect reply.status() == 200 and reply.body == size_5_json(10)
+    expect oasis.awards(january, "requested") == [10] and oasis.awards(january, "exact") == [0]
+    expect oasis.allocation(january).json_at("reservations") == "[]"
+    expect [haven, manna, oasis].map(partner => partner.lacks(january, 5)) == [4, 4, 10]
+    expect director().get("/months/{january}/unmet-need").int_at("packs") == 18
+    expect director().get("/shopping-list").int_at("items.0.to_buy") == 18
+
+    donate("5", 9)
+    expect top_up(january) == [(1, "5", 1), (2, "5", 1), (3, "5", 7)]
+  })
+}
+
+test "a raised request keeps its packs, and weighs more in the next top-up" {
+  with_server(() => {
+    (haven, _, _) = month_with_latecomer()
+    haven.change(january, [("5", 20)])
+    expect haven.awards(january, "requested") == [20] and haven.awards(january, "exact") == [6]
+    expect haven.allocation(january).int_at("reservations.0.waiting") == 6
+    expect haven.lacks(january, 5) == 14
+
+    donate("5", 9)
+    expect top_up(january) == [(1, "5", 8), (2, "5", 1)]
+  })
+}
+
+test "a lowered request is only topped up to what it now asks for" {
+  with_server(() => {
+    (_, manna, _) = month_with_latecomer()
+    manna.change(january, [("5", 8)])
+    expect manna.lacks(january, 5) == 2
+
+    donate("5", 20)
+    expect top_up(january) == [(1, "5", 4), (2, "5", 2)] and in_stock("5", "available") == 14
+    expect director().get("/shopping-list").int_at("items.size") == 0
+  })
+}
+
+test "a substitute that's newly allowed waits for a top-up" {
+  with_server(() => {
+    (haven, _, _) = month_with_latecomer()
+    donate("6", 5)
+    expect top_up(january).is_empty()
+    expect haven.send_change(january, size_5_json(10, "larger")).status() == 200
+    expect in_stock("6", "available") == 5
+    expect top_up(january) == [(1, "6", 4)]
+    expect haven.awards(january, "exact") == [6] and haven.awards(january, "larger") == [4]
+  })
+}
+
+test "a line that holds nothing can be dropped, along with its award and its need" {
+  with_server(() => {
+    haven = add_partner("Haven")
+    donate("5", 12)
+    open_month(january)
+    haven.ask(january, [("5", 10), ("7", 3)])
+    allocate(january)
+
+    haven.change(january, [("5", 10), ("6", 2)])
+    got = haven.allocation(january)
+    expect got.int_at("awards.size") == 2
+    expect got.text_at("awards.0.size") == "5" and got.text_at("awards.1.size") == "6"
+    expect got.int_at("reservations.0.waiting") == 10
+    expect got.json_at("unmet") == `[{"size":"6","packs":2}]`
+  })
+}
+
+test "a latecomer is weighed by the shortfall that it brought into the month" {
+  with_server(() => {
+    (haven, _, oasis) = (add_partner("Haven"), add_partner("Manna"), add_partner("Oasis"))
+    run_month(january, [(oasis, "7", 10)])
+    close(january)
+    donate("5", 4)
+    run_month(february, [(haven, "5", 10)])
+
+    oasis.change(february, [("5", 10)])
+    expect oasis.awards(february, "past_shortfall") == [10]
+    donate("5", 11)
+    expect top_up(february) == [(1, "5", 1), (3, "5", 10)]
+  })
+}
+
+test "a change leaves an agency released, and outlasts a reopening" {
+  with_server(() => {
+    (haven, manna, _) = month_with_latecomer()
+    expect manna.release(january).status() == 200
+    manna.change(january, [("5", 20)])
+    expect manna.is_released(january)
+    expect top_up(january) == [(1, "5", 4)] and in_stock("5", "available") == 2
+
+    expect act_on(january, "reopen").status() == 200
+    allocate(january)
+    expect haven.awards(january, "exact") == [4] and manna.awards(january, "exact") == [8]
+  })
+}
+
+// All that a refused change has to leave as it was.
+fn requests_and_needs(month: Str) -> List<Text> {
+  ["requests", "awards", "unmet-need"].map(leaf => director().get("/months/{month}/{leaf}").body)
+}
+
+test "after the allocation only a director changes a request, and after closing nobody does" {
+  with_server(() => {
+    ((haven, manna, _), vi) = (month_with_latecomer(), add_account("vi", :volunteer))
+    before = requests_and_needs(january)
+    (path, raised) = (haven.path(january, "request"), size_5_json(20))
+    callers = [haven.client, manna.client, vi]
+    expect callers.map(caller => caller.put(path, raised).status()) == [409, 404, 403]
+    expect director().put(path, lines_json([("5", 20), ("5", 20)])).status() == 400
+    expect requests_and_needs(january) == before
+
+    close(january)
+    expect callers.map(caller => caller.put(path, raised).status()) == [409, 404, 403]
+    expect director().put(path, raised).status() == 409
+    expect requests_and_needs(january) == before
+    expect director().get(path).body == size_5_json(10) and haven.lacks(january, 5) == 4
+  })
+}
+
+test "a change has to cover what a line holds, whether that's waiting, collected or returned" {
+  with_server(() => {
+    haven = add_partner("Haven")
+    for size in ["4", "5", "6"] { donate(size, 2) }
+    open_month(january)
+    expect haven.send_request(january, size_5_json(10, "either")).status() == 200
+    allocate(january)
+
+    haven.expect_to_keep_six_packs()
+    expect pick_up(director(), haven, january, [("4", 1), ("5", 2)]).status() == 201
+    haven.expect_to_keep_six_packs()
+    expect haven.release(january).status() == 200
+    haven.expect_to_keep_six_packs()
+
+    expect haven.send_change(january, size_5_json(6, "either")).status() == 200
+    expect haven.unmet(january) == "[]"
+  })
+}
+
+// Its line for size 5 holds two packs each of sizes 4, 5 and 6.
+fn Partner.expect_to_keep_six_packs(self) {
+  before = requests_and_needs(january)
+  for body in [
+    size_5_json(5, "either"),
+    size_5_json(10, "larger"),
+    size_5_json(10, "smaller"),
+    lines_json([("4", 10), ("5", 10), ("6", 10)]),
+    lines_json([]),
+  ] {
+    reply = @send_change(january, body)
+    expect reply.status() == 409 and reply.text_at("code") == "already_held"
+    expect reply.text_at("error").contains("size 5")
+  }
+
+  expect requests_and_needs(january) == before
+}
+
+test "a line needn't ask for the packs that it lost, but it stays, and so does its loss" {
+  with_server(() => {
+    (haven, _, _) = month_with_latecomer()
+    expect haven.send_change(january, size_5_json(10, "larger")).status() == 200
+    donate("6", 1)
+    expect top_up(january) == [(1, "6", 1)]
+    expect haven.lose(january, [("5", 2), ("6", 1)]).status() == 201
+
+    haven.change(january, [("5", 10)])
+    expect haven.lacks(january, 5) == 6
+    expect haven.send_change(january, size_5_json(3)).text_at("code") == "already_held"
+    haven.change(january, [("5", 4)])
+    expect haven.unmet(january) == "[]" and haven.awards(january, "lost") == [3]
+
+    expect haven.lose(january, [("5", 4)]).status() == 201 and haven.lacks(january, 5) == 4
+    before = requests_and_needs(january)
+    dropped = haven.send_change(january, lines_json([("6", 1)]))
+    expect dropped.status() == 409 and dropped.text_at("code") == "has_losses"
+    expect requests_and_needs(january) == before
+
+    haven.change(january, [("5", 0)])
+    expect haven.unmet(january) == "[]" and haven.awards(january, "lost") == [7]
+    donate("5", 9)
+    expect top_up(january) == [(2, "5", 4)]
+  })
+}
+
+test "a carried-over need counts once through every change, and comes back unless it's withdrawn" {
+  with_server(() => {
+    haven = add_partner("Haven")
+    run_month(january, [(haven, "5", 10)])
+    close(january)
+    run_month(march, [])
+    for (body, unmet) in [
+      (size_5_json(15), 15),
+      (size_5_json(4), 10),
+      (size_5_json(4, withdraws_carried: true), 4),
+      (size_5_json(4), 10),
+      (size_5_json(0, withdraws_carried: true), 0),
+      (lines_json([]), 10),
+      (size_5_json(12), 12),
+    ] {
+      expect haven.send_change(march, body).body == body and haven.lacks(march, 5) == unmet
+      expect haven.awards(march, "past_shortfall").all(packs => packs == 10)
+    }
+
+    close(march)
+    run_month(april, [(haven, "5", 1)])
+    expect haven.awards(april, "past_shortfall") == [12] and haven.lacks(january, 5) == 10
+  })
+}
+
 // ## The server against a plain ledger
 
 // Neighbors, so that substitutes compete for them.

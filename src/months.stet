@@ -79,9 +79,12 @@ pub fn status_of(edit tx: Tx, month: YearMonth) -> Status {
 pub fn require_known(edit tx: Tx, month: YearMonth) { _ = status_of(edit tx, month) }
 
 pub fn require_status(edit tx: Tx, month: YearMonth, wanted: Status) {
-  status = status_of(edit tx, month)
-  if status != wanted {
-    fail error.conflict("That month is {status}, and has to be {wanted}.", code: "wrong_status")
+  status_of(edit tx, month).must_be(wanted)
+}
+
+pub fn Status.must_be(self, wanted: Status) {
+  if self != wanted {
+    fail error.conflict("That month is {self}, and has to be {wanted}.", code: "wrong_status")
   }
 }
 

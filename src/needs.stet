@@ -4,7 +4,7 @@ import json { Json }
 import sql { Row }
 import time { YearMonth }
 import server/db { Tx }
-import ./access { AtAgency, Director }
+import ./access { AtAgency, Director, UnmetNeeds, Writable }
 import ./carryover { NeedKey, Needs }
 import ./months
 import ./sharing { Packs }
@@ -15,16 +15,38 @@ data SavedNeed is Row { month: YearMonth, agency_id: Int, size: DiaperSize, pack
 // What's unmet in the last month that was allocated.
 pub fn outstanding(edit tx: Tx, director: Director) -> Needs {
   month = months.last_allocated(edit tx) else return Needs()
-  rows = tx.all<SavedNeed>("select * from {access.all_unmet_needs(director)} where month = {month}")
+  by_key(
+    tx.all<SavedNeed>("select * from {access.all_unmet_needs(director)} where month = {month}")
+  )
+}
+
+// What an agency brought into a month that has been allocated.
+pub fn carried_into(edit tx: Tx, caller: AtAgency, month: YearMonth) -> Needs {
+  by_key(tx.all<SavedNeed>("""
+    select * from {access.unmet_needs(caller)}
+    where month = (select max(cycle.month) from {access.months()} where cycle.month < {month})
+    """))
+}
+
+fn by_key(rows: [SavedNeed]) -> Needs {
   Map.of(rows, need => (NeedKey { agency_id: need.agency_id, size: need.size }, need.packs))
 }
 
 // Replaces any that the month already has.
 pub fn save(edit tx: Tx, director: Director, month: YearMonth, unmet: Needs) {
-  tx.execute("delete from {access.all_unmet_needs(director)} where month = {month}")
+  replace_in(edit tx, access.all_unmet_needs(director), month, unmet)
+}
+
+// Replaces that agency's, and no other's.
+pub fn save_for_agency(edit tx: Tx, caller: AtAgency, month: YearMonth, unmet: Needs) {
+  replace_in(edit tx, access.unmet_needs_to_change(caller), month, unmet)
+}
+
+fn replace_in(edit tx: Tx, saved: Writable<UnmetNeeds>, month: YearMonth, unmet: Needs) {
+  tx.execute("delete from {saved} where month = {month}")
   rows =
     unmet.map((key, packs) => SavedNeed { month, agency_id: key.agency_id, size: key.size, packs })
-  _ = tx.insert_all(access.all_unmet_needs(director), rows)
+  _ = tx.insert_all(saved, rows)
 }
 
 pub data SizeNeed { size: DiaperSize, packs: Size }

@@ -7,8 +7,10 @@ import server/http
 import server/verbs { Verbs }
 import ./access { AtAgency, Warehouse }
 import ./allocation { Substitute }
+import ./awards
 import ./inputs { Paging }
 import ./months
+import ./planning
 import ./sharing { Packs }
 import ./sizes { DiaperSize }
 
@@ -26,6 +28,11 @@ data Line is Json, Row {
   substitute: Substitute = :neither,
   // The need that was carried over in this size has gone, so `packs` is all that's needed now.
   withdraws_carried: Bool = false,
+}
+
+fn Line.of_agency(self, agency_id: Int) -> planning.Line {
+  Line { size, packs, substitute, withdraws_carried } = self
+  planning.Line { agency_id, size, packs, substitute, withdraws_carried }
 }
 
 data MonthlyRequest is Json { lines: List<Line> }
@@ -65,7 +72,17 @@ fn replace_request(
 ) -> MonthlyRequest {
   lines = access.request_lines_to_change(caller)
   inputs.require_distinct(request.lines.map(line => line.size))
-  months.require_status(edit tx, month, :open)
+  status = months.status_of(edit tx, month)
+  if status is :allocated and caller.is_director() {
+    awards.revise(
+      edit tx,
+      caller,
+      month,
+      request.lines.map(line => line.of_agency(caller.agency_id)),
+    )
+  } else {
+    status.must_be(:open)
+  }
 
   tx.execute("delete from {lines} where month = {month}")
   for line in request.lines {
