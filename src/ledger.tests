@@ -3,6 +3,12 @@
 
 pub data Line { agency: Int, size: Int, packs: Int, substitute: Text, withdraws: Bool }
 
+fn Line.allows(self, steps_up: Int) -> Bool {
+  steps_up == 0
+    or @substitute == "either"
+    or @substitute == if steps_up == 1 { "larger" } else { "smaller" }
+}
+
 // One pack that was awarded to the line at this position.
 data Pack { line: Int, size: Int, is_lost: Bool = false }
 data Pickup { agency: Int, size: Int, packs: Int, is_void: Bool = false }
@@ -49,7 +55,7 @@ fn Ledger.is_theirs(self, pack: Pack, agency: Int, size: Int) -> Bool {
   @lines[pack.line].agency == agency and pack.size == size and not pack.is_lost
 }
 
-fn Ledger.shortfall(self, agency: Int) -> Int {
+pub fn Ledger.shortfall(self, agency: Int) -> Int {
   @unmet_last_month.map(((whose, _), packs) => if whose == agency { packs } else { 0 }).sum()
 }
 
@@ -123,6 +129,28 @@ pub fn Ledger.allocate(edit self, take lines: List<Line>) {
   _ = @top_up()
 }
 
+// A line that's left out stays in its position, and asks for nothing.
+pub fn Ledger.change_request(edit self, agency: Int, lines: [Line]) -> Bool {
+  for pack in @awarded {
+    earlier = @lines[pack.line]
+    if earlier.agency != agency { continue }
+    line = lines.first_where(each => each.size == earlier.size) else return false
+    if pack.is_lost { continue }
+    if @packs_for(pack.line) > line.packs or not line.allows(pack.size - line.size) { return false }
+  }
+
+  for size in 0..=7 {
+    line = lines.first_where(each => each.size == size)
+      else Line { agency, size, packs: 0, substitute: "neither", withdraws: false }
+    at = @lines.find_where(each => each.agency == agency and each.size == size) else @lines.size
+    if at == @lines.size { @lines.push(line) } else { @lines[at] = line }
+    carried = if line.withdraws { 0 } else { @unmet_last_month.get((agency, size)) else 0 }
+    @unmet[(agency, size)] = max(carried, line.packs) - @packs_for(at)
+  }
+
+  true
+}
+
 // Returns the packs that were added, by agency and size.
 pub fn Ledger.top_up(edit self) -> Map<(Int, Int), Int> {
   var added = Map<(Int, Int), Int>()
@@ -145,11 +173,8 @@ pub fn Ledger.top_up(edit self) -> Map<(Int, Int), Int> {
 fn Ledger.next_in_turn(self, size: Int, steps_up: Int) -> Int? {
   var takers = List<Int>()
   for at, line in @lines {
-    is_allowed = steps_up == 0
-      or line.substitute == "either"
-      or line.substitute == if steps_up == 1 { "larger" } else { "smaller" }
     if @released.has(line.agency) { continue }
-    if is_allowed and line.size + steps_up == size and @packs_for(at) < line.packs {
+    if line.allows(steps_up) and line.size + steps_up == size and @packs_for(at) < line.packs {
       takers.push(at)
     }
   }

@@ -1603,6 +1603,80 @@ test "a carried-over need counts once through every change, and comes back unles
   })
 }
 
+test "a change moves no packs, and leaves other agencies and months as they were" {
+  with_server(() => {
+    (haven, manna, oasis) = month_with_latecomer()
+    close(january)
+    run_month(february, [(haven, "5", 10), (manna, "5", 10), (oasis, "6", 3)])
+    open_month(march)
+    haven.ask(march, [("4", 1)])
+    for size in ["5", "6"] { donate(size, 5) }
+
+    var views: List<Text> = ["/stock", "/months/{february}/reservations"]
+    for (partner, month) in [
+      (manna, february),
+      (oasis, february),
+      (haven, january),
+      (haven, march),
+    ] {
+      for leaf in ["request", "allocation"] { views.push(partner.path(month, leaf)) }
+    }
+
+    before = views.map(path => director().get(path).body)
+    haven.change(february, [("5", 20), ("6", 5)])
+    expect views.map(path => director().get(path).body) == before
+    haven.change(february, [("5", 6)])
+    expect views.map(path => director().get(path).body) == before
+  })
+}
+
+test "a request that's lowered at the moment of a top-up never holds more than it asks for" {
+  set_time_limit(5m)
+  with_server(() => {
+    (haven, _, _) = month_with_latecomer()
+    donate("5", 8)
+    statuses = simulate(only: [], () => tasks.map_index(2, i => match i {
+      0 => haven.send_change(january, size_5_json(7)).status()
+      else => act_on(january, "top-up").status()
+    }))
+
+    expect statuses is [200, 200] | [409, 200]
+    packs = if statuses[0] == 200 { 7 } else { 10 }
+    expect haven.awards(january, "requested") == [packs]
+      and haven.awards(january, "exact") == [packs]
+    expect haven.unmet(january) == "[]" and in_stock("5", "available") == 10 - packs
+  })
+}
+
+test "a change at the moment of closing is either counted or refused" {
+  set_time_limit(5m)
+  with_server(() => {
+    (haven, _, _) = month_with_latecomer()
+    statuses = simulate(only: [], () => tasks.map_index(2, i => match i {
+      0 => haven.send_change(january, size_5_json(20)).status()
+      else => act_on(january, "close").status()
+    }))
+
+    expect statuses is [200, 200] | [409, 200]
+    expect haven.lacks(january, 5) == if statuses[0] == 200 { 14 } else { 4 }
+  })
+}
+
+test "a change is saved whole or not at all, whatever fails" {
+  set_time_limit(5m)
+  with_server(() => {
+    (haven, _, _) = month_with_latecomer()
+    reply = simulate(() => haven.send_change(january, size_5_json(20)))
+
+    state = (
+      haven.client.get(haven.path(january, "request")).int_at("lines.0.packs"),
+      haven.awards(january, "requested")[0],
+      haven.lacks(january, 5),
+    )
+    expect state == (20, 20, 14) or (state == (10, 10, 4) and reply.end is not :status(200))
+  })
+}
+
 // ## The server against a plain ledger
 
 // Neighbors, so that substitutes compete for them.
@@ -1618,7 +1692,7 @@ fn enter_drawn_stock(edit model: Ledger, edit rng: Rng, most: Int = 14) {
   }
 }
 
-fn Partner.send_drawn_request(self, month: Str, edit rng: Rng) -> List<ledger.Line> {
+fn Partner.draw_lines(self, edit rng: Rng) -> List<ledger.Line> {
   var lines = List<ledger.Line>()
   for size in drawn_sizes {
     if rng.below(4) == 0 { continue }
@@ -1631,6 +1705,10 @@ fn Partner.send_drawn_request(self, month: Str, edit rng: Rng) -> List<ledger.Li
     })
   }
 
+  lines
+}
+
+fn request_json(lines: [ledger.Line]) -> Text {
   sent = lines.map(line => SentLine {
     size: "{line.size}",
     packs: line.packs,
@@ -1638,8 +1716,43 @@ fn Partner.send_drawn_request(self, month: Str, edit rng: Rng) -> List<ledger.Li
     withdraws_carried: line.withdraws,
   })
 
-  expect @send_request(month, json.object().put("lines", sent).finish()).status() == 200
+  json.object().put("lines", sent).finish()
+}
+
+fn Partner.send_drawn_request(self, month: Str, edit rng: Rng) -> List<ledger.Line> {
+  lines = @draw_lines(edit rng)
+  expect @send_request(month, request_json(lines)).status() == 200
   lines
+}
+
+// `asked` has every agency's lines. Some are sent again as they were, or few changes would be
+// saved.
+fn Partner.send_drawn_change(
+  self,
+  month: Str,
+  edit asked: List<ledger.Line>,
+  edit model: Ledger,
+  edit rng: Rng,
+) {
+  redrawn = [drawn_sizes[rng.below(3)], drawn_sizes[rng.below(3)]]
+  lines = @draw_lines(edit rng).filter(line => redrawn.has(line.size))
+    + asked.filter(line => line.agency == @id and not redrawn.has(line.size))
+  is_saved = model.change_request(@id, lines)
+  expect @send_change(month, request_json(lines)).status() == if is_saved { 200 } else { 409 }
+  if is_saved { asked = asked.filter(line => line.agency != @id) + lines }
+}
+
+fn expect_award_for_each(asked: [ledger.Line], model: Ledger, month: Str, partners: [Partner]) {
+  for partner in partners {
+    lines = asked.filter(line => line.agency == partner.id).sorted_by(line => line.size)
+    expect partner.client.get(partner.path(month, "request")).body == request_json(lines)
+    got = partner.allocation(month)
+    expect got.int_at("awards.size") == lines.size
+    for line in lines {
+      expect for_size(got, "awards", line.size, "requested") == line.packs
+      expect for_size(got, "awards", line.size, "past_shortfall") == model.shortfall(partner.id)
+    }
+  }
 }
 
 fn Partner.void_drawn_pickup(self, month: Str, edit model: Ledger, edit rng: Rng) {
@@ -1725,6 +1838,7 @@ test "over several months, the server agrees with a plain ledger" (seed: u64) {
         model.allocate(asked[at])
         for partner in partners { partner.lose_drawn_packs(month, edit model, edit rng) }
         partners[rng.below(3)].release_too(month, edit model)
+        partners[rng.below(3)].send_drawn_change(month, edit asked[at], edit model, edit rng)
         top_up_drawn_stock(month, edit model, edit rng)
         expect act_on(month, "reopen").status() == 200
         model.reopen()
@@ -1743,9 +1857,14 @@ test "over several months, the server agrees with a plain ledger" (seed: u64) {
         if rng.below(3) == 0 { partner.void_drawn_pickup(month, edit model, edit rng) }
         if rng.below(2) == 0 { partner.lose_drawn_packs(month, edit model, edit rng) }
         if rng.below(10) == 0 { partner.release_too(month, edit model) }
+        if rng.below(2) == 0 {
+          partner.send_drawn_change(month, edit asked[at], edit model, edit rng)
+        }
+
         if rng.below(5) == 0 { top_up_drawn_stock(month, edit model, edit rng) }
       }
 
+      expect_award_for_each(asked[at], model, month, partners)
       expect_same_as(model, month, partners)
       close(month)
       model.close()
@@ -2042,6 +2161,7 @@ fn set_up_agency(name: Str) -> Customer {
   expect partner.lose(own_month, [("5", 1)]).status() == 201
   donate("5", 2)
   expect top_up(own_month) == [(partner.id, "5", 2)]
+  partner.change(own_month, [("5", 15)])
   expect partner.release(own_month).status() == 200
   close(own_month)
   partner.ask("2027-12", [("6", 3)])
