@@ -192,6 +192,11 @@ pub fn months() -> sql.Rows<Months> { Months.rows().read_only() }
 
 pub fn months_to_change(_: Director) -> Writable<Months> { Months.rows() }
 
+pub fn months_to_check(caller: AtAgency) -> Writable<Months> {
+  caller.require_director()
+  Months.rows()
+}
+
 pub type RequestLines {}
 RequestLines is tables.Shared { name = "request_line" }
 

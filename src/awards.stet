@@ -185,6 +185,7 @@ pub fn revise(edit tx: Tx, caller: AtAgency, month: YearMonth, lines: [Line]) {
     "(month, agency_id, size) do update set requested = excluded.requested",
   )
   needs.save_for_agency(edit tx, caller, month, revision.unmet)
+  months.check_needs(edit tx, caller, month)
 }
 
 // Undoes an allocation that was made too soon, along with its top-ups and releases.

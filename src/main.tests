@@ -2137,6 +2137,16 @@ test "a top-up isn't saved if it would leave a need miscounted" {
   })
 }
 
+test "a change of request isn't saved if it would leave a need miscounted" {
+  with_server(() => {
+    (_, manna, _) = short_month()
+    expect not is_refused("update unmet_need set packs = 7 where agency_id = 1", "any rule")
+    before = requests_and_needs(january)
+    expect manna.send_change(january, size_5_json(20)).status() == 500
+    expect requests_and_needs(january) == before
+  })
+}
+
 fn with_december_open(scene: fn()) {
   with_server(() => {
     open_month("2027-12")

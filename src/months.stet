@@ -7,7 +7,7 @@ import time { YearMonth }
 import server/db { Page, Tx }
 import server/http { Created, SignedIn }
 import server/verbs { Verbs }
-import ./access { Director, Member, Warehouse }
+import ./access { AtAgency, Director, Member, Warehouse }
 import ./inputs { Paging }
 
 pub fn add_routes(edit router: http.Router<access.Credential>) {
@@ -103,4 +103,11 @@ pub fn set_status(edit tx: Tx, director: Director, month: YearMonth, status: Sta
     "update {access.months_to_change(director)} set status = {status} where month = {month}"
   )
   Month { month, status }
+}
+
+// The database checks an allocated month's weights and needs whenever its status is set.
+pub fn check_needs(edit tx: Tx, caller: AtAgency, month: YearMonth) {
+  tx.must_change(
+    "update {access.months_to_check(caller)} set status = status where month = {month}"
+  )
 }

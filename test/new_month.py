@@ -1,5 +1,6 @@
 #!/usr/bin/env python3
-"""Tops up every line of the largest month, before Postgres has any statistics about that month."""
+"""Tops up every line of the largest month and changes some of its requests, before Postgres has any
+statistics about that month."""
 import os
 import shutil
 import subprocess
@@ -25,6 +26,18 @@ def allocate(month, agencies):
     call("POST", f"/months/{month}/allocate")
 
 
+def lower_request(month, agency):
+    base = f"/months/{month}/agencies/{agency}"
+    before = call("GET", f"{base}/allocation")
+    lines = [{"size": size, "packs": 99_999, "substitute": "either"} for size in SIZES]
+    call("PUT", f"{base}/request", {"lines": lines})
+    assert call("GET", f"{base}/allocation") == {
+        **before,
+        "awards": [{**award, "requested": 99_999} for award in before["awards"]],
+        "unmet": [{**need, "packs": need["packs"] - 1} for need in before["unmet"]],
+    }
+
+
 def main():
     if not shutil.which("psql"):
         Path(os.environ["SKIP_FILE"]).write_text("it needs psql")
@@ -47,6 +60,8 @@ def main():
 
         # The two take about as long. Comparing every award with every line took 16 times as long.
         assert slowest["POST top-up"] < 8 * slowest["POST allocate"]
+
+        at_once(lambda agency: lower_request("2025-02", agency), agencies[96:104])
 
 
 main()
