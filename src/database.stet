@@ -457,5 +457,21 @@ pub Migrations is db.Schema {
       "defer_award_has_request",
       "alter table award alter constraint award_has_request deferrable initially deferred",
     ),
+    // A closed month's requests are final.
+    db_rules.on_insert(
+      "closed_month_gains_no_line",
+      "request_line",
+      "not exists (select 1 from cycle where month = new.month and status = 'closed')",
+    ),
+    db_rules.on_update(
+      "closed_month_changes_no_line",
+      "request_line",
+      "not exists (select 1 from cycle where month in (old.month, new.month) and status = 'closed')",
+    ),
+    db_rules.on_delete(
+      "closed_month_loses_no_line",
+      "request_line",
+      "not exists (select 1 from cycle where month = old.month and status = 'closed')",
+    ),
   ]
 }

@@ -2063,6 +2063,25 @@ test "the database refuses to leave packs waiting in a month that's closed or re
   })
 }
 
+test "the database refuses to change a request in a closed month" {
+  with_server(() => {
+    run_month(march, [(add_partner("Haven"), "5", 10)])
+    close(march)
+    expect is_refused(
+      "insert into request_line values ('2027-03', 1, 'size_1', 1, 'neither')",
+      "closed_month_gains_no_line",
+    )
+    expect is_refused(
+      "update request_line set substitute = 'either'",
+      "closed_month_changes_no_line",
+    )
+    expect is_refused(
+      "with gone as (delete from award) delete from request_line",
+      "closed_month_loses_no_line",
+    )
+  })
+}
+
 const mark_april_allocated: Sql = "update cycle set status = 'allocated' where month = '2027-04'"
 
 test "the database refuses an allocation that gets last month's need wrong" {
