@@ -142,6 +142,49 @@ pub data AlreadyHeld { size: DiaperSize }
 // Replaces an agency's lines after the allocation. `held` is what its old lines hold, and `carried`
 // is the need that it brought into the month.
 pub fn plan_revision(lines: [Line], held: [Award], carried: Needs) -> Revision {
+  // It's refused just if a line holds packs that the new lines don't ask for.
+  claim if has_one_line_per_key(lines) and carryover.has_one_award_per_key(held) {
+    succeeds == every award in held {
+      award.total() == 0 or any line in lines { covers(line, award) }
+    }
+  }
+
+  // Every line gets an award, which is weighed by all that its agency brought into the month.
+  claim if succeeds {
+    result.awards.size == lines.size and every at, line in lines {
+      is_for(result.awards[at].request, line)
+        and result.awards[at].request.past_shortfall == shortfall_of(carried, line.agency_id)
+    }
+  }
+
+  // No line holds more than it now asks for, or a size that it no longer allows.
+  claim if succeeds {
+    every award in result.awards { is_as_requested(award) }
+  }
+
+  // No pack leaves a line, and none joins one.
+  claim if succeeds and carryover.has_one_award_per_key(held) {
+    has_packs_of(result.awards, held) and has_packs_of(held, result.awards)
+  }
+
+  // A need that's requested again counts once, and one that's withdrawn doesn't count.
+  claim if succeeds and has_one_line_per_key(lines) {
+    every at, line in lines {
+      counts_once(
+        result.awards[at].total() + (result.unmet.get(line.key()) else 0),
+        if line.withdraws_carried { 0 } else { carried.get(line.key()) else 0 },
+        line.packs,
+      )
+    }
+  }
+
+  // In a size that has no line, the need is just what was carried over.
+  claim if succeeds {
+    every key: NeedKey {
+      if not lines.any(line => line.key() == key) { result.unmet.get(key) == carried.get(key) }
+    }
+  }
+
   for award in held {
     if award.total() > 0 and not lines.any(line => line.key() == key_of(award)) {
       fail AlreadyHeld { size: award.request.size }
@@ -254,6 +297,22 @@ pub spec fn is_for(request: Request, line: Line) -> Bool {
     and size == line.size
     and packs == line.packs
     and substitute == line.substitute
+}
+
+spec fn covers(line: Line, held: Award) -> Bool {
+  request = Request { ..held.request, packs: line.packs, substitute: line.substitute }
+  is_for(request, line) and is_as_requested(Award { ..held, request })
+}
+
+// Each of `others` that holds any packs has the same ones in `awards`, on the same line.
+spec fn has_packs_of(awards: [Award], others: [Award]) -> Bool {
+  every other in others {
+    other.total() == 0 or any award in awards {
+      award.request.agency_id == other.request.agency_id
+        and award.request.size == other.request.size
+        and (award.exact, award.larger, award.smaller) == (other.exact, other.larger, other.smaller)
+    }
+  }
 }
 
 // The primary key of the requests' table sees to this.
