@@ -45,6 +45,12 @@ An agency's unmet need in a size is the larger of what it carried over and what 
 that line holds. If one reservation serves several lines, a loss falls first on packs that are held as a
 size down, then as a size up, and last as their own size. It then stays where it fell.
 
+A director can change a request while its month is allocated. That moves no packs. The agency's awards
+and unmet need follow at once, and the next top-up serves the new lines. A change gets 409 with
+`already_held` if a line would then hold more than it asks for or a size that it doesn't allow, or if
+it leaves out a line that holds packs. It gets 409 with `has_losses` if it leaves out a line that has
+lost all of its packs, so list that one for 0.
+
 ## The API
 Send JSON, with a bearer token. Sizes are `"newborn"` and `"1"` to `"7"`. A paged list has `items`,
 and a `next` to pass as `?after=`. Send an `Idempotency-Key` header with a pickup, a loss or a stock
@@ -63,7 +69,7 @@ which doesn't check the database.
 | `POST`, `GET /stock/entries` | volunteers | Takes `size`, `packs` (negative for a write-off) and an optional `note` |
 | `POST /months` | | Opens `month` for requests |
 | `DELETE /months/:month` | | Removes an open month that has no request lines |
-| `PUT /months/:month/agencies/:id/request` | that agency | Replaces its `lines` (below) |
+| `PUT /months/:month/agencies/:id/request` | that agency | Replaces its `lines` (below). Once the month is allocated only a director may, and once it's closed nobody may |
 | `POST /months/:month/allocate` | | Divides the stock, and reserves it |
 | `POST /months/:month/top-up` | | Shares what's available among the lines that are short. `added` lists each `agency_id`, `size` and `packs` |
 | `POST /months/:month/reopen` | | Undoes the allocation, its top-ups and its releases, until the first pickup |
@@ -107,6 +113,18 @@ or `neither` (the default). `"withdraws_carried": true` drops the need carried o
 Working out what a line holds, and leaving out released agencies, are only tested. So is the rule that
 it doesn't matter when a donation comes.
 
+**Proved** of `plan_revision`, which works out a change of request from an agency's new lines, what its
+old ones hold and the need that it carried over, given at most one line for each size:
+- It refuses just those changes that don't ask for all the packs that a line holds.
+- No pack leaves or joins a line, and none holds more than it now asks for or a size that it doesn't
+  allow.
+- Each new line gets an award, weighed by the shortfall that the agency brought into the month.
+- A carried-over need that's requested again counts once, one that's withdrawn is dropped, and in a
+  size with no line the need is just what was carried over.
+
+Keeping a line that has a loss, and leaving the stock, the reservations and other agencies alone, are
+only tested.
+
 **Proved** of `divide`, which shares out one size: no pack goes to one request while another that
 wants more has fewer for its weight, and a shortfall adds weight, up to double. That `divide` is given
 each agency's shortfall and what each line holds, and just how much weight that adds, are only tested.
@@ -133,10 +151,11 @@ sending their results, and they say nothing of a call that panics.
 - A reservation's collected packs equal its pickups that aren't void, and each of its packs is exactly
   one of waiting, collected, returned or lost.
 - Nothing is waiting in a month that's open or closed.
+- A closed month's requests don't change.
 
-**Checked by Postgres as a month is allocated or topped up,** against the needs that the month before
-it saved: each award is weighed by its agency's unmet need, and each need is carried over once, less
-what its line holds.
+**Checked by Postgres as a month is allocated or topped up, or a request is then changed,** against the
+needs that the month before it saved: each award is weighed by its agency's unmet need, and each need
+is carried over once, less what its line holds.
 
 **Checked by Postgres as a loss is saved:** the agency's unmet need, over all sizes, has grown by just
 the packs that it has lost that month.
@@ -148,14 +167,14 @@ edited by hand, repair it before upgrading.
 that a valid pickup, void or loss is accepted, that a loss makes its stock entries, all that a release
 does, where an upgrade puts the losses that were already recorded, when a month may move on or be
 reopened or deleted, that changes take turns, and who may see or do what. The tests include:
-- several months of drawn requests, pickups, voids, losses, releases and top-ups, compared with a
-  plain ledger (src/ledger.tests)
+- several months of drawn requests, changes to them, pickups, voids, losses, releases and top-ups,
+  compared with a plain ledger (src/ledger.tests)
 - drawn donations given in parts, compared with one allocation of them all
-- simultaneous callers, a crash during a pickup, a release or a top-up, and a search for a request
-  that gets 500
+- simultaneous callers, a crash during a pickup, a release, a top-up or a change of request, and a
+  search for a request that gets 500
 - every route in every role, and a check that while a month is open, no reply to an agency depends
   on another's request
 - a token that ends during a request, for each kind of caller
 - a bad write for each of Postgres's rules above
 - two months of the largest size, through the built server, one while others go on working, and a
-  top-up of one that Postgres hasn't analyzed yet
+  top-up and changed requests in one that Postgres hasn't analyzed yet
