@@ -97,7 +97,7 @@ or `neither` (the default). `"withdraws_carried": true` drops the need carried o
 - Nobody gets a size as a substitute while an agency that asked for that size lacks any of it.
 - Nobody gets a size down while a size up that they would take is left.
 - A carried-over need that's requested again counts once, one that's withdrawn is dropped, and any
-  other stays as it was. This takes one request for each agency and size, which the table's key ensures.
+  other stays as it was. This assumes one request for each agency and size, which Postgres ensures.
 
 **Proved** of `plan_top_up`, which works out a top-up from what any lines hold, the needs and the stock:
 - It only adds. No line ends up with more than it asked for, or gains a size that it didn't allow.
@@ -107,38 +107,40 @@ or `neither` (the default). `"withdraws_carried": true` drops the need carried o
 - Nobody gains a size as a substitute while a line that asked for that size stays short.
 - Nobody gains a size down while a size up that they would take is left.
 - Of two lines for the same size, packs and substitutes, the one whose agency was shorted more ends up
-  with no fewer packs in all, if it held no fewer before.
+  with no fewer packs in all, if it held no fewer before. So after a loss or a changed request, it may
+  stay behind.
 - Each pack lowers its agency's need by one, in the size that was asked for, and no other need changes.
 
 Working out what a line holds, and leaving out released agencies, are only tested. So is the rule that
-it doesn't matter when a donation comes.
+a late donation is shared as if it had come before the allocation. That holds in a month with no
+substitutes, losses, write-offs, releases or changed requests.
 
 **Proved** of `plan_revision`, which works out a change of request from an agency's new lines, what its
 old ones hold and the need that it carried over, given at most one line for each size:
-- It refuses just those changes that don't ask for all the packs that a line holds.
-- No pack leaves or joins a line, and none holds more than it now asks for or a size that it doesn't
-  allow.
+- No pack leaves or joins a line.
 - Each new line gets an award, weighed by the shortfall that the agency brought into the month.
 - A carried-over need that's requested again counts once, one that's withdrawn is dropped, and in a
   size with no line the need is just what was carried over.
 
-Keeping a line that has a loss, and leaving the stock, the reservations and other agencies alone, are
-only tested.
+On every call, it checks that no line would hold more than it now asks for, or a size that it no longer
+allows. It's proved to refuse a change exactly when that check fails, or a line that holds packs is
+left out. That the check knows which sizes a line allows is only tested. So are the `has_losses`
+refusal, and that a change leaves the stock, the reservations and other agencies alone.
 
-**Proved** of `divide`, which shares out one size: no pack goes to one request while another that
-wants more has fewer for its weight, and a shortfall adds weight, up to double. That `divide` is given
+**Proved** of `divide`, which shares out one size: no pack goes to one request while another that's
+still short has fewer for its weight, and a shortfall adds weight, up to double. That `divide` is given
 each agency's shortfall and what each line holds, and just how much weight that adds, are only tested.
 
 **Proved** of `added_needs`, which turns a loss into unmet need, for any packs held and any loss
 within them:
 - The needs that it adds come to just the packs that were lost.
-- It falls on a size down, then a size up, and then the size itself.
+- A loss falls first on packs that are held as a size down, then as a size up, and last as their own size.
 - No line loses more than it holds of that size.
 
 **Proved** of the reports, for any unmet needs and stock:
 - The total, the sizes and the neighborhoods each count every need once, with the others of its own
   size and neighborhood. A neighborhood's name, and the order of the lists, are only tested.
-- The shopping list has each size that's short once, with just the packs that would meet its need.
+- The shopping list has one item for each size that's short: its unmet need, less its available packs.
 
 The proofs stop at the database. They don't cover loading those functions' inputs, or saving and
 sending their results, and they say nothing of a call that panics.
