@@ -1677,6 +1677,99 @@ test "a change is saved whole or not at all, whatever fails" {
   })
 }
 
+// ## Giving back some packs
+
+fn Partner.give_back(self, month: Str, lines: [(Str, Int)]) -> Reply {
+  director().post(@path(month, "release"), lines_json(lines))
+}
+
+test "a release with lines returns just those packs, once for its key" {
+  with_server(() => {
+    haven = add_partner("Haven")
+    for size in ["5", "6"] { donate(size, 10) }
+    open_month(january)
+    haven.ask(january, [("5", 10), ("6", 10)])
+    allocate(january)
+    expect pick_up(director(), haven, january, [("5", 1)]).status() == 201
+
+    keyed = director().with_header("idempotency-key", "two too many")
+    for _ in 0..2 {
+      reply = keyed.post(haven.path(january, "release"), lines_json([("6", 2)]))
+      expect reply.status() == 200
+      expect reply.json_at("reservations")
+        == `[{"agency_id":1,"size":"5","allocated":10,"collected":1,"returned":0,"lost":0,"waiting":9},`
+          + `{"agency_id":1,"size":"6","allocated":10,"collected":0,"returned":2,"lost":0,"waiting":8}]`
+    }
+
+    expect haven.unmet(january) == "[]" and not haven.is_released(january)
+    expect haven.awards(january, "exact") == [10, 10]
+    expect in_stock("6", "available") == 2 and top_up(january).is_empty()
+
+    rest = director().post(haven.path(january, "release"), `{}`)
+    expect rest.int_at("reservations.0.returned") == 9
+    expect rest.int_at("reservations.1.returned") == 10 and haven.is_released(january)
+  })
+}
+
+test "a mistyped request is lowered to what it holds, and the rest is given back and shared" {
+  with_server(() => {
+    (haven, manna) = (add_partner("Haven"), add_partner("Manna"))
+    donate("5", 22)
+    run_month(january, [(haven, "5", 100), (manna, "5", 10)])
+    expect haven.awards(january, "exact") == [20] and manna.awards(january, "exact") == [2]
+    expect pick_up(director(), manna, january, [("5", 1)]).status() == 201
+
+    expect haven.send_change(january, size_5_json(10)).status() == 409
+    haven.change(january, [("5", 20)])
+    expect haven.give_back(january, [("5", 10)]).status() == 200
+    expect top_up(january) == [(2, "5", 8)] and in_stock("5", "available") == 2
+    expect haven.allocation(january).int_at("reservations.0.waiting") == 10
+    expect haven.unmet(january) == "[]" and manna.unmet(january) == "[]"
+  })
+}
+
+test "only a director gives back packs that are waiting, and a short line is still topped up" {
+  with_server(() => {
+    ((haven, manna, _), vi) = (month_with_latecomer(), add_account("vi", :volunteer))
+    open_month(february)
+    views: List<Text> = ["/stock", haven.path(january, "allocation")]
+    before = views.map(path => director().get(path).body)
+
+    for packs in [7, Int.max_value()] {
+      refused = haven.give_back(january, [("5", packs)])
+      expect refused.status() == 409 and refused.text_at("code") == "not_reserved"
+    }
+
+    partly_waiting = haven.give_back(january, [("5", 1), ("7", 1)])
+    expect partly_waiting.status() == 409 and partly_waiting.text_at("error").contains("size 7")
+    expect haven.give_back(february, [("5", 1)]).text_at("code") == "wrong_status"
+    expect haven.give_back(march, [("5", 1)]).status() == 404
+
+    release = haven.path(january, "release")
+    for body in [
+      lines_json([]),
+      `{"lines":null}`,
+      lines_json([("5", 0)]),
+      lines_json([("5", 1), ("5", 1)]),
+      `{"line":[{"size":"5","packs":2}]}`,
+    ] {
+      expect director().post(release, body).status() == 400
+    }
+
+    for (caller, status) in [(vi, 403), (haven.client, 403), (manna.client, 404)] {
+      expect caller.post(release, lines_json([("5", 2)])).status() == status
+    }
+
+    expect views.map(path => director().get(path).body) == before
+
+    expect haven.give_back(january, [("5", 2)]).status() == 200
+    donate("5", 20)
+    expect top_up(january) == [(1, "5", 4), (2, "5", 4)] and in_stock("5", "available") == 14
+    expect haven.allocation(january).json_at("reservations")
+      == `[{"agency_id":1,"size":"5","allocated":10,"collected":0,"returned":2,"lost":0,"waiting":8}]`
+  })
+}
+
 // ## The server against a plain ledger
 
 // Neighbors, so that substitutes compete for them.
