@@ -105,14 +105,23 @@ pub fn Ledger.lose(edit self, agency: Int, size: Int, packs: Int) -> Bool {
   true
 }
 
-pub fn Ledger.release(edit self, agency: Int) {
-  @released.add(agency)
-  for size in @shelves.keys() {
-    packs = @waiting(agency, size)
+// `lines` has each size and its packs.
+pub fn Ledger.give_back(edit self, agency: Int, lines: [(Int, Int)]) -> Bool {
+  if lines.any(((size, packs)) => packs > @waiting(agency, size)) { return false }
+  for (size, packs) in lines {
     @returned.get_or_insert((agency, size), 0) += packs
     @shelves[size] += packs
   }
+
+  true
 }
+
+pub fn Ledger.release(edit self, agency: Int) {
+  @released.add(agency)
+  _ = @give_back(agency, @shelves.keys().map(size => (size, @waiting(agency, size))))
+}
+
+pub fn Ledger.is_released(self, agency: Int) -> Bool { @released.has(agency) }
 
 pub fn Ledger.allocate(edit self, take lines: List<Line>) {
   @lines = lines

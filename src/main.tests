@@ -1869,6 +1869,17 @@ fn Partner.release_too(self, month: Str, edit model: Ledger) {
   expect @release(month).status() == 200
 }
 
+fn Partner.give_back_drawn_packs(self, month: Str, edit model: Ledger, edit rng: Rng) {
+  var shuffled: List<Int> = copy drawn_sizes[..]
+  rng.shuffle(edit shuffled)
+  lines = shuffled[..1 + rng.below(2)].map(size => (size, 1 + rng.below(3)))
+  is_saved = model.give_back(@id, lines)
+  names = lines.map(((size, _)) => "{size}")
+  sent = List.filled_by(lines.size, at => (names[at][..], lines[at].1))
+  expect @give_back(month, sent).status() == if is_saved { 200 } else { 409 }
+  expect @is_released(month) == model.is_released(@id)
+}
+
 fn top_up_drawn_stock(month: Str, edit model: Ledger, edit rng: Rng) {
   enter_drawn_stock(edit model, edit rng, most: 4)
   added = model.top_up().map(((agency, size), packs) => (agency, "{size}", packs))
@@ -1930,6 +1941,7 @@ test "over several months, the server agrees with a plain ledger" (seed: u64) {
         allocate(month)
         model.allocate(asked[at])
         for partner in partners { partner.lose_drawn_packs(month, edit model, edit rng) }
+        partners[rng.below(3)].give_back_drawn_packs(month, edit model, edit rng)
         partners[rng.below(3)].release_too(month, edit model)
         partners[rng.below(3)].send_drawn_change(month, edit asked[at], edit model, edit rng)
         top_up_drawn_stock(month, edit model, edit rng)
@@ -1949,6 +1961,7 @@ test "over several months, the server agrees with a plain ledger" (seed: u64) {
           == if is_saved { 201 } else { 409 }
         if rng.below(3) == 0 { partner.void_drawn_pickup(month, edit model, edit rng) }
         if rng.below(2) == 0 { partner.lose_drawn_packs(month, edit model, edit rng) }
+        if rng.below(3) == 0 { partner.give_back_drawn_packs(month, edit model, edit rng) }
         if rng.below(10) == 0 { partner.release_too(month, edit model) }
         if rng.below(2) == 0 {
           partner.send_drawn_change(month, edit asked[at], edit model, edit rng)
