@@ -56,6 +56,8 @@ Each has the answer that the program gives today.
 - A top-up swaps nothing for a better size, and gives nothing for need carried over beyond the request.
 - A release changes no award or unmet need, and lasts for that month only. Voiding a released agency's
   pickup still makes those packs wait, and releasing it again returns them.
+- A release with `lines` doesn't change whether the agency is released. Returned packs still count as
+  held, and a line that's short still takes part in top-ups, so it may be awarded the same packs again.
 - A size that a released agency lacks can go to another agency as a substitute.
 - A mistaken release can only be taken back by reopening the month, before any pickup.
 - A request that's changed after the allocation waits for a top-up, where it's weighed by the shortfall

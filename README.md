@@ -51,12 +51,21 @@ and unmet need follow at once, and the next top-up serves the new lines. A chang
 it leaves out a line that holds packs. It gets 409 with `has_losses` if it leaves out a line that has
 lost all of its packs, so list that one for 0.
 
+To correct a mistyped request, lower it to what it holds, give back the rest, and top up. Here 100 was
+typed for 10, and 20 were awarded:
+
+    api PUT /months/2027-01/agencies/1/request --json '{"lines": [{"size": "5", "packs": 20}]}'
+    api POST /months/2027-01/agencies/1/release --json '{"lines": [{"size": "5", "packs": 10}]}'
+    api POST /months/2027-01/top-up
+
+Lower it first. Returned packs still count as held, but a line that's short takes part in the top-up.
+
 ## The API
 Send JSON, with a bearer token. Sizes are `"newborn"` and `"1"` to `"7"`. A paged list has `items`,
-and a `next` to pass as `?after=`. Send an `Idempotency-Key` header with a pickup, a loss or a stock
-entry, so that a retry by the same account within a day can't count twice, and with a top-up, so that
-a retry still says whom to call. A director may use every route, and anyone may `GET /healthz`,
-which doesn't check the database.
+and a `next` to pass as `?after=`. Send an `Idempotency-Key` header with a pickup, a loss, a release
+or a stock entry, so that a retry by the same account within a day can't count twice, and with a
+top-up, so that a retry still says whom to call. A director may use every route, and anyone may
+`GET /healthz`, which doesn't check the database.
 
 | Route | Who else | What it does |
 |-|-|-|
@@ -76,7 +85,7 @@ which doesn't check the database.
 | `POST /months/:month/agencies/:id/pickups` | volunteers | Takes `lines`, each with `size` and `packs` |
 | `POST /months/:month/agencies/:id/pickups/:pickup/void` | volunteers | Puts its packs back on hand and waiting. It stays listed, with `voided` and `voided_by` |
 | `POST /months/:month/agencies/:id/losses` | | Writes off waiting packs, which become unmet need. Takes `lines` as a pickup does, and an optional `note` |
-| `POST /months/:month/agencies/:id/release` | | Returns its waiting packs to the pool, and has top-ups pass it over. Its allocation shows `released` |
+| `POST /months/:month/agencies/:id/release` | | With `lines`, as a pickup takes, returns just those waiting packs to the pool. Without, returns them all and has top-ups pass it over, and its allocation shows `released` |
 | `POST /months/:month/close` | | Returns uncollected packs to the pool |
 | `GET /months/:month/agencies/:id/request`, `/allocation`, `/pickups` | that agency, volunteers | Shows one agency's month |
 | `GET /months/:month/requests`, `/awards`, `/reservations` | volunteers | Lists every agency's. The last is the pick list |

@@ -237,6 +237,11 @@ pub fn reservations(caller: AtAgency) -> sql.Rows<Reservations> {
   Reservations.rows().where("agency_id = {caller.agency_id}").read_only()
 }
 
+pub fn reservations_to_return(caller: AtAgency) -> Writable<Reservations> {
+  caller.require_director()
+  Reservations.rows().restrict_to("agency_id = {caller.agency_id}")
+}
+
 pub type Pickups {}
 Pickups is tables.Shared { name = "pickup" }
 

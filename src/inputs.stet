@@ -1,6 +1,8 @@
 // Inputs that several routes take.
 import error
+import json { Json }
 import unicode
+import server/http { Input }
 import server/owned
 import ./sizes { DiaperSize }
 
@@ -10,6 +12,19 @@ pub type Name = Text
 
 // A list's `after` and `limit`, from the query string.
 pub type Paging = owned.Wanted<200>
+
+// A JSON body that may be left out, and is then read as `{}`.
+pub type OptionalBody<T> { pub readonly fields: T }
+
+pub OptionalBody<T: Json + Owned + Input> is Input {
+  source = :body
+
+  fn read(request: http.Request, name: Str) -> OptionalBody<T> {
+    body = request.any_sent().body()
+    filled = if body.is_empty() { request.with_body(`{}`) } else { request }
+    OptionalBody { fields: filled.any_sent().read<T>(name) }
+  }
+}
 
 pub fn require_distinct(listed: [DiaperSize]) {
   if Set.of(listed).size < listed.size {

@@ -1770,6 +1770,21 @@ test "only a director gives back packs that are waiting, and a short line is sti
   })
 }
 
+test "of a pickup and a release of the same packs at once, exactly one is saved" {
+  set_time_limit(5m)
+  with_server(() => {
+    haven = partner_with_packs_waiting()
+    statuses = simulate(only: [], () => tasks.map_index(2, i => match i {
+      0 => haven.give_back(march, [("5", 6)]).status()
+      else => pick_up(director(), haven, march, [("5", 6)]).status()
+    }))
+
+    expect statuses is [200, 409] | [409, 201]
+    expect in_stock("5", "reserved") == 4
+    expect in_stock("5", "available") == if statuses[0] == 200 { 6 } else { 0 }
+  })
+}
+
 // ## The server against a plain ledger
 
 // Neighbors, so that substitutes compete for them.
@@ -2296,6 +2311,7 @@ fn set_up_agency(name: Str) -> Customer {
   expect partner.lose(own_month, [("5", 1)]).status() == 201
   donate("5", 2)
   expect top_up(own_month) == [(partner.id, "5", 2)]
+  expect partner.give_back(own_month, [("5", 1)]).status() == 200
   partner.change(own_month, [("5", 15)])
   expect partner.release(own_month).status() == 200
   close(own_month)

@@ -1,19 +1,55 @@
-// A director releases an agency that won't come again this month, so that others can have its
-// packs.
+// A director gives back some of an agency's waiting packs, or releases one that won't come again
+// this month, so that others can have them.
+import json { Json }
 import time { YearMonth }
 import server/db { Tx }
 import server/http
 import server/verbs { Verbs }
 import ./access { AtAgency }
+import ./inputs { OptionalBody }
 import ./months
-import ./reservations { Receipt }
+import ./reservations { Line, Receipt }
 
 pub fn add_routes(edit router: http.Router<access.Credential>) {
   router.change("POST /months/:month/agencies/:agency_id/release", release)
 }
 
+// A null is refused, since it would release the agency.
+data Release { lines: List<Line>? = none }
+Release is Json { null_is_none = false }
+
+fn release(
+  caller: AtAgency,
+  edit tx: Tx,
+  month: YearMonth,
+  body: OptionalBody<Release>,
+) -> Receipt {
+  match body.fields.lines {
+    some(lines) => give_back(edit tx, caller, month, lines)
+    none => release_agency(edit tx, caller, month)
+  }
+
+  reservations.receipt(edit tx, caller, month)
+}
+
+// If any line is refused, none is saved.
+fn give_back(edit tx: Tx, caller: AtAgency, month: YearMonth, lines: [Line]) {
+  rows = access.reservations_to_return(caller)
+  reservations.require_valid(lines)
+  months.require_status(edit tx, month, :allocated)
+
+  for line in lines {
+    Line { size, packs } = line
+    changed = tx.execute_and_count("""
+      update {rows} set returned = returned + {packs}
+      where month = {month} and size = {size} and waiting >= {packs}
+      """)
+    if changed == 0 { fail reservations.not_waiting(size) }
+  }
+}
+
 // It can be repeated, since voiding a pickup makes packs wait again.
-fn release(caller: AtAgency, edit tx: Tx, month: YearMonth) -> Receipt {
+fn release_agency(edit tx: Tx, caller: AtAgency, month: YearMonth) {
   releases = access.releases_to_change(caller)
   months.require_status(edit tx, month, :allocated)
 
@@ -22,10 +58,9 @@ fn release(caller: AtAgency, edit tx: Tx, month: YearMonth) -> Receipt {
     on conflict (month, agency_id) do nothing
     """)
   tx.execute("""
-    update {access.all_reservations(caller.as_warehouse())} set returned = returned + waiting
-    where month = {month} and agency_id = {caller.agency_id} and waiting > 0
+    update {access.reservations_to_return(caller)} set returned = returned + waiting
+    where month = {month} and waiting > 0
     """)
-  reservations.receipt(edit tx, caller, month)
 }
 
 pub fn is_released(edit tx: Tx, caller: AtAgency, month: YearMonth) -> Bool {

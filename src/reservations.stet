@@ -1,5 +1,5 @@
-// The packs that are set aside for each agency, until they're collected or lost, the agency is
-// released or the month closes.
+// The packs that are set aside for each agency, until they're collected, lost or released, or the
+// month closes.
 import error
 import json { Json }
 import sql { Row }
@@ -75,7 +75,7 @@ fn close_month(director: Director, edit tx: Tx, month: YearMonth) -> Month {
   months.set_status(edit tx, director, month, :closed)
 }
 
-// ## What pickups and losses share
+// ## What pickups, losses and releases share
 
 pub type SomePacks = Int where it >= 1
 pub data Line { size: DiaperSize, packs: SomePacks }
