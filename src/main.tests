@@ -1785,6 +1785,24 @@ test "of a pickup and a release of the same packs at once, exactly one is saved"
   })
 }
 
+// ## Calls that take no fields
+
+test "a void, a closing or a top-up that's sent fields is refused" {
+  with_server(() => {
+    (haven, _, _) = month_with_latecomer()
+    expect pick_up(director(), haven, january, [("5", 5)]).status() == 201
+    voiding = haven.path(january, "pickups/{haven.last_pickup(january)}/void")
+
+    expect director().post(voiding, `{"packs": 2}`).status() == 400
+    expect director().post("/months/{january}/close", `{"dry_run": true}`).status() == 400
+    expect director().post("/months/{january}/top-up", `{oops`).status() == 400
+    expect director().get("/months").text_at("items.0.status") == "allocated"
+    expect haven.allocation(january).int_at("reservations.0.collected") == 5
+
+    expect director().post(voiding, `{}`).int_at("reservations.0.collected") == 0
+  })
+}
+
 // ## The server against a plain ledger
 
 // Neighbors, so that substitutes compete for them.
