@@ -2051,6 +2051,83 @@ test "while a month is open, no reply to an agency depends on another's request"
   })
 }
 
+data Change { method: Text, pattern: Text, body: Text }
+
+// A director's call to each route that changes something, in an order in which they all succeed.
+fn every_change() -> List<Change> {
+  (month, agency) = ("/months/:month", "/months/:month/agencies/:agency_id")
+  one_pack = lines_json([("5", 1)])
+  listed: List<(Text, Text, Text)> = [
+    ("POST", "/agencies", agency_json("Haven", "Delray")),
+    ("PUT", "/agencies/:id", agency_json("Haven", "Osborn")),
+    ("POST", "/accounts", `{"name":"vi","role":"volunteer"}`),
+    ("POST", "/accounts/:id/token", `{}`),
+    ("DELETE", "/accounts/:id/token", `{}`),
+    ("POST", "/stock/entries", packs_json("5", 12)),
+    ("POST", "/months", month_json(january)),
+    ("DELETE", month, `{}`),
+    ("POST", "/months", month_json(january)),
+    ("PUT", "{agency}/request", size_5_json(5)),
+    ("POST", "{month}/allocate", `{}`),
+    ("POST", "{month}/reopen", `{}`),
+    ("POST", "{month}/allocate", `{}`),
+    ("PUT", "{agency}/request", size_5_json(8)),
+    ("POST", "{month}/top-up", `{}`),
+    ("POST", "{agency}/pickups", one_pack),
+    ("POST", "{agency}/pickups/:pickup_id/void", `{}`),
+    ("POST", "{agency}/losses", one_pack),
+    ("POST", "{agency}/release", one_pack),
+    ("POST", "{agency}/release", `{}`),
+    ("POST", "{month}/close", `{}`),
+  ]
+
+  // So a route that's added later has to be listed.
+  expect Set.of(listed.map(((method, pattern, _)) => (method, pattern)))
+    == Set.of(scenarios.served_routes().filter(((method, _)) => method != "GET"))
+  listed.map(((method, pattern, body)) => Change { method, pattern, body })
+}
+
+fn Change.send(self, client: TestClient, body: Str) -> Reply {
+  var path = @pattern.replace(":month", january).replace("/accounts/:id", "/accounts/2")
+  for name in [":id", ":agency_id", ":pickup_id"] { path = path.replace(name, "1") }
+  client.call(@method, path, body)
+}
+
+// The body with an unknown field in each of its objects in turn, and bodies that aren't one object.
+fn spoiled(body: Str) -> List<Text> {
+  var bodies: List<Text> = ["{body}{body}", "[{body}]", "[]", "null", "2", `{oops`, " "]
+  for at, byte in body.bytes {
+    if byte != '{' { continue }
+    comma = if body[at + 1] == '}' { "" } else { "," }
+    bodies.push(body[..at + 1] + `"x":1` + comma + body[at + 1..])
+  }
+
+  bodies
+}
+
+fn all_rows() -> List<List<Text?>> {
+  test_db.rows("""
+    select query_to_xml(format('select t::text from %I t order by 1', tablename), false, false, '')
+    from pg_tables where schemaname = current_schema() order by tablename
+    """)
+}
+
+test "no call that changes something ignores part of its body" {
+  with_server(() => {
+    for change in every_change() {
+      before = all_rows()
+      for body in spoiled(change.body) {
+        expect (change.pattern, body, change.send(director(), body).status())
+          == (change.pattern, body, 400)
+      }
+
+      expect all_rows() == before
+      expect change.send(director(), change.body).status() is 200 | 201 | 204
+      expect all_rows() != before
+    }
+  })
+}
+
 // There's a route here for each kind of caller in access.stet.
 test "a request is refused if its token ends before it runs, and otherwise isn't" {
   (role, method, path, body) = each(
