@@ -36,6 +36,8 @@ Each has the answer that the program gives today.
 15. Changing a request moves no packs, and leaves every other agency's request, awards and unmet need
     as they were.
 16. After the allocation only a director can change a request, and after closing nobody can.
+17. No call that changes something ignores part of its body. It does what the body says, or is refused
+    and changes nothing.
 
 ## Other rules
 ### The owner's decisions

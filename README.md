@@ -67,6 +67,9 @@ or a stock entry, so that a retry by the same account within a day can't count t
 top-up, so that a retry still says whom to call. A director may use every route, and anyone may
 `GET /healthz`, which doesn't check the database.
 
+A call that changes something gets 400 for a field that it doesn't know. One that takes no fields
+accepts only no body or `{}`.
+
 | Route | Who else | What it does |
 |-|-|-|
 | `GET /me`, `GET /months` | everyone signed in | Shows the caller, or each month's status |
@@ -185,6 +188,7 @@ reopened or deleted, that changes take turns, and who may see or do what. The te
   search for a request that gets 500
 - every route in every role, and a check that while a month is open, no reply to an agency depends
   on another's request
+- unknown fields and broken bodies, sent to every route that changes something
 - a token that ends during a request, for each kind of caller
 - a bad write for each of Postgres's rules above
 - two months of the largest size, through the built server, one while others go on working, and a

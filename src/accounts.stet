@@ -9,7 +9,7 @@ import server/row
 import server/row_ids { Id }
 import server/verbs { Verbs }
 import ./access { Accounts, Director, Member, Role }
-import ./inputs { Name, Paging }
+import ./inputs { Name, NoFields, Paging }
 
 pub fn add_routes(edit router: http.Router<access.Credential>) {
   router.read("GET /me", show_own_account)
@@ -48,7 +48,7 @@ fn add_account(director: Director, edit tx: Tx, new: NewAccount) -> Created<Acco
 }
 
 // The account's last token stops working.
-fn replace_token(director: Director, edit tx: Tx, id: Int) -> http.Response {
+fn replace_token(director: Director, edit tx: Tx, id: Int, _: NoFields) -> http.Response {
   require_not_admin(id)
   token = auth.new_token()
   tx.must_change(
@@ -57,7 +57,7 @@ fn replace_token(director: Director, edit tx: Tx, id: Int) -> http.Response {
   http.json_with_token(201, "token", token)
 }
 
-fn revoke_token(director: Director, edit tx: Tx, id: Int) {
+fn revoke_token(director: Director, edit tx: Tx, id: Int, _: NoFields) {
   require_not_admin(id)
   tx.must_change("update {access.all_accounts(director)} set token_hash = null where id = {id}")
 }

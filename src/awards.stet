@@ -8,7 +8,7 @@ import server/http
 import server/verbs { Verbs }
 import ./access { AtAgency, Awards, Director, RequestLines, Warehouse }
 import ./allocation { Award }
-import ./inputs { Paging }
+import ./inputs { NoFields, Paging }
 import ./months { Month }
 import ./needs { SizeNeed }
 import ./planning { Line, Plan }
@@ -99,7 +99,7 @@ fn NewAward.new(month: YearMonth, award: Award) -> NewAward {
   }
 }
 
-fn allocate_month(director: Director, edit tx: Tx, month: YearMonth) -> Month {
+fn allocate_month(director: Director, edit tx: Tx, month: YearMonth, _: NoFields) -> Month {
   months.require_status(edit tx, month, :open)
   months.require_earlier_closed(edit tx, month)
 
@@ -117,7 +117,7 @@ fn allocate_month(director: Director, edit tx: Tx, month: YearMonth) -> Month {
 data Added is Json { agency_id: Int, size: DiaperSize, packs: Size }
 data TopUp is Json { added: List<Added> }
 
-fn top_up_month(director: Director, edit tx: Tx, month: YearMonth) -> TopUp {
+fn top_up_month(director: Director, edit tx: Tx, month: YearMonth, _: NoFields) -> TopUp {
   months.require_status(edit tx, month, :allocated)
 
   warehouse = Warehouse.of_director(director)
@@ -189,7 +189,7 @@ pub fn revise(edit tx: Tx, caller: AtAgency, month: YearMonth, lines: [Line]) {
 }
 
 // Undoes an allocation that was made too soon, along with its top-ups and releases.
-fn reopen_month(director: Director, edit tx: Tx, month: YearMonth) -> Month {
+fn reopen_month(director: Director, edit tx: Tx, month: YearMonth, _: NoFields) -> Month {
   months.require_status(edit tx, month, :allocated)
   warehouse = Warehouse.of_director(director)
   pickups = access.all_pickups(warehouse)

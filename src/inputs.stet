@@ -26,6 +26,11 @@ pub OptionalBody<T: Json + Owned + Input> is Input {
   }
 }
 
+pub data Empty is Json {}
+
+// A change that has no fields takes this. Otherwise its body would go unread, whatever that said.
+pub type NoFields = OptionalBody<Empty>
+
 pub fn require_distinct(listed: [DiaperSize]) {
   if Set.of(listed).size < listed.size {
     fail error.bad_request("List each size once.", code: "repeated_size")

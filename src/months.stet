@@ -8,7 +8,7 @@ import server/db { Page, Tx }
 import server/http { Created, SignedIn }
 import server/verbs { Verbs }
 import ./access { AtAgency, Director, Member, Warehouse }
-import ./inputs { Paging }
+import ./inputs { NoFields, Paging }
 
 pub fn add_routes(edit router: http.Router<access.Credential>) {
   router.read("GET /months", list_months)
@@ -54,7 +54,7 @@ fn open_month(director: Director, edit tx: Tx, new: NewMonth) -> Created<Month> 
   )
 }
 
-fn delete_month(director: Director, edit tx: Tx, month: YearMonth) {
+fn delete_month(director: Director, edit tx: Tx, month: YearMonth, _: NoFields) {
   require_status(edit tx, month, :open)
   lines = access.all_request_lines(Warehouse.of_director(director))
   if tx.one<Int>("select agency_id from {lines} where month = {month} limit 1") is not none {

@@ -7,7 +7,7 @@ import server/db { Page, Tx }
 import server/http { Created }
 import server/verbs { Verbs }
 import ./access { AtAgency }
-import ./inputs { Paging }
+import ./inputs { NoFields, Paging }
 import ./months
 import ./reservations { Line, Receipt }
 import ./sizes { DiaperSize }
@@ -70,7 +70,13 @@ fn record_pickup(
   Created(reservations.receipt(edit tx, caller, month))
 }
 
-fn void_pickup(caller: AtAgency, edit tx: Tx, month: YearMonth, pickup_id: Int) -> Receipt {
+fn void_pickup(
+  caller: AtAgency,
+  edit tx: Tx,
+  month: YearMonth,
+  pickup_id: Int,
+  _: NoFields,
+) -> Receipt {
   warehouse = caller.as_warehouse()
   Pickup { size, packs, voided, .. } =
     error.found(tx.find<Pickup>(of_agency(caller, month), pickup_id))

@@ -8,7 +8,7 @@ import server/db { Page, Tx }
 import server/http
 import server/verbs { Verbs }
 import ./access { AtAgency, Director, Warehouse }
-import ./inputs { Paging }
+import ./inputs { NoFields, Paging }
 import ./months { Month }
 import ./planning { Plan }
 import ./sizes { DiaperSize }
@@ -66,7 +66,7 @@ pub fn reserve(edit tx: Tx, caller: Warehouse, month: YearMonth, plan: Plan) {
 }
 
 // Uncollected packs never left the warehouse, so ending their reservation returns them to the pool.
-fn close_month(director: Director, edit tx: Tx, month: YearMonth) -> Month {
+fn close_month(director: Director, edit tx: Tx, month: YearMonth, _: NoFields) -> Month {
   months.require_status(edit tx, month, :allocated)
   rows = access.all_reservations(Warehouse.of_director(director))
   tx.execute(
