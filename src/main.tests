@@ -1445,6 +1445,49 @@ test "a substitute that's newly allowed waits for a top-up" {
   })
 }
 
+// Allocates January to one agency, which asked for 10 of size 5 and gets these packs of size 6.
+fn partner_with_substitutes(packs: Int) -> Partner {
+  haven = add_partner("Haven")
+  donate("6", packs)
+  open_month(january)
+  expect haven.send_request(january, size_5_json(10, "larger")).status() == 200
+  allocate(january)
+  haven
+}
+
+test "substitutes can be stopped, and those that a line holds still count toward it" {
+  with_server(() => {
+    haven = partner_with_substitutes(2)
+    expect pick_up(director(), haven, january, [("6", 2)]).status() == 201
+    expect haven.send_change(january, size_5_json(10, "neither")).status() == 200
+    expect haven.awards(january, "larger") == [2]
+
+    donate("6", 8)
+    expect top_up(january).is_empty()
+    expect director().get("/shopping-list").json_at("items")
+      == `[{"size":"5","unmet":8,"available":0,"to_buy":8}]`
+
+    donate("5", 20)
+    expect top_up(january) == [(1, "5", 8)]
+    expect haven.awards(january, "exact") == [8] and haven.awards(january, "larger") == [2]
+    expect haven.send_change(january, size_5_json(9)).status() == 409
+  })
+}
+
+test "a lost substitute is only made up in the sizes that its line now allows" {
+  with_server(() => {
+    haven = partner_with_substitutes(4)
+    expect haven.send_change(january, size_5_json(10, "smaller")).status() == 200
+    expect haven.allocation(january).int_at("reservations.0.waiting") == 4
+    expect haven.lose(january, [("6", 3)]).status() == 201 and haven.lacks(january, 5) == 9
+
+    for size in ["6", "4"] { donate(size, 5) }
+    expect top_up(january) == [(1, "4", 5)] and haven.lacks(january, 5) == 4
+    expect ["larger", "smaller", "lost"].flat_map(field => haven.awards(january, field))
+      == [4, 5, 3]
+  })
+}
+
 test "a line that holds nothing can be dropped, along with its award and its need" {
   with_server(() => {
     haven = add_partner("Haven")
