@@ -144,8 +144,7 @@ pub fn Ledger.change_request(edit self, agency: Int, lines: [Line]) -> Bool {
     earlier = @lines[pack.line]
     if earlier.agency != agency { continue }
     line = lines.first_where(each => each.size == earlier.size) else return false
-    if pack.is_lost { continue }
-    if @packs_for(pack.line) > line.packs or not line.allows(pack.size - line.size) { return false }
+    if @packs_for(pack.line) > line.packs { return false }
   }
 
   for size in 0..=7 {

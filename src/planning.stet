@@ -142,7 +142,7 @@ pub data AlreadyHeld { size: DiaperSize }
 // Replaces an agency's lines after the allocation. `held` is what its old lines hold, and `carried`
 // is the need that it brought into the month.
 pub fn plan_revision(lines: [Line], held: [Award], carried: Needs) -> Revision {
-  // It's refused just if a line holds packs that the new lines don't ask for.
+  // It's refused just if a line holds more packs than the new lines ask for, whatever their sizes.
   claim if has_one_line_per_key(lines) and carryover.has_one_award_per_key(held) {
     succeeds == every award in held {
       award.total() == 0 or any line in lines { covers(line, award) }
@@ -157,9 +157,11 @@ pub fn plan_revision(lines: [Line], held: [Award], carried: Needs) -> Revision {
     }
   }
 
-  // No line holds more than it now asks for, or a size that it no longer allows.
+  // No line holds more than it now asks for.
   claim if succeeds {
-    every award in result.awards { is_as_requested(award) }
+    every award in result.awards {
+      award.exact + award.larger + award.smaller <= award.request.packs
+    }
   }
 
   // No pack leaves a line, and none joins one.
@@ -300,8 +302,9 @@ pub spec fn is_for(request: Request, line: Line) -> Bool {
 }
 
 spec fn covers(line: Line, held: Award) -> Bool {
-  request = Request { ..held.request, packs: line.packs, substitute: line.substitute }
-  is_for(request, line) and is_as_requested(Award { ..held, request })
+  line.agency_id == held.request.agency_id
+    and line.size == held.request.size
+    and line.packs >= held.exact + held.larger + held.smaller
 }
 
 // Each of `others` that holds any packs has the same ones in `awards`, on the same line.
