@@ -1,19 +1,12 @@
 # Notes
 
 ## Open questions
-Each has the answer that the program gives today.
-
-- **Can a request be changed to less than it already holds?** No. The ticket lets a director replace
-  the lines and moves no packs, which here would break rule 1. So a change gets 409 if it lowers a line
-  below what it holds, leaves out a line that holds packs, or stops allowing a size that a line holds.
-  Collected and returned packs count as held. Before any pickup, reopening the month gets around it.
-- **Can a change drop a line that has lost packs?** It can lower it to what it still holds, even to 0,
-  and the unmet need falls with the request. But leaving the line out gets 409, since by rule 12 the
-  loss stays on it.
+None.
 
 ## What must always hold
-1. No request line holds more than it asked for, or a size that it didn't allow. It holds all that it
-   has been awarded, in any size, less what it has lost, and it's short if that's less than it asked for.
+1. No request line holds more than it asks for, or is awarded a size that it doesn't allow at that time.
+   It holds all that it has been awarded, in any size, less what it has lost, and it's short if that's
+   less than it asks for.
 2. We never promise more packs than we have on hand.
 3. Between otherwise equal requests, the agency that was shorted more before never gets less. From a
    top-up on, that compares the packs held in all, between agencies with no loss or release that month,
@@ -64,6 +57,10 @@ Each has the answer that the program gives today.
 - A mistaken release can only be taken back by reopening the month, before any pickup.
 - A request that's changed after the allocation waits for a top-up, where it's weighed by the shortfall
   that its agency brought into the month. A released agency stays released, and reopening keeps the change.
+- A request can't be changed to less than it holds, counting collected and returned packs.
+- A line's `substitute` can be changed whatever it holds. Its packs stay, and still count toward it.
+- Lowering a request lowers its need, even after a loss. A line that has lost packs can be lowered to 0,
+  but not left out, since the loss stays on it.
 - An agency may infer a little about the others, from its share and the gaps in its pickups' ids.
 
 ### The rest

@@ -47,9 +47,10 @@ size down, then as a size up, and last as their own size. It then stays where it
 
 A director can change a request while its month is allocated. That moves no packs. The agency's awards
 and unmet need follow at once, and the next top-up serves the new lines. A change gets 409 with
-`already_held` if a line would then hold more than it asks for or a size that it doesn't allow, or if
-it leaves out a line that holds packs. It gets 409 with `has_losses` if it leaves out a line that has
-lost all of its packs, so list that one for 0.
+`already_held` if a line would then hold more than it asks for, or if it leaves out a line that holds
+packs. It gets 409 with `has_losses` if it leaves out a line that has lost all of its packs, so list
+that one for 0. A line's `substitute` can change whatever it holds. Its packs still count toward it, and
+top-ups add only the sizes that it now allows.
 
 To correct a mistyped request, lower it to what it holds, give back the rest, and top up. Here 100 was
 typed for 10, and 20 were awarded:
@@ -112,7 +113,8 @@ or `neither` (the default). `"withdraws_carried": true` drops the need carried o
   other stays as it was. This assumes one request for each agency and size, which Postgres ensures.
 
 **Proved** of `plan_top_up`, which works out a top-up from what any lines hold, the needs and the stock:
-- It only adds. No line ends up with more than it asked for, or gains a size that it didn't allow.
+- It only adds. No line ends up with more than it asks for, or gains a size that it doesn't now allow,
+  even if it already holds some.
 - It adds no more of a size than is available, and reserves for each agency just what it adds.
 - Every line that it's given is considered, and stays short only if each size that it would take has
   run out.
@@ -134,10 +136,9 @@ old ones hold and the need that it carried over, given at most one line for each
 - A carried-over need that's requested again counts once, one that's withdrawn is dropped, and in a
   size with no line the need is just what was carried over.
 
-On every call, it checks that no line would hold more than it now asks for, or a size that it no longer
-allows. It's proved to refuse a change exactly when that check fails, or a line that holds packs is
-left out. That the check knows which sizes a line allows is only tested. So are the `has_losses`
-refusal, and that a change leaves the stock, the reservations and other agencies alone.
+On every call, it checks that no line would hold more than it now asks for. It's proved to refuse a
+change exactly when one would, or a line that holds packs is left out. The `has_losses` refusal is only
+tested, and so is that a change leaves the stock, the reservations and other agencies alone.
 
 **Proved** of `divide`, which shares out one size: no pack goes to one request while another that's
 still short has fewer for its weight, and a shortfall adds weight, up to double. That `divide` is given

@@ -22,7 +22,8 @@ pub data Request {
   past_shortfall: Size = 0,
 }
 
-// What a request holds in its own size, and in the sizes on either side. Lost packs aren't counted.
+// What a request holds in its own size, and in the sizes on either side, which it may no longer
+// allow. Lost packs aren't counted.
 pub data Award { request: Request, exact: Packs = 0, larger: Packs = 0, smaller: Packs = 0 }
 pub Award is Row
 
@@ -131,13 +132,13 @@ pub data Gain { held: Award, added: Award }
 
 // Goes on with an allocation, from what each request holds. Ties go as they do in `allocate`.
 pub fn top_up(held: [Award], available: Tally) -> List<Gain> {
-  require held.all(award => is_as_requested(award))
+  require held.all(award => award.total() <= award.request.packs)
 
   // Every request is considered, and keeps what it held.
   claim is_permutation(result.map(gain => gain.held), held)
   claim every gain in result { gain.added.request == gain.held.request }
 
-  // None ends up with more than it asked for, or a size that it didn't allow.
+  // None ends up with more than it asked for, or gains a size that it doesn't allow.
   claim every gain in result {
     is_as_requested(gain.added) and now_held(gain) <= gain.held.request.packs
   }
@@ -349,7 +350,7 @@ pub spec fn would_take(request: Request, size: DiaperSize) -> Bool {
     or (Int(size) == Int(request.size) - 1 and request.substitute is :smaller | :either)
 }
 
-pub fn is_as_requested(award: Award) -> Bool {
+pub spec fn is_as_requested(award: Award) -> Bool {
   request = award.request
   award.exact + award.larger + award.smaller <= request.packs
     and (award.larger == 0 or (request.size != :size_7 and request.substitute is :larger | :either))
@@ -374,15 +375,18 @@ pub spec fn added_in(gains: [Gain], size: DiaperSize) -> Int {
 // ## What holds from one offer to the next
 
 spec fn is_sound(awards: [Award], pool: Tally) -> Bool {
-  (every award in awards { is_as_requested(award) })
+  (every award in awards { award.total() <= award.request.packs })
     and every size: DiaperSize { handed_out(awards, size) <= pool.packs_of(size) }
 }
 
-// Nothing that was awarded is taken back, and no request is overtaken by a like one of lower rank.
+// Nothing that was awarded is taken back, nothing is added in a size that isn't allowed, and no
+// request is overtaken by a like one of lower rank.
 spec fn builds_on(later: [Award], earlier: [Award]) -> Bool {
   later.size == earlier.size
     and (every at in 0..later.size {
-      later[at].request == earlier[at].request and later[at].total() >= earlier[at].total()
+      later[at].request == earlier[at].request
+        and later[at].total() >= earlier[at].total()
+        and gains_only_allowed(later[at], earlier[at])
     })
     and (every size: DiaperSize { handed_out(later, size) >= handed_out(earlier, size) })
     and every j in 0..later.size {
@@ -394,6 +398,13 @@ spec fn builds_on(later: [Award], earlier: [Award]) -> Bool {
         }
       }
     }
+}
+
+spec fn gains_only_allowed(later: Award, earlier: Award) -> Bool {
+  Request { size, substitute, .. } = earlier.request
+  (later.larger == earlier.larger or (size != :size_7 and substitute is :larger | :either))
+    and (later.smaller == earlier.smaller
+      or (size != :newborn and substitute is :smaller | :either))
 }
 
 spec fn includes(later: Award, earlier: Award) -> Bool {

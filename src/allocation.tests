@@ -96,6 +96,17 @@ test "a request that's filled by substitutes leaves its own size to others" {
   expect gained(held, [(:size_5, 5)]) == [(0, 0, 0), (0, 0, 3), (0, 2, 0)]
 }
 
+test "a request gains only the sizes that it now allows, whichever it holds" {
+  piles: List<(DiaperSize, Size)> = [(:size_4, 2), (:size_5, 1), (:size_6, 2)]
+  (substitute, added): (Substitute, (Packs, Packs, Packs)) = each(
+    (Substitute.neither, (1, 0, 0)),
+    (Substitute.larger, (1, 2, 0)),
+    (Substitute.smaller, (1, 0, 2)),
+  )
+  held = Award { request: asks(1, :size_5, 10, substitute), larger: 2, smaller: 2 }
+  expect gained([held], piles) == [added]
+}
+
 type Few = Int where 0 <= it <= 12
 
 fn expect_same_in_parts(requests: [Request], first: Size, later: [Size]) {

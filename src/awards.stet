@@ -160,7 +160,7 @@ pub fn revise(edit tx: Tx, caller: AtAgency, month: YearMonth, lines: [Line]) {
   held = held_by(edit tx, caller, month)
   revision = planning.plan_revision(lines, held, carried) catch e {
     fail error.conflict(
-      "Their line for {e.size} already holds packs that this doesn't ask for.",
+      "Their line for {e.size} already holds more packs than this asks for.",
       code: "already_held",
     )
   }

@@ -1581,9 +1581,9 @@ fn Partner.expect_to_keep_six_packs(self) {
   before = requests_and_needs(january)
   for body in [
     size_5_json(5, "either"),
-    size_5_json(10, "larger"),
-    size_5_json(10, "smaller"),
-    lines_json([("4", 10), ("5", 10), ("6", 10)]),
+    size_5_json(5, "larger"),
+    size_5_json(5, "smaller"),
+    lines_json([("4", 10), ("5", 2), ("6", 10)]),
     lines_json([]),
   ] {
     reply = @send_change(january, body)

@@ -136,7 +136,7 @@ pub fn plan_top_up(held: [Award], unmet: Needs, pool: Tally) -> Plan {
 // What an agency's new lines hold, and all the need that it then has unmet.
 pub type Revision { pub readonly awards: List<Award>, pub readonly unmet: Needs }
 
-// The line for this size holds packs that the new lines don't ask for.
+// The line for this size holds more packs than the new lines ask for.
 pub data AlreadyHeld { size: DiaperSize }
 
 // Replaces an agency's lines after the allocation. `held` is what its old lines hold, and `carried`
@@ -195,7 +195,7 @@ pub fn plan_revision(lines: [Line], held: [Award], carried: Needs) -> Revision {
 
   awards = weighed_requests(lines, carried).map(request => with_held_packs(request, held))
   for award in awards {
-    if not is_as_requested(award) { fail AlreadyHeld { size: award.request.size } }
+    if award.total() > award.request.packs { fail AlreadyHeld { size: award.request.size } }
   }
 
   Revision { awards, unmet: carryover.unmet_after(without_withdrawn(carried, lines), awards) }

@@ -49,12 +49,13 @@ test "a revised line keeps its packs, and a new one starts with none" {
 }
 
 test "a revision has to ask for every pack that's held, on the line that holds it" {
-  revised = each(
-    line(1, :size_5, 5),
-    Line { ..line(1, :size_5, 10), substitute: :smaller },
-    line(1, :size_6, 10),
-  )
+  revised = each(line(1, :size_5, 5), line(1, :size_6, 10))
   expect plan_revision([revised], [six_held], Needs()) fails AlreadyHeld { size: :size_5 }
+}
+
+test "a revised line keeps its packs, whatever substitutes it now allows" {
+  revised = Line { ..line(1, :size_5, 6), substitute: each(Substitute.all) }
+  expect plan_revision([revised], [six_held], Needs()).awards.map(award => award.larger) == [2]
 }
 
 test "a line that holds nothing can be left out" {
