@@ -1646,6 +1646,48 @@ test "a carried-over need counts once through every change, and comes back unles
   })
 }
 
+test "a change has to say outright whether a withdrawn need stays withdrawn" {
+  with_server(() => {
+    (haven, manna) = (add_partner("Haven"), add_partner("Manna"))
+    run_month(january, [(haven, "7", 10)])
+    close(january)
+    open_month(february)
+    withdrawal = `{"size":"7","packs":0,"withdraws_carried":true}`
+    for partner in [haven, manna] {
+      // While the month is open, a withdrawal is replaced like any other line.
+      for body in [
+        `{"lines":[` + withdrawal + "]}",
+        lines_json([]),
+        `{"lines":[` + withdrawal + "]}",
+      ] {
+        expect partner.send_change(february, body).status() == 200
+      }
+    }
+
+    allocate(february)
+    before = requests_and_needs(february)
+    for lines in [[("5", 3)], [("7", 2)]] {
+      refused = haven.send_change(february, lines_json(lines))
+      expect refused.status() == 409 and refused.text_at("code") == "has_withdrawal"
+      expect refused.text_at("error").contains("size 7")
+    }
+
+    kept = `{"lines":[{"size":"5","packs":3},` + withdrawal + "]}"
+    expect haven.send_change(february, kept.replace("true", "null")).status() == 400
+    expect requests_and_needs(february) == before
+
+    size_5 = `{"size":"5","unmet":3,"available":0,"to_buy":3}`
+    size_7 = `{"size":"7","unmet":10,"available":0,"to_buy":10}`
+    expect haven.send_change(february, kept).status() == 200
+    expect director().get("/shopping-list").json_at("items") == "[{size_5}]"
+    expect haven.send_change(february, kept.replace("true", "false")).status() == 200
+    expect director().get("/shopping-list").json_at("items") == "[{size_5},{size_7}]"
+
+    // It carried nothing over, so its line withdrew nothing.
+    manna.change(february, [])
+  })
+}
+
 test "a change moves no packs, and leaves other agencies and months as they were" {
   with_server(() => {
     (haven, manna, oasis) = month_with_latecomer()
