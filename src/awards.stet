@@ -158,7 +158,9 @@ pub fn revise(edit tx: Tx, caller: AtAgency, month: YearMonth, lines: [Line]) {
   awards = access.agency_awards_to_change(caller)
   carried = needs.carried_into(edit tx, caller, month)
   held = held_by(edit tx, caller, month)
-  revision = planning.plan_revision(lines, held, carried) catch e {
+  earlier =
+    tx.all<Line>("select * from {access.request_lines(caller)} where month = {month} order by size")
+  revision = planning.plan_revision(lines, earlier, held, carried) catch e {
     fail error.conflict(
       "Their line for {e.size} already holds more packs than this asks for.",
       code: "already_held",

@@ -1,7 +1,8 @@
 // A slow, plain diaper bank for main.tests to compare the server with. It's written from README.md,
 // and mustn't import any of the server's code. Agencies and sizes are numbers.
 
-pub data Line { agency: Int, size: Int, packs: Int, substitute: Text, withdraws: Bool }
+// `withdraws` is none if it was left out.
+pub data Line { agency: Int, size: Int, packs: Int, substitute: Text, withdraws: Bool? }
 
 fn Line.allows(self, steps_up: Int) -> Bool {
   steps_up == 0
@@ -131,7 +132,7 @@ pub fn Ledger.allocate(edit self, take lines: List<Line>) {
   @released.clear()
   @returned.clear()
   for line in copy @lines {
-    carried = if line.withdraws { 0 } else { @lacks(line.agency, line.size) }
+    carried = if line.withdraws == true { 0 } else { @lacks(line.agency, line.size) }
     @unmet[(line.agency, line.size)] = max(carried, line.packs)
   }
 
@@ -147,12 +148,19 @@ pub fn Ledger.change_request(edit self, agency: Int, lines: [Line]) -> Bool {
     if @packs_for(pack.line) > line.packs { return false }
   }
 
+  for earlier in @lines {
+    if earlier.agency != agency or earlier.withdraws != true { continue }
+    if (@unmet_last_month.get((agency, earlier.size)) else 0) == 0 { continue }
+    line = lines.first_where(each => each.size == earlier.size) else return false
+    if line.withdraws is none { return false }
+  }
+
   for size in 0..=7 {
     line = lines.first_where(each => each.size == size)
       else Line { agency, size, packs: 0, substitute: "neither", withdraws: false }
     at = @lines.find_where(each => each.agency == agency and each.size == size) else @lines.size
     if at == @lines.size { @lines.push(line) } else { @lines[at] = line }
-    carried = if line.withdraws { 0 } else { @unmet_last_month.get((agency, size)) else 0 }
+    carried = if line.withdraws == true { 0 } else { @unmet_last_month.get((agency, size)) else 0 }
     @unmet[(agency, size)] = max(carried, line.packs) - @packs_for(at)
   }
 

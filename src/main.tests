@@ -1893,7 +1893,7 @@ test "a void, a closing or a top-up that's sent fields is refused" {
 // Neighbors, so that substitutes compete for them.
 const drawn_sizes = [5, 6, 7]
 
-data SentLine is Json { size: Text, packs: Int, substitute: Text, withdraws_carried: Bool }
+data SentLine is Json { size: Text, packs: Int, substitute: Text, withdraws_carried: Bool? }
 
 fn enter_drawn_stock(edit model: Ledger, edit rng: Rng, most: Int = 14) {
   for size in drawn_sizes {
@@ -1912,7 +1912,7 @@ fn Partner.draw_lines(self, edit rng: Rng) -> List<ledger.Line> {
       size,
       packs: rng.below(9),
       substitute: ["neither", "larger", "smaller", "either"][rng.below(4)],
-      withdraws: rng.below(4) == 0,
+      withdraws: [some(true), some(false), none, none][rng.below(4)],
     })
   }
 
@@ -1956,7 +1956,8 @@ fn Partner.send_drawn_change(
 fn expect_award_for_each(asked: [ledger.Line], model: Ledger, month: Str, partners: [Partner]) {
   for partner in partners {
     lines = asked.filter(line => line.agency == partner.id).sorted_by(line => line.size)
-    expect partner.client.get(partner.path(month, "request")).body == request_json(lines)
+    saved = lines.map(line => ledger.Line { ..line, withdraws: line.withdraws else false })
+    expect partner.client.get(partner.path(month, "request")).body == request_json(saved)
     got = partner.allocation(month)
     expect got.int_at("awards.size") == lines.size
     for line in lines {

@@ -12,7 +12,8 @@ pub data Line {
   size: DiaperSize,
   packs: Packs,
   substitute: Substitute,
-  withdraws_carried: Bool,
+  // It's none if a change doesn't say.
+  withdraws_carried: Bool?,
 }
 
 pub Line is Row
@@ -86,7 +87,7 @@ pub fn plan_month(lines: [Line], carried: Needs, pool: Tally) -> Plan {
         if is_for(award.request, line) {
           counts_once(
             award.total() + (result.unmet.get(line.key()) else 0),
-            if line.withdraws_carried { 0 } else { carried.get(line.key()) else 0 },
+            if line.withdraws_carried == true { 0 } else { carried.get(line.key()) else 0 },
             line.packs,
           )
         }
@@ -139,13 +140,26 @@ pub type Revision { pub readonly awards: List<Award>, pub readonly unmet: Needs 
 // The line for this size holds more packs than the new lines ask for.
 pub data AlreadyHeld { size: DiaperSize }
 
-// Replaces an agency's lines after the allocation. `held` is what its old lines hold, and `carried`
-// is the need that it brought into the month.
-pub fn plan_revision(lines: [Line], held: [Award], carried: Needs) -> Revision {
-  // It's refused just if a line holds more packs than the new lines ask for, whatever their sizes.
+// Replaces an agency's `earlier` lines after the allocation. `held` is what those hold, and
+// `carried` is the need that it brought into the month.
+pub fn plan_revision(lines: [Line], earlier: [Line], held: [Award], carried: Needs) -> Revision {
+  // It's refused just if a line holds more packs than the new lines ask for, whatever their sizes,
+  // or they don't say what becomes of a withdrawn need.
   claim if has_one_line_per_key(lines) and carryover.has_one_award_per_key(held) {
-    succeeds == every award in held {
-      award.total() == 0 or any line in lines { covers(line, award) }
+    succeeds == (covers_all(lines, held) and answers_withdrawals(lines, earlier, carried))
+  }
+
+  // Where a need was withdrawn, the agency lacks no more than it now asks for, unless a line says
+  // outright that the need is back.
+  claim if succeeds and has_one_line_per_key(lines) {
+    every withdrawal in earlier {
+      lacked = result.unmet.get(withdrawal.key()) else 0
+      if withdrawal.withdraws_carried == true and lacked > 0 {
+        any line in lines {
+          line.key() == withdrawal.key()
+            and (lacked <= line.packs or line.withdraws_carried == false)
+        }
+      }
     }
   }
 
@@ -174,7 +188,7 @@ pub fn plan_revision(lines: [Line], held: [Award], carried: Needs) -> Revision {
     every at, line in lines {
       counts_once(
         result.awards[at].total() + (result.unmet.get(line.key()) else 0),
-        if line.withdraws_carried { 0 } else { carried.get(line.key()) else 0 },
+        if line.withdraws_carried == true { 0 } else { carried.get(line.key()) else 0 },
         line.packs,
       )
     }
@@ -230,7 +244,7 @@ fn without_withdrawn(carried: Needs, lines: [Line]) -> Needs {
 
   var kept = copy carried
   for line in lines {
-    if line.withdraws_carried { _ = kept.swap_remove(line.key()) }
+    if line.withdraws_carried == true { _ = kept.swap_remove(line.key()) }
   }
 
   kept
@@ -290,7 +304,7 @@ pub spec fn asked_by(lines: [Line], agency_id: Int) -> Int {
 }
 
 spec fn is_withdrawn(key: NeedKey, lines: [Line]) -> Bool {
-  any line in lines { line.withdraws_carried and line.key() == key }
+  any line in lines { line.withdraws_carried == true and line.key() == key }
 }
 
 pub spec fn is_for(request: Request, line: Line) -> Bool {
@@ -299,6 +313,22 @@ pub spec fn is_for(request: Request, line: Line) -> Bool {
     and size == line.size
     and packs == line.packs
     and substitute == line.substitute
+}
+
+spec fn answers_withdrawals(lines: [Line], earlier: [Line], carried: Needs) -> Bool {
+  every withdrawal in earlier {
+    if withdrawal.withdraws_carried == true and (carried.get(withdrawal.key()) else 0) > 0 {
+      any line in lines {
+        line.key() == withdrawal.key() and line.withdraws_carried is not none
+      }
+    }
+  }
+}
+
+spec fn covers_all(lines: [Line], held: [Award]) -> Bool {
+  every award in held {
+    award.total() == 0 or any line in lines { covers(line, award) }
+  }
 }
 
 spec fn covers(line: Line, held: Award) -> Bool {

@@ -22,13 +22,16 @@ pub fn add_routes(edit router: http.Router<access.Credential>) {
   router.change("PUT /months/:month/agencies/:agency_id/request", replace_request, key: :ignored)
 }
 
-data Line is Json, Row {
+data Line is Row {
   size: DiaperSize,
   packs: Packs,
   substitute: Substitute = :neither,
-  // The need that was carried over in this size has gone, so `packs` is all that's needed now.
-  withdraws_carried: Bool = false,
+  // The need that was carried over in this size has gone, so `packs` is all that's needed now. If
+  // it's left out, it's saved as false.
+  withdraws_carried: Bool? = none,
 }
+
+Line is Json { null_is_none = false }
 
 fn Line.of_agency(self, agency_id: Int) -> planning.Line {
   Line { size, packs, substitute, withdraws_carried } = self
@@ -90,7 +93,7 @@ fn replace_request(
       insert into {lines} (month, agency_id, size, packs, substitute, withdraws_carried)
       values (
         {month}, {caller.agency_id}, {line.size}, {line.packs}, {line.substitute},
-        {line.withdraws_carried})
+        {line.withdraws_carried else false})
       """)
   }
 
