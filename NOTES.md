@@ -31,6 +31,8 @@ None.
 16. After the allocation only a director can change a request, and after closing nobody can.
 17. No call that changes something ignores part of its body. It does what the body says, or is refused
     and changes nothing.
+18. After the allocation, a withdrawn need comes back only if a director says so outright, or reopens
+    the month.
 
 ## Other rules
 ### The owner's decisions
@@ -69,7 +71,9 @@ None.
   be skipped. One can't be allocated until every earlier one has closed.
 - Any request line keeps a month from being deleted, even one for no packs.
 - An `Idempotency-Key` on a request is ignored.
-- A withdrawn need comes back if a change leaves out the line or the flag that withdrew it.
+- In an open month, a withdrawn need comes back if a request leaves out the line or the flag that
+  withdrew it.
+- A change that has several faults gets `has_withdrawal` first, then `already_held`, then `has_losses`.
 - Packs that are donated or returned after an allocation wait for a top-up or the next allocation.
 - A neighboring size that's awarded meets the need of the size that was asked for.
 - Asking for no packs doesn't withdraw a need. One that's withdrawn still adds weight in that month.

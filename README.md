@@ -52,6 +52,10 @@ packs. It gets 409 with `has_losses` if it leaves out a line that has lost all o
 that one for 0. A line's `substitute` can change whatever it holds. Its packs still count toward it, and
 top-ups add only the sizes that it now allows.
 
+Where a line withdraws a need that the agency did carry over, a change has to list that size and give
+`withdraws_carried` outright. True keeps the need withdrawn, and false brings it back. Otherwise it gets
+409 with `has_withdrawal`.
+
 To correct a mistyped request, lower it to what it holds, give back the rest, and top up. Here 100 was
 typed for 10, and 20 were awarded:
 
@@ -129,16 +133,19 @@ Working out what a line holds, and leaving out released agencies, are only teste
 a late donation is shared as if it had come before the allocation. That holds in a month with no
 substitutes, losses, write-offs, releases or changed requests.
 
-**Proved** of `plan_revision`, which works out a change of request from an agency's new lines, what its
-old ones hold and the need that it carried over, given at most one line for each size:
+**Proved** of `plan_revision`, which works out a change of request from an agency's new lines, its old
+ones and what they hold, and the need that it carried over, given at most one line for each size:
 - No pack leaves or joins a line.
 - Each new line gets an award, weighed by the shortfall that the agency brought into the month.
 - A carried-over need that's requested again counts once, one that's withdrawn is dropped, and in a
   size with no line the need is just what was carried over.
+- Where a need was withdrawn, the agency lacks no more than it now asks for, unless the new line says
+  outright that the need is back.
 
 On every call, it checks that no line would hold more than it now asks for. It's proved to refuse a
-change exactly when one would, or a line that holds packs is left out. The `has_losses` refusal is only
-tested, and so is that a change leaves the stock, the reservations and other agencies alone.
+change exactly when one would, a line that holds packs is left out, or a withdrawn need isn't listed
+with its flag. Which code a refusal gets is only tested. So are the `has_losses` refusal, and that a
+change leaves the stock, the reservations and other agencies alone.
 
 **Proved** of `divide`, which shares out one size: no pack goes to one request while another that's
 still short has fewer for its weight, and a shortfall adds weight, up to double. That `divide` is given

@@ -11,7 +11,7 @@ import ./allocation { Award }
 import ./inputs { NoFields, Paging }
 import ./months { Month }
 import ./needs { SizeNeed }
-import ./planning { Line, Plan }
+import ./planning { AlreadyHeld, HasWithdrawal, Line, Plan }
 import ./releases
 import ./reservations { Reservation }
 import ./sharing { Packs }
@@ -161,10 +161,16 @@ pub fn revise(edit tx: Tx, caller: AtAgency, month: YearMonth, lines: [Line]) {
   earlier =
     tx.all<Line>("select * from {access.request_lines(caller)} where month = {month} order by size")
   revision = planning.plan_revision(lines, earlier, held, carried) catch e {
-    fail error.conflict(
-      "Their line for {e.size} already holds more packs than this asks for.",
-      code: "already_held",
-    )
+    fail match e {
+      HasWithdrawal(line) => error.conflict(
+        "Their need for {line.size} is withdrawn, so list it with withdraws_carried true or false.",
+        code: "has_withdrawal",
+      )
+      AlreadyHeld(line) => error.conflict(
+        "Their line for {line.size} already holds more packs than this asks for.",
+        code: "already_held",
+      )
+    }
   }
 
   kept = lines.map(line => line.size)

@@ -1633,6 +1633,7 @@ test "a carried-over need counts once through every change, and comes back unles
       (size_5_json(4, withdraws_carried: true), 4),
       (size_5_json(4), 10),
       (size_5_json(0, withdraws_carried: true), 0),
+      (size_5_json(0), 10),
       (lines_json([]), 10),
       (size_5_json(12), 12),
     ] {
@@ -1685,6 +1686,28 @@ test "a change has to say outright whether a withdrawn need stays withdrawn" {
 
     // It carried nothing over, so its line withdrew nothing.
     manna.change(february, [])
+  })
+}
+
+test "a need that's withdrawn after the allocation stays so, unless the month is reopened" {
+  is_reopened = each(false, true)
+  with_server(() => {
+    haven = add_partner("Haven")
+    run_month(january, [(haven, "5", 10)])
+    close(january)
+    run_month(february, [])
+    expect haven.send_change(february, size_5_json(0, withdraws_carried: true)).status() == 200
+    expect haven.send_change(february, lines_json([])).text_at("code") == "has_withdrawal"
+
+    if is_reopened {
+      expect act_on(february, "reopen").status() == 200
+      haven.change(february, [])
+      allocate(february)
+    }
+
+    close(february)
+    run_month(march, [])
+    expect haven.lacks(march, 5) == if is_reopened { 10 } else { 0 }
   })
 }
 

@@ -140,6 +140,9 @@ pub type Revision { pub readonly awards: List<Award>, pub readonly unmet: Needs 
 // The line for this size holds more packs than the new lines ask for.
 pub data AlreadyHeld { size: DiaperSize }
 
+// The need for this size is withdrawn, and the new lines don't say whether it stays so.
+pub data HasWithdrawal { size: DiaperSize }
+
 // Replaces an agency's `earlier` lines after the allocation. `held` is what those hold, and
 // `carried` is the need that it brought into the month.
 pub fn plan_revision(lines: [Line], earlier: [Line], held: [Award], carried: Needs) -> Revision {
@@ -199,6 +202,12 @@ pub fn plan_revision(lines: [Line], earlier: [Line], held: [Award], carried: Nee
     every key: NeedKey {
       if not lines.any(line => line.key() == key) { result.unmet.get(key) == carried.get(key) }
     }
+  }
+
+  for line in earlier {
+    is_withdrawal = line.withdraws_carried == true and (carried.get(line.key()) else 0) > 0
+    is_answered = lines.any(new => new.key() == line.key() and new.withdraws_carried is not none)
+    if is_withdrawal and not is_answered { fail HasWithdrawal { size: line.size } }
   }
 
   for award in held {
