@@ -1738,6 +1738,32 @@ test "a change moves no packs, and leaves other agencies and months as they were
   })
 }
 
+test "a late retry of a director's request doesn't undo its correction" {
+  with_server(() => {
+    (haven, _, _) = month_with_latecomer()
+    open_month(february)
+    for month in [january, february] {
+      path = haven.path(month, "request")
+      first = director().with_header("idempotency-key", "k1 of {month}")
+      second = director().with_header("idempotency-key", "k2 of {month}")
+      expect first.put(path, size_5_json(20)).status() == 200
+      expect second.put(path, size_5_json(8)).status() == 200
+
+      retried = first.put(path, size_5_json(20))
+      expect retried.status() == 200 and retried.body == size_5_json(20)
+      expect first.put(path, size_5_json(9)).status() == 409
+      expect director().get(path).body == size_5_json(8)
+    }
+
+    expect haven.lacks(january, 5) == 2
+
+    (own, path) =
+      (haven.client.with_header("idempotency-key", "k"), haven.path(february, "request"))
+    for packs in [5, 6] { expect own.put(path, size_5_json(packs)).status() == 200 }
+    expect director().get(path).body == size_5_json(6)
+  })
+}
+
 test "a request that's lowered at the moment of a top-up never holds more than it asks for" {
   set_time_limit(5m)
   with_server(() => {
