@@ -2263,6 +2263,34 @@ test "no call that changes something ignores part of its body" {
   })
 }
 
+test "however late a director's call is retried under its key, it changes nothing more" {
+  with_server(() => {
+    var sent = List<(Change, TestClient, Reply)>()
+    for at, change in every_change() {
+      keyed = director().with_header("idempotency-key", "call {at}")
+      reply = change.send(keyed, change.body)
+      expect reply.status() is 200 | 201 | 204
+
+      // A token isn't stored, so a retry has to be given a new one.
+      if change.method == "POST" and change.pattern == "/accounts/:id/token" { continue }
+
+      sent.push((change, keyed, reply))
+      before = all_rows()
+      for (earlier, client, first) in sent {
+        retried = earlier.send(client, earlier.body)
+        expect (retried.status(), retried.body) == (first.status(), first.body)
+      }
+
+      expect all_rows() == before
+
+      // A key is for one call, on whichever route.
+      if at > 0 {
+        expect change.send(sent[0].1, change.body).text_at("code") == "key_reused"
+      }
+    }
+  })
+}
+
 // There's a route here for each kind of caller in access.stet.
 test "a request is refused if its token ends before it runs, and otherwise isn't" {
   (role, method, path, body) = each(
