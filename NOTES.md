@@ -1,7 +1,11 @@
 # Notes
 
 ## Open questions
-None.
+Each has the answer that the program gives today.
+
+- **Should issuing a token honor its `Idempotency-Key`?** No. A token is never stored, so a retry whose
+  first reply was lost has to be given a new one. But then a late retry also ends a token that was
+  issued since, or gives one to an account whose token was revoked since.
 
 ## What must always hold
 1. No request line holds more than it asks for, or is awarded a size that it doesn't allow at that time.
@@ -70,7 +74,8 @@ None.
 - A month can be opened up to 12 months ahead, but not behind one that has been allocated. Months may
   be skipped. One can't be allocated until every earlier one has closed.
 - Any request line keeps a month from being deleted, even one for no packs.
-- An `Idempotency-Key` on a request is ignored.
+- A director's request honors its `Idempotency-Key` as a pickup does, in an open month too. An agency's
+  own key is ignored, and never stored.
 - In an open month, a withdrawn need comes back if a request leaves out the line or the flag that
   withdrew it.
 - A change that has several faults gets `has_withdrawal` first, then `already_held`, then `has_losses`.

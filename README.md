@@ -68,8 +68,9 @@ Lower it first. Returned packs still count as held, but a line that's short take
 ## The API
 Send JSON, with a bearer token. Sizes are `"newborn"` and `"1"` to `"7"`. A paged list has `items`,
 and a `next` to pass as `?after=`. Send an `Idempotency-Key` header with a pickup, a loss, a release
-or a stock entry, so that a retry by the same account within a day can't count twice, and with a
-top-up, so that a retry still says whom to call. A director may use every route, and anyone may
+or a stock entry, so that a retry by the same account within a day can't count twice. Send one with a
+director's request, so that such a retry can't undo a correction, and with a top-up, so that it still
+says whom to call. An agency's own key is ignored. A director may use every route, and anyone may
 `GET /healthz`, which doesn't check the database.
 
 A call that changes something gets 400 for a field that it doesn't know. One that takes no fields
@@ -196,7 +197,8 @@ reopened or deleted, that changes take turns, and who may see or do what. The te
   search for a request that gets 500
 - every route in every role, and a check that while a month is open, no reply to an agency depends
   on another's request
-- unknown fields and broken bodies, sent to every route that changes something
+- unknown fields and broken bodies, sent to every route that changes something, and late retries of
+  each but the one that issues a token
 - a token that ends during a request, for each kind of caller
 - a bad write for each of Postgres's rules above
 - two months of the largest size, through the built server, one while others go on working, and a

@@ -21,6 +21,8 @@ pub Role is Row
 // What a request signed in with. The admin's token isn't stored, so it has no hash.
 pub type Credential { account_id: Int, token_hash: List<u8>? }
 
+pub fn is_director(by: SignedIn<Credential>) -> Bool { by.role == Int(Role.director) }
+
 data Affiliation is Row { id: Int, role: Role, agency_id: Int? }
 
 // Every caller's `admit` begins with this, since a token may have ended after `sign_in` saw it.
@@ -86,7 +88,7 @@ pub fn Warehouse.of_director(director: Director) -> Warehouse {
 // Anyone else gets 404, as if it didn't exist.
 pub check AtAgency { pub agency_id: Int, account_id: Int, role: Role }
 
-data AgencyPath { agency_id: Int }
+pub data AgencyPath { agency_id: Int }
 
 pub AtAgency is verbs.Caller<Credential> {
   checks = ["own agency or warehouse"]

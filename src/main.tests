@@ -297,6 +297,7 @@ test "an agency's request is changed by itself or a director, and hidden from ot
     expect director().put(path, body).status() == 200
     expect vi.get(path).status() == 200 and vi.put(path, body).status() == 403
     expect manna.client.get(path).status() == 404 and manna.client.put(path, body).status() == 404
+    expect manna.client.put(path, body + " ".repeat(100_000)).status() == 404
     expect manna.client.get("/months/{march}/requests").status() == 403
 
     manna.ask(march, [])
@@ -304,7 +305,7 @@ test "an agency's request is changed by itself or a director, and hidden from ot
   })
 }
 
-test "a request keeps no idempotency key, so an agency can't fill the database with them" {
+test "an agency's own request keeps no idempotency key, so it can't fill the database with them" {
   with_server(() => {
     haven = add_partner("Haven")
     open_month(march)
@@ -1761,6 +1762,22 @@ test "a late retry of a director's request doesn't undo its correction" {
       (haven.client.with_header("idempotency-key", "k"), haven.path(february, "request"))
     for packs in [5, 6] { expect own.put(path, size_5_json(packs)).status() == 200 }
     expect director().get(path).body == size_5_json(6)
+  })
+}
+
+test "a request that's sent twice at once under its key is saved once" {
+  set_time_limit(5m)
+  with_server(() => {
+    (haven, _, _) = month_with_latecomer()
+    keyed = director().with_header("idempotency-key", "k1")
+
+    // One sender goes on to correct it, and the other's call may come after that.
+    _ = simulate(only: [], () => tasks.map_index(2, i => {
+      expect keyed.put(haven.path(january, "request"), size_5_json(20)).body == size_5_json(20)
+      if i == 0 { haven.change(january, [("5", 8)]) }
+    }))
+
+    expect haven.awards(january, "requested") == [8] and haven.lacks(january, 5) == 2
   })
 }
 

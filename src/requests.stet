@@ -3,9 +3,10 @@ import json { Json }
 import sql { Row }
 import time { YearMonth }
 import server/db { Page, Tx }
-import server/http
+import server/http { SignedIn }
+import server/repeats
 import server/verbs { Verbs }
-import ./access { AtAgency, Warehouse }
+import ./access { AgencyPath, AtAgency, Credential, Warehouse }
 import ./allocation { Substitute }
 import ./awards
 import ./inputs { Paging }
@@ -14,12 +15,39 @@ import ./planning
 import ./sharing { Packs }
 import ./sizes { DiaperSize }
 
-pub fn add_routes(edit router: http.Router<access.Credential>) {
+pub fn add_routes(edit router: http.Router<Credential>) {
   router.query("GET /months/:month/requests", list_requests)
   router.query("GET /months/:month/agencies/:agency_id/request", show_request)
 
-  // It's safe to repeat, and nothing would limit how many keys an agency stored.
-  router.change("PUT /months/:month/agencies/:agency_id/request", replace_request, key: :ignored)
+  // As on other routes, a caller who will be refused isn't left to send a long body first.
+  router.writes(replace_route, replace_once, before_body: call => db.snapshot(tx => {
+    _ = AtAgency.admit(call.verified(), call.inputs<AgencyPath>(), edit tx)
+  }))
+}
+
+// `router.change` would take every caller's Idempotency-Key or nobody's, so this route has its
+// steps written out.
+data Replacement { month: YearMonth, request: MonthlyRequest }
+
+const replace_route = http.plan<http.Writes, Credential, SignedIn<Credential>>(
+  "PUT /months/:month/agencies/:agency_id/request",
+  AtAgency.checks,
+  http.taken_by<Replacement>,
+  for_caller: http.taken_by<AgencyPath>,
+)
+
+fn replace_once(call: http.Call<SignedIn<Credential>>) -> http.Response {
+  // Nothing would limit how many keys an agency stored.
+  use: repeats.Use = if access.is_director(call.by) { :optional } else { :ignored }
+  verbs.change_once<http.Router<Credential>, AtAgency, Replacement, MonthlyRequest>(
+    call,
+    repeats.key_sent(call, use),
+    use,
+    (caller, tx) => {
+      Replacement { month, request } = call.inputs<Replacement>()
+      replace_request(caller, edit tx, month, request)
+    },
+  )
 }
 
 data Line is Row {
