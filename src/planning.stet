@@ -221,10 +221,48 @@ pub fn plan_revision(lines: [Line], earlier: [Line], held: [Award], carried: Nee
     if award.total() > award.request.packs { fail AlreadyHeld { size: award.request.size } }
   }
 
-  Revision { awards, unmet: carryover.unmet_after(without_withdrawn(carried, lines), awards) }
+  prove every at, line in lines {
+    is_for(awards[at].request, line) and key_of(awards[at]) == line.key()
+  }
+
+  prove if carryover.has_one_award_per_key(held) {
+    every award in held {
+      every at, line in lines {
+        if line.key() == key_of(award) {
+          awards[at] == Award { ..award, request: awards[at].request }
+        }
+      }
+    }
+  }
+
+  prove if carryover.has_one_award_per_key(held) { covers_all(lines, held) }
+
+  unmet = carryover.unmet_after(without_withdrawn(carried, lines), awards)
+  prove answers_withdrawals(lines, earlier, carried)
+  prove if has_one_line_per_key(lines) { carryover.has_one_award_per_key(awards) }
+  prove every key: NeedKey {
+    if not lines.any(line => line.key() == key) { unmet.get(key) == carried.get(key) }
+  }
+
+  prove if has_one_line_per_key(lines) {
+    every line in lines {
+      if line.withdraws_carried == true or (carried.get(line.key()) else 0) == 0 {
+        (unmet.get(line.key()) else 0) <= line.packs
+      }
+    }
+  }
+
+  Revision { awards, unmet }
 }
 
 fn with_held_packs(request: Request, held: [Award]) -> Award {
+  claim result.request == request
+  claim if carryover.has_one_award_per_key(held) {
+    every award in held {
+      if key_of(award) == key_of(result) { result == Award { ..award, request } }
+    }
+  }
+
   empty = Award { request }
   earlier = held.first_where(award => key_of(award) == key_of(empty)) else return empty
   Award { ..earlier, request }
