@@ -49,7 +49,11 @@ Each has the answer that the program gives today.
 - Only the director stops an agency from asking for more than it needs, by replacing its request.
 - An agency that doesn't collect its packs isn't shorted, even if they're of a neighboring size.
 - A size up comes before a size down, even where the other way would fill more requests.
-- Closing is final, so a mistyped month that's allocated and closed locks out every month before it.
+- Closing is final, so no pickup or loss can be entered afterward, and a mistyped month that's allocated
+  and closed locks out every month before it.
+- A month that has had a pickup, even a void one, can't be reopened.
+- A need that's withdrawn still adds weight in that month.
+- The shopping list only sets a size's own available packs against its need.
 - Two names are the same only if they differ just in case or outer spaces.
 - A director may issue another director's token, and it outlasts the issuer's own. So after dismissing
   a director, check the accounts and replace their tokens.
@@ -81,12 +85,11 @@ Each has the answer that the program gives today.
 - A change that has several faults gets `has_withdrawal` first, then `already_held`, then `has_losses`.
 - Packs that are donated or returned after an allocation wait for a top-up or the next allocation.
 - A neighboring size that's awarded meets the need of the size that was asked for.
-- Asking for no packs doesn't withdraw a need. One that's withdrawn still adds weight in that month.
+- Asking for no packs doesn't withdraw a need.
 - A request, a pickup, a loss, a top-up or a release is saved whole or not at all.
 - Each line of a visit is listed as its own pickup, and is voided by itself, until the month closes.
   One that isn't that agency's in that month gets 404, whatever the month's status.
 - A pickup that's retried under its `Idempotency-Key` stays void, so send the correction under a new key.
-- A month that has had a pickup, even a void one, can't be reopened.
 - Reserved packs can only be written off as an agency's loss, while they're waiting for it.
 - A loss moves no other packs. Only a top-up makes it up, in its turn, so the packs that are entered to
   correct a mistyped one may go to another agency.
@@ -97,6 +100,5 @@ Each has the answer that the program gives today.
 - Agency names are unique.
 - Changes are saved one at a time, so they wait while a month is being allocated.
 - Reports use each agency's neighborhood as it is now, even for a past month.
-- The shopping list only sets a size's own available packs against its need.
 - There can be 2,000 agencies. A request's line can have 100,000 packs, and a stock entry 1,000,000.
 - ADMIN_TOKEN is the first account's only token. The API refuses to issue or revoke one for it.
