@@ -56,6 +56,20 @@ def lose_everything(base):
     return Counter({each["size"]: each["lost"] for each in reply["reservations"]})
 
 
+def give_back(base):
+    """Gives back a pack of every size, twice under one key."""
+    before = call("GET", f"{base}/allocation")
+    request = {"lines": [{"size": size, "packs": 1} for size in SIZES]}
+    for _ in range(2):
+        call("POST", f"{base}/release", request, key=base)
+    assert call("GET", f"{base}/allocation") == {
+        **before,
+        "reservations": [
+            {**each, "returned": 1, "waiting": each["waiting"] - 1} for each in before["reservations"]
+        ],
+    }
+
+
 def top_up(base, released, unmet):
     """Donates a large entry of each size, shares it out, and takes what was added off `unmet`."""
     at_once(lambda agency: call("POST", f"{base}/agencies/{agency}/release"), released)
@@ -133,6 +147,7 @@ def run_month(month, agencies, carried):
         for size in SIZES:
             unmet[agency, size] = packs_asked(agency)
 
+    at_once(lambda agency: give_back(f"{base}/agencies/{agency}"), visitors[8:])
     top_up(base, visitors[3:8], unmet)
 
     call("POST", f"{base}/close")

@@ -30,7 +30,7 @@ def lower_request(month, agency):
     base = f"/months/{month}/agencies/{agency}"
     before = call("GET", f"{base}/allocation")
     lines = [{"size": size, "packs": 99_999, "substitute": "either"} for size in SIZES]
-    call("PUT", f"{base}/request", {"lines": lines})
+    call("PUT", f"{base}/request", {"lines": lines}, key=base)
     assert call("GET", f"{base}/allocation") == {
         **before,
         "awards": [{**award, "requested": 99_999} for award in before["awards"]],
