@@ -1,12 +1,5 @@
 # Notes
 
-## Open questions
-Each has the answer that the program gives today.
-
-- **Should issuing a token honor its `Idempotency-Key`?** No. A token is never stored, so a retry whose
-  first reply was lost has to be given a new one. But then a late retry also ends a token that was
-  issued since, or gives one to an account whose token was revoked since.
-
 ## What must always hold
 1. No request line holds more than it asks for, or is awarded a size that it doesn't allow at that time.
    It holds all that it has been awarded, in any size, less what it has lost, and it's short if that's
@@ -101,4 +94,7 @@ Each has the answer that the program gives today.
 - Changes are saved one at a time, so they wait while a month is being allocated.
 - Reports use each agency's neighborhood as it is now, even for a past month.
 - There can be 2,000 agencies. A request's line can have 100,000 packs, and a stock entry 1,000,000.
+- Issuing a token ignores its `Idempotency-Key`, since a token is never stored and a retry has to be
+  given a new one. So a late retry also ends a token that was issued since, or gives one to an account
+  whose token was revoked since.
 - ADMIN_TOKEN is the first account's only token. The API refuses to issue or revoke one for it.
