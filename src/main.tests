@@ -174,12 +174,22 @@ test "there's a limit on agencies" {
 
 // ## Stock
 
-fn packs_json(size: Str, packs: Int) -> Text {
-  json.object().put("size", size).put("packs", packs).finish()
+// A line of a request, a pickup, a loss or a release, or a stock entry. What's none is left out.
+data SentLine is Json { size: Text, packs: Int, substitute: Text?, withdraws_carried: Bool? }
+
+fn line(size: Str, packs: Int, substitute: Text? = none, withdraws: Bool? = none) -> SentLine {
+  SentLine { size, packs, substitute, withdraws_carried: withdraws }
 }
 
+fn lines_json(lines: [SentLine], note: Text? = none) -> Text {
+  body = json.object().put("lines", lines)
+  if note is some(text) { body.put("note", text).finish() } else { body.finish() }
+}
+
+fn entry_json(size: Str, packs: Int) -> Text { json.encode(line(size, packs)) }
+
 fn enter_stock(size: Str, packs: Int) -> Reply {
-  director().post("/stock/entries", packs_json(size, packs))
+  director().post("/stock/entries", entry_json(size, packs))
 }
 
 fn donate(size: Str, packs: Int) { expect enter_stock(size, packs).status() == 201 }
@@ -204,10 +214,10 @@ test "donations add to the stock, and write-offs can't take it below zero" {
 
 test "only the warehouse enters stock, in whole packs of a real size" {
   with_server(() => {
-    expect add_account("vi", :volunteer).post("/stock/entries", packs_json("newborn", 1)).status()
+    expect add_account("vi", :volunteer).post("/stock/entries", entry_json("newborn", 1)).status()
       == 201
-    expect add_partner("Haven").client.post("/stock/entries", packs_json("5", 1)).status() == 403
-    for body in [packs_json("8", 1), packs_json("5", 0), packs_json("5", 1_000_001)] {
+    expect add_partner("Haven").client.post("/stock/entries", entry_json("5", 1)).status() == 403
+    for body in [entry_json("8", 1), entry_json("5", 0), entry_json("5", 1_000_001)] {
       expect director().post("/stock/entries", body).status() == 400
     }
 
@@ -246,16 +256,12 @@ test "a director opens each month once, up to a year ahead" {
 
 fn Partner.path(self, month: Str, leaf: Str) -> Text { "/months/{month}/agencies/{@id}/{leaf}" }
 
-fn lines_json(lines: [(Str, Int)]) -> Text {
-  `{"lines":[` + lines.map(((size, packs)) => packs_json(size, packs)).join(",") + "]}"
+fn Partner.send_request(self, month: Str, lines: [SentLine]) -> Reply {
+  @client.put(@path(month, "request"), lines_json(lines))
 }
 
-fn Partner.send_request(self, month: Str, body: Str) -> Reply {
-  @client.put(@path(month, "request"), body)
-}
-
-fn Partner.ask(self, month: Str, lines: [(Str, Int)]) {
-  expect @send_request(month, lines_json(lines)).status() == 200
+fn Partner.ask(self, month: Str, lines: [SentLine]) {
+  expect @send_request(month, lines).status() == 200
 }
 
 test "a new request replaces the month's last one" {
@@ -263,11 +269,11 @@ test "a new request replaces the month's last one" {
     haven = add_partner("Haven")
     open_month(march)
     open_month(april)
-    haven.ask(april, [("1", 7)])
-    haven.ask(march, [("5", 10), ("4", 3)])
+    haven.ask(april, [line("1", 7)])
+    haven.ask(march, [line("5", 10), line("4", 3)])
 
     revised = `{"lines":[{"size":"5","packs":12,"substitute":"larger","withdraws_carried":true}]}`
-    expect haven.send_request(march, revised).body == revised
+    expect haven.send_request(march, [line("5", 12, "larger", withdraws: true)]).body == revised
     expect haven.client.get(haven.path(march, "request")).body == revised
     expect director().get("/months/{march}/requests").int_at("items.0.packs") == 12
 
@@ -281,10 +287,10 @@ test "a request needs a known month, and a sensible line for each size" {
   with_server(() => {
     haven = add_partner("Haven")
     open_month(march)
-    expect haven.send_request(april, lines_json([("5", 1)])).status() == 404
-    expect haven.send_request(march, lines_json([("5", -1)])).status() == 400
-    expect haven.send_request(march, lines_json([("5", 100_001)])).status() == 400
-    expect haven.send_request(march, lines_json([("5", 1), ("5", 2)])).text_at("code")
+    expect haven.send_request(april, [line("5", 1)]).status() == 404
+    expect haven.send_request(march, [line("5", -1)]).status() == 400
+    expect haven.send_request(march, [line("5", 100_001)]).status() == 400
+    expect haven.send_request(march, [line("5", 1), line("5", 2)]).text_at("code")
       == "repeated_size"
   })
 }
@@ -293,7 +299,7 @@ test "an agency's request is changed by itself or a director, and hidden from ot
   with_server(() => {
     (haven, manna, vi) = (add_partner("Haven"), add_partner("Manna"), add_account("vi", :volunteer))
     open_month(march)
-    (path, body) = (haven.path(march, "request"), lines_json([("5", 1)]))
+    (path, body) = (haven.path(march, "request"), lines_json([line("5", 1)]))
     expect director().put(path, body).status() == 200
     expect vi.get(path).status() == 200 and vi.put(path, body).status() == 403
     expect manna.client.get(path).status() == 404 and manna.client.put(path, body).status() == 404
@@ -311,7 +317,7 @@ test "an agency's own request keeps no idempotency key, so it can't fill the dat
     open_month(march)
     for key in 0..3 {
       keyed = haven.client.with_header("idempotency-key", "try {key}")
-      expect keyed.put(haven.path(march, "request"), lines_json([("5", 1)])).status() == 200
+      expect keyed.put(haven.path(march, "request"), lines_json([line("5", 1)])).status() == 200
     }
 
     expect test_db.rows("select 1 from acted_once").size == 0
@@ -334,9 +340,8 @@ test "a scarce size is shared, a neighbor fills a gap, and the packs are reserve
     donate("5", 15)
     donate("6", 20)
     open_month(march)
-    manna.ask(march, [("5", 10)])
-    flexible = `{"lines":[{"size":"5","packs":20,"substitute":"larger"},{"size":"6","packs":3}]}`
-    expect haven.send_request(march, flexible).status() == 200
+    manna.ask(march, [line("5", 10)])
+    haven.ask(march, [line("5", 20, "larger"), line("6", 3)])
     allocate(march)
 
     got = haven.allocation(march)
@@ -365,7 +370,7 @@ test "months are allocated once and in order, which fixes their requests" {
       == "That month is allocated, and has to be open."
     expect act_on(april, "allocate").text_at("code") == "out_of_order"
     expect director().post("/months", month_json("2027-02")).text_at("code") == "out_of_order"
-    expect haven.send_request(march, lines_json([("5", 1)])).text_at("code") == "wrong_status"
+    expect haven.send_request(march, [line("5", 1)]).text_at("code") == "wrong_status"
   })
 }
 
@@ -374,10 +379,10 @@ test "two allocations, a write-off and a smaller request at once promise nothing
     haven = add_partner("Haven")
     donate("5", 10)
     open_month(march)
-    haven.ask(march, [("5", 10)])
+    haven.ask(march, [line("5", 10)])
     statuses = tasks.map_index(4, i => match i {
       0 => enter_stock("5", -4).status()
-      1 => haven.send_request(march, lines_json([("5", 8)])).status()
+      1 => haven.send_request(march, [line("5", 8)]).status()
       else => act_on(march, "allocate").status()
     })
 
@@ -391,7 +396,7 @@ test "two allocations, a write-off and a smaller request at once promise nothing
 
 // ## Pickups
 
-fn pick_up(volunteer: TestClient, partner: Partner, month: Str, lines: [(Str, Int)]) -> Reply {
+fn pick_up(volunteer: TestClient, partner: Partner, month: Str, lines: [SentLine]) -> Reply {
   volunteer.post(partner.path(month, "pickups"), lines_json(lines))
 }
 
@@ -402,7 +407,7 @@ fn partner_with_packs_waiting() -> Partner {
   donate("4", 20)
   donate("5", 10)
   open_month(march)
-  haven.ask(march, [("4", 4), ("5", 10)])
+  haven.ask(march, [line("4", 4), line("5", 10)])
   allocate(march)
   haven
 }
@@ -410,17 +415,17 @@ fn partner_with_packs_waiting() -> Partner {
 test "an agency collects its packs over several visits, and no more than those" {
   with_server(() => {
     (haven, vi) = (partner_with_packs_waiting(), add_account("vi", :volunteer))
-    expect pick_up(vi, haven, march, [("5", 6)]).int_at("reservations.1.waiting") == 4
+    expect pick_up(vi, haven, march, [line("5", 6)]).int_at("reservations.1.waiting") == 4
     expect in_stock("5", "on_hand") == 4 and in_stock("5", "reserved") == 4
 
-    expect pick_up(vi, haven, march, [("5", 1), ("4", 5)]).text_at("code") == "not_reserved"
-    expect pick_up(vi, haven, march, [("3", 1)]).text_at("code") == "not_reserved"
-    expect pick_up(vi, haven, march, [("5", Int.max_value())]).text_at("code") == "not_reserved"
-    expect pick_up(vi, haven, march, [("5", 0)]).status() == 400
+    expect pick_up(vi, haven, march, [line("5", 1), line("4", 5)]).text_at("code") == "not_reserved"
+    expect pick_up(vi, haven, march, [line("3", 1)]).text_at("code") == "not_reserved"
+    expect pick_up(vi, haven, march, [line("5", Int.max_value())]).text_at("code") == "not_reserved"
+    expect pick_up(vi, haven, march, [line("5", 0)]).status() == 400
     expect pick_up(vi, haven, march, []).status() == 400
-    expect pick_up(haven.client, haven, march, [("5", 1)]).status() == 403
+    expect pick_up(haven.client, haven, march, [line("5", 1)]).status() == 403
 
-    expect pick_up(vi, haven, march, [("5", 4), ("4", 4)]).status() == 201
+    expect pick_up(vi, haven, march, [line("5", 4), line("4", 4)]).status() == 201
     expect in_stock("5", "on_hand") == 0 and in_stock("4", "on_hand") == 16
 
     history = haven.client.get(haven.path(march, "pickups"))
@@ -431,7 +436,7 @@ test "an agency collects its packs over several visits, and no more than those" 
 
 test "a refused pickup names its size as people do" {
   with_server(() => {
-    expect pick_up(director(), partner_with_packs_waiting(), march, [("7", 1)]).text_at("error")
+    expect pick_up(director(), partner_with_packs_waiting(), march, [line("7", 1)]).text_at("error")
       == "That's more of size 7 than is waiting for them."
   })
 }
@@ -440,7 +445,8 @@ test "volunteers who record pickups at once can't hand over the same packs" {
   with_server(() => {
     haven = partner_with_packs_waiting()
     volunteers = ["vi", "wes", "xia"].map(name => add_account(name, :volunteer))
-    statuses = tasks.map_index(3, i => pick_up(volunteers[i], haven, march, [("5", 4)]).status())
+    statuses =
+      tasks.map_index(3, i => pick_up(volunteers[i], haven, march, [line("5", 4)]).status())
     expect statuses.sorted() == [201, 201, 409]
     expect in_stock("5", "on_hand") == 2 and in_stock("5", "reserved") == 2
   })
@@ -451,8 +457,8 @@ test "a pickup that's retried under its key counts once, whatever failed the fir
   with_server(() => {
     haven = partner_with_packs_waiting()
     vi = add_account("vi", :volunteer).with_header("idempotency-key", "first visit")
-    _ = simulate(() => pick_up(vi, haven, march, [("5", 3)]))
-    expect pick_up(vi, haven, march, [("5", 3)]).int_at("reservations.1.collected") == 3
+    _ = simulate(() => pick_up(vi, haven, march, [line("5", 3)]))
+    expect pick_up(vi, haven, march, [line("5", 3)]).int_at("reservations.1.collected") == 3
     expect in_stock("5", "on_hand") == 7 and in_stock("5", "reserved") == 7
   })
 }
@@ -461,7 +467,7 @@ test "a pickup that's sent twice at once under its key counts once" {
   with_server(() => {
     haven = partner_with_packs_waiting()
     vi = add_account("vi", :volunteer).with_header("idempotency-key", "first visit")
-    expect tasks.map_index(2, _ => pick_up(vi, haven, march, [("5", 3)]).status()) == [201, 201]
+    expect tasks.map_index(2, _ => pick_up(vi, haven, march, [line("5", 3)]).status()) == [201, 201]
     expect in_stock("5", "on_hand") == 7
   })
 }
@@ -473,16 +479,16 @@ fn close(month: Str) { expect act_on(month, "close").text_at("status") == "close
 test "uncollected packs return to the pool, and go out again next month" {
   with_server(() => {
     (haven, manna) = (partner_with_packs_waiting(), add_partner("Manna"))
-    expect pick_up(director(), haven, march, [("5", 3)]).status() == 201
+    expect pick_up(director(), haven, march, [line("5", 3)]).status() == 201
     close(march)
     expect haven.allocation(march).int_at("reservations.1.returned") == 7
     expect in_stock("5", "available") == 7 and in_stock("4", "available") == 20
-    expect pick_up(director(), haven, march, [("5", 1)]).text_at("code") == "wrong_status"
+    expect pick_up(director(), haven, march, [line("5", 1)]).text_at("code") == "wrong_status"
     expect act_on(march, "close").text_at("code") == "wrong_status"
 
     open_month(april)
     expect act_on(april, "close").text_at("code") == "wrong_status"
-    manna.ask(april, [("5", 9)])
+    manna.ask(april, [line("5", 9)])
     allocate(april)
     expect manna.allocation(april).int_at("awards.0.exact") == 7
   })
@@ -493,7 +499,7 @@ test "a pickup at the moment of closing is either collected or returned" {
     haven = partner_with_packs_waiting()
     statuses = tasks.map_index(2, i => match i {
       0 => act_on(march, "close").status()
-      else => pick_up(director(), haven, march, [("5", 3)]).status()
+      else => pick_up(director(), haven, march, [line("5", 3)]).status()
     })
 
     expect statuses[0] == 200 and statuses[1] is 201 | 409
@@ -509,7 +515,7 @@ test "a month can be reopened and allocated again, until its first pickup" {
     expect act_on(march, "reopen").text_at("status") == "open"
     expect haven.allocation(march).int_at("awards.size") == 0 and in_stock("5", "available") == 10
 
-    manna.ask(march, [("5", 10)])
+    manna.ask(march, [line("5", 10)])
     allocate(march)
     expect haven.allocation(march).int_at("reservations.1.waiting") == 5
 
@@ -520,7 +526,7 @@ test "a month can be reopened and allocated again, until its first pickup" {
     expect manna.allocation(march).int_at("awards.0.past_shortfall") == 0
     expect manna.allocation(march).int_at("unmet.size") == 0
 
-    expect pick_up(director(), manna, march, [("5", 1)]).status() == 201
+    expect pick_up(director(), manna, march, [line("5", 1)]).status() == 201
     expect act_on(march, "reopen").text_at("code") == "has_pickups"
     close(march)
     expect act_on(march, "reopen").text_at("code") == "wrong_status"
@@ -533,7 +539,7 @@ test "of a pickup and a reopening at once, exactly one is saved" {
     haven = partner_with_packs_waiting()
     statuses = simulate(only: [], () => tasks.map_index(2, i => match i {
       0 => act_on(march, "reopen").status()
-      else => pick_up(director(), haven, march, [("5", 3)]).status()
+      else => pick_up(director(), haven, march, [line("5", 3)]).status()
     }))
 
     expect statuses == [200, 409] or statuses == [409, 201]
@@ -552,7 +558,7 @@ test "a mistyped month is deleted once it has no request lines, and no longer ho
     open_month("2026-01")
     open_month(january)
     for packs in [3, 0] {
-      haven.ask("2026-01", [("5", packs)])
+      haven.ask("2026-01", [line("5", packs)])
       expect delete_month("2026-01").status() == 409
     }
 
@@ -574,7 +580,7 @@ test "a deleted month can be opened again, and other months keep their requests"
     haven = add_partner("Haven")
     open_month(march)
     open_month(april)
-    haven.ask(april, [("5", 1)])
+    haven.ask(april, [line("5", 1)])
     expect delete_month(march).status() == 204
     open_month(march)
     expect director().get("/months/{april}/requests").int_at("items.size") == 1
@@ -588,7 +594,7 @@ test "of a request and its month's deletion at once, exactly one is saved" {
     open_month(march)
     statuses = simulate(only: [], () => tasks.map_index(2, i => match i {
       0 => delete_month(march).status()
-      else => haven.send_request(march, lines_json([("5", 1)])).status()
+      else => haven.send_request(march, [line("5", 1)]).status()
     }))
 
     expect statuses == [204, 404] or statuses == [409, 200]
@@ -600,7 +606,7 @@ test "of a request and its month's deletion at once, exactly one is saved" {
 // Opens a month, takes one request for each (partner, size, packs), and allocates it.
 fn run_month(month: Str, asked: [(Partner, Str, Int)]) {
   open_month(month)
-  for (partner, size, packs) in asked { partner.ask(month, [(size, packs)]) }
+  for (partner, size, packs) in asked { partner.ask(month, [line(size, packs)]) }
   allocate(month)
 }
 
@@ -653,13 +659,12 @@ test "a need is dropped when the agency withdraws it, and not just by asking for
   with_server(() => {
     haven = add_partner("Haven")
     open_month(march)
-    haven.ask(march, [("3", 2), ("4", 10)])
+    haven.ask(march, [line("3", 2), line("4", 10)])
     allocate(march)
     close(march)
 
     open_month(april)
-    body = `{"lines":[{"size":"3","packs":0},{"size":"4","packs":0,"withdraws_carried":true}]}`
-    expect haven.send_request(april, body).status() == 200
+    haven.ask(april, [line("3", 0), line("4", 0, withdraws: true)])
     allocate(april)
     expect haven.allocation(april).json_at("unmet") == `[{"size":"3","packs":2}]`
     expect haven.allocation(april).int_at("awards.0.past_shortfall") == 12
@@ -730,7 +735,7 @@ fn void(volunteer: TestClient, partner: Partner, month: Str, pickup_id: Int) -> 
 test "a void pickup stays listed, and its packs are waiting again" {
   with_server(() => {
     ((haven, manna), vi) = (usual_month(), add_account("vi", :volunteer))
-    expect pick_up(vi, haven, january, [("5", 10)]).status() == 201
+    expect pick_up(vi, haven, january, [line("5", 10)]).status() == 201
     mistyped = haven.last_pickup(january)
     expect void(vi, manna, january, mistyped).status() == 404
     expect void(haven.client, haven, january, mistyped).status() == 403
@@ -741,7 +746,7 @@ test "a void pickup stays listed, and its packs are waiting again" {
     expect void(vi, haven, january, mistyped).status() == 409
     expect act_on(january, "reopen").status() == 409
 
-    expect pick_up(vi, haven, january, [("5", 1)]).status() == 201
+    expect pick_up(vi, haven, january, [line("5", 1)]).status() == 201
     expect in_stock("5", "on_hand") == 19
     listed = haven.pickups(january)
     expect listed.int_at("items.size") == 2 and listed.int_at("items.0.packs") == 10
@@ -757,7 +762,7 @@ test "a void pickup stays listed, and its packs are waiting again" {
 test "one line of a visit is voided by itself, and shows who voided it" {
   with_server(() => {
     (haven, vi) = (partner_with_packs_waiting(), add_account("vi", :volunteer))
-    expect pick_up(director(), haven, march, [("4", 3), ("5", 6)]).status() == 201
+    expect pick_up(director(), haven, march, [line("4", 3), line("5", 6)]).status() == 201
     reply = void(vi, haven, march, haven.last_pickup(march))
     expect reply.int_at("reservations.0.collected") == 3 and in_stock("4", "on_hand") == 17
     expect reply.int_at("reservations.1.collected") == 0 and in_stock("5", "on_hand") == 10
@@ -771,14 +776,14 @@ test "a pickup isn't found under another month, whatever that month's status" {
     close(january)
     run_month(march, [(haven, "5", 10)])
     open_month(april)
-    expect pick_up(director(), haven, march, [("5", 1)]).status() == 201
+    expect pick_up(director(), haven, march, [line("5", 1)]).status() == 201
     id = haven.last_pickup(march)
     for month in [january, "2027-02", april] {
       expect void(director(), haven, month, id).status() == 404
     }
 
     close(march)
-    haven.ask(april, [("5", 10)])
+    haven.ask(april, [line("5", 10)])
     allocate(april)
     expect void(director(), haven, april, id).status() == 404
   })
@@ -789,7 +794,7 @@ test "a pickup that's voided twice as its month closes gives its packs back at m
   with_server(() => {
     haven = partner_with_packs_waiting()
     for _ in 0..2 {
-      expect pick_up(director(), haven, march, [("5", 3)]).status() == 201
+      expect pick_up(director(), haven, march, [line("5", 3)]).status() == 201
     }
 
     id = haven.last_pickup(march)
@@ -807,7 +812,7 @@ test "a pickup that's voided twice as its month closes gives its packs back at m
 
 // ## Losses
 
-fn Partner.lose(self, month: Str, lines: [(Str, Int)]) -> Reply {
+fn Partner.lose(self, month: Str, lines: [SentLine]) -> Reply {
   director().post(@path(month, "losses"), lines_json(lines))
 }
 
@@ -816,8 +821,8 @@ fn Partner.unmet(self, month: Str) -> Text { @allocation(month).json_at("unmet")
 test "lost packs are written off, bought again and remembered once" {
   with_server(() => {
     (haven, manna) = usual_month()
-    expect pick_up(director(), haven, january, [("5", 10)]).status() == 201
-    reply = manna.lose(january, [("5", 4)])
+    expect pick_up(director(), haven, january, [line("5", 10)]).status() == 201
+    reply = manna.lose(january, [line("5", 4)])
     expect reply.status() == 201
     expect reply.json_at("reservations.0")
       == `{"agency_id":2,"size":"5","allocated":10,"collected":0,"returned":0,"lost":4,"waiting":6}`
@@ -825,7 +830,7 @@ test "lost packs are written off, bought again and remembered once" {
       == `{"size":"5","on_hand":6,"reserved":6,"available":0}`
     expect director().get("/stock/entries").int_at("items.0.packs") == -4
 
-    expect pick_up(director(), manna, january, [("5", 6)]).status() == 201
+    expect pick_up(director(), manna, january, [line("5", 6)]).status() == 201
     close(january)
     got = manna.allocation(january)
     expect got.int_at("reservations.0.returned") == 0 and got.int_at("awards.0.exact") == 10
@@ -846,14 +851,13 @@ test "packs that are lost again after being requested again still count once" {
   (withdraws, left) = each((false, 7), (true, 4))
   with_server(() => {
     (haven, _) = usual_month()
-    expect haven.lose(january, [("5", 7)]).status() == 201
+    expect haven.lose(january, [line("5", 7)]).status() == 201
     close(january)
 
     open_month(march)
-    line = SentLine { size: "5", packs: 4, substitute: "neither", withdraws_carried: withdraws }
-    expect haven.send_request(march, json.object().put("lines", [line]).finish()).status() == 200
+    haven.ask(march, [line("5", 4, withdraws: withdraws)])
     allocate(march)
-    expect haven.lose(march, [("5", 4)]).status() == 201
+    expect haven.lose(march, [line("5", 4)]).status() == 201
     expect haven.allocation(march).int_at("unmet.0.packs") == left
   })
 }
@@ -870,18 +874,16 @@ test "losses fall on a size down, then a size up, and last on the size itself" {
     haven = add_partner("Haven")
     donate("5", 12)
     open_month(january)
-    body = `{"lines":[{"size":"4","packs":4,"substitute":"larger"},{"size":"5","packs":5},`
-      + `{"size":"6","packs":3,"substitute":"smaller"}]}`
-    expect haven.send_request(january, body).status() == 200
+    haven.ask(january, [line("4", 4, "larger"), line("5", 5), line("6", 3, "smaller")])
     allocate(january)
     if collected > 0 {
-      expect pick_up(director(), haven, january, [("5", collected)]).status() == 201
+      expect pick_up(director(), haven, january, [line("5", collected)]).status() == 201
     }
 
-    expect haven.lose(january, [("5", 2)]).status() == 201
+    expect haven.lose(january, [line("5", 2)]).status() == 201
     expect haven.unmet(january) == `[{"size":"6","packs":2}]`
     expect haven.awards(january, "lost") == [0, 0, 2]
-    expect haven.lose(january, [("5", 6)]).int_at("reservations.0.waiting") == 4 - collected
+    expect haven.lose(january, [line("5", 6)]).int_at("reservations.0.waiting") == 4 - collected
     expect haven.unmet(january)
       == `[{"size":"4","packs":4},{"size":"5","packs":1},{"size":"6","packs":3}]`
     expect haven.awards(january, "lost") == [4, 1, 3]
@@ -897,23 +899,24 @@ test "only a director records a loss, of packs that are waiting, and a refusal c
     before = views.map(path => director().get(path).body)
 
     for packs in [11, Int.max_value()] {
-      expect manna.lose(january, [("5", packs)]).status() == 409
+      expect manna.lose(january, [line("5", packs)]).status() == 409
     }
 
-    partly_waiting = manna.lose(january, [("5", 1), ("7", 1)])
+    partly_waiting = manna.lose(january, [line("5", 1), line("7", 1)])
     expect partly_waiting.status() == 409 and partly_waiting.text_at("error").contains("size 7")
-    expect manna.lose(january, [("5", 0)]).status() == 400
+    expect manna.lose(january, [line("5", 0)]).status() == 400
     expect manna.lose(january, []).status() == 400
-    expect manna.lose(january, [("5", 1), ("5", 1)]).text_at("code") == "repeated_size"
-    expect manna.lose(march, [("5", 1)]).text_at("code") == "wrong_status"
-    expect manna.lose(april, [("5", 1)]).status() == 404
+    expect manna.lose(january, [line("5", 1), line("5", 1)]).text_at("code") == "repeated_size"
+    expect manna.lose(march, [line("5", 1)]).text_at("code") == "wrong_status"
+    expect manna.lose(april, [line("5", 1)]).status() == 404
     for (caller, status) in [(vi, 403), (manna.client, 403), (haven.client, 404)] {
-      expect caller.post(manna.path(january, "losses"), lines_json([("5", 1)])).status() == status
+      expect caller.post(manna.path(january, "losses"), lines_json([line("5", 1)])).status()
+        == status
     }
 
     expect views.map(path => director().get(path).body) == before
     close(january)
-    expect manna.lose(january, [("5", 1)]).text_at("code") == "wrong_status"
+    expect manna.lose(january, [line("5", 1)]).text_at("code") == "wrong_status"
   })
 }
 
@@ -921,7 +924,7 @@ test "a loss that's sent twice at once under its key makes one stock entry for e
   with_server(() => {
     haven = partner_with_packs_waiting()
     keyed = director().with_header("idempotency-key", "the leak")
-    body = `{"lines":[{"size":"4","packs":1},{"size":"5","packs":3}],"note":"Roof leak"}`
+    body = lines_json([line("4", 1), line("5", 3)], note: "Roof leak")
     expect tasks.map_index(2, _ => keyed.post(haven.path(march, "losses"), body).status())
       == [201, 201]
 
@@ -936,7 +939,7 @@ test "a loss that's sent twice at once under its key makes one stock entry for e
 test "reopening a month leaves its lost packs written off, and works out its needs afresh" {
   with_server(() => {
     (haven, manna) = usual_month()
-    expect manna.lose(january, [("5", 4)]).status() == 201
+    expect manna.lose(january, [line("5", 4)]).status() == 201
     expect act_on(january, "reopen").status() == 200
     expect in_stock("5", "on_hand") == 16 and in_stock("5", "available") == 16
 
@@ -954,8 +957,8 @@ test "of a pickup and a loss of the same packs at once, exactly one is saved" {
   with_server(() => {
     haven = partner_with_packs_waiting()
     statuses = simulate(only: [], () => tasks.map_index(2, i => match i {
-      0 => haven.lose(march, [("5", 6)]).status()
-      else => pick_up(director(), haven, march, [("5", 6)]).status()
+      0 => haven.lose(march, [line("5", 6)]).status()
+      else => pick_up(director(), haven, march, [line("5", 6)]).status()
     }))
 
     expect statuses.sorted() == [201, 409]
@@ -988,7 +991,7 @@ test "a month that's under way at the upgrade can be put right" {
     expect haven.allocation(january).json_at("reservations.0")
       == `{"agency_id":1,"size":"5","allocated":10,"collected":3,"returned":0,"lost":0,"waiting":7}`
     expect void(director(), haven, january, 1).int_at("reservations.0.waiting") == 10
-    expect haven.lose(january, [("5", 10)]).int_at("reservations.0.waiting") == 0
+    expect haven.lose(january, [line("5", 10)]).int_at("reservations.0.waiting") == 0
     expect haven.unmet(january) == `[{"size":"5","packs":12}]`
   })
 }
@@ -1029,7 +1032,7 @@ test "an upgrade leaves each recorded loss on the line where it fell" {
     expect haven.awards("2026-12", "lost") == [4, 1, 3]
     expect haven.awards(january, "lost") == [3, 2, 3] and manna.awards(january, "lost") == [0, 0, 0]
 
-    expect haven.lose(january, [("newborn", 1), ("1", 3), ("2", 2)]).status() == 201
+    expect haven.lose(january, [line("newborn", 1), line("1", 3), line("2", 2)]).status() == 201
     expect haven.awards(january, "lost") == [6, 4, 4]
     expect haven.unmet(january)
       == `[{"size":"newborn","packs":6},{"size":"1","packs":4},{"size":"2","packs":4}]`
@@ -1057,7 +1060,7 @@ fn Partner.is_released(self, month: Str) -> Bool {
 test "a released agency's waiting packs are available at once, and nothing else changes" {
   with_server(() => {
     (haven, manna, _) = short_month()
-    expect pick_up(director(), haven, january, [("5", 1)]).status() == 201
+    expect pick_up(director(), haven, january, [line("5", 1)]).status() == 201
     (others, awards) = (manna.allocation(january).body, haven.allocation(january).json_at("awards"))
 
     reply = haven.release(january)
@@ -1090,7 +1093,7 @@ test "a pickup at the moment of a release is either collected or returned" {
     haven = partner_with_packs_waiting()
     statuses = simulate(only: [], () => tasks.map_index(2, i => match i {
       0 => haven.release(march).status()
-      else => pick_up(director(), haven, march, [("5", 3)]).status()
+      else => pick_up(director(), haven, march, [line("5", 3)]).status()
     }))
 
     expect statuses is [200, 201] | [200, 409]
@@ -1126,7 +1129,7 @@ test "late donations are shared out as they come, even after a pickup" {
     donate("5", 12)
     run_month(january, [(haven, "5", 10), (manna, "5", 20)])
     expect haven.awards(january, "exact") == [4] and manna.awards(january, "exact") == [8]
-    expect pick_up(director(), haven, january, [("5", 4)]).status() == 201
+    expect pick_up(director(), haven, january, [line("5", 4)]).status() == 201
 
     donate("5", 9)
     expect act_on(january, "top-up").body
@@ -1165,10 +1168,10 @@ test "a top-up keeps the allocation's weights, and gives nothing beyond a reques
 test "top-ups pass over a released agency, for that month only" {
   with_server(() => {
     (haven, _, _) = short_month()
-    expect pick_up(director(), haven, january, [("5", 1)]).status() == 201
+    expect pick_up(director(), haven, january, [line("5", 1)]).status() == 201
     expect haven.release(january).int_at("reservations.0.returned") == 3
     expect top_up(january) == [(2, "5", 2), (3, "5", 1)]
-    expect pick_up(director(), haven, january, [("5", 1)]).status() == 409
+    expect pick_up(director(), haven, january, [line("5", 1)]).status() == 409
 
     voided = void(director(), haven, january, haven.last_pickup(january))
     expect voided.int_at("reservations.0.waiting") == 1 and haven.is_released(january)
@@ -1182,7 +1185,7 @@ test "top-ups pass over a released agency, for that month only" {
     expect haven.awards(february, "past_shortfall") == [6]
       and haven.awards(february, "exact") == [10]
     expect haven.allocation(february).json_at("released") == "false"
-    expect haven.lose(february, [("5", 1)]).status() == 201
+    expect haven.lose(february, [line("5", 1)]).status() == 201
     expect top_up(february) == [(1, "5", 1)]
   })
 }
@@ -1192,9 +1195,8 @@ test "a top-up offers substitutes, and never swaps them for a better size" {
     (haven, manna) = (add_partner("Haven"), add_partner("Manna"))
     donate("5", 2)
     open_month(january)
-    flexible = `{"lines":[{"size":"4","packs":6,"substitute":"larger"}]}`
-    expect haven.send_request(january, flexible).status() == 200
-    manna.ask(january, [("5", 4)])
+    haven.ask(january, [line("4", 6, "larger")])
+    manna.ask(january, [line("5", 4)])
     allocate(january)
     expect manna.awards(january, "exact") == [2]
 
@@ -1210,7 +1212,7 @@ test "a top-up offers substitutes, and never swaps them for a better size" {
 test "a top-up makes up lost packs in their turn" {
   with_server(() => {
     (haven, manna, oasis) = short_month()
-    expect manna.lose(january, [("5", 3)]).status() == 201
+    expect manna.lose(january, [line("5", 3)]).status() == 201
     donate("5", 4)
     expect top_up(january) == [(1, "5", 1), (2, "5", 3)]
     expect [haven, manna, oasis].map(partner => partner.lacks(january, 5)) == [5, 6, 6]
@@ -1231,10 +1233,9 @@ test "a loss stays where it fell, and a later one falls on the packs that aren't
     haven = add_partner("Haven")
     donate("5", 5)
     open_month(january)
-    body = `{"lines":[{"size":"5","packs":5},{"size":"6","packs":3,"substitute":"smaller"}]}`
-    expect haven.send_request(january, body).status() == 200
+    haven.ask(january, [line("5", 5), line("6", 3, "smaller")])
     allocate(january)
-    expect haven.lose(january, [("5", 2)]).int_at("reservations.0.allocated") == 5
+    expect haven.lose(january, [line("5", 2)]).int_at("reservations.0.allocated") == 5
 
     donate("5", 4)
     expect top_up(january) == [(1, "5", 4)]
@@ -1242,7 +1243,7 @@ test "a loss stays where it fell, and a later one falls on the packs that aren't
     expect haven.awards(january, "lost") == [2, 0]
     expect haven.unmet(january) == `[{"size":"6","packs":1}]`
 
-    expect haven.lose(january, [("5", 3)]).int_at("reservations.0.waiting") == 4
+    expect haven.lose(january, [line("5", 3)]).int_at("reservations.0.waiting") == 4
     expect haven.awards(january, "lost") == [3, 2]
     expect haven.unmet(january) == `[{"size":"5","packs":1},{"size":"6","packs":3}]`
   })
@@ -1254,7 +1255,7 @@ test "the largest request can be lost and made up again and again" {
     donate("5", 400_000)
     run_month(january, [(haven, "5", 100_000)])
     for _ in 0..2 {
-      expect haven.lose(january, [("5", 100_000)]).status() == 201
+      expect haven.lose(january, [line("5", 100_000)]).status() == 201
       expect top_up(january) == [(1, "5", 100_000)]
     }
 
@@ -1378,26 +1379,21 @@ fn month_with_latecomer() -> (Partner, Partner, Partner) {
   (haven, manna, oasis)
 }
 
-fn Partner.send_change(self, month: Str, body: Str) -> Reply {
-  director().put(@path(month, "request"), body)
+fn Partner.send_change(self, month: Str, lines: [SentLine]) -> Reply {
+  director().put(@path(month, "request"), lines_json(lines))
 }
 
-fn Partner.change(self, month: Str, lines: [(Str, Int)]) {
-  expect @send_change(month, lines_json(lines)).status() == 200
-}
-
-fn size_5_json(packs: Int, substitute: Str = "neither", withdraws_carried: Bool = false) -> Text {
-  json.object()
-    .put("lines", [SentLine { size: "5", packs, substitute, withdraws_carried }])
-    .finish()
+fn Partner.change(self, month: Str, lines: [SentLine]) {
+  expect @send_change(month, lines).status() == 200
 }
 
 test "a latecomer's need counts at once, and the next top-up serves it in its turn" {
   with_server(() => {
     (haven, manna, oasis) = month_with_latecomer()
-    expect pick_up(director(), haven, january, [("5", 2)]).status() == 201
-    reply = oasis.send_change(january, lines_json([("5", 10)]))
-    expect reply.status() == 200 and reply.body == size_5_json(10)
+    expect pick_up(director(), haven, january, [line("5", 2)]).status() == 201
+    reply = oasis.send_change(january, [line("5", 10)])
+    expect reply.status() == 200
+      and reply.body == lines_json([line("5", 10, "neither", withdraws: false)])
     expect oasis.awards(january, "requested") == [10] and oasis.awards(january, "exact") == [0]
     expect oasis.allocation(january).json_at("reservations") == "[]"
     expect [haven, manna, oasis].map(partner => partner.lacks(january, 5)) == [4, 4, 10]
@@ -1412,7 +1408,7 @@ test "a latecomer's need counts at once, and the next top-up serves it in its tu
 test "a raised request keeps its packs, and weighs more in the next top-up" {
   with_server(() => {
     (haven, _, _) = month_with_latecomer()
-    haven.change(january, [("5", 20)])
+    haven.change(january, [line("5", 20)])
     expect haven.awards(january, "requested") == [20] and haven.awards(january, "exact") == [6]
     expect haven.allocation(january).int_at("reservations.0.waiting") == 6
     expect haven.lacks(january, 5) == 14
@@ -1425,7 +1421,7 @@ test "a raised request keeps its packs, and weighs more in the next top-up" {
 test "a lowered request is only topped up to what it now asks for" {
   with_server(() => {
     (_, manna, _) = month_with_latecomer()
-    manna.change(january, [("5", 8)])
+    manna.change(january, [line("5", 8)])
     expect manna.lacks(january, 5) == 2
 
     donate("5", 20)
@@ -1439,7 +1435,7 @@ test "a substitute that's newly allowed waits for a top-up" {
     (haven, _, _) = month_with_latecomer()
     donate("6", 5)
     expect top_up(january).is_empty()
-    expect haven.send_change(january, size_5_json(10, "larger")).status() == 200
+    haven.change(january, [line("5", 10, "larger")])
     expect in_stock("6", "available") == 5
     expect top_up(january) == [(1, "6", 4)]
     expect haven.awards(january, "exact") == [6] and haven.awards(january, "larger") == [4]
@@ -1451,7 +1447,7 @@ fn partner_with_substitutes(packs: Int) -> Partner {
   haven = add_partner("Haven")
   donate("6", packs)
   open_month(january)
-  expect haven.send_request(january, size_5_json(10, "larger")).status() == 200
+  haven.ask(january, [line("5", 10, "larger")])
   allocate(january)
   haven
 }
@@ -1459,8 +1455,8 @@ fn partner_with_substitutes(packs: Int) -> Partner {
 test "substitutes can be stopped, and those that a line holds still count toward it" {
   with_server(() => {
     haven = partner_with_substitutes(2)
-    expect pick_up(director(), haven, january, [("6", 2)]).status() == 201
-    expect haven.send_change(january, size_5_json(10, "neither")).status() == 200
+    expect pick_up(director(), haven, january, [line("6", 2)]).status() == 201
+    haven.change(january, [line("5", 10, "neither")])
     expect haven.awards(january, "larger") == [2]
 
     donate("6", 8)
@@ -1471,16 +1467,16 @@ test "substitutes can be stopped, and those that a line holds still count toward
     donate("5", 20)
     expect top_up(january) == [(1, "5", 8)]
     expect haven.awards(january, "exact") == [8] and haven.awards(january, "larger") == [2]
-    expect haven.send_change(january, size_5_json(9)).status() == 409
+    expect haven.send_change(january, [line("5", 9)]).status() == 409
   })
 }
 
 test "a lost substitute is only made up in the sizes that its line now allows" {
   with_server(() => {
     haven = partner_with_substitutes(4)
-    expect haven.send_change(january, size_5_json(10, "smaller")).status() == 200
+    haven.change(january, [line("5", 10, "smaller")])
     expect haven.allocation(january).int_at("reservations.0.waiting") == 4
-    expect haven.lose(january, [("6", 3)]).status() == 201 and haven.lacks(january, 5) == 9
+    expect haven.lose(january, [line("6", 3)]).status() == 201 and haven.lacks(january, 5) == 9
 
     for size in ["6", "4"] { donate(size, 5) }
     expect top_up(january) == [(1, "4", 5)] and haven.lacks(january, 5) == 4
@@ -1494,10 +1490,10 @@ test "a line that holds nothing can be dropped, along with its award and its nee
     haven = add_partner("Haven")
     donate("5", 12)
     open_month(january)
-    haven.ask(january, [("5", 10), ("7", 3)])
+    haven.ask(january, [line("5", 10), line("7", 3)])
     allocate(january)
 
-    haven.change(january, [("5", 10), ("6", 2)])
+    haven.change(january, [line("5", 10), line("6", 2)])
     got = haven.allocation(january)
     expect got.int_at("awards.size") == 2
     expect got.text_at("awards.0.size") == "5" and got.text_at("awards.1.size") == "6"
@@ -1514,7 +1510,7 @@ test "a latecomer is weighed by the shortfall that it brought into the month" {
     donate("5", 4)
     run_month(february, [(haven, "5", 10)])
 
-    oasis.change(february, [("5", 10)])
+    oasis.change(february, [line("5", 10)])
     expect oasis.awards(february, "past_shortfall") == [10]
     donate("5", 11)
     expect top_up(february) == [(1, "5", 1), (3, "5", 10)]
@@ -1525,7 +1521,7 @@ test "a change leaves an agency released, and outlasts a reopening" {
   with_server(() => {
     (haven, manna, _) = month_with_latecomer()
     expect manna.release(january).status() == 200
-    manna.change(january, [("5", 20)])
+    manna.change(january, [line("5", 20)])
     expect manna.is_released(january)
     expect top_up(january) == [(1, "5", 4)] and in_stock("5", "available") == 2
 
@@ -1544,17 +1540,18 @@ test "after the allocation only a director changes a request, and after closing 
   with_server(() => {
     ((haven, manna, _), vi) = (month_with_latecomer(), add_account("vi", :volunteer))
     before = requests_and_needs(january)
-    (path, raised) = (haven.path(january, "request"), size_5_json(20))
+    (path, raised) = (haven.path(january, "request"), lines_json([line("5", 20)]))
     callers = [haven.client, manna.client, vi]
     expect callers.map(caller => caller.put(path, raised).status()) == [409, 404, 403]
-    expect director().put(path, lines_json([("5", 20), ("5", 20)])).status() == 400
+    expect director().put(path, lines_json([line("5", 20), line("5", 20)])).status() == 400
     expect requests_and_needs(january) == before
 
     close(january)
     expect callers.map(caller => caller.put(path, raised).status()) == [409, 404, 403]
     expect director().put(path, raised).status() == 409
     expect requests_and_needs(january) == before
-    expect director().get(path).body == size_5_json(10) and haven.lacks(january, 5) == 4
+    expect director().get(path).body == lines_json([line("5", 10, "neither", withdraws: false)])
+      and haven.lacks(january, 5) == 4
   })
 }
 
@@ -1563,16 +1560,16 @@ test "a change has to cover what a line holds, whether that's waiting, collected
     haven = add_partner("Haven")
     for size in ["4", "5", "6"] { donate(size, 2) }
     open_month(january)
-    expect haven.send_request(january, size_5_json(10, "either")).status() == 200
+    haven.ask(january, [line("5", 10, "either")])
     allocate(january)
 
     haven.expect_to_keep_six_packs()
-    expect pick_up(director(), haven, january, [("4", 1), ("5", 2)]).status() == 201
+    expect pick_up(director(), haven, january, [line("4", 1), line("5", 2)]).status() == 201
     haven.expect_to_keep_six_packs()
     expect haven.release(january).status() == 200
     haven.expect_to_keep_six_packs()
 
-    expect haven.send_change(january, size_5_json(6, "either")).status() == 200
+    haven.change(january, [line("5", 6, "either")])
     expect haven.unmet(january) == "[]"
   })
 }
@@ -1580,14 +1577,15 @@ test "a change has to cover what a line holds, whether that's waiting, collected
 // Its line for size 5 holds two packs each of sizes 4, 5 and 6.
 fn Partner.expect_to_keep_six_packs(self) {
   before = requests_and_needs(january)
-  for body in [
-    size_5_json(5, "either"),
-    size_5_json(5, "larger"),
-    size_5_json(5, "smaller"),
-    lines_json([("4", 10), ("5", 2), ("6", 10)]),
-    lines_json([]),
-  ] {
-    reply = @send_change(january, body)
+  too_few: List<List<SentLine>> = [
+    [line("5", 5, "either")],
+    [line("5", 5, "larger")],
+    [line("5", 5, "smaller")],
+    [line("4", 10), line("5", 2), line("6", 10)],
+    [],
+  ]
+  for lines in too_few {
+    reply = @send_change(january, lines)
     expect reply.status() == 409 and reply.text_at("code") == "already_held"
     expect reply.text_at("error").contains("size 5")
   }
@@ -1598,24 +1596,24 @@ fn Partner.expect_to_keep_six_packs(self) {
 test "a line needn't ask for the packs that it lost, but it stays, and so does its loss" {
   with_server(() => {
     (haven, _, _) = month_with_latecomer()
-    expect haven.send_change(january, size_5_json(10, "larger")).status() == 200
+    haven.change(january, [line("5", 10, "larger")])
     donate("6", 1)
     expect top_up(january) == [(1, "6", 1)]
-    expect haven.lose(january, [("5", 2), ("6", 1)]).status() == 201
+    expect haven.lose(january, [line("5", 2), line("6", 1)]).status() == 201
 
-    haven.change(january, [("5", 10)])
+    haven.change(january, [line("5", 10)])
     expect haven.lacks(january, 5) == 6
-    expect haven.send_change(january, size_5_json(3)).text_at("code") == "already_held"
-    haven.change(january, [("5", 4)])
+    expect haven.send_change(january, [line("5", 3)]).text_at("code") == "already_held"
+    haven.change(january, [line("5", 4)])
     expect haven.unmet(january) == "[]" and haven.awards(january, "lost") == [3]
 
-    expect haven.lose(january, [("5", 4)]).status() == 201 and haven.lacks(january, 5) == 4
+    expect haven.lose(january, [line("5", 4)]).status() == 201 and haven.lacks(january, 5) == 4
     before = requests_and_needs(january)
-    dropped = haven.send_change(january, lines_json([("6", 1)]))
+    dropped = haven.send_change(january, [line("6", 1)])
     expect dropped.status() == 409 and dropped.text_at("code") == "has_losses"
     expect requests_and_needs(january) == before
 
-    haven.change(january, [("5", 0)])
+    haven.change(january, [line("5", 0)])
     expect haven.unmet(january) == "[]" and haven.awards(january, "lost") == [7]
     donate("5", 9)
     expect top_up(january) == [(2, "5", 4)]
@@ -1628,17 +1626,19 @@ test "a carried-over need counts once through every change, and comes back unles
     run_month(january, [(haven, "5", 10)])
     close(january)
     run_month(march, [])
-    for (body, unmet) in [
-      (size_5_json(15), 15),
-      (size_5_json(4), 10),
-      (size_5_json(4, withdraws_carried: true), 4),
-      (size_5_json(4), 10),
-      (size_5_json(0, withdraws_carried: true), 0),
-      (size_5_json(0), 10),
-      (lines_json([]), 10),
-      (size_5_json(12), 12),
-    ] {
-      expect haven.send_change(march, body).body == body and haven.lacks(march, 5) == unmet
+    changes: List<(List<SentLine>, Int)> = [
+      ([line("5", 15, "neither", withdraws: false)], 15),
+      ([line("5", 4, "neither", withdraws: false)], 10),
+      ([line("5", 4, "neither", withdraws: true)], 4),
+      ([line("5", 4, "neither", withdraws: false)], 10),
+      ([line("5", 0, "neither", withdraws: true)], 0),
+      ([line("5", 0, "neither", withdraws: false)], 10),
+      ([], 10),
+      ([line("5", 12, "neither", withdraws: false)], 12),
+    ]
+    for (lines, unmet) in changes {
+      expect haven.send_change(march, lines).body == lines_json(lines)
+      expect haven.lacks(march, 5) == unmet
       expect haven.awards(march, "past_shortfall").all(packs => packs == 10)
     }
 
@@ -1654,35 +1654,31 @@ test "a change has to say outright whether a withdrawn need stays withdrawn" {
     run_month(january, [(haven, "7", 10)])
     close(january)
     open_month(february)
-    withdrawal = `{"size":"7","packs":0,"withdraws_carried":true}`
+    withdrawal = line("7", 0, withdraws: true)
     for partner in [haven, manna] {
       // While the month is open, a withdrawal is replaced like any other line.
-      for body in [
-        `{"lines":[` + withdrawal + "]}",
-        lines_json([]),
-        `{"lines":[` + withdrawal + "]}",
-      ] {
-        expect partner.send_change(february, body).status() == 200
-      }
+      partner.change(february, [withdrawal])
+      partner.change(february, [])
+      partner.change(february, [withdrawal])
     }
 
     allocate(february)
     before = requests_and_needs(february)
-    for lines in [[("5", 3)], [("7", 2)]] {
-      refused = haven.send_change(february, lines_json(lines))
+    for lines in [[line("5", 3)], [line("7", 2)]] {
+      refused = haven.send_change(february, lines)
       expect refused.status() == 409 and refused.text_at("code") == "has_withdrawal"
       expect refused.text_at("error").contains("size 7")
     }
 
-    kept = `{"lines":[{"size":"5","packs":3},` + withdrawal + "]}"
-    expect haven.send_change(february, kept.replace("true", "null")).status() == 400
+    with_null = lines_json([line("5", 3), withdrawal]).replace("true", "null")
+    expect director().put(haven.path(february, "request"), with_null).status() == 400
     expect requests_and_needs(february) == before
 
     size_5 = `{"size":"5","unmet":3,"available":0,"to_buy":3}`
     size_7 = `{"size":"7","unmet":10,"available":0,"to_buy":10}`
-    expect haven.send_change(february, kept).status() == 200
+    haven.change(february, [line("5", 3), withdrawal])
     expect director().get("/shopping-list").json_at("items") == "[{size_5}]"
-    expect haven.send_change(february, kept.replace("true", "false")).status() == 200
+    haven.change(february, [line("5", 3), line("7", 0, withdraws: false)])
     expect director().get("/shopping-list").json_at("items") == "[{size_5},{size_7}]"
 
     // It carried nothing over, so its line withdrew nothing.
@@ -1697,8 +1693,8 @@ test "a need that's withdrawn after the allocation stays so, unless the month is
     run_month(january, [(haven, "5", 10)])
     close(january)
     run_month(february, [])
-    expect haven.send_change(february, size_5_json(0, withdraws_carried: true)).status() == 200
-    expect haven.send_change(february, lines_json([])).text_at("code") == "has_withdrawal"
+    haven.change(february, [line("5", 0, withdraws: true)])
+    expect haven.send_change(february, []).text_at("code") == "has_withdrawal"
 
     if is_reopened {
       expect act_on(february, "reopen").status() == 200
@@ -1718,7 +1714,7 @@ test "a change moves no packs, and leaves other agencies and months as they were
     close(january)
     run_month(february, [(haven, "5", 10), (manna, "5", 10), (oasis, "6", 3)])
     open_month(march)
-    haven.ask(march, [("4", 1)])
+    haven.ask(march, [line("4", 1)])
     for size in ["5", "6"] { donate(size, 5) }
 
     var views: List<Text> = ["/stock", "/months/{february}/reservations"]
@@ -1732,9 +1728,9 @@ test "a change moves no packs, and leaves other agencies and months as they were
     }
 
     before = views.map(path => director().get(path).body)
-    haven.change(february, [("5", 20), ("6", 5)])
+    haven.change(february, [line("5", 20), line("6", 5)])
     expect views.map(path => director().get(path).body) == before
-    haven.change(february, [("5", 6)])
+    haven.change(february, [line("5", 6)])
     expect views.map(path => director().get(path).body) == before
   })
 }
@@ -1747,21 +1743,25 @@ test "a late retry of a director's request doesn't undo its correction" {
       path = haven.path(month, "request")
       first = director().with_header("idempotency-key", "k1 of {month}")
       second = director().with_header("idempotency-key", "k2 of {month}")
-      expect first.put(path, size_5_json(20)).status() == 200
-      expect second.put(path, size_5_json(8)).status() == 200
+      expect first.put(path, lines_json([line("5", 20)])).status() == 200
+      expect second.put(path, lines_json([line("5", 8)])).status() == 200
 
-      retried = first.put(path, size_5_json(20))
-      expect retried.status() == 200 and retried.body == size_5_json(20)
-      expect first.put(path, size_5_json(9)).status() == 409
-      expect director().get(path).body == size_5_json(8)
+      retried = first.put(path, lines_json([line("5", 20)]))
+      expect retried.status() == 200
+        and retried.body == lines_json([line("5", 20, "neither", withdraws: false)])
+      expect first.put(path, lines_json([line("5", 9)])).status() == 409
+      expect director().get(path).body == lines_json([line("5", 8, "neither", withdraws: false)])
     }
 
     expect haven.lacks(january, 5) == 2
 
     (own, path) =
       (haven.client.with_header("idempotency-key", "k"), haven.path(february, "request"))
-    for packs in [5, 6] { expect own.put(path, size_5_json(packs)).status() == 200 }
-    expect director().get(path).body == size_5_json(6)
+    for packs in [5, 6] {
+      expect own.put(path, lines_json([line("5", packs)])).status() == 200
+    }
+
+    expect director().get(path).body == lines_json([line("5", 6, "neither", withdraws: false)])
   })
 }
 
@@ -1773,8 +1773,9 @@ test "a request that's sent twice at once under its key is saved once" {
 
     // One sender goes on to correct it, and the other's call may come after that.
     _ = simulate(only: [], () => tasks.map_index(2, i => {
-      expect keyed.put(haven.path(january, "request"), size_5_json(20)).body == size_5_json(20)
-      if i == 0 { haven.change(january, [("5", 8)]) }
+      expect keyed.put(haven.path(january, "request"), lines_json([line("5", 20)])).body
+        == lines_json([line("5", 20, "neither", withdraws: false)])
+      if i == 0 { haven.change(january, [line("5", 8)]) }
     }))
 
     expect haven.awards(january, "requested") == [8] and haven.lacks(january, 5) == 2
@@ -1787,7 +1788,7 @@ test "a request that's lowered at the moment of a top-up never holds more than i
     (haven, _, _) = month_with_latecomer()
     donate("5", 8)
     statuses = simulate(only: [], () => tasks.map_index(2, i => match i {
-      0 => haven.send_change(january, size_5_json(7)).status()
+      0 => haven.send_change(january, [line("5", 7)]).status()
       else => act_on(january, "top-up").status()
     }))
 
@@ -1804,7 +1805,7 @@ test "a change at the moment of closing is either counted or refused" {
   with_server(() => {
     (haven, _, _) = month_with_latecomer()
     statuses = simulate(only: [], () => tasks.map_index(2, i => match i {
-      0 => haven.send_change(january, size_5_json(20)).status()
+      0 => haven.send_change(january, [line("5", 20)]).status()
       else => act_on(january, "close").status()
     }))
 
@@ -1817,7 +1818,7 @@ test "a change is saved whole or not at all, whatever fails" {
   set_time_limit(5m)
   with_server(() => {
     (haven, _, _) = month_with_latecomer()
-    reply = simulate(() => haven.send_change(january, size_5_json(20)))
+    reply = simulate(() => haven.send_change(january, [line("5", 20)]))
 
     state = (
       haven.client.get(haven.path(january, "request")).int_at("lines.0.packs"),
@@ -1830,7 +1831,7 @@ test "a change is saved whole or not at all, whatever fails" {
 
 // ## Giving back some packs
 
-fn Partner.give_back(self, month: Str, lines: [(Str, Int)]) -> Reply {
+fn Partner.give_back(self, month: Str, lines: [SentLine]) -> Reply {
   director().post(@path(month, "release"), lines_json(lines))
 }
 
@@ -1839,13 +1840,13 @@ test "a release with lines returns just those packs, once for its key" {
     haven = add_partner("Haven")
     for size in ["5", "6"] { donate(size, 10) }
     open_month(january)
-    haven.ask(january, [("5", 10), ("6", 10)])
+    haven.ask(january, [line("5", 10), line("6", 10)])
     allocate(january)
-    expect pick_up(director(), haven, january, [("5", 1)]).status() == 201
+    expect pick_up(director(), haven, january, [line("5", 1)]).status() == 201
 
     keyed = director().with_header("idempotency-key", "two too many")
     for _ in 0..2 {
-      reply = keyed.post(haven.path(january, "release"), lines_json([("6", 2)]))
+      reply = keyed.post(haven.path(january, "release"), lines_json([line("6", 2)]))
       expect reply.status() == 200
       expect reply.json_at("reservations")
         == `[{"agency_id":1,"size":"5","allocated":10,"collected":1,"returned":0,"lost":0,"waiting":9},`
@@ -1868,11 +1869,11 @@ test "a mistyped request is lowered to what it holds, and the rest is given back
     donate("5", 22)
     run_month(january, [(haven, "5", 100), (manna, "5", 10)])
     expect haven.awards(january, "exact") == [20] and manna.awards(january, "exact") == [2]
-    expect pick_up(director(), manna, january, [("5", 1)]).status() == 201
+    expect pick_up(director(), manna, january, [line("5", 1)]).status() == 201
 
-    expect haven.send_change(january, size_5_json(10)).status() == 409
-    haven.change(january, [("5", 20)])
-    expect haven.give_back(january, [("5", 10)]).status() == 200
+    expect haven.send_change(january, [line("5", 10)]).status() == 409
+    haven.change(january, [line("5", 20)])
+    expect haven.give_back(january, [line("5", 10)]).status() == 200
     expect top_up(january) == [(2, "5", 8)] and in_stock("5", "available") == 2
     expect haven.allocation(january).int_at("reservations.0.waiting") == 10
     expect haven.unmet(january) == "[]" and manna.unmet(january) == "[]"
@@ -1887,33 +1888,33 @@ test "only a director gives back packs that are waiting, and a short line is sti
     before = views.map(path => director().get(path).body)
 
     for packs in [7, Int.max_value()] {
-      refused = haven.give_back(january, [("5", packs)])
+      refused = haven.give_back(january, [line("5", packs)])
       expect refused.status() == 409 and refused.text_at("code") == "not_reserved"
     }
 
-    partly_waiting = haven.give_back(january, [("5", 1), ("7", 1)])
+    partly_waiting = haven.give_back(january, [line("5", 1), line("7", 1)])
     expect partly_waiting.status() == 409 and partly_waiting.text_at("error").contains("size 7")
-    expect haven.give_back(february, [("5", 1)]).text_at("code") == "wrong_status"
-    expect haven.give_back(march, [("5", 1)]).status() == 404
+    expect haven.give_back(february, [line("5", 1)]).text_at("code") == "wrong_status"
+    expect haven.give_back(march, [line("5", 1)]).status() == 404
 
     release = haven.path(january, "release")
     for body in [
       lines_json([]),
       `{"lines":null}`,
-      lines_json([("5", 0)]),
-      lines_json([("5", 1), ("5", 1)]),
+      lines_json([line("5", 0)]),
+      lines_json([line("5", 1), line("5", 1)]),
       `{"line":[{"size":"5","packs":2}]}`,
     ] {
       expect director().post(release, body).status() == 400
     }
 
     for (caller, status) in [(vi, 403), (haven.client, 403), (manna.client, 404)] {
-      expect caller.post(release, lines_json([("5", 2)])).status() == status
+      expect caller.post(release, lines_json([line("5", 2)])).status() == status
     }
 
     expect views.map(path => director().get(path).body) == before
 
-    expect haven.give_back(january, [("5", 2)]).status() == 200
+    expect haven.give_back(january, [line("5", 2)]).status() == 200
     donate("5", 20)
     expect top_up(january) == [(1, "5", 4), (2, "5", 4)] and in_stock("5", "available") == 14
     expect haven.allocation(january).json_at("reservations")
@@ -1926,8 +1927,8 @@ test "of a pickup and a release of the same packs at once, exactly one is saved"
   with_server(() => {
     haven = partner_with_packs_waiting()
     statuses = simulate(only: [], () => tasks.map_index(2, i => match i {
-      0 => haven.give_back(march, [("5", 6)]).status()
-      else => pick_up(director(), haven, march, [("5", 6)]).status()
+      0 => haven.give_back(march, [line("5", 6)]).status()
+      else => pick_up(director(), haven, march, [line("5", 6)]).status()
     }))
 
     expect statuses is [200, 409] | [409, 201]
@@ -1941,7 +1942,7 @@ test "of a pickup and a release of the same packs at once, exactly one is saved"
 test "a void, a closing or a top-up that's sent fields is refused" {
   with_server(() => {
     (haven, _, _) = month_with_latecomer()
-    expect pick_up(director(), haven, january, [("5", 5)]).status() == 201
+    expect pick_up(director(), haven, january, [line("5", 5)]).status() == 201
     voiding = haven.path(january, "pickups/{haven.last_pickup(january)}/void")
 
     expect director().post(voiding, `{"packs": 2}`).status() == 400
@@ -1958,8 +1959,6 @@ test "a void, a closing or a top-up that's sent fields is refused" {
 
 // Neighbors, so that substitutes compete for them.
 const drawn_sizes = [5, 6, 7]
-
-data SentLine is Json { size: Text, packs: Int, substitute: Text, withdraws_carried: Bool? }
 
 fn enter_drawn_stock(edit model: Ledger, edit rng: Rng, most: Int = 14) {
   for size in drawn_sizes {
@@ -1985,20 +1984,13 @@ fn Partner.draw_lines(self, edit rng: Rng) -> List<ledger.Line> {
   lines
 }
 
-fn request_json(lines: [ledger.Line]) -> Text {
-  sent = lines.map(line => SentLine {
-    size: "{line.size}",
-    packs: line.packs,
-    substitute: line.substitute,
-    withdraws_carried: line.withdraws,
-  })
-
-  json.object().put("lines", sent).finish()
+fn as_sent(drawn: [ledger.Line]) -> List<SentLine> {
+  drawn.map(each => line("{each.size}", each.packs, each.substitute, each.withdraws))
 }
 
 fn Partner.send_drawn_request(self, month: Str, edit rng: Rng) -> List<ledger.Line> {
   lines = @draw_lines(edit rng)
-  expect @send_request(month, request_json(lines)).status() == 200
+  @ask(month, as_sent(lines))
   lines
 }
 
@@ -2015,7 +2007,7 @@ fn Partner.send_drawn_change(
   lines = @draw_lines(edit rng).filter(line => redrawn.has(line.size))
     + asked.filter(line => line.agency == @id and not redrawn.has(line.size))
   is_saved = model.change_request(@id, lines)
-  expect @send_change(month, request_json(lines)).status() == if is_saved { 200 } else { 409 }
+  expect @send_change(month, as_sent(lines)).status() == if is_saved { 200 } else { 409 }
   if is_saved { asked = asked.filter(line => line.agency != @id) + lines }
 }
 
@@ -2023,7 +2015,7 @@ fn expect_award_for_each(asked: [ledger.Line], model: Ledger, month: Str, partne
   for partner in partners {
     lines = asked.filter(line => line.agency == partner.id).sorted_by(line => line.size)
     saved = lines.map(line => ledger.Line { ..line, withdraws: line.withdraws else false })
-    expect partner.client.get(partner.path(month, "request")).body == request_json(saved)
+    expect partner.client.get(partner.path(month, "request")).body == lines_json(as_sent(saved))
     got = partner.allocation(month)
     expect got.int_at("awards.size") == lines.size
     for line in lines {
@@ -2046,7 +2038,7 @@ fn Partner.void_drawn_pickup(self, month: Str, edit model: Ledger, edit rng: Rng
 fn Partner.lose_drawn_packs(self, month: Str, edit model: Ledger, edit rng: Rng) {
   (size, packs) = (drawn_sizes[rng.below(3)], 1 + rng.below(4))
   is_saved = model.lose(@id, size, packs)
-  expect @lose(month, [("{size}", packs)]).status() == if is_saved { 201 } else { 409 }
+  expect @lose(month, [line("{size}", packs)]).status() == if is_saved { 201 } else { 409 }
 }
 
 fn Partner.release_too(self, month: Str, edit model: Ledger) {
@@ -2059,8 +2051,7 @@ fn Partner.give_back_drawn_packs(self, month: Str, edit model: Ledger, edit rng:
   rng.shuffle(edit shuffled)
   lines = shuffled[..1 + rng.below(2)].map(size => (size, 1 + rng.below(3)))
   is_saved = model.give_back(@id, lines)
-  names = lines.map(((size, _)) => "{size}")
-  sent = List.filled_by(lines.size, at => (names[at][..], lines[at].1))
+  sent = lines.map(((size, packs)) => line("{size}", packs))
   expect @give_back(month, sent).status() == if is_saved { 200 } else { 409 }
   expect @is_released(month) == model.is_released(@id)
 }
@@ -2142,7 +2133,7 @@ test "over several months, the server agrees with a plain ledger" (seed: u64) {
         (partner, size, packs) =
           (partners[rng.below(3)], drawn_sizes[rng.below(3)], 1 + rng.below(4))
         is_saved = model.pick_up(partner.id, size, packs)
-        expect pick_up(director(), partner, month, [("{size}", packs)]).status()
+        expect pick_up(director(), partner, month, [line("{size}", packs)]).status()
           == if is_saved { 201 } else { 409 }
         if rng.below(3) == 0 { partner.void_drawn_pickup(month, edit model, edit rng) }
         if rng.below(2) == 0 { partner.lose_drawn_packs(month, edit model, edit rng) }
@@ -2171,8 +2162,8 @@ test "an agency sees none of another's allocation or pickups" {
     (haven, manna) = (add_partner("Haven"), add_partner("Manna"))
     donate("5", 5)
     run_month(march, [(haven, "5", 10)])
-    expect pick_up(director(), haven, march, [("5", 1)]).status() == 201
-    expect pick_up(director(), manna, march, [("5", 1)]).text_at("code") == "not_reserved"
+    expect pick_up(director(), haven, march, [line("5", 1)]).status() == 201
+    expect pick_up(director(), manna, march, [line("5", 1)]).text_at("code") == "not_reserved"
 
     expect manna.allocation(march).body
       == `{"awards":[],"reservations":[],"unmet":[],"released":false}`
@@ -2191,15 +2182,15 @@ test "while a month is open, no reply to an agency depends on another's request"
     (haven, manna) = (add_partner("Haven"), add_partner("Manna"))
     donate("5", 10)
     open_month(march)
-    manna.ask(march, [("5", 4)])
+    manna.ask(march, [line("5", 4)])
     _ = worlds.secretly(
       owner: haven.client,
       outsiders: [manna.client, anonymous()],
-      () => haven.send_request(march, lines_json([("5", 37), ("6", 2)])),
+      () => haven.send_request(march, [line("5", 37), line("6", 2)]),
     )
     expect manna.client.get(haven.path(march, "request")).status() == 404
     expect manna.client.put(haven.path(march, "request"), lines_json([])).status() == 404
-    manna.ask(march, [("5", 6)])
+    manna.ask(march, [line("5", 6)])
   })
 }
 
@@ -2208,22 +2199,22 @@ data Change { method: Text, pattern: Text, body: Text }
 // A director's call to each route that changes something, in an order in which they all succeed.
 fn every_change() -> List<Change> {
   (month, agency) = ("/months/:month", "/months/:month/agencies/:agency_id")
-  one_pack = lines_json([("5", 1)])
+  one_pack = lines_json([line("5", 1)])
   listed: List<(Text, Text, Text)> = [
     ("POST", "/agencies", agency_json("Haven", "Delray")),
     ("PUT", "/agencies/:id", agency_json("Haven", "Osborn")),
     ("POST", "/accounts", `{"name":"vi","role":"volunteer"}`),
     ("POST", "/accounts/:id/token", `{}`),
     ("DELETE", "/accounts/:id/token", `{}`),
-    ("POST", "/stock/entries", packs_json("5", 12)),
+    ("POST", "/stock/entries", entry_json("5", 12)),
     ("POST", "/months", month_json(january)),
     ("DELETE", month, `{}`),
     ("POST", "/months", month_json(january)),
-    ("PUT", "{agency}/request", size_5_json(5)),
+    ("PUT", "{agency}/request", lines_json([line("5", 5)])),
     ("POST", "{month}/allocate", `{}`),
     ("POST", "{month}/reopen", `{}`),
     ("POST", "{month}/allocate", `{}`),
-    ("PUT", "{agency}/request", size_5_json(8)),
+    ("PUT", "{agency}/request", lines_json([line("5", 8)])),
     ("POST", "{month}/top-up", `{}`),
     ("POST", "{agency}/pickups", one_pack),
     ("POST", "{agency}/pickups/:pickup_id/void", `{}`),
@@ -2312,8 +2303,8 @@ test "however late a director's call is retried under its key, it changes nothin
 test "a request is refused if its token ends before it runs, and otherwise isn't" {
   (role, method, path, body) = each(
     (Role.agency, "GET", "/me", `{}`),
-    (Role.agency, "PUT", "/months/2027-12/agencies/1/request", `{"lines":[]}`),
-    (Role.volunteer, "POST", "/stock/entries", `{"size":"5","packs":1}`),
+    (Role.agency, "PUT", "/months/2027-12/agencies/1/request", lines_json([])),
+    (Role.volunteer, "POST", "/stock/entries", entry_json("5", 1)),
     (Role.director, "POST", "/accounts", `{"name":"al","role":"director"}`),
   )
   (ending, is_own_token) = (each("DELETE", "POST"), each(true, false))
@@ -2345,7 +2336,7 @@ test "of two directors who dismiss each other at once, exactly one succeeds" {
 test "a caller who sends slowly doesn't hold up another's change" {
   with_december_open(() => {
     haven = add_partner("Haven")
-    (path, body) = (haven.path("2027-12", "request"), lines_json([("5", 1)]))
+    (path, body) = (haven.path("2027-12", "request"), lines_json([line("5", 1)]))
     reply = call_slowly(haven.client, "PUT", path, body, () => allocate("2027-12"))
     expect reply.text_at("code") == "wrong_status"
   })
@@ -2409,7 +2400,7 @@ test "the database refuses a reservation that isn't what the agency was awarded"
 
 test "the database refuses totals that differ from the stock entries and the pickups" {
   with_server(() => {
-    expect pick_up(director(), partner_with_packs_waiting(), march, [("4", 3)]).status() == 201
+    expect pick_up(director(), partner_with_packs_waiting(), march, [line("4", 3)]).status() == 201
     expect is_refused("update stock set on_hand = on_hand + 1", "on_hand_adds_up")
     expect is_refused("update stock set on_hand = 16 where size = 'size_4'", "on_hand_adds_up")
     expect is_refused(
@@ -2433,7 +2424,7 @@ test "the database refuses totals that differ from the stock entries and the pic
 
 test "the database refuses a void pickup whose packs aren't both on hand and waiting" {
   with_server(() => {
-    expect pick_up(director(), partner_with_packs_waiting(), march, [("4", 3)]).status() == 201
+    expect pick_up(director(), partner_with_packs_waiting(), march, [line("4", 3)]).status() == 201
     expect is_refused(
       "with undone as (update reservation set collected = 0) update pickup set voided_by = 1",
       "on_hand_adds_up",
@@ -2534,7 +2525,7 @@ test "the database refuses a loss that doesn't add just its packs to the agency'
 
 test "the database refuses lost packs that aren't on an award of that size" {
   with_server(() => {
-    expect partner_with_packs_waiting().lose(march, [("5", 3)]).status() == 201
+    expect partner_with_packs_waiting().lose(march, [line("5", 3)]).status() == 201
     rule = "lost_packs_match_awards"
     expect is_refused("update award set lost_exact = 4 where size = 'size_5'", rule)
     expect is_refused("update award set lost_exact = 2 where size = 'size_5'", rule)
@@ -2557,7 +2548,7 @@ test "a change of request isn't saved if it would leave a need miscounted" {
     (_, manna, _) = short_month()
     expect not is_refused("update unmet_need set packs = 7 where agency_id = 1", "any rule")
     before = requests_and_needs(january)
-    expect manna.send_change(january, size_5_json(20)).status() == 500
+    expect manna.send_change(january, [line("5", 20)]).status() == 500
     expect requests_and_needs(january) == before
   })
 }
@@ -2580,17 +2571,17 @@ fn set_up_agency(name: Str) -> Customer {
   run_month(own_month, [(partner, "5", 20)])
   expect act_on(own_month, "reopen").status() == 200
   allocate(own_month)
-  expect pick_up(director(), partner, own_month, [("5", 1)]).status() == 201
+  expect pick_up(director(), partner, own_month, [line("5", 1)]).status() == 201
   expect void(director(), partner, own_month, partner.last_pickup(own_month)).status() == 200
-  expect pick_up(director(), partner, own_month, [("5", 2)]).status() == 201
-  expect partner.lose(own_month, [("5", 1)]).status() == 201
+  expect pick_up(director(), partner, own_month, [line("5", 2)]).status() == 201
+  expect partner.lose(own_month, [line("5", 1)]).status() == 201
   donate("5", 2)
   expect top_up(own_month) == [(partner.id, "5", 2)]
-  expect partner.give_back(own_month, [("5", 1)]).status() == 200
-  partner.change(own_month, [("5", 15)])
+  expect partner.give_back(own_month, [line("5", 1)]).status() == 200
+  partner.change(own_month, [line("5", 15)])
   expect partner.release(own_month).status() == 200
   close(own_month)
-  partner.ask("2027-12", [("6", 3)])
+  partner.ask("2027-12", [line("6", 3)])
   for leaf in ["request", "allocation", "pickups"] {
     expect partner.client.get(partner.path(own_month, leaf)).status() == 200
   }
