@@ -23,6 +23,15 @@ with Keys, KeyChecks =
 
 fn with_server(scene: fn()) { test_db.run(main, database.Migrations.steps, scene) }
 
+// Starts the server on a database that has `rows`, and hasn't yet run the first migration whose SQL
+// has these words, or any later one.
+fn with_server_upgraded(words: Str, rows: Sql, scene: fn()) {
+  steps = database.Migrations.steps
+  first_new = steps.find_where(step => step.statement().opening().contains(words))
+    else panic("no migration has those words")
+  test_db.run(main, steps[..first_new], inserts: [rows], scene)
+}
+
 // ## Accounts
 
 fn with_token(name: Str, token: Str) -> TestClient {
@@ -30,6 +39,13 @@ fn with_token(name: Str, token: Str) -> TestClient {
 }
 
 fn director() -> TestClient { with_token("director", admin_token) }
+
+fn with_key(client: TestClient, key: Str) -> TestClient {
+  client.with_header("idempotency-key", key)
+}
+
+// What a director sees at each path, to compare before and after a call.
+fn seen_at(paths: [Text]) -> List<Text> { paths.map(path => director().get(path).body) }
 
 fn add_account(name: Str, role: Role, agency_id: Int? = none) -> TestClient {
   body = json.object().put("name", name).put("role", role).put("agency_id", agency_id).finish()
@@ -96,12 +112,11 @@ test "the admin's token can't be issued or revoked, since it's a setting" {
 }
 
 test "an upgrade ends a token that was stored for the admin, and no other" {
-  earlier_steps = database.Migrations.steps[..22]
   tokens: Sql = """
     update account set token_hash = sha256('spare');
     insert into account (name, role, token_hash) values ('deputy', 'director', sha256('own'))
     """
-  test_db.run(main, earlier_steps, inserts: [tokens], () => {
+  with_server_upgraded("admin_has_no_stored_token", tokens, () => {
     expect with_token("deputy", "spare").get("/me").status() == 401
     expect with_token("deputy", "own").get("/me").text_at("name") == "deputy"
     expect director().get("/me").text_at("name") == "admin"
@@ -121,7 +136,7 @@ fn agency_json(name: Str, neighborhood: Str) -> Text {
 // An agency, and someone who is signed in for it.
 data Partner { id: Int, client: TestClient }
 
-fn add_partner(name: Str, neighborhood: Str = "Corktown") -> Partner {
+fn add_partner(name: Str, neighborhood: Str = "Osborn") -> Partner {
   id = director().post("/agencies", agency_json(name, neighborhood)).int_at("id")
   Partner { id, client: add_account(name, :agency, id) }
 }
@@ -316,7 +331,7 @@ test "an agency's own request keeps no idempotency key, so it can't fill the dat
     haven = add_partner("Haven")
     open_month(march)
     for key in 0..3 {
-      keyed = haven.client.with_header("idempotency-key", "try {key}")
+      keyed = with_key(haven.client, "try {key}")
       expect keyed.put(haven.path(march, "request"), lines_json([line("5", 1)])).status() == 200
     }
 
@@ -339,10 +354,7 @@ test "a scarce size is shared, a neighbor fills a gap, and the packs are reserve
     (haven, manna) = (add_partner("Haven"), add_partner("Manna"))
     donate("5", 15)
     donate("6", 20)
-    open_month(march)
-    manna.ask(march, [line("5", 10)])
-    haven.ask(march, [line("5", 20, "larger"), line("6", 3)])
-    allocate(march)
+    run_month(march, [(manna, [line("5", 10)]), (haven, [line("5", 20, "larger"), line("6", 3)])])
 
     got = haven.allocation(march)
     expect got.int_at("awards.0.exact") == 10 and got.int_at("awards.0.larger") == 10
@@ -406,9 +418,7 @@ fn partner_with_packs_waiting() -> Partner {
   haven = add_partner("Haven")
   donate("4", 20)
   donate("5", 10)
-  open_month(march)
-  haven.ask(march, [line("4", 4), line("5", 10)])
-  allocate(march)
+  run_month(march, [(haven, [line("4", 4), line("5", 10)])])
   haven
 }
 
@@ -428,7 +438,7 @@ test "an agency collects its packs over several visits, and no more than those" 
     expect pick_up(vi, haven, march, [line("5", 4), line("4", 4)]).status() == 201
     expect in_stock("5", "on_hand") == 0 and in_stock("4", "on_hand") == 16
 
-    history = haven.client.get(haven.path(march, "pickups"))
+    history = haven.pickups(march)
     expect history.int_at("items.size") == 3
     expect history.int_at("items.0.recorded_by") == vi.get("/me").int_at("id")
   })
@@ -456,7 +466,7 @@ test "a pickup that's retried under its key counts once, whatever failed the fir
   set_time_limit(5m)
   with_server(() => {
     haven = partner_with_packs_waiting()
-    vi = add_account("vi", :volunteer).with_header("idempotency-key", "first visit")
+    vi = with_key(add_account("vi", :volunteer), "first visit")
     _ = simulate(() => pick_up(vi, haven, march, [line("5", 3)]))
     expect pick_up(vi, haven, march, [line("5", 3)]).int_at("reservations.1.collected") == 3
     expect in_stock("5", "on_hand") == 7 and in_stock("5", "reserved") == 7
@@ -466,7 +476,7 @@ test "a pickup that's retried under its key counts once, whatever failed the fir
 test "a pickup that's sent twice at once under its key counts once" {
   with_server(() => {
     haven = partner_with_packs_waiting()
-    vi = add_account("vi", :volunteer).with_header("idempotency-key", "first visit")
+    vi = with_key(add_account("vi", :volunteer), "first visit")
     expect tasks.map_index(2, _ => pick_up(vi, haven, march, [line("5", 3)]).status()) == [201, 201]
     expect in_stock("5", "on_hand") == 7
   })
@@ -603,21 +613,21 @@ test "of a request and its month's deletion at once, exactly one is saved" {
 
 // ## Shortfalls
 
-// Opens a month, takes one request for each (partner, size, packs), and allocates it.
-fn run_month(month: Str, asked: [(Partner, Str, Int)]) {
+// Opens a month, takes each partner's request, and allocates it.
+fn run_month(month: Str, requests: [(Partner, List<SentLine>)]) {
   open_month(month)
-  for (partner, size, packs) in asked { partner.ask(month, [line(size, packs)]) }
+  for (partner, lines) in requests { partner.ask(month, lines) }
   allocate(month)
 }
 
 test "an agency that went short in one size gets extra weight in the next" {
   with_server(() => {
     (haven, manna) = (add_partner("Haven"), add_partner("Manna"))
-    run_month(march, [(manna, "4", 10)])
+    run_month(march, [(manna, [line("4", 10)])])
     close(march)
 
     donate("5", 25)
-    run_month(april, [(haven, "5", 20), (manna, "5", 20)])
+    run_month(april, [(haven, [line("5", 20)]), (manna, [line("5", 20)])])
     expect haven.allocation(april).int_at("awards.0.exact") == 10
     expect manna.allocation(april).int_at("awards.0.exact") == 15
     expect manna.allocation(april).int_at("awards.0.past_shortfall") == 10
@@ -628,8 +638,8 @@ test "a need counts once however often it's requested, and gets no packs unless 
   with_server(() => {
     haven = add_partner("Haven")
     for month in [march, april, "2027-05"] {
-      run_month(month, [(haven, "6", 10)])
-      expect haven.allocation(month).json_at("unmet") == `[{"size":"6","packs":10}]`
+      run_month(month, [(haven, [line("6", 10)])])
+      expect haven.unmet(month) == `[{"size":"6","packs":10}]`
       close(month)
     }
 
@@ -639,7 +649,7 @@ test "a need counts once however often it's requested, and gets no packs unless 
       == `{"awards":[],"reservations":[],"unmet":[{"size":"6","packs":10}],"released":false}`
     close("2027-12")
 
-    run_month("2028-01", [(haven, "6", 10)])
+    run_month("2028-01", [(haven, [line("6", 10)])])
     filled = haven.allocation("2028-01")
     expect filled.int_at("awards.0.past_shortfall") == 10 and filled.int_at("awards.0.exact") == 10
     expect filled.int_at("unmet.size") == 0
@@ -650,7 +660,7 @@ test "packs that weren't collected aren't a shortfall" {
   with_server(() => {
     haven = partner_with_packs_waiting()
     close(march)
-    run_month(april, [(haven, "5", 1)])
+    run_month(april, [(haven, [line("5", 1)])])
     expect haven.allocation(april).int_at("awards.0.past_shortfall") == 0
   })
 }
@@ -658,15 +668,11 @@ test "packs that weren't collected aren't a shortfall" {
 test "a need is dropped when the agency withdraws it, and not just by asking for none" {
   with_server(() => {
     haven = add_partner("Haven")
-    open_month(march)
-    haven.ask(march, [line("3", 2), line("4", 10)])
-    allocate(march)
+    run_month(march, [(haven, [line("3", 2), line("4", 10)])])
     close(march)
 
-    open_month(april)
-    haven.ask(april, [line("3", 0), line("4", 0, withdraws: true)])
-    allocate(april)
-    expect haven.allocation(april).json_at("unmet") == `[{"size":"3","packs":2}]`
+    run_month(april, [(haven, [line("3", 0), line("4", 0, withdraws: true)])])
+    expect haven.unmet(april) == `[{"size":"3","packs":2}]`
     expect haven.allocation(april).int_at("awards.0.past_shortfall") == 12
   })
 }
@@ -678,7 +684,7 @@ test "the director sees unmet need by size and by neighborhood, however that's t
     (haven, manna) = (add_partner("Haven", "Delray"), add_partner("Manna", "Corktown"))
     oasis = add_partner("Oasis", "corktown ")
     donate("5", 10)
-    run_month(march, [(haven, "5", 10), (manna, "5", 10), (oasis, "6", 3)])
+    run_month(march, [(haven, [line("5", 10)]), (manna, [line("5", 10)]), (oasis, [line("6", 3)])])
 
     report = director().get("/months/{march}/unmet-need")
     expect report.int_at("packs") == 13 and report.int_at("neighborhoods.size") == 2
@@ -698,9 +704,9 @@ test "the shopping list is the latest unmet need, less what's on the shelf" {
   with_server(() => {
     haven = add_partner("Haven")
     expect director().get("/shopping-list").body == `{"items":[]}`
-    run_month(march, [(haven, "6", 10)])
+    run_month(march, [(haven, [line("6", 10)])])
     close(march)
-    run_month(april, [(haven, "6", 12)])
+    run_month(april, [(haven, [line("6", 12)])])
 
     donate("6", 5)
     expect director().get("/shopping-list").body
@@ -713,12 +719,13 @@ test "the shopping list is the latest unmet need, less what's on the shelf" {
 
 // ## Voiding a pickup
 
-// Allocates January, with all 20 packs of size 5 split between two agencies that asked for 10 each.
-fn usual_month() -> (Partner, Partner) {
-  (haven, manna) = (add_partner("Haven"), add_partner("Manna"))
-  donate("5", 20)
-  run_month(january, [(haven, "5", 10), (manna, "5", 10)])
-  (haven, manna)
+// Allocates January, with this many packs of size 5 on hand. There are three agencies, and the
+// first `asking` of them each ask for 10.
+fn usual_month(on_hand: Int = 12, asking: Int = 2) -> (Partner, Partner, Partner) {
+  partners = ["Haven", "Manna", "Oasis"].map(name => add_partner(name))
+  donate("5", on_hand)
+  run_month(january, partners[..asking].map(partner => (partner, [line("5", 10)])))
+  (partners[0], partners[1], partners[2])
 }
 
 fn Partner.pickups(self, month: Str) -> Reply { @client.get(@path(month, "pickups")) }
@@ -734,7 +741,7 @@ fn void(volunteer: TestClient, partner: Partner, month: Str, pickup_id: Int) -> 
 
 test "a void pickup stays listed, and its packs are waiting again" {
   with_server(() => {
-    ((haven, manna), vi) = (usual_month(), add_account("vi", :volunteer))
+    ((haven, manna, _), vi) = (usual_month(on_hand: 20), add_account("vi", :volunteer))
     expect pick_up(vi, haven, january, [line("5", 10)]).status() == 201
     mistyped = haven.last_pickup(january)
     expect void(vi, manna, january, mistyped).status() == 404
@@ -772,9 +779,9 @@ test "one line of a visit is voided by itself, and shows who voided it" {
 
 test "a pickup isn't found under another month, whatever that month's status" {
   with_server(() => {
-    (haven, _) = usual_month()
+    (haven, _, _) = usual_month(on_hand: 20)
     close(january)
-    run_month(march, [(haven, "5", 10)])
+    run_month(march, [(haven, [line("5", 10)])])
     open_month(april)
     expect pick_up(director(), haven, march, [line("5", 1)]).status() == 201
     id = haven.last_pickup(march)
@@ -820,7 +827,7 @@ fn Partner.unmet(self, month: Str) -> Text { @allocation(month).json_at("unmet")
 
 test "lost packs are written off, bought again and remembered once" {
   with_server(() => {
-    (haven, manna) = usual_month()
+    (haven, manna, _) = usual_month(on_hand: 20)
     expect pick_up(director(), haven, january, [line("5", 10)]).status() == 201
     reply = manna.lose(january, [line("5", 4)])
     expect reply.status() == 201
@@ -838,7 +845,7 @@ test "lost packs are written off, bought again and remembered once" {
     expect director().get("/shopping-list").int_at("items.0.to_buy") == 4
 
     donate("5", 12)
-    run_month(february, [(haven, "5", 10), (manna, "5", 10)])
+    run_month(february, [(haven, [line("5", 10)]), (manna, [line("5", 10)])])
     awards = director().get("/months/{february}/awards")
     expect awards.int_at("items.1.past_shortfall") == 4
     expect awards.int_at("items.0.exact") == 5 and awards.int_at("items.1.exact") == 7
@@ -850,13 +857,11 @@ test "lost packs are written off, bought again and remembered once" {
 test "packs that are lost again after being requested again still count once" {
   (withdraws, left) = each((false, 7), (true, 4))
   with_server(() => {
-    (haven, _) = usual_month()
+    (haven, _, _) = usual_month(on_hand: 20)
     expect haven.lose(january, [line("5", 7)]).status() == 201
     close(january)
 
-    open_month(march)
-    haven.ask(march, [line("5", 4, withdraws: withdraws)])
-    allocate(march)
+    run_month(march, [(haven, [line("5", 4, withdraws: withdraws)])])
     expect haven.lose(march, [line("5", 4)]).status() == 201
     expect haven.allocation(march).int_at("unmet.0.packs") == left
   })
@@ -873,9 +878,7 @@ test "losses fall on a size down, then a size up, and last on the size itself" {
   with_server(() => {
     haven = add_partner("Haven")
     donate("5", 12)
-    open_month(january)
-    haven.ask(january, [line("4", 4, "larger"), line("5", 5), line("6", 3, "smaller")])
-    allocate(january)
+    run_month(january, [(haven, [line("4", 4, "larger"), line("5", 5), line("6", 3, "smaller")])])
     if collected > 0 {
       expect pick_up(director(), haven, january, [line("5", collected)]).status() == 201
     }
@@ -893,10 +896,10 @@ test "losses fall on a size down, then a size up, and last on the size itself" {
 
 test "only a director records a loss, of packs that are waiting, and a refusal changes nothing" {
   with_server(() => {
-    ((haven, manna), vi) = (usual_month(), add_account("vi", :volunteer))
+    ((haven, manna, _), vi) = (usual_month(on_hand: 20), add_account("vi", :volunteer))
     open_month(march)
     views: List<Text> = ["/stock", "/stock/entries", manna.path(january, "allocation")]
-    before = views.map(path => director().get(path).body)
+    before = seen_at(views)
 
     for packs in [11, Int.max_value()] {
       expect manna.lose(january, [line("5", packs)]).status() == 409
@@ -914,7 +917,7 @@ test "only a director records a loss, of packs that are waiting, and a refusal c
         == status
     }
 
-    expect views.map(path => director().get(path).body) == before
+    expect seen_at(views) == before
     close(january)
     expect manna.lose(january, [line("5", 1)]).text_at("code") == "wrong_status"
   })
@@ -923,7 +926,7 @@ test "only a director records a loss, of packs that are waiting, and a refusal c
 test "a loss that's sent twice at once under its key makes one stock entry for each line" {
   with_server(() => {
     haven = partner_with_packs_waiting()
-    keyed = director().with_header("idempotency-key", "the leak")
+    keyed = with_key(director(), "the leak")
     body = lines_json([line("4", 1), line("5", 3)], note: "Roof leak")
     expect tasks.map_index(2, _ => keyed.post(haven.path(march, "losses"), body).status())
       == [201, 201]
@@ -938,7 +941,7 @@ test "a loss that's sent twice at once under its key makes one stock entry for e
 
 test "reopening a month leaves its lost packs written off, and works out its needs afresh" {
   with_server(() => {
-    (haven, manna) = usual_month()
+    (haven, manna, _) = usual_month(on_hand: 20)
     expect manna.lose(january, [line("5", 4)]).status() == 201
     expect act_on(january, "reopen").status() == 200
     expect in_stock("5", "on_hand") == 16 and in_stock("5", "available") == 16
@@ -986,7 +989,7 @@ const month_from_before_losses: Sql = """
   """
 
 test "a month that's under way at the upgrade can be put right" {
-  test_db.run(main, database.Migrations.steps[..23], inserts: [month_from_before_losses], () => {
+  with_server_upgraded("add voided_by", month_from_before_losses, () => {
     haven = Partner { id: 1, client: director() }
     expect haven.allocation(january).json_at("reservations.0")
       == `{"agency_id":1,"size":"5","allocated":10,"collected":3,"returned":0,"lost":0,"waiting":7}`
@@ -1027,7 +1030,7 @@ const months_from_before_top_ups: Sql = """
   """
 
 test "an upgrade leaves each recorded loss on the line where it fell" {
-  test_db.run(main, database.Migrations.steps[..37], inserts: [months_from_before_top_ups], () => {
+  with_server_upgraded("add lost_exact", months_from_before_top_ups, () => {
     (haven, manna) = (Partner { id: 1, client: director() }, Partner { id: 2, client: director() })
     expect haven.awards("2026-12", "lost") == [4, 1, 3]
     expect haven.awards(january, "lost") == [3, 2, 3] and manna.awards(january, "lost") == [0, 0, 0]
@@ -1043,14 +1046,6 @@ test "an upgrade leaves each recorded loss on the line where it fell" {
 
 const february: Str = "2027-02"
 
-// Allocates January, with 12 packs of size 5 split among three agencies that asked for 10 each.
-fn short_month() -> (Partner, Partner, Partner) {
-  (haven, manna, oasis) = (add_partner("Haven"), add_partner("Manna"), add_partner("Oasis"))
-  donate("5", 12)
-  run_month(january, [(haven, "5", 10), (manna, "5", 10), (oasis, "5", 10)])
-  (haven, manna, oasis)
-}
-
 fn Partner.release(self, month: Str) -> Reply { director().post(@path(month, "release"), "") }
 
 fn Partner.is_released(self, month: Str) -> Bool {
@@ -1059,7 +1054,7 @@ fn Partner.is_released(self, month: Str) -> Bool {
 
 test "a released agency's waiting packs are available at once, and nothing else changes" {
   with_server(() => {
-    (haven, manna, _) = short_month()
+    (haven, manna, _) = usual_month(asking: 3)
     expect pick_up(director(), haven, january, [line("5", 1)]).status() == 201
     (others, awards) = (manna.allocation(january).body, haven.allocation(january).json_at("awards"))
 
@@ -1119,7 +1114,7 @@ fn top_up(month: Str) -> List<(Int, Text, Int)> {
   )
 }
 
-fn Partner.lacks(self, month: Str, size: Int) -> Int {
+fn Partner.lacks(self, month: Str, size: Str) -> Int {
   for_size(@allocation(month), "unmet", size, "packs")
 }
 
@@ -1127,7 +1122,7 @@ test "late donations are shared out as they come, even after a pickup" {
   with_server(() => {
     (haven, manna) = (add_partner("Haven"), add_partner("Manna"))
     donate("5", 12)
-    run_month(january, [(haven, "5", 10), (manna, "5", 20)])
+    run_month(january, [(haven, [line("5", 10)]), (manna, [line("5", 20)])])
     expect haven.awards(january, "exact") == [4] and manna.awards(january, "exact") == [8]
     expect pick_up(director(), haven, january, [line("5", 4)]).status() == 201
 
@@ -1136,7 +1131,7 @@ test "late donations are shared out as they come, even after a pickup" {
       == `{"added":[{"agency_id":1,"size":"5","packs":3},{"agency_id":2,"size":"5","packs":6}]}`
     expect haven.allocation(january).json_at("reservations")
       == `[{"agency_id":1,"size":"5","allocated":7,"collected":4,"returned":0,"lost":0,"waiting":3}]`
-    expect haven.lacks(january, 5) == 3 and manna.lacks(january, 5) == 6
+    expect haven.lacks(january, "5") == 3 and manna.lacks(january, "5") == 6
     expect director().get("/shopping-list").int_at("items.0.to_buy") == 9
     expect act_on(january, "top-up").body == `{"added":[]}`
 
@@ -1149,10 +1144,10 @@ test "late donations are shared out as they come, even after a pickup" {
 test "a top-up keeps the allocation's weights, and gives nothing beyond a request" {
   with_server(() => {
     (haven, manna) = (add_partner("Haven"), add_partner("Manna"))
-    run_month(january, [(manna, "5", 14)])
+    run_month(january, [(manna, [line("5", 14)])])
     close(january)
     donate("5", 6)
-    run_month(february, [(haven, "5", 10), (manna, "5", 10)])
+    run_month(february, [(haven, [line("5", 10)]), (manna, [line("5", 10)])])
     expect haven.awards(february, "exact") == [2] and manna.awards(february, "exact") == [4]
 
     donate("5", 7)
@@ -1160,14 +1155,14 @@ test "a top-up keeps the allocation's weights, and gives nothing beyond a reques
     expect manna.awards(february, "past_shortfall") == [14]
     donate("5", 20)
     expect top_up(february) == [(1, "5", 6), (2, "5", 1)]
-    expect manna.lacks(february, 5) == 4 and in_stock("5", "available") == 13
-    expect manna.lacks(january, 5) == 14
+    expect manna.lacks(february, "5") == 4 and in_stock("5", "available") == 13
+    expect manna.lacks(january, "5") == 14
   })
 }
 
 test "top-ups pass over a released agency, for that month only" {
   with_server(() => {
-    (haven, _, _) = short_month()
+    (haven, _, _) = usual_month(asking: 3)
     expect pick_up(director(), haven, january, [line("5", 1)]).status() == 201
     expect haven.release(january).int_at("reservations.0.returned") == 3
     expect top_up(january) == [(2, "5", 2), (3, "5", 1)]
@@ -1181,7 +1176,7 @@ test "top-ups pass over a released agency, for that month only" {
     expect in_stock("5", "available") == 12
 
     close(january)
-    run_month(february, [(haven, "5", 10)])
+    run_month(february, [(haven, [line("5", 10)])])
     expect haven.awards(february, "past_shortfall") == [6]
       and haven.awards(february, "exact") == [10]
     expect haven.allocation(february).json_at("released") == "false"
@@ -1194,10 +1189,7 @@ test "a top-up offers substitutes, and never swaps them for a better size" {
   with_server(() => {
     (haven, manna) = (add_partner("Haven"), add_partner("Manna"))
     donate("5", 2)
-    open_month(january)
-    haven.ask(january, [line("4", 6, "larger")])
-    manna.ask(january, [line("5", 4)])
-    allocate(january)
+    run_month(january, [(haven, [line("4", 6, "larger")]), (manna, [line("5", 4)])])
     expect manna.awards(january, "exact") == [2]
 
     donate("5", 5)
@@ -1211,11 +1203,11 @@ test "a top-up offers substitutes, and never swaps them for a better size" {
 
 test "a top-up makes up lost packs in their turn" {
   with_server(() => {
-    (haven, manna, oasis) = short_month()
+    (haven, manna, oasis) = usual_month(asking: 3)
     expect manna.lose(january, [line("5", 3)]).status() == 201
     donate("5", 4)
     expect top_up(january) == [(1, "5", 1), (2, "5", 3)]
-    expect [haven, manna, oasis].map(partner => partner.lacks(january, 5)) == [5, 6, 6]
+    expect [haven, manna, oasis].map(partner => partner.lacks(january, "5")) == [5, 6, 6]
 
     donate("5", 20)
     expect top_up(january) == [(1, "5", 5), (2, "5", 6), (3, "5", 6)]
@@ -1232,9 +1224,7 @@ test "a loss stays where it fell, and a later one falls on the packs that aren't
   with_server(() => {
     haven = add_partner("Haven")
     donate("5", 5)
-    open_month(january)
-    haven.ask(january, [line("5", 5), line("6", 3, "smaller")])
-    allocate(january)
+    run_month(january, [(haven, [line("5", 5), line("6", 3, "smaller")])])
     expect haven.lose(january, [line("5", 2)]).int_at("reservations.0.allocated") == 5
 
     donate("5", 4)
@@ -1253,7 +1243,7 @@ test "the largest request can be lost and made up again and again" {
   with_server(() => {
     haven = add_partner("Haven")
     donate("5", 400_000)
-    run_month(january, [(haven, "5", 100_000)])
+    run_month(january, [(haven, [line("5", 100_000)])])
     for _ in 0..2 {
       expect haven.lose(january, [line("5", 100_000)]).status() == 201
       expect top_up(january) == [(1, "5", 100_000)]
@@ -1268,7 +1258,7 @@ test "the largest request can be lost and made up again and again" {
 
 test "reopening undoes top-ups and releases" {
   with_server(() => {
-    (haven, manna, oasis) = short_month()
+    (haven, manna, oasis) = usual_month(asking: 3)
     expect haven.release(january).status() == 200
     donate("5", 3)
     expect top_up(january) == [(2, "5", 4), (3, "5", 3)]
@@ -1286,7 +1276,7 @@ test "reopening undoes top-ups and releases" {
 
 test "only a director tops up or releases, in an allocated month, and a refusal changes nothing" {
   with_server(() => {
-    ((haven, manna, _), vi) = (short_month(), add_account("vi", :volunteer))
+    ((haven, manna, _), vi) = (usual_month(asking: 3), add_account("vi", :volunteer))
     open_month(february)
     donate("5", 3)
     views: List<Text> = [
@@ -1294,7 +1284,7 @@ test "only a director tops up or releases, in an allocated month, and a refusal 
       haven.path(january, "allocation"),
       haven.path(february, "allocation"),
     ]
-    before = views.map(path => director().get(path).body)
+    before = seen_at(views)
 
     actions = ["top-up", "agencies/1/release"]
     for action in actions {
@@ -1307,7 +1297,7 @@ test "only a director tops up or releases, in an allocated month, and a refusal 
 
     expect act_on(january, "agencies/99/release").status() == 404
     expect manna.client.post(haven.path(january, "release"), "").status() == 404
-    expect views.map(path => director().get(path).body) == before
+    expect seen_at(views) == before
 
     close(january)
     for action in actions { expect act_on(january, action).status() == 409 }
@@ -1317,7 +1307,7 @@ test "only a director tops up or releases, in an allocated month, and a refusal 
 test "two top-ups and a write-off at once promise each pack once" {
   set_time_limit(5m)
   with_server(() => {
-    _ = short_month()
+    _ = usual_month(asking: 3)
     donate("5", 6)
     replies = simulate(only: [], () => tasks.map_index(3, i => match i {
       0 => enter_stock("5", -3)
@@ -1335,7 +1325,7 @@ test "two top-ups and a write-off at once promise each pack once" {
 test "a top-up at the moment of a release leaves nothing waiting for that agency" {
   set_time_limit(5m)
   with_server(() => {
-    (haven, manna, _) = short_month()
+    (haven, manna, _) = usual_month(asking: 3)
     donate("5", 6)
     statuses = simulate(only: [], () => tasks.map_index(2, i => match i {
       0 => haven.release(january).status()
@@ -1353,14 +1343,14 @@ test "a release and a top-up are each saved whole or not at all, whatever fails"
   set_time_limit(5m)
   is_release = each(true, false)
   with_server(() => {
-    (haven, _, _) = short_month()
+    (haven, _, _) = usual_month(asking: 3)
     donate("5", 6)
     _ = simulate(() => if is_release { haven.release(january) } else { act_on(january, "top-up") })
 
     state = (
       haven.is_released(january),
       haven.awards(january, "exact")[0],
-      haven.lacks(january, 5),
+      haven.lacks(january, "5"),
       in_stock("5", "available"),
     )
     expect state == (false, 4, 6, 6)
@@ -1369,15 +1359,6 @@ test "a release and a top-up are each saved whole or not at all, whatever fails"
 }
 
 // ## Changing a request after the allocation
-
-// Allocates January, with 12 packs of size 5 split between two agencies that asked for 10 each. The
-// third asked for nothing.
-fn month_with_latecomer() -> (Partner, Partner, Partner) {
-  (haven, manna, oasis) = (add_partner("Haven"), add_partner("Manna"), add_partner("Oasis"))
-  donate("5", 12)
-  run_month(january, [(haven, "5", 10), (manna, "5", 10)])
-  (haven, manna, oasis)
-}
 
 fn Partner.send_change(self, month: Str, lines: [SentLine]) -> Reply {
   director().put(@path(month, "request"), lines_json(lines))
@@ -1389,14 +1370,14 @@ fn Partner.change(self, month: Str, lines: [SentLine]) {
 
 test "a latecomer's need counts at once, and the next top-up serves it in its turn" {
   with_server(() => {
-    (haven, manna, oasis) = month_with_latecomer()
+    (haven, manna, oasis) = usual_month()
     expect pick_up(director(), haven, january, [line("5", 2)]).status() == 201
     reply = oasis.send_change(january, [line("5", 10)])
     expect reply.status() == 200
       and reply.body == lines_json([line("5", 10, "neither", withdraws: false)])
     expect oasis.awards(january, "requested") == [10] and oasis.awards(january, "exact") == [0]
     expect oasis.allocation(january).json_at("reservations") == "[]"
-    expect [haven, manna, oasis].map(partner => partner.lacks(january, 5)) == [4, 4, 10]
+    expect [haven, manna, oasis].map(partner => partner.lacks(january, "5")) == [4, 4, 10]
     expect director().get("/months/{january}/unmet-need").int_at("packs") == 18
     expect director().get("/shopping-list").int_at("items.0.to_buy") == 18
 
@@ -1407,11 +1388,11 @@ test "a latecomer's need counts at once, and the next top-up serves it in its tu
 
 test "a raised request keeps its packs, and weighs more in the next top-up" {
   with_server(() => {
-    (haven, _, _) = month_with_latecomer()
+    (haven, _, _) = usual_month()
     haven.change(january, [line("5", 20)])
     expect haven.awards(january, "requested") == [20] and haven.awards(january, "exact") == [6]
     expect haven.allocation(january).int_at("reservations.0.waiting") == 6
-    expect haven.lacks(january, 5) == 14
+    expect haven.lacks(january, "5") == 14
 
     donate("5", 9)
     expect top_up(january) == [(1, "5", 8), (2, "5", 1)]
@@ -1420,9 +1401,9 @@ test "a raised request keeps its packs, and weighs more in the next top-up" {
 
 test "a lowered request is only topped up to what it now asks for" {
   with_server(() => {
-    (_, manna, _) = month_with_latecomer()
+    (_, manna, _) = usual_month()
     manna.change(january, [line("5", 8)])
-    expect manna.lacks(january, 5) == 2
+    expect manna.lacks(january, "5") == 2
 
     donate("5", 20)
     expect top_up(january) == [(1, "5", 4), (2, "5", 2)] and in_stock("5", "available") == 14
@@ -1432,7 +1413,7 @@ test "a lowered request is only topped up to what it now asks for" {
 
 test "a substitute that's newly allowed waits for a top-up" {
   with_server(() => {
-    (haven, _, _) = month_with_latecomer()
+    (haven, _, _) = usual_month()
     donate("6", 5)
     expect top_up(january).is_empty()
     haven.change(january, [line("5", 10, "larger")])
@@ -1446,9 +1427,7 @@ test "a substitute that's newly allowed waits for a top-up" {
 fn partner_with_substitutes(packs: Int) -> Partner {
   haven = add_partner("Haven")
   donate("6", packs)
-  open_month(january)
-  haven.ask(january, [line("5", 10, "larger")])
-  allocate(january)
+  run_month(january, [(haven, [line("5", 10, "larger")])])
   haven
 }
 
@@ -1476,10 +1455,10 @@ test "a lost substitute is only made up in the sizes that its line now allows" {
     haven = partner_with_substitutes(4)
     haven.change(january, [line("5", 10, "smaller")])
     expect haven.allocation(january).int_at("reservations.0.waiting") == 4
-    expect haven.lose(january, [line("6", 3)]).status() == 201 and haven.lacks(january, 5) == 9
+    expect haven.lose(january, [line("6", 3)]).status() == 201 and haven.lacks(january, "5") == 9
 
     for size in ["6", "4"] { donate(size, 5) }
-    expect top_up(january) == [(1, "4", 5)] and haven.lacks(january, 5) == 4
+    expect top_up(january) == [(1, "4", 5)] and haven.lacks(january, "5") == 4
     expect ["larger", "smaller", "lost"].flat_map(field => haven.awards(january, field))
       == [4, 5, 3]
   })
@@ -1489,9 +1468,7 @@ test "a line that holds nothing can be dropped, along with its award and its nee
   with_server(() => {
     haven = add_partner("Haven")
     donate("5", 12)
-    open_month(january)
-    haven.ask(january, [line("5", 10), line("7", 3)])
-    allocate(january)
+    run_month(january, [(haven, [line("5", 10), line("7", 3)])])
 
     haven.change(january, [line("5", 10), line("6", 2)])
     got = haven.allocation(january)
@@ -1505,10 +1482,10 @@ test "a line that holds nothing can be dropped, along with its award and its nee
 test "a latecomer is weighed by the shortfall that it brought into the month" {
   with_server(() => {
     (haven, _, oasis) = (add_partner("Haven"), add_partner("Manna"), add_partner("Oasis"))
-    run_month(january, [(oasis, "7", 10)])
+    run_month(january, [(oasis, [line("7", 10)])])
     close(january)
     donate("5", 4)
-    run_month(february, [(haven, "5", 10)])
+    run_month(february, [(haven, [line("5", 10)])])
 
     oasis.change(february, [line("5", 10)])
     expect oasis.awards(february, "past_shortfall") == [10]
@@ -1519,7 +1496,7 @@ test "a latecomer is weighed by the shortfall that it brought into the month" {
 
 test "a change leaves an agency released, and outlasts a reopening" {
   with_server(() => {
-    (haven, manna, _) = month_with_latecomer()
+    (haven, manna, _) = usual_month()
     expect manna.release(january).status() == 200
     manna.change(january, [line("5", 20)])
     expect manna.is_released(january)
@@ -1533,12 +1510,12 @@ test "a change leaves an agency released, and outlasts a reopening" {
 
 // All that a refused change has to leave as it was.
 fn requests_and_needs(month: Str) -> List<Text> {
-  ["requests", "awards", "unmet-need"].map(leaf => director().get("/months/{month}/{leaf}").body)
+  seen_at(["requests", "awards", "unmet-need"].map(leaf => "/months/{month}/{leaf}"))
 }
 
 test "after the allocation only a director changes a request, and after closing nobody does" {
   with_server(() => {
-    ((haven, manna, _), vi) = (month_with_latecomer(), add_account("vi", :volunteer))
+    ((haven, manna, _), vi) = (usual_month(), add_account("vi", :volunteer))
     before = requests_and_needs(january)
     (path, raised) = (haven.path(january, "request"), lines_json([line("5", 20)]))
     callers = [haven.client, manna.client, vi]
@@ -1551,7 +1528,7 @@ test "after the allocation only a director changes a request, and after closing 
     expect director().put(path, raised).status() == 409
     expect requests_and_needs(january) == before
     expect director().get(path).body == lines_json([line("5", 10, "neither", withdraws: false)])
-      and haven.lacks(january, 5) == 4
+      and haven.lacks(january, "5") == 4
   })
 }
 
@@ -1559,9 +1536,7 @@ test "a change has to cover what a line holds, whether that's waiting, collected
   with_server(() => {
     haven = add_partner("Haven")
     for size in ["4", "5", "6"] { donate(size, 2) }
-    open_month(january)
-    haven.ask(january, [line("5", 10, "either")])
-    allocate(january)
+    run_month(january, [(haven, [line("5", 10, "either")])])
 
     haven.expect_to_keep_six_packs()
     expect pick_up(director(), haven, january, [line("4", 1), line("5", 2)]).status() == 201
@@ -1595,19 +1570,19 @@ fn Partner.expect_to_keep_six_packs(self) {
 
 test "a line needn't ask for the packs that it lost, but it stays, and so does its loss" {
   with_server(() => {
-    (haven, _, _) = month_with_latecomer()
+    (haven, _, _) = usual_month()
     haven.change(january, [line("5", 10, "larger")])
     donate("6", 1)
     expect top_up(january) == [(1, "6", 1)]
     expect haven.lose(january, [line("5", 2), line("6", 1)]).status() == 201
 
     haven.change(january, [line("5", 10)])
-    expect haven.lacks(january, 5) == 6
+    expect haven.lacks(january, "5") == 6
     expect haven.send_change(january, [line("5", 3)]).text_at("code") == "already_held"
     haven.change(january, [line("5", 4)])
     expect haven.unmet(january) == "[]" and haven.awards(january, "lost") == [3]
 
-    expect haven.lose(january, [line("5", 4)]).status() == 201 and haven.lacks(january, 5) == 4
+    expect haven.lose(january, [line("5", 4)]).status() == 201 and haven.lacks(january, "5") == 4
     before = requests_and_needs(january)
     dropped = haven.send_change(january, [line("6", 1)])
     expect dropped.status() == 409 and dropped.text_at("code") == "has_losses"
@@ -1623,7 +1598,7 @@ test "a line needn't ask for the packs that it lost, but it stays, and so does i
 test "a carried-over need counts once through every change, and comes back unless it's withdrawn" {
   with_server(() => {
     haven = add_partner("Haven")
-    run_month(january, [(haven, "5", 10)])
+    run_month(january, [(haven, [line("5", 10)])])
     close(january)
     run_month(march, [])
     changes: List<(List<SentLine>, Int)> = [
@@ -1638,20 +1613,20 @@ test "a carried-over need counts once through every change, and comes back unles
     ]
     for (lines, unmet) in changes {
       expect haven.send_change(march, lines).body == lines_json(lines)
-      expect haven.lacks(march, 5) == unmet
+      expect haven.lacks(march, "5") == unmet
       expect haven.awards(march, "past_shortfall").all(packs => packs == 10)
     }
 
     close(march)
-    run_month(april, [(haven, "5", 1)])
-    expect haven.awards(april, "past_shortfall") == [12] and haven.lacks(january, 5) == 10
+    run_month(april, [(haven, [line("5", 1)])])
+    expect haven.awards(april, "past_shortfall") == [12] and haven.lacks(january, "5") == 10
   })
 }
 
 test "a change has to say outright whether a withdrawn need stays withdrawn" {
   with_server(() => {
     (haven, manna) = (add_partner("Haven"), add_partner("Manna"))
-    run_month(january, [(haven, "7", 10)])
+    run_month(january, [(haven, [line("7", 10)])])
     close(january)
     open_month(february)
     withdrawal = line("7", 0, withdraws: true)
@@ -1690,7 +1665,7 @@ test "a need that's withdrawn after the allocation stays so, unless the month is
   is_reopened = each(false, true)
   with_server(() => {
     haven = add_partner("Haven")
-    run_month(january, [(haven, "5", 10)])
+    run_month(january, [(haven, [line("5", 10)])])
     close(january)
     run_month(february, [])
     haven.change(february, [line("5", 0, withdraws: true)])
@@ -1704,15 +1679,19 @@ test "a need that's withdrawn after the allocation stays so, unless the month is
 
     close(february)
     run_month(march, [])
-    expect haven.lacks(march, 5) == if is_reopened { 10 } else { 0 }
+    expect haven.lacks(march, "5") == if is_reopened { 10 } else { 0 }
   })
 }
 
 test "a change moves no packs, and leaves other agencies and months as they were" {
   with_server(() => {
-    (haven, manna, oasis) = month_with_latecomer()
+    (haven, manna, oasis) = usual_month()
     close(january)
-    run_month(february, [(haven, "5", 10), (manna, "5", 10), (oasis, "6", 3)])
+    run_month(february, [
+      (haven, [line("5", 10)]),
+      (manna, [line("5", 10)]),
+      (oasis, [line("6", 3)]),
+    ])
     open_month(march)
     haven.ask(march, [line("4", 1)])
     for size in ["5", "6"] { donate(size, 5) }
@@ -1727,22 +1706,22 @@ test "a change moves no packs, and leaves other agencies and months as they were
       for leaf in ["request", "allocation"] { views.push(partner.path(month, leaf)) }
     }
 
-    before = views.map(path => director().get(path).body)
+    before = seen_at(views)
     haven.change(february, [line("5", 20), line("6", 5)])
-    expect views.map(path => director().get(path).body) == before
+    expect seen_at(views) == before
     haven.change(february, [line("5", 6)])
-    expect views.map(path => director().get(path).body) == before
+    expect seen_at(views) == before
   })
 }
 
 test "a late retry of a director's request doesn't undo its correction" {
   with_server(() => {
-    (haven, _, _) = month_with_latecomer()
+    (haven, _, _) = usual_month()
     open_month(february)
     for month in [january, february] {
       path = haven.path(month, "request")
-      first = director().with_header("idempotency-key", "k1 of {month}")
-      second = director().with_header("idempotency-key", "k2 of {month}")
+      first = with_key(director(), "k1 of {month}")
+      second = with_key(director(), "k2 of {month}")
       expect first.put(path, lines_json([line("5", 20)])).status() == 200
       expect second.put(path, lines_json([line("5", 8)])).status() == 200
 
@@ -1753,10 +1732,9 @@ test "a late retry of a director's request doesn't undo its correction" {
       expect director().get(path).body == lines_json([line("5", 8, "neither", withdraws: false)])
     }
 
-    expect haven.lacks(january, 5) == 2
+    expect haven.lacks(january, "5") == 2
 
-    (own, path) =
-      (haven.client.with_header("idempotency-key", "k"), haven.path(february, "request"))
+    (own, path) = (with_key(haven.client, "k"), haven.path(february, "request"))
     for packs in [5, 6] {
       expect own.put(path, lines_json([line("5", packs)])).status() == 200
     }
@@ -1768,8 +1746,8 @@ test "a late retry of a director's request doesn't undo its correction" {
 test "a request that's sent twice at once under its key is saved once" {
   set_time_limit(5m)
   with_server(() => {
-    (haven, _, _) = month_with_latecomer()
-    keyed = director().with_header("idempotency-key", "k1")
+    (haven, _, _) = usual_month()
+    keyed = with_key(director(), "k1")
 
     // One sender goes on to correct it, and the other's call may come after that.
     _ = simulate(only: [], () => tasks.map_index(2, i => {
@@ -1778,14 +1756,14 @@ test "a request that's sent twice at once under its key is saved once" {
       if i == 0 { haven.change(january, [line("5", 8)]) }
     }))
 
-    expect haven.awards(january, "requested") == [8] and haven.lacks(january, 5) == 2
+    expect haven.awards(january, "requested") == [8] and haven.lacks(january, "5") == 2
   })
 }
 
 test "a request that's lowered at the moment of a top-up never holds more than it asks for" {
   set_time_limit(5m)
   with_server(() => {
-    (haven, _, _) = month_with_latecomer()
+    (haven, _, _) = usual_month()
     donate("5", 8)
     statuses = simulate(only: [], () => tasks.map_index(2, i => match i {
       0 => haven.send_change(january, [line("5", 7)]).status()
@@ -1803,27 +1781,27 @@ test "a request that's lowered at the moment of a top-up never holds more than i
 test "a change at the moment of closing is either counted or refused" {
   set_time_limit(5m)
   with_server(() => {
-    (haven, _, _) = month_with_latecomer()
+    (haven, _, _) = usual_month()
     statuses = simulate(only: [], () => tasks.map_index(2, i => match i {
       0 => haven.send_change(january, [line("5", 20)]).status()
       else => act_on(january, "close").status()
     }))
 
     expect statuses is [200, 200] | [409, 200]
-    expect haven.lacks(january, 5) == if statuses[0] == 200 { 14 } else { 4 }
+    expect haven.lacks(january, "5") == if statuses[0] == 200 { 14 } else { 4 }
   })
 }
 
 test "a change is saved whole or not at all, whatever fails" {
   set_time_limit(5m)
   with_server(() => {
-    (haven, _, _) = month_with_latecomer()
+    (haven, _, _) = usual_month()
     reply = simulate(() => haven.send_change(january, [line("5", 20)]))
 
     state = (
       haven.client.get(haven.path(january, "request")).int_at("lines.0.packs"),
       haven.awards(january, "requested")[0],
-      haven.lacks(january, 5),
+      haven.lacks(january, "5"),
     )
     expect state == (20, 20, 14) or (state == (10, 10, 4) and reply.end is not :status(200))
   })
@@ -1839,12 +1817,10 @@ test "a release with lines returns just those packs, once for its key" {
   with_server(() => {
     haven = add_partner("Haven")
     for size in ["5", "6"] { donate(size, 10) }
-    open_month(january)
-    haven.ask(january, [line("5", 10), line("6", 10)])
-    allocate(january)
+    run_month(january, [(haven, [line("5", 10), line("6", 10)])])
     expect pick_up(director(), haven, january, [line("5", 1)]).status() == 201
 
-    keyed = director().with_header("idempotency-key", "two too many")
+    keyed = with_key(director(), "two too many")
     for _ in 0..2 {
       reply = keyed.post(haven.path(january, "release"), lines_json([line("6", 2)]))
       expect reply.status() == 200
@@ -1867,7 +1843,7 @@ test "a mistyped request is lowered to what it holds, and the rest is given back
   with_server(() => {
     (haven, manna) = (add_partner("Haven"), add_partner("Manna"))
     donate("5", 22)
-    run_month(january, [(haven, "5", 100), (manna, "5", 10)])
+    run_month(january, [(haven, [line("5", 100)]), (manna, [line("5", 10)])])
     expect haven.awards(january, "exact") == [20] and manna.awards(january, "exact") == [2]
     expect pick_up(director(), manna, january, [line("5", 1)]).status() == 201
 
@@ -1882,10 +1858,10 @@ test "a mistyped request is lowered to what it holds, and the rest is given back
 
 test "only a director gives back packs that are waiting, and a short line is still topped up" {
   with_server(() => {
-    ((haven, manna, _), vi) = (month_with_latecomer(), add_account("vi", :volunteer))
+    ((haven, manna, _), vi) = (usual_month(), add_account("vi", :volunteer))
     open_month(february)
     views: List<Text> = ["/stock", haven.path(january, "allocation")]
-    before = views.map(path => director().get(path).body)
+    before = seen_at(views)
 
     for packs in [7, Int.max_value()] {
       refused = haven.give_back(january, [line("5", packs)])
@@ -1912,7 +1888,7 @@ test "only a director gives back packs that are waiting, and a short line is sti
       expect caller.post(release, lines_json([line("5", 2)])).status() == status
     }
 
-    expect views.map(path => director().get(path).body) == before
+    expect seen_at(views) == before
 
     expect haven.give_back(january, [line("5", 2)]).status() == 200
     donate("5", 20)
@@ -1941,7 +1917,7 @@ test "of a pickup and a release of the same packs at once, exactly one is saved"
 
 test "a void, a closing or a top-up that's sent fields is refused" {
   with_server(() => {
-    (haven, _, _) = month_with_latecomer()
+    (haven, _, _) = usual_month()
     expect pick_up(director(), haven, january, [line("5", 5)]).status() == 201
     voiding = haven.path(january, "pickups/{haven.last_pickup(january)}/void")
 
@@ -2019,8 +1995,8 @@ fn expect_award_for_each(asked: [ledger.Line], model: Ledger, month: Str, partne
     got = partner.allocation(month)
     expect got.int_at("awards.size") == lines.size
     for line in lines {
-      expect for_size(got, "awards", line.size, "requested") == line.packs
-      expect for_size(got, "awards", line.size, "past_shortfall") == model.shortfall(partner.id)
+      expect for_size(got, "awards", "{line.size}", "requested") == line.packs
+      expect for_size(got, "awards", "{line.size}", "past_shortfall") == model.shortfall(partner.id)
     }
   }
 }
@@ -2063,9 +2039,9 @@ fn top_up_drawn_stock(month: Str, edit model: Ledger, edit rng: Rng) {
 }
 
 // A field of the list's item for this size, or 0 if it has none.
-fn for_size(reply: Reply, list: Str, size: Int, field: Str) -> Int {
+fn for_size(reply: Reply, list: Str, size: Str, field: Str) -> Int {
   for at in 0..reply.int_at("{list}.size") {
-    if reply.text_at("{list}.{at}.size") == "{size}" { return reply.int_at("{list}.{at}.{field}") }
+    if reply.text_at("{list}.{at}.size") == size { return reply.int_at("{list}.{at}.{field}") }
   }
 
   0
@@ -2076,24 +2052,25 @@ fn expect_same_as(model: Ledger, month: Str, partners: [Partner]) {
   report = director().get("/months/{month}/unmet-need")
   (shelves, shopping) = (director().get("/stock"), director().get("/shopping-list"))
   for size in drawn_sizes {
+    name = "{size}"
     for at, partner in partners {
-      expect for_size(allocations[at], "reservations", size, "waiting")
+      expect for_size(allocations[at], "reservations", name, "waiting")
         == model.waiting(partner.id, size)
-      expect for_size(allocations[at], "unmet", size, "packs") == model.lacks(partner.id, size)
-      expect for_size(allocations[at], "awards", size, "lost") == model.lost_by(partner.id, size)
+      expect for_size(allocations[at], "unmet", name, "packs") == model.lacks(partner.id, size)
+      expect for_size(allocations[at], "awards", name, "lost") == model.lost_by(partner.id, size)
       for (field, steps_up) in [("exact", 0), ("larger", 1), ("smaller", -1)] {
-        expect for_size(allocations[at], "awards", size, field)
+        expect for_size(allocations[at], "awards", name, field)
           == model.awarded_for(partner.id, size, size + steps_up)
       }
     }
 
     waiting = partners.sum(partner => model.waiting(partner.id, size))
-    expect for_size(shelves, "sizes", size, "available") == model.available(size)
-    expect for_size(shelves, "sizes", size, "on_hand") == model.available(size) + waiting
+    expect for_size(shelves, "sizes", name, "available") == model.available(size)
+    expect for_size(shelves, "sizes", name, "on_hand") == model.available(size) + waiting
 
     unmet = partners.sum(partner => model.lacks(partner.id, size))
-    expect for_size(report, "sizes", size, "packs") == unmet
-    expect for_size(shopping, "items", size, "to_buy") == max(unmet - model.available(size), 0)
+    expect for_size(report, "sizes", name, "packs") == unmet
+    expect for_size(shopping, "items", name, "to_buy") == max(unmet - model.available(size), 0)
   }
 }
 
@@ -2161,13 +2138,13 @@ test "an agency sees none of another's allocation or pickups" {
   with_server(() => {
     (haven, manna) = (add_partner("Haven"), add_partner("Manna"))
     donate("5", 5)
-    run_month(march, [(haven, "5", 10)])
+    run_month(march, [(haven, [line("5", 10)])])
     expect pick_up(director(), haven, march, [line("5", 1)]).status() == 201
     expect pick_up(director(), manna, march, [line("5", 1)]).text_at("code") == "not_reserved"
 
     expect manna.allocation(march).body
       == `{"awards":[],"reservations":[],"unmet":[],"released":false}`
-    expect manna.client.get(manna.path(march, "pickups")).int_at("items.size") == 0
+    expect manna.pickups(march).int_at("items.size") == 0
     expect manna.client.get(manna.path(march, "request")).int_at("lines.size") == 0
     for leaf in ["allocation", "pickups"] {
       expect manna.client.get(haven.path(march, leaf)).status() == 404
@@ -2275,7 +2252,7 @@ test "however late a director's call is retried under its key, it changes nothin
   with_server(() => {
     var sent = List<(Change, TestClient, Reply)>()
     for at, change in every_change() {
-      keyed = director().with_header("idempotency-key", "call {at}")
+      keyed = with_key(director(), "call {at}")
       reply = change.send(keyed, change.body)
       expect reply.status() is 200 | 201 | 204
 
@@ -2452,7 +2429,7 @@ test "the database refuses to leave packs waiting in a month that's closed or re
 
 test "the database refuses to change a request in a closed month" {
   with_server(() => {
-    run_month(march, [(add_partner("Haven"), "5", 10)])
+    run_month(march, [(add_partner("Haven"), [line("5", 10)])])
     close(march)
     expect is_refused(
       "insert into request_line values ('2027-03', 1, 'size_1', 1, 'neither')",
@@ -2474,9 +2451,9 @@ const mark_april_allocated: Sql = "update cycle set status = 'allocated' where m
 test "the database refuses an allocation that gets last month's need wrong" {
   with_server(() => {
     (haven, manna) = (add_partner("Haven"), add_partner("Manna"))
-    run_month(march, [(haven, "5", 10), (manna, "6", 3)])
+    run_month(march, [(haven, [line("5", 10)]), (manna, [line("6", 3)])])
     close(march)
-    run_month(april, [(haven, "5", 4)])
+    run_month(april, [(haven, [line("5", 4)])])
 
     for wrong in [0, 11] {
       expect is_refused(
@@ -2510,7 +2487,7 @@ test "the database refuses a loss that doesn't add just its packs to the agency'
   with_server(() => {
     haven = add_partner("Haven")
     donate("5", 10)
-    run_month(march, [(haven, "5", 12)])
+    run_month(march, [(haven, [line("5", 12)])])
     for wrong in [0, 6] {
       expect is_refused(
         """
@@ -2535,7 +2512,7 @@ test "the database refuses lost packs that aren't on an award of that size" {
 
 test "a top-up isn't saved if it would leave a need miscounted" {
   with_server(() => {
-    (haven, _, _) = short_month()
+    (haven, _, _) = usual_month(asking: 3)
     expect not is_refused("update unmet_need set packs = 7 where agency_id = 1", "any rule")
     donate("5", 3)
     expect act_on(january, "top-up").status() == 500
@@ -2545,7 +2522,7 @@ test "a top-up isn't saved if it would leave a need miscounted" {
 
 test "a change of request isn't saved if it would leave a need miscounted" {
   with_server(() => {
-    (_, manna, _) = short_month()
+    (_, manna, _) = usual_month(asking: 3)
     expect not is_refused("update unmet_need set packs = 7 where agency_id = 1", "any rule")
     before = requests_and_needs(january)
     expect manna.send_change(january, [line("5", 20)]).status() == 500
@@ -2568,7 +2545,7 @@ fn set_up_agency(name: Str) -> Customer {
   open_month(own_month)
   expect delete_month(own_month).status() == 204
   donate("5", 5)
-  run_month(own_month, [(partner, "5", 20)])
+  run_month(own_month, [(partner, [line("5", 20)])])
   expect act_on(own_month, "reopen").status() == 200
   allocate(own_month)
   expect pick_up(director(), partner, own_month, [line("5", 1)]).status() == 201
