@@ -1,57 +1,25 @@
-// These tests run the real server beside an empty database, on a simulated network and clock. The
-// clock starts on 2027-03-01.
-import json { Json }
-import keys { FakeKeys }
 import random { Rng }
 import sql
 import tasks
 import server/access_test { Customer }
 import server/db { Schema }
 import server/request_search
-import server/scenarios { Reply, TestClient, anonymous, as_user }
+import server/scenarios { Reply, TestClient, anonymous }
 import server/test_db
 import server/two_worlds
+import ./helpers {
+  Partner, SentLine, act_on, add_account, add_partner, agency_json, allocate, april, call_slowly,
+  close, delete_month, director, donate, enter_stock, entry_json, february, for_size, in_stock,
+  is_refused, january, line, lines_json, march, month_json, open_month, partner_with_packs_waiting,
+  pick_up, requests_and_needs, run_month, seen_at, server_keys, top_up, usual_month, void,
+  with_december_open, with_key, with_server, with_token,
+}
 import ./ledger { Ledger }
 
 with scenarios
-
-const admin_token: Str = "the admin's token for tests"
-
-// The test database accepts any client, so its password is empty.
-with Keys, KeyChecks =
-  FakeKeys.with_keys([("DATABASE_URL", "".bytes), ("ADMIN_TOKEN", admin_token.bytes)])
-
-fn with_server(scene: fn()) { test_db.run(main, database.Migrations.steps, scene) }
-
-// Starts the server on a database that has `rows`, and hasn't yet run the first migration whose SQL
-// has these words, or any later one.
-fn with_server_upgraded(words: Str, rows: Sql, scene: fn()) {
-  steps = database.Migrations.steps
-  first_new = steps.find_where(step => step.statement().opening().contains(words))
-    else panic("no migration has those words")
-  test_db.run(main, steps[..first_new], inserts: [rows], scene)
-}
+with Keys, KeyChecks = server_keys()
 
 // ## Accounts
-
-fn with_token(name: Str, token: Str) -> TestClient {
-  as_user(name).with_header("authorization", "Bearer {token}")
-}
-
-fn director() -> TestClient { with_token("director", admin_token) }
-
-fn with_key(client: TestClient, key: Str) -> TestClient {
-  client.with_header("idempotency-key", key)
-}
-
-// What a director sees at each path, to compare before and after a call.
-fn seen_at(paths: [Text]) -> List<Text> { paths.map(path => director().get(path).body) }
-
-fn add_account(name: Str, role: Role, agency_id: Int? = none) -> TestClient {
-  body = json.object().put("name", name).put("role", role).put("agency_id", agency_id).finish()
-  id = director().post("/accounts", body).int_at("id")
-  with_token(name, director().post("/accounts/{id}/token", "").text_at("token"))
-}
 
 test "the admin's token signs in a director, and no other token does" {
   with_server(() => {
@@ -74,24 +42,6 @@ test "only a director hands out tokens, and one that's replaced or revoked stops
   })
 }
 
-// Has `meanwhile` happen once the call has been signed in, and before all of its body has arrived.
-fn call_slowly(
-  client: TestClient,
-  method: Str,
-  path: Str,
-  body: Str,
-  meanwhile: concurrent fn(),
-) -> Reply {
-  (reply, _) = tasks.all(
-    () => client.with_slow_body(500ms).call(method, path, body),
-    () => {
-      scenarios.wait(100ms)
-      meanwhile()
-    },
-  )
-  reply
-}
-
 test "a director can't undo their dismissal with a request that they had already begun" {
   with_server(() => {
     reply = call_slowly(add_account("deputy", :director), "POST", "/accounts/2/token", `{}`, () => {
@@ -111,12 +61,20 @@ test "the admin's token can't be issued or revoked, since it's a setting" {
   })
 }
 
+// The migrations that come before the first whose SQL has these words.
+fn steps_before(words: Str) -> List<db.Step> {
+  steps = database.Migrations.steps
+  first_new = steps.find_where(step => step.statement().opening().contains(words))
+    else panic("no migration has those words")
+  copy steps[..first_new]
+}
+
 test "an upgrade ends a token that was stored for the admin, and no other" {
   tokens: Sql = """
     update account set token_hash = sha256('spare');
     insert into account (name, role, token_hash) values ('deputy', 'director', sha256('own'))
     """
-  with_server_upgraded("admin_has_no_stored_token", tokens, () => {
+  with_server(steps_before("admin_has_no_stored_token"), inserts: [tokens], () => {
     expect with_token("deputy", "spare").get("/me").status() == 401
     expect with_token("deputy", "own").get("/me").text_at("name") == "deputy"
     expect director().get("/me").text_at("name") == "admin"
@@ -128,18 +86,6 @@ test "an upgrade ends a token that was stored for the admin, and no other" {
 }
 
 // ## Agencies
-
-fn agency_json(name: Str, neighborhood: Str) -> Text {
-  json.object().put("name", name).put("neighborhood", neighborhood).finish()
-}
-
-// An agency, and someone who is signed in for it.
-data Partner { id: Int, client: TestClient }
-
-fn add_partner(name: Str, neighborhood: Str = "Osborn") -> Partner {
-  id = director().post("/agencies", agency_json(name, neighborhood)).int_at("id")
-  Partner { id, client: add_account(name, :agency, id) }
-}
 
 test "an agency can be added once, however its name is typed, and then changed" {
   with_server(() => {
@@ -180,7 +126,7 @@ test "there's a limit on agencies" {
     insert into agency (name, name_key, neighborhood, neighborhood_key)
     select n, n, n, n from generate_series(1, 1999) n
     """
-  test_db.run(main, database.Migrations.steps, inserts: [all_but_one], () => {
+  with_server(inserts: [all_but_one], () => {
     expect director().post("/agencies", agency_json("Haven", "Delray")).status() == 201
     expect director().post("/agencies", agency_json("Manna", "Delray")).text_at("code")
       == "too_many_agencies"
@@ -188,31 +134,6 @@ test "there's a limit on agencies" {
 }
 
 // ## Stock
-
-// A line of a request, a pickup, a loss or a release, or a stock entry. What's none is left out.
-data SentLine is Json { size: Text, packs: Int, substitute: Text?, withdraws_carried: Bool? }
-
-fn line(size: Str, packs: Int, substitute: Text? = none, withdraws: Bool? = none) -> SentLine {
-  SentLine { size, packs, substitute, withdraws_carried: withdraws }
-}
-
-fn lines_json(lines: [SentLine], note: Text? = none) -> Text {
-  body = json.object().put("lines", lines)
-  if note is some(text) { body.put("note", text).finish() } else { body.finish() }
-}
-
-fn entry_json(size: Str, packs: Int) -> Text { json.encode(line(size, packs)) }
-
-fn enter_stock(size: Str, packs: Int) -> Reply {
-  director().post("/stock/entries", entry_json(size, packs))
-}
-
-fn donate(size: Str, packs: Int) { expect enter_stock(size, packs).status() == 201 }
-
-// Newborn comes first, so every other size's position is its number.
-fn in_stock(size: Str, field: Str) -> Int {
-  director().get("/stock").int_at("sizes.{size}.{field}")
-}
 
 test "donations add to the stock, and write-offs can't take it below zero" {
   with_server(() => {
@@ -242,16 +163,6 @@ test "only the warehouse enters stock, in whole packs of a real size" {
 
 // ## Months
 
-const january: Str = "2027-01"
-const march: Str = "2027-03"
-const april: Str = "2027-04"
-
-fn month_json(month: Str) -> Text { json.object().put("month", month).finish() }
-
-fn open_month(month: Str) {
-  expect director().post("/months", month_json(month)).status() == 201
-}
-
 test "a director opens each month once, up to a year ahead" {
   with_server(() => {
     open_month(march)
@@ -268,16 +179,6 @@ test "a director opens each month once, up to a year ahead" {
 }
 
 // ## Requests
-
-fn Partner.path(self, month: Str, leaf: Str) -> Text { "/months/{month}/agencies/{@id}/{leaf}" }
-
-fn Partner.send_request(self, month: Str, lines: [SentLine]) -> Reply {
-  @client.put(@path(month, "request"), lines_json(lines))
-}
-
-fn Partner.ask(self, month: Str, lines: [SentLine]) {
-  expect @send_request(month, lines).status() == 200
-}
 
 test "a new request replaces the month's last one" {
   with_server(() => {
@@ -341,14 +242,6 @@ test "an agency's own request keeps no idempotency key, so it can't fill the dat
 
 // ## Allocating
 
-fn act_on(month: Str, action: Str) -> Reply { director().post("/months/{month}/{action}", "") }
-
-fn allocate(month: Str) {
-  expect act_on(month, "allocate").text_at("status") == "allocated"
-}
-
-fn Partner.allocation(self, month: Str) -> Reply { @client.get(@path(month, "allocation")) }
-
 test "a scarce size is shared, a neighbor fills a gap, and the packs are reserved" {
   with_server(() => {
     (haven, manna) = (add_partner("Haven"), add_partner("Manna"))
@@ -407,20 +300,6 @@ test "two allocations, a write-off and a smaller request at once promise nothing
 }
 
 // ## Pickups
-
-fn pick_up(volunteer: TestClient, partner: Partner, month: Str, lines: [SentLine]) -> Reply {
-  volunteer.post(partner.path(month, "pickups"), lines_json(lines))
-}
-
-// Allocates March, with 4 packs of size 4 and 10 of size 5 reserved for one agency. That's all of
-// size 5, and leaves 16 of size 4.
-fn partner_with_packs_waiting() -> Partner {
-  haven = add_partner("Haven")
-  donate("4", 20)
-  donate("5", 10)
-  run_month(march, [(haven, [line("4", 4), line("5", 10)])])
-  haven
-}
 
 test "an agency collects its packs over several visits, and no more than those" {
   with_server(() => {
@@ -483,8 +362,6 @@ test "a pickup that's sent twice at once under its key counts once" {
 }
 
 // ## Closing and reopening
-
-fn close(month: Str) { expect act_on(month, "close").text_at("status") == "closed" }
 
 test "uncollected packs return to the pool, and go out again next month" {
   with_server(() => {
@@ -560,8 +437,6 @@ test "of a pickup and a reopening at once, exactly one is saved" {
 
 // ## Deleting a month
 
-fn delete_month(month: Str) -> Reply { director().delete("/months/{month}") }
-
 test "a mistyped month is deleted once it has no request lines, and no longer holds up the rest" {
   with_server(() => {
     (haven, vi) = (add_partner("Haven"), add_account("vi", :volunteer))
@@ -612,13 +487,6 @@ test "of a request and its month's deletion at once, exactly one is saved" {
 }
 
 // ## Shortfalls
-
-// Opens a month, takes each partner's request, and allocates it.
-fn run_month(month: Str, requests: [(Partner, List<SentLine>)]) {
-  open_month(month)
-  for (partner, lines) in requests { partner.ask(month, lines) }
-  allocate(month)
-}
 
 test "an agency that went short in one size gets extra weight in the next" {
   with_server(() => {
@@ -719,26 +587,6 @@ test "the shopping list is the latest unmet need, less what's on the shelf" {
 
 // ## Voiding a pickup
 
-// Allocates January, with this many packs of size 5 on hand. There are three agencies, and the
-// first `asking` of them each ask for 10.
-fn usual_month(on_hand: Int = 12, asking: Int = 2) -> (Partner, Partner, Partner) {
-  partners = ["Haven", "Manna", "Oasis"].map(name => add_partner(name))
-  donate("5", on_hand)
-  run_month(january, partners[..asking].map(partner => (partner, [line("5", 10)])))
-  (partners[0], partners[1], partners[2])
-}
-
-fn Partner.pickups(self, month: Str) -> Reply { @client.get(@path(month, "pickups")) }
-
-fn Partner.last_pickup(self, month: Str) -> Int {
-  listed = @pickups(month)
-  listed.int_at("items.{listed.int_at("items.size") - 1}.id")
-}
-
-fn void(volunteer: TestClient, partner: Partner, month: Str, pickup_id: Int) -> Reply {
-  volunteer.post(partner.path(month, "pickups/{pickup_id}/void"), "")
-}
-
 test "a void pickup stays listed, and its packs are waiting again" {
   with_server(() => {
     ((haven, manna, _), vi) = (usual_month(on_hand: 20), add_account("vi", :volunteer))
@@ -819,12 +667,6 @@ test "a pickup that's voided twice as its month closes gives its packs back at m
 
 // ## Losses
 
-fn Partner.lose(self, month: Str, lines: [SentLine]) -> Reply {
-  director().post(@path(month, "losses"), lines_json(lines))
-}
-
-fn Partner.unmet(self, month: Str) -> Text { @allocation(month).json_at("unmet") }
-
 test "lost packs are written off, bought again and remembered once" {
   with_server(() => {
     (haven, manna, _) = usual_month(on_hand: 20)
@@ -865,12 +707,6 @@ test "packs that are lost again after being requested again still count once" {
     expect haven.lose(march, [line("5", 4)]).status() == 201
     expect haven.allocation(march).int_at("unmet.0.packs") == left
   })
-}
-
-// A field of each of the agency's awards, from the smallest size that it asked for.
-fn Partner.awards(self, month: Str, field: Str) -> List<Int> {
-  got = @allocation(month)
-  List.filled_by(got.int_at("awards.size"), at => got.int_at("awards.{at}.{field}"))
 }
 
 test "losses fall on a size down, then a size up, and last on the size itself" {
@@ -989,7 +825,7 @@ const month_from_before_losses: Sql = """
   """
 
 test "a month that's under way at the upgrade can be put right" {
-  with_server_upgraded("add voided_by", month_from_before_losses, () => {
+  with_server(steps_before("add voided_by"), inserts: [month_from_before_losses], () => {
     haven = Partner { id: 1, client: director() }
     expect haven.allocation(january).json_at("reservations.0")
       == `{"agency_id":1,"size":"5","allocated":10,"collected":3,"returned":0,"lost":0,"waiting":7}`
@@ -1030,7 +866,7 @@ const months_from_before_top_ups: Sql = """
   """
 
 test "an upgrade leaves each recorded loss on the line where it fell" {
-  with_server_upgraded("add lost_exact", months_from_before_top_ups, () => {
+  with_server(steps_before("add lost_exact"), inserts: [months_from_before_top_ups], () => {
     (haven, manna) = (Partner { id: 1, client: director() }, Partner { id: 2, client: director() })
     expect haven.awards("2026-12", "lost") == [4, 1, 3]
     expect haven.awards(january, "lost") == [3, 2, 3] and manna.awards(january, "lost") == [0, 0, 0]
@@ -1043,14 +879,6 @@ test "an upgrade leaves each recorded loss on the line where it fell" {
 }
 
 // ## Releases
-
-const february: Str = "2027-02"
-
-fn Partner.release(self, month: Str) -> Reply { director().post(@path(month, "release"), "") }
-
-fn Partner.is_released(self, month: Str) -> Bool {
-  @allocation(month).json_at("released") == "true"
-}
 
 test "a released agency's waiting packs are available at once, and nothing else changes" {
   with_server(() => {
@@ -1099,24 +927,6 @@ test "a pickup at the moment of a release is either collected or returned" {
 }
 
 // ## Top-ups
-
-// Returns each (agency's id, size, packs) that was added.
-fn top_up(month: Str) -> List<(Int, Text, Int)> {
-  reply = act_on(month, "top-up")
-  expect reply.status() == 200
-  List.filled_by(
-    reply.int_at("added.size"),
-    at => (
-      reply.int_at("added.{at}.agency_id"),
-      reply.text_at("added.{at}.size"),
-      reply.int_at("added.{at}.packs"),
-    ),
-  )
-}
-
-fn Partner.lacks(self, month: Str, size: Str) -> Int {
-  for_size(@allocation(month), "unmet", size, "packs")
-}
 
 test "late donations are shared out as they come, even after a pickup" {
   with_server(() => {
@@ -1360,14 +1170,6 @@ test "a release and a top-up are each saved whole or not at all, whatever fails"
 
 // ## Changing a request after the allocation
 
-fn Partner.send_change(self, month: Str, lines: [SentLine]) -> Reply {
-  director().put(@path(month, "request"), lines_json(lines))
-}
-
-fn Partner.change(self, month: Str, lines: [SentLine]) {
-  expect @send_change(month, lines).status() == 200
-}
-
 test "a latecomer's need counts at once, and the next top-up serves it in its turn" {
   with_server(() => {
     (haven, manna, oasis) = usual_month()
@@ -1506,11 +1308,6 @@ test "a change leaves an agency released, and outlasts a reopening" {
     allocate(january)
     expect haven.awards(january, "exact") == [4] and manna.awards(january, "exact") == [8]
   })
-}
-
-// All that a refused change has to leave as it was.
-fn requests_and_needs(month: Str) -> List<Text> {
-  seen_at(["requests", "awards", "unmet-need"].map(leaf => "/months/{month}/{leaf}"))
 }
 
 test "after the allocation only a director changes a request, and after closing nobody does" {
@@ -1809,10 +1606,6 @@ test "a change is saved whole or not at all, whatever fails" {
 
 // ## Giving back some packs
 
-fn Partner.give_back(self, month: Str, lines: [SentLine]) -> Reply {
-  director().post(@path(month, "release"), lines_json(lines))
-}
-
 test "a release with lines returns just those packs, once for its key" {
   with_server(() => {
     haven = add_partner("Haven")
@@ -2036,15 +1829,6 @@ fn top_up_drawn_stock(month: Str, edit model: Ledger, edit rng: Rng) {
   enter_drawn_stock(edit model, edit rng, most: 4)
   added = model.top_up().map(((agency, size), packs) => (agency, "{size}", packs))
   expect top_up(month) == added.sorted()
-}
-
-// A field of the list's item for this size, or 0 if it has none.
-fn for_size(reply: Reply, list: Str, size: Str, field: Str) -> Int {
-  for at in 0..reply.int_at("{list}.size") {
-    if reply.text_at("{list}.{at}.size") == size { return reply.int_at("{list}.{at}.{field}") }
-  }
-
-  0
 }
 
 fn expect_same_as(model: Ledger, month: Str, partners: [Partner]) {
@@ -2319,17 +2103,6 @@ test "a caller who sends slowly doesn't hold up another's change" {
   })
 }
 
-fn is_refused(statement: sql.Statement, rule: Str) -> Bool {
-  with db.Pool = db.new_pool(), db.Db = test_db.of_scene() {
-    _ = db.execute(statement) catch e {
-      if e.cause is :constraint(name) | :foreign_key(name) { return name == rule }
-      return "{e}" == "it broke the rule {rule}"
-    }
-  }
-
-  false
-}
-
 test "the database itself refuses to promise or hand over too much" {
   with_server(() => {
     _ = partner_with_packs_waiting()
@@ -2527,13 +2300,6 @@ test "a change of request isn't saved if it would leave a need miscounted" {
     before = requests_and_needs(january)
     expect manna.send_change(january, [line("5", 20)]).status() == 500
     expect requests_and_needs(january) == before
-  })
-}
-
-fn with_december_open(scene: fn()) {
-  with_server(() => {
-    open_month("2027-12")
-    scene()
   })
 }
 
