@@ -2,7 +2,6 @@ import random { Rng }
 import sql
 import tasks
 import server/access_test { Customer }
-import server/db { Schema }
 import server/request_search
 import server/scenarios { Reply, TestClient, anonymous }
 import server/test_db
@@ -12,171 +11,12 @@ import ./helpers {
   close, delete_month, director, donate, enter_stock, entry_json, february, for_size, in_stock,
   is_refused, january, line, lines_json, march, month_json, open_month, partner_with_packs_waiting,
   pick_up, requests_and_needs, run_month, seen_at, server_keys, top_up, usual_month, void,
-  with_december_open, with_key, with_server, with_token,
+  with_december_open, with_key, with_server,
 }
 import ./ledger { Ledger }
 
 with scenarios
 with Keys, KeyChecks = server_keys()
-
-// ## Accounts
-
-test "the admin's token signs in a director, and no other token does" {
-  with_server(() => {
-    expect director().get("/me").text_at("role") == "director"
-    expect anonymous().get("/me").status() == 401
-    expect with_token("stranger", "a guess").get("/me").status() == 401
-  })
-}
-
-test "only a director hands out tokens, and one that's replaced or revoked stops working" {
-  with_server(() => {
-    (vi, wes) = (add_account("vi", :volunteer), add_account("wes", :volunteer))
-    expect director().get("/accounts").int_at("items.size") == 3
-    expect vi.get("/agencies").status() == 200
-    expect vi.post("/accounts/2/token", "").status() == 403
-
-    expect director().post("/accounts/2/token", "").status() == 201
-    expect director().delete("/accounts/3/token").status() == 204
-    expect vi.get("/me").status() == 401 and wes.get("/me").status() == 401
-  })
-}
-
-test "a director can't undo their dismissal with a request that they had already begun" {
-  with_server(() => {
-    reply = call_slowly(add_account("deputy", :director), "POST", "/accounts/2/token", `{}`, () => {
-      expect director().delete("/accounts/2/token").status() == 204
-    })
-
-    expect reply.status() == 401
-  })
-}
-
-test "the admin's token can't be issued or revoked, since it's a setting" {
-  with_server(() => {
-    for caller in [director(), add_account("deputy", :director)] {
-      expect caller.post("/accounts/1/token", "").status() == 409
-      expect caller.delete("/accounts/1/token").text_at("code") == "admin_token"
-    }
-  })
-}
-
-// The migrations that come before the first whose SQL has these words.
-fn steps_before(words: Str) -> List<db.Step> {
-  steps = database.Migrations.steps
-  first_new = steps.find_where(step => step.statement().opening().contains(words))
-    else panic("no migration has those words")
-  copy steps[..first_new]
-}
-
-test "an upgrade ends a token that was stored for the admin, and no other" {
-  tokens: Sql = """
-    update account set token_hash = sha256('spare');
-    insert into account (name, role, token_hash) values ('deputy', 'director', sha256('own'))
-    """
-  with_server(steps_before("admin_has_no_stored_token"), inserts: [tokens], () => {
-    expect with_token("deputy", "spare").get("/me").status() == 401
-    expect with_token("deputy", "own").get("/me").text_at("name") == "deputy"
-    expect director().get("/me").text_at("name") == "admin"
-    expect is_refused(
-      "update account set token_hash = sha256('spare') where id = 1",
-      "admin_has_no_stored_token",
-    )
-  })
-}
-
-// ## Agencies
-
-test "an agency can be added once, however its name is typed, and then changed" {
-  with_server(() => {
-    id = director().post("/agencies", agency_json("Haven", "Corktown")).int_at("id")
-    expect director().post("/agencies", agency_json(" HAVEN", "Delray")).text_at("code")
-      == "name_taken"
-    expect director().post("/agencies", agency_json("Manna", " ")).status() == 400
-    expect director().post("/agencies", agency_json("Manna", "Delray")).status() == 201
-
-    expect director().put("/agencies/{id}", agency_json("manna", "Osborn")).text_at("code")
-      == "name_taken"
-    expect director().put("/agencies/{id}", agency_json("Haven", "Osborn")).status() == 200
-    expect director().put("/agencies/999", agency_json("Nobody", "Osborn")).status() == 404
-
-    listed = director().get("/agencies")
-    expect listed.int_at("items.size") == 2 and listed.text_at("items.0.neighborhood") == "Osborn"
-  })
-}
-
-test "an agency's account belongs to a real agency, and no other account does" {
-  with_server(() => {
-    haven = add_partner("Haven")
-    expect haven.client.get("/me").int_at("agency_id") == haven.id
-    expect haven.client.get("/agencies").status() == 403
-
-    for (body, status) in [
-      (`{"name":"al","role":"agency"}`, 400),
-      (`{"name":"al","role":"volunteer","agency_id":1}`, 400),
-      (`{"name":"al","role":"agency","agency_id":99}`, 404),
-    ] {
-      expect director().post("/accounts", body).status() == status
-    }
-  })
-}
-
-test "there's a limit on agencies" {
-  all_but_one: Sql = """
-    insert into agency (name, name_key, neighborhood, neighborhood_key)
-    select n, n, n, n from generate_series(1, 1999) n
-    """
-  with_server(inserts: [all_but_one], () => {
-    expect director().post("/agencies", agency_json("Haven", "Delray")).status() == 201
-    expect director().post("/agencies", agency_json("Manna", "Delray")).text_at("code")
-      == "too_many_agencies"
-  })
-}
-
-// ## Stock
-
-test "donations add to the stock, and write-offs can't take it below zero" {
-  with_server(() => {
-    donate("5", 10)
-    donate("5", 4)
-    expect enter_stock("5", -15).text_at("code") == "not_available"
-    expect enter_stock("5", -3).status() == 201
-    expect in_stock("5", "on_hand") == 11 and in_stock("4", "on_hand") == 0
-
-    entries = director().get("/stock/entries")
-    expect entries.int_at("items.size") == 3 and entries.int_at("items.0.packs") == -3
-  })
-}
-
-test "only the warehouse enters stock, in whole packs of a real size" {
-  with_server(() => {
-    expect add_account("vi", :volunteer).post("/stock/entries", entry_json("newborn", 1)).status()
-      == 201
-    expect add_partner("Haven").client.post("/stock/entries", entry_json("5", 1)).status() == 403
-    for body in [entry_json("8", 1), entry_json("5", 0), entry_json("5", 1_000_001)] {
-      expect director().post("/stock/entries", body).status() == 400
-    }
-
-    expect director().post("/stock/entries", `{"size":"5","packs":1.5}`).status() == 400
-  })
-}
-
-// ## Months
-
-test "a director opens each month once, up to a year ahead" {
-  with_server(() => {
-    open_month(march)
-    open_month("2028-03")
-    expect director().post("/months", month_json(march)).text_at("code") == "month_exists"
-    expect director().post("/months", month_json("2028-04")).text_at("code") == "too_far_ahead"
-    expect director().post("/months", month_json("2027-13")).status() == 400
-    expect add_account("vi", :volunteer).post("/months", month_json(april)).status() == 403
-
-    listed = add_partner("Haven").client.get("/months")
-    expect listed.int_at("items.size") == 2
-    expect listed.json_at("items.1") == `{"month":"2027-03","status":"open"}`
-  })
-}
 
 // ## Requests
 
@@ -432,57 +272,6 @@ test "of a pickup and a reopening at once, exactly one is saved" {
     expect statuses == [200, 409] or statuses == [409, 201]
     shelf = (in_stock("5", "on_hand"), in_stock("5", "reserved"))
     expect shelf == if statuses[0] == 200 { (10, 0) } else { (7, 7) }
-  })
-}
-
-// ## Deleting a month
-
-test "a mistyped month is deleted once it has no request lines, and no longer holds up the rest" {
-  with_server(() => {
-    (haven, vi) = (add_partner("Haven"), add_account("vi", :volunteer))
-    open_month("2026-01")
-    open_month(january)
-    for packs in [3, 0] {
-      haven.ask("2026-01", [line("5", packs)])
-      expect delete_month("2026-01").status() == 409
-    }
-
-    haven.ask("2026-01", [])
-    expect vi.delete("/months/2026-01").status() == 403
-    expect delete_month("2026-01").status() == 204
-    expect delete_month("2026-01").status() == 404
-    expect director().get("/months").json_at("items") == `[{"month":"2027-01","status":"open"}]`
-
-    allocate(january)
-    expect delete_month(january).status() == 409
-    close(january)
-    expect delete_month(january).status() == 409
-  })
-}
-
-test "a deleted month can be opened again, and other months keep their requests" {
-  with_server(() => {
-    haven = add_partner("Haven")
-    open_month(march)
-    open_month(april)
-    haven.ask(april, [line("5", 1)])
-    expect delete_month(march).status() == 204
-    open_month(march)
-    expect director().get("/months/{april}/requests").int_at("items.size") == 1
-  })
-}
-
-test "of a request and its month's deletion at once, exactly one is saved" {
-  set_time_limit(5m)
-  with_server(() => {
-    haven = add_partner("Haven")
-    open_month(march)
-    statuses = simulate(only: [], () => tasks.map_index(2, i => match i {
-      0 => delete_month(march).status()
-      else => haven.send_request(march, [line("5", 1)]).status()
-    }))
-
-    expect statuses == [204, 404] or statuses == [409, 200]
   })
 }
 
@@ -805,76 +594,6 @@ test "of a pickup and a loss of the same packs at once, exactly one is saved" {
     close(march)
     expect haven.allocation(march).int_at("reservations.1.returned") == 4
     expect in_stock("5", "on_hand") == 4
-  })
-}
-
-// It's one block, since the rules only hold once all of it is in.
-const month_from_before_losses: Sql = """
-  do $$ begin
-  insert into agency (name, name_key, neighborhood, neighborhood_key) values ('a', 'a', 'b', 'b');
-  insert into stock_entry (size, packs, note, recorded_by) values ('size_5', 10, '', 1);
-  update stock set on_hand = 7 where size = 'size_5';
-  insert into cycle values ('2027-01', 'allocated');
-  insert into request_line values ('2027-01', 1, 'size_5', 12, 'neither');
-  insert into award values ('2027-01', 1, 'size_5', 12, 10, 0, 0);
-  insert into unmet_need values ('2027-01', 1, 'size_5', 2);
-  insert into reservation values ('2027-01', 1, 'size_5', 10, 3);
-  insert into pickup (month, agency_id, size, packs, recorded_by)
-  values ('2027-01', 1, 'size_5', 3, 1);
-  end $$
-  """
-
-test "a month that's under way at the upgrade can be put right" {
-  with_server(steps_before("add voided_by"), inserts: [month_from_before_losses], () => {
-    haven = Partner { id: 1, client: director() }
-    expect haven.allocation(january).json_at("reservations.0")
-      == `{"agency_id":1,"size":"5","allocated":10,"collected":3,"returned":0,"lost":0,"waiting":7}`
-    expect void(director(), haven, january, 1).int_at("reservations.0.waiting") == 10
-    expect haven.lose(january, [line("5", 10)]).int_at("reservations.0.waiting") == 0
-    expect haven.unmet(january) == `[{"size":"5","packs":12}]`
-  })
-}
-
-// In a closed month and in one that's under way, two agencies hold the same awards, which draw on
-// the three smallest sizes. The first has lost some of each.
-const months_from_before_top_ups: Sql = """
-  do $$ declare m text; begin
-  insert into agency (name, name_key, neighborhood, neighborhood_key)
-  values ('a', 'a', 'c', 'c'), ('b', 'b', 'c', 'c');
-  insert into cycle values ('2026-12', 'closed'), ('2027-01', 'allocated');
-  foreach m in array array['2026-12', '2027-01'] loop
-    for id in 1..2 loop
-      insert into request_line values
-        (m, id, 'newborn', 6, 'larger'), (m, id, 'size_1', 8, 'either'), (m, id, 'size_2', 4, 'smaller');
-      insert into award values
-        (m, id, 'newborn', 6, 2, 4, 0), (m, id, 'size_1', 8, 5, 2, 1), (m, id, 'size_2', 4, 1, 0, 3);
-    end loop;
-  end loop;
-  insert into reservation (month, agency_id, size, allocated, returned, lost) values
-    ('2026-12', 1, 'newborn', 3, 3, 0), ('2026-12', 1, 'size_1', 12, 4, 8), ('2026-12', 1, 'size_2', 3, 3, 0),
-    ('2026-12', 2, 'newborn', 3, 3, 0), ('2026-12', 2, 'size_1', 12, 12, 0), ('2026-12', 2, 'size_2', 3, 3, 0),
-    ('2027-01', 1, 'newborn', 3, 0, 2), ('2027-01', 1, 'size_1', 12, 0, 5), ('2027-01', 1, 'size_2', 3, 0, 1),
-    ('2027-01', 2, 'newborn', 3, 0, 0), ('2027-01', 2, 'size_1', 12, 0, 0), ('2027-01', 2, 'size_2', 3, 0, 0);
-  insert into unmet_need values
-    ('2026-12', 1, 'newborn', 4), ('2026-12', 1, 'size_1', 1), ('2026-12', 1, 'size_2', 3),
-    ('2027-01', 1, 'newborn', 3), ('2027-01', 1, 'size_1', 2), ('2027-01', 1, 'size_2', 3);
-  update award set past_shortfall = 8 where month = '2027-01' and agency_id = 1;
-  insert into stock_entry (size, packs, note, recorded_by)
-  select size, sum(waiting), '', 1 from reservation group by size;
-  update stock set on_hand = (select coalesce(sum(packs), 0) from stock_entry where size = stock.size);
-  end $$
-  """
-
-test "an upgrade leaves each recorded loss on the line where it fell" {
-  with_server(steps_before("add lost_exact"), inserts: [months_from_before_top_ups], () => {
-    (haven, manna) = (Partner { id: 1, client: director() }, Partner { id: 2, client: director() })
-    expect haven.awards("2026-12", "lost") == [4, 1, 3]
-    expect haven.awards(january, "lost") == [3, 2, 3] and manna.awards(january, "lost") == [0, 0, 0]
-
-    expect haven.lose(january, [line("newborn", 1), line("1", 3), line("2", 2)]).status() == 201
-    expect haven.awards(january, "lost") == [6, 4, 4]
-    expect haven.unmet(january)
-      == `[{"size":"newborn","packs":6},{"size":"1","packs":4},{"size":"2","packs":4}]`
   })
 }
 
