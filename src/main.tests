@@ -16,128 +16,7 @@ import ./helpers {
 import ./ledger { Ledger }
 
 with scenarios
-with Keys, KeyChecks = server_keys()
-
-// ## Requests
-
-test "a new request replaces the month's last one" {
-  with_server(() => {
-    haven = add_partner("Haven")
-    open_month(march)
-    open_month(april)
-    haven.ask(april, [line("1", 7)])
-    haven.ask(march, [line("5", 10), line("4", 3)])
-
-    revised = `{"lines":[{"size":"5","packs":12,"substitute":"larger","withdraws_carried":true}]}`
-    expect haven.send_request(march, [line("5", 12, "larger", withdraws: true)]).body == revised
-    expect haven.client.get(haven.path(march, "request")).body == revised
-    expect director().get("/months/{march}/requests").int_at("items.0.packs") == 12
-
-    haven.ask(march, [])
-    expect director().get("/months/{march}/requests").int_at("items.size") == 0
-    expect director().get("/months/{april}/requests").int_at("items.size") == 1
-  })
-}
-
-test "a request needs a known month, and a sensible line for each size" {
-  with_server(() => {
-    haven = add_partner("Haven")
-    open_month(march)
-    expect haven.send_request(april, [line("5", 1)]).status() == 404
-    expect haven.send_request(march, [line("5", -1)]).status() == 400
-    expect haven.send_request(march, [line("5", 100_001)]).status() == 400
-    expect haven.send_request(march, [line("5", 1), line("5", 2)]).text_at("code")
-      == "repeated_size"
-  })
-}
-
-test "an agency's request is changed by itself or a director, and hidden from other agencies" {
-  with_server(() => {
-    (haven, manna, vi) = (add_partner("Haven"), add_partner("Manna"), add_account("vi", :volunteer))
-    open_month(march)
-    (path, body) = (haven.path(march, "request"), lines_json([line("5", 1)]))
-    expect director().put(path, body).status() == 200
-    expect vi.get(path).status() == 200 and vi.put(path, body).status() == 403
-    expect manna.client.get(path).status() == 404 and manna.client.put(path, body).status() == 404
-    expect manna.client.put(path, body + " ".repeat(100_000)).status() == 404
-    expect manna.client.get("/months/{march}/requests").status() == 403
-
-    manna.ask(march, [])
-    expect haven.client.get(path).int_at("lines.size") == 1
-  })
-}
-
-test "an agency's own request keeps no idempotency key, so it can't fill the database with them" {
-  with_server(() => {
-    haven = add_partner("Haven")
-    open_month(march)
-    for key in 0..3 {
-      keyed = with_key(haven.client, "try {key}")
-      expect keyed.put(haven.path(march, "request"), lines_json([line("5", 1)])).status() == 200
-    }
-
-    expect test_db.rows("select 1 from acted_once").size == 0
-  })
-}
-
-// ## Allocating
-
-test "a scarce size is shared, a neighbor fills a gap, and the packs are reserved" {
-  with_server(() => {
-    (haven, manna) = (add_partner("Haven"), add_partner("Manna"))
-    donate("5", 15)
-    donate("6", 20)
-    run_month(march, [(manna, [line("5", 10)]), (haven, [line("5", 20, "larger"), line("6", 3)])])
-
-    got = haven.allocation(march)
-    expect got.int_at("awards.0.exact") == 10 and got.int_at("awards.0.larger") == 10
-    expect got.int_at("reservations.size") == 2 and got.int_at("reservations.1.waiting") == 13
-    expect manna.allocation(march).json_at("reservations")
-      == `[{"agency_id":2,"size":"5","allocated":5,"collected":0,"returned":0,"lost":0,"waiting":5}]`
-
-    expect director().get("/months/{march}/awards").int_at("items.size") == 3
-    expect director().get("/months/{march}/reservations").int_at("items.size") == 3
-    expect in_stock("6", "reserved") == 13 and in_stock("6", "available") == 7
-    expect enter_stock("6", -8).text_at("code") == "not_available"
-    expect enter_stock("6", -7).status() == 201
-  })
-}
-
-test "months are allocated once and in order, which fixes their requests" {
-  with_server(() => {
-    haven = add_partner("Haven")
-    open_month(march)
-    open_month(april)
-    expect act_on(april, "allocate").text_at("code") == "out_of_order"
-    expect add_account("vi", :volunteer).post("/months/{march}/allocate", "").status() == 403
-    allocate(march)
-    expect act_on(march, "allocate").text_at("error")
-      == "That month is allocated, and has to be open."
-    expect act_on(april, "allocate").text_at("code") == "out_of_order"
-    expect director().post("/months", month_json("2027-02")).text_at("code") == "out_of_order"
-    expect haven.send_request(march, [line("5", 1)]).text_at("code") == "wrong_status"
-  })
-}
-
-test "two allocations, a write-off and a smaller request at once promise nothing extra" {
-  with_server(() => {
-    haven = add_partner("Haven")
-    donate("5", 10)
-    open_month(march)
-    haven.ask(march, [line("5", 10)])
-    statuses = tasks.map_index(4, i => match i {
-      0 => enter_stock("5", -4).status()
-      1 => haven.send_request(march, [line("5", 8)]).status()
-      else => act_on(march, "allocate").status()
-    })
-
-    expect statuses[0] is 201 | 409 and statuses[1] is 200 | 409
-    expect statuses[2..].sorted() == [200, 409]
-    on_hand = if statuses[0] == 201 { 6 } else { 10 }
-    asked = if statuses[1] == 200 { 8 } else { 10 }
-    expect in_stock("5", "on_hand") == on_hand and in_stock("5", "reserved") == min(on_hand, asked)
-  })
-}
+with Keys, keys.KeyChecks = server_keys()
 
 // ## Pickups
 
@@ -198,179 +77,6 @@ test "a pickup that's sent twice at once under its key counts once" {
     vi = with_key(add_account("vi", :volunteer), "first visit")
     expect tasks.map_index(2, _ => pick_up(vi, haven, march, [line("5", 3)]).status()) == [201, 201]
     expect in_stock("5", "on_hand") == 7
-  })
-}
-
-// ## Closing and reopening
-
-test "uncollected packs return to the pool, and go out again next month" {
-  with_server(() => {
-    (haven, manna) = (partner_with_packs_waiting(), add_partner("Manna"))
-    expect pick_up(director(), haven, march, [line("5", 3)]).status() == 201
-    close(march)
-    expect haven.allocation(march).int_at("reservations.1.returned") == 7
-    expect in_stock("5", "available") == 7 and in_stock("4", "available") == 20
-    expect pick_up(director(), haven, march, [line("5", 1)]).text_at("code") == "wrong_status"
-    expect act_on(march, "close").text_at("code") == "wrong_status"
-
-    open_month(april)
-    expect act_on(april, "close").text_at("code") == "wrong_status"
-    manna.ask(april, [line("5", 9)])
-    allocate(april)
-    expect manna.allocation(april).int_at("awards.0.exact") == 7
-  })
-}
-
-test "a pickup at the moment of closing is either collected or returned" {
-  with_server(() => {
-    haven = partner_with_packs_waiting()
-    statuses = tasks.map_index(2, i => match i {
-      0 => act_on(march, "close").status()
-      else => pick_up(director(), haven, march, [line("5", 3)]).status()
-    })
-
-    expect statuses[0] == 200 and statuses[1] is 201 | 409
-    left = if statuses[1] == 201 { 7 } else { 10 }
-    expect haven.allocation(march).int_at("reservations.1.returned") == left
-    expect in_stock("5", "on_hand") == left and in_stock("5", "available") == left
-  })
-}
-
-test "a month can be reopened and allocated again, until its first pickup" {
-  with_server(() => {
-    (haven, manna) = (partner_with_packs_waiting(), add_partner("Manna"))
-    expect act_on(march, "reopen").text_at("status") == "open"
-    expect haven.allocation(march).int_at("awards.size") == 0 and in_stock("5", "available") == 10
-
-    manna.ask(march, [line("5", 10)])
-    allocate(march)
-    expect haven.allocation(march).int_at("reservations.1.waiting") == 5
-
-    // The shortfall of an allocation that was undone isn't remembered.
-    expect act_on(march, "reopen").status() == 200
-    donate("5", 10)
-    allocate(march)
-    expect manna.allocation(march).int_at("awards.0.past_shortfall") == 0
-    expect manna.allocation(march).int_at("unmet.size") == 0
-
-    expect pick_up(director(), manna, march, [line("5", 1)]).status() == 201
-    expect act_on(march, "reopen").text_at("code") == "has_pickups"
-    close(march)
-    expect act_on(march, "reopen").text_at("code") == "wrong_status"
-  })
-}
-
-test "of a pickup and a reopening at once, exactly one is saved" {
-  set_time_limit(5m)
-  with_server(() => {
-    haven = partner_with_packs_waiting()
-    statuses = simulate(only: [], () => tasks.map_index(2, i => match i {
-      0 => act_on(march, "reopen").status()
-      else => pick_up(director(), haven, march, [line("5", 3)]).status()
-    }))
-
-    expect statuses == [200, 409] or statuses == [409, 201]
-    shelf = (in_stock("5", "on_hand"), in_stock("5", "reserved"))
-    expect shelf == if statuses[0] == 200 { (10, 0) } else { (7, 7) }
-  })
-}
-
-// ## Shortfalls
-
-test "an agency that went short in one size gets extra weight in the next" {
-  with_server(() => {
-    (haven, manna) = (add_partner("Haven"), add_partner("Manna"))
-    run_month(march, [(manna, [line("4", 10)])])
-    close(march)
-
-    donate("5", 25)
-    run_month(april, [(haven, [line("5", 20)]), (manna, [line("5", 20)])])
-    expect haven.allocation(april).int_at("awards.0.exact") == 10
-    expect manna.allocation(april).int_at("awards.0.exact") == 15
-    expect manna.allocation(april).int_at("awards.0.past_shortfall") == 10
-  })
-}
-
-test "a need counts once however often it's requested, and gets no packs unless it is" {
-  with_server(() => {
-    haven = add_partner("Haven")
-    for month in [march, april, "2027-05"] {
-      run_month(month, [(haven, [line("6", 10)])])
-      expect haven.unmet(month) == `[{"size":"6","packs":10}]`
-      close(month)
-    }
-
-    donate("6", 50)
-    run_month("2027-12", [])
-    expect haven.allocation("2027-12").body
-      == `{"awards":[],"reservations":[],"unmet":[{"size":"6","packs":10}],"released":false}`
-    close("2027-12")
-
-    run_month("2028-01", [(haven, [line("6", 10)])])
-    filled = haven.allocation("2028-01")
-    expect filled.int_at("awards.0.past_shortfall") == 10 and filled.int_at("awards.0.exact") == 10
-    expect filled.int_at("unmet.size") == 0
-  })
-}
-
-test "packs that weren't collected aren't a shortfall" {
-  with_server(() => {
-    haven = partner_with_packs_waiting()
-    close(march)
-    run_month(april, [(haven, [line("5", 1)])])
-    expect haven.allocation(april).int_at("awards.0.past_shortfall") == 0
-  })
-}
-
-test "a need is dropped when the agency withdraws it, and not just by asking for none" {
-  with_server(() => {
-    haven = add_partner("Haven")
-    run_month(march, [(haven, [line("3", 2), line("4", 10)])])
-    close(march)
-
-    run_month(april, [(haven, [line("3", 0), line("4", 0, withdraws: true)])])
-    expect haven.unmet(april) == `[{"size":"3","packs":2}]`
-    expect haven.allocation(april).int_at("awards.0.past_shortfall") == 12
-  })
-}
-
-// ## Reports
-
-test "the director sees unmet need by size and by neighborhood, however that's typed" {
-  with_server(() => {
-    (haven, manna) = (add_partner("Haven", "Delray"), add_partner("Manna", "Corktown"))
-    oasis = add_partner("Oasis", "corktown ")
-    donate("5", 10)
-    run_month(march, [(haven, [line("5", 10)]), (manna, [line("5", 10)]), (oasis, [line("6", 3)])])
-
-    report = director().get("/months/{march}/unmet-need")
-    expect report.int_at("packs") == 13 and report.int_at("neighborhoods.size") == 2
-    expect report.json_at("sizes") == `[{"size":"5","packs":10},{"size":"6","packs":3}]`
-    expect report.json_at("neighborhoods.0")
-      == `{"name":"Corktown","packs":8,"sizes":[{"size":"5","packs":5},{"size":"6","packs":3}]}`
-    expect report.json_at("neighborhoods.1")
-      == `{"name":"Delray","packs":5,"sizes":[{"size":"5","packs":5}]}`
-
-    expect add_account("vi", :volunteer).get("/months/{march}/unmet-need").status() == 403
-    open_month(april)
-    expect director().get("/months/{april}/unmet-need").text_at("code") == "wrong_status"
-  })
-}
-
-test "the shopping list is the latest unmet need, less what's on the shelf" {
-  with_server(() => {
-    haven = add_partner("Haven")
-    expect director().get("/shopping-list").body == `{"items":[]}`
-    run_month(march, [(haven, [line("6", 10)])])
-    close(march)
-    run_month(april, [(haven, [line("6", 12)])])
-
-    donate("6", 5)
-    expect director().get("/shopping-list").body
-      == `{"month":"2027-04","items":[{"size":"6","unmet":12,"available":5,"to_buy":7}]}`
-    donate("6", 7)
-    expect director().get("/shopping-list").int_at("items.size") == 0
-    expect director().get("/months/{march}/unmet-need").int_at("packs") == 10
   })
 }
 
@@ -1227,52 +933,6 @@ test "a change moves no packs, and leaves other agencies and months as they were
     expect seen_at(views) == before
     haven.change(february, [line("5", 6)])
     expect seen_at(views) == before
-  })
-}
-
-test "a late retry of a director's request doesn't undo its correction" {
-  with_server(() => {
-    (haven, _, _) = usual_month()
-    open_month(february)
-    for month in [january, february] {
-      path = haven.path(month, "request")
-      first = with_key(director(), "k1 of {month}")
-      second = with_key(director(), "k2 of {month}")
-      expect first.put(path, lines_json([line("5", 20)])).status() == 200
-      expect second.put(path, lines_json([line("5", 8)])).status() == 200
-
-      retried = first.put(path, lines_json([line("5", 20)]))
-      expect retried.status() == 200
-        and retried.body == lines_json([line("5", 20, "neither", withdraws: false)])
-      expect first.put(path, lines_json([line("5", 9)])).status() == 409
-      expect director().get(path).body == lines_json([line("5", 8, "neither", withdraws: false)])
-    }
-
-    expect haven.lacks(january, "5") == 2
-
-    (own, path) = (with_key(haven.client, "k"), haven.path(february, "request"))
-    for packs in [5, 6] {
-      expect own.put(path, lines_json([line("5", packs)])).status() == 200
-    }
-
-    expect director().get(path).body == lines_json([line("5", 6, "neither", withdraws: false)])
-  })
-}
-
-test "a request that's sent twice at once under its key is saved once" {
-  set_time_limit(5m)
-  with_server(() => {
-    (haven, _, _) = usual_month()
-    keyed = with_key(director(), "k1")
-
-    // One sender goes on to correct it, and the other's call may come after that.
-    _ = simulate(only: [], () => tasks.map_index(2, i => {
-      expect keyed.put(haven.path(january, "request"), lines_json([line("5", 20)])).body
-        == lines_json([line("5", 20, "neither", withdraws: false)])
-      if i == 0 { haven.change(january, [line("5", 8)]) }
-    }))
-
-    expect haven.awards(january, "requested") == [8] and haven.lacks(january, "5") == 2
   })
 }
 

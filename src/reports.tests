@@ -1,3 +1,13 @@
+import keys
+import server/scenarios
+import ./helpers {
+  add_account, add_partner, april, close, director, donate, line, march, open_month, run_month,
+  server_keys, with_server,
+}
+
+with scenarios
+with Keys, keys.KeyChecks = server_keys()
+
 fn lacks(neighborhood: Str, size: DiaperSize, packs: Packs) -> LocalNeed {
   LocalNeed { neighborhood, neighborhood_key: unicode.name_key(neighborhood), size, packs }
 }
@@ -17,4 +27,44 @@ test "unsorted needs are listed from the smallest size, and from the neediest ne
 test "with no unmet need, there's nothing to report or to buy" {
   expect summarize([]) == UnmetNeed { packs: 0, sizes: [], neighborhoods: [] }
   expect items_to_buy([], Tally()).is_empty()
+}
+
+// ## Through the server
+
+test "the director sees unmet need by size and by neighborhood, however that's typed" {
+  with_server(() => {
+    (haven, manna) = (add_partner("Haven", "Delray"), add_partner("Manna", "Corktown"))
+    oasis = add_partner("Oasis", "corktown ")
+    donate("5", 10)
+    run_month(march, [(haven, [line("5", 10)]), (manna, [line("5", 10)]), (oasis, [line("6", 3)])])
+
+    report = director().get("/months/{march}/unmet-need")
+    expect report.int_at("packs") == 13 and report.int_at("neighborhoods.size") == 2
+    expect report.json_at("sizes") == `[{"size":"5","packs":10},{"size":"6","packs":3}]`
+    expect report.json_at("neighborhoods.0")
+      == `{"name":"Corktown","packs":8,"sizes":[{"size":"5","packs":5},{"size":"6","packs":3}]}`
+    expect report.json_at("neighborhoods.1")
+      == `{"name":"Delray","packs":5,"sizes":[{"size":"5","packs":5}]}`
+
+    expect add_account("vi", :volunteer).get("/months/{march}/unmet-need").status() == 403
+    open_month(april)
+    expect director().get("/months/{april}/unmet-need").text_at("code") == "wrong_status"
+  })
+}
+
+test "the shopping list is the latest unmet need, less what's on the shelf" {
+  with_server(() => {
+    haven = add_partner("Haven")
+    expect director().get("/shopping-list").body == `{"items":[]}`
+    run_month(march, [(haven, [line("6", 10)])])
+    close(march)
+    run_month(april, [(haven, [line("6", 12)])])
+
+    donate("6", 5)
+    expect director().get("/shopping-list").body
+      == `{"month":"2027-04","items":[{"size":"6","unmet":12,"available":5,"to_buy":7}]}`
+    donate("6", 7)
+    expect director().get("/shopping-list").int_at("items.size") == 0
+    expect director().get("/months/{march}/unmet-need").int_at("packs") == 10
+  })
 }
