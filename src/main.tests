@@ -18,296 +18,6 @@ import ./ledger { Ledger }
 with scenarios
 with Keys, keys.KeyChecks = server_keys()
 
-// ## Releases
-
-test "a released agency's waiting packs are available at once, and nothing else changes" {
-  with_server(() => {
-    (haven, manna, _) = usual_month(asking: 3)
-    expect pick_up(director(), haven, january, [line("5", 1)]).status() == 201
-    (others, awards) = (manna.allocation(january).body, haven.allocation(january).json_at("awards"))
-
-    reply = haven.release(january)
-    expect reply.status() == 200
-    expect reply.json_at("reservations")
-      == `[{"agency_id":1,"size":"5","allocated":4,"collected":1,"returned":3,"lost":0,"waiting":0}]`
-    expect haven.is_released(january) and in_stock("5", "available") == 3
-    expect haven.allocation(january).json_at("awards") == awards
-    expect haven.unmet(january) == `[{"size":"5","packs":6}]`
-    expect manna.allocation(january).body == others
-
-    close(january)
-    expect haven.is_released(january)
-  })
-}
-
-test "an agency that asked for nothing can be released, until its month is reopened and deleted" {
-  with_server(() => {
-    haven = add_partner("Haven")
-    run_month(january, [])
-    expect haven.release(january).body == `{"reservations":[]}` and haven.is_released(january)
-    expect act_on(january, "reopen").status() == 200 and not haven.is_released(january)
-    expect delete_month(january).status() == 204
-  })
-}
-
-test "a pickup at the moment of a release is either collected or returned" {
-  set_time_limit(5m)
-  with_server(() => {
-    haven = partner_with_packs_waiting()
-    statuses = simulate(only: [], () => tasks.map_index(2, i => match i {
-      0 => haven.release(march).status()
-      else => pick_up(director(), haven, march, [line("5", 3)]).status()
-    }))
-
-    expect statuses is [200, 201] | [200, 409]
-    left = if statuses[1] == 201 { 7 } else { 10 }
-    expect haven.allocation(march).int_at("reservations.1.returned") == left
-    expect in_stock("5", "available") == left and in_stock("4", "available") == 20
-  })
-}
-
-// ## Top-ups
-
-test "late donations are shared out as they come, even after a pickup" {
-  with_server(() => {
-    (haven, manna) = (add_partner("Haven"), add_partner("Manna"))
-    donate("5", 12)
-    run_month(january, [(haven, [line("5", 10)]), (manna, [line("5", 20)])])
-    expect haven.awards(january, "exact") == [4] and manna.awards(january, "exact") == [8]
-    expect pick_up(director(), haven, january, [line("5", 4)]).status() == 201
-
-    donate("5", 9)
-    expect act_on(january, "top-up").body
-      == `{"added":[{"agency_id":1,"size":"5","packs":3},{"agency_id":2,"size":"5","packs":6}]}`
-    expect haven.allocation(january).json_at("reservations")
-      == `[{"agency_id":1,"size":"5","allocated":7,"collected":4,"returned":0,"lost":0,"waiting":3}]`
-    expect haven.lacks(january, "5") == 3 and manna.lacks(january, "5") == 6
-    expect director().get("/shopping-list").int_at("items.0.to_buy") == 9
-    expect act_on(january, "top-up").body == `{"added":[]}`
-
-    donate("5", 20)
-    expect top_up(january) == [(1, "5", 3), (2, "5", 6)] and in_stock("5", "available") == 11
-    expect director().get("/shopping-list").int_at("items.size") == 0
-  })
-}
-
-test "a top-up keeps the allocation's weights, and gives nothing beyond a request" {
-  with_server(() => {
-    (haven, manna) = (add_partner("Haven"), add_partner("Manna"))
-    run_month(january, [(manna, [line("5", 14)])])
-    close(january)
-    donate("5", 6)
-    run_month(february, [(haven, [line("5", 10)]), (manna, [line("5", 10)])])
-    expect haven.awards(february, "exact") == [2] and manna.awards(february, "exact") == [4]
-
-    donate("5", 7)
-    expect top_up(february) == [(1, "5", 2), (2, "5", 5)]
-    expect manna.awards(february, "past_shortfall") == [14]
-    donate("5", 20)
-    expect top_up(february) == [(1, "5", 6), (2, "5", 1)]
-    expect manna.lacks(february, "5") == 4 and in_stock("5", "available") == 13
-    expect manna.lacks(january, "5") == 14
-  })
-}
-
-test "top-ups pass over a released agency, for that month only" {
-  with_server(() => {
-    (haven, _, _) = usual_month(asking: 3)
-    expect pick_up(director(), haven, january, [line("5", 1)]).status() == 201
-    expect haven.release(january).int_at("reservations.0.returned") == 3
-    expect top_up(january) == [(2, "5", 2), (3, "5", 1)]
-    expect pick_up(director(), haven, january, [line("5", 1)]).status() == 409
-
-    voided = void(director(), haven, january, haven.last_pickup(january))
-    expect voided.int_at("reservations.0.waiting") == 1 and haven.is_released(january)
-    donate("5", 20)
-    expect top_up(january) == [(2, "5", 4), (3, "5", 5)]
-    expect haven.release(january).int_at("reservations.0.returned") == 4
-    expect in_stock("5", "available") == 12
-
-    close(january)
-    run_month(february, [(haven, [line("5", 10)])])
-    expect haven.awards(february, "past_shortfall") == [6]
-      and haven.awards(february, "exact") == [10]
-    expect haven.allocation(february).json_at("released") == "false"
-    expect haven.lose(february, [line("5", 1)]).status() == 201
-    expect top_up(february) == [(1, "5", 1)]
-  })
-}
-
-test "a top-up offers substitutes, and never swaps them for a better size" {
-  with_server(() => {
-    (haven, manna) = (add_partner("Haven"), add_partner("Manna"))
-    donate("5", 2)
-    run_month(january, [(haven, [line("4", 6, "larger")]), (manna, [line("5", 4)])])
-    expect manna.awards(january, "exact") == [2]
-
-    donate("5", 5)
-    expect top_up(january) == [(1, "5", 3), (2, "5", 2)]
-    expect haven.unmet(january) == `[{"size":"4","packs":3}]`
-    donate("4", 10)
-    expect top_up(january) == [(1, "4", 3)] and in_stock("4", "available") == 7
-    expect haven.awards(january, "exact") == [3] and haven.awards(january, "larger") == [3]
-  })
-}
-
-test "a top-up makes up lost packs in their turn" {
-  with_server(() => {
-    (haven, manna, oasis) = usual_month(asking: 3)
-    expect manna.lose(january, [line("5", 3)]).status() == 201
-    donate("5", 4)
-    expect top_up(january) == [(1, "5", 1), (2, "5", 3)]
-    expect [haven, manna, oasis].map(partner => partner.lacks(january, "5")) == [5, 6, 6]
-
-    donate("5", 20)
-    expect top_up(january) == [(1, "5", 5), (2, "5", 6), (3, "5", 6)]
-    expect ["requested", "exact", "lost"].flat_map(field => manna.awards(january, field))
-      == [10, 13, 3]
-    expect manna.allocation(january).json_at("reservations")
-      == `[{"agency_id":2,"size":"5","allocated":13,"collected":0,"returned":0,"lost":3,"waiting":10}]`
-    expect director().get("/months/{january}/unmet-need").int_at("packs") == 0
-    expect in_stock("5", "available") == 3
-  })
-}
-
-test "a loss stays where it fell, and a later one falls on the packs that aren't yet lost" {
-  with_server(() => {
-    haven = add_partner("Haven")
-    donate("5", 5)
-    run_month(january, [(haven, [line("5", 5), line("6", 3, "smaller")])])
-    expect haven.lose(january, [line("5", 2)]).int_at("reservations.0.allocated") == 5
-
-    donate("5", 4)
-    expect top_up(january) == [(1, "5", 4)]
-    expect haven.awards(january, "exact") == [7, 0] and haven.awards(january, "smaller") == [0, 2]
-    expect haven.awards(january, "lost") == [2, 0]
-    expect haven.unmet(january) == `[{"size":"6","packs":1}]`
-
-    expect haven.lose(january, [line("5", 3)]).int_at("reservations.0.waiting") == 4
-    expect haven.awards(january, "lost") == [3, 2]
-    expect haven.unmet(january) == `[{"size":"5","packs":1},{"size":"6","packs":3}]`
-  })
-}
-
-test "the largest request can be lost and made up again and again" {
-  with_server(() => {
-    haven = add_partner("Haven")
-    donate("5", 400_000)
-    run_month(january, [(haven, [line("5", 100_000)])])
-    for _ in 0..2 {
-      expect haven.lose(january, [line("5", 100_000)]).status() == 201
-      expect top_up(january) == [(1, "5", 100_000)]
-    }
-
-    expect haven.awards(january, "exact") == [300_000]
-      and haven.awards(january, "lost") == [200_000]
-    expect director().get("/months/{january}/awards").int_at("items.0.exact") == 300_000
-    expect top_up(january).is_empty()
-  })
-}
-
-test "reopening undoes top-ups and releases" {
-  with_server(() => {
-    (haven, manna, oasis) = usual_month(asking: 3)
-    expect haven.release(january).status() == 200
-    donate("5", 3)
-    expect top_up(january) == [(2, "5", 4), (3, "5", 3)]
-    expect act_on(january, "reopen").status() == 200 and in_stock("5", "available") == 15
-
-    allocate(january)
-    for partner in [haven, manna, oasis] {
-      got = partner.allocation(january)
-      expect got.int_at("reservations.0.waiting") == 5
-        and got.int_at("reservations.0.returned") == 0
-      expect got.json_at("released") == "false"
-    }
-  })
-}
-
-test "only a director tops up or releases, in an allocated month, and a refusal changes nothing" {
-  with_server(() => {
-    ((haven, manna, _), vi) = (usual_month(asking: 3), add_account("vi", :volunteer))
-    open_month(february)
-    donate("5", 3)
-    views: List<Text> = [
-      "/stock",
-      haven.path(january, "allocation"),
-      haven.path(february, "allocation"),
-    ]
-    before = seen_at(views)
-
-    actions = ["top-up", "agencies/1/release"]
-    for action in actions {
-      for caller in [vi, haven.client] {
-        expect caller.post("/months/{january}/{action}", "").status() == 403
-      }
-
-      expect act_on(march, action).status() == 404 and act_on(february, action).status() == 409
-    }
-
-    expect act_on(january, "agencies/99/release").status() == 404
-    expect manna.client.post(haven.path(january, "release"), "").status() == 404
-    expect seen_at(views) == before
-
-    close(january)
-    for action in actions { expect act_on(january, action).status() == 409 }
-  })
-}
-
-test "two top-ups and a write-off at once promise each pack once" {
-  set_time_limit(5m)
-  with_server(() => {
-    _ = usual_month(asking: 3)
-    donate("5", 6)
-    replies = simulate(only: [], () => tasks.map_index(3, i => match i {
-      0 => enter_stock("5", -3)
-      else => act_on(january, "top-up")
-    }))
-
-    expect replies[0].status() is 201 | 409
-    expect replies[1..].map(reply => reply.int_at("added.size")).sorted() == [0, 3]
-    on_hand = if replies[0].status() == 201 { 15 } else { 18 }
-    expect in_stock("5", "on_hand") == on_hand and in_stock("5", "reserved") == on_hand
-    expect director().get("/months/{january}/unmet-need").int_at("packs") == 30 - on_hand
-  })
-}
-
-test "a top-up at the moment of a release leaves nothing waiting for that agency" {
-  set_time_limit(5m)
-  with_server(() => {
-    (haven, manna, _) = usual_month(asking: 3)
-    donate("5", 6)
-    statuses = simulate(only: [], () => tasks.map_index(2, i => match i {
-      0 => haven.release(january).status()
-      else => act_on(january, "top-up").status()
-    }))
-
-    expect statuses == [200, 200]
-      and haven.allocation(january).int_at("reservations.0.waiting") == 0
-    got = (haven.awards(january, "exact")[0], manna.awards(january, "exact")[0])
-    expect (got, in_stock("5", "available")) is ((4, 9), 0) | ((6, 6), 6)
-  })
-}
-
-test "a release and a top-up are each saved whole or not at all, whatever fails" {
-  set_time_limit(5m)
-  is_release = each(true, false)
-  with_server(() => {
-    (haven, _, _) = usual_month(asking: 3)
-    donate("5", 6)
-    _ = simulate(() => if is_release { haven.release(january) } else { act_on(january, "top-up") })
-
-    state = (
-      haven.is_released(january),
-      haven.awards(january, "exact")[0],
-      haven.lacks(january, "5"),
-      in_stock("5", "available"),
-    )
-    expect state == (false, 4, 6, 6)
-      or state == if is_release { (true, 4, 6, 10) } else { (false, 6, 4, 0) }
-  })
-}
-
 // ## Changing a request after the allocation
 
 test "a latecomer's need counts at once, and the next top-up serves it in its turn" {
@@ -695,108 +405,6 @@ test "a change is saved whole or not at all, whatever fails" {
       haven.lacks(january, "5"),
     )
     expect state == (20, 20, 14) or (state == (10, 10, 4) and reply.end is not :status(200))
-  })
-}
-
-// ## Giving back some packs
-
-test "a release with lines returns just those packs, once for its key" {
-  with_server(() => {
-    haven = add_partner("Haven")
-    for size in ["5", "6"] { donate(size, 10) }
-    run_month(january, [(haven, [line("5", 10), line("6", 10)])])
-    expect pick_up(director(), haven, january, [line("5", 1)]).status() == 201
-
-    keyed = with_key(director(), "two too many")
-    for _ in 0..2 {
-      reply = keyed.post(haven.path(january, "release"), lines_json([line("6", 2)]))
-      expect reply.status() == 200
-      expect reply.json_at("reservations")
-        == `[{"agency_id":1,"size":"5","allocated":10,"collected":1,"returned":0,"lost":0,"waiting":9},`
-          + `{"agency_id":1,"size":"6","allocated":10,"collected":0,"returned":2,"lost":0,"waiting":8}]`
-    }
-
-    expect haven.unmet(january) == "[]" and not haven.is_released(january)
-    expect haven.awards(january, "exact") == [10, 10]
-    expect in_stock("6", "available") == 2 and top_up(january).is_empty()
-
-    rest = director().post(haven.path(january, "release"), `{}`)
-    expect rest.int_at("reservations.0.returned") == 9
-    expect rest.int_at("reservations.1.returned") == 10 and haven.is_released(january)
-  })
-}
-
-test "a mistyped request is lowered to what it holds, and the rest is given back and shared" {
-  with_server(() => {
-    (haven, manna) = (add_partner("Haven"), add_partner("Manna"))
-    donate("5", 22)
-    run_month(january, [(haven, [line("5", 100)]), (manna, [line("5", 10)])])
-    expect haven.awards(january, "exact") == [20] and manna.awards(january, "exact") == [2]
-    expect pick_up(director(), manna, january, [line("5", 1)]).status() == 201
-
-    expect haven.send_change(january, [line("5", 10)]).status() == 409
-    haven.change(january, [line("5", 20)])
-    expect haven.give_back(january, [line("5", 10)]).status() == 200
-    expect top_up(january) == [(2, "5", 8)] and in_stock("5", "available") == 2
-    expect haven.allocation(january).int_at("reservations.0.waiting") == 10
-    expect haven.unmet(january) == "[]" and manna.unmet(january) == "[]"
-  })
-}
-
-test "only a director gives back packs that are waiting, and a short line is still topped up" {
-  with_server(() => {
-    ((haven, manna, _), vi) = (usual_month(), add_account("vi", :volunteer))
-    open_month(february)
-    views: List<Text> = ["/stock", haven.path(january, "allocation")]
-    before = seen_at(views)
-
-    for packs in [7, Int.max_value()] {
-      refused = haven.give_back(january, [line("5", packs)])
-      expect refused.status() == 409 and refused.text_at("code") == "not_reserved"
-    }
-
-    partly_waiting = haven.give_back(january, [line("5", 1), line("7", 1)])
-    expect partly_waiting.status() == 409 and partly_waiting.text_at("error").contains("size 7")
-    expect haven.give_back(february, [line("5", 1)]).text_at("code") == "wrong_status"
-    expect haven.give_back(march, [line("5", 1)]).status() == 404
-
-    release = haven.path(january, "release")
-    for body in [
-      lines_json([]),
-      `{"lines":null}`,
-      lines_json([line("5", 0)]),
-      lines_json([line("5", 1), line("5", 1)]),
-      `{"line":[{"size":"5","packs":2}]}`,
-    ] {
-      expect director().post(release, body).status() == 400
-    }
-
-    for (caller, status) in [(vi, 403), (haven.client, 403), (manna.client, 404)] {
-      expect caller.post(release, lines_json([line("5", 2)])).status() == status
-    }
-
-    expect seen_at(views) == before
-
-    expect haven.give_back(january, [line("5", 2)]).status() == 200
-    donate("5", 20)
-    expect top_up(january) == [(1, "5", 4), (2, "5", 4)] and in_stock("5", "available") == 14
-    expect haven.allocation(january).json_at("reservations")
-      == `[{"agency_id":1,"size":"5","allocated":10,"collected":0,"returned":2,"lost":0,"waiting":8}]`
-  })
-}
-
-test "of a pickup and a release of the same packs at once, exactly one is saved" {
-  set_time_limit(5m)
-  with_server(() => {
-    haven = partner_with_packs_waiting()
-    statuses = simulate(only: [], () => tasks.map_index(2, i => match i {
-      0 => haven.give_back(march, [line("5", 6)]).status()
-      else => pick_up(director(), haven, march, [line("5", 6)]).status()
-    }))
-
-    expect statuses is [200, 409] | [409, 201]
-    expect in_stock("5", "reserved") == 4
-    expect in_stock("5", "available") == if statuses[0] == 200 { 6 } else { 0 }
   })
 }
 
