@@ -1,5 +1,5 @@
-// A slow, plain diaper bank for main.tests to compare the server with. It's written from README.md,
-// and mustn't import any of the server's code. Agencies and sizes are numbers.
+// A slow, plain diaper bank for drawn_months.tests to compare the server with. It's written from
+// README.md, and mustn't import any of the server's code. Agencies and sizes are numbers.
 
 // `withdraws` is none if it was left out.
 pub data Line { agency: Int, size: Int, packs: Int, substitute: Text, withdraws: Bool? }
