@@ -4,8 +4,9 @@ import tasks
 import server/scenarios { anonymous }
 import server/two_worlds
 import ./helpers {
-  add_account, add_partner, allocate, call_slowly, director, donate, enter_stock, entry_json, line,
-  lines_json, march, open_month, pick_up, run_month, server_keys, with_december_open, with_server,
+  add_account, add_partner, allocate, call_slowly, close, director, donate, enter_stock, entry_json,
+  january, line, lines_json, march, open_month, pick_up, run_month, server_keys, usual_month,
+  with_december_open, with_server,
 }
 
 with scenarios
@@ -47,6 +48,28 @@ test "while a month is open, no reply to an agency depends on another's request"
     expect manna.client.get(haven.path(march, "request")).status() == 404
     expect manna.client.put(haven.path(march, "request"), lines_json([])).status() == 404
     manna.ask(march, [line("5", 6)])
+  })
+}
+
+// ## The order of refusals
+
+test "a pickup, a loss and a release look at the role, then the lines, and then the month" {
+  (leaf, from_volunteer) = each(("pickups", 400), ("losses", 403), ("release", 403))
+  with_server(() => {
+    ((haven, _, _), vi) = (usual_month(), add_account("vi", :volunteer))
+    close(january)
+    path = haven.path(january, leaf)
+    callers = [haven.client, vi, director()]
+    expect callers.map(caller => caller.post(path, lines_json([])).status())
+      == [403, from_volunteer, 400]
+
+    repeated = director().post(path, lines_json([line("5", 1), line("5", 1)]))
+    expect repeated.status() == 400 and repeated.text_at("code") == "repeated_size"
+    too_many = director().post(path, lines_json([line("5", 99)]))
+    expect too_many.status() == 409 and too_many.text_at("code") == "wrong_status"
+
+    // A body that can't be read is refused before any of those.
+    expect callers.all(caller => caller.post(path, lines_json([line("5", 0)])).status() == 400)
   })
 }
 

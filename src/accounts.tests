@@ -1,6 +1,6 @@
 import keys
 import server/scenarios { anonymous }
-import ./helpers { call_slowly, director, server_keys, with_server, with_token }
+import ./helpers { call_slowly, director, server_keys, with_key, with_server, with_token }
 
 with scenarios
 with Keys, keys.KeyChecks = server_keys()
@@ -24,6 +24,21 @@ test "only a director hands out tokens, and one that's replaced or revoked stops
     expect director().delete("/accounts/3/token").status() == 204
     expect vi.get("/me").status() == 401 and wes.get("/me").status() == 401
   })
+}
+
+test "a token that's issued again under the same key is a new one, and ends the first" {
+  with_server(() => {
+    id = helpers.add_account("vi", :volunteer).get("/me").int_at("id")
+    keyed = with_key(director(), "k1")
+    first = keyed.post("/accounts/{id}/token", "").text_at("token")
+    second = keyed.post("/accounts/{id}/token", "").text_at("token")
+    expect with_token("vi", first).get("/me").status() == 401
+    expect with_token("vi", second).get("/me").status() == 200
+  })
+}
+
+test "the health check needs no token" {
+  with_server(() => { expect anonymous().get("/healthz").status() == 200 })
 }
 
 test "a director can't undo their dismissal with a request that they had already begun" {

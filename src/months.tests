@@ -1,9 +1,9 @@
 import keys
 import tasks
-import server/scenarios
+import server/scenarios { Reply }
 import ./helpers {
-  add_account, add_partner, allocate, april, close, director, january, line, march, month_json,
-  server_keys, with_server,
+  add_account, add_partner, allocate, april, close, director, february, january, line, march,
+  month_json, run_month, server_keys, usual_month, with_server,
 }
 
 with scenarios
@@ -74,5 +74,44 @@ test "of a request and its month's deletion at once, exactly one is saved" {
     }))
 
     expect statuses == [204, 404] or statuses == [409, 200]
+  })
+}
+
+// ## Reading a month
+
+// Each item's agency and size.
+fn listed_lines(page: Reply) -> List<(Int, Text)> {
+  List.filled_by(
+    page.int_at("items.size"),
+    at => (page.int_at("items.{at}.agency_id"), page.text_at("items.{at}.size")),
+  )
+}
+
+test "a month's requests and awards are paged by agency and size, up to 200 at a time" {
+  with_server(() => {
+    (haven, manna) = (add_partner("Haven"), add_partner("Manna"))
+    run_month(january, [(haven, [line("7", 1), line("newborn", 2)]), (manna, [line("5", 3)])])
+    for leaf in ["requests", "awards"] {
+      path = "/months/{january}/{leaf}"
+      first = director().get("{path}?limit=2")
+      expect listed_lines(first) == [(haven.id, "newborn"), (haven.id, "7")]
+      last = director().get("{path}?limit=2&after={first.text_at("next")}")
+      expect listed_lines(last) == [(manna.id, "5")] and not last.body.contains("next")
+      expect [0, 200, 201].map(limit => director().get("{path}?limit={limit}").status())
+        == [400, 200, 400]
+    }
+  })
+}
+
+test "a month that was never opened isn't found by any route that reads one" {
+  with_server(() => {
+    (haven, _, _) = usual_month()
+    for leaf in ["requests", "awards", "reservations", "unmet-need"] {
+      expect director().get("/months/{february}/{leaf}").status() == 404
+    }
+
+    for leaf in ["request", "allocation", "pickups"] {
+      expect director().get(haven.path(february, leaf)).status() == 404
+    }
   })
 }

@@ -2,9 +2,9 @@ import keys
 import tasks
 import server/scenarios
 import ./helpers {
-  act_on, add_account, allocate, april, close, director, in_stock, january, line, march, open_month,
-  partner_with_packs_waiting, pick_up, run_month, server_keys, usual_month, void, with_key,
-  with_server,
+  act_on, add_account, allocate, april, close, director, donate, in_stock, january, line, march,
+  open_month, partner_with_packs_waiting, pick_up, run_month, server_keys, top_up, usual_month,
+  void, with_key, with_server,
 }
 
 with scenarios
@@ -69,6 +69,23 @@ test "a pickup that's sent twice at once under its key counts once" {
     vi = with_key(add_account("vi", :volunteer), "first visit")
     expect tasks.map_index(2, _ => pick_up(vi, haven, march, [line("5", 3)]).status()) == [201, 201]
     expect in_stock("5", "on_hand") == 7
+  })
+}
+
+test "a pickup that was refused can be sent again under its key, and then counts once" {
+  with_server(() => {
+    ((haven, _, _), keyed) = (usual_month(), with_key(director(), "k1"))
+    refused = pick_up(keyed, haven, january, [line("5", 8)])
+    expect refused.status() == 409 and refused.text_at("code") == "not_reserved"
+
+    donate("5", 8)
+    _ = top_up(january)
+    for _ in 0..2 {
+      expect pick_up(keyed, haven, january, [line("5", 8)]).status() == 201
+    }
+
+    got = haven.allocation(january)
+    expect got.int_at("reservations.0.collected") == 8 and got.int_at("reservations.0.waiting") == 2
   })
 }
 

@@ -87,6 +87,20 @@ test "a release with lines returns just those packs, once for its key" {
   })
 }
 
+test "two directors who use the same key each give back their packs once" {
+  with_server(() => {
+    (haven, _, _) = usual_month()
+    directors = [director(), add_account("deputy", :director)].map(each => with_key(each, "k1"))
+    for caller in directors + directors {
+      expect caller.post(haven.path(january, "release"), lines_json([line("5", 2)])).status() == 200
+    }
+
+    got = haven.allocation(january)
+    expect got.int_at("reservations.0.returned") == 4 and got.int_at("reservations.0.waiting") == 2
+    expect in_stock("5", "available") == 4
+  })
+}
+
 test "a mistyped request is lowered to what it holds, and the rest is given back and shared" {
   with_server(() => {
     (haven, manna) = (add_partner("Haven"), add_partner("Manna"))

@@ -1,8 +1,8 @@
 import keys
 import server/scenarios
 import ./helpers {
-  add_account, add_partner, april, close, director, donate, line, march, open_month, run_month,
-  server_keys, with_server,
+  add_account, add_partner, agency_json, april, close, director, donate, january, line, march,
+  open_month, run_month, server_keys, usual_month, with_server,
 }
 
 with scenarios
@@ -49,6 +49,20 @@ test "the director sees unmet need by size and by neighborhood, however that's t
     expect add_account("vi", :volunteer).get("/months/{march}/unmet-need").status() == 403
     open_month(april)
     expect director().get("/months/{april}/unmet-need").text_at("code") == "wrong_status"
+  })
+}
+
+test "a closed month's report goes by where each agency is now" {
+  with_server(() => {
+    (_, manna, _) = usual_month()
+    close(january)
+    expect director().put("/agencies/{manna.id}", agency_json("Manna", "Delray")).status() == 200
+
+    report = director().get("/months/{january}/unmet-need")
+    expect report.int_at("packs") == 8
+    expect report.json_at("neighborhoods")
+      == `[{"name":"Osborn","packs":4,"sizes":[{"size":"5","packs":4}]},`
+        + `{"name":"Delray","packs":4,"sizes":[{"size":"5","packs":4}]}]`
   })
 }
 

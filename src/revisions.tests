@@ -255,6 +255,35 @@ test "a line needn't ask for the packs that it lost, but it stays, and so does i
   })
 }
 
+test "a change with several faults is refused for a withdrawal, then for held packs, then for a loss" {
+  with_server(() => {
+    haven = add_partner("Haven")
+    run_month(january, [(haven, [line("7", 10)])])
+    close(january)
+    donate("4", 3)
+    donate("5", 6)
+    withdrawal = line("7", 0, withdraws: true)
+    run_month(february, [(haven, [line("4", 3), line("5", 6), withdrawal])])
+    expect haven.awards(february, "exact") == [3, 6, 0]
+    expect haven.lose(february, [line("4", 3)]).status() == 201
+
+    refusals: List<(List<SentLine>, Text, Text)> = [
+      ([], "has_withdrawal", "size 7"),
+      ([withdrawal], "already_held", "size 5"),
+      ([withdrawal, line("5", 5)], "already_held", "size 5"),
+      ([withdrawal, line("5", 6)], "has_losses", "size 4"),
+    ]
+    for (lines, code, size) in refusals {
+      refused = haven.send_change(february, lines)
+      expect refused.status() == 409 and refused.text_at("code") == code
+      expect refused.text_at("error").contains(size)
+    }
+
+    haven.change(february, [withdrawal, line("5", 6), line("4", 0)])
+    expect haven.unmet(february) == "[]"
+  })
+}
+
 // ## Need that was carried over
 
 test "a latecomer is weighed by the shortfall that it brought into the month" {
