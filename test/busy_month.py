@@ -3,18 +3,11 @@
 import threading
 from concurrent.futures import ThreadPoolExecutor
 
-from service import AGENCIES, SIZES, at_once, call, running
+from service import (
+    add_agencies, ask, at_once, call, donate_every_size, enter_stock, open_month, running,
+)
 
 MONTH, NEXT_MONTH = "2025-01", "2025-02"
-
-
-def ask(month, agency):
-    lines = [{"size": size, "packs": 100, "substitute": "either"} for size in SIZES]
-    call("PUT", f"/months/{month}/agencies/{agency}/request", {"lines": lines})
-
-
-def enter_stock(size, packs):
-    call("POST", "/stock/entries", {"size": size, "packs": packs})
 
 
 def act_during(action, chores):
@@ -37,20 +30,16 @@ def act_during(action, chores):
 
 def main():
     with running():
-        agencies = [
-            call("POST", "/agencies", {"name": f"{n}", "neighborhood": "Delray"})["id"]
-            for n in range(AGENCIES)
-        ]
-        for size in SIZES:
-            enter_stock(size, 1_000_000)
+        agencies = add_agencies()
+        donate_every_size()
         for month in MONTH, NEXT_MONTH:
-            call("POST", "/months", {"month": month})
-        at_once(lambda agency: ask(MONTH, agency), agencies)
+            open_month(month)
+        at_once(lambda agency: ask(MONTH, agency, 100), agencies)
 
         chores = [
             lambda: enter_stock("5", 1),
             lambda: enter_stock("6", -1),
-            lambda: ask(NEXT_MONTH, agencies[0]),
+            lambda: ask(NEXT_MONTH, agencies[0], 100),
             lambda: call("PUT", f"/agencies/{agencies[0]}", {"name": "0", "neighborhood": "Osborn"}),
             lambda: call("POST", "/accounts", {"name": "vi", "role": "volunteer"}),
             lambda: call("GET", "/stock"),

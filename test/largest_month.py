@@ -3,10 +3,11 @@
 nearly as much as it may of every size. The rules are checked against what the API replies."""
 from collections import Counter, defaultdict
 
-from service import AGENCIES, SIZES, all_pages, at_once, call, running
+from service import (
+    MAX_ENTRY, MAX_PACKS, SIZES, add_agencies, all_pages, ask, at_once, call, donate_every_size,
+    enter_stock, open_month, running,
+)
 
-MAX_PACKS = 100_000
-MAX_ENTRY = 1_000_000
 SUBSTITUTES = ["neither", "larger", "smaller", "either"]
 FITS = [("exact", 0), ("larger", 1), ("smaller", -1)]
 
@@ -73,8 +74,7 @@ def give_back(base):
 def top_up(base, released, unmet):
     """Donates a large entry of each size, shares it out, and takes what was added off `unmet`."""
     at_once(lambda agency: call("POST", f"{base}/agencies/{agency}/release"), released)
-    for size in SIZES:
-        call("POST", "/stock/entries", {"size": size, "packs": MAX_ENTRY})
+    donate_every_size()
     available = {shelf["size"]: shelf["available"] for shelf in call("GET", "/stock")["sizes"]}
     earlier = list(all_pages(f"{base}/awards"))
 
@@ -105,19 +105,14 @@ def run_month(month, agencies, carried):
     """Returns the need that's left, by agency and size."""
     base = f"/months/{month}"
 
-    def ask(agency):
-        line = {"packs": packs_asked(agency), "substitute": substitute(agency)}
-        lines = [{"size": size, **line} for size in SIZES]
-        call("PUT", f"{base}/agencies/{agency}/request", {"lines": lines})
-
     def collect(agency):
         lines = [{"size": size, "packs": 1} for size in SIZES]
         if agency % 2:
             lines.reverse()
         call("POST", f"{base}/agencies/{agency}/pickups", {"lines": lines})
 
-    call("POST", "/months", {"month": month})
-    at_once(ask, agencies)
+    open_month(month)
+    at_once(lambda agency: ask(month, agency, packs_asked(agency), substitute(agency)), agencies)
     stock = call("GET", "/stock")["sizes"]
     call("POST", f"{base}/allocate")
     call("POST", f"{base}/reopen")
@@ -161,14 +156,11 @@ def run_month(month, agencies, carried):
 
 def main():
     with running():
-        agencies = [
-            call("POST", "/agencies", {"name": f"{n:200}", "neighborhood": f"{n:é>200}"})["id"]
-            for n in range(AGENCIES)
-        ]
+        agencies = add_agencies(name=lambda n: f"{n:200}", neighborhood=lambda n: f"{n:é>200}")
 
         # Size 3 has more than is asked for, so that its neighbors get the rest.
         for size in SIZES + ["3"] * 210:
-            call("POST", "/stock/entries", {"size": size, "packs": MAX_ENTRY})
+            enter_stock(size)
 
         # One agency in five sits out the first month, so that equal requests differ in shortfall.
         unmet = run_month("2025-01", [agency for agency in agencies if agency % 5], Counter())

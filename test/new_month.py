@@ -6,34 +6,30 @@ import shutil
 import subprocess
 from pathlib import Path
 
-from service import AGENCIES, SIZES, at_once, call, running, slowest
+from service import (
+    AGENCIES, MAX_PACKS, SIZES, add_agencies, ask, at_once, call, donate_every_size, open_month,
+    running, slowest,
+)
 
 
 def run_sql(statement):
     subprocess.run(["psql", "-q", "-c", statement, os.environ["DATABASE_URL"]], check=True)
 
 
-def donate():
-    for size in SIZES:
-        call("POST", "/stock/entries", {"size": size, "packs": 1_000_000})
-
-
 def allocate(month, agencies):
-    request = {"lines": [{"size": size, "packs": 100_000, "substitute": "either"} for size in SIZES]}
-    call("POST", "/months", {"month": month})
-    at_once(lambda agency: call("PUT", f"/months/{month}/agencies/{agency}/request", request), agencies)
-    donate()
+    open_month(month)
+    at_once(lambda agency: ask(month, agency, MAX_PACKS), agencies)
+    donate_every_size()
     call("POST", f"/months/{month}/allocate")
 
 
 def lower_request(month, agency):
     base = f"/months/{month}/agencies/{agency}"
     before = call("GET", f"{base}/allocation")
-    lines = [{"size": size, "packs": 99_999, "substitute": "either"} for size in SIZES]
-    call("PUT", f"{base}/request", {"lines": lines}, key=base)
+    ask(month, agency, MAX_PACKS - 1, key=base)
     assert call("GET", f"{base}/allocation") == {
         **before,
-        "awards": [{**award, "requested": 99_999} for award in before["awards"]],
+        "awards": [{**award, "requested": MAX_PACKS - 1} for award in before["awards"]],
         "unmet": [{**need, "packs": need["packs"] - 1} for need in before["unmet"]],
     }
 
@@ -44,10 +40,7 @@ def main():
         return
 
     with running():
-        agencies = [
-            call("POST", "/agencies", {"name": f"{n}", "neighborhood": "Delray"})["id"]
-            for n in range(AGENCIES)
-        ]
+        agencies = add_agencies()
         allocate("2025-01", agencies[:100])
         call("POST", "/months/2025-01/close")
         run_sql("analyze award, request_line")
@@ -55,7 +48,7 @@ def main():
             run_sql(f"alter table {table} set (autovacuum_enabled = false)")
 
         allocate("2025-02", agencies)
-        donate()
+        donate_every_size()
         assert len(call("POST", "/months/2025-02/top-up")["added"]) == AGENCIES * len(SIZES)
 
         # The two take about as long. Comparing every award with every line took 16 times as long.

@@ -10,6 +10,8 @@ from contextlib import contextmanager
 
 AGENCIES = 2_000
 SIZES = ["newborn", "1", "2", "3", "4", "5", "6", "7"]
+MAX_PACKS = 100_000
+MAX_ENTRY = 1_000_000
 TOKEN = "a long token for this script"
 slowest = defaultdict(float)
 
@@ -41,6 +43,33 @@ def all_pages(path):
 def at_once(action, items):
     with ThreadPoolExecutor(8) as pool:
         list(pool.map(action, items))
+
+
+def add_agencies(name=str, neighborhood=lambda _: "Delray"):
+    """Adds as many as the service allows, each named from its number. Returns their ids."""
+    return [
+        call("POST", "/agencies", {"name": name(n), "neighborhood": neighborhood(n)})["id"]
+        for n in range(AGENCIES)
+    ]
+
+
+def enter_stock(size, packs=MAX_ENTRY):
+    call("POST", "/stock/entries", {"size": size, "packs": packs})
+
+
+def donate_every_size():
+    for size in SIZES:
+        enter_stock(size)
+
+
+def open_month(month):
+    call("POST", "/months", {"month": month})
+
+
+def ask(month, agency, packs, substitute="either", key=None):
+    """Sets the agency's request to this many packs of every size."""
+    lines = [{"size": size, "packs": packs, "substitute": substitute} for size in SIZES]
+    call("PUT", f"/months/{month}/agencies/{agency}/request", {"lines": lines}, key)
 
 
 def wait_until_up(server):
