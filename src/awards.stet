@@ -1,4 +1,4 @@
-// Allocates a month, tops it up or follows a changed request, saves who gets what, and shows it.
+// Saves the packs that each line of a request has been awarded, and shows them.
 import error
 import json { Json }
 import sql { Row }
@@ -8,24 +8,16 @@ import server/http
 import server/verbs { Verbs }
 import ./access { AtAgency, Awards, Director, RequestLines, Warehouse }
 import ./allocation { Award }
-import ./inputs { NoFields, Paging }
-import ./months { Month }
+import ./inputs { Paging }
+import ./months
 import ./needs { SizeNeed }
-import ./planning { AlreadyHeld, HasWithdrawal, Line, Plan }
+import ./planning { AlreadyHeld, HasWithdrawal, Line }
 import ./releases
 import ./reservations { Reservation }
 import ./sharing { Packs }
 import ./sizes { DiaperSize }
-import ./stock
 
 pub fn add_routes(edit router: http.Router<access.Credential>) {
-  // With the most agencies, these can pass the usual CPU limit on a slow machine.
-  router.with(http.Options { cpu: 2s }, group => {
-    group.change("POST /months/:month/allocate", allocate_month)
-    group.change("POST /months/:month/top-up", top_up_month)
-  })
-
-  router.change("POST /months/:month/reopen", reopen_month)
   router.query("GET /months/:month/awards", list_awards)
   router.query("GET /months/:month/agencies/:agency_id/allocation", show_allocation)
 }
@@ -74,6 +66,18 @@ pub fn held_by(edit tx: Tx, caller: AtAgency, month: YearMonth) -> List<Award> {
   tx.all<Award>("select * from {held} order by size")
 }
 
+// Leaves out the agencies that have been released.
+pub fn held_by_unreleased(edit tx: Tx, director: Director, month: YearMonth) -> List<Award> {
+  warehouse = Warehouse.of_director(director)
+  tx.all<Award>("""
+    select * from {as_held(access.all_awards(warehouse), access.all_request_lines(warehouse), month)}
+    where agency_id not in (
+      select released_agency.agency_id from {access.all_releases(director)}
+      where released_agency.month = {month})
+    order by agency_id, size
+    """)
+}
+
 data NewAward is Row {
   month: YearMonth,
   agency_id: Int,
@@ -99,58 +103,16 @@ fn NewAward.new(month: YearMonth, award: Award) -> NewAward {
   }
 }
 
-fn allocate_month(director: Director, edit tx: Tx, month: YearMonth, _: NoFields) -> Month {
-  months.require_status(edit tx, month, :open)
-  months.require_earlier_closed(edit tx, month)
-
-  warehouse = Warehouse.of_director(director)
-  lines = tx.all<Line>(
-    "select * from {access.all_request_lines(warehouse)} where month = {month} order by agency_id, size"
-  )
-
-  carried = needs.outstanding(edit tx, director)
-  plan = planning.plan_month(lines, carried, stock.pool(edit tx, warehouse))
-  save(edit tx, director, month, plan)
-  months.set_status(edit tx, director, month, :allocated)
-}
-
-data Added is Json { agency_id: Int, size: DiaperSize, packs: Size }
-data TopUp is Json { added: List<Added> }
-
-fn top_up_month(director: Director, edit tx: Tx, month: YearMonth, _: NoFields) -> TopUp {
-  months.require_status(edit tx, month, :allocated)
-
-  warehouse = Warehouse.of_director(director)
-  held = tx.all<Award>("""
-    select * from {as_held(access.all_awards(warehouse), access.all_request_lines(warehouse), month)}
-    where agency_id not in (
-      select released_agency.agency_id from {access.all_releases(director)}
-      where released_agency.month = {month})
-    order by agency_id, size
-    """)
-
-  unmet = needs.outstanding(edit tx, director)
-  plan = planning.plan_top_up(held, unmet, stock.pool(edit tx, warehouse))
-  save(edit tx, director, month, plan)
-
-  // The status doesn't change, but setting it has the database check the month's weights and needs.
-  _ = months.set_status(edit tx, director, month, :allocated)
-
-  added = plan.reserved.map(((agency_id, size), packs) => Added { agency_id, size, packs })
-  TopUp { added: added.sorted_by(each => (each.agency_id, Int(each.size))) }
-}
-
-fn save(edit tx: Tx, director: Director, month: YearMonth, plan: Plan) {
+// Adds these packs to each line's award, and makes the award if the line has none.
+pub fn add(edit tx: Tx, director: Director, month: YearMonth, added: [Award]) {
   _ = tx.insert_all(
     access.awards_to_change(director),
-    plan.awards.map(award => NewAward(month, award)),
+    added.map(award => NewAward(month, award)),
     """
       (month, agency_id, size) do update set exact = award.exact + excluded.exact,
         larger = award.larger + excluded.larger, smaller = award.smaller + excluded.smaller
       """,
   )
-  reservations.reserve(edit tx, Warehouse.of_director(director), month, plan)
-  needs.save(edit tx, director, month, plan.unmet)
 }
 
 // Fits an agency's awards and unmet need to `lines`. Call it just before they replace its request.
@@ -193,23 +155,7 @@ pub fn revise(edit tx: Tx, caller: AtAgency, month: YearMonth, lines: [Line]) {
     "(month, agency_id, size) do update set requested = excluded.requested",
   )
   needs.save_for_agency(edit tx, caller, month, revision.unmet)
-  months.check_needs(edit tx, caller, month)
-}
-
-// Undoes an allocation that was made too soon, along with its top-ups and releases.
-fn reopen_month(director: Director, edit tx: Tx, month: YearMonth, _: NoFields) -> Month {
-  months.require_status(edit tx, month, :allocated)
-  warehouse = Warehouse.of_director(director)
-  pickups = access.all_pickups(warehouse)
-  if tx.one<Int>("select id from {pickups} where month = {month} limit 1") is not none {
-    fail error.conflict("Agencies have already begun to collect.", code: "has_pickups")
-  }
-
-  tx.execute("delete from {access.all_reservations(warehouse)} where month = {month}")
-  tx.execute("delete from {access.awards_to_change(director)} where month = {month}")
-  tx.execute("delete from {access.all_unmet_needs(director)} where month = {month}")
-  tx.execute("delete from {access.all_releases(director)} where month = {month}")
-  months.set_status(edit tx, director, month, :open)
+  months.check_needs(edit tx, access.months_to_check(caller), month)
 }
 
 fn list_awards(

@@ -13,6 +13,7 @@ import ./agencies
 import ./awards
 import ./database
 import ./losses
+import ./month_steps
 import ./months
 import ./pickups
 import ./releases
@@ -27,6 +28,7 @@ fn add_routes(edit router: http.Router<access.Credential>) {
   stock.add_routes(edit router)
   months.add_routes(edit router)
   requests.add_routes(edit router)
+  month_steps.add_routes(edit router)
   awards.add_routes(edit router)
   reservations.add_routes(edit router)
   pickups.add_routes(edit router)

@@ -1,3 +1,4 @@
+// top_ups.tests has the tests of top-ups.
 import keys
 import tasks
 import server/scenarios

@@ -1,5 +1,5 @@
 // The monthly cycle. A month is open for requests, then allocated while agencies collect, and then
-// closed.
+// closed. month_steps.stet moves it from one to the next.
 import error
 import json { Json }
 import sql { Row }
@@ -7,7 +7,7 @@ import time { YearMonth }
 import server/db { Page, Tx }
 import server/http { Created, SignedIn }
 import server/verbs { Verbs }
-import ./access { AtAgency, Director, Member, Warehouse }
+import ./access { Director, Member, Months, Warehouse, Writable }
 import ./inputs { NoFields, Paging }
 
 pub fn add_routes(edit router: http.Router<access.Credential>) {
@@ -105,9 +105,9 @@ pub fn set_status(edit tx: Tx, director: Director, month: YearMonth, status: Sta
   Month { month, status }
 }
 
-// The database checks an allocated month's weights and needs whenever its status is set.
-pub fn check_needs(edit tx: Tx, caller: AtAgency, month: YearMonth) {
-  tx.must_change(
-    "update {access.months_to_check(caller)} set status = status where month = {month}"
-  )
+// Has Postgres check an allocated month's weights and needs as the transaction commits. It does
+// that whenever the month's row is updated, so an allocation, which sets the status, needn't call
+// this.
+pub fn check_needs(edit tx: Tx, rows: Writable<Months>, month: YearMonth) {
+  tx.must_change("update {rows} set status = status where month = {month}")
 }

@@ -7,15 +7,14 @@ import time { YearMonth }
 import server/db { Page, Tx }
 import server/http
 import server/verbs { Verbs }
-import ./access { AtAgency, Director, Warehouse }
-import ./inputs { NoFields, Paging }
-import ./months { Month }
+import ./access { AtAgency, Warehouse }
+import ./inputs { Paging }
+import ./months
 import ./planning { Plan }
 import ./sizes { DiaperSize }
 
 pub fn add_routes(edit router: http.Router<access.Credential>) {
   router.query("GET /months/:month/reservations", list_reservations)
-  router.change("POST /months/:month/close", close_month)
 }
 
 pub data Reservation {
@@ -63,16 +62,6 @@ pub fn reserve(edit tx: Tx, caller: Warehouse, month: YearMonth, plan: Plan) {
     rows,
     "(month, agency_id, size) do update set allocated = reservation.allocated + excluded.allocated",
   )
-}
-
-// Uncollected packs never left the warehouse, so ending their reservation returns them to the pool.
-fn close_month(director: Director, edit tx: Tx, month: YearMonth, _: NoFields) -> Month {
-  months.require_status(edit tx, month, :allocated)
-  rows = access.all_reservations(Warehouse.of_director(director))
-  tx.execute(
-    "update {rows} set returned = returned + waiting where month = {month} and waiting > 0"
-  )
-  months.set_status(edit tx, director, month, :closed)
 }
 
 // ## What pickups, losses and releases share
