@@ -110,8 +110,13 @@ pub fn AtAgency.as_warehouse(self) -> Warehouse {
 
 pub fn AtAgency.is_director(self) -> Bool { @role is :director }
 
-fn AtAgency.require_director(self) {
+pub fn AtAgency.require_director(self) {
   if not @is_director() { fail error.forbidden() }
+}
+
+// A director may enter a request for an agency that phones it in.
+pub fn AtAgency.require_agency_or_director(self) {
+  if @role is not :agency | :director { fail error.forbidden() }
 }
 
 // The first migration adds this account, which is a director's.
@@ -208,9 +213,8 @@ pub fn request_lines(caller: AtAgency) -> sql.Rows<RequestLines> {
   RequestLines.rows().where("agency_id = {caller.agency_id}").read_only()
 }
 
-// A director may enter a request for an agency that phones it in.
 pub fn request_lines_to_change(caller: AtAgency) -> Writable<RequestLines> {
-  if caller.role is not :agency | :director { fail error.forbidden() }
+  caller.require_agency_or_director()
   RequestLines.rows().restrict_to("agency_id = {caller.agency_id}")
 }
 

@@ -1,5 +1,4 @@
 // Saves the packs that each line of a request has been awarded, and shows them.
-import error
 import json { Json }
 import sql { Row }
 import time { YearMonth }
@@ -7,11 +6,10 @@ import server/db { Page, Tx }
 import server/http
 import server/verbs { Verbs }
 import ./access { AtAgency, Awards, Director, RequestLines, Warehouse }
-import ./allocation { Award }
+import ./allocation { Award, Request }
 import ./inputs { Paging }
 import ./months
 import ./needs { SizeNeed }
-import ./planning { AlreadyHeld, HasWithdrawal, Line }
 import ./releases
 import ./reservations { Reservation }
 import ./sharing { Packs }
@@ -41,6 +39,11 @@ fn as_shown(awards: sql.Rows<Awards>, month: YearMonth) -> sql.Rows<SavedAward> 
 
 fn of_agency(edit tx: Tx, caller: AtAgency, month: YearMonth) -> List<SavedAward> {
   tx.all<SavedAward>("select * from {as_shown(access.awards(caller), month)} order by size")
+}
+
+// The sizes of the agency's lines that have lost packs, from the smallest.
+pub fn sizes_with_losses(edit tx: Tx, caller: AtAgency, month: YearMonth) -> List<DiaperSize> {
+  of_agency(edit tx, caller, month).filter(award => award.lost > 0).map(award => award.size)
 }
 
 // What each line holds: all that it has been awarded, less what it has lost.
@@ -115,47 +118,16 @@ pub fn add(edit tx: Tx, director: Director, month: YearMonth, added: [Award]) {
   )
 }
 
-// Fits an agency's awards and unmet need to `lines`. Call it just before they replace its request.
-pub fn revise(edit tx: Tx, caller: AtAgency, month: YearMonth, lines: [Line]) {
-  awards = access.agency_awards_to_change(caller)
-  carried = needs.carried_into(edit tx, caller, month)
-  held = held_by(edit tx, caller, month)
-  earlier =
-    tx.all<Line>("select * from {access.request_lines(caller)} where month = {month} order by size")
-  revision = planning.plan_revision(lines, earlier, held, carried) catch e {
-    fail match e {
-      HasWithdrawal(line) => error.conflict(
-        "Their need for {line.size} is withdrawn, so list it with withdraws_carried true or false.",
-        code: "has_withdrawal",
-      )
-      AlreadyHeld(line) => error.conflict(
-        "Their line for {line.size} already holds more packs than this asks for.",
-        code: "already_held",
-      )
-    }
-  }
-
-  kept = lines.map(line => line.size)
-  for award in of_agency(edit tx, caller, month) {
-    if kept.has(award.size) { continue }
-    if award.lost > 0 {
-      fail error.conflict(
-        "Their line for {award.size} has lost packs, so list it, even for 0 packs.",
-        code: "has_losses",
-      )
-    }
-
-    tx.must_change("delete from {awards} where month = {month} and size = {award.size}")
-  }
-
-  // This writes no packs, so an award keeps those that it has, and a new one has none.
+// Leaves the agency with one award for each of these lines. It writes no packs, so an award keeps
+// those that it has, and a new one has none.
+pub fn follow_request(edit tx: Tx, caller: AtAgency, month: YearMonth, lines: [Request]) {
+  (rows, kept) = (access.agency_awards_to_change(caller), lines.map(line => line.size))
+  tx.execute("delete from {rows} where month = {month} and size <> all({kept})")
   _ = tx.insert_all(
-    awards,
-    revision.awards.map(award => NewAward(month, Award { request: award.request })),
+    rows,
+    lines.map(request => NewAward(month, Award { request })),
     "(month, agency_id, size) do update set requested = excluded.requested",
   )
-  needs.save_for_agency(edit tx, caller, month, revision.unmet)
-  months.check_needs(edit tx, access.months_to_check(caller), month)
 }
 
 fn list_awards(

@@ -11,7 +11,8 @@ import ./awards
 import ./inputs { NoFields }
 import ./months { Month }
 import ./needs
-import ./planning { Line, Plan }
+import ./planning { Plan }
+import ./request_lines
 import ./reservations
 import ./sizes { DiaperSize }
 import ./stock
@@ -32,10 +33,7 @@ fn allocate_month(director: Director, edit tx: Tx, month: YearMonth, _: NoFields
   months.require_earlier_closed(edit tx, month)
 
   warehouse = Warehouse.of_director(director)
-  lines = tx.all<Line>(
-    "select * from {access.all_request_lines(warehouse)} where month = {month} order by agency_id, size"
-  )
-
+  lines = request_lines.of_month(edit tx, warehouse, month)
   carried = needs.outstanding(edit tx, director)
   plan = planning.plan_month(lines, carried, stock.pool(edit tx, warehouse))
   save(edit tx, director, month, plan)

@@ -137,19 +137,32 @@ pub fn plan_top_up(held: [Award], unmet: Needs, pool: Tally) -> Plan {
 // What an agency's new lines hold, and all the need that it then has unmet.
 pub type Revision { pub readonly awards: List<Award>, pub readonly unmet: Needs }
 
-// The line for this size holds more packs than the new lines ask for.
-pub data AlreadyHeld { size: DiaperSize }
+// Why a change of request is refused, and in which size. If several apply, the first here is given.
+pub type Refusal =
+  // The need is withdrawn, and the new lines don't say whether it stays so.
+  | has_withdrawal(DiaperSize)
+  // The line holds more packs than the new lines ask for.
+  | already_held(DiaperSize)
+  // The line is left out, but it has lost packs, and a loss stays on its line.
+  | has_losses(DiaperSize)
 
-// The need for this size is withdrawn, and the new lines don't say whether it stays so.
-pub data HasWithdrawal { size: DiaperSize }
-
-// Replaces an agency's `earlier` lines after the allocation. `held` is what those hold, and
-// `carried` is the need that it brought into the month.
-pub fn plan_revision(lines: [Line], earlier: [Line], held: [Award], carried: Needs) -> Revision {
+// Replaces an agency's `earlier` lines after the allocation. `held` is what those hold,
+// `with_losses` has the size of each that has lost packs, and `carried` is the need that the agency
+// brought into the month.
+pub fn plan_revision(
+  lines: [Line],
+  earlier: [Line],
+  held: [Award],
+  with_losses: [DiaperSize],
+  carried: Needs,
+) -> Revision {
   // It's refused just if a line holds more packs than the new lines ask for, whatever their sizes,
-  // or they don't say what becomes of a withdrawn need.
+  // they don't say what becomes of a withdrawn need, or they leave out a line that has lost packs.
   claim if has_one_line_per_key(lines) and carryover.has_one_award_per_key(held) {
-    succeeds == (covers_all(lines, held) and answers_withdrawals(lines, earlier, carried))
+    succeeds
+      == (covers_all(lines, held)
+        and answers_withdrawals(lines, earlier, carried)
+        and lists_sizes(lines, with_losses))
   }
 
   // Where a need was withdrawn, the agency lacks no more than it now asks for, unless a line says
@@ -207,18 +220,22 @@ pub fn plan_revision(lines: [Line], earlier: [Line], held: [Award], carried: Nee
   for line in earlier {
     is_withdrawal = line.withdraws_carried == true and (carried.get(line.key()) else 0) > 0
     is_answered = lines.any(new => new.key() == line.key() and new.withdraws_carried is not none)
-    if is_withdrawal and not is_answered { fail HasWithdrawal { size: line.size } }
+    if is_withdrawal and not is_answered { fail Refusal.has_withdrawal(line.size) }
   }
 
   for award in held {
     if award.total() > 0 and not lines.any(line => line.key() == key_of(award)) {
-      fail AlreadyHeld { size: award.request.size }
+      fail Refusal.already_held(award.request.size)
     }
   }
 
   awards = weighed_requests(lines, carried).map(request => with_held_packs(request, held))
   for award in awards {
-    if award.total() > award.request.packs { fail AlreadyHeld { size: award.request.size } }
+    if award.total() > award.request.packs { fail Refusal.already_held(award.request.size) }
+  }
+
+  for size in with_losses {
+    if not lines.any(line => line.size == size) { fail Refusal.has_losses(size) }
   }
 
   prove every at, line in lines {
@@ -369,6 +386,12 @@ spec fn answers_withdrawals(lines: [Line], earlier: [Line], carried: Needs) -> B
         line.key() == withdrawal.key() and line.withdraws_carried is not none
       }
     }
+  }
+}
+
+spec fn lists_sizes(lines: [Line], sizes: [DiaperSize]) -> Bool {
+  every size in sizes {
+    any line in lines { line.size == size }
   }
 }
 

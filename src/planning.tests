@@ -40,7 +40,7 @@ const six_held = Award {
 
 test "a revised line keeps its packs, and a new one starts with none" {
   carried = Map.of_pairs([need(1, :size_5, 8), need(1, :size_7, 1)])
-  revision = plan_revision([line(1, :size_4, 3), line(1, :size_5, 6)], [], [six_held], carried)
+  revision = plan_revision([line(1, :size_4, 3), line(1, :size_5, 6)], [], [six_held], [], carried)
   expect revision.awards.map(award => (award.request.packs, award.exact, award.larger))
     == [(3, 0, 0), (6, 4, 2)]
   expect revision.awards.all(award => award.request.past_shortfall == 9)
@@ -50,15 +50,18 @@ test "a revised line keeps its packs, and a new one starts with none" {
 
 test "a revision has to ask for every pack that's held, on the line that holds it" {
   revised = each(line(1, :size_5, 5), line(1, :size_6, 10))
-  expect plan_revision([revised], [], [six_held], Needs()) fails AlreadyHeld { size: :size_5 }
+  expect plan_revision([revised], [], [six_held], [], Needs()) fails :already_held(:size_5)
 }
 
 test "a revised line keeps its packs, whatever substitutes it now allows" {
   revised = Line { ..line(1, :size_5, 6), substitute: each(Substitute.all) }
-  expect plan_revision([revised], [], [six_held], Needs()).awards.map(award => award.larger) == [2]
+  expect plan_revision([revised], [], [six_held], [], Needs()).awards.map(award => award.larger)
+    == [2]
 }
 
-test "a line that holds nothing can be left out" {
-  revision = plan_revision([], [], [Award { request: six_held.request }], Needs())
+test "a line that holds nothing can be left out, unless it has lost packs" {
+  empty = Award { request: six_held.request }
+  revision = plan_revision([], [], [empty], [], Needs())
   expect revision.awards.is_empty() and revision.unmet.is_empty()
+  expect plan_revision([], [], [empty], [:size_5], Needs()) fails :has_losses(:size_5)
 }

@@ -8,10 +8,11 @@ import server/repeats
 import server/verbs { Verbs }
 import ./access { AgencyPath, AtAgency, Credential, Warehouse }
 import ./allocation { Substitute }
-import ./awards
 import ./inputs { Paging }
 import ./months
 import ./planning
+import ./request_lines
+import ./revisions
 import ./sharing { Packs }
 import ./sizes { DiaperSize }
 
@@ -101,28 +102,15 @@ fn replace_request(
   month: YearMonth,
   request: MonthlyRequest,
 ) -> MonthlyRequest {
-  lines = access.request_lines_to_change(caller)
+  caller.require_agency_or_director()
   inputs.require_distinct(request.lines.map(line => line.size))
+  lines = request.lines.map(line => line.of_agency(caller.agency_id))
   status = months.status_of(edit tx, month)
   if status is :allocated and caller.is_director() {
-    awards.revise(
-      edit tx,
-      caller,
-      month,
-      request.lines.map(line => line.of_agency(caller.agency_id)),
-    )
+    revisions.revise(edit tx, caller, month, lines)
   } else {
     status.must_be(:open)
-  }
-
-  tx.execute("delete from {lines} where month = {month}")
-  for line in request.lines {
-    tx.execute("""
-      insert into {lines} (month, agency_id, size, packs, substitute, withdraws_carried)
-      values (
-        {month}, {caller.agency_id}, {line.size}, {line.packs}, {line.substitute},
-        {line.withdraws_carried else false})
-      """)
+    request_lines.save(edit tx, caller, month, lines)
   }
 
   show_request(caller, edit tx, month)

@@ -1,4 +1,3 @@
-// A director changes a request after its month has been allocated.
 import keys
 import tasks
 import server/scenarios

@@ -1,0 +1,29 @@
+// Loads and saves the lines of each agency's request.
+import time { YearMonth }
+import server/db { Tx }
+import ./access { AtAgency, Warehouse }
+import ./planning { Line }
+
+pub fn of_month(edit tx: Tx, caller: Warehouse, month: YearMonth) -> List<Line> {
+  tx.all<Line>(
+    "select * from {access.all_request_lines(caller)} where month = {month} order by agency_id, size"
+  )
+}
+
+pub fn of_agency(edit tx: Tx, caller: AtAgency, month: YearMonth) -> List<Line> {
+  tx.all<Line>("select * from {access.request_lines(caller)} where month = {month} order by size")
+}
+
+// Replaces any that the agency already has in that month.
+pub fn save(edit tx: Tx, caller: AtAgency, month: YearMonth, lines: [Line]) {
+  rows = access.request_lines_to_change(caller)
+  tx.execute("delete from {rows} where month = {month}")
+  for line in lines {
+    tx.execute("""
+      insert into {rows} (month, agency_id, size, packs, substitute, withdraws_carried)
+      values (
+        {month}, {line.agency_id}, {line.size}, {line.packs}, {line.substitute},
+        {line.withdraws_carried else false})
+      """)
+  }
+}
