@@ -103,8 +103,12 @@ pub AtAgency is verbs.Caller<Credential> {
   }
 }
 
-pub fn AtAgency.as_warehouse(self) -> Warehouse {
+fn AtAgency.require_warehouse(self) {
   if @role is not :volunteer | :director { fail error.forbidden() }
+}
+
+pub fn AtAgency.as_warehouse(self) -> Warehouse {
+  @require_warehouse()
   Warehouse { account_id: @account_id }
 }
 
@@ -243,8 +247,8 @@ pub fn reservations(caller: AtAgency) -> sql.Rows<Reservations> {
   Reservations.rows().where("agency_id = {caller.agency_id}").read_only()
 }
 
-pub fn reservations_to_return(caller: AtAgency) -> Writable<Reservations> {
-  caller.require_director()
+pub fn reservations_to_change(caller: AtAgency) -> Writable<Reservations> {
+  caller.require_warehouse()
   Reservations.rows().restrict_to("agency_id = {caller.agency_id}")
 }
 

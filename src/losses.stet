@@ -23,21 +23,16 @@ data Loss is Json { lines: List<Line>, note: Note = "" }
 
 // If any line is refused, none is saved.
 fn record_loss(caller: AtAgency, edit tx: Tx, month: YearMonth, loss: Loss) -> Created<Receipt> {
-  unmet = access.unmet_needs_to_change(caller)
-  (warehouse, agency_id) = (caller.as_warehouse(), caller.agency_id)
+  caller.require_director()
   reservations.require_valid(loss.lines)
   months.require_status(edit tx, month, :allocated)
 
   // Each line of the loss is of another size, so none changes what the next one falls on.
   held = held_by(edit tx, caller, month)
+  warehouse = caller.as_warehouse()
   for line in loss.lines {
+    reservations.take_waiting(edit tx, caller, month, line, :lost)
     Line { size, packs } = line
-    changed = tx.execute_and_count("""
-      update {access.all_reservations(warehouse)} set lost = lost + {packs}
-      where month = {month} and agency_id = {agency_id} and size = {size} and waiting >= {packs}
-      """)
-    if changed == 0 { fail reservations.not_waiting(size) }
-
     _ = stock.add_entry(warehouse, edit tx, NewEntry { size, packs: -packs, note: loss.note })
     for need in added_needs(held, size, packs) {
       tx.must_change("""
@@ -45,8 +40,8 @@ fn record_loss(caller: AtAgency, edit tx: Tx, month: YearMonth, loss: Loss) -> C
         where month = {month} and size = {need.size}
         """)
       tx.execute("""
-        insert into {unmet} (month, agency_id, size, packs)
-        values ({month}, {agency_id}, {need.size}, {need.packs})
+        insert into {access.unmet_needs_to_change(caller)} (month, agency_id, size, packs)
+        values ({month}, {caller.agency_id}, {need.size}, {need.packs})
         on conflict (month, agency_id, size) do update set packs = unmet_need.packs + excluded.packs
         """)
     }

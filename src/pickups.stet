@@ -51,13 +51,8 @@ fn record_pickup(
   months.require_status(edit tx, month, :allocated)
 
   for line in visit.lines {
+    reservations.take_waiting(edit tx, caller, month, line, :collected)
     Line { size, packs } = line
-    changed = tx.execute_and_count("""
-      update {access.all_reservations(warehouse)} set collected = collected + {packs}
-      where month = {month} and agency_id = {agency_id} and size = {size} and waiting >= {packs}
-      """)
-    if changed == 0 { fail reservations.not_waiting(size) }
-
     tx.must_change(
       "update {access.stock(warehouse)} set on_hand = on_hand - {packs} where size = {size}"
     )
@@ -90,8 +85,8 @@ fn void_pickup(
     where id = {pickup_id}
     """)
   tx.must_change("""
-    update {access.all_reservations(warehouse)} set collected = collected - {packs}
-    where month = {month} and agency_id = {caller.agency_id} and size = {size}
+    update {access.reservations_to_change(caller)} set collected = collected - {packs}
+    where month = {month} and size = {size}
     """)
   tx.must_change(
     "update {access.stock(warehouse)} set on_hand = on_hand + {packs} where size = {size}"

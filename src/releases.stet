@@ -24,6 +24,7 @@ fn release(
   month: YearMonth,
   body: OptionalBody<Release>,
 ) -> Receipt {
+  caller.require_director()
   match body.fields.lines {
     some(lines) => give_back(edit tx, caller, month, lines)
     none => release_agency(edit tx, caller, month)
@@ -34,31 +35,24 @@ fn release(
 
 // If any line is refused, none is saved.
 fn give_back(edit tx: Tx, caller: AtAgency, month: YearMonth, lines: [Line]) {
-  rows = access.reservations_to_return(caller)
   reservations.require_valid(lines)
   months.require_status(edit tx, month, :allocated)
-
   for line in lines {
-    Line { size, packs } = line
-    changed = tx.execute_and_count("""
-      update {rows} set returned = returned + {packs}
-      where month = {month} and size = {size} and waiting >= {packs}
-      """)
-    if changed == 0 { fail reservations.not_waiting(size) }
+    reservations.take_waiting(edit tx, caller, month, line, :returned)
   }
 }
 
 // It can be repeated, since voiding a pickup makes packs wait again.
 fn release_agency(edit tx: Tx, caller: AtAgency, month: YearMonth) {
-  releases = access.releases_to_change(caller)
   months.require_status(edit tx, month, :allocated)
 
   tx.execute("""
-    insert into {releases} (month, agency_id) values ({month}, {caller.agency_id})
+    insert into {access.releases_to_change(caller)} (month, agency_id)
+    values ({month}, {caller.agency_id})
     on conflict (month, agency_id) do nothing
     """)
   tx.execute("""
-    update {access.reservations_to_return(caller)} set returned = returned + waiting
+    update {access.reservations_to_change(caller)} set returned = returned + waiting
     where month = {month} and waiting > 0
     """)
 }

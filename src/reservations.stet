@@ -7,7 +7,7 @@ import time { YearMonth }
 import server/db { Page, Tx }
 import server/http
 import server/verbs { Verbs }
-import ./access { AtAgency, Warehouse }
+import ./access { AtAgency, Reservations, Warehouse }
 import ./inputs { Paging }
 import ./months
 import ./planning { Plan }
@@ -75,8 +75,30 @@ pub fn require_valid(lines: [Line]) {
   inputs.require_distinct(lines.map(line => line.size))
 }
 
-pub fn not_waiting(size: DiaperSize) -> error.Error {
-  error.conflict("That's more of {size} than is waiting for them.", code: "not_reserved")
+// What becomes of a pack that stops waiting.
+pub type Outcome = collected | lost | returned
+
+fn Outcome.add(self, packs: SomePacks) -> sql.Assign<Reservations, sql.Everyone> {
+  match self {
+    :collected => "collected = collected + {packs}"
+    :lost => "lost = lost + {packs}"
+    :returned => "returned = returned + {packs}"
+  }
+}
+
+// Takes a line's packs from those that are waiting for the agency, or fails with 409 if there are
+// too few. A volunteer may only hand them over.
+pub fn take_waiting(edit tx: Tx, caller: AtAgency, month: YearMonth, line: Line, outcome: Outcome) {
+  if outcome is not :collected { caller.require_director() }
+
+  Line { size, packs } = line
+  changed = tx.execute_and_count("""
+    update {access.reservations_to_change(caller)} set {outcome.add(packs)}
+    where month = {month} and size = {size} and waiting >= {packs}
+    """)
+  if changed == 0 {
+    fail error.conflict("That's more of {size} than is waiting for them.", code: "not_reserved")
+  }
 }
 
 pub data Receipt { reservations: List<Reservation> }
