@@ -148,6 +148,10 @@ pub fn sign_in(request: http.SignInRequest, admin_token: keys.Key) -> auth.SignI
 fn id_text(credential: Credential) -> Text { "{credential.account_id}" }
 
 // ## Tables
+//
+// A function's name says what it grants: `all` of a table's rows or just those of the `agency` in
+// the path, either `to_read` or `to_write`, which includes reading. Its parameter says who may call
+// it, along with any `require_` on its first line.
 
 pub type Writable<T> = sql.Writable<T, sql.Everyone>
 
@@ -163,9 +167,15 @@ pub Accounts is row_ids.Table {
   fn column() -> row_ids.Column { Accounts.whole().ids_in("id") }
 }
 
-pub fn own_account(caller: Member) -> sql.Rows<Accounts> { Accounts.readable(caller.by.owner()) }
+pub fn own_account_to_read(caller: Member) -> sql.Rows<Accounts> {
+  Accounts.readable(caller.by.owner())
+}
 
-pub fn all_accounts(director: Director) -> Writable<Accounts> {
+pub fn all_accounts_to_read(director: Director) -> sql.Rows<Accounts> {
+  all_accounts_to_write(director).read_only()
+}
+
+pub fn all_accounts_to_write(director: Director) -> Writable<Accounts> {
   Accounts.whole().for_staff(director.by)
 }
 
@@ -177,14 +187,16 @@ pub Agencies is row_ids.Table {
   fn column() -> row_ids.Column { Agencies.whole().ids_in("id") }
 }
 
-pub fn all_agencies(_: Director) -> Writable<Agencies> { Agencies.rows() }
+pub fn all_agencies_to_read(_: Warehouse) -> sql.Rows<Agencies> { Agencies.rows().read_only() }
 
-pub fn agencies_for_warehouse(_: Warehouse) -> sql.Rows<Agencies> { Agencies.rows().read_only() }
+pub fn all_agencies_to_write(_: Director) -> Writable<Agencies> { Agencies.rows() }
 
 pub type Stock {}
 Stock is tables.Shared { name = "stock" }
 
-pub fn stock(_: Warehouse) -> Writable<Stock> { Stock.rows() }
+pub fn all_stock_to_read(_: Warehouse) -> sql.Rows<Stock> { Stock.rows().read_only() }
+
+pub fn all_stock_to_write(_: Warehouse) -> Writable<Stock> { Stock.rows() }
 
 pub type StockEntries {}
 StockEntries is tables.Shared { name = "stock_entry" }
@@ -194,16 +206,21 @@ pub StockEntries is row_ids.Table {
   fn column() -> row_ids.Column { StockEntries.whole().ids_in("id") }
 }
 
-pub fn stock_entries(_: Warehouse) -> Writable<StockEntries> { StockEntries.rows() }
+pub fn all_stock_entries_to_read(_: Warehouse) -> sql.Rows<StockEntries> {
+  StockEntries.rows().read_only()
+}
+
+pub fn all_stock_entries_to_write(_: Warehouse) -> Writable<StockEntries> { StockEntries.rows() }
 
 pub type Months {}
 Months is tables.Shared { name = "cycle" }
 
-pub fn months() -> sql.Rows<Months> { Months.rows().read_only() }
+pub fn all_months_to_read() -> sql.Rows<Months> { Months.rows().read_only() }
 
-pub fn months_to_change(_: Director) -> Writable<Months> { Months.rows() }
+pub fn all_months_to_write(_: Director) -> Writable<Months> { Months.rows() }
 
-pub fn months_to_check(caller: AtAgency) -> Writable<Months> {
+// For a director whose call is about one agency, and so has no `Director`.
+pub fn all_months_to_write_at_agency(caller: AtAgency) -> Writable<Months> {
   caller.require_director()
   Months.rows()
 }
@@ -211,13 +228,15 @@ pub fn months_to_check(caller: AtAgency) -> Writable<Months> {
 pub type RequestLines {}
 RequestLines is tables.Shared { name = "request_line" }
 
-pub fn all_request_lines(_: Warehouse) -> sql.Rows<RequestLines> { RequestLines.rows().read_only() }
+pub fn all_request_lines_to_read(_: Warehouse) -> sql.Rows<RequestLines> {
+  RequestLines.rows().read_only()
+}
 
-pub fn request_lines(caller: AtAgency) -> sql.Rows<RequestLines> {
+pub fn agency_request_lines_to_read(caller: AtAgency) -> sql.Rows<RequestLines> {
   RequestLines.rows().where("agency_id = {caller.agency_id}").read_only()
 }
 
-pub fn request_lines_to_change(caller: AtAgency) -> Writable<RequestLines> {
+pub fn agency_request_lines_to_write(caller: AtAgency) -> Writable<RequestLines> {
   caller.require_agency_or_director()
   RequestLines.rows().restrict_to("agency_id = {caller.agency_id}")
 }
@@ -225,15 +244,15 @@ pub fn request_lines_to_change(caller: AtAgency) -> Writable<RequestLines> {
 pub type Awards {}
 Awards is tables.Shared { name = "award" }
 
-pub fn all_awards(_: Warehouse) -> sql.Rows<Awards> { Awards.rows().read_only() }
+pub fn all_awards_to_read(_: Warehouse) -> sql.Rows<Awards> { Awards.rows().read_only() }
 
-pub fn awards(caller: AtAgency) -> sql.Rows<Awards> {
+pub fn all_awards_to_write(_: Director) -> Writable<Awards> { Awards.rows() }
+
+pub fn agency_awards_to_read(caller: AtAgency) -> sql.Rows<Awards> {
   Awards.rows().where("agency_id = {caller.agency_id}").read_only()
 }
 
-pub fn awards_to_change(_: Director) -> Writable<Awards> { Awards.rows() }
-
-pub fn agency_awards_to_change(caller: AtAgency) -> Writable<Awards> {
+pub fn agency_awards_to_write(caller: AtAgency) -> Writable<Awards> {
   caller.require_director()
   Awards.rows().restrict_to("agency_id = {caller.agency_id}")
 }
@@ -241,13 +260,17 @@ pub fn agency_awards_to_change(caller: AtAgency) -> Writable<Awards> {
 pub type Reservations {}
 Reservations is tables.Shared { name = "reservation" }
 
-pub fn all_reservations(_: Warehouse) -> Writable<Reservations> { Reservations.rows() }
+pub fn all_reservations_to_read(_: Warehouse) -> sql.Rows<Reservations> {
+  Reservations.rows().read_only()
+}
 
-pub fn reservations(caller: AtAgency) -> sql.Rows<Reservations> {
+pub fn all_reservations_to_write(_: Director) -> Writable<Reservations> { Reservations.rows() }
+
+pub fn agency_reservations_to_read(caller: AtAgency) -> sql.Rows<Reservations> {
   Reservations.rows().where("agency_id = {caller.agency_id}").read_only()
 }
 
-pub fn reservations_to_change(caller: AtAgency) -> Writable<Reservations> {
+pub fn agency_reservations_to_write(caller: AtAgency) -> Writable<Reservations> {
   caller.require_warehouse()
   Reservations.rows().restrict_to("agency_id = {caller.agency_id}")
 }
@@ -255,22 +278,28 @@ pub fn reservations_to_change(caller: AtAgency) -> Writable<Reservations> {
 pub type Pickups {}
 Pickups is tables.Shared { name = "pickup" }
 
-pub fn all_pickups(_: Warehouse) -> Writable<Pickups> { Pickups.rows() }
+pub fn all_pickups_to_read(_: Warehouse) -> sql.Rows<Pickups> { Pickups.rows().read_only() }
 
-pub fn pickups(caller: AtAgency) -> sql.Rows<Pickups> {
+pub fn all_pickups_to_write(_: Warehouse) -> Writable<Pickups> { Pickups.rows() }
+
+pub fn agency_pickups_to_read(caller: AtAgency) -> sql.Rows<Pickups> {
   Pickups.rows().where("agency_id = {caller.agency_id}").read_only()
 }
 
 pub type UnmetNeeds {}
 UnmetNeeds is tables.Shared { name = "unmet_need" }
 
-pub fn all_unmet_needs(_: Director) -> Writable<UnmetNeeds> { UnmetNeeds.rows() }
+pub fn all_unmet_needs_to_read(_: Director) -> sql.Rows<UnmetNeeds> {
+  UnmetNeeds.rows().read_only()
+}
 
-pub fn unmet_needs(caller: AtAgency) -> sql.Rows<UnmetNeeds> {
+pub fn all_unmet_needs_to_write(_: Director) -> Writable<UnmetNeeds> { UnmetNeeds.rows() }
+
+pub fn agency_unmet_needs_to_read(caller: AtAgency) -> sql.Rows<UnmetNeeds> {
   UnmetNeeds.rows().where("agency_id = {caller.agency_id}").read_only()
 }
 
-pub fn unmet_needs_to_change(caller: AtAgency) -> Writable<UnmetNeeds> {
+pub fn agency_unmet_needs_to_write(caller: AtAgency) -> Writable<UnmetNeeds> {
   caller.require_director()
   UnmetNeeds.rows().restrict_to("agency_id = {caller.agency_id}")
 }
@@ -278,13 +307,15 @@ pub fn unmet_needs_to_change(caller: AtAgency) -> Writable<UnmetNeeds> {
 pub type Releases {}
 Releases is tables.Shared { name = "released_agency" }
 
-pub fn all_releases(_: Director) -> Writable<Releases> { Releases.rows() }
+pub fn all_releases_to_read(_: Director) -> sql.Rows<Releases> { Releases.rows().read_only() }
 
-pub fn releases(caller: AtAgency) -> sql.Rows<Releases> {
+pub fn all_releases_to_write(_: Director) -> Writable<Releases> { Releases.rows() }
+
+pub fn agency_releases_to_read(caller: AtAgency) -> sql.Rows<Releases> {
   Releases.rows().where("agency_id = {caller.agency_id}").read_only()
 }
 
-pub fn releases_to_change(caller: AtAgency) -> Writable<Releases> {
+pub fn agency_releases_to_write(caller: AtAgency) -> Writable<Releases> {
   caller.require_director()
   Releases.rows().restrict_to("agency_id = {caller.agency_id}")
 }

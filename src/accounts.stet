@@ -8,7 +8,7 @@ import server/http { Created, SignedIn }
 import server/row
 import server/row_ids { Id }
 import server/verbs { Verbs }
-import ./access { Accounts, Director, Member, Role }
+import ./access { Accounts, Director, Member, Role, Warehouse }
 import ./inputs { Name, NoFields, Paging }
 
 pub fn add_routes(edit router: http.Router<access.Credential>) {
@@ -25,11 +25,11 @@ data NewAccount is Json { name: Name, role: Role, agency_id: Int? = none }
 data Account is Json, Row { id: Id<Accounts>, name: Text, role: Role, agency_id: Int? }
 
 fn show_own_account(caller: Member) -> Account {
-  row.required(db.one<Account>("select * from {access.own_account(caller)}"))
+  row.required(db.one<Account>("select * from {access.own_account_to_read(caller)}"))
 }
 
 fn list_accounts(director: Director, paging: Paging) -> Page<Account> {
-  db.page<Account>(access.all_accounts(director), "id", paging.page())
+  db.page<Account>(access.all_accounts_to_read(director), "id", paging.page())
 }
 
 fn add_account(director: Director, edit tx: Tx, new: NewAccount) -> Created<Account> {
@@ -38,11 +38,12 @@ fn add_account(director: Director, edit tx: Tx, new: NewAccount) -> Created<Acco
   }
 
   if new.agency_id is some(id) {
-    _ = error.found(tx.one<Int>("select id from {access.all_agencies(director)} where id = {id}"))
+    agencies = access.all_agencies_to_read(Warehouse.of_director(director))
+    _ = error.found(tx.one<Int>("select id from {agencies} where id = {id}"))
   }
 
   Created(row.required(tx.execute_one<Account>("""
-    insert into {access.all_accounts(director)} (name, role, agency_id)
+    insert into {access.all_accounts_to_write(director)} (name, role, agency_id)
     values ({new.name}, {new.role}, {new.agency_id}) returning *
     """)))
 }
@@ -52,14 +53,16 @@ fn replace_token(director: Director, edit tx: Tx, id: Int, _: NoFields) -> http.
   require_not_admin(id)
   token = auth.new_token()
   tx.must_change(
-    "update {access.all_accounts(director)} set token_hash = {token.hash} where id = {id}"
+    "update {access.all_accounts_to_write(director)} set token_hash = {token.hash} where id = {id}"
   )
   http.json_with_token(201, "token", token)
 }
 
 fn revoke_token(director: Director, edit tx: Tx, id: Int, _: NoFields) {
   require_not_admin(id)
-  tx.must_change("update {access.all_accounts(director)} set token_hash = null where id = {id}")
+  tx.must_change(
+    "update {access.all_accounts_to_write(director)} set token_hash = null where id = {id}"
+  )
 }
 
 fn require_not_admin(id: Int) {

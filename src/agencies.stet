@@ -24,11 +24,11 @@ data Details is Json { name: Name, neighborhood: Name }
 data Agency is Json, Row { id: Id<Agencies>, name: Text, neighborhood: Text }
 
 fn list_agencies(caller: Warehouse, paging: Paging) -> Page<Agency> {
-  db.page<Agency>(access.agencies_for_warehouse(caller), "id", paging.page())
+  db.page<Agency>(access.all_agencies_to_read(caller), "id", paging.page())
 }
 
 fn add_agency(director: Director, edit tx: Tx, details: Details) -> Created<Agency> {
-  agencies = access.all_agencies(director)
+  agencies = access.all_agencies_to_write(director)
   if row.required(tx.one<Int>("select count(*) from {agencies}")) >= max_agencies {
     fail error.conflict("There's no room for another agency.", code: "too_many_agencies")
   }
@@ -46,7 +46,7 @@ fn add_agency(director: Director, edit tx: Tx, details: Details) -> Created<Agen
 }
 
 fn change_agency(director: Director, edit tx: Tx, id: Int, details: Details) -> Agency {
-  (agencies, name_key) = (access.all_agencies(director), unicode.name_key(details.name))
+  (agencies, name_key) = (access.all_agencies_to_write(director), unicode.name_key(details.name))
   namesake = tx.one<Int>("select id from {agencies} where name_key = {name_key} and id <> {id}")
   if namesake is not none { fail name_taken() }
 

@@ -38,7 +38,9 @@ fn as_shown(awards: sql.Rows<Awards>, month: YearMonth) -> sql.Rows<SavedAward> 
 }
 
 fn of_agency(edit tx: Tx, caller: AtAgency, month: YearMonth) -> List<SavedAward> {
-  tx.all<SavedAward>("select * from {as_shown(access.awards(caller), month)} order by size")
+  tx.all<SavedAward>(
+    "select * from {as_shown(access.agency_awards_to_read(caller), month)} order by size"
+  )
 }
 
 // The sizes of the agency's lines that have lost packs, from the smallest.
@@ -65,17 +67,26 @@ fn as_held(
 }
 
 pub fn held_by(edit tx: Tx, caller: AtAgency, month: YearMonth) -> List<Award> {
-  held = as_held(access.awards(caller), access.request_lines(caller), month)
+  held = as_held(
+    access.agency_awards_to_read(caller),
+    access.agency_request_lines_to_read(caller),
+    month,
+  )
   tx.all<Award>("select * from {held} order by size")
 }
 
 // Leaves out the agencies that have been released.
 pub fn held_by_unreleased(edit tx: Tx, director: Director, month: YearMonth) -> List<Award> {
   warehouse = Warehouse.of_director(director)
+  held = as_held(
+    access.all_awards_to_read(warehouse),
+    access.all_request_lines_to_read(warehouse),
+    month,
+  )
   tx.all<Award>("""
-    select * from {as_held(access.all_awards(warehouse), access.all_request_lines(warehouse), month)}
+    select * from {held}
     where agency_id not in (
-      select released_agency.agency_id from {access.all_releases(director)}
+      select released_agency.agency_id from {access.all_releases_to_read(director)}
       where released_agency.month = {month})
     order by agency_id, size
     """)
@@ -109,7 +120,7 @@ fn NewAward.new(month: YearMonth, award: Award) -> NewAward {
 // Adds these packs to each line's award, and makes the award if the line has none.
 pub fn add(edit tx: Tx, director: Director, month: YearMonth, added: [Award]) {
   _ = tx.insert_all(
-    access.awards_to_change(director),
+    access.all_awards_to_write(director),
     added.map(award => NewAward(month, award)),
     """
       (month, agency_id, size) do update set exact = award.exact + excluded.exact,
@@ -121,7 +132,7 @@ pub fn add(edit tx: Tx, director: Director, month: YearMonth, added: [Award]) {
 // Leaves the agency with one award for each of these lines. It writes no packs, so an award keeps
 // those that it has, and a new one has none.
 pub fn follow_request(edit tx: Tx, caller: AtAgency, month: YearMonth, lines: [Request]) {
-  (rows, kept) = (access.agency_awards_to_change(caller), lines.map(line => line.size))
+  (rows, kept) = (access.agency_awards_to_write(caller), lines.map(line => line.size))
   tx.execute("delete from {rows} where month = {month} and size <> all({kept})")
   _ = tx.insert_all(
     rows,
@@ -137,7 +148,11 @@ fn list_awards(
   paging: Paging,
 ) -> Page<SavedAward> {
   months.require_known(edit tx, month)
-  tx.page<SavedAward>(as_shown(access.all_awards(caller), month), "agency_id, size", paging.page())
+  tx.page<SavedAward>(
+    as_shown(access.all_awards_to_read(caller), month),
+    "agency_id, size",
+    paging.page(),
+  )
 }
 
 // `awards` and `unmet` go by the size that was asked for, and `reservations` by the size that's

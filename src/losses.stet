@@ -36,11 +36,11 @@ fn record_loss(caller: AtAgency, edit tx: Tx, month: YearMonth, loss: Loss) -> C
     _ = stock.add_entry(warehouse, edit tx, NewEntry { size, packs: -packs, note: loss.note })
     for need in added_needs(held, size, packs) {
       tx.must_change("""
-        update {access.agency_awards_to_change(caller)} set {mark_lost(size, need)}
+        update {access.agency_awards_to_write(caller)} set {mark_lost(size, need)}
         where month = {month} and size = {need.size}
         """)
       tx.execute("""
-        insert into {access.unmet_needs_to_change(caller)} (month, agency_id, size, packs)
+        insert into {access.agency_unmet_needs_to_write(caller)} (month, agency_id, size, packs)
         values ({month}, {caller.agency_id}, {need.size}, {need.packs})
         on conflict (month, agency_id, size) do update set packs = unmet_need.packs + excluded.packs
         """)

@@ -50,7 +50,7 @@ fn top_up_month(director: Director, edit tx: Tx, month: YearMonth, _: NoFields) 
   unmet = needs.outstanding(edit tx, director)
   plan = planning.plan_top_up(held, unmet, stock.pool(edit tx, Warehouse.of_director(director)))
   save(edit tx, director, month, plan)
-  months.check_needs(edit tx, access.months_to_change(director), month)
+  months.check_needs(edit tx, access.all_months_to_write(director), month)
 
   added = plan.reserved.map(((agency_id, size), packs) => Added { agency_id, size, packs })
   TopUp { added: added.sorted_by(each => (each.agency_id, Int(each.size))) }
@@ -58,30 +58,29 @@ fn top_up_month(director: Director, edit tx: Tx, month: YearMonth, _: NoFields) 
 
 fn save(edit tx: Tx, director: Director, month: YearMonth, plan: Plan) {
   awards.add(edit tx, director, month, plan.awards)
-  reservations.reserve(edit tx, Warehouse.of_director(director), month, plan)
+  reservations.reserve(edit tx, director, month, plan)
   needs.save(edit tx, director, month, plan.unmet)
 }
 
 // Undoes an allocation that was made too soon, along with its top-ups and releases.
 fn reopen_month(director: Director, edit tx: Tx, month: YearMonth, _: NoFields) -> Month {
   months.require_status(edit tx, month, :allocated)
-  warehouse = Warehouse.of_director(director)
-  pickups = access.all_pickups(warehouse)
+  pickups = access.all_pickups_to_read(Warehouse.of_director(director))
   if tx.one<Int>("select id from {pickups} where month = {month} limit 1") is not none {
     fail error.conflict("Agencies have already begun to collect.", code: "has_pickups")
   }
 
-  tx.execute("delete from {access.all_reservations(warehouse)} where month = {month}")
-  tx.execute("delete from {access.awards_to_change(director)} where month = {month}")
-  tx.execute("delete from {access.all_unmet_needs(director)} where month = {month}")
-  tx.execute("delete from {access.all_releases(director)} where month = {month}")
+  tx.execute("delete from {access.all_reservations_to_write(director)} where month = {month}")
+  tx.execute("delete from {access.all_awards_to_write(director)} where month = {month}")
+  tx.execute("delete from {access.all_unmet_needs_to_write(director)} where month = {month}")
+  tx.execute("delete from {access.all_releases_to_write(director)} where month = {month}")
   months.set_status(edit tx, director, month, :open)
 }
 
 // Uncollected packs never left the warehouse, so ending their reservation returns them to the pool.
 fn close_month(director: Director, edit tx: Tx, month: YearMonth, _: NoFields) -> Month {
   months.require_status(edit tx, month, :allocated)
-  rows = access.all_reservations(Warehouse.of_director(director))
+  rows = access.all_reservations_to_write(director)
   tx.execute(
     "update {rows} set returned = returned + waiting where month = {month} and waiting > 0"
   )

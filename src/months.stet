@@ -28,7 +28,7 @@ pub Month is Row
 const max_months_ahead = 12
 
 fn list_months(_: Member, paging: Paging) -> Page<Month> {
-  db.page<Month>(access.months(), "month desc", paging.page())
+  db.page<Month>(access.all_months_to_read(), "month desc", paging.page())
 }
 
 data NewMonth is Json { month: YearMonth }
@@ -47,7 +47,8 @@ fn open_month(director: Director, edit tx: Tx, new: NewMonth) -> Created<Month> 
 
   Created(
     tx.execute_one<Month>("""
-      insert into {access.months_to_change(director)} (month, status) values ({new.month}, 'open')
+      insert into {access.all_months_to_write(director)} (month, status)
+      values ({new.month}, 'open')
       on conflict (month) do nothing returning *
       """)
       else fail error.conflict("That month already exists.", code: "month_exists")
@@ -56,23 +57,26 @@ fn open_month(director: Director, edit tx: Tx, new: NewMonth) -> Created<Month> 
 
 fn delete_month(director: Director, edit tx: Tx, month: YearMonth, _: NoFields) {
   require_status(edit tx, month, :open)
-  lines = access.all_request_lines(Warehouse.of_director(director))
+  lines = access.all_request_lines_to_read(Warehouse.of_director(director))
   if tx.one<Int>("select agency_id from {lines} where month = {month} limit 1") is not none {
     fail error.conflict("That month has requests.", code: "has_requests")
   }
 
-  tx.must_change("delete from {access.months_to_change(director)} where month = {month}")
+  tx.must_change("delete from {access.all_months_to_write(director)} where month = {month}")
 }
 
 // The latest month that has been allocated, even if it has since closed.
 pub fn last_allocated(edit tx: Tx) -> YearMonth? {
-  tx.one<YearMonth>(
-    "select month from {access.months()} where status <> 'open' order by month desc limit 1"
-  )
+  tx.one<YearMonth>("""
+    select month from {access.all_months_to_read()}
+    where status <> 'open' order by month desc limit 1
+    """)
 }
 
 pub fn status_of(edit tx: Tx, month: YearMonth) -> Status {
-  error.found(tx.one<Status>("select status from {access.months()} where month = {month}"))
+  error.found(
+    tx.one<Status>("select status from {access.all_months_to_read()} where month = {month}")
+  )
 }
 
 // Fails with 404 if the month was never opened.
@@ -90,9 +94,10 @@ pub fn Status.must_be(self, wanted: Status) {
 
 // Months are allocated in order, since each starts from what the one before it left.
 pub fn require_earlier_closed(edit tx: Tx, month: YearMonth) {
-  unfinished = tx.one<YearMonth>(
-    "select month from {access.months()} where month < {month} and status <> 'closed' limit 1"
-  )
+  unfinished = tx.one<YearMonth>("""
+    select month from {access.all_months_to_read()}
+    where month < {month} and status <> 'closed' limit 1
+    """)
   if unfinished is not none {
     fail error.conflict("An earlier month hasn't been closed.", code: "out_of_order")
   }
@@ -100,7 +105,7 @@ pub fn require_earlier_closed(edit tx: Tx, month: YearMonth) {
 
 pub fn set_status(edit tx: Tx, director: Director, month: YearMonth, status: Status) -> Month {
   tx.must_change(
-    "update {access.months_to_change(director)} set status = {status} where month = {month}"
+    "update {access.all_months_to_write(director)} set status = {status} where month = {month}"
   )
   Month { month, status }
 }

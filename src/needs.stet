@@ -15,16 +15,16 @@ data SavedNeed is Row { month: YearMonth, agency_id: Int, size: DiaperSize, pack
 // What's unmet in the last month that was allocated.
 pub fn outstanding(edit tx: Tx, director: Director) -> Needs {
   month = months.last_allocated(edit tx) else return Needs()
-  by_key(
-    tx.all<SavedNeed>("select * from {access.all_unmet_needs(director)} where month = {month}")
-  )
+  saved = access.all_unmet_needs_to_read(director)
+  by_key(tx.all<SavedNeed>("select * from {saved} where month = {month}"))
 }
 
 // What an agency brought into a month that has been allocated.
 pub fn carried_into(edit tx: Tx, caller: AtAgency, month: YearMonth) -> Needs {
   by_key(tx.all<SavedNeed>("""
-    select * from {access.unmet_needs(caller)}
-    where month = (select max(cycle.month) from {access.months()} where cycle.month < {month})
+    select * from {access.agency_unmet_needs_to_read(caller)}
+    where month = (
+      select max(cycle.month) from {access.all_months_to_read()} where cycle.month < {month})
     """))
 }
 
@@ -34,12 +34,12 @@ fn by_key(rows: [SavedNeed]) -> Needs {
 
 // Replaces any that the month already has.
 pub fn save(edit tx: Tx, director: Director, month: YearMonth, unmet: Needs) {
-  replace_in(edit tx, access.all_unmet_needs(director), month, unmet)
+  replace_in(edit tx, access.all_unmet_needs_to_write(director), month, unmet)
 }
 
 // Replaces that agency's, and no other's.
 pub fn save_for_agency(edit tx: Tx, caller: AtAgency, month: YearMonth, unmet: Needs) {
-  replace_in(edit tx, access.unmet_needs_to_change(caller), month, unmet)
+  replace_in(edit tx, access.agency_unmet_needs_to_write(caller), month, unmet)
 }
 
 fn replace_in(edit tx: Tx, saved: Writable<UnmetNeeds>, month: YearMonth, unmet: Needs) {
@@ -54,5 +54,7 @@ pub SizeNeed is Json
 pub SizeNeed is Row
 
 pub fn of_agency(edit tx: Tx, caller: AtAgency, month: YearMonth) -> List<SizeNeed> {
-  tx.all<SizeNeed>("select * from {access.unmet_needs(caller)} where month = {month} order by size")
+  tx.all<SizeNeed>(
+    "select * from {access.agency_unmet_needs_to_read(caller)} where month = {month} order by size"
+  )
 }

@@ -29,7 +29,8 @@ data Pickup is Json, Row {
 }
 
 fn of_agency(caller: AtAgency, month: YearMonth) -> sql.Rows<Pickup> {
-  "select *, voided_by is not null as voided from {access.pickups(caller)} where month = {month}"
+  pickups = access.agency_pickups_to_read(caller)
+  "select *, voided_by is not null as voided from {pickups} where month = {month}"
 }
 
 fn list_pickups(caller: AtAgency, edit tx: Tx, month: YearMonth, paging: Paging) -> Page<Pickup> {
@@ -53,11 +54,13 @@ fn record_pickup(
   for line in visit.lines {
     reservations.take_waiting(edit tx, caller, month, line, :collected)
     Line { size, packs } = line
-    tx.must_change(
-      "update {access.stock(warehouse)} set on_hand = on_hand - {packs} where size = {size}"
-    )
+    tx.must_change("""
+      update {access.all_stock_to_write(warehouse)} set on_hand = on_hand - {packs}
+      where size = {size}
+      """)
     tx.execute("""
-      insert into {access.all_pickups(warehouse)} (month, agency_id, size, packs, recorded_by)
+      insert into {access.all_pickups_to_write(warehouse)}
+        (month, agency_id, size, packs, recorded_by)
       values ({month}, {agency_id}, {size}, {packs}, {warehouse.account_id})
       """)
   }
@@ -81,15 +84,16 @@ fn void_pickup(
   }
 
   tx.must_change("""
-    update {access.all_pickups(warehouse)} set voided_by = {warehouse.account_id}
+    update {access.all_pickups_to_write(warehouse)} set voided_by = {warehouse.account_id}
     where id = {pickup_id}
     """)
   tx.must_change("""
-    update {access.reservations_to_change(caller)} set collected = collected - {packs}
+    update {access.agency_reservations_to_write(caller)} set collected = collected - {packs}
     where month = {month} and size = {size}
     """)
-  tx.must_change(
-    "update {access.stock(warehouse)} set on_hand = on_hand + {packs} where size = {size}"
-  )
+  tx.must_change("""
+    update {access.all_stock_to_write(warehouse)} set on_hand = on_hand + {packs}
+    where size = {size}
+    """)
   reservations.receipt(edit tx, caller, month)
 }

@@ -47,16 +47,18 @@ fn release_agency(edit tx: Tx, caller: AtAgency, month: YearMonth) {
   months.require_status(edit tx, month, :allocated)
 
   tx.execute("""
-    insert into {access.releases_to_change(caller)} (month, agency_id)
+    insert into {access.agency_releases_to_write(caller)} (month, agency_id)
     values ({month}, {caller.agency_id})
     on conflict (month, agency_id) do nothing
     """)
   tx.execute("""
-    update {access.reservations_to_change(caller)} set returned = returned + waiting
+    update {access.agency_reservations_to_write(caller)} set returned = returned + waiting
     where month = {month} and waiting > 0
     """)
 }
 
 pub fn is_released(edit tx: Tx, caller: AtAgency, month: YearMonth) -> Bool {
-  tx.one<Int>("select agency_id from {access.releases(caller)} where month = {month}") is not none
+  tx.one<Int>(
+    "select agency_id from {access.agency_releases_to_read(caller)} where month = {month}"
+  ) is not none
 }

@@ -28,8 +28,8 @@ data LocalNeed is Row { neighborhood: Text, neighborhood_key: Text, size: Diaper
 fn local_needs(edit tx: Tx, director: Director, month: YearMonth) -> List<LocalNeed> {
   tx.all<LocalNeed>("""
     select neighborhood, neighborhood_key, size, packs
-    from {access.all_unmet_needs(director)}
-    join {access.all_agencies(director)} on agency.id = agency_id
+    from {access.all_unmet_needs_to_read(director)}
+    join {access.all_agencies_to_read(Warehouse.of_director(director))} on agency.id = agency_id
     where month = {month} order by agency_id
     """)
 }

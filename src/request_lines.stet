@@ -5,18 +5,18 @@ import ./access { AtAgency, Warehouse }
 import ./planning { Line }
 
 pub fn of_month(edit tx: Tx, caller: Warehouse, month: YearMonth) -> List<Line> {
-  tx.all<Line>(
-    "select * from {access.all_request_lines(caller)} where month = {month} order by agency_id, size"
-  )
+  rows = access.all_request_lines_to_read(caller)
+  tx.all<Line>("select * from {rows} where month = {month} order by agency_id, size")
 }
 
 pub fn of_agency(edit tx: Tx, caller: AtAgency, month: YearMonth) -> List<Line> {
-  tx.all<Line>("select * from {access.request_lines(caller)} where month = {month} order by size")
+  rows = access.agency_request_lines_to_read(caller)
+  tx.all<Line>("select * from {rows} where month = {month} order by size")
 }
 
 // Replaces any that the agency already has in that month.
 pub fn save(edit tx: Tx, caller: AtAgency, month: YearMonth, lines: [Line]) {
-  rows = access.request_lines_to_change(caller)
+  rows = access.agency_request_lines_to_write(caller)
   tx.execute("delete from {rows} where month = {month}")
   for line in lines {
     tx.execute("""

@@ -84,13 +84,13 @@ fn list_requests(
   paging: Paging,
 ) -> Page<AgencyLine> {
   months.require_known(edit tx, month)
-  lines = access.all_request_lines(caller).where("month = {month}")
+  lines = access.all_request_lines_to_read(caller).where("month = {month}")
   tx.page<AgencyLine>(lines, "agency_id, size", paging.page())
 }
 
 fn show_request(caller: AtAgency, edit tx: Tx, month: YearMonth) -> MonthlyRequest {
   months.require_known(edit tx, month)
-  lines = access.request_lines(caller)
+  lines = access.agency_request_lines_to_read(caller)
   MonthlyRequest {
     lines: tx.all<Line>("select * from {lines} where month = {month} order by size"),
   }

@@ -7,7 +7,7 @@ import time { YearMonth }
 import server/db { Page, Tx }
 import server/http
 import server/verbs { Verbs }
-import ./access { AtAgency, Reservations, Warehouse }
+import ./access { AtAgency, Director, Reservations, Warehouse }
 import ./inputs { Paging }
 import ./months
 import ./planning { Plan }
@@ -37,19 +37,19 @@ fn list_reservations(
   paging: Paging,
 ) -> Page<Reservation> {
   months.require_known(edit tx, month)
-  rows = access.all_reservations(caller).where("month = {month}")
+  rows = access.all_reservations_to_read(caller).where("month = {month}")
   tx.page<Reservation>(rows, "agency_id, size", paging.page())
 }
 
 pub fn of_agency(edit tx: Tx, caller: AtAgency, month: YearMonth) -> List<Reservation> {
   tx.all<Reservation>(
-    "select * from {access.reservations(caller)} where month = {month} order by size"
+    "select * from {access.agency_reservations_to_read(caller)} where month = {month} order by size"
   )
 }
 
 data NewReservation is Row { month: YearMonth, agency_id: Int, size: DiaperSize, allocated: Int }
 
-pub fn reserve(edit tx: Tx, caller: Warehouse, month: YearMonth, plan: Plan) {
+pub fn reserve(edit tx: Tx, director: Director, month: YearMonth, plan: Plan) {
   rows = plan.reserved.map(((agency_id, size), allocated) => NewReservation {
     month,
     agency_id,
@@ -58,7 +58,7 @@ pub fn reserve(edit tx: Tx, caller: Warehouse, month: YearMonth, plan: Plan) {
   })
 
   _ = tx.insert_all(
-    access.all_reservations(caller),
+    access.all_reservations_to_write(director),
     rows,
     "(month, agency_id, size) do update set allocated = reservation.allocated + excluded.allocated",
   )
@@ -93,7 +93,7 @@ pub fn take_waiting(edit tx: Tx, caller: AtAgency, month: YearMonth, line: Line,
 
   Line { size, packs } = line
   changed = tx.execute_and_count("""
-    update {access.reservations_to_change(caller)} set {outcome.add(packs)}
+    update {access.agency_reservations_to_write(caller)} set {outcome.add(packs)}
     where month = {month} and size = {size} and waiting >= {packs}
     """)
   if changed == 0 {

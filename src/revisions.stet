@@ -24,7 +24,7 @@ pub fn revise(edit tx: Tx, caller: AtAgency, month: YearMonth, lines: [Line]) {
   request_lines.save(edit tx, caller, month, lines)
   awards.follow_request(edit tx, caller, month, revision.awards.map(award => award.request))
   needs.save_for_agency(edit tx, caller, month, revision.unmet)
-  months.check_needs(edit tx, access.months_to_check(caller), month)
+  months.check_needs(edit tx, access.all_months_to_write_at_agency(caller), month)
 }
 
 fn as_conflict(refusal: Refusal) -> error.Error {

@@ -24,8 +24,9 @@ data Shelves is Json { sizes: List<Shelf> }
 fn shelves(edit tx: Tx, caller: Warehouse) -> List<Shelf> {
   tx.all<Shelf>("""
     select size, on_hand, reserved, on_hand - reserved as available
-    from {access.stock(caller)}, lateral (
-      select coalesce(sum(waiting), 0)::bigint as reserved from {access.all_reservations(caller)}
+    from {access.all_stock_to_read(caller)}, lateral (
+      select coalesce(sum(waiting), 0)::bigint as reserved
+      from {access.all_reservations_to_read(caller)}
       where reservation.size = stock.size and waiting > 0) total
     order by size
     """)
@@ -60,7 +61,7 @@ data Entry is Json, Row {
 }
 
 fn list_entries(caller: Warehouse, paging: Paging) -> Page<Entry> {
-  db.page<Entry>(access.stock_entries(caller), "id desc", paging.page())
+  db.page<Entry>(access.all_stock_entries_to_read(caller), "id desc", paging.page())
 }
 
 pub fn add_entry(caller: Warehouse, edit tx: Tx, new: NewEntry) -> Created<Entry> {
@@ -68,12 +69,13 @@ pub fn add_entry(caller: Warehouse, edit tx: Tx, new: NewEntry) -> Created<Entry
     fail error.conflict("There aren't that many unreserved packs.", code: "not_available")
   }
 
-  tx.must_change(
-    "update {access.stock(caller)} set on_hand = on_hand + {new.packs} where size = {new.size}"
-  )
+  tx.must_change("""
+    update {access.all_stock_to_write(caller)} set on_hand = on_hand + {new.packs}
+    where size = {new.size}
+    """)
 
   Created(row.required(tx.execute_one<Entry>("""
-    insert into {access.stock_entries(caller)} (size, packs, note, recorded_by)
+    insert into {access.all_stock_entries_to_write(caller)} (size, packs, note, recorded_by)
     values ({new.size}, {new.packs}, {new.note}, {caller.account_id}) returning *
     """)))
 }
