@@ -13,8 +13,8 @@ pub type Substitute = neither | larger | smaller | either
 pub Substitute is Json
 pub Substitute is Row
 
-// What one agency asks for in one size.
-pub data Request {
+// What one agency asks for in one size, with the shortfall that adds to its weight.
+pub data WeighedLine {
   agency_id: Int,
   size: DiaperSize,
   packs: Packs,
@@ -22,9 +22,9 @@ pub data Request {
   past_shortfall: Size = 0,
 }
 
-// What a request holds in its own size, and in the sizes on either side, which it may no longer
+// What a line holds in its own size, and in the sizes on either side, which it may no longer
 // allow. Lost packs aren't counted.
-pub data Award { request: Request, exact: Packs = 0, larger: Packs = 0, smaller: Packs = 0 }
+pub data Award { line: WeighedLine, exact: Packs = 0, larger: Packs = 0, smaller: Packs = 0 }
 pub Award is Row
 
 table Round | steps_up: Int {
@@ -40,7 +40,7 @@ table allows(substitute: Substitute, round: Round) -> Bool {
   _                   | _        => false
 }
 
-fn Request.takes(self, size: DiaperSize, round: Round) -> Bool {
+fn WeighedLine.takes(self, size: DiaperSize, round: Round) -> Bool {
   allows(@substitute, round) and size.steps_above(@size) == round.steps_up
 }
 
@@ -53,12 +53,12 @@ pub fn Award.total(self) -> Size {
 
 pub fn Award.packs_of(self, size: DiaperSize) -> Packs {
   // The claims about stock count packs with this, so it has claims of its own.
-  claim if size == @request.size { result == @exact }
-  claim if Int(size) == Int(@request.size) + 1 { result == @larger }
-  claim if Int(size) == Int(@request.size) - 1 { result == @smaller }
-  claim if (Int(size) - Int(@request.size)).abs() > 1 { result == 0 }
+  claim if size == @line.size { result == @exact }
+  claim if Int(size) == Int(@line.size) + 1 { result == @larger }
+  claim if Int(size) == Int(@line.size) - 1 { result == @smaller }
+  claim if (Int(size) - Int(@line.size)).abs() > 1 { result == 0 }
 
-  match size.steps_above(@request.size) {
+  match size.steps_above(@line.size) {
     0 => @exact
     1 => @larger
     -1 => @smaller
@@ -66,10 +66,10 @@ pub fn Award.packs_of(self, size: DiaperSize) -> Packs {
   }
 }
 
-// Returns an award for each request. A tie goes to the agency that was shorted more, and then to
-// the earlier request.
-pub fn allocate(requests: [Request], pool: Tally) -> List<Award> {
-  claim is_permutation(result.map(award => award.request), requests)
+// Returns an award for each line. A tie goes to the agency that was shorted more, and then to
+// the earlier line.
+pub fn allocate(lines: [WeighedLine], pool: Tally) -> List<Award> {
+  claim is_permutation(result.map(award => award.line), lines)
 
   // No agency gets more than it asked for, or a size that it didn't allow.
   claim every award in result { is_as_requested(award) }
@@ -77,31 +77,31 @@ pub fn allocate(requests: [Request], pool: Tally) -> List<Award> {
   // Allocations never exceed the packs on hand.
   claim every size: DiaperSize { handed_out(result, size) <= pool.packs_of(size) }
 
-  // Between otherwise equal requests, the agency that was shorted more never gets less, either in
+  // Between otherwise equal lines, the agency that was shorted more never gets less, either in
   // all or of the size that they asked for.
   claim every a in result {
     every b in result {
-      if are_alike(a.request, b.request) and a.request.past_shortfall > b.request.past_shortfall {
+      if are_alike(a.line, b.line) and a.line.past_shortfall > b.line.past_shortfall {
         a.total() >= b.total() and a.exact >= b.exact
       }
     }
   }
 
-  // A request only goes short if every size that it would take has run out.
+  // A line only goes short if every size that it would take has run out.
   claim every award in result {
     every size: DiaperSize {
-      if award.total() < award.request.packs and would_take(award.request, size) {
+      if award.total() < award.line.packs and would_take(award.line, size) {
         handed_out(result, size) == pool.packs_of(size)
       }
     }
   }
 
-  // While a request lacks any of its own size, all of that size goes to those who asked for it.
+  // While a line lacks any of its own size, all of that size goes to those who asked for it.
   claim every short in result {
-    if short.exact < short.request.packs {
-      handed_out(result, short.request.size) == pool.packs_of(short.request.size)
+    if short.exact < short.line.packs {
+      handed_out(result, short.line.size) == pool.packs_of(short.line.size)
         and every other in result {
-          other.request.size == short.request.size or other.packs_of(short.request.size) == 0
+          other.line.size == short.line.size or other.packs_of(short.line.size) == 0
         }
     }
   }
@@ -109,69 +109,67 @@ pub fn allocate(requests: [Request], pool: Tally) -> List<Award> {
   // Nobody gets a size down while a size up that they would take is left.
   claim every award in result {
     every size: DiaperSize {
-      if award.smaller > 0
-          and Int(size) > Int(award.request.size)
-          and would_take(award.request, size) {
+      if award.smaller > 0 and Int(size) > Int(award.line.size) and would_take(award.line, size) {
         handed_out(result, size) == pool.packs_of(size)
       }
     }
   }
 
-  var ranked = copy requests
-  ranked.sort_by_int(request => -request.past_shortfall)
+  var ranked = copy lines
+  ranked.sort_by_int(line => -line.past_shortfall)
 
-  awards = run_rounds(ranked.map(request => Award { request }), pool)
+  awards = run_rounds(ranked.map(line => Award { line }), pool)
 
   // Without this step, the first claim takes a long search.
-  prove awards.map(award => award.request) == ranked
+  prove awards.map(award => award.line) == ranked
   awards
 }
 
-// What a request held before a top-up, and what that adds.
+// What a line held before a top-up, and what that adds.
 pub data Gain { held: Award, added: Award }
 
-// Goes on with an allocation, from what each request holds. Ties go as they do in `allocate`.
+// Goes on with an allocation, from what each line holds. Ties go as they do in `allocate`.
 pub fn top_up(held: [Award], available: Tally) -> List<Gain> {
-  require held.all(award => award.total() <= award.request.packs)
+  require held.all(award => award.total() <= award.line.packs)
 
-  // Every request is considered, and keeps what it held.
+  // Every line is considered, and keeps what it held.
   claim is_permutation(result.map(gain => gain.held), held)
-  claim every gain in result { gain.added.request == gain.held.request }
+  claim every gain in result { gain.added.line == gain.held.line }
 
   // None ends up with more than it asked for, or gains a size that it doesn't allow.
   claim every gain in result {
-    is_as_requested(gain.added) and now_held(gain) <= gain.held.request.packs
+    is_as_requested(gain.added) and now_held(gain) <= gain.held.line.packs
   }
 
   // No more is added than is available.
   claim every size: DiaperSize { added_in(result, size) <= available.packs_of(size) }
 
-  // Between otherwise equal requests, the agency that was shorted more doesn't fall behind.
+  // Between otherwise equal lines, the agency that was shorted more doesn't fall behind.
   claim every a in result {
     every b in result {
-      if are_alike(a.held.request, b.held.request)
-          and a.held.request.past_shortfall > b.held.request.past_shortfall
+      if are_alike(a.held.line, b.held.line)
+          and a.held.line.past_shortfall > b.held.line.past_shortfall
           and a.held.total() >= b.held.total() {
         now_held(a) >= now_held(b)
       }
     }
   }
 
-  // A request only stays short if every size that it would take has run out.
+  // A line only stays short if every size that it would take has run out.
   claim every gain in result {
     every size: DiaperSize {
-      if now_held(gain) < gain.held.request.packs and would_take(gain.held.request, size) {
+      if now_held(gain) < gain.held.line.packs and would_take(gain.held.line, size) {
         added_in(result, size) == available.packs_of(size)
       }
     }
   }
 
-  // While a request stays short, nobody gains its size as a substitute.
+  // While a line stays short, nobody gains its size as a substitute.
   claim every short in result {
-    if now_held(short) < short.held.request.packs {
+    if now_held(short) < short.held.line.packs {
       every other in result {
-        other.held.request.size == short.held.request.size
-          or other.added.packs_of(short.held.request.size) == 0
+        other.held.line.size == short.held.line.size
+          or other.added.packs_of(short.held.line.size) == 0
       }
     }
   }
@@ -180,15 +178,15 @@ pub fn top_up(held: [Award], available: Tally) -> List<Gain> {
   claim every gain in result {
     every size: DiaperSize {
       if gain.added.smaller > 0
-          and Int(size) > Int(gain.held.request.size)
-          and would_take(gain.held.request, size) {
+          and Int(size) > Int(gain.held.line.size)
+          and would_take(gain.held.line, size) {
         added_in(result, size) == available.packs_of(size)
       }
     }
   }
 
   var ranked = copy held
-  ranked.sort_by_int(award => -award.request.past_shortfall)
+  ranked.sort_by_int(award => -award.line.past_shortfall)
 
   // The rounds count what's already held against their pool.
   var pool = available
@@ -227,17 +225,17 @@ fn run_rounds(earlier: [Award], pool: Tally) -> List<Award> {
   claim every at in 0..result.size { includes(result[at], earlier[at]) }
   claim every award in result {
     every size: DiaperSize {
-      if award.total() < award.request.packs and would_take(award.request, size) {
+      if award.total() < award.line.packs and would_take(award.line, size) {
         handed_out(result, size) == pool.packs_of(size)
       }
     }
   }
 
-  // The first round keeps like requests in order by itself.
+  // The first round keeps like lines in order by itself.
   claim every j in 0..result.size {
     every i in 0..j {
-      if are_alike(earlier[i].request, earlier[j].request)
-          and earlier[i].request.past_shortfall >= earlier[j].request.past_shortfall
+      if are_alike(earlier[i].line, earlier[j].line)
+          and earlier[i].line.past_shortfall >= earlier[j].line.past_shortfall
           and earlier[i].total() == 0
           and earlier[j].total() == 0 {
         result[i].exact >= result[j].exact
@@ -245,13 +243,13 @@ fn run_rounds(earlier: [Award], pool: Tally) -> List<Award> {
     }
   }
 
-  // A request that isn't filled from its own size leaves none of that size for substitutes.
+  // A line that isn't filled from its own size leaves none of that size for substitutes.
   claim every i, short in result {
-    if short.exact + earlier[i].larger + earlier[i].smaller < short.request.packs {
-      handed_out(result, short.request.size) == pool.packs_of(short.request.size)
+    if short.exact + earlier[i].larger + earlier[i].smaller < short.line.packs {
+      handed_out(result, short.line.size) == pool.packs_of(short.line.size)
         and every j, other in result {
-          other.request.size == short.request.size
-            or other.packs_of(short.request.size) == earlier[j].packs_of(short.request.size)
+          other.line.size == short.line.size
+            or other.packs_of(short.line.size) == earlier[j].packs_of(short.line.size)
         }
     }
   }
@@ -259,8 +257,8 @@ fn run_rounds(earlier: [Award], pool: Tally) -> List<Award> {
   claim every at, award in result {
     every size: DiaperSize {
       if award.smaller > earlier[at].smaller
-          and Int(size) > Int(award.request.size)
-          and would_take(award.request, size) {
+          and Int(size) > Int(award.line.size)
+          and would_take(award.line, size) {
         handed_out(result, size) == pool.packs_of(size)
       }
     }
@@ -289,7 +287,7 @@ fn run_round(earlier: [Award], pool: Tally, round: Round) -> List<Award> {
   awards
 }
 
-// Divides what's left of one size among the requests that take it in this round.
+// Divides what's left of one size among the lines that take it in this round.
 fn offer(awards: [Award], pool: Tally, size: DiaperSize, round: Round) -> List<Award> {
   proved require is_sound(awards, pool)
   claim is_sound(result, pool) and builds_on(result, awards)
@@ -299,19 +297,19 @@ fn offer(awards: [Award], pool: Tally, size: DiaperSize, round: Round) -> List<A
   left = pool.packs_of(size) - awards.sum(award => award.packs_of(size))
   claimants = awards.map(award => award.claimant(size, round))
   shares = sharing.divide(left, claimants)
-  prove every at, award in awards { award.request.takes(size, round) or shares[at] == 0 }
+  prove every at, award in awards { award.line.takes(size, round) or shares[at] == 0 }
   add_shares(awards, shares, size, round)
 }
 
 fn Award.claimant(self, size: DiaperSize, round: Round) -> Claimant {
-  if not @request.takes(size, round) { return Claimant { wanted: 0 } }
-  Claimant { wanted: @request.packs, held: @total(), past_shortfall: @request.past_shortfall }
+  if not @line.takes(size, round) { return Claimant { wanted: 0 } }
+  Claimant { wanted: @line.packs, held: @total(), past_shortfall: @line.past_shortfall }
 }
 
 fn add_shares(awards: [Award], shares: [Packs], size: DiaperSize, round: Round) -> List<Award> {
   proved require shares.size == awards.size
-  proved require every at, award in awards { award.total() + shares[at] <= award.request.packs }
-  proved require every at, award in awards { award.request.takes(size, round) or shares[at] == 0 }
+  proved require every at, award in awards { award.total() + shares[at] <= award.line.packs }
+  proved require every at, award in awards { award.line.takes(size, round) or shares[at] == 0 }
   claim result.size == awards.size
   claim every at, award in awards { result[at] == award.plus(shares[at], round) }
   claim every each: DiaperSize {
@@ -335,7 +333,7 @@ fn Award.plus(self, packs: Packs, round: Round) -> Award {
 
 fn Award.minus(self, earlier: Award) -> Award {
   Award {
-    request: @request,
+    line: @line,
     exact: @exact - earlier.exact,
     larger: @larger - earlier.larger,
     smaller: @smaller - earlier.smaller,
@@ -344,25 +342,24 @@ fn Award.minus(self, earlier: Award) -> Award {
 
 // ## The terms that the claims use
 
-pub spec fn would_take(request: Request, size: DiaperSize) -> Bool {
-  size == request.size
-    or (Int(size) == Int(request.size) + 1 and request.substitute is :larger | :either)
-    or (Int(size) == Int(request.size) - 1 and request.substitute is :smaller | :either)
+pub spec fn would_take(line: WeighedLine, size: DiaperSize) -> Bool {
+  size == line.size
+    or (Int(size) == Int(line.size) + 1 and line.substitute is :larger | :either)
+    or (Int(size) == Int(line.size) - 1 and line.substitute is :smaller | :either)
 }
 
 pub spec fn is_as_requested(award: Award) -> Bool {
-  request = award.request
-  award.exact + award.larger + award.smaller <= request.packs
-    and (award.larger == 0 or (request.size != :size_7 and request.substitute is :larger | :either))
-    and (award.smaller == 0
-      or (request.size != :newborn and request.substitute is :smaller | :either))
+  line = award.line
+  award.exact + award.larger + award.smaller <= line.packs
+    and (award.larger == 0 or (line.size != :size_7 and line.substitute is :larger | :either))
+    and (award.smaller == 0 or (line.size != :newborn and line.substitute is :smaller | :either))
 }
 
 pub spec fn handed_out(awards: [Award], size: DiaperSize) -> Int {
   awards.sum(award => award.packs_of(size))
 }
 
-pub spec fn are_alike(a: Request, b: Request) -> Bool {
+pub spec fn are_alike(a: WeighedLine, b: WeighedLine) -> Bool {
   a.size == b.size and a.packs == b.packs and a.substitute == b.substitute
 }
 
@@ -375,24 +372,24 @@ pub spec fn added_in(gains: [Gain], size: DiaperSize) -> Int {
 // ## What holds from one offer to the next
 
 spec fn is_sound(awards: [Award], pool: Tally) -> Bool {
-  (every award in awards { award.total() <= award.request.packs })
+  (every award in awards { award.total() <= award.line.packs })
     and every size: DiaperSize { handed_out(awards, size) <= pool.packs_of(size) }
 }
 
 // Nothing that was awarded is taken back, nothing is added in a size that isn't allowed, and no
-// request is overtaken by a like one of lower rank.
+// line is overtaken by a like one of lower rank.
 spec fn builds_on(later: [Award], earlier: [Award]) -> Bool {
   later.size == earlier.size
     and (every at in 0..later.size {
-      later[at].request == earlier[at].request
+      later[at].line == earlier[at].line
         and later[at].total() >= earlier[at].total()
         and gains_only_allowed(later[at], earlier[at])
     })
     and (every size: DiaperSize { handed_out(later, size) >= handed_out(earlier, size) })
     and every j in 0..later.size {
       every i in 0..j {
-        if are_alike(earlier[i].request, earlier[j].request)
-            and earlier[i].request.past_shortfall >= earlier[j].request.past_shortfall
+        if are_alike(earlier[i].line, earlier[j].line)
+            and earlier[i].line.past_shortfall >= earlier[j].line.past_shortfall
             and earlier[i].total() >= earlier[j].total() {
           later[i].total() >= later[j].total()
         }
@@ -401,14 +398,14 @@ spec fn builds_on(later: [Award], earlier: [Award]) -> Bool {
 }
 
 spec fn gains_only_allowed(later: Award, earlier: Award) -> Bool {
-  Request { size, substitute, .. } = earlier.request
+  WeighedLine { size, substitute, .. } = earlier.line
   (later.larger == earlier.larger or (size != :size_7 and substitute is :larger | :either))
     and (later.smaller == earlier.smaller
       or (size != :newborn and substitute is :smaller | :either))
 }
 
 spec fn includes(later: Award, earlier: Award) -> Bool {
-  later.request == earlier.request
+  later.line == earlier.line
     and later.exact >= earlier.exact
     and later.larger >= earlier.larger
     and later.smaller >= earlier.smaller
@@ -434,6 +431,6 @@ spec fn keeps_spent_sizes(later: [Award], earlier: [Award], pool: Tally) -> Bool
 
 spec fn was_offered(awards: [Award], pool: Tally, size: DiaperSize, round: Round) -> Bool {
   handed_out(awards, size) == pool.packs_of(size) or every award in awards {
-    if award.request.takes(size, round) { award.total() == award.request.packs }
+    if award.line.takes(size, round) { award.total() == award.line.packs }
   }
 }

@@ -6,7 +6,7 @@ import server/db { Page, Tx }
 import server/http
 import server/verbs { Verbs }
 import ./access { AtAgency, Awards, Director, RequestLines, Warehouse }
-import ./allocation { Award, Request }
+import ./allocation { Award, WeighedLine }
 import ./inputs { Paging }
 import ./months
 import ./needs { SizeNeed }
@@ -104,13 +104,13 @@ data NewAward is Row {
 }
 
 fn NewAward.new(month: YearMonth, award: Award) -> NewAward {
-  Award { request, exact, larger, smaller } = award
+  Award { line, exact, larger, smaller } = award
   NewAward {
     month,
-    agency_id: request.agency_id,
-    size: request.size,
-    requested: request.packs,
-    past_shortfall: request.past_shortfall,
+    agency_id: line.agency_id,
+    size: line.size,
+    requested: line.packs,
+    past_shortfall: line.past_shortfall,
     exact,
     larger,
     smaller,
@@ -131,12 +131,12 @@ pub fn add(edit tx: Tx, director: Director, month: YearMonth, added: [Award]) {
 
 // Leaves the agency with one award for each of these lines. It writes no packs, so an award keeps
 // those that it has, and a new one has none.
-pub fn follow_request(edit tx: Tx, caller: AtAgency, month: YearMonth, lines: [Request]) {
+pub fn follow_request(edit tx: Tx, caller: AtAgency, month: YearMonth, lines: [WeighedLine]) {
   (rows, kept) = (access.agency_awards_to_write(caller), lines.map(line => line.size))
   tx.execute("delete from {rows} where month = {month} and size <> all({kept})")
   _ = tx.insert_all(
     rows,
-    lines.map(request => NewAward(month, Award { request })),
+    lines.map(line => NewAward(month, Award { line })),
     "(month, agency_id, size) do update set requested = excluded.requested",
   )
 }

@@ -9,14 +9,14 @@ pub data NeedKey { agency_id: Int, size: DiaperSize }
 pub type Needs = Map<NeedKey, Packs>
 
 pub fn key_of(award: Award) -> NeedKey {
-  NeedKey { agency_id: award.request.agency_id, size: award.request.size }
+  NeedKey { agency_id: award.line.agency_id, size: award.line.size }
 }
 
 // A request is taken to include the need that was carried over, so the two aren't added.
 fn left_unmet(carried: Packs, award: Award) -> Packs {
-  require award.total() <= award.request.packs
+  require award.total() <= award.line.packs
 
-  max(carried, award.request.packs) - award.total()
+  max(carried, award.line.packs) - award.total()
 }
 
 pub fn unmet_after(carried: Needs, awards: [Award]) -> Needs {
@@ -27,7 +27,7 @@ pub fn unmet_after(carried: Needs, awards: [Award]) -> Needs {
       counts_once(
         award.total() + (result.get(key_of(award)) else 0),
         carried.get(key_of(award)) else 0,
-        award.request.packs,
+        award.line.packs,
       )
     }
   }
@@ -44,7 +44,7 @@ pub fn unmet_after(carried: Needs, awards: [Award]) -> Needs {
         counts_once(
           done.total() + (unmet.get(key_of(done)) else 0),
           carried.get(key_of(done)) else 0,
-          done.request.packs,
+          done.line.packs,
         )
       }
     }
@@ -92,7 +92,7 @@ pub spec fn shortfall_of(needs: Needs, agency_id: Int) -> Int {
 
 pub spec fn added_for(added: [Award], key: NeedKey) -> Int {
   added.sum(award => {
-    is_theirs = award.request.agency_id == key.agency_id and award.request.size == key.size
+    is_theirs = award.line.agency_id == key.agency_id and award.line.size == key.size
     if is_theirs { award.total() } else { 0 }
   })
 }

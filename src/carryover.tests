@@ -1,11 +1,11 @@
-import ./allocation { Request }
+import ./allocation { WeighedLine }
 
 fn needs_of(entries: [(Int, DiaperSize, Packs)]) -> Needs {
   Map.of(entries, ((agency_id, size, packs)) => (NeedKey { agency_id, size }, packs))
 }
 
 fn size_5_award(asked: Packs, exact: Packs, larger: Packs = 0) -> Award {
-  Award { request: Request { agency_id: 1, size: :size_5, packs: asked }, exact, larger }
+  Award { line: WeighedLine { agency_id: 1, size: :size_5, packs: asked }, exact, larger }
 }
 
 test "a need that's requested again counts once" {

@@ -11,7 +11,7 @@ import ./allocation { Award, handed_out }
 import ./awards { held_by }
 import ./months
 import ./needs { SizeNeed }
-import ./reservations { Line, Receipt }
+import ./reservations { PacksOfSize, Receipt }
 import ./sizes { DiaperSize }
 import ./stock { NewEntry, Note }
 
@@ -19,7 +19,7 @@ pub fn add_routes(edit router: http.Router<access.Credential>) {
   router.change("POST /months/:month/agencies/:agency_id/losses", record_loss)
 }
 
-data Loss is Json { lines: List<Line>, note: Note = "" }
+data Loss is Json { lines: List<PacksOfSize>, note: Note = "" }
 
 // If any line is refused, none is saved.
 fn record_loss(caller: AtAgency, edit tx: Tx, month: YearMonth, loss: Loss) -> Created<Receipt> {
@@ -32,7 +32,7 @@ fn record_loss(caller: AtAgency, edit tx: Tx, month: YearMonth, loss: Loss) -> C
   warehouse = caller.as_warehouse()
   for line in loss.lines {
     reservations.take_waiting(edit tx, caller, month, line, :lost)
-    Line { size, packs } = line
+    PacksOfSize { size, packs } = line
     _ = stock.add_entry(warehouse, edit tx, NewEntry { size, packs: -packs, note: loss.note })
     for need in added_needs(held, size, packs) {
       tx.must_change("""
@@ -112,11 +112,11 @@ fn lost_by(asked: DiaperSize, awards: [Award], size: DiaperSize, lost: Size) -> 
 
 fn awarded(awards: [Award], size: DiaperSize, steps_up: Int) -> Size {
   awards.sum(award => {
-    if size.steps_above(award.request.size) == steps_up { award.packs_of(size) } else { 0 }
+    if size.steps_above(award.line.size) == steps_up { award.packs_of(size) } else { 0 }
   })
 }
 
 // The packs of `size` that went to lines for the size numbered `asked`, counting from newborn.
 spec fn awarded_for(awards: [Award], asked: Int, size: DiaperSize) -> Int {
-  awards.sum(award => if Int(award.request.size) == asked { award.packs_of(size) } else { 0 })
+  awards.sum(award => if Int(award.line.size) == asked { award.packs_of(size) } else { 0 })
 }

@@ -9,7 +9,7 @@ import server/verbs { Verbs }
 import ./access { AtAgency }
 import ./inputs { NoFields, Paging }
 import ./months
-import ./reservations { Line, Receipt }
+import ./reservations { PacksOfSize, Receipt }
 import ./sizes { DiaperSize }
 
 pub fn add_routes(edit router: http.Router<access.Credential>) {
@@ -38,7 +38,7 @@ fn list_pickups(caller: AtAgency, edit tx: Tx, month: YearMonth, paging: Paging)
   tx.page<Pickup>(of_agency(caller, month), "id", paging.page())
 }
 
-data Visit is Json { lines: List<Line> }
+data Visit is Json { lines: List<PacksOfSize> }
 
 // If any line is refused, none is saved.
 fn record_pickup(
@@ -53,7 +53,7 @@ fn record_pickup(
 
   for line in visit.lines {
     reservations.take_waiting(edit tx, caller, month, line, :collected)
-    Line { size, packs } = line
+    PacksOfSize { size, packs } = line
     tx.must_change("""
       update {access.all_stock_to_write(warehouse)} set on_hand = on_hand - {packs}
       where size = {size}

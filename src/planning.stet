@@ -2,12 +2,13 @@
 // loads. So these claims state the rules of what's stored: the request lines, the need that was
 // carried over, and the stock.
 import sql { Row }
-import ./allocation { Award, Request, Substitute, are_alike, handed_out, is_as_requested }
+import ./allocation { Award, WeighedLine, Substitute, are_alike, handed_out, is_as_requested }
 import ./carryover { NeedKey, Needs, added_for, counts_once, key_of, shortfall_of }
 import ./sharing { Packs }
 import ./sizes { DiaperSize, Tally }
 
-pub data Line {
+// What one agency asks for in one size. Its request is all of its lines for the month.
+pub data RequestLine {
   agency_id: Int,
   size: DiaperSize,
   packs: Packs,
@@ -16,9 +17,9 @@ pub data Line {
   withdraws_carried: Bool?,
 }
 
-pub Line is Row
+pub RequestLine is Row
 
-fn Line.key(self) -> NeedKey {
+fn RequestLine.key(self) -> NeedKey {
   claim result.agency_id == @agency_id and result.size == @size
 
   NeedKey { agency_id: @agency_id, size: @size }
@@ -35,15 +36,15 @@ pub type Plan {
   pub readonly unmet: Needs,
 }
 
-pub fn plan_month(lines: [Line], carried: Needs, pool: Tally) -> Plan {
+pub fn plan_month(lines: [RequestLine], carried: Needs, pool: Tally) -> Plan {
   // Every line gets an award, and nothing else does.
   claim result.awards.size == lines.size
   claim every line in lines {
-    any award in result.awards { is_for(award.request, line) }
+    any award in result.awards { is_for(award.line, line) }
   }
 
   claim every award in result.awards {
-    any line in lines { is_for(award.request, line) }
+    any line in lines { is_for(award.line, line) }
   }
 
   // No agency gets more than it asked for, and no size goes beyond the stock.
@@ -51,7 +52,7 @@ pub fn plan_month(lines: [Line], carried: Needs, pool: Tally) -> Plan {
   claim every size: DiaperSize { handed_out(result.awards, size) <= pool.packs_of(size) }
 
   // The rest of `allocate`'s claims hold too, so a plan can't keep the rules by giving nothing.
-  claim result.awards == allocation.allocate(weighed_requests(lines, carried), pool)
+  claim result.awards == allocation.allocate(weigh(lines, carried), pool)
 
   // An agency may collect just what it was awarded, which in all is no more than it asked for.
   claim every agency_id: Int {
@@ -64,17 +65,16 @@ pub fn plan_month(lines: [Line], carried: Needs, pool: Tally) -> Plan {
     reserved_for(result.reserved, agency_id) <= asked_by(lines, agency_id)
   }
 
-  // A request is weighed by all that its agency went without, even a need that it now withdraws.
+  // A line is weighed by all that its agency went without, even a need that it now withdraws.
   claim every award in result.awards {
-    award.request.past_shortfall == shortfall_of(carried, award.request.agency_id)
+    award.line.past_shortfall == shortfall_of(carried, award.line.agency_id)
   }
 
-  // Between otherwise equal requests, the agency that went without more never gets less.
+  // Between otherwise equal lines, the agency that went without more never gets less.
   claim every a in result.awards {
     every b in result.awards {
-      if are_alike(a.request, b.request)
-          and shortfall_of(carried, a.request.agency_id)
-            > shortfall_of(carried, b.request.agency_id) {
+      if are_alike(a.line, b.line)
+          and shortfall_of(carried, a.line.agency_id) > shortfall_of(carried, b.line.agency_id) {
         a.total() >= b.total()
       }
     }
@@ -84,7 +84,7 @@ pub fn plan_month(lines: [Line], carried: Needs, pool: Tally) -> Plan {
   claim if has_one_line_per_key(lines) {
     every line in lines {
       every award in result.awards {
-        if is_for(award.request, line) {
+        if is_for(award.line, line) {
           counts_once(
             award.total() + (result.unmet.get(line.key()) else 0),
             if line.withdraws_carried == true { 0 } else { carried.get(line.key()) else 0 },
@@ -100,13 +100,13 @@ pub fn plan_month(lines: [Line], carried: Needs, pool: Tally) -> Plan {
     if not lines.any(line => line.key() == key) { result.unmet.get(key) == carried.get(key) }
   }
 
-  requests = weighed_requests(lines, carried)
-  awards = allocation.allocate(requests, pool)
-  proof keys_stay_distinct(lines, requests, awards)
+  weighed = weigh(lines, carried)
+  awards = allocation.allocate(weighed, pool)
+  proof keys_stay_distinct(lines, weighed, awards)
   prove every agency_id: Int {
     total_awarded_to(awards, agency_id) <= asked_by(lines, agency_id)
   } by {
-    total_is_within_request(lines, requests, awards, agency_id)
+    total_is_within_request(lines, weighed, awards, agency_id)
   }
 
   unmet = carryover.unmet_after(without_withdrawn(carried, lines), awards)
@@ -150,8 +150,8 @@ pub type Refusal =
 // `with_losses` has the size of each that has lost packs, and `carried` is the need that the agency
 // brought into the month.
 pub fn plan_revision(
-  lines: [Line],
-  earlier: [Line],
+  lines: [RequestLine],
+  earlier: [RequestLine],
   held: [Award],
   with_losses: [DiaperSize],
   carried: Needs,
@@ -182,15 +182,15 @@ pub fn plan_revision(
   // Every line gets an award, which is weighed by all that its agency brought into the month.
   claim if succeeds {
     result.awards.size == lines.size and every at, line in lines {
-      is_for(result.awards[at].request, line)
-        and result.awards[at].request.past_shortfall == shortfall_of(carried, line.agency_id)
+      is_for(result.awards[at].line, line)
+        and result.awards[at].line.past_shortfall == shortfall_of(carried, line.agency_id)
     }
   }
 
   // No line holds more than it now asks for.
   claim if succeeds {
     every award in result.awards {
-      award.exact + award.larger + award.smaller <= award.request.packs
+      award.exact + award.larger + award.smaller <= award.line.packs
     }
   }
 
@@ -225,13 +225,13 @@ pub fn plan_revision(
 
   for award in held {
     if award.total() > 0 and not lines.any(line => line.key() == key_of(award)) {
-      fail Refusal.already_held(award.request.size)
+      fail Refusal.already_held(award.line.size)
     }
   }
 
-  awards = weighed_requests(lines, carried).map(request => with_held_packs(request, held))
+  awards = weigh(lines, carried).map(line => with_held_packs(line, held))
   for award in awards {
-    if award.total() > award.request.packs { fail Refusal.already_held(award.request.size) }
+    if award.total() > award.line.packs { fail Refusal.already_held(award.line.size) }
   }
 
   for size in with_losses {
@@ -239,15 +239,13 @@ pub fn plan_revision(
   }
 
   prove every at, line in lines {
-    is_for(awards[at].request, line) and key_of(awards[at]) == line.key()
+    is_for(awards[at].line, line) and key_of(awards[at]) == line.key()
   }
 
   prove if carryover.has_one_award_per_key(held) {
     every award in held {
       every at, line in lines {
-        if line.key() == key_of(award) {
-          awards[at] == Award { ..award, request: awards[at].request }
-        }
+        if line.key() == key_of(award) { awards[at] == Award { ..award, line: awards[at].line } }
       }
     }
   }
@@ -272,27 +270,25 @@ pub fn plan_revision(
   Revision { awards, unmet }
 }
 
-fn with_held_packs(request: Request, held: [Award]) -> Award {
-  claim result.request == request
+fn with_held_packs(line: WeighedLine, held: [Award]) -> Award {
+  claim result.line == line
   claim if carryover.has_one_award_per_key(held) {
     every award in held {
-      if key_of(award) == key_of(result) { result == Award { ..award, request } }
+      if key_of(award) == key_of(result) { result == Award { ..award, line } }
     }
   }
 
-  empty = Award { request }
+  empty = Award { line }
   earlier = held.first_where(award => key_of(award) == key_of(empty)) else return empty
-  Award { ..earlier, request }
+  Award { ..earlier, line }
 }
 
-fn weighed_requests(lines: [Line], carried: Needs) -> List<Request> {
+fn weigh(lines: [RequestLine], carried: Needs) -> List<WeighedLine> {
   claim result.size == lines.size and every at, line in lines { is_for(result[at], line) }
-  claim every request in result {
-    request.past_shortfall == shortfall_of(carried, request.agency_id)
-  }
+  claim every line in result { line.past_shortfall == shortfall_of(carried, line.agency_id) }
 
   shortfalls = carryover.shortfall_by_agency(carried)
-  lines.map(line => Request {
+  lines.map(line => WeighedLine {
     agency_id: line.agency_id,
     size: line.size,
     packs: line.packs,
@@ -301,7 +297,7 @@ fn weighed_requests(lines: [Line], carried: Needs) -> List<Request> {
   })
 }
 
-fn without_withdrawn(carried: Needs, lines: [Line]) -> Needs {
+fn without_withdrawn(carried: Needs, lines: [RequestLine]) -> Needs {
   claim every key: NeedKey {
     result.get(key) == if is_withdrawn(key, lines) { none } else { carried.get(key) }
   }
@@ -336,7 +332,7 @@ fn reserve(awards: [Award]) -> Reserved {
     for done, size in DiaperSize.all {
       invariant every agency_id: Int {
         every each: DiaperSize {
-          is_added = agency_id == award.request.agency_id and Int(each) < done
+          is_added = agency_id == award.line.agency_id and Int(each) < done
           (reserved.get((agency_id, each)) else 0)
             == awarded_to(awards[..at], agency_id, each)
               + if is_added { award.packs_of(each) } else { 0 }
@@ -345,7 +341,7 @@ fn reserve(awards: [Award]) -> Reserved {
 
       packs = award.packs_of(size)
       if packs > 0 {
-        reserved.get_or_insert((award.request.agency_id, size), 0) += packs
+        reserved.get_or_insert((award.line.agency_id, size), 0) += packs
       }
     }
   }
@@ -356,30 +352,30 @@ fn reserve(awards: [Award]) -> Reserved {
 // ## The terms that the claims use
 
 pub spec fn awarded_to(awards: [Award], agency_id: Int, size: DiaperSize) -> Int {
-  awards.sum(award => if award.request.agency_id == agency_id { award.packs_of(size) } else { 0 })
+  awards.sum(award => if award.line.agency_id == agency_id { award.packs_of(size) } else { 0 })
 }
 
 pub spec fn reserved_for(reserved: Reserved, agency_id: Int) -> Int {
   DiaperSize.all.sum(size => reserved.get((agency_id, size)) else 0)
 }
 
-pub spec fn asked_by(lines: [Line], agency_id: Int) -> Int {
+pub spec fn asked_by(lines: [RequestLine], agency_id: Int) -> Int {
   lines.sum(line => if line.agency_id == agency_id { line.packs } else { 0 })
 }
 
-spec fn is_withdrawn(key: NeedKey, lines: [Line]) -> Bool {
+spec fn is_withdrawn(key: NeedKey, lines: [RequestLine]) -> Bool {
   any line in lines { line.withdraws_carried == true and line.key() == key }
 }
 
-pub spec fn is_for(request: Request, line: Line) -> Bool {
-  Request { agency_id, size, packs, substitute, .. } = request
+pub spec fn is_for(weighed: WeighedLine, line: RequestLine) -> Bool {
+  WeighedLine { agency_id, size, packs, substitute, .. } = weighed
   agency_id == line.agency_id
     and size == line.size
     and packs == line.packs
     and substitute == line.substitute
 }
 
-spec fn answers_withdrawals(lines: [Line], earlier: [Line], carried: Needs) -> Bool {
+spec fn answers_withdrawals(lines: [RequestLine], earlier: [RequestLine], carried: Needs) -> Bool {
   every withdrawal in earlier {
     if withdrawal.withdraws_carried == true and (carried.get(withdrawal.key()) else 0) > 0 {
       any line in lines {
@@ -389,21 +385,21 @@ spec fn answers_withdrawals(lines: [Line], earlier: [Line], carried: Needs) -> B
   }
 }
 
-spec fn lists_sizes(lines: [Line], sizes: [DiaperSize]) -> Bool {
+spec fn lists_sizes(lines: [RequestLine], sizes: [DiaperSize]) -> Bool {
   every size in sizes {
     any line in lines { line.size == size }
   }
 }
 
-spec fn covers_all(lines: [Line], held: [Award]) -> Bool {
+spec fn covers_all(lines: [RequestLine], held: [Award]) -> Bool {
   every award in held {
     award.total() == 0 or any line in lines { covers(line, award) }
   }
 }
 
-spec fn covers(line: Line, held: Award) -> Bool {
-  line.agency_id == held.request.agency_id
-    and line.size == held.request.size
+spec fn covers(line: RequestLine, held: Award) -> Bool {
+  line.agency_id == held.line.agency_id
+    and line.size == held.line.size
     and line.packs >= held.exact + held.larger + held.smaller
 }
 
@@ -411,15 +407,15 @@ spec fn covers(line: Line, held: Award) -> Bool {
 spec fn has_packs_of(awards: [Award], others: [Award]) -> Bool {
   every other in others {
     other.total() == 0 or any award in awards {
-      award.request.agency_id == other.request.agency_id
-        and award.request.size == other.request.size
+      award.line.agency_id == other.line.agency_id
+        and award.line.size == other.line.size
         and (award.exact, award.larger, award.smaller) == (other.exact, other.larger, other.smaller)
     }
   }
 }
 
 // The primary key of the requests' table sees to this.
-pub spec fn has_one_line_per_key(lines: [Line]) -> Bool {
+pub spec fn has_one_line_per_key(lines: [RequestLine]) -> Bool {
   every j in 0..lines.size {
     every i in 0..j { lines[i].key() != lines[j].key() }
   }
@@ -427,9 +423,9 @@ pub spec fn has_one_line_per_key(lines: [Line]) -> Bool {
 
 // ## Lemmas
 
-proof fn keys_stay_distinct(lines: [Line], requests: [Request], awards: [Award]) {
-  require requests.size == lines.size and every at, line in lines { is_for(requests[at], line) }
-  require is_permutation(awards.map(award => award.request), requests)
+proof fn keys_stay_distinct(lines: [RequestLine], weighed: [WeighedLine], awards: [Award]) {
+  require weighed.size == lines.size and every at, line in lines { is_for(weighed[at], line) }
+  require is_permutation(awards.map(award => award.line), weighed)
   claim if has_one_line_per_key(lines) { carryover.has_one_award_per_key(awards) }
 }
 
@@ -440,28 +436,24 @@ spec fn total_awarded_to(awards: [Award], agency_id: Int) -> Int {
 proof fn sizes_add_up(awards: [Award], agency_id: Int) {
   require every award in awards { is_as_requested(award) }
   claim total_awarded_to(awards, agency_id)
-    <= awards.sum(award => if award.request.agency_id == agency_id {
-      award.request.packs
-    } else {
-      0
-    })
+    <= awards.sum(award => if award.line.agency_id == agency_id { award.line.packs } else { 0 })
 }
 
 proof fn total_is_within_request(
-  lines: [Line],
-  requests: [Request],
+  lines: [RequestLine],
+  weighed: [WeighedLine],
   awards: [Award],
   agency_id: Int,
 ) {
-  require requests.size == lines.size and every at, line in lines { is_for(requests[at], line) }
-  require is_permutation(awards.map(award => award.request), requests)
+  require weighed.size == lines.size and every at, line in lines { is_for(weighed[at], line) }
+  require is_permutation(awards.map(award => award.line), weighed)
   require every award in awards { is_as_requested(award) }
   claim total_awarded_to(awards, agency_id) <= asked_by(lines, agency_id)
 
   sizes_add_up(awards, agency_id)
-  permutation_sum(
-    awards.map(award => award.request),
-    requests,
-    request => if request.agency_id == agency_id { request.packs } else { 0 },
-  )
+  permutation_sum(awards.map(award => award.line), weighed, line => if line.agency_id == agency_id {
+    line.packs
+  } else {
+    0
+  })
 }

@@ -8,14 +8,14 @@ import server/verbs { Verbs }
 import ./access { AtAgency }
 import ./inputs { OptionalBody }
 import ./months
-import ./reservations { Line, Receipt }
+import ./reservations { PacksOfSize, Receipt }
 
 pub fn add_routes(edit router: http.Router<access.Credential>) {
   router.change("POST /months/:month/agencies/:agency_id/release", release)
 }
 
 // A null is refused, since it would release the agency.
-data Release { lines: List<Line>? = none }
+data Release { lines: List<PacksOfSize>? = none }
 Release is Json { null_is_none = false }
 
 fn release(
@@ -34,7 +34,7 @@ fn release(
 }
 
 // If any line is refused, none is saved.
-fn give_back(edit tx: Tx, caller: AtAgency, month: YearMonth, lines: [Line]) {
+fn give_back(edit tx: Tx, caller: AtAgency, month: YearMonth, lines: [PacksOfSize]) {
   reservations.require_valid(lines)
   months.require_status(edit tx, month, :allocated)
   for line in lines {

@@ -2,20 +2,20 @@
 import time { YearMonth }
 import server/db { Tx }
 import ./access { AtAgency, Warehouse }
-import ./planning { Line }
+import ./planning { RequestLine }
 
-pub fn of_month(edit tx: Tx, caller: Warehouse, month: YearMonth) -> List<Line> {
+pub fn of_month(edit tx: Tx, caller: Warehouse, month: YearMonth) -> List<RequestLine> {
   rows = access.all_request_lines_to_read(caller)
-  tx.all<Line>("select * from {rows} where month = {month} order by agency_id, size")
+  tx.all<RequestLine>("select * from {rows} where month = {month} order by agency_id, size")
 }
 
-pub fn of_agency(edit tx: Tx, caller: AtAgency, month: YearMonth) -> List<Line> {
+pub fn of_agency(edit tx: Tx, caller: AtAgency, month: YearMonth) -> List<RequestLine> {
   rows = access.agency_request_lines_to_read(caller)
-  tx.all<Line>("select * from {rows} where month = {month} order by size")
+  tx.all<RequestLine>("select * from {rows} where month = {month} order by size")
 }
 
 // Replaces any that the agency already has in that month.
-pub fn save(edit tx: Tx, caller: AtAgency, month: YearMonth, lines: [Line]) {
+pub fn save(edit tx: Tx, caller: AtAgency, month: YearMonth, lines: [RequestLine]) {
   rows = access.agency_request_lines_to_write(caller)
   tx.execute("delete from {rows} where month = {month}")
   for line in lines {

@@ -51,7 +51,8 @@ fn replace_once(call: http.Call<SignedIn<Credential>>) -> http.Response {
   )
 }
 
-data Line is Row {
+// A line as the API takes and shows it, under its agency's path.
+data ApiLine is Row {
   size: DiaperSize,
   packs: Packs,
   substitute: Substitute = :neither,
@@ -60,14 +61,14 @@ data Line is Row {
   withdraws_carried: Bool? = none,
 }
 
-Line is Json { null_is_none = false }
+ApiLine is Json { null_is_none = false }
 
-fn Line.of_agency(self, agency_id: Int) -> planning.Line {
-  Line { size, packs, substitute, withdraws_carried } = self
-  planning.Line { agency_id, size, packs, substitute, withdraws_carried }
+fn ApiLine.of_agency(self, agency_id: Int) -> planning.RequestLine {
+  ApiLine { size, packs, substitute, withdraws_carried } = self
+  planning.RequestLine { agency_id, size, packs, substitute, withdraws_carried }
 }
 
-data MonthlyRequest is Json { lines: List<Line> }
+data MonthlyRequest is Json { lines: List<ApiLine> }
 
 data AgencyLine is Json, Row {
   agency_id: Int,
@@ -92,7 +93,7 @@ fn show_request(caller: AtAgency, edit tx: Tx, month: YearMonth) -> MonthlyReque
   months.require_known(edit tx, month)
   lines = access.agency_request_lines_to_read(caller)
   MonthlyRequest {
-    lines: tx.all<Line>("select * from {lines} where month = {month} order by size"),
+    lines: tx.all<ApiLine>("select * from {lines} where month = {month} order by size"),
   }
 }
 

@@ -67,10 +67,10 @@ pub fn reserve(edit tx: Tx, director: Director, month: YearMonth, plan: Plan) {
 // ## What pickups, losses and releases share
 
 pub type SomePacks = Int where it >= 1
-pub data Line { size: DiaperSize, packs: SomePacks }
-pub Line is Json
+pub data PacksOfSize { size: DiaperSize, packs: SomePacks }
+pub PacksOfSize is Json
 
-pub fn require_valid(lines: [Line]) {
+pub fn require_valid(lines: [PacksOfSize]) {
   if lines.is_empty() { fail error.bad_request("List at least one size.") }
   inputs.require_distinct(lines.map(line => line.size))
 }
@@ -88,10 +88,16 @@ fn Outcome.add(self, packs: SomePacks) -> sql.Assign<Reservations, sql.Everyone>
 
 // Takes a line's packs from those that are waiting for the agency, or fails with 409 if there are
 // too few. A volunteer may only hand them over.
-pub fn take_waiting(edit tx: Tx, caller: AtAgency, month: YearMonth, line: Line, outcome: Outcome) {
+pub fn take_waiting(
+  edit tx: Tx,
+  caller: AtAgency,
+  month: YearMonth,
+  line: PacksOfSize,
+  outcome: Outcome,
+) {
   if outcome is not :collected { caller.require_director() }
 
-  Line { size, packs } = line
+  PacksOfSize { size, packs } = line
   changed = tx.execute_and_count("""
     update {access.agency_reservations_to_write(caller)} set {outcome.add(packs)}
     where month = {month} and size = {size} and waiting >= {packs}

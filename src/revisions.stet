@@ -7,10 +7,10 @@ import ./access { AtAgency }
 import ./awards
 import ./months
 import ./needs
-import ./planning { Line, Refusal }
+import ./planning { RequestLine, Refusal }
 import ./request_lines
 
-pub fn revise(edit tx: Tx, caller: AtAgency, month: YearMonth, lines: [Line]) {
+pub fn revise(edit tx: Tx, caller: AtAgency, month: YearMonth, lines: [RequestLine]) {
   caller.require_director()
   earlier = request_lines.of_agency(edit tx, caller, month)
   held = awards.held_by(edit tx, caller, month)
@@ -22,7 +22,7 @@ pub fn revise(edit tx: Tx, caller: AtAgency, month: YearMonth, lines: [Line]) {
   }
 
   request_lines.save(edit tx, caller, month, lines)
-  awards.follow_request(edit tx, caller, month, revision.awards.map(award => award.request))
+  awards.follow_request(edit tx, caller, month, revision.awards.map(award => award.line))
   needs.save_for_agency(edit tx, caller, month, revision.unmet)
   months.check_needs(edit tx, access.all_months_to_write_at_agency(caller), month)
 }
