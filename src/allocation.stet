@@ -22,10 +22,10 @@ pub data WeighedLine {
   past_shortfall: Size = 0,
 }
 
-// What a line holds in its own size, and in the sizes on either side, which it may no longer
-// allow. Lost packs aren't counted.
-pub data Award { line: WeighedLine, exact: Packs = 0, larger: Packs = 0, smaller: Packs = 0 }
-pub Award is Row
+// Some packs for one line, of its own size and of the sizes on either side. The field or parameter
+// says which packs, such as `held` or `added`. A lost pack is never among them.
+pub data Portion { line: WeighedLine, exact: Packs = 0, larger: Packs = 0, smaller: Packs = 0 }
+pub Portion is Row
 
 table Round | steps_up: Int {
   exact     | 0
@@ -44,14 +44,14 @@ fn WeighedLine.takes(self, size: DiaperSize, round: Round) -> Bool {
   allows(@substitute, round) and size.steps_above(@size) == round.steps_up
 }
 
-pub fn Award.total(self) -> Size {
+pub fn Portion.total(self) -> Size {
   // Every pack that's counted for the agency is counted against the stock.
   claim if is_as_requested(self) { result == DiaperSize.all.sum(size => @packs_of(size)) }
 
   @exact + @larger + @smaller
 }
 
-pub fn Award.packs_of(self, size: DiaperSize) -> Packs {
+pub fn Portion.packs_of(self, size: DiaperSize) -> Packs {
   // The claims about stock count packs with this, so it has claims of its own.
   claim if size == @line.size { result == @exact }
   claim if Int(size) == Int(@line.size) + 1 { result == @larger }
@@ -66,13 +66,13 @@ pub fn Award.packs_of(self, size: DiaperSize) -> Packs {
   }
 }
 
-// Returns an award for each line. A tie goes to the agency that was shorted more, and then to
+// Returns a portion for each line. A tie goes to the agency that was shorted more, and then to
 // the earlier line.
-pub fn allocate(lines: [WeighedLine], pool: Tally) -> List<Award> {
-  claim is_permutation(result.map(award => award.line), lines)
+pub fn allocate(lines: [WeighedLine], pool: Tally) -> List<Portion> {
+  claim is_permutation(result.map(portion => portion.line), lines)
 
   // No agency gets more than it asked for, or a size that it didn't allow.
-  claim every award in result { is_as_requested(award) }
+  claim every portion in result { is_as_requested(portion) }
 
   // Allocations never exceed the packs on hand.
   claim every size: DiaperSize { handed_out(result, size) <= pool.packs_of(size) }
@@ -88,9 +88,9 @@ pub fn allocate(lines: [WeighedLine], pool: Tally) -> List<Award> {
   }
 
   // A line only goes short if every size that it would take has run out.
-  claim every award in result {
+  claim every portion in result {
     every size: DiaperSize {
-      if award.total() < award.line.packs and would_take(award.line, size) {
+      if portion.total() < portion.line.packs and would_take(portion.line, size) {
         handed_out(result, size) == pool.packs_of(size)
       }
     }
@@ -107,9 +107,11 @@ pub fn allocate(lines: [WeighedLine], pool: Tally) -> List<Award> {
   }
 
   // Nobody gets a size down while a size up that they would take is left.
-  claim every award in result {
+  claim every portion in result {
     every size: DiaperSize {
-      if award.smaller > 0 and Int(size) > Int(award.line.size) and would_take(award.line, size) {
+      if portion.smaller > 0
+          and Int(size) > Int(portion.line.size)
+          and would_take(portion.line, size) {
         handed_out(result, size) == pool.packs_of(size)
       }
     }
@@ -118,19 +120,19 @@ pub fn allocate(lines: [WeighedLine], pool: Tally) -> List<Award> {
   var ranked = copy lines
   ranked.sort_by_int(line => -line.past_shortfall)
 
-  awards = run_rounds(ranked.map(line => Award { line }), pool)
+  portions = run_rounds(ranked.map(line => Portion { line }), pool)
 
   // Without this step, the first claim takes a long search.
-  prove awards.map(award => award.line) == ranked
-  awards
+  prove portions.map(portion => portion.line) == ranked
+  portions
 }
 
 // What a line held before a top-up, and what that adds.
-pub data Gain { held: Award, added: Award }
+pub data Gain { held: Portion, added: Portion }
 
 // Goes on with an allocation, from what each line holds. Ties go as they do in `allocate`.
-pub fn top_up(held: [Award], available: Tally) -> List<Gain> {
-  require held.all(award => award.total() <= award.line.packs)
+pub fn top_up(held: [Portion], available: Tally) -> List<Gain> {
+  require held.all(portion => portion.total() <= portion.line.packs)
 
   // Every line is considered, and keeps what it held.
   claim is_permutation(result.map(gain => gain.held), held)
@@ -186,11 +188,13 @@ pub fn top_up(held: [Award], available: Tally) -> List<Gain> {
   }
 
   var ranked = copy held
-  ranked.sort_by_int(award => -award.line.past_shortfall)
+  ranked.sort_by_int(portion => -portion.line.past_shortfall)
 
   // The rounds count what's already held against their pool.
   var pool = available
-  for size in DiaperSize.all { pool.add(size, ranked.sum(award => award.packs_of(size))) }
+  for size in DiaperSize.all {
+    pool.add(size, ranked.sum(portion => portion.packs_of(size)))
+  }
 
   prove every size: DiaperSize {
     pool.packs_of(size) == available.packs_of(size) + handed_out(ranked, size)
@@ -201,7 +205,7 @@ pub fn top_up(held: [Award], available: Tally) -> List<Gain> {
   gains
 }
 
-fn gains_between(earlier: [Award], later: [Award]) -> List<Gain> {
+fn gains_between(earlier: [Portion], later: [Portion]) -> List<Gain> {
   proved require later.size == earlier.size
   proved require every at in 0..later.size { includes(later[at], earlier[at]) }
   claim result.size == earlier.size
@@ -219,13 +223,13 @@ fn gains_between(earlier: [Award], later: [Award]) -> List<Gain> {
   gains
 }
 
-fn run_rounds(earlier: [Award], pool: Tally) -> List<Award> {
+fn run_rounds(earlier: [Portion], pool: Tally) -> List<Portion> {
   proved require is_sound(earlier, pool)
   claim is_sound(result, pool) and builds_on(result, earlier)
   claim every at in 0..result.size { includes(result[at], earlier[at]) }
-  claim every award in result {
+  claim every portion in result {
     every size: DiaperSize {
-      if award.total() < award.line.packs and would_take(award.line, size) {
+      if portion.total() < portion.line.packs and would_take(portion.line, size) {
         handed_out(result, size) == pool.packs_of(size)
       }
     }
@@ -254,85 +258,96 @@ fn run_rounds(earlier: [Award], pool: Tally) -> List<Award> {
     }
   }
 
-  claim every at, award in result {
+  claim every at, portion in result {
     every size: DiaperSize {
-      if award.smaller > earlier[at].smaller
-          and Int(size) > Int(award.line.size)
-          and would_take(award.line, size) {
+      if portion.smaller > earlier[at].smaller
+          and Int(size) > Int(portion.line.size)
+          and would_take(portion.line, size) {
         handed_out(result, size) == pool.packs_of(size)
       }
     }
   }
 
-  var awards = run_round(earlier, pool, :exact)
-  awards = run_round(awards, pool, :larger)
-  run_round(awards, pool, :smaller)
+  var portions = run_round(earlier, pool, :exact)
+  portions = run_round(portions, pool, :larger)
+  run_round(portions, pool, :smaller)
 }
 
-fn run_round(earlier: [Award], pool: Tally, round: Round) -> List<Award> {
+fn run_round(earlier: [Portion], pool: Tally, round: Round) -> List<Portion> {
   proved require is_sound(earlier, pool)
   claim is_sound(result, pool) and builds_on(result, earlier)
   claim keeps_other_rounds(result, earlier, round) and keeps_spent_sizes(result, earlier, pool)
   claim every size: DiaperSize { was_offered(result, pool, size, round) }
 
-  var awards = copy earlier
+  var portions = copy earlier
   for at, size in DiaperSize.all {
     invariant every done: DiaperSize {
-      if Int(done) < at { was_offered(awards, pool, done, round) }
+      if Int(done) < at { was_offered(portions, pool, done, round) }
     }
 
-    awards = offer(awards, pool, size, round)
+    portions = offer(portions, pool, size, round)
   }
 
-  awards
+  portions
 }
 
 // Divides what's left of one size among the lines that take it in this round.
-fn offer(awards: [Award], pool: Tally, size: DiaperSize, round: Round) -> List<Award> {
-  proved require is_sound(awards, pool)
-  claim is_sound(result, pool) and builds_on(result, awards)
-  claim keeps_other_rounds(result, awards, round) and keeps_spent_sizes(result, awards, pool)
+fn offer(portions: [Portion], pool: Tally, size: DiaperSize, round: Round) -> List<Portion> {
+  proved require is_sound(portions, pool)
+  claim is_sound(result, pool) and builds_on(result, portions)
+  claim keeps_other_rounds(result, portions, round) and keeps_spent_sizes(result, portions, pool)
   claim was_offered(result, pool, size, round)
 
-  left = pool.packs_of(size) - awards.sum(award => award.packs_of(size))
-  claimants = awards.map(award => award.claimant(size, round))
+  left = pool.packs_of(size) - portions.sum(portion => portion.packs_of(size))
+  claimants = portions.map(portion => portion.claimant(size, round))
   shares = sharing.divide(left, claimants)
-  prove every at, award in awards { award.line.takes(size, round) or shares[at] == 0 }
-  add_shares(awards, shares, size, round)
+  prove every at, portion in portions { portion.line.takes(size, round) or shares[at] == 0 }
+  add_shares(portions, shares, size, round)
 }
 
-fn Award.claimant(self, size: DiaperSize, round: Round) -> Claimant {
+fn Portion.claimant(self, size: DiaperSize, round: Round) -> Claimant {
   if not @line.takes(size, round) { return Claimant { wanted: 0 } }
   Claimant { wanted: @line.packs, held: @total(), past_shortfall: @line.past_shortfall }
 }
 
-fn add_shares(awards: [Award], shares: [Packs], size: DiaperSize, round: Round) -> List<Award> {
-  proved require shares.size == awards.size
-  proved require every at, award in awards { award.total() + shares[at] <= award.line.packs }
-  proved require every at, award in awards { award.line.takes(size, round) or shares[at] == 0 }
-  claim result.size == awards.size
-  claim every at, award in awards { result[at] == award.plus(shares[at], round) }
-  claim every each: DiaperSize {
-    handed_out(result, each)
-      == handed_out(awards, each) + if each == size { shares.sum() } else { 0 }
+fn add_shares(
+  portions: [Portion],
+  shares: [Packs],
+  size: DiaperSize,
+  round: Round,
+) -> List<Portion> {
+  proved require shares.size == portions.size
+  proved require every at, portion in portions {
+    portion.total() + shares[at] <= portion.line.packs
   }
 
-  var raised = List<Award>()
-  for at, award in awards { raised.push(award.plus(shares[at], round)) }
+  proved require every at, portion in portions {
+    portion.line.takes(size, round) or shares[at] == 0
+  }
+
+  claim result.size == portions.size
+  claim every at, portion in portions { result[at] == portion.plus(shares[at], round) }
+  claim every each: DiaperSize {
+    handed_out(result, each)
+      == handed_out(portions, each) + if each == size { shares.sum() } else { 0 }
+  }
+
+  var raised = List<Portion>()
+  for at, portion in portions { raised.push(portion.plus(shares[at], round)) }
 
   raised
 }
 
-fn Award.plus(self, packs: Packs, round: Round) -> Award {
+fn Portion.plus(self, packs: Packs, round: Round) -> Portion {
   match round {
-    :exact => Award { ..self, exact: @exact + packs }
-    :larger => Award { ..self, larger: @larger + packs }
-    :smaller => Award { ..self, smaller: @smaller + packs }
+    :exact => Portion { ..self, exact: @exact + packs }
+    :larger => Portion { ..self, larger: @larger + packs }
+    :smaller => Portion { ..self, smaller: @smaller + packs }
   }
 }
 
-fn Award.minus(self, earlier: Award) -> Award {
-  Award {
+fn Portion.minus(self, earlier: Portion) -> Portion {
+  Portion {
     line: @line,
     exact: @exact - earlier.exact,
     larger: @larger - earlier.larger,
@@ -348,15 +363,15 @@ pub spec fn would_take(line: WeighedLine, size: DiaperSize) -> Bool {
     or (Int(size) == Int(line.size) - 1 and line.substitute is :smaller | :either)
 }
 
-pub spec fn is_as_requested(award: Award) -> Bool {
-  line = award.line
-  award.exact + award.larger + award.smaller <= line.packs
-    and (award.larger == 0 or (line.size != :size_7 and line.substitute is :larger | :either))
-    and (award.smaller == 0 or (line.size != :newborn and line.substitute is :smaller | :either))
+pub spec fn is_as_requested(portion: Portion) -> Bool {
+  line = portion.line
+  portion.exact + portion.larger + portion.smaller <= line.packs
+    and (portion.larger == 0 or (line.size != :size_7 and line.substitute is :larger | :either))
+    and (portion.smaller == 0 or (line.size != :newborn and line.substitute is :smaller | :either))
 }
 
-pub spec fn handed_out(awards: [Award], size: DiaperSize) -> Int {
-  awards.sum(award => award.packs_of(size))
+pub spec fn handed_out(portions: [Portion], size: DiaperSize) -> Int {
+  portions.sum(portion => portion.packs_of(size))
 }
 
 pub spec fn are_alike(a: WeighedLine, b: WeighedLine) -> Bool {
@@ -371,14 +386,14 @@ pub spec fn added_in(gains: [Gain], size: DiaperSize) -> Int {
 
 // ## What holds from one offer to the next
 
-spec fn is_sound(awards: [Award], pool: Tally) -> Bool {
-  (every award in awards { award.total() <= award.line.packs })
-    and every size: DiaperSize { handed_out(awards, size) <= pool.packs_of(size) }
+spec fn is_sound(portions: [Portion], pool: Tally) -> Bool {
+  (every portion in portions { portion.total() <= portion.line.packs })
+    and every size: DiaperSize { handed_out(portions, size) <= pool.packs_of(size) }
 }
 
 // Nothing that was awarded is taken back, nothing is added in a size that isn't allowed, and no
 // line is overtaken by a like one of lower rank.
-spec fn builds_on(later: [Award], earlier: [Award]) -> Bool {
+spec fn builds_on(later: [Portion], earlier: [Portion]) -> Bool {
   later.size == earlier.size
     and (every at in 0..later.size {
       later[at].line == earlier[at].line
@@ -397,22 +412,22 @@ spec fn builds_on(later: [Award], earlier: [Award]) -> Bool {
     }
 }
 
-spec fn gains_only_allowed(later: Award, earlier: Award) -> Bool {
+spec fn gains_only_allowed(later: Portion, earlier: Portion) -> Bool {
   WeighedLine { size, substitute, .. } = earlier.line
   (later.larger == earlier.larger or (size != :size_7 and substitute is :larger | :either))
     and (later.smaller == earlier.smaller
       or (size != :newborn and substitute is :smaller | :either))
 }
 
-spec fn includes(later: Award, earlier: Award) -> Bool {
+spec fn includes(later: Portion, earlier: Portion) -> Bool {
   later.line == earlier.line
     and later.exact >= earlier.exact
     and later.larger >= earlier.larger
     and later.smaller >= earlier.smaller
 }
 
-// A round only adds to its own part of each award.
-spec fn keeps_other_rounds(later: [Award], earlier: [Award], round: Round) -> Bool {
+// A round only adds to its own part of each portion.
+spec fn keeps_other_rounds(later: [Portion], earlier: [Portion], round: Round) -> Bool {
   later.size == earlier.size and every at in 0..later.size {
     (round is :exact or later[at].exact == earlier[at].exact)
       and (round is :larger or later[at].larger == earlier[at].larger)
@@ -421,7 +436,7 @@ spec fn keeps_other_rounds(later: [Award], earlier: [Award], round: Round) -> Bo
 }
 
 // Once a size has run out, everyone's share of it is settled.
-spec fn keeps_spent_sizes(later: [Award], earlier: [Award], pool: Tally) -> Bool {
+spec fn keeps_spent_sizes(later: [Portion], earlier: [Portion], pool: Tally) -> Bool {
   later.size == earlier.size and every size: DiaperSize {
     if handed_out(earlier, size) == pool.packs_of(size) {
       every at in 0..later.size { later[at].packs_of(size) == earlier[at].packs_of(size) }
@@ -429,8 +444,8 @@ spec fn keeps_spent_sizes(later: [Award], earlier: [Award], pool: Tally) -> Bool
   }
 }
 
-spec fn was_offered(awards: [Award], pool: Tally, size: DiaperSize, round: Round) -> Bool {
-  handed_out(awards, size) == pool.packs_of(size) or every award in awards {
-    if award.line.takes(size, round) { award.total() == award.line.packs }
+spec fn was_offered(portions: [Portion], pool: Tally, size: DiaperSize, round: Round) -> Bool {
+  handed_out(portions, size) == pool.packs_of(size) or every portion in portions {
+    if portion.line.takes(size, round) { portion.total() == portion.line.packs }
   }
 }

@@ -17,8 +17,8 @@ fn asks(
 // Each agency's (exact, larger, smaller) packs, in order of id.
 fn outcome(lines: [WeighedLine], piles: [(DiaperSize, Size)]) -> List<(Packs, Packs, Packs)> {
   allocate(lines, pool_of(piles))
-    .sorted_by(award => award.line.agency_id)
-    .map(award => (award.exact, award.larger, award.smaller))
+    .sorted_by(portion => portion.line.agency_id)
+    .map(portion => (portion.exact, portion.larger, portion.smaller))
 }
 
 test "each size is shared among those who asked for it" {
@@ -70,7 +70,7 @@ test "a spare size goes to those who take it as a size up, before those who take
 // ## Top-ups
 
 // The (exact, larger, smaller) packs that each agency gains, in order of id.
-fn gained(held: [Award], piles: [(DiaperSize, Size)]) -> List<(Packs, Packs, Packs)> {
+fn gained(held: [Portion], piles: [(DiaperSize, Size)]) -> List<(Packs, Packs, Packs)> {
   top_up(held, pool_of(piles))
     .sorted_by(gain => gain.held.line.agency_id)
     .map(gain => (gain.added.exact, gain.added.larger, gain.added.smaller))
@@ -78,8 +78,8 @@ fn gained(held: [Award], piles: [(DiaperSize, Size)]) -> List<(Packs, Packs, Pac
 
 test "what a request holds in any size counts toward its share of a top-up" {
   held = [
-    Award { line: asks(1, :size_5, 10, :either), larger: 3, smaller: 1 },
-    Award { line: asks(2, :size_5, 10) },
+    Portion { line: asks(1, :size_5, 10, :either), larger: 3, smaller: 1 },
+    Portion { line: asks(2, :size_5, 10) },
   ]
   expect gained(held, [(:size_5, 6)]) == [(1, 0, 0), (5, 0, 0)]
   expect gained(held, [(:size_5, 99)]) == [(6, 0, 0), (10, 0, 0)]
@@ -89,9 +89,9 @@ test "what a request holds in any size counts toward its share of a top-up" {
 
 test "a request that's filled by substitutes leaves its own size to others" {
   held = [
-    Award { line: asks(1, :size_5, 4, :larger), larger: 4 },
-    Award { line: asks(2, :size_6, 9, :smaller), exact: 1 },
-    Award { line: asks(3, :size_4, 3, :larger), exact: 1 },
+    Portion { line: asks(1, :size_5, 4, :larger), larger: 4 },
+    Portion { line: asks(2, :size_6, 9, :smaller), exact: 1 },
+    Portion { line: asks(3, :size_4, 3, :larger), exact: 1 },
   ]
   expect gained(held, [(:size_5, 5)]) == [(0, 0, 0), (0, 0, 3), (0, 2, 0)]
 }
@@ -103,20 +103,22 @@ test "a request gains only the sizes that it now allows, whichever it holds" {
     (Substitute.larger, (1, 2, 0)),
     (Substitute.smaller, (1, 0, 2)),
   )
-  held = Award { line: asks(1, :size_5, 10, substitute), larger: 2, smaller: 2 }
+  held = Portion { line: asks(1, :size_5, 10, substitute), larger: 2, smaller: 2 }
   expect gained([held], piles) == [added]
 }
 
 type Few = Int where 0 <= it <= 12
 
 fn expect_same_in_parts(lines: [WeighedLine], first: Size, later: [Size]) {
-  var awards = allocate(lines, pool_of([(:size_5, first)]))
+  var portions = allocate(lines, pool_of([(:size_5, first)]))
   for packs in later {
-    awards = top_up(awards.sorted_by(award => award.line.agency_id), pool_of([(:size_5, packs)]))
-      .map(gain => gain.held.plus(gain.added.exact, :exact))
+    portions = top_up(
+      portions.sorted_by(portion => portion.line.agency_id),
+      pool_of([(:size_5, packs)]),
+    ).map(gain => gain.held.plus(gain.added.exact, :exact))
   }
 
-  expect awards == allocate(lines, pool_of([(:size_5, first + later.sum())]))
+  expect portions == allocate(lines, pool_of([(:size_5, first + later.sum())]))
 }
 
 test "it doesn't matter when a donation comes" (drawn: List<(Few, Few)>, piles: [Few; 4]) {

@@ -6,7 +6,7 @@ import server/db { Page, Tx }
 import server/http
 import server/verbs { Verbs }
 import ./access { AtAgency, Awards, Director, RequestLines, Warehouse }
-import ./allocation { Award, WeighedLine }
+import ./allocation { Portion, WeighedLine }
 import ./inputs { Paging }
 import ./months
 import ./needs { SizeNeed }
@@ -20,21 +20,32 @@ pub fn add_routes(edit router: http.Router<access.Credential>) {
   router.query("GET /months/:month/agencies/:agency_id/allocation", show_allocation)
 }
 
-// These count every pack that was ever awarded, so together they may pass the request by `lost`.
-data SavedAward is Json, Row {
+// Unlike a `Portion`, this counts every pack that was ever awarded, so its three counts together
+// may pass the request by `lost`.
+data SavedAward is Row {
   month: YearMonth,
   agency_id: Int,
   size: DiaperSize,
   requested: Packs,
   past_shortfall: Size,
-  exact: Size,
-  larger: Size,
-  smaller: Size,
+  ever_exact: Size,
+  ever_larger: Size,
+  ever_smaller: Size,
   lost: Size,
 }
 
+SavedAward is Json {
+  ever_exact as "exact"
+  ever_larger as "larger"
+  ever_smaller as "smaller"
+}
+
 fn as_shown(awards: sql.Rows<Awards>, month: YearMonth) -> sql.Rows<SavedAward> {
-  "select *, lost_exact + lost_larger + lost_smaller as lost from {awards} where month = {month}"
+  """
+    select *, exact as ever_exact, larger as ever_larger, smaller as ever_smaller,
+      lost_exact + lost_larger + lost_smaller as lost
+    from {awards} where month = {month}
+    """
 }
 
 fn of_agency(edit tx: Tx, caller: AtAgency, month: YearMonth) -> List<SavedAward> {
@@ -53,7 +64,7 @@ fn as_held(
   awards: sql.Rows<Awards>,
   lines: sql.Rows<RequestLines>,
   month: YearMonth,
-) -> sql.Rows<Award> {
+) -> sql.Rows<Portion> {
   // This isn't a join, since until Postgres has analyzed a new month it expects a single row, and
   // would compare every award with every line.
   """
@@ -66,24 +77,24 @@ fn as_held(
     """
 }
 
-pub fn held_by(edit tx: Tx, caller: AtAgency, month: YearMonth) -> List<Award> {
+pub fn held_by(edit tx: Tx, caller: AtAgency, month: YearMonth) -> List<Portion> {
   held = as_held(
     access.agency_awards_to_read(caller),
     access.agency_request_lines_to_read(caller),
     month,
   )
-  tx.all<Award>("select * from {held} order by size")
+  tx.all<Portion>("select * from {held} order by size")
 }
 
 // Leaves out the agencies that have been released.
-pub fn held_by_unreleased(edit tx: Tx, director: Director, month: YearMonth) -> List<Award> {
+pub fn held_by_unreleased(edit tx: Tx, director: Director, month: YearMonth) -> List<Portion> {
   warehouse = Warehouse.of_director(director)
   held = as_held(
     access.all_awards_to_read(warehouse),
     access.all_request_lines_to_read(warehouse),
     month,
   )
-  tx.all<Award>("""
+  tx.all<Portion>("""
     select * from {held}
     where agency_id not in (
       select released_agency.agency_id from {access.all_releases_to_read(director)}
@@ -103,8 +114,8 @@ data NewAward is Row {
   smaller: Packs,
 }
 
-fn NewAward.new(month: YearMonth, award: Award) -> NewAward {
-  Award { line, exact, larger, smaller } = award
+fn NewAward.new(month: YearMonth, added: Portion) -> NewAward {
+  Portion { line, exact, larger, smaller } = added
   NewAward {
     month,
     agency_id: line.agency_id,
@@ -118,10 +129,10 @@ fn NewAward.new(month: YearMonth, award: Award) -> NewAward {
 }
 
 // Adds these packs to each line's award, and makes the award if the line has none.
-pub fn add(edit tx: Tx, director: Director, month: YearMonth, added: [Award]) {
+pub fn add(edit tx: Tx, director: Director, month: YearMonth, added: [Portion]) {
   _ = tx.insert_all(
     access.all_awards_to_write(director),
-    added.map(award => NewAward(month, award)),
+    added.map(portion => NewAward(month, portion)),
     """
       (month, agency_id, size) do update set exact = award.exact + excluded.exact,
         larger = award.larger + excluded.larger, smaller = award.smaller + excluded.smaller
@@ -136,7 +147,7 @@ pub fn follow_request(edit tx: Tx, caller: AtAgency, month: YearMonth, lines: [W
   tx.execute("delete from {rows} where month = {month} and size <> all({kept})")
   _ = tx.insert_all(
     rows,
-    lines.map(line => NewAward(month, Award { line })),
+    lines.map(line => NewAward(month, Portion { line })),
     "(month, agency_id, size) do update set requested = excluded.requested",
   )
 }

@@ -7,7 +7,7 @@ import server/db { Tx }
 import server/http { Created }
 import server/verbs { Verbs }
 import ./access { AtAgency, Awards }
-import ./allocation { Award, handed_out }
+import ./allocation { Portion, handed_out }
 import ./awards { held_by }
 import ./months
 import ./needs { SizeNeed }
@@ -60,9 +60,9 @@ fn mark_lost(size: DiaperSize, need: SizeNeed) -> sql.Assign<Awards, sql.Everyon
 }
 
 // What an agency newly lacks, by the size that it asked for, when it loses packs of `size`.
-// `awards` is what its lines held until then, so an earlier loss stays where it fell.
-fn added_needs(awards: [Award], size: DiaperSize, lost: Size) -> List<SizeNeed> {
-  require lost <= awards.sum(award => award.packs_of(size))
+// `held` is what its lines held until then, so an earlier loss stays where it fell.
+fn added_needs(held: [Portion], size: DiaperSize, lost: Size) -> List<SizeNeed> {
+  require lost <= held.sum(portion => portion.packs_of(size))
 
   // Each lost pack counts once.
   claim result.sum(need => need.packs) == lost
@@ -70,38 +70,37 @@ fn added_needs(awards: [Award], size: DiaperSize, lost: Size) -> List<SizeNeed> 
   // Each line gets its part of the loss.
   claim every asked: DiaperSize {
     result.sum(need => if need.size == asked { need.packs } else { 0 })
-      == lost_by(asked, awards, size, lost)
+      == lost_by(asked, held, size, lost)
   }
 
   added =
-    DiaperSize.all.map(asked => SizeNeed { size: asked, packs: lost_by(asked, awards, size, lost) })
+    DiaperSize.all.map(asked => SizeNeed { size: asked, packs: lost_by(asked, held, size, lost) })
 
   prove every asked: DiaperSize {
-    added[Int(asked)].size == asked
-      and added[Int(asked)].packs == lost_by(asked, awards, size, lost)
+    added[Int(asked)].size == asked and added[Int(asked)].packs == lost_by(asked, held, size, lost)
   }
 
-  prove awarded_for(awards, -1, size) == 0 and awarded_for(awards, 8, size) == 0
+  prove held_for(held, -1, size) == 0 and held_for(held, 8, size) == 0
   prove added.sum(need => need.packs) == lost
   added.filter(need => need.packs > 0)
 }
 
 // How many of an agency's `lost` packs of `size` fall on its line for the size `asked`.
-fn lost_by(asked: DiaperSize, awards: [Award], size: DiaperSize, lost: Size) -> Size {
-  proved require lost <= handed_out(awards, size)
+fn lost_by(asked: DiaperSize, held: [Portion], size: DiaperSize, lost: Size) -> Size {
+  proved require lost <= handed_out(held, size)
 
   // No line loses more than it holds of that size.
-  claim result <= awarded_for(awards, Int(asked), size)
+  claim result <= held_for(held, Int(asked), size)
 
   // They fall first on the line that got a size down, then a size up, and last on its own size.
-  spec as_size_down = awarded_for(awards, Int(size) + 1, size)
-  spec as_size_up = awarded_for(awards, Int(size) - 1, size)
+  spec as_size_down = held_for(held, Int(size) + 1, size)
+  spec as_size_up = held_for(held, Int(size) - 1, size)
   claim if Int(asked) == Int(size) + 1 { result == min(lost, as_size_down) }
   claim if Int(asked) == Int(size) - 1 { result == min(max(lost - as_size_down, 0), as_size_up) }
   claim if asked == size { result == max(lost - as_size_down - as_size_up, 0) }
 
-  smaller = min(lost, awarded(awards, size, steps_up: -1))
-  larger = min(lost - smaller, awarded(awards, size, steps_up: 1))
+  smaller = min(lost, held_as(held, size, steps_up: -1))
+  larger = min(lost - smaller, held_as(held, size, steps_up: 1))
   match size.steps_above(asked) {
     -1 => smaller
     1 => larger
@@ -110,13 +109,14 @@ fn lost_by(asked: DiaperSize, awards: [Award], size: DiaperSize, lost: Size) -> 
   }
 }
 
-fn awarded(awards: [Award], size: DiaperSize, steps_up: Int) -> Size {
-  awards.sum(award => {
-    if size.steps_above(award.line.size) == steps_up { award.packs_of(size) } else { 0 }
+// The packs of `size` that are held as a size up (1) or a size down (-1).
+fn held_as(held: [Portion], size: DiaperSize, steps_up: Int) -> Size {
+  held.sum(portion => {
+    if size.steps_above(portion.line.size) == steps_up { portion.packs_of(size) } else { 0 }
   })
 }
 
-// The packs of `size` that went to lines for the size numbered `asked`, counting from newborn.
-spec fn awarded_for(awards: [Award], asked: Int, size: DiaperSize) -> Int {
-  awards.sum(award => if Int(award.line.size) == asked { award.packs_of(size) } else { 0 })
+// The packs of `size` that are held by lines for the size numbered `asked`, counting from newborn.
+spec fn held_for(held: [Portion], asked: Int, size: DiaperSize) -> Int {
+  held.sum(portion => if Int(portion.line.size) == asked { portion.packs_of(size) } else { 0 })
 }

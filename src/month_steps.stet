@@ -57,7 +57,7 @@ fn top_up_month(director: Director, edit tx: Tx, month: YearMonth, _: NoFields) 
 }
 
 fn save(edit tx: Tx, director: Director, month: YearMonth, plan: Plan) {
-  awards.add(edit tx, director, month, plan.awards)
+  awards.add(edit tx, director, month, plan.added)
   reservations.reserve(edit tx, director, month, plan)
   needs.save(edit tx, director, month, plan.unmet)
 }

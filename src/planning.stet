@@ -2,7 +2,7 @@
 // loads. So these claims state the rules of what's stored: the request lines, the need that was
 // carried over, and the stock.
 import sql { Row }
-import ./allocation { Award, WeighedLine, Substitute, are_alike, handed_out, is_as_requested }
+import ./allocation { Portion, WeighedLine, Substitute, are_alike, handed_out, is_as_requested }
 import ./carryover { NeedKey, Needs, added_for, counts_once, key_of, shortfall_of }
 import ./sharing { Packs }
 import ./sizes { DiaperSize, Tally }
@@ -28,36 +28,36 @@ fn RequestLine.key(self) -> NeedKey {
 // The packs that each agency may collect, by its id and the size that's handed over.
 pub type Reserved = Map<(Int, DiaperSize), Size>
 
-// The awards and reservations to add to a month, and all the need that's then unmet. Other modules
-// can only get one from `plan_month` or `plan_top_up`, and can't change it.
+// The packs to add to a month's awards and reservations, and all the need that's then unmet. Other
+// modules can only get one from `plan_month` or `plan_top_up`, and can't change it.
 pub type Plan {
-  pub readonly awards: List<Award>,
+  pub readonly added: List<Portion>,
   pub readonly reserved: Reserved,
   pub readonly unmet: Needs,
 }
 
 pub fn plan_month(lines: [RequestLine], carried: Needs, pool: Tally) -> Plan {
-  // Every line gets an award, and nothing else does.
-  claim result.awards.size == lines.size
+  // Every line gets a portion, and nothing else does.
+  claim result.added.size == lines.size
   claim every line in lines {
-    any award in result.awards { is_for(award.line, line) }
+    any portion in result.added { is_for(portion.line, line) }
   }
 
-  claim every award in result.awards {
-    any line in lines { is_for(award.line, line) }
+  claim every portion in result.added {
+    any line in lines { is_for(portion.line, line) }
   }
 
   // No agency gets more than it asked for, and no size goes beyond the stock.
-  claim every award in result.awards { is_as_requested(award) }
-  claim every size: DiaperSize { handed_out(result.awards, size) <= pool.packs_of(size) }
+  claim every portion in result.added { is_as_requested(portion) }
+  claim every size: DiaperSize { handed_out(result.added, size) <= pool.packs_of(size) }
 
   // The rest of `allocate`'s claims hold too, so a plan can't keep the rules by giving nothing.
-  claim result.awards == allocation.allocate(weigh(lines, carried), pool)
+  claim result.added == allocation.allocate(weigh(lines, carried), pool)
 
   // An agency may collect just what it was awarded, which in all is no more than it asked for.
   claim every agency_id: Int {
     every size: DiaperSize {
-      (result.reserved.get((agency_id, size)) else 0) == awarded_to(result.awards, agency_id, size)
+      (result.reserved.get((agency_id, size)) else 0) == awarded_to(result.added, agency_id, size)
     }
   }
 
@@ -66,13 +66,13 @@ pub fn plan_month(lines: [RequestLine], carried: Needs, pool: Tally) -> Plan {
   }
 
   // A line is weighed by all that its agency went without, even a need that it now withdraws.
-  claim every award in result.awards {
-    award.line.past_shortfall == shortfall_of(carried, award.line.agency_id)
+  claim every portion in result.added {
+    portion.line.past_shortfall == shortfall_of(carried, portion.line.agency_id)
   }
 
   // Between otherwise equal lines, the agency that went without more never gets less.
-  claim every a in result.awards {
-    every b in result.awards {
+  claim every a in result.added {
+    every b in result.added {
       if are_alike(a.line, b.line)
           and shortfall_of(carried, a.line.agency_id) > shortfall_of(carried, b.line.agency_id) {
         a.total() >= b.total()
@@ -83,10 +83,10 @@ pub fn plan_month(lines: [RequestLine], carried: Needs, pool: Tally) -> Plan {
   // A need that's requested again counts once, and one that's withdrawn doesn't count.
   claim if has_one_line_per_key(lines) {
     every line in lines {
-      every award in result.awards {
-        if is_for(award.line, line) {
+      every portion in result.added {
+        if is_for(portion.line, line) {
           counts_once(
-            award.total() + (result.unmet.get(line.key()) else 0),
+            portion.total() + (result.unmet.get(line.key()) else 0),
             if line.withdraws_carried == true { 0 } else { carried.get(line.key()) else 0 },
             line.packs,
           )
@@ -101,41 +101,46 @@ pub fn plan_month(lines: [RequestLine], carried: Needs, pool: Tally) -> Plan {
   }
 
   weighed = weigh(lines, carried)
-  awards = allocation.allocate(weighed, pool)
-  proof keys_stay_distinct(lines, weighed, awards)
+  portions = allocation.allocate(weighed, pool)
+  proof keys_stay_distinct(lines, weighed, portions)
   prove every agency_id: Int {
-    total_awarded_to(awards, agency_id) <= asked_by(lines, agency_id)
+    total_awarded_to(portions, agency_id) <= asked_by(lines, agency_id)
   } by {
-    total_is_within_request(lines, weighed, awards, agency_id)
+    total_is_within_request(lines, weighed, portions, agency_id)
   }
 
-  unmet = carryover.unmet_after(without_withdrawn(carried, lines), awards)
-  Plan { awards, reserved: reserve(awards), unmet }
+  unmet = carryover.unmet_after(without_withdrawn(carried, lines), portions)
+  Plan { added: portions, reserved: reserve(portions), unmet }
 }
 
 // `held` is what each line holds, for the agencies that take part, and `unmet` is everyone's need.
-pub fn plan_top_up(held: [Award], unmet: Needs, pool: Tally) -> Plan {
+pub fn plan_top_up(held: [Portion], unmet: Needs, pool: Tally) -> Plan {
   // It adds all that `top_up` gives and nothing else, so that function's claims hold of it.
-  claim result.awards
-    == allocation.top_up(held, pool).map(gain => gain.added).filter(award => award.total() > 0)
+  claim result.added
+    == allocation.top_up(held, pool).map(gain => gain.added).filter(portion => portion.total() > 0)
 
   // The packs that it reserves are just those, and so is the fall in each need.
   claim every agency_id: Int {
     every size: DiaperSize {
-      (result.reserved.get((agency_id, size)) else 0) == awarded_to(result.awards, agency_id, size)
+      (result.reserved.get((agency_id, size)) else 0) == awarded_to(result.added, agency_id, size)
     }
   }
 
   claim every key: NeedKey {
-    (result.unmet.get(key) else 0) == (unmet.get(key) else 0) - added_for(result.awards, key)
+    (result.unmet.get(key) else 0) == (unmet.get(key) else 0) - added_for(result.added, key)
   }
 
-  awards = allocation.top_up(held, pool).map(gain => gain.added).filter(award => award.total() > 0)
-  Plan { awards, reserved: reserve(awards), unmet: carryover.unmet_after_top_up(unmet, awards) }
+  portions =
+    allocation.top_up(held, pool).map(gain => gain.added).filter(portion => portion.total() > 0)
+  Plan {
+    added: portions,
+    reserved: reserve(portions),
+    unmet: carryover.unmet_after_top_up(unmet, portions),
+  }
 }
 
 // What an agency's new lines hold, and all the need that it then has unmet.
-pub type Revision { pub readonly awards: List<Award>, pub readonly unmet: Needs }
+pub type Revision { pub readonly held: List<Portion>, pub readonly unmet: Needs }
 
 // Why a change of request is refused, and in which size. If several apply, the first here is given.
 pub type Refusal =
@@ -152,13 +157,13 @@ pub type Refusal =
 pub fn plan_revision(
   lines: [RequestLine],
   earlier: [RequestLine],
-  held: [Award],
+  held: [Portion],
   with_losses: [DiaperSize],
   carried: Needs,
 ) -> Revision {
   // It's refused just if a line holds more packs than the new lines ask for, whatever their sizes,
   // they don't say what becomes of a withdrawn need, or they leave out a line that has lost packs.
-  claim if has_one_line_per_key(lines) and carryover.has_one_award_per_key(held) {
+  claim if has_one_line_per_key(lines) and carryover.has_one_portion_per_key(held) {
     succeeds
       == (covers_all(lines, held)
         and answers_withdrawals(lines, earlier, carried)
@@ -179,31 +184,31 @@ pub fn plan_revision(
     }
   }
 
-  // Every line gets an award, which is weighed by all that its agency brought into the month.
+  // Every line gets a portion, which is weighed by all that its agency brought into the month.
   claim if succeeds {
-    result.awards.size == lines.size and every at, line in lines {
-      is_for(result.awards[at].line, line)
-        and result.awards[at].line.past_shortfall == shortfall_of(carried, line.agency_id)
+    result.held.size == lines.size and every at, line in lines {
+      is_for(result.held[at].line, line)
+        and result.held[at].line.past_shortfall == shortfall_of(carried, line.agency_id)
     }
   }
 
   // No line holds more than it now asks for.
   claim if succeeds {
-    every award in result.awards {
-      award.exact + award.larger + award.smaller <= award.line.packs
+    every portion in result.held {
+      portion.exact + portion.larger + portion.smaller <= portion.line.packs
     }
   }
 
   // No pack leaves a line, and none joins one.
-  claim if succeeds and carryover.has_one_award_per_key(held) {
-    has_packs_of(result.awards, held) and has_packs_of(held, result.awards)
+  claim if succeeds and carryover.has_one_portion_per_key(held) {
+    has_packs_of(result.held, held) and has_packs_of(held, result.held)
   }
 
   // A need that's requested again counts once, and one that's withdrawn doesn't count.
   claim if succeeds and has_one_line_per_key(lines) {
     every at, line in lines {
       counts_once(
-        result.awards[at].total() + (result.unmet.get(line.key()) else 0),
+        result.held[at].total() + (result.unmet.get(line.key()) else 0),
         if line.withdraws_carried == true { 0 } else { carried.get(line.key()) else 0 },
         line.packs,
       )
@@ -223,15 +228,15 @@ pub fn plan_revision(
     if is_withdrawal and not is_answered { fail Refusal.has_withdrawal(line.size) }
   }
 
-  for award in held {
-    if award.total() > 0 and not lines.any(line => line.key() == key_of(award)) {
-      fail Refusal.already_held(award.line.size)
+  for portion in held {
+    if portion.total() > 0 and not lines.any(line => line.key() == key_of(portion)) {
+      fail Refusal.already_held(portion.line.size)
     }
   }
 
-  awards = weigh(lines, carried).map(line => with_held_packs(line, held))
-  for award in awards {
-    if award.total() > award.line.packs { fail Refusal.already_held(award.line.size) }
+  portions = weigh(lines, carried).map(line => with_held_packs(line, held))
+  for portion in portions {
+    if portion.total() > portion.line.packs { fail Refusal.already_held(portion.line.size) }
   }
 
   for size in with_losses {
@@ -239,22 +244,24 @@ pub fn plan_revision(
   }
 
   prove every at, line in lines {
-    is_for(awards[at].line, line) and key_of(awards[at]) == line.key()
+    is_for(portions[at].line, line) and key_of(portions[at]) == line.key()
   }
 
-  prove if carryover.has_one_award_per_key(held) {
-    every award in held {
+  prove if carryover.has_one_portion_per_key(held) {
+    every portion in held {
       every at, line in lines {
-        if line.key() == key_of(award) { awards[at] == Award { ..award, line: awards[at].line } }
+        if line.key() == key_of(portion) {
+          portions[at] == Portion { ..portion, line: portions[at].line }
+        }
       }
     }
   }
 
-  prove if carryover.has_one_award_per_key(held) { covers_all(lines, held) }
+  prove if carryover.has_one_portion_per_key(held) { covers_all(lines, held) }
 
-  unmet = carryover.unmet_after(without_withdrawn(carried, lines), awards)
+  unmet = carryover.unmet_after(without_withdrawn(carried, lines), portions)
   prove answers_withdrawals(lines, earlier, carried)
-  prove if has_one_line_per_key(lines) { carryover.has_one_award_per_key(awards) }
+  prove if has_one_line_per_key(lines) { carryover.has_one_portion_per_key(portions) }
   prove every key: NeedKey {
     if not lines.any(line => line.key() == key) { unmet.get(key) == carried.get(key) }
   }
@@ -267,20 +274,20 @@ pub fn plan_revision(
     }
   }
 
-  Revision { awards, unmet }
+  Revision { held: portions, unmet }
 }
 
-fn with_held_packs(line: WeighedLine, held: [Award]) -> Award {
+fn with_held_packs(line: WeighedLine, held: [Portion]) -> Portion {
   claim result.line == line
-  claim if carryover.has_one_award_per_key(held) {
-    every award in held {
-      if key_of(award) == key_of(result) { result == Award { ..award, line } }
+  claim if carryover.has_one_portion_per_key(held) {
+    every portion in held {
+      if key_of(portion) == key_of(result) { result == Portion { ..portion, line } }
     }
   }
 
-  empty = Award { line }
-  earlier = held.first_where(award => key_of(award) == key_of(empty)) else return empty
-  Award { ..earlier, line }
+  empty = Portion { line }
+  earlier = held.first_where(portion => key_of(portion) == key_of(empty)) else return empty
+  Portion { ..earlier, line }
 }
 
 fn weigh(lines: [RequestLine], carried: Needs) -> List<WeighedLine> {
@@ -310,11 +317,11 @@ fn without_withdrawn(carried: Needs, lines: [RequestLine]) -> Needs {
   kept
 }
 
-// With substitutes, up to three of an agency's awards can draw on the same size.
-fn reserve(awards: [Award]) -> Reserved {
+// With substitutes, up to three of an agency's portions can draw on the same size.
+fn reserve(portions: [Portion]) -> Reserved {
   claim every agency_id: Int {
     every size: DiaperSize {
-      (result.get((agency_id, size)) else 0) == awarded_to(awards, agency_id, size)
+      (result.get((agency_id, size)) else 0) == awarded_to(portions, agency_id, size)
     }
   }
 
@@ -322,26 +329,26 @@ fn reserve(awards: [Award]) -> Reserved {
   claim every _, packs in result { packs > 0 }
 
   var reserved = Reserved()
-  for at, award in awards {
+  for at, portion in portions {
     invariant every agency_id: Int {
       every size: DiaperSize {
-        (reserved.get((agency_id, size)) else 0) == awarded_to(awards[..at], agency_id, size)
+        (reserved.get((agency_id, size)) else 0) == awarded_to(portions[..at], agency_id, size)
       }
     }
 
     for done, size in DiaperSize.all {
       invariant every agency_id: Int {
         every each: DiaperSize {
-          is_added = agency_id == award.line.agency_id and Int(each) < done
+          is_added = agency_id == portion.line.agency_id and Int(each) < done
           (reserved.get((agency_id, each)) else 0)
-            == awarded_to(awards[..at], agency_id, each)
-              + if is_added { award.packs_of(each) } else { 0 }
+            == awarded_to(portions[..at], agency_id, each)
+              + if is_added { portion.packs_of(each) } else { 0 }
         }
       }
 
-      packs = award.packs_of(size)
+      packs = portion.packs_of(size)
       if packs > 0 {
-        reserved.get_or_insert((award.line.agency_id, size), 0) += packs
+        reserved.get_or_insert((portion.line.agency_id, size), 0) += packs
       }
     }
   }
@@ -351,8 +358,12 @@ fn reserve(awards: [Award]) -> Reserved {
 
 // ## The terms that the claims use
 
-pub spec fn awarded_to(awards: [Award], agency_id: Int, size: DiaperSize) -> Int {
-  awards.sum(award => if award.line.agency_id == agency_id { award.packs_of(size) } else { 0 })
+pub spec fn awarded_to(portions: [Portion], agency_id: Int, size: DiaperSize) -> Int {
+  portions.sum(portion => if portion.line.agency_id == agency_id {
+    portion.packs_of(size)
+  } else {
+    0
+  })
 }
 
 pub spec fn reserved_for(reserved: Reserved, agency_id: Int) -> Int {
@@ -391,25 +402,26 @@ spec fn lists_sizes(lines: [RequestLine], sizes: [DiaperSize]) -> Bool {
   }
 }
 
-spec fn covers_all(lines: [RequestLine], held: [Award]) -> Bool {
-  every award in held {
-    award.total() == 0 or any line in lines { covers(line, award) }
+spec fn covers_all(lines: [RequestLine], held: [Portion]) -> Bool {
+  every portion in held {
+    portion.total() == 0 or any line in lines { covers(line, portion) }
   }
 }
 
-spec fn covers(line: RequestLine, held: Award) -> Bool {
+spec fn covers(line: RequestLine, held: Portion) -> Bool {
   line.agency_id == held.line.agency_id
     and line.size == held.line.size
     and line.packs >= held.exact + held.larger + held.smaller
 }
 
-// Each of `others` that holds any packs has the same ones in `awards`, on the same line.
-spec fn has_packs_of(awards: [Award], others: [Award]) -> Bool {
+// Each of `others` that holds any packs has the same ones in `portions`, on the same line.
+spec fn has_packs_of(portions: [Portion], others: [Portion]) -> Bool {
   every other in others {
-    other.total() == 0 or any award in awards {
-      award.line.agency_id == other.line.agency_id
-        and award.line.size == other.line.size
-        and (award.exact, award.larger, award.smaller) == (other.exact, other.larger, other.smaller)
+    other.total() == 0 or any portion in portions {
+      portion.line.agency_id == other.line.agency_id
+        and portion.line.size == other.line.size
+        and (portion.exact, portion.larger, portion.smaller)
+          == (other.exact, other.larger, other.smaller)
     }
   }
 }
@@ -423,37 +435,41 @@ pub spec fn has_one_line_per_key(lines: [RequestLine]) -> Bool {
 
 // ## Lemmas
 
-proof fn keys_stay_distinct(lines: [RequestLine], weighed: [WeighedLine], awards: [Award]) {
+proof fn keys_stay_distinct(lines: [RequestLine], weighed: [WeighedLine], portions: [Portion]) {
   require weighed.size == lines.size and every at, line in lines { is_for(weighed[at], line) }
-  require is_permutation(awards.map(award => award.line), weighed)
-  claim if has_one_line_per_key(lines) { carryover.has_one_award_per_key(awards) }
+  require is_permutation(portions.map(portion => portion.line), weighed)
+  claim if has_one_line_per_key(lines) { carryover.has_one_portion_per_key(portions) }
 }
 
-spec fn total_awarded_to(awards: [Award], agency_id: Int) -> Int {
-  DiaperSize.all.sum(size => awarded_to(awards, agency_id, size))
+spec fn total_awarded_to(portions: [Portion], agency_id: Int) -> Int {
+  DiaperSize.all.sum(size => awarded_to(portions, agency_id, size))
 }
 
-proof fn sizes_add_up(awards: [Award], agency_id: Int) {
-  require every award in awards { is_as_requested(award) }
-  claim total_awarded_to(awards, agency_id)
-    <= awards.sum(award => if award.line.agency_id == agency_id { award.line.packs } else { 0 })
+proof fn sizes_add_up(portions: [Portion], agency_id: Int) {
+  require every portion in portions { is_as_requested(portion) }
+  claim total_awarded_to(portions, agency_id)
+    <= portions.sum(portion => if portion.line.agency_id == agency_id {
+      portion.line.packs
+    } else {
+      0
+    })
 }
 
 proof fn total_is_within_request(
   lines: [RequestLine],
   weighed: [WeighedLine],
-  awards: [Award],
+  portions: [Portion],
   agency_id: Int,
 ) {
   require weighed.size == lines.size and every at, line in lines { is_for(weighed[at], line) }
-  require is_permutation(awards.map(award => award.line), weighed)
-  require every award in awards { is_as_requested(award) }
-  claim total_awarded_to(awards, agency_id) <= asked_by(lines, agency_id)
+  require is_permutation(portions.map(portion => portion.line), weighed)
+  require every portion in portions { is_as_requested(portion) }
+  claim total_awarded_to(portions, agency_id) <= asked_by(lines, agency_id)
 
-  sizes_add_up(awards, agency_id)
-  permutation_sum(awards.map(award => award.line), weighed, line => if line.agency_id == agency_id {
-    line.packs
-  } else {
-    0
-  })
+  sizes_add_up(portions, agency_id)
+  permutation_sum(
+    portions.map(portion => portion.line),
+    weighed,
+    line => if line.agency_id == agency_id { line.packs } else { 0 },
+  )
 }

@@ -27,7 +27,7 @@ test "a withdrawn need wins the last pack once more, and leaves only what's aske
 test "a month with no requests passes every need on" {
   carried = Map.of_pairs([need(1, :size_5, 8)])
   plan = plan_month([], carried, only_size_5(20))
-  expect plan.awards.is_empty() and plan.unmet == carried
+  expect plan.added.is_empty() and plan.unmet == carried
 }
 
 test "three awards that draw on one size make one reservation" {
@@ -37,7 +37,7 @@ test "three awards that draw on one size make one reservation" {
 }
 
 // It holds 4 packs of size 5 and 2 of size 6.
-const six_held = Award {
+const six_held = Portion {
   line: WeighedLine { agency_id: 1, size: :size_5, packs: 10, substitute: :larger },
   exact: 4,
   larger: 2,
@@ -46,9 +46,9 @@ const six_held = Award {
 test "a revised line keeps its packs, and a new one starts with none" {
   carried = Map.of_pairs([need(1, :size_5, 8), need(1, :size_7, 1)])
   revision = plan_revision([line(1, :size_4, 3), line(1, :size_5, 6)], [], [six_held], [], carried)
-  expect revision.awards.map(award => (award.line.packs, award.exact, award.larger))
+  expect revision.held.map(portion => (portion.line.packs, portion.exact, portion.larger))
     == [(3, 0, 0), (6, 4, 2)]
-  expect revision.awards.all(award => award.line.past_shortfall == 9)
+  expect revision.held.all(portion => portion.line.past_shortfall == 9)
   expect revision.unmet
     == Map.of_pairs([need(1, :size_4, 3), need(1, :size_5, 2), need(1, :size_7, 1)])
 }
@@ -60,13 +60,13 @@ test "a revision has to ask for every pack that's held, on the line that holds i
 
 test "a revised line keeps its packs, whatever substitutes it now allows" {
   revised = RequestLine { ..line(1, :size_5, 6), substitute: each(Substitute.all) }
-  expect plan_revision([revised], [], [six_held], [], Needs()).awards.map(award => award.larger)
+  expect plan_revision([revised], [], [six_held], [], Needs()).held.map(portion => portion.larger)
     == [2]
 }
 
 test "a line that holds nothing can be left out, unless it has lost packs" {
-  empty = Award { line: six_held.line }
+  empty = Portion { line: six_held.line }
   revision = plan_revision([], [], [empty], [], Needs())
-  expect revision.awards.is_empty() and revision.unmet.is_empty()
+  expect revision.held.is_empty() and revision.unmet.is_empty()
   expect plan_revision([], [], [empty], [:size_5], Needs()) fails :has_losses(:size_5)
 }

@@ -22,7 +22,7 @@ pub fn revise(edit tx: Tx, caller: AtAgency, month: YearMonth, lines: [RequestLi
   }
 
   request_lines.save(edit tx, caller, month, lines)
-  awards.follow_request(edit tx, caller, month, revision.awards.map(award => award.line))
+  awards.follow_request(edit tx, caller, month, revision.held.map(portion => portion.line))
   needs.save_for_agency(edit tx, caller, month, revision.unmet)
   months.check_needs(edit tx, access.all_months_to_write_at_agency(caller), month)
 }
