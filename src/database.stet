@@ -1,7 +1,10 @@
-// The tables, and the rules that the database keeps for them.
+// The migrations that make the tables, in the order that they run. To see which rules are in force
+// once they all have, read database_rules.stet.
 import server/db
 import server/db_rules
 import server/idempotency_sql
+import ./database_rules
+import ./dropped_rules
 
 pub type Migrations {}
 
@@ -116,14 +119,7 @@ pub Migrations is db.Schema {
         create index reservation_waiting on reservation (size) where waiting > 0
         """,
     ),
-    db_rules.always(
-      "reserved_packs_are_on_hand",
-      "stock",
-      """
-        on_hand >= (
-          select coalesce(sum(waiting), 0) from reservation where size = stock.size and waiting > 0)
-        """,
-    ),
+    dropped_rules.reserved_packs_are_on_hand,
     db.step(
       "create_pickup",
       """
@@ -155,27 +151,8 @@ pub Migrations is db.Schema {
       "add_withdraws_carried",
       "alter table request_line add withdraws_carried boolean not null default false",
     ),
-    // An agency collects against its reservations, so in each size they have to be what it was
-    // awarded. Sizes are numbered here from 0 for newborn. This is a rule about the month, since
-    // one about each row would double the time that the largest allocation takes.
-    db_rules.always(
-      "reservations_match_awards",
-      "cycle",
-      """
-        not exists (
-          select 1 from (
-            select agency_id, size, 0 as steps_up, -allocated as packs
-            from reservation where month = cycle.month
-            union all
-            select agency_id, size, unnest(array[0, 1, -1]), unnest(array[exact, larger, smaller])
-            from award where month = cycle.month) part
-          where part.packs <> 0
-          group by part.agency_id, right(replace(part.size, 'newborn', '0'), 1)::int + part.steps_up
-          having sum(part.packs) <> 0)
-        """,
-    ),
-    // These account for every pack that has come in. The indexes are for the sums in the first
-    // rule.
+    database_rules.reservations_match_awards,
+    // These indexes are for the rules that add up a size's stock entries and pickups.
     db.step(
       "index_stock_entry_by_size",
       "create index concurrently if not exists stock_entry_by_size on stock_entry (size, packs)",
@@ -184,70 +161,11 @@ pub Migrations is db.Schema {
       "index_pickup_by_size",
       "create index concurrently if not exists pickup_by_size on pickup (size, packs)",
     ),
-    db_rules.always(
-      "stock_adds_up",
-      "stock",
-      """
-        on_hand = (select coalesce(sum(packs), 0) from stock_entry where size = stock.size)
-          - (select coalesce(sum(packs), 0) from pickup where size = stock.size)
-        """,
-    ),
-    db_rules.always(
-      "collected_matches_pickups",
-      "reservation",
-      """
-        collected = (
-          select coalesce(sum(packs), 0) from pickup
-          where month = reservation.month and agency_id = reservation.agency_id
-            and size = reservation.size)
-        """,
-    ),
-    db_rules.always(
-      "packs_only_wait_while_allocated",
-      "cycle",
-      """
-        status = 'allocated'
-          or not exists (select 1 from reservation where month = cycle.month and waiting > 0)
-        """,
-    ),
-    // The proofs start from the needs that `plan_month` is given, and end with those it returns. As
-    // a month is allocated, these two check that the right ones were loaded and saved.
-    db_rules.on_update(
-      "shortfall_is_unmet_need",
-      "cycle",
-      """
-        new.status <> 'allocated' or not exists (
-          select 1 from (
-            select agency_id, past_shortfall, 0 as carried from award where month = new.month
-            union all
-            select agency_id, null, packs from unmet_need
-            where month = (select max(month) from cycle where month < new.month)) part
-          group by part.agency_id
-          having sum(part.carried) <> any(array_agg(part.past_shortfall)))
-        """,
-    ),
-    db_rules.on_update(
-      "need_counts_once",
-      "cycle",
-      """
-        new.status <> 'allocated' or not exists (
-          select 1 from (
-            select agency_id, size, withdraws_carried, packs as asked, 0 as carried, 0 as counted
-            from request_line where month = new.month
-            union all
-            select agency_id, size, false, 0, packs, 0 from unmet_need
-            where month = (select max(month) from cycle where month < new.month)
-            union all
-            select agency_id, size, false, 0, 0, exact + larger + smaller from award
-            where month = new.month
-            union all
-            select agency_id, size, false, 0, 0, packs from unmet_need where month = new.month) part
-          group by part.agency_id, part.size
-          having sum(part.counted) <> greatest(
-            sum(part.asked),
-            case when bool_or(part.withdraws_carried) then 0 else sum(part.carried) end))
-        """,
-    ),
+    dropped_rules.stock_adds_up,
+    dropped_rules.collected_matches_pickups,
+    dropped_rules.packs_only_wait_while_allocated,
+    database_rules.shortfall_is_unmet_need,
+    dropped_rules.need_counts_once,
     // A stored token would outlast a change of ADMIN_TOKEN.
     db.step(
       "forbid_stored_admin_token",
@@ -270,24 +188,8 @@ pub Migrations is db.Schema {
         where voided_by is null
         """,
     ),
-    db_rules.always(
-      "on_hand_adds_up",
-      "stock",
-      """
-        on_hand = (select coalesce(sum(packs), 0) from stock_entry where size = stock.size)
-          - (select coalesce(sum(packs), 0) from pickup where size = stock.size and voided_by is null)
-        """,
-    ),
-    db_rules.always(
-      "collected_adds_up",
-      "reservation",
-      """
-        collected = (
-          select coalesce(sum(packs), 0) from pickup
-          where month = reservation.month and agency_id = reservation.agency_id
-            and size = reservation.size and voided_by is null)
-        """,
-    ),
+    database_rules.on_hand_adds_up,
+    database_rules.collected_adds_up,
     db_rules.drop("stock_adds_up"),
     db_rules.drop("collected_matches_pickups"),
     db.step("drop_pickup_by_size", "drop index concurrently if exists pickup_by_size"),
@@ -308,50 +210,9 @@ pub Migrations is db.Schema {
         create index reservation_waiting on reservation (size) where waiting > 0
         """,
     ),
-    db_rules.always(
-      "waiting_packs_are_on_hand",
-      "stock",
-      """
-        on_hand >= (
-          select coalesce(sum(waiting), 0) from reservation where size = stock.size and waiting > 0)
-        """,
-    ),
-    db_rules.always(
-      "packs_wait_only_in_allocated_month",
-      "cycle",
-      """
-        status = 'allocated'
-          or not exists (select 1 from reservation where month = cycle.month and waiting > 0)
-        """,
-    ),
-    // `need_counts_once` has an agency's awards and unmet need add up to just what it needed. After
-    // a loss, they have to be over that by just its lost packs.
-    db_rules.on_update(
-      "lost_pack_counts_once",
-      "reservation",
-      """
-        new.lost = old.lost
-          or (select sum(lost) from reservation where month = new.month and agency_id = new.agency_id)
-          = (select sum(per_size.extra) from (
-            select sum(part.counted) - greatest(
-              sum(part.asked),
-              case when bool_or(part.withdraws_carried) then 0 else sum(part.carried) end) as extra
-            from (
-              select size, withdraws_carried, packs as asked, 0 as carried, 0 as counted
-              from request_line where month = new.month and agency_id = new.agency_id
-              union all
-              select size, false, 0, packs, 0 from unmet_need
-              where month = (select max(month) from cycle where month < new.month)
-                and agency_id = new.agency_id
-              union all
-              select size, false, 0, 0, exact + larger + smaller from award
-              where month = new.month and agency_id = new.agency_id
-              union all
-              select size, false, 0, 0, packs from unmet_need
-              where month = new.month and agency_id = new.agency_id) part
-            group by part.size) per_size)
-        """,
-    ),
+    database_rules.waiting_packs_are_on_hand,
+    database_rules.packs_wait_only_in_allocated_month,
+    database_rules.lost_pack_counts_once,
     // An award counts the lost packs of each of its three sizes, which can then be made up. An
     // older build would record a loss without them.
     db.step(
@@ -400,24 +261,7 @@ pub Migrations is db.Schema {
         where (award.month, award.agency_id, award.size) = (line.month, line.agency_id, line.size)
         """,
     ),
-    // As `reservations_match_awards` does for the packs that were awarded.
-    db_rules.always(
-      "lost_packs_match_awards",
-      "cycle",
-      """
-        not exists (
-          select 1 from (
-            select agency_id, size, 0 as steps_up, -lost as packs
-            from reservation where month = cycle.month and lost > 0
-            union all
-            select agency_id, size, unnest(array[0, 1, -1]),
-              unnest(array[lost_exact, lost_larger, lost_smaller])
-            from award where month = cycle.month and lost_exact + lost_larger + lost_smaller > 0) part
-          where part.packs <> 0
-          group by part.agency_id, right(replace(part.size, 'newborn', '0'), 1)::int + part.steps_up
-          having sum(part.packs) <> 0)
-        """,
-    ),
+    database_rules.lost_packs_match_awards,
     db.step(
       "create_released_agency",
       """
@@ -427,51 +271,15 @@ pub Migrations is db.Schema {
           primary key (month, agency_id))
         """,
     ),
-    // `need_counts_once`, leaving out lost packs, so that it can check a top-up too.
-    db_rules.on_update(
-      "held_and_unmet_add_up",
-      "cycle",
-      """
-        new.status <> 'allocated' or not exists (
-          select 1 from (
-            select agency_id, size, withdraws_carried, packs as asked, 0 as carried, 0 as counted
-            from request_line where month = new.month
-            union all
-            select agency_id, size, false, 0, packs, 0 from unmet_need
-            where month = (select max(month) from cycle where month < new.month)
-            union all
-            select agency_id, size, false, 0, 0,
-              exact + larger + smaller - lost_exact - lost_larger - lost_smaller
-            from award where month = new.month
-            union all
-            select agency_id, size, false, 0, 0, packs from unmet_need where month = new.month) part
-          group by part.agency_id, part.size
-          having sum(part.counted) <> greatest(
-            sum(part.asked),
-            case when bool_or(part.withdraws_carried) then 0 else sum(part.carried) end))
-        """,
-    ),
+    database_rules.held_and_unmet_add_up,
     db_rules.drop("need_counts_once"),
     // So that one transaction can change a request and its awards.
     db.step(
       "defer_award_has_request",
       "alter table award alter constraint award_has_request deferrable initially deferred",
     ),
-    // A closed month's requests are final.
-    db_rules.on_insert(
-      "closed_month_gains_no_line",
-      "request_line",
-      "not exists (select 1 from cycle where month = new.month and status = 'closed')",
-    ),
-    db_rules.on_update(
-      "closed_month_changes_no_line",
-      "request_line",
-      "not exists (select 1 from cycle where month in (old.month, new.month) and status = 'closed')",
-    ),
-    db_rules.on_delete(
-      "closed_month_loses_no_line",
-      "request_line",
-      "not exists (select 1 from cycle where month = old.month and status = 'closed')",
-    ),
+    database_rules.closed_month_gains_no_line,
+    database_rules.closed_month_changes_no_line,
+    database_rules.closed_month_loses_no_line,
   ]
 }
