@@ -1,40 +1,96 @@
 # Diaper Requests and Shortfalls
 
-A diaper bank's HTTP service, on Postgres. Agencies request packs by size each month. The service
-divides what's on hand among them, volunteers record pickups, and the need that's left becomes the
-next donation drive's shopping list. NOTES.md has the decisions that SPEC.md left open.
+This is a diaper bank's HTTP service, and it keeps its data in Postgres. Shelters and pantries, which
+it calls agencies, request packs of diapers by size each month. The service divides what's on hand
+among them, and favors those that went short before. Volunteers record pickups, and the need that's
+left becomes the next donation drive's shopping list.
 
-## Running it
-`stet build` writes the server to tmp/main. It needs Postgres 14 or later, and makes its own tables.
+SPEC.md is the owner's brief, and NOTES.md has the rules that neither it nor this page gives.
 
-    export ADMIN_TOKEN=$(openssl rand -hex 16)    # signs in the first director
-    kit/bin/with-database tmp/main &
+## Starting the server
+The server needs Postgres 14 or later, and makes its own tables. Run `stet build`, which writes it to
+tmp/main. Then paste this page's examples into bash, in order. They expect an empty database.
 
-That starts a development database too. To use your own, set DATABASE_URL and run tmp/main alone.
-It listens on 127.0.0.1:8080, unless you set HOST and PORT. Here's one month:
+    export ADMIN_TOKEN=$(openssl rand -hex 16)    # This signs in the first director.
+    kit/bin/with-database tmp/main > server.log 2>&1 &
+    url=127.0.0.1:${PORT:-8080}
+    curl -s --retry 60 --retry-delay 1 --retry-connrefused $url/healthz    # This waits until it's up.
+    api() { curl -s --fail-with-body -w '\n' -H "Authorization: Bearer $ADMIN_TOKEN" -X "$1" "$url$2" "${@:3}"; }
 
-    api() { m=$1 p=$2; shift 2; curl -s -w '\n' -X $m 127.0.0.1:8080$p -H "Authorization: Bearer $ADMIN_TOKEN" "$@"; }
+That starts a development database too. To use your own, set DATABASE_URL and run tmp/main alone. The
+server listens on 127.0.0.1:8080, unless you set HOST and PORT.
+
+To upgrade, stop every older copy first. A build from before top-ups won't start again. If a total was
+edited by hand, repair it before upgrading, since a migration that adds a rule checks the stored rows.
+
+**Restoring a backup revives the tokens that were revoked since it was made.** So after a restore,
+replace or revoke every account's token.
+
+## Running a month
+1. **Open the month.** Each agency sends its request, which has one line for each size that it wants.
+   Volunteers enter donations as they arrive.
+2. **Allocate it.** That divides the stock, and each agency's packs then wait for it to collect them.
+3. **Record pickups and losses.** A loss is of packs that were damaged or went missing while they waited.
+4. **Top it up** whenever more packs arrive or are given back. That shares them among the lines that
+   are short.
+5. **Top up before you read the shopping list.** The list only sets each size's available packs against
+   the need for that size. It doesn't allow for substitutes, so it could otherwise tell you to buy a
+   size that a top-up would have covered.
+6. **Enter every loss and pickup, and then close the month.** Closing returns uncollected packs to the
+   pool, and it's final, so neither can be entered afterward. A loss that was missed never counts as the
+   agency's need, and the packs of a missed pickup would be promised to someone else.
+
+Here is one month, with one agency:
+
     api POST /agencies --json '{"name": "Haven House", "neighborhood": "Corktown"}'
     api POST /stock/entries --json '{"size": "5", "packs": 12}'
     api POST /stock/entries --json '{"size": "6", "packs": 3}'
     api POST /months --json '{"month": "2027-01"}'
     api PUT /months/2027-01/agencies/1/request --json '{"lines": [{"size": "5", "packs": 20, "substitute": "larger"}]}'
     api POST /months/2027-01/allocate
-    api GET /months/2027-01/agencies/1/allocation    # 12 exact, 3 larger, and 5 unmet
-    api POST /months/2027-01/agencies/1/pickups --json '{"lines": [{"size": "5", "packs": 10}]}'
-    api POST /stock/entries --json '{"size": "5", "packs": 1}'
-    api POST /months/2027-01/top-up                  # adds that pack
+    api GET /months/2027-01/agencies/1/allocation    # It gets 12 of size 5 and 3 of size 6, and lacks 5.
+    api POST /months/2027-01/agencies/1/pickups --json '{"lines": [{"size": "5", "packs": 12}]}'
+    api POST /months/2027-01/agencies/1/losses --json '{"lines": [{"size": "6", "packs": 1}]}'
+    api POST /stock/entries --json '{"size": "6", "packs": 2}'
+    api POST /months/2027-01/top-up                  # This adds those 2 packs.
+    api GET /shopping-list                           # It says to buy 4 of size 5.
     api POST /months/2027-01/close
-    api GET /shopping-list                           # 4 unmet, 3 back on the shelf, so buy 1
 
-To upgrade, stop every older copy first. A build from before top-ups won't start again.
+### Changing a request after the allocation
+A director can change a request while its month is allocated. That moves no packs. The agency's awards
+and unmet need follow at once, and the next top-up serves the new lines. A line's `substitute` can change
+whatever it holds. Its packs still count toward it, and top-ups add only the sizes that it now allows.
+
+A change gets 409 with the first of these codes that applies:
+- `has_withdrawal` means that a line had withdrawn a need that the agency did carry over, and the change
+  doesn't say what becomes of it. List that size with `withdraws_carried`. True keeps the need withdrawn,
+  and false brings it back.
+- `already_held` means that a line would hold more than it asks for, or that a line that holds packs is
+  left out. Collected and returned packs still count as held.
+- `has_losses` means that a line that has lost all of its packs is left out. List it for 0 packs.
+
+To correct a mistyped request, lower it to what it holds, give back the rest, and top up. Lower it first,
+or the top-up may award it the same packs again. In this next month, 100 is typed for 10:
+
+    api POST /agencies --json '{"name": "Manna Pantry", "neighborhood": "Osborn"}'
+    api POST /stock/entries --json '{"size": "4", "packs": 22}'
+    api POST /months --json '{"month": "2027-02"}'
+    api PUT /months/2027-02/agencies/1/request --json '{"lines": [{"size": "4", "packs": 100}]}'
+    api PUT /months/2027-02/agencies/2/request --json '{"lines": [{"size": "4", "packs": 10}]}'
+    api POST /months/2027-02/allocate                # Haven House gets 20, and Manna Pantry gets 2.
+    api PUT /months/2027-02/agencies/1/request --json '{"lines": [{"size": "4", "packs": 20}]}'
+    api POST /months/2027-02/agencies/1/release --json '{"lines": [{"size": "4", "packs": 10}]}'
+    api POST /months/2027-02/top-up                  # This adds the 8 that Manna Pantry lacks.
+
+When you've finished with the examples, `kill $!` stops the server.
 
 ## How packs are divided
 Each size goes first to the agencies that asked for it. What's left is offered as a size up, and then
-as a size down, to those that allow it and are still short.
+as a size down, to those that allow it and are still short. That order holds even where the other
+would fill more requests.
 
-A size that runs short is shared in proportion to weight. A request weighs the packs that it asks
-for, plus the agency's unmet packs from before, up to double. Everyone gets a first pack before
+A size that runs short is shared in proportion to weight. A line weighs the packs that it asks for,
+plus the agency's unmet packs of all sizes from before, up to double. Everyone gets a first pack before
 anyone gets a second. A tie goes to the agency that was shorted more, and then to the older partner.
 
 A line holds all that it has been awarded, in any size, less what it has lost. So an award's `exact`,
@@ -45,33 +101,17 @@ An agency's unmet need in a size is the larger of what it carried over and what 
 that line holds. If one reservation serves several lines, a loss falls first on packs that are held as a
 size down, then as a size up, and last as their own size. It then stays where it fell.
 
-A director can change a request while its month is allocated. That moves no packs. The agency's awards
-and unmet need follow at once, and the next top-up serves the new lines. A change gets 409 with
-`already_held` if a line would then hold more than it asks for, or if it leaves out a line that holds
-packs. It gets 409 with `has_losses` if it leaves out a line that has lost all of its packs, so list
-that one for 0. A line's `substitute` can change whatever it holds. Its packs still count toward it, and
-top-ups add only the sizes that it now allows.
-
-Where a line withdraws a need that the agency did carry over, a change has to list that size and give
-`withdraws_carried` outright. True keeps the need withdrawn, and false brings it back. Otherwise it gets
-409 with `has_withdrawal`.
-
-To correct a mistyped request, lower it to what it holds, give back the rest, and top up. Here 100 was
-typed for 10, and 20 were awarded:
-
-    api PUT /months/2027-01/agencies/1/request --json '{"lines": [{"size": "5", "packs": 20}]}'
-    api POST /months/2027-01/agencies/1/release --json '{"lines": [{"size": "5", "packs": 10}]}'
-    api POST /months/2027-01/top-up
-
-Lower it first. Returned packs still count as held, but a line that's short takes part in the top-up.
-
 ## The API
-Send JSON, with a bearer token. Sizes are `"newborn"` and `"1"` to `"7"`. A paged list has `items`,
-and a `next` to pass as `?after=`. Send an `Idempotency-Key` header with a pickup, a loss, a release
-or a stock entry, so that a retry by the same account within a day can't count twice. Send one with a
-director's request, so that such a retry can't undo a correction, and with a top-up, so that it still
-says whom to call. An agency's own key is ignored. A director may use every route, and anyone may
-`GET /healthz`, which doesn't check the database.
+Send JSON, with a bearer token. Sizes are `"newborn"` and `"1"` to `"7"`. A director may use every
+route, and anyone may `GET /healthz`, which doesn't check the database.
+
+A paged list has `items`, and if there are more, a `next` to pass as `?after=`. A page has up to 200
+items. For fewer, pass a `?limit=` from 1 to 200.
+
+Send an `Idempotency-Key` header with a pickup, a loss, a release or a stock entry, so that a retry by
+the same account within a day can't count twice. Send one with a director's request, so that such a retry
+can't undo a correction, and with a top-up, so that it still says whom to call. An agency's own key is
+ignored.
 
 A call that changes something gets 400 for a field that it doesn't know. One that takes no fields
 accepts only no body or `{}`.
@@ -90,7 +130,7 @@ accepts only no body or `{}`.
 | `PUT /months/:month/agencies/:id/request` | that agency | Replaces its `lines` (below). Once the month is allocated only a director may, and once it's closed nobody may |
 | `POST /months/:month/allocate` | | Divides the stock, and reserves it |
 | `POST /months/:month/top-up` | | Shares what's available among the lines that are short. `added` lists each `agency_id`, `size` and `packs` |
-| `POST /months/:month/reopen` | | Undoes the allocation, its top-ups and its releases, until the first pickup |
+| `POST /months/:month/reopen` | | Undoes the allocation, its top-ups and its releases, until the first pickup, even a void one |
 | `POST /months/:month/agencies/:id/pickups` | volunteers | Takes `lines`, each with `size` and `packs` |
 | `POST /months/:month/agencies/:id/pickups/:pickup/void` | volunteers | Puts its packs back on hand and waiting. It stays listed, with `voided` and `voided_by` |
 | `POST /months/:month/agencies/:id/losses` | | Writes off waiting packs, which become unmet need. Takes `lines` as a pickup does, and an optional `note` |
