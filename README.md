@@ -145,101 +145,51 @@ A request's line has `size` and `packs`. It may have a `substitute` of `larger`,
 or `neither` (the default). `"withdraws_carried": true` drops the need carried over in that size.
 
 ## What's proved, and what's tested
-**Proved** of `plan_month`, which works out a month from any requests, carried-over needs and stock:
-- No request gets more than it asked for, or a size that it didn't allow.
-- An agency's reservations are just what it was awarded, and in all no more than it asked for.
-- No size is allocated beyond the packs that are available.
-- Of two requests for the same size, packs and substitutes, the one whose agency carried over more
-  unmet need never gets fewer packs, either in all or of that size.
-- Every request is considered, and one goes short only if each size that it would take has run out.
-- Nobody gets a size as a substitute while an agency that asked for that size lacks any of it.
-- Nobody gets a size down while a size up that they would take is left.
-- A carried-over need that's requested again counts once, one that's withdrawn is dropped, and any
-  other stays as it was. This assumes one request for each agency and size, which Postgres ensures.
+A rule that's **proved** holds of the calculation for every input. The proofs don't cover loading those
+inputs, saving or sending the results, or a call that panics. A rule that **Postgres checks** holds of
+what's saved, since a write that breaks it is refused. Anything else is **only tested**.
 
-**Proved** of `plan_top_up`, which works out a top-up from what any lines hold, the needs and the stock:
-- It only adds. No line ends up with more than it asks for, or gains a size that it doesn't now allow,
-  even if it already holds some.
-- It adds no more of a size than is available, and reserves for each agency just what it adds.
-- Every line that it's given is considered, and stays short only if each size that it would take has
-  run out.
-- Nobody gains a size as a substitute while a line that asked for that size stays short.
-- Nobody gains a size down while a size up that they would take is left.
-- Of two lines for the same size, packs and substitutes, the one whose agency was shorted more ends up
-  with no fewer packs in all, if it held no fewer before. So after a loss or a changed request, it may
-  stay behind.
-- Each pack lowers its agency's need by one, in the size that was asked for, and no other need changes.
+- **No line holds more than it asks for, or is given a size that it doesn't then allow.** This is proved
+  of allocations and top-ups. A change of request checks the number on every call, and so does Postgres.
+- **No more packs are promised than are on hand.** This is proved of allocations and top-ups, and so is
+  that each agency has just its awards reserved. Postgres checks both.
+- **Between otherwise equal lines, the agency that was shorted more never gets less.** This is proved of
+  an allocation, both in all and in the size that was asked for. Of a top-up it's proved in all, if that
+  line held no fewer before, so after a loss or a changed request it may stay behind. Postgres checks
+  the shortfall that each award is weighed by.
+- **A scarce size is shared in proportion to weight, which a shortfall raises by up to double.** This is
+  proved of dividing one size. That the division is given each line's shortfall and packs, just how much
+  weight a shortfall adds, and who wins a tie are only tested.
+- **A line only stays short if every size that it would take has run out.** This is proved of allocations
+  and top-ups. Working out what a line holds, and passing over released agencies, are only tested.
+- **A size goes first to those who asked for it, and a size up is offered before a size down.** This is
+  proved of allocations and top-ups. Which of two substitutes gets a spare size is only tested.
+- **A top-up only adds packs, and each lowers its line's need by one.** This is proved. It's only tested
+  that a late donation is shared as if it had come before the allocation, which holds in a month with no
+  substitutes, losses, write-offs, releases or changed requests.
+- **A carried-over need that's requested again counts once.** One that's withdrawn is dropped, and any
+  other stays as it was. This is proved of an allocation and of a changed request, given one line for each
+  agency and size. Postgres ensures that, and checks the needs that those two and a top-up save.
+- **A lost pack counts once as unmet need.** This is proved, along with which line it falls on. Postgres
+  checks that the agency's need grows by just those packs, and that each is on an award of its size.
+- **Changing a request moves no packs.** It's proved that each line keeps its packs, and is weighed by the
+  shortfall that its agency brought into the month. That the stock, the reservations and other agencies
+  are left alone is only tested.
+- **A change is refused for just the three reasons above, so a withdrawn need never comes back unasked.**
+  This is proved. Finding the lines that have lost packs, and which code a refusal gets, are only tested.
+- **Every pack is accounted for.** Postgres checks that the packs on hand are the stock entries less the
+  pickups that aren't void, and that those pickups are what was collected. It also checks that each
+  reserved pack is exactly one of waiting, collected, returned or lost, and only waits in an allocated
+  month. That a valid pickup, void or loss is accepted, and all that a release does, are only tested.
+- **A closed month's requests are final.** Postgres checks this. When a month may move on, be reopened or
+  be deleted is only tested.
+- **The reports count each need once,** under its own size and neighborhood, and the shopping list is each
+  size's need less its available packs. This is proved. Their order and spelling are only tested.
+- **Each caller sees and does only what their role allows,** and an ended token changes nothing more. This
+  is only tested, by trying every route in every role.
+- **A change is saved whole or not at all, once for its key, and never ignores part of its body.** This is
+  only tested, with simultaneous callers, crashes, late retries and spoiled bodies.
 
-Working out what a line holds, and leaving out released agencies, are only tested. So is the rule that
-a late donation is shared as if it had come before the allocation. That holds in a month with no
-substitutes, losses, write-offs, releases or changed requests.
-
-**Proved** of `plan_revision`, which works out a change of request from an agency's new lines, its old
-ones and what they hold, and the need that it carried over, given at most one line for each size:
-- No pack leaves or joins a line.
-- Each new line gets an award, weighed by the shortfall that the agency brought into the month.
-- A carried-over need that's requested again counts once, one that's withdrawn is dropped, and in a
-  size with no line the need is just what was carried over.
-- Where a need was withdrawn, the agency lacks no more than it now asks for, unless the new line says
-  outright that the need is back.
-
-On every call, it checks that no line would hold more than it now asks for. It's proved to refuse a
-change exactly when one would, a line that holds packs is left out, or a withdrawn need isn't listed
-with its flag. Which code a refusal gets is only tested. So are the `has_losses` refusal, and that a
-change leaves the stock, the reservations and other agencies alone.
-
-**Proved** of `divide`, which shares out one size: no pack goes to one request while another that's
-still short has fewer for its weight, and a shortfall adds weight, up to double. That `divide` is given
-each agency's shortfall and what each line holds, and just how much weight that adds, are only tested.
-
-**Proved** of `added_needs`, which turns a loss into unmet need, for any packs held and any loss
-within them:
-- The needs that it adds come to just the packs that were lost.
-- A loss falls first on packs that are held as a size down, then as a size up, and last as their own size.
-- No line loses more than it holds of that size.
-
-**Proved** of the reports, for any unmet needs and stock:
-- The total, the sizes and the neighborhoods each count every need once, with the others of its own
-  size and neighborhood. A neighborhood's name, and the order of the lists, are only tested.
-- The shopping list has one item for each size that's short: its unmet need, less its available packs.
-
-The proofs stop at the database. They don't cover loading those functions' inputs, or saving and
-sending their results, and they say nothing of a call that panics.
-
-**Checked by Postgres at every commit,** whichever route or program wrote:
-- An award, less its lost packs, is within its request. In each size an agency's reservation equals
-  its awards, and so do its lost packs.
-- Reserved packs are on hand, and the packs on hand equal the stock entries less the pickups that
-  aren't void.
-- A reservation's collected packs equal its pickups that aren't void, and each of its packs is exactly
-  one of waiting, collected, returned or lost.
-- Nothing is waiting in a month that's open or closed.
-- A closed month's requests don't change.
-
-**Checked by Postgres as a month is allocated or topped up, or a request is then changed,** against the
-needs that the month before it saved: each award is weighed by its agency's unmet need, and each need
-is carried over once, less what its line holds.
-
-**Checked by Postgres as a loss is saved:** the agency's unmet need, over all sizes, has grown by just
-the packs that it has lost that month.
-
-The migrations that add the rules for every commit check the stored rows too. So if a total was
-edited by hand, repair it before upgrading.
-
-**Only tested:** the rest of loading and saving, ties, which of two substitutes gets a spare size,
-that a valid pickup, void or loss is accepted, that a loss makes its stock entries, all that a release
-does, where an upgrade puts the losses that were already recorded, when a month may move on or be
-reopened or deleted, that changes take turns, and who may see or do what. The tests include:
-- several months of drawn requests, changes to them, pickups, voids, losses, releases and top-ups,
-  compared with a plain ledger (src/ledger.tests)
-- drawn donations given in parts, compared with one allocation of them all
-- simultaneous callers, a crash during a pickup, a release, a top-up or a change of request, and a
-  search for a request that gets 500
-- every route in every role, and a check that while a month is open, no reply to an agency depends
-  on another's request
-- unknown fields and broken bodies, sent to every route that changes something, and late retries of
-  each but the one that issues a token
-- a token that ends during a request, for each kind of caller
-- a bad write for each of Postgres's rules above
-- two months of the largest size, through the built server, one while others go on working, and a
-  top-up and changed requests in one that Postgres hasn't analyzed yet
+The tests also compare months of drawn calls with a plain ledger, search for a request that gets 500, and
+upgrade older databases. The scripts in test/ run the largest months and this page's examples on the
+built server. To check everything, run `stet prove --thorough`, and then `stet test --thorough --scripts`.
