@@ -191,5 +191,6 @@ what's saved, since a write that breaks it is refused. Anything else is **only t
   only tested, with simultaneous callers, crashes, late retries and spoiled bodies.
 
 The tests also compare months of drawn calls with a plain ledger, search for a request that gets 500, and
-upgrade older databases. The scripts in test/ run the largest months and this page's examples on the
-built server. To check everything, run `stet prove --thorough`, and then `stet test --thorough --scripts`.
+upgrade older databases. The scripts in test/ run the largest month and this page's examples on the built
+server. To check all of that, run `stet prove --thorough`, and then `stet test --thorough --scripts`.
+slow/largest_month.py checks every award of two such months. It's run by hand, as its first lines say.

@@ -1,8 +1,16 @@
 #!/usr/bin/env python3
 """Runs two months through the built server, with as many agencies as it allows, each asking for
-nearly as much as it may of every size. The rules are checked against what the API replies."""
-from collections import Counter, defaultdict
+nearly as much as it may of every size. The rules are checked against what the API replies.
 
+It takes over a minute, so the gate doesn't run it. After `stet build`, run it on an empty database:
+
+    DATA=$(mktemp -d) PORT=8099 PROGRAM=tmp/main kit/bin/with-database slow/largest_month.py
+"""
+import sys
+from collections import Counter, defaultdict
+from pathlib import Path
+
+sys.path.insert(0, str(Path(__file__).resolve().parent.parent / "test"))
 from service import (
     MAX_ENTRY, MAX_PACKS, SIZES, add_agencies, all_pages, ask, at_once, call, donate_every_size,
     enter_stock, open_month, running,
